@@ -1,0 +1,14 @@
+# Notes
+
+## Open questions about the spec
+- **What is an angle?** The spec gives no unit or rate. A sample is a 16-bit whole number, taken to be hundredths of a degree, and the caller gives the rate. Each leg has one series.
+- **Where does a stride begin?** Angles don't show when a paw lands. A stride begins where the angle rises through the middle of its recent range, so two legs can be compared only if their sensors count in the same direction.
+- **May a stride have a level as well as a scale?** The spec lists only a scale. A level is stored with it, since otherwise a change of posture or a drifting sensor would need a correction on every sample.
+
+## Rules that must always hold
+1. Every sample comes back within the tolerance that I asked for, so an uneven step is never smoothed into a normal one.
+2. Strides and directly coded stretches cover each leg's recording exactly once, with no gap and no overlap.
+3. A stride uses the template only when that takes fewer bytes than coding it directly.
+4. I get the same angle for a moment wherever I start playing.
+5. I can compare the legs' timing without unpacking samples, and it doesn't depend on the tolerance or on how a stride was coded.
+6. A damaged file is refused, and no file can crash my program.
