@@ -1,0 +1,20 @@
+# The file format
+
+## Corrections
+Every sample has a prediction and a correction. Its angle is `prediction + correction × (2 × tolerance + 1)`, limited to the range -32,768 to 32,767. A correction is at most 65,535 either way.
+
+If all of a span's corrections are 0, they take no bytes. Otherwise they're written as bits, lowest first, and padded with zeros to a whole byte:
+
+| Bits | Field |
+|-|-|
+| 2 | The order, from 0 to 2: how many times each correction was replaced by its difference from the one before. The one before the first is 0 |
+| 5 | The Rice width of the codes, at most 19 |
+| 1 | 1 if the layout is sparse, and 0 if it's dense |
+| 4 | Only if it's sparse: the Rice width of the gaps |
+
+The differences 0, -1, 1, -2, 2… have the *codes* 0, 1, 2, 3, 4…, which are under 2^19. A number `n` with Rice width `w` is `n >> w` zeros, a one, and then the low `w` bits of `n`.
+
+- The dense layout has each sample's code.
+- The sparse layout has, for each code that isn't 0, the gap before it and then the code less 1. A gap is a count of codes that are 0. It ends with the gap that reaches the end of the span, even if that's 0.
+
+The encoder takes the lowest order that has the smallest sum of absolute differences, from the third sample on. It takes the sparse layout if under a third of the codes aren't 0. Each Rice width is the largest `w`, within its limit, for which `2^w` is at most the mean of the numbers that it's for, or else 0.
