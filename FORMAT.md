@@ -1,4 +1,33 @@
 # The file format
+A *number* is an unsigned LEB128 varint. A *signed number* is one in zigzag form, which counts 0, -1, 1, -2 and so on.
+
+## The session
+| Field | Form |
+|-|-|
+| The signature | `DOGS`, and then the version, which is the byte 1 |
+| Samples in a second | A number, from 1 to 2^32 - 1 |
+| The tolerance | A number, up to 65,535 |
+| The count of legs | A number |
+| Each leg | See below |
+| The CRC-32 of all the bytes before it | 4 bytes, lowest first |
+
+## A leg
+A leg is a series of *spans*. Each starts where the one before it ends, so a gap or an overlap can't be written. All the timing is in the index, apart from the samples.
+
+| Field | Form |
+|-|-|
+| The count of spans | A number |
+| The index | Two numbers for each span |
+| The bodies | One for each span, in order |
+
+A span's first number is `4 × change + kind`. The change is its duration less that of the span before it (or 0), in zigzag form. A duration is from 1 to 65,536 samples. Its second number is the size of its body in bytes.
+
+| Kind | The span is | Its body is |
+|-|-|-|
+| 0 | A stretch with no stride in it | Direct |
+| 1 | A stride | Direct |
+
+A **direct** body has the first sample in 2 bytes, lowest first, and then the corrections. That sample is the prediction for the whole span.
 
 ## Corrections
 Every sample has a prediction and a correction. Its angle is `prediction + correction × (2 × tolerance + 1)`, limited to the range -32,768 to 32,767. A correction is at most 65,535 either way.

@@ -1,9 +1,12 @@
 // Why a file can't be read.
-pub type Damaged = malformed
+pub type Damaged = not_a_session | unknown_version(u8) | bad_checksum | malformed
 
 Damaged is Shown {
   fn text(self) -> Text {
     match self {
+      :not_a_session => "this isn't a compressed session"
+      :unknown_version(version) => "the session is in version {version} of the format, and not 1"
+      :bad_checksum => "the session has been damaged or cut short"
       :malformed => "the session's contents don't follow its format"
     }
   }

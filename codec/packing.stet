@@ -2,6 +2,7 @@
 
 import cursor/low_bits
 import ./damage { Damaged }
+import ./numbers { from_zigzag }
 import ./tolerance { Correction, max_correction }
 
 const max_code_width = 19
@@ -129,9 +130,8 @@ pub fn unpack(bytes: [u8], edit corrections: [Correction]) fails Damaged {
 type Sums { last: Correction = 0, before_last: Correction = 0 }
 
 inline fn Sums.add(edit self, code: Size, order: u8) -> Correction fails Damaged {
-  difference = if code % 2 == 0 { code / 2 } else { -(code / 2) - 1 }
   expected = if order == 0 { 0 } else if order == 1 { @last } else { 2 * @last - @before_last }
-  sum = expected + difference
+  sum = expected + from_zigzag(code)
   if sum < -max_correction or sum > max_correction { fail :malformed }
   @before_last = @last
   @last = i32(sum)

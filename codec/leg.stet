@@ -1,0 +1,81 @@
+// Reads one leg's index, and plays its samples on demand.
+
+import ./damage { Damaged }
+import ./numbers { from_zigzag, read_number }
+import ./packing { unpack }
+import ./span { Kind, Span, SpanSize, cover, max_duration }
+import ./tolerance { Correction, apply_corrections }
+
+pub type Leg {
+  // The count of samples.
+  pub readonly size: Size,
+  pub readonly spans: List<Span>,
+  tolerance: u16,
+  bodies: List<u8>,
+  body_ends: List<Size>,
+}
+  claim cover(@spans, @size)
+
+// Reads the leg that starts at `at`, and moves past it. It doesn't look inside the bodies.
+pub fn read_leg(bytes: [u8], edit at: Int, tolerance: u16) -> Leg fails Damaged {
+  var spans = List<Span>(), body_ends = List<Size>()
+  var size: Size = 0, body_end: Size = 0, last_duration = 0
+  for _ in 0..read_number(bytes, edit at, bytes.size) {
+    invariant cover(spans, size)
+
+    header = read_number(bytes, edit at, 8 * max_duration + 3)
+    kind = Kind.all.get(header % 4) else fail :malformed
+    duration = SpanSize.of(last_duration + from_zigzag(header / 4)) else fail :malformed
+    body_end += read_number(bytes, edit at, bytes.size - body_end)
+    spans.push(Span { start: size, duration, kind })
+    body_ends.push(body_end)
+    size = Size.of(size + duration) else fail :malformed
+    last_duration = duration
+  }
+
+  bodies = bytes.slice(at, at + body_end) else fail :malformed
+  at += body_end
+  Leg { size, spans, tolerance, bodies, body_ends }
+}
+
+// Unpacks the whole leg.
+pub fn Leg.samples(self) -> List<i16> fails Damaged {
+  var samples = List.filled(@size, i16(0))
+  _ = @play(0, edit samples)
+  samples
+}
+
+// Fills `out` with the samples from `start` on, and unpacks only the spans that hold them. Returns
+// how many it wrote, which is fewer than `out.size` only if the recording ends first.
+pub fn Leg.play(self, start: Size, edit out: [i16]) -> Size fails Damaged {
+  end = min(start + out.size, @size)
+  if start >= end { return 0 }
+
+  var corrections = List<Correction>()
+  for index in @spans.partition_point(span => span.end() <= start)..@spans.size {
+    span = @spans[index]
+    if span.start >= end { break }
+    corrections.grow_to(span.duration, 0)
+    if start <= span.start and span.end() <= end {
+      @play_span(index, edit out[span.start - start..span.end() - start], edit corrections)
+    } else {
+      var whole = List.filled(span.duration, i16(0))
+      @play_span(index, edit whole, edit corrections)
+      (from, to) = (max(start, span.start), min(end, span.end()))
+      out[from - start..to - start].copy_from(whole[from - span.start..to - span.start])
+    }
+  }
+
+  end - start
+}
+
+fn Leg.play_span(self, index: Size, edit out: [i16], edit corrections: [Correction]) fails Damaged {
+  require index < @spans.size, out.size <= corrections.size
+
+  body = @bodies[(if index == 0 { 0 } else { @body_ends[index - 1] })..@body_ends[index]]
+  out.fill(i16.wrap(body.le16(0) else fail :malformed))
+  if body.size > 2 {
+    unpack(body[2..], edit corrections[..out.size])
+    apply_corrections(edit out, corrections[..out.size], @tolerance)
+  }
+}

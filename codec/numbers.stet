@@ -1,0 +1,24 @@
+// The format's varints. Each is tested against its range as it's read.
+
+import leb128
+import ./damage { Damaged }
+
+pub fn put_number(edit out: List<u8>, number: Size) { leb128.put(edit out, u64(number)) }
+
+pub inline fn read_number(bytes: [u8], edit at: Int, largest: Size) -> Size fails Damaged {
+  claim if succeeds { result <= largest and 0 <= old at < at <= bytes.size }
+
+  number = leb128.read(bytes, edit at) else fail :malformed
+  if number > u64(largest) { fail :malformed }
+  Int(number)
+}
+
+pub fn zigzag(number: i32) -> u32 {
+  claim from_zigzag(result) == number
+
+  u32(if number < 0 { -2 * Int(number) - 1 } else { 2 * Int(number) })
+}
+
+pub fn from_zigzag(code: Size) -> Int {
+  if code % 2 == 0 { code / 2 } else { -(code / 2) - 1 }
+}

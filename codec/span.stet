@@ -1,0 +1,40 @@
+pub const max_duration = 1 << 16
+
+// A span's length in samples.
+pub type SpanSize = Int where 1 <= it <= max_duration
+
+// A stretch has no stride in it, as when the dog stands or shakes, and is always coded directly.
+pub type Kind = stretch | direct_stride
+
+// A part of one leg's recording. `start` and `duration` count samples.
+pub data Span { start: Size, duration: SpanSize, kind: Kind }
+
+pub fn Span.end(self) -> Int { @start + @duration }
+
+pub fn Span.is_stride(self) -> Bool { @kind is not :stretch }
+
+// Whether the spans lie end to end, from the first of `size` samples to the last.
+pub spec fn cover(spans: [Span], size: Int) -> Bool {
+  if spans.size == 0 { return size == 0 }
+  spans[0].start == 0
+    and spans[spans.size - 1].end() == size
+    and every i in 1..spans.size { spans[i].start == spans[i - 1].end() }
+}
+
+// Stretches are kept short, so that playback can start anywhere without decoding much before it.
+const stretch_size = 512
+
+// Adds stretches from where the spans end up to `end`.
+pub fn add_stretches(edit spans: List<Span>, from: Size, end: Size) {
+  proved require cover(spans, from), from <= end
+  claim cover(spans, end)
+
+  var start = from
+  while start < end {
+    invariant start <= end and cover(spans, start)
+
+    duration = min(stretch_size, end - start)
+    spans.push(Span { start, duration, kind: :stretch })
+    start += duration
+  }
+}

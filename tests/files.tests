@@ -1,0 +1,69 @@
+import strides { Options }
+import ./helpers { is_covered_once, sealed, stored, worst_error }
+
+const options = Options { rate: 100, tolerance: 2 }
+
+fn ramp(size: Size) -> List<i16> { List.filled_by(size, i => i16(i * i / 200)) }
+
+fn file_with(leg: [u8]) -> List<u8> { sealed(concat(["DOGS", [1, 100, 2, 1], leg])) }
+
+test "a file, worked by hand" {
+  // One stretch of 3 samples has a body of 4 bytes, for the sample 258 and the corrections 0, 0, 1.
+  bytes = file_with([1, 24, 4, 2, 1, 0, 0b100_1_1])
+  expect strides.encode([[258, 260, 262]], options) == bytes
+
+  session = strides.open(bytes)
+  expect session.rate == 100 and session.tolerance == 2
+  expect session.legs[0].samples() == [258, 258, 263]
+}
+
+test "any legs come back within tolerance" (legs: List<List<i16>>, any_options: Options) {
+  session = strides.open(strides.encode(legs, any_options))
+  expect session.legs.size == legs.size
+  for i, leg in session.legs {
+    expect worst_error(leg.samples(), legs[i]) <= any_options.tolerance
+    expect is_covered_once(leg, legs[i].size)
+  }
+}
+
+test "a leg may end at any point of a stretch" {
+  samples = ramp(each(0, 1, 2, 511, 512, 513, 1024))
+  leg = stored(samples, Options { rate: 100, tolerance: 0 })
+  expect leg.samples() == samples and is_covered_once(leg, samples.size)
+}
+
+test "playing stops where the recording does, and leaves the rest alone" {
+  leg = stored(ramp(1100), options)
+  all = leg.samples()
+  start = each(0, 1, 511, 512, 1099, 1100, 1 << 56)
+  var out = List.filled(each(0, 1, 512, 1200), i16(-1))
+  count = leg.play(start, edit out)
+  expect out[..count] == all[min(start, 1100)..].first_items(out.size)
+  expect out[count..].all(sample => sample == -1)
+}
+
+test "a file that's cut short or has a bit flipped is refused" {
+  bytes = strides.encode([ramp(200), ramp(30)], options)
+  for size in 0..bytes.size { expect strides.open(bytes[..size]) fails _ }
+  for bit in 0..8 * bytes.size {
+    var damaged = copy bytes
+    damaged[bit / 8] ^= u8(1) << (bit % 8)
+    expect strides.open(damaged) fails _
+  }
+}
+
+test "a refusal says why" {
+  expect strides.open("time,angle") fails :not_a_session
+  expect strides.open(sealed(concat(["DOGS", [2, 100, 2, 0]]))) fails :unknown_version(2)
+  expect strides.open(strides.encode([], options) + [0]) fails :bad_checksum
+  expect strides.open(sealed(concat(["DOGS", [1, 0, 2, 0]]))) fails :malformed  // The rate is 0.
+}
+
+test "an impossible index is refused" {
+  expect strides.open(file_with([1, 8, 2, 0, 0])) succeeds
+  expect strides.open(file_with([1, 0, 2, 0, 0])) fails :malformed     // The duration is 0.
+  expect strides.open(file_with([1, 11, 2, 0, 0])) fails :malformed    // The kind is 3.
+  expect strides.open(file_with([1, 8, 3, 0, 0])) fails :malformed     // The body passes the end.
+  expect strides.open(file_with([1, 8, 2, 0, 0, 0])) fails :malformed  // A byte is left over.
+  expect strides.open(file_with([1, 8, 1, 0])).legs[0].samples() fails :malformed
+}

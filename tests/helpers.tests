@@ -1,0 +1,29 @@
+import crc
+import strides { Leg, Options }
+
+// Compresses one leg, and opens it again.
+pub fn stored(samples: [i16], options: Options) -> Leg {
+  strides.open(strides.encode([copy samples], options)).legs[0]
+}
+
+pub fn worst_error(played: [i16], recorded: [i16]) -> Int {
+  expect played.size == recorded.size
+  var worst = 0
+  for i, sample in recorded { worst = max(worst, (Int(played[i]) - sample).abs()) }
+  worst
+}
+
+pub fn is_covered_once(leg: Leg, size: Size) -> Bool {
+  var times = List.filled(size, 0)
+  for span in leg.spans {
+    for i in span.start..span.start + span.duration { times[i] += 1 }
+  }
+
+  leg.size == size and times.all(count => count == 1)
+}
+
+// Adds a good checksum, so that a test reaches the code behind it.
+pub fn sealed(take bytes: List<u8>) -> List<u8> {
+  bytes.put_le32(crc.crc32(0, bytes))
+  bytes
+}
