@@ -7,8 +7,9 @@ import crc
 import ./codec/damage
 import ./codec/leg { read_leg }
 import ./codec/numbers { put_number, read_number }
-import ./codec/span { add_stretches }
+import ./codec/span { max_duration }
 import ./codec/writer { write_leg }
+import ./gait/boundaries { Limits, find_spans }
 
 pub type SpanSize = span.SpanSize
 
@@ -25,6 +26,13 @@ pub data Options {
 
   // How far a played sample may be from the recorded one, in the samples' unit. 0 is lossless.
   tolerance: u16,
+
+  // The rest say what counts as a stride. They never affect how close the samples come back.
+  shortest_stride: Duration = 300ms,
+  longest_stride: Duration = 4s,
+
+  // A leg whose angle varies by less than this is at rest. It's 5° in hundredths of a degree.
+  smallest_swing: u16 = 500,
 }
 
 // An opened session, whose samples are still packed.
@@ -46,9 +54,21 @@ pub fn encode(legs: [List<i16>], options: Options) -> List<u8> {
 }
 
 fn encode_leg(samples: [i16], options: Options) -> List<u8> {
-  var spans = List<Span>()
-  add_stretches(edit spans, 0, samples.size)
-  write_leg(samples, spans, options.tolerance)
+  write_leg(samples, find_spans(samples, limits_of(options)), options.tolerance)
+}
+
+// Options may allow durations that no span can have, which is the same as allowing all that it can.
+fn limits_of(options: Options) -> Limits {
+  Limits {
+    shortest: sample_count(options.shortest_stride, options.rate),
+    longest: sample_count(options.longest_stride, options.rate).clamp(1, max_duration),
+    smallest_swing: options.smallest_swing,
+  }
+}
+
+// Stops counting once it's past the longest span.
+fn sample_count(duration: Duration, rate: Rate) -> Size {
+  duration.ms().clamp(0, 1000 * (max_duration + 1)) * rate / 1000
 }
 
 // Tests the checksum and reads each leg's timing, without unpacking any samples.

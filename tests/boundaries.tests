@@ -1,0 +1,85 @@
+import math { tau }
+import strides { Options, Span }
+import ../demo/treadmill { Walk, record }
+import ./helpers { is_covered_once, stored, worst_error }
+
+const options = Options { rate: 100, tolerance: 50 }
+
+fn strides_in(samples: [i16], chosen: Options = options) -> List<Span> {
+  leg = stored(samples, chosen)
+  expect is_covered_once(leg, samples.size)
+  expect worst_error(leg.samples(), samples) <= chosen.tolerance
+  leg.spans.filter(span => span.is_stride())
+}
+
+// Each cycle starts with a rise through 0.
+fn cycles(durations: [Int], reach: F64 = 2000.0) -> List<i16> {
+  durations.flat_map(duration => List.filled_by(duration, i => {
+    i16((reach * (tau * (F64(i) + 0.5) / F64(duration)).sin()).to_int_clamped())
+  }))
+}
+
+test "each stride is found at its rise, with its own duration" {
+  found = strides_in(cycles([100, 100, 90, 130, 75, 100, 100]))
+
+  // The first rise isn't seen from its start, and the last stride isn't seen to end.
+  expect found.map(span => span.start) == [100, 200, 290, 420, 495]
+  expect found.map(span => span.duration) == [100, 90, 130, 75, 100]
+}
+
+test "every stride of a steady walk is found, at any rate or pace" {
+  (rate, stride_seconds) = (each(25, 100, 1000), each(0.45, 1.2, 3.0))
+  walk = Walk { seconds: 30, rate, stride_seconds, mishaps: 0.0 }
+  found = strides_in(record(walk)[1], Options { ..options, rate })
+  expect found.size >= (30.0 / stride_seconds / 1.05).to_int_clamped() - 2
+  for i in 1..found.size { expect found[i].start == found[i - 1].end() }
+
+  // The dog's pace varies by up to 15%, and a boundary falls on a whole sample.
+  usual = stride_seconds * F64(rate)
+  for span in found {
+    expect (F64(span.duration) - usual).abs() < 0.15 * usual + 1.0
+  }
+}
+
+test "a dog that stands, trembles or shakes takes no strides" {
+  expect strides_in(List.filled(2000, i16(9000))) == []
+  expect strides_in(cycles([100].repeat(20), 200.0)) == []
+  expect strides_in(cycles([22].repeat(100))) == []
+}
+
+test "a violent shake doesn't hide the strides around it" {
+  walk = cycles([100].repeat(15))
+  found = strides_in(walk + cycles([20].repeat(10), 12_000.0) + walk)
+  expect found.size == 28 and found.all(span => span.duration == 100)
+}
+
+test "a rest isn't taken for a long stride" {
+  walk = cycles([100].repeat(10))
+  found = strides_in(walk + List.filled(each(150, 2000), i16(1)) + walk)
+  expect found.size == 17 and found.all(span => span.duration == 100)
+}
+
+test "a small second bump doesn't split a stride" {
+  stride = cycles([60]) + cycles([50], 600.0)
+  expect strides_in(stride.repeat(12)).map(span => span.duration) == [110].repeat(10)
+}
+
+test "strides are followed as they grow and the sensor drifts" {
+  samples = (cycles([100].repeat(40), 600.0) + cycles([100].repeat(40), 3000.0))
+  drifting = List.filled_by(samples.size, i => samples[i] + i16(i / 2))
+  expect strides_in(drifting).size == 78
+}
+
+test "the options say what counts as a stride" {
+  quick = cycles([22].repeat(50))
+  expect strides_in(quick, Options { ..options, shortest_stride: 200ms }).size == 48
+  slow = cycles([600].repeat(6))
+  expect strides_in(slow) == []
+  expect strides_in(slow, Options { ..options, longest_stride: 8s }).size == 4
+  small = cycles([100].repeat(20), 200.0)
+  expect strides_in(small, Options { ..options, smallest_swing: 100 }).size == 18
+}
+
+test "any samples are covered once, however short a stride may be" (samples: List<i16>) {
+  _ = strides_in(samples, Options { ..options, shortest_stride: 0s, smallest_swing: 0 })
+}
