@@ -10,13 +10,16 @@ import ./codec/numbers { put_number, read_number }
 import ./codec/span { max_duration }
 import ./codec/writer { write_leg }
 import ./gait/boundaries { Limits, find_spans }
+import ./gait/timing { pair_spans, summarize }
 
 pub type SpanSize = span.SpanSize
 
+pub type Comparison = timing.Comparison
 pub type Damaged = damage.Damaged
 pub type Kind = span.Kind
 pub type Leg = leg.Leg
 pub type Span = span.Span
+pub type StridePair = timing.StridePair
 
 // Samples in a second.
 pub type Rate = Int where 1 <= it < 1 << 32
@@ -84,6 +87,17 @@ pub fn open(bytes: [u8]) -> Session fails Damaged {
 
   if at != contents.size { fail :malformed }
   Session { rate, tolerance, legs }
+}
+
+// Pairs each stride of `other` with the stride of `reference` during which it starts, if there is
+// one. The legs should come from the same session.
+pub fn pair_strides(reference: Leg, other: Leg) -> List<StridePair> {
+  pair_spans(reference.spans, other.spans)
+}
+
+// Sums up those pairs, or returns none if the legs never stride at the same time.
+pub fn compare(reference: Leg, other: Leg) -> Comparison? {
+  summarize(pair_strides(reference, other))
 }
 
 // Returns what lies between the version and the checksum.

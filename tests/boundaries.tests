@@ -1,7 +1,6 @@
-import math { tau }
 import strides { Options, Span }
 import ../demo/treadmill { Walk, record }
-import ./helpers { is_covered_once, stored, worst_error }
+import ./helpers { cycles, is_covered_once, stored, worst_error }
 
 const options = Options { rate: 100, tolerance: 50 }
 
@@ -10,13 +9,6 @@ fn strides_in(samples: [i16], chosen: Options = options) -> List<Span> {
   expect is_covered_once(leg, samples.size)
   expect worst_error(leg.samples(), samples) <= chosen.tolerance
   leg.spans.filter(span => span.is_stride())
-}
-
-// Each cycle starts with a rise through 0.
-fn cycles(durations: [Int], reach: F64 = 2000.0) -> List<i16> {
-  durations.flat_map(duration => List.filled_by(duration, i => {
-    i16((reach * (tau * (F64(i) + 0.5) / F64(duration)).sin()).to_int_clamped())
-  }))
 }
 
 test "each stride is found at its rise, with its own duration" {

@@ -1,4 +1,5 @@
 import crc
+import math { tau }
 import strides { Leg, Options }
 
 // Compresses one leg, and opens it again.
@@ -26,4 +27,11 @@ pub fn is_covered_once(leg: Leg, size: Size) -> Bool {
 pub fn sealed(take bytes: List<u8>) -> List<u8> {
   bytes.put_le32(crc.crc32(0, bytes))
   bytes
+}
+
+// A sine wave in which each cycle starts with a rise through 0.
+pub fn cycles(durations: [Int], reach: F64 = 2000.0) -> List<i16> {
+  durations.flat_map(duration => List.filled_by(duration, i => {
+    i16((reach * (tau * (F64(i) + 0.5) / F64(duration)).sin()).to_int_clamped())
+  }))
 }
