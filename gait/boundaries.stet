@@ -86,10 +86,14 @@ fn find_rises(samples: [i16], limits: Limits) -> List<Size> {
 // The time from one rise to the next.
 type Cycle { start: Size, duration: SpanSize }
 
+// Rises that come too quickly are part of a shake, so no stride starts or ends at one of them.
 fn cycles_between(rises: [Size], limits: Limits) -> List<Cycle> {
   var cycles = List<Cycle>()
   for i in 1..rises.size {
     duration = rises[i] - rises[i - 1]
+    follows_shake = i >= 2 and rises[i - 1] - rises[i - 2] < limits.shortest
+    meets_shake = i + 1 < rises.size and rises[i + 1] - rises[i] < limits.shortest
+    if follows_shake or meets_shake { continue }
     if max(limits.shortest, 1) <= duration <= limits.longest {
       cycles.push(Cycle { start: rises[i - 1], duration })
     }

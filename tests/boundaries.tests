@@ -42,7 +42,15 @@ test "a dog that stands, trembles or shakes takes no strides" {
 test "a violent shake doesn't hide the strides around it" {
   walk = cycles([100].repeat(15))
   found = strides_in(walk + cycles([20].repeat(10), 12_000.0) + walk)
-  expect found.size == 28 and found.all(span => span.duration == 100)
+
+  // Each walk has 15, less the one at the recording's edge and the one that touches the shake.
+  expect found.size == 26 and found.all(span => span.duration == 100)
+}
+
+test "a step that a shake cuts short isn't a stride" {
+  walk = cycles([100].repeat(15))
+  found = strides_in(walk[..1480] + cycles([20].repeat(10)) + walk[25..])
+  expect found.size == 26 and found.all(span => span.duration == 100)
 }
 
 test "a rest isn't taken for a long stride" {
