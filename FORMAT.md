@@ -29,6 +29,26 @@ A span's first number is `4 × change + kind`. The change is its duration less t
 
 A **direct** body has the first sample in 2 bytes, lowest first, and then the corrections. That sample is the prediction for the whole span.
 
+## Templates
+A template is a *center* and 128 *points*, each in 2 signed bytes, lowest first. The points are evenly spaced around one stride, so point 128 is point 0 again.
+
+A *fit* stretches the template over one stride. It's seven signed numbers:
+
+| Field | Range | Meaning |
+|-|-|-|
+| 5 knots | -255 to 255 | How far ahead the template is, in 2048ths of a stride, at the start, at each quarter and at the end |
+| The scale, less 256 | The scale is 0 to 1023 | In 256ths |
+| The level | -65,535 to 65,535 | Added to the center |
+
+This is the prediction for sample `i` of a stride. `/` rounds down, even below 0, and `%` is never negative.
+
+    time    = i × (2^30 / duration)
+    q       = time / 2^28
+    phase   = time / 128 + knot[q] × 4096 + (knot[q + 1] - knot[q]) × (time / 2^16 % 4096)
+    p       = phase / 2^16 % 128
+    shape   = point[p] + ((point[p + 1] - point[p]) × (phase / 16 % 4096) + 2048) / 4096
+    prediction = center + level + (shape × scale + 128) / 256, limited to -32,768 to 32,767
+
 ## Corrections
 Every sample has a prediction and a correction. Its angle is `prediction + correction × (2 × tolerance + 1)`, limited to the range -32,768 to 32,767. A correction is at most 65,535 either way.
 
