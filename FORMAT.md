@@ -16,6 +16,8 @@ A leg is a series of *spans*. Each starts where the one before it ends, so a gap
 
 | Field | Form |
 |-|-|
+| Whether it has a template | A number, 0 or 1 |
+| The template, if it has one | 258 bytes |
 | The count of spans | A number |
 | The index | Two numbers for each span |
 | The bodies | One for each span, in order |
@@ -26,6 +28,7 @@ A span's first number is `4 × change + kind`. The change is its duration less t
 |-|-|-|
 | 0 | A stretch with no stride in it | Direct |
 | 1 | A stride | Direct |
+| 2 | A stride | A fit, and then the corrections. The leg must have a template |
 
 A **direct** body has the first sample in 2 bytes, lowest first, and then the corrections. That sample is the prediction for the whole span.
 

@@ -19,3 +19,5 @@
 - The samples before the first rise and after the last are a stretch.
 - A stretch is cut into spans of at most 512 samples. A cycle of over 65,536 samples is never a stride.
 - Legs start at the same moment, and may have different lengths or be empty.
+- A stride that's coded directly is still a stride, and counts in the timing. A tie in size goes to direct coding.
+- A leg's template is stored only if it saves more than its own 258 bytes, so a short clip may have none.

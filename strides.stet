@@ -10,6 +10,7 @@ import ./codec/numbers { put_number, read_number }
 import ./codec/span { max_duration }
 import ./codec/writer { write_leg }
 import ./gait/boundaries { Limits, find_spans }
+import ./gait/learning { learn_template }
 import ./gait/timing { pair_spans, summarize }
 
 pub type SpanSize = span.SpanSize
@@ -57,7 +58,8 @@ pub fn encode(legs: [List<i16>], options: Options) -> List<u8> {
 }
 
 fn encode_leg(samples: [i16], options: Options) -> List<u8> {
-  write_leg(samples, find_spans(samples, limits_of(options)), options.tolerance)
+  spans = find_spans(samples, limits_of(options))
+  write_leg(samples, spans, learn_template(samples, spans), options.tolerance)
 }
 
 // Options may allow durations that no span can have, which is the same as allowing all that it can.

@@ -4,6 +4,7 @@ import ./damage { Damaged }
 import ./numbers { from_zigzag, read_number }
 import ./packing { unpack }
 import ./span { Kind, Span, SpanSize, cover, max_duration }
+import ./template { Template, read_fit, read_template }
 import ./tolerance { Correction, apply_corrections }
 
 pub type Leg {
@@ -11,6 +12,7 @@ pub type Leg {
   pub readonly size: Size,
   pub readonly spans: List<Span>,
   tolerance: u16,
+  template: Template?,
   bodies: List<u8>,
   body_ends: List<Size>,
 }
@@ -18,6 +20,8 @@ pub type Leg {
 
 // Reads the leg that starts at `at`, and moves past it. It doesn't look inside the bodies.
 pub fn read_leg(bytes: [u8], edit at: Int, tolerance: u16) -> Leg fails Damaged {
+  has_template = read_number(bytes, edit at, 1) == 1
+  template = if has_template { some(read_template(bytes, edit at)) } else { none }
   var spans = List<Span>(), body_ends = List<Size>()
   var size: Size = 0, body_end: Size = 0, last_duration = 0
   for _ in 0..read_number(bytes, edit at, bytes.size) {
@@ -25,6 +29,7 @@ pub fn read_leg(bytes: [u8], edit at: Int, tolerance: u16) -> Leg fails Damaged 
 
     header = read_number(bytes, edit at, 8 * max_duration + 3)
     kind = Kind.all.get(header % 4) else fail :malformed
+    if kind is :template_stride and not has_template { fail :malformed }
     duration = SpanSize.of(last_duration + from_zigzag(header / 4)) else fail :malformed
     body_end += read_number(bytes, edit at, bytes.size - body_end)
     spans.push(Span { start: size, duration, kind })
@@ -35,7 +40,7 @@ pub fn read_leg(bytes: [u8], edit at: Int, tolerance: u16) -> Leg fails Damaged 
 
   bodies = bytes.slice(at, at + body_end) else fail :malformed
   at += body_end
-  Leg { size, spans, tolerance, bodies, body_ends }
+  Leg { size, spans, tolerance, template, bodies, body_ends }
 }
 
 // Unpacks the whole leg.
@@ -73,9 +78,16 @@ fn Leg.play_span(self, index: Size, edit out: [i16], edit corrections: [Correcti
   require index < @spans.size, out.size <= corrections.size
 
   body = @bodies[(if index == 0 { 0 } else { @body_ends[index - 1] })..@body_ends[index]]
-  out.fill(i16.wrap(body.le16(0) else fail :malformed))
-  if body.size > 2 {
-    unpack(body[2..], edit corrections[..out.size])
+  var at = 0
+  if @spans[index].kind is :template_stride and @template is some(template) {
+    template.predict(read_fit(body, edit at), edit out)
+  } else {
+    out.fill(i16.wrap(body.le16(0) else fail :malformed))
+    at = 2
+  }
+
+  if at < body.size {
+    unpack(body[at..], edit corrections[..out.size])
     apply_corrections(edit out, corrections[..out.size], @tolerance)
   }
 }

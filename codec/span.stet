@@ -4,7 +4,9 @@ pub const max_duration = 1 << 16
 pub type SpanSize = Int where 1 <= it <= max_duration
 
 // A stretch has no stride in it, as when the dog stands or shakes, and is always coded directly.
-pub type Kind = stretch | direct_stride
+// A stride that fits the template badly is coded directly too, but keeps its place in the timing.
+// A kind's position here is its number in a file.
+pub type Kind = stretch | direct_stride | template_stride
 
 // A part of one leg's recording. `start` and `duration` count samples.
 pub data Span { start: Size, duration: SpanSize, kind: Kind }

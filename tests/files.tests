@@ -5,7 +5,8 @@ const options = Options { rate: 100, tolerance: 2 }
 
 fn ramp(size: Size) -> List<i16> { List.filled_by(size, i => i16(i * i / 200)) }
 
-fn file_with(leg: [u8]) -> List<u8> { sealed(concat(["DOGS", [1, 100, 2, 1], leg])) }
+// A session of one leg, which has no template.
+fn file_with(leg: [u8]) -> List<u8> { sealed(concat(["DOGS", [1, 100, 2, 1, 0], leg])) }
 
 test "a file, worked by hand" {
   // One stretch of 3 samples has a body of 4 bytes, for the sample 258 and the corrections 0, 0, 1.
@@ -62,6 +63,7 @@ test "a refusal says why" {
 test "an impossible index is refused" {
   expect strides.open(file_with([1, 8, 2, 0, 0])) succeeds
   expect strides.open(file_with([1, 0, 2, 0, 0])) fails :malformed     // The duration is 0.
+  expect strides.open(file_with([1, 10, 2, 0, 0])) fails :malformed    // It needs a template.
   expect strides.open(file_with([1, 11, 2, 0, 0])) fails :malformed    // The kind is 3.
   expect strides.open(file_with([1, 8, 3, 0, 0])) fails :malformed     // The body passes the end.
   expect strides.open(file_with([1, 8, 2, 0, 0, 0])) fails :malformed  // A byte is left over.
