@@ -9,6 +9,9 @@ import ./span { SpanSize }
 pub const point_count = 128
 pub const template_bytes = 2 + 2 * point_count
 
+// How many samples are predicted at once.
+pub const lanes = 16
+
 pub const knot_count = 5
 pub const knot_units = 2048  // In a whole stride.
 pub const max_knot = 255     // Knots are 512 units apart, so the template never runs backward.
@@ -47,18 +50,36 @@ pub fn Template.new(center: i16, points: [i16; point_count]) -> Template {
 
 pub fn time_step(duration: SpanSize) -> i32 { i32((1 << 30) / duration) }
 
-pub inline fn Fit.phase_at(self, time: Time) -> Phase {
+pub fn Fit.phase_at(self, time: Time) -> Phase {
   quarter = Int(time >> 28)
-  (before, after) = (@knots[quarter], @knots[quarter + 1])
+  phase_between(@knots[quarter], @knots[quarter + 1], time)
+}
+
+inline fn phase_between(before: Knot, after: Knot, time: Time) -> Phase {
   (time >> 7) + before * 4096 + (after - before) * ((time >> 16) & 4095)
 }
 
-pub inline fn Template.angle_at(self, fit: Fit, time: Time) -> i16 {
-  phase = fit.phase_at(time)
-  pair = @pairs[Int((phase >> 16) & (point_count - 1))]
-  (before, after) = (i32(i16.wrap(pair)), pair >> 16)
-  shape = before + (((after - before) * ((phase >> 4) & 4095) + 2048) >> 12)
-  i16((i32(@center) + fit.level + ((shape * fit.scale + 128) >> 8)).clamp(-32_768, 32_767))
+// Predicts the angles at several times, one in each lane of a vector.
+pub inline fn Template.angles_at(self, fit: Fit, times: [Time; lanes]) -> [i32; lanes] {
+  var phases: [Phase; lanes] = [0; lanes], pairs = [i32(0); lanes], angles = [i32(0); lanes]
+  [a, b, c, d, e] = fit.knots
+  (befores, afters) = ([a, b, c, d], [b, c, d, e])
+  for k in 0..lanes {
+    quarter = Int(times[k] >> 28)
+    phases[k] = phase_between(befores[quarter], afters[quarter], times[k])
+  }
+
+  for k in 0..lanes {
+    pairs[k] = @pairs[Int((phases[k] >> 16) & (point_count - 1))]
+  }
+
+  for k in 0..lanes {
+    (before, after) = (i32(i16.wrap(pairs[k])), pairs[k] >> 16)
+    shape = before + (((after - before) * ((phases[k] >> 4) & 4095) + 2048) >> 12)
+    angles[k] = (i32(@center) + fit.level + ((shape * fit.scale + 128) >> 8)).clamp(-32_768, 32_767)
+  }
+
+  angles
 }
 
 // Fills `out` with the prediction for a stride of that many samples.
@@ -67,7 +88,27 @@ pub simd fn Template.predict(self, fit: Fit, edit out: [i16]) {
 
   simd.enable_gathers()
   step = time_step(out.size)
-  for i in 0..out.size { out[i] = @angle_at(fit, i32(i) * step) }
+  if out.size < lanes {
+    angles = @angles_at(fit, times_from(0, step))
+    for i in 0..out.size { out[i] = i16.wrap(angles[i]) }
+    return
+  }
+
+  for block in 0..out.size by lanes {
+    start = min(block, out.size - lanes)  // The last block overlaps the one before it.
+    angles = @angles_at(fit, times_from(start, step))
+    for k in 0..lanes { out[start + k] = i16.wrap(angles[k]) }
+  }
+}
+
+// A lane that's past the end of the stride wraps around to its start.
+inline fn times_from(start: Size, step: i32) -> [Time; lanes] {
+  var times: [Time; lanes] = [0; lanes]
+  for k in 0..lanes {
+    times[k] = (i32.wrap(start) *% step +% i32(k) *% step) & ((1 << 30) - 1)
+  }
+
+  times
 }
 
 pub fn Template.write(self, edit out: List<u8>) {

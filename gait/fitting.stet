@@ -8,7 +8,7 @@ import arrays
 import cpu/simd
 import ../codec/span { max_duration }
 import ../codec/template {
-  Fit, Template, Time, knot_count, knot_units, max_knot, max_level, max_scale, point_count,
+  Fit, Template, Time, knot_count, knot_units, lanes, max_knot, max_level, max_scale, point_count,
   time_step, unit_scale,
 }
 
@@ -49,8 +49,11 @@ pub simd fn Fitter.fit(self, stride: [i16]) -> Fit {
 
   var fit = Fit {}, errors = [F32(0); probe_count]
   for _ in 0..max_steps {
-    for probe in 0..probe_count {
-      errors[probe] = F32(targets[probe] - @template.angle_at(fit, times[probe]))
+    for start in 0..probe_count by lanes {
+      var block: [Time; lanes] = [0; lanes]
+      for k in 0..lanes { block[k] = times[start + k] }
+      angles = @template.angles_at(fit, block)
+      for k in 0..lanes { errors[start + k] = F32(targets[start + k] - angles[k]) }
     }
 
     before = fit
