@@ -4,6 +4,7 @@
 pub module
 
 import crc
+import parallel
 import ./codec/damage
 import ./codec/leg { read_leg }
 import ./codec/numbers { put_number, read_number }
@@ -52,7 +53,7 @@ pub fn encode(legs: [List<i16>], options: Options) -> List<u8> {
   put_number(edit out, options.rate)
   put_number(edit out, options.tolerance)
   put_number(edit out, legs.size)
-  for samples in legs { out.extend(encode_leg(samples, options)) }
+  for packed in parallel.map(legs, samples => encode_leg(samples, options)) { out.extend(packed) }
   out.put_le32(crc.crc32(0, out))
   out
 }

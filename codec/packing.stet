@@ -63,8 +63,8 @@ pub simd fn Packer.plan(edit self, corrections: [Correction]) {
   } else {
     @layout = :dense
     @code_width = rice_width(total, count, max_code_width)
-    bits = 8
-    for code in @codes { bits += rice_size(code, @code_width) }
+    bits = 8 + count * (1 + @code_width)
+    for code in @codes { bits += code >> @code_width }
   }
 
   @byte_count = (bits + 7) / 8

@@ -120,11 +120,21 @@ fn neighbors<T>(items: [T], index: Size, reach: Size) -> [T] {
   items[max(index - reach, 0)..min(index + reach + 1, items.size)]
 }
 
-fn median<T>(items: [T], value_of: fn(T) -> Int) -> Int {
-  require 0 < items.size <= 2 * cycle_reach + 1
+// The upper median is the largest value that has at most half of the others below it. Counting
+// those in a vector is several times as fast as sorting, whose branches can't be predicted.
+simd fn median<T>(items: [T], value_of: fn(T) -> Int) -> Int {
+  require 0 < items.size <= 16
 
-  var values = [0; 2 * cycle_reach + 1]
-  for i, item in items { values[i] = value_of(item) }
-  values[..items.size].sort()
-  values[items.size / 2]
+  var values = [i32.max_value(); 16], ranks = [i32(0); 16]
+  for i, item in items { values[i] = i32(value_of(item)) }
+  for value in values[..items.size] {
+    for k in 0..16 { ranks[k] +%= i32(Int(value < values[k])) }
+  }
+
+  var best = i32.min_value()
+  for k in 0..16 {
+    best = max(best, if ranks[k] <= i32(items.size / 2) { values[k] } else { i32.min_value() })
+  }
+
+  best
 }
