@@ -79,6 +79,9 @@ fn sample_count(duration: Duration, rate: Rate) -> Size {
 
 // Tests the checksum and reads each leg's timing, without unpacking any samples.
 pub fn open(bytes: [u8]) -> Session fails Damaged {
+  claim never panics
+  claim terminates
+
   contents = checked_contents(bytes)
   var at = 0
   rate = Rate.of(read_number(contents, edit at, 1 << 32)) else fail :malformed
