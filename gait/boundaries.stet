@@ -15,14 +15,14 @@ pub fn find_spans(samples: [i16], limits: Limits) -> List<Span> {
   claim cover(result, samples.size)
 
   var spans = List<Span>(), covered: Size = 0
-  for cycle in usual_cycles(cycles_between(find_rises(samples, limits), limits)) {
+  cycles = usual_cycles(cycles_between(find_rises(samples, limits), limits))
+  for i, cycle in cycles {
     invariant covered <= samples.size and cover(spans, covered)
+    invariant covered == if i == 0 { 0 } else { cycles[i - 1].end() }
 
-    end = cycle.start + cycle.duration
-    if cycle.start < covered or end > samples.size { panic("the cycles are in order") }
     add_stretches(edit spans, covered, cycle.start)
     spans.push(Span { start: cycle.start, duration: cycle.duration, kind: :direct_stride })
-    covered = end
+    covered = cycle.end()
   }
 
   add_stretches(edit spans, covered, samples.size)
@@ -33,6 +33,10 @@ pub fn find_spans(samples: [i16], limits: Limits) -> List<Span> {
 type Window { start: Size, end: Size, middle: Int, swing: Int }
 
 simd fn moving_windows(samples: [i16], limits: Limits) -> List<Window> {
+  claim every window in result { window.end <= samples.size }
+  claim every i in 1..result.size { result[i - 1].end <= result[i].start }
+  claim every window in result { window.start <= window.end and 0 <= window.swing }
+
   var windows = List<Window>()
   for start in 0..samples.size by limits.longest {
     end = min(start + limits.longest, samples.size)
@@ -53,9 +57,14 @@ simd fn moving_windows(samples: [i16], limits: Limits) -> List<Window> {
 // A rise has to go from the bottom third of the range to the top third, so that noise or a small
 // second bump doesn't split a stride. Returns the last crossing of the middle in each.
 fn find_rises(samples: [i16], limits: Limits) -> List<Size> {
+  claim result.is_sorted() and every rise in result { rise <= samples.size }
+
   windows = moving_windows(samples, limits)
   var rises = List<Size>(), was_low = false, crossing: Size = 0
   for index, window in windows {
+    invariant crossing <= if index == 0 { 0 } else { windows[index - 1].end }
+    invariant rises.is_sorted() and every rise in rises { rise <= crossing }
+
     // Medians keep a violent shake from hiding the strides around it. The middle's reaches equally
     // far each way, or it would lag behind a drifting sensor.
     even_reach = min(window_reach, min(index, windows.size - 1 - index))
@@ -63,6 +72,9 @@ fn find_rises(samples: [i16], limits: Limits) -> List<Size> {
     margin = median(neighbors(windows, index, window_reach), each => each.swing) / 6
     var at = window.start
     while at < window.end {
+      invariant crossing <= at <= window.end
+      invariant rises.is_sorted() and every rise in rises { rise <= crossing }
+
       if not was_low {
         while at < window.end and samples[at] >= middle - margin { at += 1 }
         was_low = at < window.end
@@ -86,10 +98,24 @@ fn find_rises(samples: [i16], limits: Limits) -> List<Size> {
 // The time from one rise to the next.
 type Cycle { start: Size, duration: SpanSize }
 
+fn Cycle.end(self) -> Int { @start + @duration }
+
+spec fn are_in_order(cycles: [Cycle]) -> Bool {
+  every j in 0..cycles.size {
+    every i in 0..j { cycles[i].end() <= cycles[j].start }
+  }
+}
+
 // Rises that come too quickly are part of a shake, so no stride starts or ends at one of them.
 fn cycles_between(rises: [Size], limits: Limits) -> List<Cycle> {
+  proved require rises.is_sorted()
+  claim are_in_order(result)
+  claim every cycle in result { cycle.end() <= rises[rises.size - 1] }
+
   var cycles = List<Cycle>()
   for i in 1..rises.size {
+    invariant are_in_order(cycles) and every cycle in cycles { cycle.end() <= rises[i - 1] }
+
     duration = rises[i] - rises[i - 1]
     follows_shake = i >= 2 and rises[i - 1] - rises[i - 2] < limits.shortest
     meets_shake = i + 1 < rises.size and rises[i + 1] - rises[i] < limits.shortest
@@ -105,8 +131,13 @@ fn cycles_between(rises: [Size], limits: Limits) -> List<Cycle> {
 // Drops the cycles that are nearer to half or double the usual duration than any step would be.
 // Those are scraps of a shake, or two strides that ran together.
 fn usual_cycles(cycles: [Cycle]) -> List<Cycle> {
+  proved require are_in_order(cycles)
+  claim are_in_order(result) and every cycle in result { cycles.has(cycle) }
+
   var kept = List<Cycle>()
   for index, cycle in cycles {
+    invariant are_in_order(kept) and every earlier in kept { cycles[..index].has(earlier) }
+
     usual = median(neighbors(cycles, index, cycle_reach), each => each.duration)
     if 3 * usual <= 5 * cycle.duration and 3 * cycle.duration <= 5 * usual { kept.push(cycle) }
   }
