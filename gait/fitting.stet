@@ -4,7 +4,6 @@
 // equations are solved once for a leg, and a step is only seven dot products. A poor fit costs
 // bytes and never accuracy, since the corrections are found afterward.
 
-import arrays
 import cpu/simd
 import ../codec/span { max_duration }
 import ../codec/template {
@@ -32,7 +31,11 @@ pub type Fitter {
 }
 
 pub fn Fitter.new(template: Template) -> Fitter {
-  weights = arrays.map(pseudo_inverse(slopes(template)), row => arrays.map(row, x => F32(x)))
+  var weights = [[F32(0); probe_count]; unknown_count]
+  for unknown, row in pseudo_inverse(slopes(template)) {
+    for probe, weight in row { weights[unknown][probe] = F32(weight) }
+  }
+
   Fitter { template, weights }
 }
 

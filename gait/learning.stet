@@ -1,6 +1,5 @@
 // Learns a leg's typical stride from a few of its strides, taken evenly from the whole session.
 
-import arrays
 import ../codec/span { Span }
 import ../codec/template { Fit, Template, point_count, time_step, unit_scale }
 import ./fitting { Fitter }
@@ -89,7 +88,12 @@ fn misfit_of(fitter: Fitter, stride: [i16]) -> Misfit {
 
 // A point that's too far from the center to store is left to the corrections.
 fn rounded(points: [F64; point_count]) -> [i16; point_count] {
-  arrays.map(points, point => i16(point.round().to_int_clamped(-32_768, 32_767)))
+  var whole = [i16(0); point_count]
+  for i, point in points {
+    whole[i] = i16(point.round().to_int_clamped(-32_768, 32_767))
+  }
+
+  whole
 }
 
 fn median(edit values: [Int]) -> Int {
