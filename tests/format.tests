@@ -57,5 +57,6 @@ const sample_file: [u8] = embed "walk.dogs"
 test "a stored session is still read the same" {
   (plain, leg) = (plain_read(sample_file)[0], strides.open(sample_file).legs[0])
   expect leg.samples() == plain.samples and leg.size == 6000
+  expect plain.samples.sum(sample => Int(sample)) == 72_329_933
   for kind in strides.Kind.all { expect leg.spans.any(span => span.kind == kind) }
 }
