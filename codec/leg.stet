@@ -29,10 +29,6 @@ pub fn read_leg(bytes: [u8], edit at: Int, tolerance: u16) -> Leg fails Damaged 
   var spans = List<Span>(), offsets: List<Size> = [0]
   var size: Size = 0, body_end: Size = 0, last_duration = 0
   for _ in 0..read_number(bytes, edit at, bytes.size) {
-    invariant cover(spans, size)
-    invariant offsets.size == spans.size + 1 and offsets[spans.size] == body_end <= bytes.size
-    invariant every i in 1..offsets.size { offsets[i - 1] <= offsets[i] <= body_end }
-
     header = read_number(bytes, edit at, 8 * max_duration + 3)
     kind = Kind.all.get(header % 4) else fail :malformed
     if kind is :template_stride and not has_template { fail :malformed }

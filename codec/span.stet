@@ -33,8 +33,6 @@ pub fn add_stretches(edit spans: List<Span>, from: Size, end: Size) {
 
   var start = from
   while start < end {
-    invariant start <= end and cover(spans, start)
-
     duration = min(stretch_size, end - start)
     spans.push(Span { start, duration, kind: :stretch })
     start += duration

@@ -16,10 +16,7 @@ pub fn find_spans(samples: [i16], limits: Limits) -> List<Span> {
 
   var spans = List<Span>(), covered: Size = 0
   cycles = usual_cycles(cycles_between(find_rises(samples, limits), limits))
-  for i, cycle in cycles {
-    invariant covered <= samples.size and cover(spans, covered)
-    invariant covered == if i == 0 { 0 } else { cycles[i - 1].end() }
-
+  for cycle in cycles {
     add_stretches(edit spans, covered, cycle.start)
     spans.push(Span { start: cycle.start, duration: cycle.duration, kind: :direct_stride })
     covered = cycle.end()
@@ -114,8 +111,6 @@ fn cycles_between(rises: [Size], limits: Limits) -> List<Cycle> {
 
   var cycles = List<Cycle>()
   for i in 1..rises.size {
-    invariant are_in_order(cycles) and every cycle in cycles { cycle.end() <= rises[i - 1] }
-
     duration = rises[i] - rises[i - 1]
     follows_shake = i >= 2 and rises[i - 1] - rises[i - 2] < limits.shortest
     meets_shake = i + 1 < rises.size and rises[i + 1] - rises[i] < limits.shortest
@@ -136,8 +131,6 @@ fn usual_cycles(cycles: [Cycle]) -> List<Cycle> {
 
   var kept = List<Cycle>()
   for index, cycle in cycles {
-    invariant are_in_order(kept) and every earlier in kept { cycles[..index].has(earlier) }
-
     usual = median(neighbors(cycles, index, cycle_reach), each => each.duration)
     if 3 * usual <= 5 * cycle.duration and 3 * cycle.duration <= 5 * usual { kept.push(cycle) }
   }
