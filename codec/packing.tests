@@ -49,8 +49,9 @@ test "bytes that are cut short, too long or impossible are refused" {
   bytes = packed([5, -300, 7, 2000, 0, 1])
   for size in 1..bytes.size { expect unpacked(bytes[..size], 6) fails :malformed }
   expect unpacked(bytes + [0], 6) fails :malformed
-  expect unpacked([3, 1], 1) fails :malformed                      // The order is 3.
-  expect unpacked([20 << 2, 1, 0, 0], 1) fails :malformed          // The width is 20.
-  expect unpacked([19 << 2, 1, 0, 8], 1) fails :malformed          // The correction is 131,072.
+  expect unpacked([128], 1) fails :malformed  // It's sparse, and has no width for its gaps.
+  expect unpacked([3, 1], 1) fails :malformed  // The order is 3.
+  expect unpacked([20 << 2, 1, 0, 0], 1) fails :malformed  // The width is 20.
+  expect unpacked([19 << 2, 1, 0, 8], 1) fails :malformed  // The correction is 131,072.
   expect unpacked([128, 0b1_110_0001, 0b010], 5) fails :malformed  // The gap passes the end.
 }

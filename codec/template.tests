@@ -48,3 +48,8 @@ test "a fit that's out of range is refused" {
   bytes: [u8] = each([0xff, 3, 0, 0, 0, 0, 0, 0], [0, 0, 0, 0, 0, 0x81, 4, 0])
   expect read_fit(bytes, edit at) fails :malformed
 }
+
+test "a template that's cut short is refused" {
+  var at = 0
+  expect read_template(List.filled(template_bytes - 1, u8(0)), edit at) fails :malformed
+}

@@ -60,6 +60,10 @@ test "a refusal says why" {
   expect strides.open(sealed(concat(["DOGS", [1, 0, 2, 0]]))) fails :malformed  // The rate is 0.
 }
 
+test "a refusal can be shown" {
+  expect "{strides.Damaged.unknown_version(2)}".contains("version 2")
+}
+
 test "an impossible index is refused" {
   expect strides.open(file_with([1, 8, 2, 0, 0])) succeeds
   expect strides.open(file_with([1, 0, 2, 0, 0])) fails :malformed     // The duration is 0.
