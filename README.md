@@ -57,7 +57,7 @@ The dog is made up, with 0.12° of sensor noise, and no real recording has been 
 - Whatever was predicted for a sample, its correction brings it within tolerance. That the file gives back the same predictions and corrections is only tested.
 - The strides and stretches that the encoder finds lie end to end and cover the leg exactly once, and so do those of any leg that opens. That they're the same ones is only tested.
 - No bytes can make `open`, `play` or `samples` crash or loop forever, short of running out of memory. If they succeed, `play` reports and `samples` returns the right number of samples.
-- A stride keeps its template coding only if those bytes are fewer than the size worked out for direct coding. That size is only tested.
+- The step that tries a stride against the template keeps those bytes only if they're fewer than the direct size that it's given. Working out that size, and recording the choice, are only tested.
 - In each pair from `pair_strides`, both are strides, and the other starts during the reference. That no pair is missed is only tested.
 
 ## What's only tested
