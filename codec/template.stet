@@ -2,8 +2,10 @@
 // arithmetic, which is all in integers so that every machine plays the same samples.
 
 import cpu/simd
+import cpu/simd512
 import ./damage { Damaged }
 import ./numbers { from_zigzag, put_number, read_number, zigzag }
+import ./rows { Row, halves, load, pair_products, row, row_size, store }
 import ./span { SpanSize }
 
 pub const point_count = 128
@@ -23,13 +25,60 @@ pub type Knot = i32 where -max_knot <= it <= max_knot
 pub type Scale = i32 where 0 <= it <= max_scale
 pub type Level = i32 where -max_level <= it <= max_level
 
-pub data Fit { knots: [Knot; knot_count] = [0; knot_count], scale: Scale = 256, level: Level = 0 }
+// A fit is one vector, which has the knots, then these two, and then a 0.
+pub const scale_lane = knot_count
+pub const level_lane = knot_count + 1
+
+pub type FitNumbers = [Level; 8]
+
+const lowest: FitNumbers = [-max_knot, -max_knot, -max_knot, -max_knot, -max_knot, 0, -max_level, 0]
+
+const highest: FitNumbers = [
+  max_knot,
+  max_knot,
+  max_knot,
+  max_knot,
+  max_knot,
+  max_scale,
+  max_level,
+  0,
+]
+
+pub type Fit { pub readonly numbers: FitNumbers }
+  where every k in 0..8 { lowest[k] <= numbers[k] <= highest[k] }
+
+pub inline fn Fit.new(
+  knots: [Knot; knot_count] = [0; knot_count],
+  scale: Scale = unit_scale,
+  level: Level = 0,
+) -> Fit {
+  [a, b, c, d, e] = knots
+  Fit { numbers: [a, b, c, d, e, scale, level, 0] }
+}
+
+// Stops each number at the end of the format's range.
+pub inline fn Fit.nearest(numbers: FitNumbers) -> Fit {
+  Fit { numbers: row(k => min(max(numbers[k], lowest[k]), highest[k])) }
+}
+
+pub inline fn Fit.knots(self) -> [Knot; knot_count] {
+  [@numbers[0], @numbers[1], @numbers[2], @numbers[3], @numbers[4]]
+}
+
+pub inline fn Fit.scale(self) -> Scale { @numbers[scale_lane] }
+
+pub inline fn Fit.level(self) -> Level { @numbers[level_lane] }
 
 // How much of a stride has passed, out of 2^30.
-pub type Time = i32 where 0 <= it < 1 << 30
+pub type Time = i32 where 0 <= it <= last_time
+
+const last_time = (1 << 30) - 1
 
 // A place in the template. Its points are 2^16 apart, and it repeats.
 pub type Phase = i32 where -(1 << 24) <= it <= 1 << 24
+
+// The difference between two of these fits in 16 bits, and so does one that's doubled.
+type NarrowPoint = i16 where -16_383 <= it <= 16_383
 
 pub type Template {
   pub readonly center: i16,
@@ -37,6 +86,10 @@ pub type Template {
 
   // Each point with the next in its high half, so that one load fetches both.
   pairs: [i32; point_count],
+
+  // If every point is narrow, these are the even ones and the odd ones.
+  is_narrow: Bool,
+  narrow_points: [[NarrowPoint; point_count / 2]; 2],
 }
 
 pub fn Template.new(center: i16, points: [i16; point_count]) -> Template {
@@ -45,14 +98,24 @@ pub fn Template.new(center: i16, points: [i16; point_count]) -> Template {
     pairs[i] = i32(Int(points[(i + 1) % point_count]) * 65_536 + Int(u16.wrap(points[i])))
   }
 
-  Template { center, points, pairs }
+  var is_narrow = true
+  var narrow_points: [[NarrowPoint; point_count / 2]; 2] = [[0; point_count / 2]; 2]
+  for i, point in points {
+    if NarrowPoint.of(point) is some(narrow) {
+      narrow_points[i % 2][i / 2] = narrow
+    } else {
+      is_narrow = false
+    }
+  }
+
+  Template { center, points, pairs, is_narrow, narrow_points }
 }
 
 pub fn time_step(duration: SpanSize) -> i32 { i32((1 << 30) / duration) }
 
 pub fn Fit.phase_at(self, time: Time) -> Phase {
   quarter = Int(time >> 28)
-  phase_between(@knots[quarter], @knots[quarter + 1], time)
+  phase_between(@numbers[quarter], @numbers[quarter + 1], time)
 }
 
 inline fn phase_between(before: Knot, after: Knot, time: Time) -> Phase {
@@ -62,7 +125,7 @@ inline fn phase_between(before: Knot, after: Knot, time: Time) -> Phase {
 // Predicts the angles at several times, one in each lane of a vector.
 pub inline fn Template.angles_at(self, fit: Fit, times: [Time; lanes]) -> [i32; lanes] {
   var phases: [Phase; lanes] = [0; lanes], pairs = [i32(0); lanes], angles = [i32(0); lanes]
-  [a, b, c, d, e] = fit.knots
+  [a, b, c, d, e] = fit.knots()
   (befores, afters) = ([a, b, c, d], [b, c, d, e])
   for k in 0..lanes {
     quarter = Int(times[k] >> 28)
@@ -76,7 +139,8 @@ pub inline fn Template.angles_at(self, fit: Fit, times: [Time; lanes]) -> [i32; 
   for k in 0..lanes {
     (before, after) = (i32(i16.wrap(pairs[k])), pairs[k] >> 16)
     shape = before + (((after - before) * ((phases[k] >> 4) & 4095) + 2048) >> 12)
-    angles[k] = (i32(@center) + fit.level + ((shape * fit.scale + 128) >> 8)).clamp(-32_768, 32_767)
+    angles[k] =
+      (i32(@center) + fit.level() + ((shape * fit.scale() + 128) >> 8)).clamp(-32_768, 32_767)
   }
 
   angles
@@ -105,10 +169,109 @@ pub simd fn Template.predict(self, fit: Fit, edit out: [i16]) {
 inline fn times_from(start: Size, step: i32) -> [Time; lanes] {
   var times: [Time; lanes] = [0; lanes]
   for k in 0..lanes {
-    times[k] = (i32.wrap(start) *% step +% i32(k) *% step) & ((1 << 30) - 1)
+    times[k] = (i32.wrap(start) *% step +% i32(k) *% step) & last_time
   }
 
   times
+}
+
+// Whether the prediction can be worked out in 16-bit lanes, as it nearly always can.
+pub inline fn Template.is_narrow_for(self, fit: Fit) -> Bool {
+  @is_narrow and fit.scale() < 2 * unit_scale and -32_768 <= i32(@center) + fit.level() <= 32_767
+}
+
+// A fit, laid out for vectors.
+pub type NarrowFit {
+  // Each quarter's first knot, with the distance to its second in the high half.
+  quarters: [u32; lanes],
+
+  // The scale less 1, in 32,768ths.
+  gains: Row,
+  levels: Row,
+}
+
+pub inline fn Template.narrow_fit(self, fit: Fit) -> NarrowFit {
+  require @is_narrow_for(fit)
+
+  numbers: FitNumbers = load(fit.numbers, 0)
+  next: FitNumbers = row(k => numbers[(k + 1) % 8])
+  pairs: [u32; 8] = row(k => u32.wrap(((next[k] - numbers[k]) <<% 16) | (numbers[k] & 0xffff)))
+  NarrowFit {
+    quarters: row(k => pairs[k % 4]),
+    gains: [i16((fit.scale() - unit_scale) * 128); row_size],
+    levels: [i16(i32(@center) + fit.level()); row_size],
+  }
+}
+
+// Does the work of two calls of `angles_at`, one for the even lanes and one for the odd.
+pub inline fn Template.narrow_angles_at(
+  self,
+  fit: NarrowFit,
+  even_times: [Time; lanes],
+  odd_times: [Time; lanes],
+) -> Row {
+  (even, odd) = (fit.phases_at(even_times), fit.phases_at(odd_times))
+
+  // A phase lies between an even point and an odd one, so each is found among only 64. The offset
+  // is from the even one, in 32,768ths of a point.
+  offsets = halves(row(k => ((even[k] >> 1) & 0xfff8) | ((odd[k] <<% 15) & 0xfff8_0000)))
+  odd_places = halves(row(k => (even[k] >> 17) | ((odd[k] >> 1) & 0xffff_0000)))
+  even_places: Row = row(k => odd_places[k] -% (offsets[k] >> 15))
+  from: [NarrowPoint; row_size] = row(k => @narrow_points[0][Int(even_places[k] & 63)])
+  to: [NarrowPoint; row_size] = row(k => @narrow_points[1][Int(odd_places[k] & 63)])
+  shapes: [NarrowPoint; row_size] = row(k => between(from[k], to[k], offsets[k]))
+  scaled: Row = row(k => shapes[k] + part_of(shapes[k], fit.gains[k]))
+  row(k => scaled[k].saturating_add(fit.levels[k]))
+}
+
+// The template repeats, so these may wrap.
+inline fn NarrowFit.phases_at(self, times: [Time; lanes]) -> [u32; lanes] {
+  knots = halves(row(k => @quarters[Int(times[k] >> 28)]))
+  leads = pair_products(knots, halves(row(k => (u32(times[k]) & 0x0fff_0000) | 4096)))
+  row(k => u32.wrap((times[k] >> 7) +% leads[k]))
+}
+
+// The distance is made negative, since 32,768 has no other form in 16 bits.
+inline fn between(from: NarrowPoint, to: NarrowPoint, offset: i16) -> NarrowPoint {
+  from + part_of(from - to, min(offset, 0 -% offset))
+}
+
+inline fn part_of(whole: i16, part: i16) -> i16 {
+  require whole > -32_768
+
+  i16((i32(whole) * i32(part) + 16_384) >> 15)
+}
+
+// The times of a row of a stride's samples. Those past its end wrap around to its start.
+pub type RowTimes { pub readonly even: [Time; lanes], step: i32 }
+
+pub inline fn RowTimes.new(duration: SpanSize) -> RowTimes {
+  step = time_step(duration)
+  RowTimes { even: row(k => (i32(2 * k) *% step) & last_time), step }
+}
+
+pub inline fn RowTimes.odd(self) -> [Time; lanes] { row(k => (@even[k] +% @step) & last_time) }
+
+pub inline fn RowTimes.advance(edit self) {
+  @even = row(k => (@even[k] +% @step *% row_size) & last_time)
+}
+
+// Predicts a stride as `predict` does, and may spoil the rest of its last row.
+pub inline fn Template.predict_rows(self, fit: Fit, duration: SpanSize, edit out: [i16]) {
+  require duration + row_size <= out.size
+
+  simd512.enable()
+  if not @is_narrow_for(fit) {
+    @predict(fit, edit out[..duration])
+    return
+  }
+
+  narrow = @narrow_fit(fit)
+  var times = RowTimes(duration)
+  for at in 0..duration by row_size {
+    store(edit out, at, @narrow_angles_at(narrow, times.even, times.odd()))
+    times.advance()
+  }
 }
 
 pub fn Template.write(self, edit out: List<u8>) {
@@ -126,22 +289,20 @@ pub fn read_template(bytes: [u8], edit at: Int) -> Template fails Damaged {
 }
 
 pub fn Fit.write(self, edit out: List<u8>) {
-  for knot in @knots { put_number(edit out, zigzag(knot)) }
-  put_number(edit out, zigzag(@scale - unit_scale))
-  put_number(edit out, zigzag(@level))
+  for knot in @knots() { put_number(edit out, zigzag(knot)) }
+  put_number(edit out, zigzag(@scale() - unit_scale))
+  put_number(edit out, zigzag(@level()))
 }
 
 pub fn read_fit(bytes: [u8], edit at: Int) -> Fit fails Damaged {
   claim if succeeds { 0 <= at <= bytes.size }
 
-  var fit = Fit {}
-  for edit knot in fit.knots {
+  var knots: [Knot; knot_count] = [0; knot_count]
+  for edit knot in knots {
     knot = i32(from_zigzag(read_number(bytes, edit at, 2 * max_knot)))
   }
 
   scale = unit_scale + from_zigzag(read_number(bytes, edit at, 2 * (max_scale - unit_scale)))
   if scale < 0 { fail :malformed }
-  fit.scale = i32(scale)
-  fit.level = i32(from_zigzag(read_number(bytes, edit at, 2 * max_level)))
-  fit
+  Fit(knots, i32(scale), i32(from_zigzag(read_number(bytes, edit at, 2 * max_level))))
 }

@@ -4,7 +4,7 @@ import ../gait/fitting { Fitter }
 import ./numbers { put_number, zigzag }
 import ./packing { Packer }
 import ./span { Kind, Span, max_duration }
-import ./template { Template, template_bytes }
+import ./template { Fit, Template, template_bytes }
 import ./tolerance { Correction, find_corrections }
 
 // The template is left out unless it saves more than its own size.
@@ -33,12 +33,15 @@ fn write_spans(
 ) -> Int {
   var coder = Coder { tolerance }, last_duration = 0, saved = 0
   put_number(edit out, spans.size)
-  for span in spans {
+  fits = fitter.map(known => known.fit_all(samples, spans)) else []
+  for i, span in spans {
     part = samples[span.start..span.end()]
     body_start = coder.bodies.size
     direct_size = coder.plan_direct(part)
     var kind: Kind = if span.is_stride() { :direct_stride } else { :stretch }
-    if span.is_stride() and fitter is some(known) and coder.try_template(part, known, direct_size) {
+    if span.is_stride()
+        and fitter is some(known)
+        and coder.try_template(part, known.template, fits[i], direct_size) {
       kind = :template_stride
     } else {
       coder.write_direct(part[0])
@@ -82,7 +85,13 @@ fn Coder.write_direct(edit self, first_sample: i16) {
 }
 
 // Writes the stride against the template, and takes that back unless it beats the direct coding.
-fn Coder.try_template(edit self, stride: [i16], fitter: Fitter, direct_size: Int) -> Bool {
+fn Coder.try_template(
+  edit self,
+  stride: [i16],
+  template: Template,
+  fit: Fit,
+  direct_size: Int,
+) -> Bool {
   require 1 <= stride.size <= max_duration
   claim if result {
     @bodies.size - old @bodies.size < direct_size
@@ -91,8 +100,7 @@ fn Coder.try_template(edit self, stride: [i16], fitter: Fitter, direct_size: Int
   }
 
   size = stride.size
-  fit = fitter.fit(stride)
-  fitter.template.predict(fit, edit @predicted[..size])
+  template.predict(fit, edit @predicted[..size])
   find_corrections(stride, @predicted[..size], @tolerance, edit @corrections[..size])
   @fitted.plan(@corrections[..size])
 

@@ -5,10 +5,12 @@
 // bytes and never accuracy, since the corrections are found afterward.
 
 import cpu/simd
-import ../codec/span { max_duration }
+import cpu/simd512
+import ../codec/rows { Row, halves, load, pair_products, row, row_size, store }
+import ../codec/span { Span, SpanSize }
 import ../codec/template {
-  Fit, Template, Time, knot_count, knot_units, lanes, max_knot, max_level, max_scale, point_count,
-  time_step, unit_scale,
+  Fit, FitNumbers, Template, Time, knot_count, knot_units, lanes, level_lane, max_level, max_scale,
+  point_count, scale_lane, time_step, unit_scale,
 }
 
 // A stride is fitted on this many of its samples, however long it is.
@@ -16,69 +18,240 @@ const probe_count = 64
 const max_steps = 8
 const damping = 0.5
 
-// The unknowns are the knots, and then these two.
-const scale_unknown = knot_count
-const level_unknown = knot_count + 1
+// The unknowns are the knots, the scale and the level.
 const unknown_count = knot_count + 2
 
-type Row = [F64; probe_count]
+type Slopes = [F64; probe_count]
+
+// A batch takes each step together, so that the processor always has another stride to work on.
+const batch_size = 32
 
 pub type Fitter {
   pub readonly template: Template,
 
-  // How far to move each unknown for an error of 1 at each probe.
-  weights: [[F32; probe_count]; unknown_count],
+  // How far to move each unknown for an error of 1 at each probe. A vector has eight probes of one
+  // unknown, and then the same probes of the next.
+  weights: [[[F32; lanes]; 4]; probe_count / 8],
 }
 
 pub fn Fitter.new(template: Template) -> Fitter {
-  var weights = [[F32(0); probe_count]; unknown_count]
-  for unknown, row in pseudo_inverse(slopes(template)) {
-    for probe, weight in row { weights[unknown][probe] = F32(weight) }
+  var weights = [[[F32(0); lanes]; 4]; probe_count / 8]
+  for unknown, by_probe in pseudo_inverse(slopes(template)) {
+    for probe, weight in by_probe {
+      weights[probe / 8][unknown / 2][unknown % 2 * 8 + probe % 8] = F32(weight)
+    }
   }
 
   Fitter { template, weights }
 }
 
-pub simd fn Fitter.fit(self, stride: [i16]) -> Fit {
-  require 1 <= stride.size <= max_duration
+// Something for each probe. A row has 16 of them in its even lanes, and the next 16 in its odd
+// ones.
+type ProbeRows = [Row; 2]
+type ProbeTimes = [[Time; lanes]; 4]
 
-  simd.enable_gathers()
-  step = time_step(stride.size)
-  var times: [Time; probe_count] = [0; probe_count], targets = [i32(0); probe_count]
-  for probe in 0..probe_count {
-    at = (2 * probe + 1) * stride.size / (2 * probe_count)
-    (times[probe], targets[probe]) = (i32(at) * step, i32(stride[at]))
-  }
+// What all strides of one duration have in common.
+type Probes {
+  duration: Size = 0,
+  times: ProbeTimes = [[0; lanes]; 4],
 
-  var fit = Fit {}, errors = [F32(0); probe_count]
-  for _ in 0..max_steps {
-    for start in 0..probe_count by lanes {
-      var block: [Time; lanes] = [0; lanes]
-      for k in 0..lanes { block[k] = times[start + k] }
-      angles = @template.angles_at(fit, block)
-      for k in 0..lanes { errors[start + k] = F32(targets[start + k] - angles[k]) }
-    }
-
-    before = fit
-    fit.scale = moved(fit.scale, dot(@weights[scale_unknown], errors), 0, max_scale)
-    fit.level = moved(fit.level, dot(@weights[level_unknown], errors), -max_level, max_level)
-
-    // A bigger stride has steeper slopes, so its knots have less far to move.
-    steepness = F32(max(fit.scale, unit_scale / 4)) / F32(unit_scale)
-    var largest_move = (fit.scale - before.scale).abs()
-    for k, edit knot in fit.knots {
-      knot = moved(knot, dot(@weights[k], errors) / steepness, -max_knot, max_knot)
-      largest_move = max(largest_move, (knot - before.knots[k]).abs())
-    }
-
-    // Each step is a small part of the last, so the next would round to nothing.
-    if largest_move <= 3 { break }
-  }
-
-  fit
+  // Which samples they are, counting from the stride's start in one row and its middle in the
+  // other.
+  places: [[u16; row_size]; 2] = [[0; row_size]; 2],
+  unstretched: ProbeRows = [[0; row_size]; 2],
 }
 
-// Stops at the end of the format's range.
+// A stride that's being fitted.
+type Trial {
+  times: ProbeTimes = [[0; lanes]; 4],
+  targets: [[Angle; lanes]; 4] = [[0; lanes]; 4],
+  errors: [F32; probe_count] = [0.0; probe_count],
+  moves: [F32; 8] = [0.0; 8],
+  fit: Fit = Fit(),
+}
+
+type Angle = i32 where -32_768 <= it <= 32_767
+type Slot = Int where 0 <= it < batch_size
+
+// Returns a fit for each span. A stretch's means nothing.
+pub simd fn Fitter.fit_all(self, samples: [i16], spans: [Span]) -> List<Fit> {
+  simd512.enable()
+  var fits = List<Fit>(), recent = [Probes {}; 32]
+  var trials = [Trial {}; batch_size]
+  fits.reserve(spans.size)
+  for batch in spans.chunks(batch_size) {
+    var unsettled: u32 = 0, fetched = batch[batch.size - 1].end()
+    for slot, span in batch {
+      if not span.is_stride() { continue }
+      edit probes = recent[span.duration % 32]
+      if probes.duration != span.duration { probes = @probes_of(span.duration) }
+      trials[slot].start(probes, samples[span.start..])
+      unsettled |= u32(1) << slot
+    }
+
+    for _ in 0..max_steps {
+      each_slot(unsettled, slot => {
+        store(edit trials[slot].moves, 0, @moves_for(trials[slot].errors))
+
+        // The next batch's samples are fetched from memory in the meantime.
+        samples.prefetch(fetched)
+        samples.prefetch(fetched + row_size)
+        fetched += 2 * row_size
+      })
+
+      each_slot(replace(edit unsettled, 0), slot => {
+        unsettled |= u32(Int(trials[slot].take_step())) << slot
+      })
+
+      if unsettled == 0 { break }
+      each_slot(
+        unsettled,
+        slot => trials[slot].measure(@angles_at(trials[slot].fit, trials[slot].times)),
+      )
+    }
+
+    for trial in trials[..batch.size] { fits.push(trial.fit) }
+  }
+
+  fits
+}
+
+inline fn each_slot(slots: u32, visit: fn(Slot)) {
+  var left = slots
+  while left != 0 {
+    visit(left.trailing_zeros())
+    left &= left - 1
+  }
+}
+
+inline fn Fitter.probes_of(self, duration: SpanSize) -> Probes {
+  step = time_step(duration)
+  var probes = Probes { duration }
+  for probe in 0..probe_count {
+    (at, half) = ((2 * probe + 1) * duration / (2 * probe_count), probe / row_size)
+    probes.times[probe / lanes][probe % lanes] = i32(at) * step
+    probes.places[half][lane_of(probe)] = u16(at - half * (duration / 2))
+  }
+
+  probes.unstretched = @angles_at(Fit(), probes.times)
+  probes
+}
+
+inline fn lane_of(probe: Size) -> Int { probe % lanes * 2 + probe / lanes % 2 }
+
+inline fn Fitter.angles_at(self, fit: Fit, times: ProbeTimes) -> ProbeRows {
+  if not @template.is_narrow_for(fit) { return @wide_angles_at(fit, times) }
+  narrow = @template.narrow_fit(fit)
+  [
+    @template.narrow_angles_at(narrow, times[0], times[1]),
+    @template.narrow_angles_at(narrow, times[2], times[3]),
+  ]
+}
+
+simd fn Fitter.wide_angles_at(self, fit: Fit, times: ProbeTimes) -> ProbeRows {
+  simd.enable_gathers()
+  var angles = [[i16(0); row_size]; 2]
+  for half in 0..2 {
+    even = @template.angles_at(fit, times[2 * half])
+    odd = @template.angles_at(fit, times[2 * half + 1])
+    angles[half] = halves(row(k => u32.wrap((even[k] & 0xffff) | (odd[k] <<% 16))))
+  }
+
+  angles
+}
+
+// `samples` begins with the stride, and goes on to the end of the leg.
+inline fn Trial.start(edit self, probes: Probes, samples: [i16]) {
+  for block in 0..4 { @times[block] = probes.times[block] }
+  @fit = Fit()
+  for half in 0..2 {
+    targets =
+      pick(samples[half * (probes.duration / 2)..], probes.places[half], probes.duration / 2)
+    for side in 0..2 {
+      angles = lanes_on(side, targets)
+      for k in 0..lanes { @targets[2 * half + side][k] = angles[k] }
+    }
+  }
+
+  @measure(probes.unstretched)
+}
+
+// No place is past `last`. Picking from among 64 samples is a shuffle.
+inline fn pick(samples: [i16], places: [u16; row_size], last: Size) -> Row {
+  if last >= 128 or samples.size < 128 { return row(k => samples[Int(places[k])]) }
+  near: [i16; 64] = load(samples, 0)
+  from_near: Row = row(k => near[Int(places[k] & 63)])
+  if last < 64 { return from_near }
+  far: [i16; 64] = load(samples, 64)
+  from_far: Row = row(k => far[Int(places[k] & 63)])
+  row(k => if places[k] < 64 { from_near[k] } else { from_far[k] })
+}
+
+inline fn Trial.measure(edit self, angles: ProbeRows) {
+  for half in 0..2 {
+    for side in 0..2 {
+      (block, guesses) = (2 * half + side, lanes_on(side, angles[half]))
+      for k in 0..lanes {
+        @errors[block * lanes + k] = F32(@targets[block][k] - guesses[k])
+      }
+    }
+  }
+}
+
+// Widens a row's even lanes if `side` is 0, or else its odd ones.
+inline fn lanes_on(side: Int, angles: Row) -> [Angle; lanes] {
+  picked: Row = row(k => i16(Int(k % 2 == side)))
+  wide = pair_products(angles, picked)
+  row(k => wide[k])
+}
+
+// Each unknown's dot product. The order of the additions decides how a fit is rounded.
+inline fn Fitter.moves_for(self, errors: [F32; probe_count]) -> [F32; 8] {
+  var sums = [[F32(0); lanes]; 4]
+  for block in 0..probe_count / 8 {
+    twice: [F32; lanes] = row(k => errors[8 * block + k % 8])
+    for pair in 0..4 {
+      products: [F32; lanes] = row(k => @weights[block][pair][k] * twice[k])
+      sums[pair] = if block == 0 { products } else { row(k => sums[pair][k] + products[k]) }
+    }
+  }
+
+  twos = folded(folded(sums[0], sums[1], 4), folded(sums[2], sums[3], 4), 2)
+  ones = folded(twos, twos, 1)
+  row(k => ones[k])
+}
+
+// Divides two rows into groups of `2 * size` lanes, and adds each group's halves together.
+inline fn folded(a: [F32; lanes], b: [F32; lanes], size: Size) -> [F32; lanes] {
+  require size == 1 or size == 2 or size == 4
+
+  low: [F32; lanes] =
+    row(k => if k < 8 { a[2 * k - k % size] } else { b[2 * k - k % size - lanes] })
+  high: [F32; lanes] =
+    row(k => if k < 8 { a[2 * k - k % size + size] } else { b[2 * k - k % size + size - lanes] })
+  row(k => low[k] + high[k])
+}
+
+// Returns whether another step is called for.
+inline fn Trial.take_step(edit self) -> Bool {
+  before: FitNumbers = load(@fit.numbers, 0)
+  moves: [F32; 8] = load(@moves, 0)
+
+  // A bigger stride has steeper slopes, so its knots have less far to move.
+  scales: [i32; 8] = row(k => moved(before[k], moves[k], unit_scale / 4, max_scale))
+  steepness: [i32; 8] = row(k => if k < knot_count { scales[scale_lane] } else { unit_scale })
+  changes: [F32; 8] = row(k => moves[k] / (F32(steepness[k]) / F32(unit_scale)))
+  @fit = Fit.nearest(row(k => moved(before[k], changes[k], -max_level, max_level)))
+
+  // Each step is a small part of the last, so after a move of 3 the next would round to nothing.
+  var far: u32 = 0
+  for k in 0..8 {
+    far |= if (@fit.numbers[k] - before[k]).abs() > 3 { u32(1) << k } else { 0 }
+  }
+
+  far % (1 << level_lane) != 0
+}
+
 inline fn moved(value: i32, change: F32, low: i32, high: i32) -> i32 {
   require low <= high
   claim low <= result <= high
@@ -86,17 +259,8 @@ inline fn moved(value: i32, change: F32, low: i32, high: i32) -> i32 {
   i32((F32(value) + change).round_half_even().to_int_clamped(low, high))
 }
 
-inline fn dot(a: [F32; probe_count], b: [F32; probe_count]) -> F32 {
-  var sums = [F32(0); 8]
-  for at in 0..probe_count by 8 {
-    for k in 0..8 { sums[k] += a[at + k] * b[at + k] }
-  }
-
-  ((sums[0] + sums[4]) + (sums[2] + sums[6])) + ((sums[1] + sums[5]) + (sums[3] + sums[7]))
-}
-
 // How much the prediction at each probe changes when each unknown goes up by 1.
-fn slopes(template: Template) -> [Row; unknown_count] {
+fn slopes(template: Template) -> [Slopes; unknown_count] {
   var rows = [[0.0; probe_count]; unknown_count]
   for probe in 0..probe_count {
     point = (2 * probe + 1) * point_count / (2 * probe_count)
@@ -107,8 +271,8 @@ fn slopes(template: Template) -> [Row; unknown_count] {
       rows[k][probe] = slope * max(1.0 - (quarters - F64(k)).abs(), 0.0)
     }
 
-    rows[scale_unknown][probe] = F64(template.points[point]) / F64(unit_scale)
-    rows[level_unknown][probe] = 1.0
+    rows[scale_lane][probe] = F64(template.points[point]) / F64(unit_scale)
+    rows[level_lane][probe] = 1.0
   }
 
   rows
@@ -116,7 +280,7 @@ fn slopes(template: Template) -> [Row; unknown_count] {
 
 // Solves the normal equations by Gauss-Jordan elimination. The damping makes them positive
 // definite, so there's no need to pivot, and a knot on a flat part of the template stays put.
-fn pseudo_inverse(take rows: [Row; unknown_count]) -> [Row; unknown_count] {
+fn pseudo_inverse(take rows: [Slopes; unknown_count]) -> [Slopes; unknown_count] {
   var normal = [[0.0; unknown_count]; unknown_count]
   for i in 0..unknown_count {
     for j in 0..unknown_count {

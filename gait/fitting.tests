@@ -1,4 +1,5 @@
 import math { tau }
+import ../tests/plain_encoder/plain_fitting
 
 fn wave() -> Template {
   var points = [i16(0); point_count]
@@ -10,6 +11,10 @@ fn wave() -> Template {
   Template(12_000, points)
 }
 
+fn Fitter.fit(self, stride: [i16]) -> Fit {
+  @fit_all(stride, [Span { start: 0, duration: stride.size, kind: :direct_stride }])[0]
+}
+
 fn predicted(template: Template, fit: Fit, duration: Size) -> List<i16> {
   var out = List.filled(duration, i16(0))
   template.predict(fit, edit out)
@@ -17,7 +22,7 @@ fn predicted(template: Template, fit: Fit, duration: Size) -> List<i16> {
 }
 
 test "the template itself needs no stretching" {
-  expect Fitter(wave()).fit(predicted(wave(), Fit {}, each(20, 100, 65_536))) == Fit {}
+  expect Fitter(wave()).fit(predicted(wave(), Fit(), each(20, 100, 65_536))) == Fit()
 }
 
 // The knots move by up to 3% of a stride, the scale by up to 50% and the level by up to 13°.
@@ -25,8 +30,7 @@ test "a stretched template is matched to a quarter of a degree" (
   nudges: [i8; unknown_count],
   extra: u8,
 ) {
-  var truth = Fit { scale: 256 + i32(nudges[5]), level: 10 * i32(nudges[6]) }
-  for k, edit knot in truth.knots { knot = i32(nudges[k]) / 2 }
+  truth = Fit(row(k => i32(nudges[k]) / 2), 256 + i32(nudges[5]), 10 * i32(nudges[6]))
   stride = predicted(wave(), truth, 40 + Int(extra))
   matched = predicted(wave(), Fitter(wave()).fit(stride), stride.size)
   for i, sample in stride { expect (sample - matched[i]).abs() <= 25 }
@@ -34,7 +38,7 @@ test "a stretched template is matched to a quarter of a degree" (
 
 test "a flat template moves only its level" {
   fit = Fitter(Template(100, [0; point_count])).fit(List.filled(50, i16(130)))
-  expect fit == Fit { level: 30 }
+  expect fit == Fit(level: 30)
 }
 
 test "any template can be fitted to any samples" (
@@ -44,5 +48,6 @@ test "any template can be fitted to any samples" (
   rest: List<i16>,
 ) {
   fit = Fitter(Template(center, points)).fit([first] + rest)
-  expect 0 <= fit.scale <= max_scale
+  expect 0 <= fit.scale() <= max_scale
+  expect fit == plain_fitting.Fitter(Template(center, points)).fit([first] + rest)
 }

@@ -13,14 +13,9 @@ pub fn learn_template(samples: [i16], spans: [Span]) -> Template? {
   strides = spans.filter(span => span.is_stride())
   if strides.is_empty() { return none }
   count = min(strides.size, max_examples)
-  var examples = List<[i16]>()
-  for i in 0..count {
-    stride = strides[i * strides.size / count]
-    examples.push(samples[stride.start..stride.end()])
-  }
-
-  var template = median_stride(examples)
-  for _ in 0..rounds { template = sharpened(template, examples) }
+  examples = List.filled_by(count, i => strides[i * strides.size / count])
+  var template = median_stride(examples.map(stride => samples[stride.start..stride.end()]))
+  for _ in 0..rounds { template = sharpened(template, samples, examples) }
   template
 }
 
@@ -47,16 +42,15 @@ fn resampled(stride: [i16], point: Size) -> Int {
 type Misfit { fit: Fit, errors: List<Int>, mean_error: Int }
 
 // Lines each stride up with the template, and moves each point by the mean error around it.
-fn sharpened(template: Template, examples: [[i16]]) -> Template {
-  fitter = Fitter(template)
-  misfits = examples.map(stride => misfit_of(fitter, stride))
+fn sharpened(template: Template, samples: [i16], examples: [Span]) -> Template {
+  misfits = misfits_of(template, samples, examples)
   var mean_errors = misfits.map(misfit => misfit.mean_error)
   usual_error = median(edit mean_errors)
 
   var pulls = [0.0; point_count], weights = [0.0; point_count]
   for misfit in misfits {
     if 2 * misfit.mean_error > 3 * usual_error { continue }  // This one isn't typical.
-    scale = F64(misfit.fit.scale) / F64(unit_scale)
+    scale = F64(misfit.fit.scale()) / F64(unit_scale)
     step = time_step(misfit.errors.size)
     for i, error in misfit.errors {
       phase = Int(misfit.fit.phase_at(i32(i) * step))
@@ -78,10 +72,17 @@ fn sharpened(template: Template, examples: [[i16]]) -> Template {
   Template(template.center, rounded(points))
 }
 
-fn misfit_of(fitter: Fitter, stride: [i16]) -> Misfit {
-  fit = fitter.fit(stride)
+fn misfits_of(template: Template, samples: [i16], strides: [Span]) -> List<Misfit> {
+  fits = Fitter(template).fit_all(samples, strides)
+  List.filled_by(
+    strides.size,
+    i => misfit_of(template, fits[i], samples[strides[i].start..strides[i].end()]),
+  )
+}
+
+fn misfit_of(template: Template, fit: Fit, stride: [i16]) -> Misfit {
   var predicted = List.filled(stride.size, i16(0))
-  fitter.template.predict(fit, edit predicted)
+  template.predict(fit, edit predicted)
   errors = List.filled_by(stride.size, i => Int(stride[i]) - predicted[i])
   Misfit { fit, mean_error: errors.sum(error => error.abs()).ceil_div(errors.size), errors }
 }

@@ -5,10 +5,8 @@ const limits = Limits { shortest: 30, longest: 400, smallest_swing: 500 }
 
 // The median error of a template on each stride of a walk.
 fn usual_error(template: Template, samples: [i16]) -> Int {
-  fitter = Fitter(template)
-  var errors = find_spans(samples, limits)
-    .filter(span => span.is_stride())
-    .map(span => misfit_of(fitter, samples[span.start..span.end()]).mean_error)
+  strides = find_spans(samples, limits).filter(span => span.is_stride())
+  var errors = misfits_of(template, samples, strides).map(misfit => misfit.mean_error)
   median(edit errors)
 }
 

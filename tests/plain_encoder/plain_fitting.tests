@@ -29,7 +29,7 @@ pub fn Fitter.new(template: Template) -> Fitter {
 pub fn Fitter.fit(self, stride: [i16]) -> Fit {
   require 1 <= stride.size <= max_duration
 
-  var fit = Fit {}, errors = [F32(0); probe_count], predicted = List.filled(stride.size, i16(0))
+  var fit = Fit(), errors = [F32(0); probe_count], predicted = List.filled(stride.size, i16(0))
   for _ in 0..max_steps {
     @template.predict(fit, edit predicted)
     for probe in 0..probe_count {
@@ -37,17 +37,17 @@ pub fn Fitter.fit(self, stride: [i16]) -> Fit {
       errors[probe] = F32(i32(stride[at]) - predicted[at])
     }
 
-    before = fit
-    fit.scale = moved(fit.scale, dot(@weights[scale_unknown], errors), 0, max_scale)
-    fit.level = moved(fit.level, dot(@weights[level_unknown], errors), -max_level, max_level)
+    scale = moved(fit.scale(), dot(@weights[scale_unknown], errors), 0, max_scale)
+    level = moved(fit.level(), dot(@weights[level_unknown], errors), -max_level, max_level)
 
-    steepness = F32(max(fit.scale, unit_scale / 4)) / F32(unit_scale)
-    var largest_move = (fit.scale - before.scale).abs()
-    for k, edit knot in fit.knots {
+    steepness = F32(max(scale, unit_scale / 4)) / F32(unit_scale)
+    var knots = fit.knots(), largest_move = (scale - fit.scale()).abs()
+    for k, edit knot in knots {
       knot = moved(knot, dot(@weights[k], errors) / steepness, -max_knot, max_knot)
-      largest_move = max(largest_move, (knot - before.knots[k]).abs())
+      largest_move = max(largest_move, (knot - fit.knots()[k]).abs())
     }
 
+    fit = Fit(knots, scale, level)
     if largest_move <= 3 { break }
   }
 

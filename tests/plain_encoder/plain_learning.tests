@@ -50,7 +50,7 @@ fn sharpened(template: Template, examples: [[i16]]) -> Template {
   var pulls = [0.0; point_count], weights = [0.0; point_count]
   for misfit in misfits {
     if 2 * misfit.mean_error > 3 * usual_error { continue }
-    scale = F64(misfit.fit.scale) / F64(unit_scale)
+    scale = F64(misfit.fit.scale()) / F64(unit_scale)
     step = time_step(misfit.errors.size)
     for i, error in misfit.errors {
       phase = Int(misfit.fit.phase_at(i32(i) * step))
