@@ -9,7 +9,7 @@ import ./codec/damage
 import ./codec/leg { read_leg }
 import ./codec/numbers { put_number, read_number }
 import ./codec/span { max_duration }
-import ./codec/writer { write_leg }
+import ./codec/writer { PackedLeg, pack_leg }
 import ./gait/boundaries { Limits, find_spans }
 import ./gait/learning { learn_template }
 import ./gait/timing { pair_spans, summarize }
@@ -53,14 +53,16 @@ pub fn encode(legs: [List<i16>], options: Options) -> List<u8> {
   put_number(edit out, options.rate)
   put_number(edit out, options.tolerance)
   put_number(edit out, legs.size)
-  for packed in parallel.map(legs, samples => encode_leg(samples, options)) { out.extend(packed) }
+  packed = parallel.map(legs, samples => encode_leg(samples, options))
+  out.reserve_exact(packed.sum(each => each.size()) + 4)
+  for each in take packed { each.write(edit out) }
   out.put_le32(crc.crc32(0, out))
   out
 }
 
-fn encode_leg(samples: [i16], options: Options) -> List<u8> {
+fn encode_leg(samples: [i16], options: Options) -> PackedLeg {
   spans = find_spans(samples, limits_of(options))
-  write_leg(samples, spans, learn_template(samples, spans), options.tolerance)
+  pack_leg(samples, spans, learn_template(samples, spans), options.tolerance)
 }
 
 // Options may allow durations that no span can have, which is the same as allowing all that it can.

@@ -5,11 +5,11 @@ import ./damage { Damaged }
 import ./numbers { from_zigzag }
 import ./tolerance { Correction, max_correction }
 
-const max_code_width = 19
-const max_gap_width = 15
+pub const max_code_width = 19
+pub const max_gap_width = 15
 
-type Order = Int where 0 <= it <= 2
-type Width = Int where 0 <= it <= max_code_width
+pub type Order = Int where 0 <= it <= 2
+pub type Width = Int where 0 <= it <= max_code_width
 type Code = u32 where it < 1 << max_code_width
 type Layout = empty | dense | sparse
 
@@ -146,6 +146,11 @@ inline fn best_order(corrections: [Correction]) -> Order {
     second += (corrections[i] - 2 * corrections[i - 1] + corrections[i - 2]).abs()
   }
 
+  lowest_order(plain, first, second)
+}
+
+// Chooses by each order's sum of absolute differences.
+pub inline fn lowest_order(plain: Int, first: Int, second: Int) -> Order {
   if plain <= first and plain <= second { 0 } else if first <= second { 1 } else { 2 }
 }
 
@@ -179,13 +184,15 @@ inline fn find_hits(codes: [Code], edit hits: List<Hit>) -> Size {
 }
 
 // This keeps the runs of zeros to a few bits a number on average, however large an outlier is.
-fn rice_width(total: Size, count: Size, limit: Width) -> Width {
-  require count > 0
+pub inline fn rice_width(total: Size, count: Size, limit: Width) -> Width {
+  require limit > 0
 
-  ((total / count).bit_width() - 1).clamp(0, limit)
+  // This is the mean's highest bit, with no division.
+  most = (total.bit_width() - count.bit_width()).clamp(1, limit)
+  most - Int(total >> most < count)
 }
 
-fn rice_size(number: Size, width: Width) -> Int { (number >> width) + 1 + width }
+pub fn rice_size(number: Size, width: Width) -> Int { (number >> width) + 1 + width }
 
 inline fn put_rice(edit writer: low_bits.Writer, number: Size, width: Width) {
   zeros = number >> width

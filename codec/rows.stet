@@ -38,3 +38,36 @@ pub inline fn halves(words: [u32; 16]) -> Row {
 pub inline fn pair_products(a: Row, b: Row) -> [i32; 16] {
   row(k => i32(a[2 * k]) * i32(b[2 * k]) +% i32(a[2 * k + 1]) * i32(b[2 * k + 1]))
 }
+
+// Moves the lanes up by `count`, and fills the gap from the end of the row before.
+pub inline fn delayed<T: Plain, n>(before: [T; n], lanes: [T; n], count: Size) -> [T; n] {
+  require count <= n
+
+  row(k => if k < count { before[n - count + k] } else { lanes[k - count] })
+}
+
+const ones_then_zeros: [i16; 2 * row_size] = row(k => if k < row_size { -1 } else { 0 })
+
+// Has all of the bits set in its first `count` lanes, and none in the rest.
+pub inline fn first_lanes(count: Size) -> Row {
+  load(ones_then_zeros, row_size - min(count, row_size))
+}
+
+// Divides two rows into groups of `2 * size` lanes, and adds each group's halves together.
+pub inline fn folded<T: Plain>(a: [T; 16], b: [T; 16], size: Size, add: fn(T, T) -> T) -> [T; 16] {
+  require size == 1 or size == 2 or size == 4 or size == 8
+
+  low: [T; 16] = row(k => if k < 8 { a[2 * k - k % size] } else { b[2 * k - k % size - 16] })
+  high: [T; 16] =
+    row(k => if k < 8 { a[2 * k - k % size + size] } else { b[2 * k - k % size + size - 16] })
+  row(k => add(low[k], high[k]))
+}
+
+// The same bits, in lanes that are twice as wide.
+pub inline fn pairs_of(lanes: [u16; row_size]) -> [u32; 16] {
+  row(k => u32(lanes[2 * k]) | (u32(lanes[2 * k + 1]) << 16))
+}
+
+pub inline fn quads_of(pairs: [u32; 16]) -> [u64; 8] {
+  row(k => u64(pairs[2 * k]) | (u64(pairs[2 * k + 1]) << 32))
+}

@@ -180,6 +180,9 @@ pub inline fn Template.is_narrow_for(self, fit: Fit) -> Bool {
   @is_narrow and fit.scale() < 2 * unit_scale and -32_768 <= i32(@center) + fit.level() <= 32_767
 }
 
+// Times that may run on past the end of a stride, and then count from its start again.
+pub type Times = [u32; lanes]
+
 // A fit, laid out for vectors.
 pub type NarrowFit {
   // Each quarter's first knot, with the distance to its second in the high half.
@@ -207,28 +210,38 @@ pub inline fn Template.narrow_fit(self, fit: Fit) -> NarrowFit {
 pub inline fn Template.narrow_angles_at(
   self,
   fit: NarrowFit,
-  even_times: [Time; lanes],
-  odd_times: [Time; lanes],
+  even_times: Times,
+  odd_times: Times,
 ) -> Row {
-  (even, odd) = (fit.phases_at(even_times), fit.phases_at(odd_times))
+  (even, odd) = (halves(fit.phases_at(even_times)), halves(fit.phases_at(odd_times)))
+  (even_swapped, odd_swapped) = (swapped(even), swapped(odd))
 
   // A phase lies between an even point and an odd one, so each is found among only 64. The offset
   // is from the even one, in 32,768ths of a point.
-  offsets = halves(row(k => ((even[k] >> 1) & 0xfff8) | ((odd[k] <<% 15) & 0xfff8_0000)))
-  odd_places = halves(row(k => (even[k] >> 17) | ((odd[k] >> 1) & 0xffff_0000)))
+  lows: Row = row(k => if k % 2 == 0 { even[k] } else { odd_swapped[k] })
+  offsets: Row = row(k => lows[k] & -8)
+  odd_places: Row = row(k => if k % 2 == 0 { even_swapped[k] } else { odd[k] })
   even_places: Row = row(k => odd_places[k] -% (offsets[k] >> 15))
-  from: [NarrowPoint; row_size] = row(k => @narrow_points[0][Int(even_places[k] & 63)])
-  to: [NarrowPoint; row_size] = row(k => @narrow_points[1][Int(odd_places[k] & 63)])
+  from = points_at(@narrow_points[0], even_places)
+  to = points_at(@narrow_points[1], odd_places)
   shapes: [NarrowPoint; row_size] = row(k => between(from[k], to[k], offsets[k]))
   scaled: Row = row(k => shapes[k] + part_of(shapes[k], fit.gains[k]))
   row(k => scaled[k].saturating_add(fit.levels[k]))
 }
 
-// The template repeats, so these may wrap.
-inline fn NarrowFit.phases_at(self, times: [Time; lanes]) -> [u32; lanes] {
+// These are halved, so that a pair of points takes 16 bits. They may wrap, as the template does.
+inline fn NarrowFit.phases_at(self, times: Times) -> [u32; lanes] {
   knots = halves(row(k => @quarters[Int(times[k] >> 28)]))
-  leads = pair_products(knots, halves(row(k => (u32(times[k]) & 0x0fff_0000) | 4096)))
-  row(k => u32.wrap((times[k] >> 7) +% leads[k]))
+  leads = pair_products(knots, halves(row(k => (times[k] & 0x0fff_0000) | 4096)))
+  row(k => ((times[k] >> 7) +% u32.wrap(leads[k])) >> 1)
+}
+
+inline fn swapped(pairs: Row) -> Row { row(k => pairs[k ^ 1]) }
+
+inline fn points_at(points: [NarrowPoint; 64], places: Row) -> [NarrowPoint; row_size] {
+  early: [NarrowPoint; 32] = load(points, 0)
+  late: [NarrowPoint; 32] = load(points, 32)
+  row(k => if places[k] & 32 == 0 { early[Int(places[k] & 31)] } else { late[Int(places[k] & 31)] })
 }
 
 // The distance is made negative, since 32,768 has no other form in 16 bits.
@@ -242,20 +255,6 @@ inline fn part_of(whole: i16, part: i16) -> i16 {
   i16((i32(whole) * i32(part) + 16_384) >> 15)
 }
 
-// The times of a row of a stride's samples. Those past its end wrap around to its start.
-pub type RowTimes { pub readonly even: [Time; lanes], step: i32 }
-
-pub inline fn RowTimes.new(duration: SpanSize) -> RowTimes {
-  step = time_step(duration)
-  RowTimes { even: row(k => (i32(2 * k) *% step) & last_time), step }
-}
-
-pub inline fn RowTimes.odd(self) -> [Time; lanes] { row(k => (@even[k] +% @step) & last_time) }
-
-pub inline fn RowTimes.advance(edit self) {
-  @even = row(k => (@even[k] +% @step *% row_size) & last_time)
-}
-
 // Predicts a stride as `predict` does, and may spoil the rest of its last row.
 pub inline fn Template.predict_rows(self, fit: Fit, duration: SpanSize, edit out: [i16]) {
   require duration + row_size <= out.size
@@ -267,10 +266,11 @@ pub inline fn Template.predict_rows(self, fit: Fit, duration: SpanSize, edit out
   }
 
   narrow = @narrow_fit(fit)
-  var times = RowTimes(duration)
+  step = u32(time_step(duration))
+  var times: Times = row(k => u32(2 * k) *% step)
   for at in 0..duration by row_size {
-    store(edit out, at, @narrow_angles_at(narrow, times.even, times.odd()))
-    times.advance()
+    store(edit out, at, @narrow_angles_at(narrow, times, row(k => times[k] +% step)))
+    times = row(k => times[k] +% step *% row_size)
   }
 }
 
@@ -292,6 +292,32 @@ pub fn Fit.write(self, edit out: List<u8>) {
   for knot in @knots() { put_number(edit out, zigzag(knot)) }
   put_number(edit out, zigzag(@scale() - unit_scale))
   put_number(edit out, zigzag(@level()))
+}
+
+// Does the same at the start of `out`, which needs room for the longest fit. Returns the size.
+pub inline fn Fit.store(self, edit out: [u8]) -> Size {
+  signed: [i32; 8] = row(k => @numbers[k] - if k == scale_lane { unit_scale } else { 0 })
+  codes: [i32; 8] = row(k => (2 * signed[k]) ^ (signed[k] >> 31))
+
+  // Nearly always, the level takes one or two bytes and the others take one.
+  limits: [i32; 8] = row(k => if k == level_lane { 128 * 128 } else { 128 })
+  var long: u32 = 0
+  for k in 0..8 {
+    long |= if codes[k] >= limits[k] { u32(1) << k } else { 0 }
+  }
+
+  if long == 0 {
+    low_bytes: [u8; 8] = row(k => u8.wrap(codes[k]))
+    store(edit out, 0, low_bytes)
+    (high, has_high) = (codes[level_lane] >> 7, Int(codes[level_lane] >= 128))
+    out.store_le16(level_lane, u16((codes[level_lane] & 127) + 128 * has_high + 256 * high))
+    return 7 + has_high
+  }
+
+  var bytes = List<u8>()
+  @write(edit bytes)
+  out[..bytes.size].copy_from(bytes)
+  bytes.size
 }
 
 pub fn read_fit(bytes: [u8], edit at: Int) -> Fit fails Damaged {

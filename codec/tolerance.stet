@@ -3,6 +3,8 @@
 
 must not panic
 
+import ./rows { Row, row, row_size }
+
 // The most steps that can lie between two samples.
 pub const max_correction = 65_535
 
@@ -50,4 +52,37 @@ pub simd fn apply_corrections(edit predicted: [i16], corrections: [Correction], 
   for i in 0..predicted.size {
     predicted[i] = corrected(predicted[i], corrections[i], tolerance)
   }
+}
+
+// Finds corrections in 16 bits, by multiplying. A bias makes the error positive, and the answer is
+// right if that's then under this limit. It is for an error of up to about 80° either way.
+pub const narrow_limit = 1 << 14
+
+pub type NarrowTolerance = u16 where it < narrow_limit / 2
+
+pub type Divider { bias: i16, bias_steps: i16, reciprocal: u16, shift: Int where 0 <= it <= 14 }
+
+pub fn Divider.new(tolerance: NarrowTolerance) -> Divider {
+  step = step_size(tolerance)
+  bias_steps = (narrow_limit / 2 - 1 - Int(tolerance)) / step
+  shift = (step - 1).bit_width()
+  Divider {
+    bias: i16(bias_steps * step + tolerance),
+    bias_steps: i16(bias_steps),
+    reciprocal: u16((32_768 << shift).ceil_div(step)),
+    shift,
+  }
+}
+
+// An error that's too low wraps around to one that's too high.
+pub inline fn Divider.biased_errors(self, samples: Row, predicted: Row) -> [u16; row_size] {
+  row(k => u16.wrap(samples[k].saturating_sub(predicted[k]) +% @bias))
+}
+
+// A lane that isn't under `narrow_limit` gets a meaningless answer.
+pub inline fn Divider.corrections(self, biased: [u16; row_size]) -> Row {
+  reciprocals = [@reciprocal; row_size]
+  doubled: [u16; row_size] = row(k => biased[k] +% biased[k])
+  high: [u16; row_size] = row(k => u16((u32(doubled[k]) * u32(reciprocals[k])) >> 16))
+  row(k => i16.wrap(high[k] >> @shift) -% @bias_steps)
 }

@@ -1,113 +1,81 @@
-// Writes one leg, as "A leg" in FORMAT.md describes, and chooses each stride's coding.
+// Writes one leg, as "A leg" in FORMAT.md describes.
 
+import parallel
 import ../gait/fitting { Fitter }
+import ./coder { Coder }
 import ./numbers { put_number, zigzag }
-import ./packing { Packer }
-import ./span { Kind, Span, max_duration }
-import ./template { Fit, Template, template_bytes }
-import ./tolerance { Correction, find_corrections }
+import ./span { Kind, Span, SpanSize }
+import ./template { Template, template_bytes }
 
-// The template is left out unless it saves more than its own size.
-pub fn write_leg(samples: [i16], spans: [Span], template: Template?, tolerance: u16) -> List<u8> {
-  var out = List<u8>()
-  if template is some(typical) {
-    out.push(1)
-    typical.write(edit out)
-    saved = write_spans(samples, spans, Fitter(typical), tolerance, edit out)
-    if saved > template_bytes { return out }
-    out.clear()
-  }
+// How many spans a core is given at a time.
+const part_size = 512
 
-  out.push(0)
-  _ = write_spans(samples, spans, none, tolerance, edit out)
-  out
+// Some spans' entries in the index, and their bodies.
+type Part { index: List<u8>, bodies: List<u8>, least_saved: Int }
+
+// A leg's bytes, in pieces so that they're only copied into the file.
+pub type PackedLeg { header: List<u8>, parts: List<Part> }
+
+pub fn PackedLeg.size(self) -> Int {
+  @header.size + @parts.sum(part => Int(part.index.size)) + @body_bytes()
 }
 
-// Appends the index and the bodies. Returns how many bytes the template saved in the bodies.
-fn write_spans(
+fn PackedLeg.body_bytes(self) -> Int { @parts.sum(part => Int(part.bodies.size)) }
+
+pub fn PackedLeg.write(self, edit out: List<u8>) {
+  out.extend(@header)
+  for part in @parts { out.extend(part.index) }
+  for part in @parts { out.extend(part.bodies) }
+}
+
+// The template is left out unless it saves more than its own size.
+pub fn pack_leg(samples: [i16], spans: [Span], template: Template?, tolerance: u16) -> PackedLeg {
+  typical = template else return pack_spans(samples, spans, none, tolerance)
+  fitted = pack_spans(samples, spans, Fitter(typical), tolerance)
+  if fitted.parts.sum(part => part.least_saved) > template_bytes { return fitted }
+  direct = pack_spans(samples, spans, none, tolerance)
+  if direct.body_bytes() - fitted.body_bytes() > template_bytes { fitted } else { direct }
+}
+
+fn pack_spans(samples: [i16], spans: [Span], fitter: Fitter?, tolerance: u16) -> PackedLeg {
+  var header = List<u8>()
+  put_number(edit header, Int(fitter is not none))
+  if fitter is some(known) { known.template.write(edit header) }
+  put_number(edit header, spans.size)
+  parts = parallel.filled_by(spans.size.ceil_div(part_size), part => {
+    duration_before = if part == 0 { 0 } else { spans[part * part_size - 1].duration }
+    pack_part(samples, spans.chunk_up_to(part, part_size), duration_before, fitter, tolerance)
+  })
+
+  PackedLeg { header, parts }
+}
+
+simd fn pack_part(
   samples: [i16],
   spans: [Span],
+  duration_before: Size,
   fitter: Fitter?,
   tolerance: u16,
-  edit out: List<u8>,
-) -> Int {
-  var coder = Coder { tolerance }, last_duration = 0, saved = 0
-  put_number(edit out, spans.size)
+) -> Part {
+  var longest: SpanSize = 1
+  for span in spans { longest = max(longest, span.duration) }
+  var coder = Coder(tolerance, longest), index = List<u8>(), last_duration = duration_before
   fits = fitter.map(known => known.fit_all(samples, spans)) else []
   for i, span in spans {
-    part = samples[span.start..span.end()]
-    body_start = coder.bodies.size
-    direct_size = coder.plan_direct(part)
+    (rest, body_start) = (samples[span.start..], coder.size)
     var kind: Kind = if span.is_stride() { :direct_stride } else { :stretch }
     if span.is_stride()
         and fitter is some(known)
-        and coder.try_template(part, known.template, fits[i], direct_size) {
+        and coder.try_template(rest, span.duration, known.template, fits[i]) {
       kind = :template_stride
     } else {
-      coder.write_direct(part[0])
+      coder.add_direct(rest, span.duration)
     }
 
-    body_size = coder.bodies.size - body_start
-    put_number(edit out, 4 * Int(zigzag(i32(span.duration - last_duration))) + Int(kind))
-    put_number(edit out, body_size)
-    saved += direct_size - body_size
+    put_number(edit index, 4 * Int(zigzag(i32(span.duration - last_duration))) + Int(kind))
+    put_number(edit index, coder.size - body_start)
     last_duration = span.duration
   }
 
-  out.extend(coder.bodies)
-  saved
-}
-
-// Collects the bodies, and keeps its working memory from one span to the next.
-type Coder {
-  tolerance: u16,
-  bodies: List<u8> = [],
-  predicted: List<i16> = [],
-  corrections: List<Correction> = [],
-  direct: Packer = Packer.new(),
-  fitted: Packer = Packer.new(),
-}
-
-// Returns the size of the body that `write_direct` would then write.
-fn Coder.plan_direct(edit self, samples: [i16]) -> Int {
-  size = samples.size
-  @predicted.grow_to(size, 0)
-  @corrections.grow_to(size, 0)
-  @predicted[..size].fill(samples[0])
-  find_corrections(samples, @predicted[..size], @tolerance, edit @corrections[..size])
-  @direct.plan(@corrections[..size])
-  2 + @direct.byte_count
-}
-
-fn Coder.write_direct(edit self, first_sample: i16) {
-  @bodies.put_le16(u16.wrap(first_sample))
-  @direct.write(edit @bodies)
-}
-
-// Writes the stride against the template, and takes that back unless it beats the direct coding.
-fn Coder.try_template(
-  edit self,
-  stride: [i16],
-  template: Template,
-  fit: Fit,
-  direct_size: Int,
-) -> Bool {
-  require 1 <= stride.size <= max_duration
-  claim if result {
-    @bodies.size - old @bodies.size < direct_size
-  } else {
-    @bodies.size <= old @bodies.size
-  }
-
-  size = stride.size
-  template.predict(fit, edit @predicted[..size])
-  find_corrections(stride, @predicted[..size], @tolerance, edit @corrections[..size])
-  @fitted.plan(@corrections[..size])
-
-  start = @bodies.size
-  fit.write(edit @bodies)
-  @fitted.write(edit @bodies)
-  if @bodies.size - start < direct_size { return true }
-  @bodies.truncate(start)
-  false
+  Part { index, bodies: coder.bodies(), least_saved: coder.least_saved }
 }

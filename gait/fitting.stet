@@ -6,11 +6,11 @@
 
 import cpu/simd
 import cpu/simd512
-import ../codec/rows { Row, halves, load, pair_products, row, row_size, store }
+import ../codec/rows { Row, folded, halves, load, pair_products, row, row_size, store }
 import ../codec/span { Span, SpanSize }
 import ../codec/template {
-  Fit, FitNumbers, Template, Time, knot_count, knot_units, lanes, level_lane, max_level, max_scale,
-  point_count, scale_lane, time_step, unit_scale,
+  Fit, FitNumbers, Template, Time, Times, knot_count, knot_units, lanes, level_lane, max_level,
+  max_scale, point_count, scale_lane, time_step, unit_scale,
 }
 
 // A stride is fitted on this many of its samples, however long it is.
@@ -143,10 +143,12 @@ inline fn Fitter.angles_at(self, fit: Fit, times: ProbeTimes) -> ProbeRows {
   if not @template.is_narrow_for(fit) { return @wide_angles_at(fit, times) }
   narrow = @template.narrow_fit(fit)
   [
-    @template.narrow_angles_at(narrow, times[0], times[1]),
-    @template.narrow_angles_at(narrow, times[2], times[3]),
+    @template.narrow_angles_at(narrow, unsigned(times[0]), unsigned(times[1])),
+    @template.narrow_angles_at(narrow, unsigned(times[2]), unsigned(times[3])),
   ]
 }
+
+inline fn unsigned(times: [Time; lanes]) -> Times { row(k => u32(times[k])) }
 
 simd fn Fitter.wide_angles_at(self, fit: Fit, times: ProbeTimes) -> ProbeRows {
   simd.enable_gathers()
@@ -216,21 +218,12 @@ inline fn Fitter.moves_for(self, errors: [F32; probe_count]) -> [F32; 8] {
     }
   }
 
-  twos = folded(folded(sums[0], sums[1], 4), folded(sums[2], sums[3], 4), 2)
-  ones = folded(twos, twos, 1)
+  twos = folded(folded(sums[0], sums[1], 4, add), folded(sums[2], sums[3], 4, add), 2, add)
+  ones = folded(twos, twos, 1, add)
   row(k => ones[k])
 }
 
-// Divides two rows into groups of `2 * size` lanes, and adds each group's halves together.
-inline fn folded(a: [F32; lanes], b: [F32; lanes], size: Size) -> [F32; lanes] {
-  require size == 1 or size == 2 or size == 4
-
-  low: [F32; lanes] =
-    row(k => if k < 8 { a[2 * k - k % size] } else { b[2 * k - k % size - lanes] })
-  high: [F32; lanes] =
-    row(k => if k < 8 { a[2 * k - k % size + size] } else { b[2 * k - k % size + size - lanes] })
-  row(k => low[k] + high[k])
-}
+inline fn add(a: F32, b: F32) -> F32 { a + b }
 
 // Returns whether another step is called for.
 inline fn Trial.take_step(edit self) -> Bool {

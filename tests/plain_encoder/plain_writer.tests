@@ -28,18 +28,23 @@ fn plain_leg(samples: [i16], options: Options) -> List<u8> {
   }
 
   spans = find_spans(samples, limits)
-  direct = plain_spans(samples, spans, none, options.tolerance)
+  (direct_index, direct) = plain_spans(samples, spans, none, options.tolerance)
   if learn_template(samples, spans) is some(template) {
-    fitted = plain_spans(samples, spans, Fitter(template), options.tolerance)
+    (index, fitted) = plain_spans(samples, spans, Fitter(template), options.tolerance)
     var start: List<u8> = [1]
     template.write(edit start)
-    if start.size + fitted.size < 1 + direct.size { return start + fitted }
+    if direct.size - fitted.size > 258 { return start + index + fitted }
   }
 
-  concat([[0], direct])
+  concat([[0], direct_index, direct])
 }
 
-fn plain_spans(samples: [i16], spans: [Span], fitter: Fitter?, tolerance: u16) -> List<u8> {
+fn plain_spans(
+  samples: [i16],
+  spans: [Span],
+  fitter: Fitter?,
+  tolerance: u16,
+) -> (List<u8>, List<u8>) {
   var index = List<u8>(), bodies = List<u8>(), last_duration = 0
   put_number(edit index, spans.size)
   for span in spans {
@@ -62,7 +67,7 @@ fn plain_spans(samples: [i16], spans: [Span], fitter: Fitter?, tolerance: u16) -
     last_duration = span.duration
   }
 
-  index + bodies
+  (index, bodies)
 }
 
 fn put_corrections(edit out: List<u8>, samples: [i16], predicted: [i16], tolerance: u16) {
