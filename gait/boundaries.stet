@@ -1,7 +1,10 @@
 // Finds where a leg's strides begin. A stride begins where the angle rises through the middle of
 // its recent range. The angle changes fastest near there, so noise hardly moves that moment.
 
-import ../codec/span { Span, SpanSize, add_stretches, cover }
+import masks
+import cpu/simd512
+import ../codec/rows { Row, load, row, row_size }
+import ../codec/span { Span, SpanSize, add_stretches, cover, max_duration }
 
 // What counts as a stride. The durations are in samples.
 pub data Limits { shortest: Size, longest: SpanSize, smallest_swing: u16 }
@@ -10,12 +13,16 @@ pub data Limits { shortest: Size, longest: SpanSize, smallest_swing: u16 }
 const window_reach = 3
 const cycle_reach = 7
 
+// How many samples ahead of the search to fetch from memory.
+const fetch_ahead = 4096
+
 // Divides the samples into strides, with stretches wherever there are none.
 pub fn find_spans(samples: [i16], limits: Limits) -> List<Span> {
   claim cover(result, samples.size)
 
   var spans = List<Span>(), covered: Size = 0
   cycles = usual_cycles(cycles_between(find_rises(samples, limits), limits))
+  spans.reserve_exact(cycles.size + cycles.size / 8)
   for cycle in cycles {
     add_stretches(edit spans, covered, cycle.start)
     spans.push(Span { start: cycle.start, duration: cycle.duration, kind: :direct_stride })
@@ -27,69 +34,148 @@ pub fn find_spans(samples: [i16], limits: Limits) -> List<Span> {
 }
 
 // Some samples in which the leg moves, and the range of its angle there.
-type Window { start: Size, end: Size, middle: Int, swing: Int }
-
-simd fn moving_windows(samples: [i16], limits: Limits) -> List<Window> {
-  claim every window in result { window.end <= samples.size }
-  claim every i in 1..result.size { result[i - 1].end <= result[i].start }
-  claim every window in result { window.start <= window.end and 0 <= window.swing }
-
-  var windows = List<Window>()
-  for start in 0..samples.size by limits.longest {
-    end = min(start + limits.longest, samples.size)
-    var low = i16.max_value(), high = i16.min_value()
-
-    // The last window looks back, since it may be too short to hold a stride.
-    for sample in samples[..end].last_items(limits.longest) {
-      (low, high) = (min(low, sample), max(high, sample))
-    }
-
-    (middle, swing) = ((Int(low) + high) / 2, Int(high) - low)
-    if swing >= limits.smallest_swing { windows.push(Window { start, end, middle, swing }) }
-  }
-
-  windows
-}
+type Window { start: Size, middle: i16, swing: u16 }
 
 // A rise has to go from the bottom third of the range to the top third, so that noise or a small
 // second bump doesn't split a stride. Returns the last crossing of the middle in each.
-fn find_rises(samples: [i16], limits: Limits) -> List<Size> {
+simd fn find_rises(samples: [i16], limits: Limits) -> List<Size> {
   claim result.is_sorted() and every rise in result { rise <= samples.size }
 
-  windows = moving_windows(samples, limits)
-  var rises = List<Size>(), was_low = false, crossing: Size = 0
-  for index, window in windows {
-    invariant crossing <= if index == 0 { 0 } else { windows[index - 1].end }
-    invariant rises.is_sorted() and every rise in rises { rise <= crossing }
+  simd512.enable()
+  var windows = List<Window>(), search = Search {}, searched: Size = 0
+  for start in 0..samples.size by limits.longest {
+    invariant search.is_within(samples.size)
 
-    // Medians keep a violent shake from hiding the strides around it. The middle's reaches equally
-    // far each way, or it would lag behind a drifting sensor.
-    even_reach = min(window_reach, min(index, windows.size - 1 - index))
-    middle = median(neighbors(windows, index, even_reach), each => each.middle)
-    margin = median(neighbors(windows, index, window_reach), each => each.swing) / 6
-    var at = window.start
-    while at < window.end {
-      invariant crossing <= at <= window.end
-      invariant rises.is_sorted() and every rise in rises { rise <= crossing }
+    // The last window looks back, since it may be too short to hold a stride.
+    end = min(start + limits.longest, samples.size)
+    (low, high) = extremes(samples, max(end - limits.longest, 0), end)
+    (middle, swing) = (i16((Int(low) + high) / 2), u16(Int(high) - low))
+    if swing >= limits.smallest_swing { windows.push(Window { start, middle, swing }) }
 
-      if not was_low {
-        while at < window.end and samples[at] >= middle - margin { at += 1 }
-        was_low = at < window.end
-      }
+    // A window is searched as soon as its neighbors are known, while it's still in the cache.
+    while searched < windows.size - if end < samples.size { window_reach } else { 0 } {
+      invariant search.is_within(samples.size)
 
-      while at < window.end and samples[at] <= middle + margin {
-        if samples[at] < middle { crossing = at + 1 }
-        at += 1
-      }
-
-      if at < window.end {
-        rises.push(crossing)
-        was_low = false
-      }
+      from = windows[searched].start
+      search.scan(
+        samples,
+        from,
+        min(from + limits.longest, samples.size),
+        range_at(windows, searched),
+      )
+      searched += 1
     }
   }
 
-  rises
+  search.rises.truncate(search.count)
+  take search.rises
+}
+
+inline fn extremes(samples: [i16], start: Size, end: Size) -> (i16, i16) {
+  require start < end <= samples.size
+
+  var low = i16.max_value(), high = i16.min_value()
+  if end - start < row_size {
+    for sample in samples[start..end] { (low, high) = (min(low, sample), max(high, sample)) }
+    return (low, high)
+  }
+
+  var lows: Row = load(samples, end - row_size), highs = lows
+  for at in start..end - row_size by row_size {
+    angles: Row = load(samples, at)
+    lows = row(k => min(lows[k], angles[k]))
+    highs = row(k => max(highs[k], angles[k]))
+  }
+
+  for k in 0..row_size { low = min(low, lows[k]) }
+  for k in 0..row_size { high = max(high, highs[k]) }
+  (low, high)
+}
+
+// The middle third of the angle's recent range.
+type Range { bottom: i16, middle: i16, top: i16 }
+
+// Medians keep a violent shake from hiding the strides around it. The middle's reaches equally far
+// each way, or it would lag behind a drifting sensor.
+inline fn range_at(windows: [Window], index: Size) -> Range {
+  require index < windows.size
+
+  even_reach = min(window_reach, min(index, windows.size - 1 - index))
+  middle = median(neighbors(windows, index, even_reach), each => each.middle)
+  margin = median(neighbors(windows, index, window_reach), each => each.swing) / 6
+  Range {
+    bottom: i16(max(middle - margin, i16.min_value())),
+    middle: i16(middle),
+    top: i16(min(middle + margin, i16.max_value())),
+  }
+}
+
+type Search {
+  // The first `count` of these have been found, and the rest are room for more.
+  rises: List<Size> = [],
+  count: Size = 0,
+  was_low: Bool = false,
+
+  // Just after the last sample that was below the middle.
+  crossing: Size = 0,
+}
+
+spec fn Search.is_within(self, size: Size) -> Bool {
+  @count <= @rises.size and @crossing <= size and every i in 0..@count {
+    @rises[i] <= @crossing and (i == 0 or @rises[i - 1] <= @rises[i])
+  }
+}
+
+inline fn Search.scan(edit self, samples: [i16], start: Size, end: Size, range: Range) {
+  require end <= samples.size
+  proved require @is_within(samples.size)
+  claim @is_within(samples.size)
+
+  for at in start..end by 64 {
+    invariant @is_within(samples.size)
+
+    samples.prefetch(at + fetch_ahead)
+    samples.prefetch(at + fetch_ahead + row_size)
+    block: [i16; 64] = if at + 64 <= samples.size {
+      load(samples, at)
+    } else {
+      padded(samples[at..])
+    }
+
+    inside = u64.max_value() >> max(at + 64 - end, 0)
+    low = masks.bitmask_x64(k => block[k] < range.bottom) & inside
+    below = masks.bitmask_x64(k => block[k] < range.middle) & inside
+    high = masks.bitmask_x64(k => block[k] > range.top) & inside
+
+    // A low sample starts a carry, which runs up to the next high one or out of the block.
+    carried = ~high +% low +% u64(Int(@was_low))
+    @was_low = (low | ~(high | carried)) >> 63 == 1
+    var tops = carried & high
+
+    // No processor can guess whether a block has a rise, so the first is noted with no branch.
+    loop {
+      invariant @is_within(samples.size)
+
+      @pass(at, end, below & (tops ^ (tops -% 1)))
+      if @count == @rises.size { @rises.grow_by(256, 0) }
+      @rises[@count] = @crossing
+      @count += Int(tops != 0)
+      tops = masks.clear_first_set_bit(tops)
+      if tops == 0 { break }
+    }
+
+    @pass(at, end, below)
+  }
+}
+
+inline fn Search.pass(edit self, at: Size, end: Size, below: u64) {
+  @crossing = max(@crossing, min(at * Int(below != 0) + below.bit_width(), end))
+}
+
+fn padded(samples: [i16]) -> [i16; 64] {
+  var block = [i16(0); 64]
+  block[..samples.size].copy_from(samples)
+  block
 }
 
 // The time from one rise to the next.
@@ -110,6 +196,7 @@ fn cycles_between(rises: [Size], limits: Limits) -> List<Cycle> {
   claim every cycle in result { cycle.end() <= rises[rises.size - 1] }
 
   var cycles = List<Cycle>()
+  cycles.reserve_exact(rises.size)
   for i in 1..rises.size {
     duration = rises[i] - rises[i - 1]
     follows_shake = i >= 2 and rises[i - 1] - rises[i - 2] < limits.shortest
@@ -125,17 +212,31 @@ fn cycles_between(rises: [Size], limits: Limits) -> List<Cycle> {
 
 // Drops the cycles that are nearer to half or double the usual duration than any step would be.
 // Those are scraps of a shake, or two strides that ran together.
-fn usual_cycles(cycles: [Cycle]) -> List<Cycle> {
+simd fn usual_cycles(cycles: [Cycle]) -> List<Cycle> {
   proved require are_in_order(cycles)
   claim are_in_order(result) and every cycle in result { cycles.has(cycle) }
 
-  var kept = List<Cycle>()
+  // No cycle is compared with the padding, since it's over twice as long as any.
+  var durations = List<Padded>.filled(cycles.size + 16, 3 * max_duration), kept = List<Cycle>()
+  for index, cycle in cycles { durations[cycle_reach + index] = i32(cycle.duration) }
+  kept.reserve_exact(cycles.size)
   for index, cycle in cycles {
-    usual = median(neighbors(cycles, index, cycle_reach), each => each.duration)
-    if 3 * usual <= 5 * cycle.duration and 3 * cycle.duration <= 5 * usual { kept.push(cycle) }
+    half = neighbors(cycles, index, cycle_reach).size / 2
+    if is_usual(cycle.duration, load(durations, index), half) { kept.push(cycle) }
   }
 
   kept
+}
+
+type Padded = i32 where 1 <= it <= 3 * max_duration
+
+// Whether it's from 3/5 to 5/3 of the median, which is the one that has `half` of them before it.
+inline fn is_usual(duration: SpanSize, around: [Padded; 16], half: Int) -> Bool {
+  (least, most) = ((3 * i32(duration) + 4) / 5, 5 * i32(duration) / 3)
+  in_reach = (u16(1) << (2 * cycle_reach + 1)) - 1
+  too_short = masks.bitmask_x16(k => around[k] < least) & in_reach
+  not_too_long = masks.bitmask_x16(k => around[k] <= most) & in_reach
+  too_short.count_ones() <= half < not_too_long.count_ones()
 }
 
 fn neighbors<T>(items: [T], index: Size, reach: Size) -> [T] {
@@ -144,21 +245,19 @@ fn neighbors<T>(items: [T], index: Size, reach: Size) -> [T] {
   items[max(index - reach, 0)..min(index + reach + 1, items.size)]
 }
 
-// The upper median is the largest value that has at most half of the others below it. Counting
-// those in a vector is several times as fast as sorting, whose branches can't be predicted.
-simd fn median<T>(items: [T], value_of: fn(T) -> Int) -> Int {
-  require 0 < items.size <= 16
+// The upper median. With seven items it sorts by a network, which has no branches to guess.
+inline fn median<T>(items: [T], value_of: fn(T) -> Int) -> Int {
+  require items.size > 0
 
-  var values = [i32.max_value(); 16], ranks = [i32(0); 16]
-  for i, item in items { values[i] = i32(value_of(item)) }
-  for value in values[..items.size] {
-    for k in 0..16 { ranks[k] +%= i32(Int(value < values[k])) }
-  }
-
-  var best = i32.min_value()
-  for k in 0..16 {
-    best = max(best, if ranks[k] <= i32(items.size / 2) { values[k] } else { i32.min_value() })
-  }
-
-  best
+  if items.size != 7 { return items.map(value_of).sorted()[items.size / 2] }
+  var a = value_of(items[0]), b = value_of(items[1]), c = value_of(items[2]), d = value_of(items[3])
+  var e = value_of(items[4]), f = value_of(items[5]), g = value_of(items[6])
+  (a, f) = (min(a, f), max(a, f))
+  (a, d) = (min(a, d), max(a, d))
+  (b, g) = (min(b, g), max(b, g))
+  (c, e) = (min(c, e), max(c, e))
+  (d, f) = (min(d, f), max(d, f))
+  (c, g) = (min(c, g), max(c, g))
+  (b, d, e) = (max(a, b), min(max(c, d), g), min(e, f))
+  min(max(min(b, e), d), max(b, e))
 }
