@@ -1,11 +1,16 @@
 // Reads one leg's index, and plays its samples on demand.
 
 import ./damage { Damaged }
+import ./narrow_unpacking { padding, spare, try_corrections }
 import ./numbers { from_zigzag, read_number }
 import ./packing { unpack }
+import ./rows { row_size, store }
 import ./span { Kind, Span, SpanSize, cover, max_duration }
-import ./template { Template, read_fit, read_template }
+import ./template { Template, read_fit, read_short_fit, read_template }
 import ./tolerance { Correction, apply_corrections }
+
+// How many samples a core is given at a time.
+const part_size = 1 << 15
 
 pub type Leg {
   // The count of samples.
@@ -13,6 +18,9 @@ pub type Leg {
   pub readonly spans: List<Span>,
   tolerance: u16,
   template: Template?,
+  longest: SpanSize,
+
+  // These are followed by padding.
   bodies: List<u8>,
 
   // Where each span's body starts, and then where the last one ends.
@@ -20,14 +28,15 @@ pub type Leg {
 }
   claim cover(@spans, @size)
   claim @offsets.size == @spans.size + 1
-  claim every i in 1..@offsets.size { @offsets[i - 1] <= @offsets[i] <= @bodies.size }
+  claim every i in 1..@offsets.size { @offsets[i - 1] <= @offsets[i] <= @bodies.size - padding }
+  claim every span in @spans { span.duration <= @longest }
 
 // Reads the leg that starts at `at`, and moves past it. It doesn't look inside the bodies.
 pub fn read_leg(bytes: [u8], edit at: Int, tolerance: u16) -> Leg fails Damaged {
   has_template = read_number(bytes, edit at, 1) == 1
   template = if has_template { some(read_template(bytes, edit at)) } else { none }
   var spans = List<Span>(), offsets: List<Size> = [0]
-  var size: Size = 0, body_end: Size = 0, last_duration = 0
+  var size: Size = 0, body_end: Size = 0, last_duration = 0, longest: SpanSize = 1
   for _ in 0..read_number(bytes, edit at, bytes.size) {
     header = read_number(bytes, edit at, 8 * max_duration + 3)
     kind = Kind.all.get(header % 4) else fail :malformed
@@ -38,11 +47,12 @@ pub fn read_leg(bytes: [u8], edit at: Int, tolerance: u16) -> Leg fails Damaged 
     offsets.push(body_end)
     size = Size.of(size + duration) else fail :malformed
     last_duration = duration
+    longest = max(longest, duration)
   }
 
-  bodies = bytes.slice(at, at + body_end) else fail :malformed
+  bodies = concat([bytes.slice(at, at + body_end) else fail :malformed, [0; padding]])
   at += body_end
-  Leg { size, spans, tolerance, template, bodies, offsets }
+  Leg { size, spans, tolerance, template, longest, bodies, offsets }
 }
 
 // Unpacks the whole leg.
@@ -66,26 +76,61 @@ pub fn Leg.play(self, start: Size, edit out: [i16]) -> Size fails Damaged {
   end = min(start + out.size, @size)
   if start >= end { return 0 }
 
-  var corrections = List<Correction>()
-  for index in @spans.partition_point(span => span.end() <= start)..@spans.size {
-    span = @spans[index]
-    if span.start >= end { break }
-    corrections.grow_to(span.duration, 0)
-    if start <= span.start and span.end() <= end {
-      @play_span(index, edit out[span.start - start..span.end() - start], edit corrections)
-    } else {
-      var whole = List.filled(span.duration, i16(0))
-      @play_span(index, edit whole, edit corrections)
-      (from, to) = (max(start, span.start), min(end, span.end()))
-      out[from - start..to - start].copy_from(whole[from - span.start..to - span.start])
-    }
+  if end - start <= part_size {
+    @play_part(start, edit out[..end - start])
+  } else {
+    out[..end - start].parallel_chunks(
+      part_size,
+      (at, edit part) => @play_part(start + at, edit part),
+    )
   }
 
   end - start
 }
 
-fn Leg.play_span(self, index: Size, edit out: [i16], edit corrections: [Correction]) fails Damaged {
-  require index < @spans.size, out.size <= corrections.size
+simd fn Leg.play_part(self, start: Size, edit out: [i16]) fails Damaged {
+  end = start + out.size
+  var whole = List.filled(@longest + row_size, i16(0))
+  var codes = List.filled(@longest + spare, u16(0))
+  for index in @spans.partition_point(span => span.end() <= start)..@spans.size {
+    span = @spans[index]
+    if span.start >= end { break }
+    has_room = start <= span.start and span.end() + row_size <= end
+    edit place = if has_room { out[span.start - start..] } else { whole[..] }
+    if not @try_span(index, edit place, edit codes) {
+      @play_span(index, edit place[..span.duration])
+    }
+
+    if not has_room {
+      (from, to) = (max(start, span.start), min(end, span.end()))
+      out[from - start..to - start].copy_from(whole[from - span.start..to - span.start])
+    }
+  }
+}
+
+// Plays an ordinary span quickly, or returns false. It may spoil the rest of the span's last row.
+inline fn Leg.try_span(self, index: Size, edit out: [i16], edit codes: [u16]) -> Bool {
+  require index < @spans.size
+
+  duration = @spans[index].duration
+  (body, size) = (@bodies[@offsets[index]..], @offsets[index + 1] - @offsets[index])
+  var at = 2
+  if @spans[index].kind is :template_stride and @template is some(template) {
+    (fit, fit_size) = read_short_fit(body.load_le64(0)) else return false
+    template.predict_rows(fit, duration, edit out)
+    at = fit_size
+  } else {
+    first = i16.wrap(body.load_le16(0))
+    for i in 0..duration by row_size { store(edit out, i, [first; row_size]) }
+  }
+
+  if at >= size { return at == size }
+  try_corrections(body[at..], size - at, @tolerance, duration, edit out, edit codes)
+}
+
+// This is the one that decides whether a body is damaged.
+fn Leg.play_span(self, index: Size, edit out: [i16]) fails Damaged {
+  require index < @spans.size
 
   body = @bodies[@offsets[index]..@offsets[index + 1]]
   var at = 0
@@ -97,7 +142,8 @@ fn Leg.play_span(self, index: Size, edit out: [i16], edit corrections: [Correcti
   }
 
   if at < body.size {
-    unpack(body[at..], edit corrections[..out.size])
-    apply_corrections(edit out, corrections[..out.size], @tolerance)
+    var corrections = List<Correction>.filled(out.size, 0)
+    unpack(body[at..], edit corrections)
+    apply_corrections(edit out, corrections, @tolerance)
   }
 }

@@ -20,5 +20,7 @@ pub fn zigzag(number: i32) -> u32 {
 }
 
 pub fn from_zigzag(code: Size) -> Int {
-  if code % 2 == 0 { code / 2 } else { -(code / 2) - 1 }
+  claim result == if code % 2 == 0 { code / 2 } else { -(code / 2) - 1 }
+
+  (code >> 1) ^ -(code & 1)
 }

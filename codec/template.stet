@@ -332,3 +332,19 @@ pub fn read_fit(bytes: [u8], edit at: Int) -> Fit fails Damaged {
   if scale < 0 { fail :malformed }
   Fit(knots, i32(scale), i32(from_zigzag(read_number(bytes, edit at, 2 * max_level))))
 }
+
+// Reads a fit from a body's first 8 bytes, and returns its size too. Returns none if the level
+// takes over two bytes, or another number over one.
+pub inline fn read_short_fit(word: u64) -> (Fit, Size)? {
+  has_high = (word >> 55) & 1
+  high = (word >> 56) * has_high
+  if word & 0x8080_8080_8080 != 0 or high >= 128 { return none }
+  bytes = (word & 0x007f_ffff_ffff_ffff).le_bytes()
+  lows: [i32; 8] = row(k => i32(bytes[k]))
+  codes: [i32; 8] = row(k => lows[k] + if k == level_lane { i32(high) * 128 } else { 0 })
+  signed: [i32; 8] = row(k => (codes[k] >> 1) ^ -(codes[k] & 1))
+  (
+    Fit.nearest(row(k => signed[k] + if k == scale_lane { unit_scale } else { 0 })),
+    7 + Int(has_high),
+  )
+}

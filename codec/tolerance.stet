@@ -11,7 +11,7 @@ pub const max_correction = 65_535
 pub type Correction = i32 where -max_correction <= it <= max_correction
 
 // This is the widest step that leaves no sample out of reach.
-fn step_size(tolerance: u16) -> Int { 2 * Int(tolerance) + 1 }
+pub fn step_size(tolerance: u16) -> Int { 2 * Int(tolerance) + 1 }
 
 pub fn correction(sample: i16, predicted: i16, tolerance: u16) -> Correction {
   claim (Int(corrected(predicted, result, tolerance)) - sample).abs() <= tolerance

@@ -60,3 +60,8 @@ test "a stored session is still read the same" {
   expect plain.samples.sum(sample => Int(sample)) == 72_329_933
   for kind in strides.Kind.all { expect leg.spans.any(span => span.kind == kind) }
 }
+
+test "a leg that's long enough to be played in parts is played as the format says" {
+  samples = record(Walk { seconds: 700, noise: 30.0, mishaps: 0.01 })[0]
+  expect check_file(samples, Options { rate: 100, tolerance: each(u16(0), 25) }) > 400
+}

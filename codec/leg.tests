@@ -1,0 +1,73 @@
+import random
+import ./numbers { put_number }
+import ./packing { Packer }
+import ./rows { row }
+import ./template { Fit }
+
+// Corrections that call for any order and layout, and are sometimes too large for 16 bits.
+fn any_corrections(edit rng: random.Rng, count: Size) -> List<Correction> {
+  (reach, period) = (1 << rng.below(1 + rng.below(17)), 1 << rng.below(1 + rng.below(9)))
+  var values = List.filled_by(count, _ => Int(rng.below(period) == 0) * rng.between(-reach, reach))
+  if rng.below(3) == 0 { values[rng.below(count)] = rng.below(100 * reach) }
+  for _ in 0..rng.below(3) {
+    for i in 1..count { values[i] += values[i - 1] }
+  }
+
+  List<Correction>.filled_by(count, i => i32(values[i].clamp(-65_535, 65_535)))
+}
+
+fn any_body(edit rng: random.Rng, kind: Kind, duration: SpanSize) -> List<u8> {
+  var body = List<u8>(), packer = Packer.new()
+  if kind is :template_stride {
+    reaches = (1 << rng.below(9), (1 << rng.below(17)) - 1)
+    Fit.nearest(row(k => {
+      reach = if k < 6 { reaches.0 } else { reaches.1 }
+      i32(rng.between(-reach, reach))
+    })).write(edit body)
+  } else {
+    body.put_le16(u16(rng.below(65_536)))
+  }
+
+  packer.plan(any_corrections(edit rng, duration))
+  packer.write(edit body)
+  match rng.below(8) {
+    0 => body.truncate(rng.below(body.size))
+    1 => body.push(u8(rng.below(2)))
+    2 => body[rng.below(body.size)] ^= u8(1) << rng.below(8)
+    3 => body[body.size - 1] ^= u8(1) << rng.below(8)
+    else => {}
+  }
+
+  body
+}
+
+fn any_leg(edit rng: random.Rng, count: Size) -> Leg {
+  var bytes: List<u8> = [1], bodies = List<u8>(), last_duration = 0, at = 0
+  reach = 1 << rng.below(16)
+  Template(i16.wrap(rng.below(65_536)), row(_ => i16(rng.below(2 * reach) - reach)))
+    .write(edit bytes)
+  put_number(edit bytes, count)
+  for _ in 0..count {
+    (kind, duration) = (Kind.all[rng.below(3)], 1 + rng.below(1 << rng.below(10)))
+    body = any_body(edit rng, kind, duration)
+    put_number(edit bytes, 4 * Int(numbers.zigzag(i32(duration - last_duration))) + Int(kind))
+    put_number(edit bytes, body.size)
+    bodies.extend(body)
+    last_duration = duration
+  }
+
+  read_leg(bytes + bodies, edit at, u16(rng.below(1 << rng.below(17))))
+}
+
+test "a span that's played quickly is sound, and has the same samples" (seed: u32) {
+  var rng = random.new(seed)
+  leg = any_leg(edit rng, 50)
+  var quick = List.filled(leg.longest + row_size, i16(0))
+  var codes = List.filled(leg.longest + spare, u16(0))
+  for index, span in leg.spans {
+    if not leg.try_span(index, edit quick, edit codes) { continue }
+    var plain = List.filled(span.duration, i16(0))
+    leg.play_span(index, edit plain)
+    expect quick[..span.duration] == plain
+  }
+}
