@@ -12,6 +12,11 @@ import ./tolerance { Correction, apply_corrections }
 // How many samples a core is given at a time.
 const part_size = 1 << 15
 
+// Where a span and its body start. There are few enough of these to stay in the cache.
+type Mark { start: Size, offset: Size }
+
+const mark_spacing = 32
+
 pub type Leg {
   // The count of samples.
   pub readonly size: Size,
@@ -25,6 +30,9 @@ pub type Leg {
 
   // Where each span's body starts, and then where the last one ends.
   offsets: List<Size>,
+
+  // One for every `mark_spacing` spans, and one for the end.
+  marks: List<Mark>,
 }
   claim cover(@spans, @size)
   claim @offsets.size == @spans.size + 1
@@ -37,7 +45,10 @@ pub fn read_leg(bytes: [u8], edit at: Int, tolerance: u16) -> Leg fails Damaged 
   template = if has_template { some(read_template(bytes, edit at)) } else { none }
   var spans = List<Span>(), offsets: List<Size> = [0]
   var size: Size = 0, body_end: Size = 0, last_duration = 0, longest: SpanSize = 1
-  for _ in 0..read_number(bytes, edit at, bytes.size) {
+  count = read_number(bytes, edit at, bytes.size / 2)  // Each takes two bytes or more.
+  spans.reserve_exact(count)
+  offsets.reserve_exact(count)
+  for _ in 0..count {
     header = read_number(bytes, edit at, 8 * max_duration + 3)
     kind = Kind.all.get(header % 4) else fail :malformed
     if kind is :template_stride and not has_template { fail :malformed }
@@ -52,7 +63,12 @@ pub fn read_leg(bytes: [u8], edit at: Int, tolerance: u16) -> Leg fails Damaged 
 
   bodies = concat([bytes.slice(at, at + body_end) else fail :malformed, [0; padding]])
   at += body_end
-  Leg { size, spans, tolerance, template, longest, bodies, offsets }
+  marks = List.filled_by(count / mark_spacing + 2, mark => {
+    index = min(mark * mark_spacing, spans.size)
+    Mark { start: spans.get(index)?.start else size, offset: offsets[index] }
+  })
+
+  Leg { size, spans, tolerance, template, longest, bodies, offsets, marks }
 }
 
 // Unpacks the whole leg.
@@ -92,7 +108,7 @@ simd fn Leg.play_part(self, start: Size, edit out: [i16]) fails Damaged {
   end = start + out.size
   var whole = List.filled(@longest + row_size, i16(0))
   var codes = List.filled(@longest + spare, u16(0))
-  for index in @spans.partition_point(span => span.end() <= start)..@spans.size {
+  for index in @find_span(start)..@spans.size {
     span = @spans[index]
     if span.start >= end { break }
     has_room = start <= span.start and span.end() + row_size <= end
@@ -106,6 +122,26 @@ simd fn Leg.play_part(self, start: Size, edit out: [i16]) fails Damaged {
       out[from - start..to - start].copy_from(whole[from - span.start..to - span.start])
     }
   }
+}
+
+// Guesses from the marks on each side, so that a span, its offset and its body can all be fetched
+// from memory at once.
+inline fn Leg.find_span(self, sample: Size) -> Size {
+  require sample < @size
+
+  mark = @marks[1..@marks.size - 1].partition_point(each => each.start <= sample)
+  (before, after) = (@marks[mark], @marks[mark + 1])
+  steps = (sample - before.start) * mark_spacing / (after.start - before.start)
+  var index = min(mark * mark_spacing + steps, @spans.size - 1)
+  @offsets.prefetch(index - 1)
+  @offsets.prefetch(index + 3)
+  @spans.prefetch(index + 3)
+  body = before.offset + (after.offset - before.offset) * steps / mark_spacing
+  for line in 0..3 { @bodies.prefetch(body + 64 * line - 32) }
+
+  while index > 0 and @spans[index].start > sample { index -= 1 }
+  while index < @spans.size and @spans[index].end() <= sample { index += 1 }
+  index
 }
 
 // Plays an ordinary span quickly, or returns false. It may spoil the rest of the span's last row.

@@ -71,3 +71,11 @@ test "a span that's played quickly is sound, and has the same samples" (seed: u3
     expect quick[..span.duration] == plain
   }
 }
+
+test "a sample's span is found, however uneven the spans are" (seed: u32, count: u8) {
+  var rng = random.new(seed)
+  leg = any_leg(edit rng, count)
+  for index, span in leg.spans {
+    expect leg.find_span(span.start) == index and leg.find_span(span.end() - 1) == index
+  }
+}
