@@ -105,7 +105,7 @@ pub fn pair_strides(reference: Leg, other: Leg) -> List<StridePair> {
 
 // Sums up those pairs, or returns none if the legs never stride at the same time.
 pub fn compare(reference: Leg, other: Leg) -> Comparison? {
-  summarize(pair_strides(reference, other))
+  summarize(reference.spans, other.spans)
 }
 
 // Returns what lies between the version and the checksum.

@@ -35,32 +35,54 @@ pub fn pair_spans(references: [Span], others: [Span]) -> List<StridePair> {
       and 0 <= pair.lag() < pair.reference.duration
   }
 
-  var pairs = List<StridePair>(), at: Size = 0
+  var pairs = List<StridePair>()
+  each_pair(references, others, pair => pairs.push(pair))
+  pairs
+}
+
+inline fn each_pair(references: [Span], others: [Span], visit: fn(StridePair)) {
+  var at: Size = 0
   for other in others {
     while at < references.size and references[at].end() <= other.start { at += 1 }
     reference = references.get(at) else break
     if reference.start <= other.start and reference.is_stride() and other.is_stride() {
-      pairs.push(StridePair { reference, other })
+      visit(StridePair { reference, other })
     }
   }
-
-  pairs
 }
 
-pub fn summarize(pairs: [StridePair]) -> Comparison? {
-  if pairs.is_empty() { return none }
-  var x = 0.0, y = 0.0
-  for pair in pairs {
-    x += (tau * pair.phase()).cos()
-    y += (tau * pair.phase()).sin()
-  }
+// Where a lag in a stride of some duration is on the circle.
+type Direction { lag: Int = 0, duration: Int = 0, x: F64 = 0.0, y: F64 = 0.0 }
 
-  count = F64(pairs.size)
+// A walk has only a few hundred lags and durations, so most sines needn't be worked out again.
+const remembered = 1024
+
+// Sums up the pairs that `pair_spans` would return.
+pub fn summarize(references: [Span], others: [Span]) -> Comparison? {
+  var directions = [Direction {}; remembered], x = 0.0, y = 0.0
+  var pair_count: Size = 0, reference_total = 0, other_total = 0
+  each_pair(references, others, pair => {
+    (lag, duration) = (pair.lag(), pair.reference.duration)
+    edit direction = directions[(15 * duration + lag) & (remembered - 1)]
+    if direction.lag != lag or direction.duration != duration {
+      angle = tau * pair.phase()
+      direction = Direction { lag, duration, x: angle.cos(), y: angle.sin() }
+    }
+
+    x += direction.x
+    y += direction.y
+    pair_count += 1
+    reference_total += duration
+    other_total += pair.other.duration
+  })
+
+  if pair_count == 0 { return none }
+  count = F64(pair_count)
   turns = y.atan2(x) / tau + 1.0
   Comparison {
-    pair_count: pairs.size,
-    reference_duration: F64(pairs.sum(pair => Int(pair.reference.duration))) / count,
-    other_duration: F64(pairs.sum(pair => Int(pair.other.duration))) / count,
+    pair_count,
+    reference_duration: F64(reference_total) / count,
+    other_duration: F64(other_total) / count,
     phase: turns - turns.floor(),
     steadiness: min(x.hypot(y) / count, 1.0),
   }
