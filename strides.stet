@@ -6,7 +6,7 @@ pub module
 import crc
 import parallel
 import ./codec/damage
-import ./codec/leg { read_leg }
+import ./codec/leg { measure_leg, read_leg }
 import ./codec/numbers { put_number, read_number }
 import ./codec/span { max_duration }
 import ./codec/writer { PackedLeg, pack_leg }
@@ -46,6 +46,9 @@ pub data Session { rate: Rate, tolerance: u16, legs: List<Leg> }
 const signature = "DOGS"
 const version = 1
 
+// A file of fewer bytes than this is opened sooner than other cores could help.
+const worth_sharing = 1 << 16
+
 // Compresses each leg's angles. The legs start at the same moment, but needn't end together.
 pub fn encode(legs: [List<i16>], options: Options) -> List<u8> {
   var out = copy signature.bytes
@@ -84,17 +87,17 @@ pub fn open(bytes: [u8]) -> Session fails Damaged {
   claim never panics
   claim terminates
 
-  contents = checked_contents(bytes)
-  var at = 0
-  rate = Rate.of(read_number(contents, edit at, 1 << 32)) else fail :malformed
-  tolerance = u16(read_number(contents, edit at, 65_535))
-  var legs = List<Leg>()
-  for _ in 0..read_number(contents, edit at, contents.size) {
-    legs.push(read_leg(contents, edit at, tolerance))
+  if not bytes.starts_with(signature) { fail :not_a_session }
+  (start, end) = (signature.size + 1, bytes.size - 4)
+  if end < start { fail :bad_checksum }
+  if bytes[start - 1] != version { fail :unknown_version(bytes[start - 1]) }
+  if bytes.size < worth_sharing {
+    test_checksum(bytes)
+    return read_session(bytes[start..end])
   }
 
-  if at != contents.size { fail :malformed }
-  Session { rate, tolerance, legs }
+  // If both fail, it's the checksum that's reported.
+  parallel.both_complete(() => test_checksum(bytes), () => read_session(bytes[start..end])).1
 }
 
 // Pairs each stride of `other` with the stride of `reference` during which it starts, if there is
@@ -108,12 +111,31 @@ pub fn compare(reference: Leg, other: Leg) -> Comparison? {
   summarize(reference.spans, other.spans)
 }
 
-// Returns what lies between the version and the checksum.
-fn checked_contents(bytes: [u8]) -> [u8] fails Damaged {
-  if not bytes.starts_with(signature) { fail :not_a_session }
-  (start, end) = (signature.size + 1, bytes.size - 4)
-  if end < start { fail :bad_checksum }
-  if bytes[start - 1] != version { fail :unknown_version(bytes[start - 1]) }
+fn test_checksum(bytes: [u8]) fails Damaged {
+  require bytes.size >= 4
+
+  end = bytes.size - 4
   if bytes.load_le32(end) != crc.crc32(0, bytes[..end]) { fail :bad_checksum }
-  bytes[start..end]
+}
+
+// Reads what lies between the version and the checksum.
+fn read_session(contents: [u8]) -> Session fails Damaged {
+  var at = 0
+  rate = Rate.of(read_number(contents, edit at, 1 << 32)) else fail :malformed
+  tolerance = u16(read_number(contents, edit at, 65_535))
+  var packed = List<[u8]>()
+  for _ in 0..read_number(contents, edit at, contents.size) {
+    size = measure_leg(contents[at..])
+    packed.push(contents[at..at + size])
+    at += size
+  }
+
+  if at != contents.size { fail :malformed }
+  legs = if contents.size < worth_sharing {
+    packed.map(bytes => read_leg(bytes, tolerance))
+  } else {
+    parallel.map(packed, bytes => read_leg(bytes, tolerance))
+  }
+
+  Session { rate, tolerance, legs }
 }

@@ -6,7 +6,7 @@ import ./numbers { from_zigzag, read_number }
 import ./packing { unpack }
 import ./rows { row_size, store }
 import ./span { Kind, Span, SpanSize, cover, max_duration }
-import ./template { Template, read_fit, read_short_fit, read_template }
+import ./template { Template, read_fit, read_short_fit, read_template, template_bytes }
 import ./tolerance { Correction, apply_corrections }
 
 // How many samples a core is given at a time.
@@ -39,8 +39,34 @@ pub type Leg {
   claim every i in 1..@offsets.size { @offsets[i - 1] <= @offsets[i] <= @bodies.size - padding }
   claim every span in @spans { span.duration <= @longest }
 
-// Reads the leg that starts at `at`, and moves past it. It doesn't look inside the bodies.
-pub fn read_leg(bytes: [u8], edit at: Int, tolerance: u16) -> Leg fails Damaged {
+// Finds where the leg at the start of `bytes` ends, so that the legs can be read side by side.
+pub fn measure_leg(bytes: [u8]) -> Size fails Damaged {
+  claim if succeeds { result <= bytes.size }
+
+  var at = 0, body_bytes: Size = 0
+  if read_number(bytes, edit at, 1) == 1 { at += template_bytes }
+  var left = read_number(bytes, edit at, bytes.size)
+  while left > 0 and body_bytes <= bytes.size {
+    if left >= 4 and bytes.le64(at) is some(word) and word & 0x8080_8080_8080_8080 == 0 {
+      // These are four spans whose numbers each take a byte.
+      for span in 0..4 { body_bytes += Int((word >> (16 * span + 8)) & 127) }
+      (at, left) = (at + 8, left - 4)
+    } else {
+      _ = read_number(bytes, edit at, max_header)
+      body_bytes += read_number(bytes, edit at, bytes.size)
+      left -= 1
+    }
+  }
+
+  if at + body_bytes > bytes.size { fail :malformed }
+  at + body_bytes
+}
+
+const max_header = 8 * max_duration + 3
+
+// Reads a leg from just its own bytes. It doesn't look inside the bodies.
+pub fn read_leg(bytes: [u8], tolerance: u16) -> Leg fails Damaged {
+  var at = 0
   has_template = read_number(bytes, edit at, 1) == 1
   template = if has_template { some(read_template(bytes, edit at)) } else { none }
   var spans = List<Span>(), offsets: List<Size> = [0]
@@ -61,8 +87,8 @@ pub fn read_leg(bytes: [u8], edit at: Int, tolerance: u16) -> Leg fails Damaged 
     longest = max(longest, duration)
   }
 
-  bodies = concat([bytes.slice(at, at + body_end) else fail :malformed, [0; padding]])
-  at += body_end
+  if at + body_end != bytes.size { fail :malformed }
+  bodies = concat([bytes[at..], [0; padding]])
   marks = List.filled_by(count / mark_spacing + 2, mark => {
     index = min(mark * mark_spacing, spans.size)
     Mark { start: spans.get(index)?.start else size, offset: offsets[index] }

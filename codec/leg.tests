@@ -42,7 +42,7 @@ fn any_body(edit rng: random.Rng, kind: Kind, duration: SpanSize) -> List<u8> {
 }
 
 fn any_leg(edit rng: random.Rng, count: Size) -> Leg {
-  var bytes: List<u8> = [1], bodies = List<u8>(), last_duration = 0, at = 0
+  var bytes: List<u8> = [1], bodies = List<u8>(), last_duration = 0
   reach = 1 << rng.below(16)
   Template(i16.wrap(rng.below(65_536)), row(_ => i16(rng.below(2 * reach) - reach)))
     .write(edit bytes)
@@ -56,7 +56,7 @@ fn any_leg(edit rng: random.Rng, count: Size) -> Leg {
     last_duration = duration
   }
 
-  read_leg(bytes + bodies, edit at, u16(rng.below(1 << rng.below(17))))
+  read_leg(bytes + bodies, u16(rng.below(1 << rng.below(17))))
 }
 
 test "a span that's played quickly is sound, and has the same samples" (seed: u32) {

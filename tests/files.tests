@@ -73,3 +73,12 @@ test "an impossible index is refused" {
   expect strides.open(file_with([1, 8, 2, 0, 0, 0])) fails :malformed  // A byte is left over.
   expect strides.open(file_with([1, 8, 1, 0])).legs[0].samples() fails :malformed
 }
+
+test "a large file is opened and refused as a small one is" {
+  noise = List.filled_by(20_000, i => i16.wrap(i * i * i))
+  bytes = strides.encode([noise, [], noise.reversed()], Options { rate: 1, tolerance: 0 })
+  expect bytes.size > 70_000
+  expect strides.open(bytes).legs.map(leg => leg.samples()) == [noise, [], noise.reversed()]
+  expect strides.open(bytes[..70_000]) fails :bad_checksum
+  expect strides.open(sealed(bytes[..70_000])) fails :malformed
+}
