@@ -1,6 +1,8 @@
 // Learns a leg's typical stride from a few of its strides, taken evenly from the whole session.
 
-import ../codec/span { Span }
+import cpu/simd512
+import ../codec/rows { row, row_size }
+import ../codec/span { Span, max_duration }
 import ../codec/template { Fit, Template, point_count, time_step, unit_scale }
 import ./fitting { Fitter }
 
@@ -10,55 +12,91 @@ const rounds = 3
 
 // Returns none if there are no strides.
 pub fn learn_template(samples: [i16], spans: [Span]) -> Template? {
-  strides = spans.filter(span => span.is_stride())
-  if strides.is_empty() { return none }
-  count = min(strides.size, max_examples)
-  examples = List.filled_by(count, i => strides[i * strides.size / count])
+  examples = choose_examples(spans)
+  if examples.is_empty() { return none }
   var template = median_stride(examples.map(stride => samples[stride.start..stride.end()]))
   for _ in 0..rounds { template = sharpened(template, samples, examples) }
   template
 }
 
-// A first guess, which a few stumbles can't spoil. It's a little blurred, since the strides don't
-// all reach the same point at the same time.
-fn median_stride(examples: [[i16]]) -> Template {
-  means = examples.map(stride => stride.sum(sample => Int(sample)) / stride.size)
-  var points = [0.0; point_count], column = List.filled(examples.size, 0)
-  for point in 0..point_count {
-    for i, stride in examples { column[i] = resampled(stride, point) - means[i] }
-    points[point] = F64(median(edit column))
+fn choose_examples(spans: [Span]) -> List<Span> {
+  stride_count = spans.count(span => span.is_stride())
+  count = min(stride_count, max_examples)
+  var examples = List<Span>(), passed = 0, next = 0
+  for span in spans {
+    if passed == next and span.is_stride() {
+      examples.push(span)
+      next = examples.size * stride_count / count
+    }
+
+    passed += Int(span.is_stride())
   }
 
-  Template(i16(means.sum() / means.size), rounded(points))
+  examples
 }
 
-fn resampled(stride: [i16], point: Size) -> Int {
-  (at, part) = (point * stride.size / point_count, point * stride.size % point_count)
-  (before, after) = (Int(stride[at]), Int(stride[(at + 1) % stride.size]))
-  before + (after - before) * part / point_count
+// The difference between two angles.
+type Error = i32 where -65_535 <= it <= 65_535
+
+// A first guess, which a few stumbles can't spoil. It's a little blurred, since the strides don't
+// all reach the same point at the same time.
+simd fn median_stride(examples: [[i16]]) -> Template {
+  simd512.enable()
+  means = examples.map(stride => i16(stride.sum(sample => Int(sample)) / stride.size))
+  shapes = List.filled_by(examples.size, i => resampled(examples[i], means[i]))
+
+  // A median is the largest number that has at most half of them below it. That's found a bit at a
+  // time, for all of the points at once.
+  var medians = [i32(-65_536); point_count]
+  for bit in reverse 0..17 {
+    tries: [i32; point_count] = row(k => medians[k] + (i32(1) << bit))
+    var below = [i32(0); point_count]
+    for shape in shapes {
+      for k in 0..point_count { below[k] += i32(Int(shape[k] < tries[k])) }
+    }
+
+    medians = row(k => if below[k] <= i32(shapes.size / 2) { tries[k] } else { medians[k] })
+  }
+
+  Template(i16(means.sum(mean => Int(mean)) / means.size), rounded(row(k => F64(medians[k]))))
+}
+
+inline fn resampled(stride: [i16], mean: i16) -> [Error; point_count] {
+  require 1 <= stride.size <= max_duration
+
+  var shape: [Error; point_count] = [0; point_count]
+  for point in 0..point_count {
+    (at, part) = (point * stride.size / point_count, point * stride.size % point_count)
+    (before, after) = (Int(stride[at]), Int(stride[if at + 1 < stride.size { at + 1 } else { 0 }]))
+    shape[point] = i32(before + (after - before) * part / point_count - mean)
+  }
+
+  shape
 }
 
 // How one stride differs from the template that has been fitted to it.
-type Misfit { fit: Fit, errors: List<Int>, mean_error: Int }
+type Misfit { fit: Fit, errors: List<Error>, mean_error: Int }
 
 // Lines each stride up with the template, and moves each point by the mean error around it.
-fn sharpened(template: Template, samples: [i16], examples: [Span]) -> Template {
+simd fn sharpened(template: Template, samples: [i16], examples: [Span]) -> Template {
   misfits = misfits_of(template, samples, examples)
   var mean_errors = misfits.map(misfit => misfit.mean_error)
   usual_error = median(edit mean_errors)
 
-  var pulls = [0.0; point_count], weights = [0.0; point_count]
+  // Each point has a pull and a weight.
+  var sums = [[0.0; 2]; point_count]
   for misfit in misfits {
     if 2 * misfit.mean_error > 3 * usual_error { continue }  // This one isn't typical.
     scale = F64(misfit.fit.scale()) / F64(unit_scale)
     step = time_step(misfit.errors.size)
+
+    // These products are exact, so only the order of the additions can change the template.
     for i, error in misfit.errors {
       phase = Int(misfit.fit.phase_at(i32(i) * step))
-      part = F64(phase & 65_535) / 65_536.0
-      for (offset, share) in [(0, 1.0 - part), (1, part)] {
-        point = ((phase >> 16) + offset) & (point_count - 1)
-        pulls[point] += share * scale * F64(error)
-        weights[point] += share * scale * scale
+      (terms, late_share) = ([F64(error), scale], F64(phase & 65_535) * (scale / 65_536.0))
+      for (offset, share) in [(0, scale - late_share), (1, late_share)] {
+        edit sum = sums[((phase >> 16) + offset) & (point_count - 1)]
+        for k in 0..2 { sum[k] += share * terms[k] }
       }
     }
   }
@@ -66,7 +104,7 @@ fn sharpened(template: Template, samples: [i16], examples: [Span]) -> Template {
   // The added weight holds back a point that hardly any sample came near.
   var points = [0.0; point_count]
   for i in 0..point_count {
-    points[i] = F64(template.points[i]) + pulls[i] / (weights[i] + 0.5)
+    points[i] = F64(template.points[i]) + sums[i][0] / (sums[i][1] + 0.5)
   }
 
   Template(template.center, rounded(points))
@@ -80,11 +118,11 @@ fn misfits_of(template: Template, samples: [i16], strides: [Span]) -> List<Misfi
   )
 }
 
-fn misfit_of(template: Template, fit: Fit, stride: [i16]) -> Misfit {
-  var predicted = List.filled(stride.size, i16(0))
-  template.predict(fit, edit predicted)
-  errors = List.filled_by(stride.size, i => Int(stride[i]) - predicted[i])
-  Misfit { fit, mean_error: errors.sum(error => error.abs()).ceil_div(errors.size), errors }
+simd fn misfit_of(template: Template, fit: Fit, stride: [i16]) -> Misfit {
+  var predicted = List.filled(stride.size + row_size, i16(0))
+  template.predict_rows(fit, stride.size, edit predicted)
+  errors = List<Error>.filled_by(stride.size, i => i32(stride[i]) - predicted[i])
+  Misfit { fit, mean_error: errors.sum(error => Int(error.abs())).ceil_div(errors.size), errors }
 }
 
 // A point that's too far from the center to store is left to the corrections.
