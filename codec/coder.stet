@@ -15,7 +15,7 @@ pub type Coder {
   divider: Divider?,
 
   // The bodies are the first `size` bytes, and the rest are room for the next.
-  bytes: List<u8> = [],
+  bytes: List<u8>,
   pub readonly size: Size = 0,
 
   // The template has saved at least this many bytes.
@@ -29,8 +29,11 @@ pub type Coder {
 // Which packer has the last corrections that were planned.
 type Plan = narrow | wide
 
-pub fn Coder.new(tolerance: u16, longest: SpanSize) -> Coder {
+pub fn Coder.new(tolerance: u16, longest: SpanSize, expected_bytes: Size = 0) -> Coder {
+  var bytes = List<u8>()
+  bytes.reserve(expected_bytes)
   Coder {
+    bytes,
     tolerance,
     divider: NarrowTolerance.of(tolerance).map(narrow => Divider(narrow)),
     predicted: List.filled(longest + row_size, 0),

@@ -132,9 +132,10 @@ pub fn Leg.play(self, start: Size, edit out: [i16]) -> Size fails Damaged {
 
 simd fn Leg.play_part(self, start: Size, edit out: [i16]) fails Damaged {
   end = start + out.size
+  guess = @guess_span(start)
   var whole = List.filled(@longest + row_size, i16(0))
   var codes = List.filled(@longest + spare, u16(0))
-  for index in @find_span(start)..@spans.size {
+  for index in @find_span(start, guess)..@spans.size {
     span = @spans[index]
     if span.start >= end { break }
     has_room = start <= span.start and span.end() + row_size <= end
@@ -152,19 +153,28 @@ simd fn Leg.play_part(self, start: Size, edit out: [i16]) fails Damaged {
 
 // Guesses from the marks on each side, so that a span, its offset and its body can all be fetched
 // from memory at once.
-inline fn Leg.find_span(self, sample: Size) -> Size {
+inline fn Leg.guess_span(self, sample: Size) -> Size {
   require sample < @size
 
   mark = @marks[1..@marks.size - 1].partition_point(each => each.start <= sample)
   (before, after) = (@marks[mark], @marks[mark + 1])
   steps = (sample - before.start) * mark_spacing / (after.start - before.start)
-  var index = min(mark * mark_spacing + steps, @spans.size - 1)
-  @offsets.prefetch(index - 1)
-  @offsets.prefetch(index + 3)
-  @spans.prefetch(index + 3)
+  index = min(mark * mark_spacing + steps, @spans.size - 1)
   body = before.offset + (after.offset - before.offset) * steps / mark_spacing
-  for line in 0..3 { @bodies.prefetch(body + 64 * line - 32) }
+  for line in 0..3 {
+    @spans.prefetch(index + 3 * line - 2)
+    @offsets.prefetch(index + 8 * line - 7)
+    @bodies.prefetch(body + 128 * line - 128)
+    @bodies.prefetch(body + 128 * line - 64)
+  }
 
+  index
+}
+
+inline fn Leg.find_span(self, sample: Size, guess: Size) -> Size {
+  require guess < @spans.size
+
+  var index = guess
   while index > 0 and @spans[index].start > sample { index -= 1 }
   while index < @spans.size and @spans[index].end() <= sample { index += 1 }
   index
@@ -178,9 +188,10 @@ inline fn Leg.try_span(self, index: Size, edit out: [i16], edit codes: [u16]) ->
   (body, size) = (@bodies[@offsets[index]..], @offsets[index + 1] - @offsets[index])
   var at = 2
   if @spans[index].kind is :template_stride and @template is some(template) {
-    (fit, fit_size) = read_short_fit(body.load_le64(0)) else return false
+    at = 0
+    fit = read_short_fit(body.load_le64(0), edit at)
+      else (read_fit(body, edit at) catch _ { return false })
     template.predict_rows(fit, duration, edit out)
-    at = fit_size
   } else {
     first = i16.wrap(body.load_le16(0))
     for i in 0..duration by row_size { store(edit out, i, [first; row_size]) }

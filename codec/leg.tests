@@ -76,6 +76,8 @@ test "a sample's span is found, however uneven the spans are" (seed: u32, count:
   var rng = random.new(seed)
   leg = any_leg(edit rng, count)
   for index, span in leg.spans {
-    expect leg.find_span(span.start) == index and leg.find_span(span.end() - 1) == index
+    for sample in [span.start, span.end() - 1] {
+      expect leg.find_span(sample, leg.guess_span(sample)) == index
+    }
   }
 }

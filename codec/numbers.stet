@@ -3,7 +3,7 @@
 import leb128
 import ./damage { Damaged }
 
-pub fn put_number(edit out: List<u8>, number: Size) { leb128.put(edit out, u64(number)) }
+pub inline fn put_number(edit out: List<u8>, number: Size) { leb128.put(edit out, u64(number)) }
 
 pub inline fn read_number(bytes: [u8], edit at: Int, largest: Size) -> Size fails Damaged {
   claim if succeeds { result <= largest and 0 <= old at < at <= bytes.size }
@@ -20,7 +20,5 @@ pub fn zigzag(number: i32) -> u32 {
 }
 
 pub fn from_zigzag(code: Size) -> Int {
-  claim result == if code % 2 == 0 { code / 2 } else { -(code / 2) - 1 }
-
-  (code >> 1) ^ -(code & 1)
+  if code % 2 == 0 { code / 2 } else { -(code / 2) - 1 }
 }

@@ -31,6 +31,7 @@ pub const level_lane = knot_count + 1
 
 pub type FitNumbers = [Level; 8]
 
+const unstretched: FitNumbers = [0, 0, 0, 0, 0, unit_scale, 0, 0]
 const lowest: FitNumbers = [-max_knot, -max_knot, -max_knot, -max_knot, -max_knot, 0, -max_level, 0]
 
 const highest: FitNumbers = [
@@ -296,7 +297,7 @@ pub fn Fit.write(self, edit out: List<u8>) {
 
 // Does the same at the start of `out`, which needs room for the longest fit. Returns the size.
 pub inline fn Fit.store(self, edit out: [u8]) -> Size {
-  signed: [i32; 8] = row(k => @numbers[k] - if k == scale_lane { unit_scale } else { 0 })
+  signed: [i32; 8] = row(k => @numbers[k] - unstretched[k])
   codes: [i32; 8] = row(k => (2 * signed[k]) ^ (signed[k] >> 31))
 
   // Nearly always, the level takes one or two bytes and the others take one.
@@ -333,18 +334,18 @@ pub fn read_fit(bytes: [u8], edit at: Int) -> Fit fails Damaged {
   Fit(knots, i32(scale), i32(from_zigzag(read_number(bytes, edit at, 2 * max_level))))
 }
 
-// Reads a fit from a body's first 8 bytes, and returns its size too. Returns none if the level
-// takes over two bytes, or another number over one.
-pub inline fn read_short_fit(word: u64) -> (Fit, Size)? {
+// Does the same from a body's first 8 bytes. Returns none if the level takes over two of them, or
+// another number takes over one.
+pub inline fn read_short_fit(word: u64, edit at: Int) -> Fit? {
   has_high = (word >> 55) & 1
   high = (word >> 56) * has_high
   if word & 0x8080_8080_8080 != 0 or high >= 128 { return none }
-  bytes = (word & 0x007f_ffff_ffff_ffff).le_bytes()
-  lows: [i32; 8] = row(k => i32(bytes[k]))
-  codes: [i32; 8] = row(k => lows[k] + if k == level_lane { i32(high) * 128 } else { 0 })
-  signed: [i32; 8] = row(k => (codes[k] >> 1) ^ -(codes[k] & 1))
-  (
-    Fit.nearest(row(k => signed[k] + if k == scale_lane { unit_scale } else { 0 })),
-    7 + Int(has_high),
-  )
+  at = 7 + Int(has_high)
+  level = u32(((word >> 48) & 127) + 128 * high)
+  (early, late) = (u32.wrap(word), (u32(word >> 32) & 0xffff) | (level << 16))
+  shifts: [u32; 8] = [0, 8, 16, 24, 0, 8, 16, 0]
+  limits: [u32; 8] = [127, 127, 127, 127, 127, 127, 16_383, 0]
+  spread: [u32; 8] = row(k => if k < 4 { early } else { late })
+  codes: [i32; 8] = row(k => i32((spread[k] >> Int(shifts[k])) & limits[k]))
+  Fit.nearest(row(k => ((codes[k] >> 1) ^ -(codes[k] & 1)) + unstretched[k]))
 }

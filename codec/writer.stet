@@ -59,7 +59,10 @@ simd fn pack_part(
 ) -> Part {
   var longest: SpanSize = 1
   for span in spans { longest = max(longest, span.duration) }
-  var coder = Coder(tolerance, longest), index = List<u8>(), last_duration = duration_before
+  var coder = Coder(tolerance, longest, spans.sum(span => Int(span.duration)))
+  var index = List<u8>()
+  var last_duration = duration_before
+  index.reserve(3 * spans.size)
   fits = fitter.map(known => known.fit_all(samples, spans)) else []
   for i, span in spans {
     (rest, body_start) = (samples[span.start..], coder.size)

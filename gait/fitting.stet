@@ -4,12 +4,13 @@
 // equations are solved once for a leg, and a step is only seven dot products. A poor fit costs
 // bytes and never accuracy, since the corrections are found afterward.
 
+import masks
 import cpu/simd
 import cpu/simd512
 import ../codec/rows { Row, folded, halves, load, pair_products, row, row_size, store }
 import ../codec/span { Span, SpanSize }
 import ../codec/template {
-  Fit, FitNumbers, Template, Time, Times, knot_count, knot_units, lanes, level_lane, max_level,
+  Fit, Level, Template, Time, Times, knot_count, knot_units, lanes, level_lane, max_level,
   max_scale, point_count, scale_lane, time_step, unit_scale,
 }
 
@@ -84,7 +85,7 @@ pub simd fn Fitter.fit_all(self, samples: [i16], spans: [Span]) -> List<Fit> {
     for slot, span in batch {
       if not span.is_stride() { continue }
       edit probes = recent[span.duration % 32]
-      if probes.duration != span.duration { probes = @probes_of(span.duration) }
+      if probes.duration != span.duration { @place_probes(edit probes, span.duration) }
       trials[slot].start(probes, samples[span.start..])
       unsettled |= u32(1) << slot
     }
@@ -99,10 +100,7 @@ pub simd fn Fitter.fit_all(self, samples: [i16], spans: [Span]) -> List<Fit> {
         fetched += 2 * row_size
       })
 
-      each_slot(replace(edit unsettled, 0), slot => {
-        unsettled |= u32(Int(trials[slot].take_step())) << slot
-      })
-
+      unsettled = take_steps(edit trials, unsettled)
       if unsettled == 0 { break }
       each_slot(
         unsettled,
@@ -124,20 +122,26 @@ inline fn each_slot(slots: u32, visit: fn(Slot)) {
   }
 }
 
-inline fn Fitter.probes_of(self, duration: SpanSize) -> Probes {
+inline fn Fitter.place_probes(self, edit probes: Probes, duration: SpanSize) {
   step = time_step(duration)
-  var probes = Probes { duration }
-  for probe in 0..probe_count {
-    (at, half) = ((2 * probe + 1) * duration / (2 * probe_count), probe / row_size)
-    probes.times[probe / lanes][probe % lanes] = i32(at) * step
-    probes.places[half][lane_of(probe)] = u16(at - half * (duration / 2))
+  probes.duration = duration
+  for half in 0..2 {
+    (even, odd) = (places_of(2 * half, duration), places_of(2 * half + 1, duration))
+    for k in 0..lanes { probes.times[2 * half][k] = even[k] * step }
+    for k in 0..lanes { probes.times[2 * half + 1][k] = odd[k] * step }
+    skipped = i32(half * (duration / 2))
+    both = halves(row(k => u32(even[k] - skipped) | (u32(odd[k] - skipped) << 16)))
+    for k in 0..row_size { probes.places[half][k] = u16.wrap(both[k]) }
   }
 
   probes.unstretched = @angles_at(Fit(), probes.times)
-  probes
 }
 
-inline fn lane_of(probe: Size) -> Int { probe % lanes * 2 + probe / lanes % 2 }
+inline fn places_of(block: Size, duration: SpanSize) -> [i32; lanes] {
+  require block < 4
+
+  row(k => i32(2 * (block * lanes + k) + 1) * i32(duration) / (2 * probe_count))
+}
 
 inline fn Fitter.angles_at(self, fit: Fit, times: ProbeTimes) -> ProbeRows {
   if not @template.is_narrow_for(fit) { return @wide_angles_at(fit, times) }
@@ -225,24 +229,39 @@ inline fn Fitter.moves_for(self, errors: [F32; probe_count]) -> [F32; 8] {
 
 inline fn add(a: F32, b: F32) -> F32 { a + b }
 
-// Returns whether another step is called for.
-inline fn Trial.take_step(edit self) -> Bool {
-  before: FitNumbers = load(@fit.numbers, 0)
-  moves: [F32; 8] = load(@moves, 0)
+// Moves two fits at a time, one in each half of a vector. Returns those that need another step.
+inline fn take_steps(edit trials: [Trial; batch_size], slots: u32) -> u32 {
+  var left = slots, unsettled: u32 = 0
+  while left != 0 {
+    (first, last) = (left.trailing_zeros(), left.bit_width() - 1)
+    before = side_by_side(trials[first].fit.numbers, trials[last].fit.numbers)
+    moves = side_by_side(trials[first].moves, trials[last].moves)
 
-  // A bigger stride has steeper slopes, so its knots have less far to move.
-  scales: [i32; 8] = row(k => moved(before[k], moves[k], unit_scale / 4, max_scale))
-  steepness: [i32; 8] = row(k => if k < knot_count { scales[scale_lane] } else { unit_scale })
-  changes: [F32; 8] = row(k => moves[k] / (F32(steepness[k]) / F32(unit_scale)))
-  @fit = Fit.nearest(row(k => moved(before[k], changes[k], -max_level, max_level)))
+    // A bigger stride has steeper slopes, so its knots have less far to move.
+    scales: [i32; lanes] = row(k => moved(before[k], moves[k], unit_scale / 4, max_scale))
+    steepness: [i32; lanes] =
+      row(k => if k % 8 < knot_count { scales[k - k % 8 + scale_lane] } else { unit_scale })
+    changes: [F32; lanes] = row(k => moves[k] / (F32(steepness[k]) / F32(unit_scale)))
+    wanted: [Level; lanes] = row(k => moved(before[k], changes[k], -max_level, max_level))
+    (first_fit, last_fit) = (Fit.nearest(row(k => wanted[k])), Fit.nearest(row(k => wanted[k + 8])))
+    trials[first].fit = first_fit
+    trials[last].fit = last_fit
 
-  // Each step is a small part of the last, so after a move of 3 the next would round to nothing.
-  var far: u32 = 0
-  for k in 0..8 {
-    far |= if (@fit.numbers[k] - before[k]).abs() > 3 { u32(1) << k } else { 0 }
+    // Each step is a small part of the last, so after a move of 3 the next would round to nothing.
+    after = side_by_side(first_fit.numbers, last_fit.numbers)
+    far = masks.bitmask_x16(k => (after[k] - before[k]).abs() > 3)
+    unsettled |= u32(Int(far % (1 << level_lane) != 0)) << first
+    unsettled |= u32(Int((far >> 8) % (1 << level_lane) != 0)) << last
+    left &= (left - 1) & ~(u32(1) << last)
   }
 
-  far % (1 << level_lane) != 0
+  unsettled
+}
+
+inline fn side_by_side<T: Plain>(a: [T; 8], b: [T; 8]) -> [T; lanes] {
+  low: [T; 8] = load(a, 0)
+  high: [T; 8] = load(b, 0)
+  row(k => if k < 8 { low[k] } else { high[k - 8] })
 }
 
 inline fn moved(value: i32, change: F32, low: i32, high: i32) -> i32 {
