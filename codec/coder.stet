@@ -41,7 +41,11 @@ pub fn Coder.new(tolerance: u16, longest: SpanSize, expected_bytes: Size = 0) ->
   }
 }
 
-pub fn Coder.bodies(self) -> [u8] { @bytes[..@size] }
+pub fn Coder.take_bodies(edit self) -> List<u8> {
+  @bytes.truncate(replace(edit @size, 0))
+  @bytes.shrink_to_fit()
+  @bytes.take()
+}
 
 pub simd fn Coder.add_direct(edit self, samples: [i16], duration: SpanSize) {
   @make_room(duration)

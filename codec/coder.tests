@@ -25,7 +25,7 @@ test "a direct body has the wide packer's bytes, and is no smaller than its boun
 
     coder.add_direct(samples, duration)
     size = plain_direct_size(samples[..duration], tolerance)
-    expect coder.bodies() == expected and coder.direct_size(samples, duration) == size
+    expect coder.take_bodies() == expected and coder.direct_size(samples, duration) == size
     expect least_direct_size(samples, duration, Divider(tolerance)) <= size
   }
 }

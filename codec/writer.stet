@@ -8,7 +8,7 @@ import ./span { Kind, Span, SpanSize }
 import ./template { Template, template_bytes }
 
 // How many spans a core is given at a time.
-const part_size = 512
+const part_size = 1024
 
 // Some spans' entries in the index, and their bodies.
 type Part { index: List<u8>, bodies: List<u8>, least_saved: Int }
@@ -80,5 +80,5 @@ simd fn pack_part(
     last_duration = span.duration
   }
 
-  Part { index, bodies: coder.bodies(), least_saved: coder.least_saved }
+  Part { index, bodies: coder.take_bodies(), least_saved: coder.least_saved }
 }

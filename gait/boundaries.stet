@@ -3,7 +3,7 @@
 
 import masks
 import cpu/simd512
-import ../codec/rows { Row, load, row, row_size }
+import ../codec/rows { Row, delayed, load, row, row_size }
 import ../codec/span { Span, SpanSize, add_stretches, cover, max_duration }
 
 // What counts as a stride. The durations are in samples.
@@ -17,13 +17,19 @@ const cycle_reach = 7
 const fetch_ahead = 4096
 
 // Divides the samples into strides, with stretches wherever there are none.
-pub fn find_spans(samples: [i16], limits: Limits) -> List<Span> {
+pub simd fn find_spans(samples: [i16], limits: Limits) -> List<Span> {
   claim cover(result, samples.size)
 
   var spans = List<Span>(), covered: Size = 0
-  cycles = usual_cycles(cycles_between(find_rises(samples, limits), limits))
+  cycles = cycles_between(find_rises(samples, limits), limits)
   spans.reserve_exact(cycles.size + cycles.size / 8)
-  for cycle in cycles {
+  var around = Around(cycles)
+  for index, cycle in cycles {
+    around.pass(cycles.get(index + cycle_reach)?.duration)
+    if not around.finds_usual(cycle.duration, neighbors(cycles, index, cycle_reach).size) {
+      continue
+    }
+
     add_stretches(edit spans, covered, cycle.start)
     spans.push(Span { start: cycle.start, duration: cycle.duration, kind: :direct_stride })
     covered = cycle.end()
@@ -210,33 +216,31 @@ fn cycles_between(rises: [Size], limits: Limits) -> List<Cycle> {
   cycles
 }
 
-// Drops the cycles that are nearer to half or double the usual duration than any step would be.
-// Those are scraps of a shake, or two strides that ran together.
-simd fn usual_cycles(cycles: [Cycle]) -> List<Cycle> {
-  proved require are_in_order(cycles)
-  claim are_in_order(result) and every cycle in result { cycles.has(cycle) }
+// The durations of a cycle and its neighbors, which are in all but the first lane.
+type Around { durations: [i32; 16] }
 
-  // No cycle is compared with the padding, since it's over twice as long as any.
-  var durations = List<Padded>.filled(cycles.size + 16, 3 * max_duration), kept = List<Cycle>()
-  for index, cycle in cycles { durations[cycle_reach + index] = i32(cycle.duration) }
-  kept.reserve_exact(cycles.size)
-  for index, cycle in cycles {
-    half = neighbors(cycles, index, cycle_reach).size / 2
-    if is_usual(cycle.duration, load(durations, index), half) { kept.push(cycle) }
-  }
+// This is too long to be counted beside any cycle.
+const absent = 2 * max_duration
 
-  kept
+// It starts just before the first cycle.
+inline fn Around.new(cycles: [Cycle]) -> Around {
+  var around = Around { durations: [absent; 16] }
+  for i in 0..cycle_reach { around.pass(cycles.get(i)?.duration) }
+  around
 }
 
-type Padded = i32 where 1 <= it <= 3 * max_duration
+inline fn Around.pass(edit self, next: SpanSize?) {
+  @durations =
+    delayed(@durations, [i32(if next is some(duration) { Int(duration) } else { absent }); 16], 15)
+}
 
-// Whether it's from 3/5 to 5/3 of the median, which is the one that has `half` of them before it.
-inline fn is_usual(duration: SpanSize, around: [Padded; 16], half: Int) -> Bool {
+// A cycle that's nearer to half or double the median than any step would be is a scrap of a shake,
+// or two strides that ran together. The median is in range if at most half are on each side.
+inline fn Around.finds_usual(self, duration: SpanSize, count: Size) -> Bool {
   (least, most) = ((3 * i32(duration) + 4) / 5, 5 * i32(duration) / 3)
-  in_reach = (u16(1) << (2 * cycle_reach + 1)) - 1
-  too_short = masks.bitmask_x16(k => around[k] < least) & in_reach
-  not_too_long = masks.bitmask_x16(k => around[k] <= most) & in_reach
-  too_short.count_ones() <= half < not_too_long.count_ones()
+  too_short = masks.bitmask_x16(k => @durations[k] < least) >> 1
+  not_too_long = masks.bitmask_x16(k => @durations[k] <= most) >> 1
+  too_short.count_ones() <= count / 2 < not_too_long.count_ones()
 }
 
 fn neighbors<T>(items: [T], index: Size, reach: Size) -> [T] {
