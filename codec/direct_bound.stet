@@ -19,18 +19,16 @@ const code_widths: ByteRow = row(k => match k {
   else => 3
 })
 
-// Two lanes' sums of widths have to fit in a byte.
-const max_counted = 32 * 64
-
-// The direct body of the first `count` samples takes at least this many bytes.
+// The direct body of the first `count` samples takes at least this many bytes. The sums stop at
+// the most that a byte holds, which only loosens the bound on a very long stride.
 pub inline fn least_direct_size(samples: [i16], count: SpanSize, divider: Divider) -> Int {
   require count + overrun <= samples.size
 
   firsts = [samples[0]; row_size]
   var all_errors = [u16(0); row_size], before = [u8(0); 64], sums = [[u8(0); 64]; 3]
-  for at in 0..min(count, max_counted) by 64 {
-    early = divider.biased_errors(load(samples, at), firsts)
-    late = divider.biased_errors(load(samples, at + row_size), firsts)
+  for at in 0..count by 64 {
+    early = divider.biased_errors(load<i16, row_size>(samples, at), firsts)
+    late = divider.biased_errors(load<i16, row_size>(samples, at + row_size), firsts)
     all_errors = row(k => all_errors[k] | early[k] | late[k])
     values = low_bytes(divider.corrections(early), divider.corrections(late))
     (last, before_last) = (delayed(before, values, 1), delayed(before, values, 2))
@@ -39,7 +37,7 @@ pub inline fn least_direct_size(samples: [i16], count: SpanSize, divider: Divide
     inside: ByteRow = load(ones_then_zeros, 64 - min(count - at, 64))
     for order in 0..3 {
       widths: ByteRow = row(k => code_widths[Int(orders[order][k] & inside[k] & 63)])
-      sums[order] = row(k => sums[order][k] +% widths[k])
+      sums[order] = row(k => sums[order][k].saturating_add(widths[k]))
     }
 
     before = values
@@ -66,12 +64,12 @@ inline fn low_bytes(early: Row, late: Row) -> ByteRow {
 inline fn least_total(sums: [ByteRow; 3]) -> Int {
   var packed = [u64(0); 4]
   for order in 0..3 {
-    twos: [u8; 32] = row(k => sums[order][k] +% sums[order][k + 32])
+    twos: [u8; 32] = row(k => sums[order][k].saturating_add(sums[order][k + 32]))
     sixteens = simd.sum_abs_diff_u8x32(twos, [0; 32])
-    packed = row(k => packed[k] | (sixteens[k] <<% (16 * order)))
+    packed = row(k => packed[k] | (sixteens[k] << (16 * order)))
   }
 
   var totals: u64 = 0
-  for k in 0..4 { totals +%= packed[k] }
+  for k in 0..4 { totals += packed[k] }
   min(u16.wrap(totals), min(u16.wrap(totals >> 16), u16.wrap(totals >> 32)))
 }

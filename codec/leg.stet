@@ -38,6 +38,7 @@ pub type Leg {
   claim @offsets.size == @spans.size + 1
   claim every i in 1..@offsets.size { @offsets[i - 1] <= @offsets[i] <= @bodies.size - padding }
   claim every span in @spans { span.duration <= @longest }
+  claim @marks.size >= 2, @marks[0].start == 0, @marks[@marks.size - 1].start == @size
 
 // Finds where the leg at the start of `bytes` ends, so that the legs can be read side by side.
 pub fn measure_leg(bytes: [u8]) -> Size fails Damaged {
@@ -75,7 +76,10 @@ pub fn read_leg(bytes: [u8], tolerance: u16) -> Leg fails Damaged {
   spans.reserve_exact(count)
   offsets.reserve_exact(count)
   for _ in 0..count {
-    header = read_number(bytes, edit at, 8 * max_duration + 3)
+    invariant offsets[offsets.size - 1] == body_end
+    invariant every i in 1..offsets.size { offsets[i - 1] <= offsets[i] <= body_end }
+
+    header = read_number(bytes, edit at, max_header)
     kind = Kind.all.get(header % 4) else fail :malformed
     if kind is :template_stride and not has_template { fail :malformed }
     duration = SpanSize.of(last_duration + from_zigzag(header / 4)) else fail :malformed
@@ -88,7 +92,10 @@ pub fn read_leg(bytes: [u8], tolerance: u16) -> Leg fails Damaged {
   }
 
   if at + body_end != bytes.size { fail :malformed }
-  bodies = concat([bytes[at..], [0; padding]])
+  var bodies = List<u8>()
+  bodies.reserve_exact(body_end + padding)
+  bodies.extend(bytes[at..])
+  bodies.grow_by(padding, 0)
   marks = List.filled_by(count / mark_spacing + 2, mark => {
     index = min(mark * mark_spacing, spans.size)
     Mark { start: spans.get(index)?.start else size, offset: offsets[index] }
@@ -131,6 +138,8 @@ pub fn Leg.play(self, start: Size, edit out: [i16]) -> Size fails Damaged {
 }
 
 simd fn Leg.play_part(self, start: Size, edit out: [i16]) fails Damaged {
+  require start < @size
+
   end = start + out.size
   guess = @guess_span(start)
   var whole = List.filled(@longest + row_size, i16(0))
@@ -155,12 +164,13 @@ simd fn Leg.play_part(self, start: Size, edit out: [i16]) fails Damaged {
 // from memory at once.
 inline fn Leg.guess_span(self, sample: Size) -> Size {
   require sample < @size
+  claim result < @spans.size
 
   mark = @marks[1..@marks.size - 1].partition_point(each => each.start <= sample)
   (before, after) = (@marks[mark], @marks[mark + 1])
   steps = (sample - before.start) * mark_spacing / (after.start - before.start)
   index = min(mark * mark_spacing + steps, @spans.size - 1)
-  body = before.offset + (after.offset - before.offset) * steps / mark_spacing
+  body = before.offset + (after.offset - before.offset) / mark_spacing * steps
   for line in 0..3 {
     @spans.prefetch(index + 3 * line - 2)
     @offsets.prefetch(index + 8 * line - 7)
@@ -172,11 +182,12 @@ inline fn Leg.guess_span(self, sample: Size) -> Size {
 }
 
 inline fn Leg.find_span(self, sample: Size, guess: Size) -> Size {
-  require guess < @spans.size
+  require guess < @spans.size, sample < @size
+  claim result < @spans.size and @spans[result].start <= sample < @spans[result].end()
 
   var index = guess
-  while index > 0 and @spans[index].start > sample { index -= 1 }
-  while index < @spans.size and @spans[index].end() <= sample { index += 1 }
+  while @spans[index].start > sample { index -= 1 }
+  while @spans[index].end() <= sample { index += 1 }
   index
 }
 

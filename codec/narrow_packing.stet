@@ -51,7 +51,8 @@ pub inline fn NarrowPacker.plan(
   var counted: Row = row(k => i16(Int(k >= 2)))
   for at in 0..count by row_size {
     inside = first_lanes(count - at)
-    errors = divider.biased_errors(load(samples, at), load(predicted, at))
+    errors =
+      divider.biased_errors(load<i16, row_size>(samples, at), load<i16, row_size>(predicted, at))
     all_errors = row(k => all_errors[k] | (errors[k] & u16.wrap(inside[k])))
     corrections = divider.corrections(errors)
     unsigned: Codes = row(k => u16.wrap(corrections[k]))
@@ -105,6 +106,8 @@ inline fn NarrowPacker.find_codes(edit self, order: Order) {
   var before = [i16(0); row_size], places: Codes = row(k => u16(k))
   var sums = [u32(0); 16], hit_count = 0
   for at in 0..@count by row_size {
+    invariant every k in 0..16 { sums[k] <= 2 * 65_535 * (at / row_size) }
+
     unsigned: Codes = load(@codes, at)
     corrections: Row = row(k => i16.wrap(unsigned[k]))
     (changes, inside) = (differences(before, corrections, order), first_lanes(@count - at))
@@ -117,13 +120,12 @@ inline fn NarrowPacker.find_codes(edit self, order: Order) {
       hit_count,
     )
     pairs = pairs_of(codes)
-    sums = row(k => sums[k] +% ((pairs[k] & 0xffff) + (pairs[k] >> 16)))
+    sums = row(k => sums[k] + ((pairs[k] & 0xffff) + (pairs[k] >> 16)))
     (before, places) = (corrections, row(k => places[k] +% row_size))
   }
 
-  // A span's 2^16 codes of 16 bits can't wrap these sums.
   var total: u32 = 0
-  for k in 0..16 { total +%= sums[k] }
+  for k in 0..16 { total += sums[k] }
   @total = total
   @hit_count = u32(hit_count)
 }
@@ -163,7 +165,7 @@ pub simd fn NarrowPacker.byte_count(self) -> Int {
   } else {
     width = rice_width(@total, @count, 15)
     var zeros: u32 = 0
-    for code in @codes[..@count.round_up(row_size)] { zeros +%= u32(code >> width) }
+    for code in @codes[..@count.round_up(row_size)] { zeros += u32(code >> width) }
     bits = 8 + @count * (1 + width) + zeros
   }
 
@@ -179,8 +181,8 @@ pub inline fn NarrowPacker.write(self, edit out: [u8]) -> Size {
     bits.put(edit out, u64(@order + 4 * code_width + 128 + 256 * gap_width), 12)
     last_gap = @each_hit((gap, code) => {
       (gap_size, code_size) = (rice_size(gap, gap_width), rice_size(code, code_width))
-      if gap_size + code_size <= max_put {
-        both = rice_bits(gap, gap_width) | (rice_bits(code, code_width) <<% gap_size)
+      if max(Int(gap) >> gap_width, Int(code) >> code_width) <= max_zeros {
+        both = rice_bits(gap, gap_width) | (rice_bits(code, code_width) << gap_size)
         bits.put(edit out, both, gap_size + code_size)
       } else {
         bits.put_rice(edit out, gap, gap_width)
@@ -205,14 +207,17 @@ pub inline fn NarrowPacker.write(self, edit out: [u8]) -> Size {
 // The most bits that can be added to a word that has up to 7.
 const max_put = 56
 
+// Two Rice codes of 16-bit numbers fit in that many, if neither has more zeros than this.
+const max_zeros = 11
+
 // How many bits have been written, and those of the last byte if it isn't full.
 type Bits { count: Int where it >= 0 = 0, last: u64 = 0 }
 
 inline fn Bits.put(edit self, edit out: [u8], value: u64, size: Size) {
-  require size <= max_put
+  require size <= max_put, value < 1 << max_put
 
   used = @count % 8
-  word = @last | (value <<% used)
+  word = @last | (value << used)
   out.store_le64(@count / 8, word)
   @last = word >> ((used + size) & 56)
   @count += size
@@ -220,18 +225,18 @@ inline fn Bits.put(edit self, edit out: [u8], value: u64, size: Size) {
 
 inline fn Bits.put_rice(edit self, edit out: [u8], number: u16, width: Width) {
   var rest = number
-  while rice_size(rest, width) > max_put {
-    @put(edit out, 0, 32)
-    rest -= u16(32 << width)
+  while Int(rest) >> width > max_zeros {
+    @put(edit out, 0, max_zeros)
+    rest -= u16(max_zeros << width)
   }
 
   @put(edit out, rice_bits(rest, width), rice_size(rest, width))
 }
 
 inline fn rice_bits(number: u16, width: Width) -> u64 {
-  require rice_size(number, width) <= max_put
+  require Int(number) >> width <= max_zeros
 
-  (2 * (u64(number) & ((u64(1) << width) - 1)) + 1) <<% (Int(number) >> width)
+  (2 * (u64(number) & ((u64(1) << width) - 1)) + 1) << (Int(number) >> width)
 }
 
 // Joins neighboring codes' bits in the vector, so that there are few pieces to write. Returns
@@ -275,6 +280,6 @@ inline fn Pieces.joined(self, distance: Int) -> Pieces {
   next = Pieces { values: row(k => @values[k ^ distance]), sizes: row(k => @sizes[k ^ distance]) }
   Pieces {
     values: row(k => @values[k] | (next.values[k] <<% Int(@sizes[k] & 63))),
-    sizes: row(k => @sizes[k] +% next.sizes[k]),
+    sizes: row(k => @sizes[k] + next.sizes[k]),
   }
 }

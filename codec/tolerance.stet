@@ -3,8 +3,6 @@
 
 must not panic
 
-import ./rows { Row, row, row_size }
-
 // The most steps that can lie between two samples.
 pub const max_correction = 65_535
 
@@ -60,29 +58,72 @@ pub const narrow_limit = 1 << 14
 
 pub type NarrowTolerance = u16 where it < narrow_limit / 2
 
-pub type Divider { bias: i16, bias_steps: i16, reciprocal: u16, shift: Int where 0 <= it <= 14 }
+pub type Divider {
+  pub readonly tolerance: NarrowTolerance,
+  bias: i16,
+  bias_steps: i16,
+  reciprocal: u16,
+  shift: Int where 0 <= it <= 14,
+}
+  claim 0 <= @bias_steps,
+    @bias == @bias_steps * step_size(@tolerance) + @tolerance,
+    @bias < narrow_limit / 2
+  claim 0 <= @reciprocal * step_size(@tolerance) - (Int(32_768) << @shift) < Int(1) << @shift
 
 pub fn Divider.new(tolerance: NarrowTolerance) -> Divider {
+  claim result.tolerance == tolerance
+
   step = step_size(tolerance)
   bias_steps = (narrow_limit / 2 - 1 - Int(tolerance)) / step
   shift = (step - 1).bit_width()
   Divider {
+    tolerance,
     bias: i16(bias_steps * step + tolerance),
     bias_steps: i16(bias_steps),
-    reciprocal: u16((32_768 << shift).ceil_div(step)),
+    reciprocal: u16((Int(32_768) << shift).ceil_div(step)),
     shift,
   }
 }
 
 // An error that's too low wraps around to one that's too high.
-pub inline fn Divider.biased_errors(self, samples: Row, predicted: Row) -> [u16; row_size] {
-  row(k => u16.wrap(samples[k].saturating_sub(predicted[k]) +% @bias))
+inline fn Divider.biased_error(self, sample: i16, predicted: i16) -> u16 {
+  u16.wrap(sample.saturating_sub(predicted) +% @bias)
+}
+
+pub inline fn Divider.biased_errors<n>(self, samples: [i16; n], predicted: [i16; n]) -> [u16; n] {
+  var errors = [u16(0); n]
+  for k in 0..n { errors[k] = @biased_error(samples[k], predicted[k]) }
+  errors
 }
 
 // A lane that isn't under `narrow_limit` gets a meaningless answer.
-pub inline fn Divider.corrections(self, biased: [u16; row_size]) -> Row {
-  reciprocals = [@reciprocal; row_size]
-  doubled: [u16; row_size] = row(k => biased[k] +% biased[k])
-  high: [u16; row_size] = row(k => u16((u32(doubled[k]) * u32(reciprocals[k])) >> 16))
-  row(k => i16.wrap(high[k] >> @shift) -% @bias_steps)
+pub inline fn Divider.corrections<n>(self, biased: [u16; n]) -> [i16; n] {
+  reciprocals = [@reciprocal; n]
+  var steps = [i16(0); n]
+  for k in 0..n { steps[k] = @correction(biased[k], reciprocals[k]) }
+  steps
+}
+
+// The multiplication is only one instruction if the reciprocal comes from a row.
+inline fn Divider.correction(self, biased: u16, reciprocal: u16) -> i16 {
+  high = u16((u32(biased +% biased) * u32(reciprocal)) >> 16)
+  i16.wrap(high >> @shift) -% @bias_steps
+}
+
+// So a narrow correction brings its prediction within tolerance too.
+pub proof fn narrow_correction_is_exact(divider: Divider, sample: i16, predicted: i16) {
+  spec biased = divider.biased_error(sample, predicted)
+
+  require biased < narrow_limit
+
+  claim divider.correction(biased, divider.reciprocal)
+    == correction(sample, predicted, divider.tolerance)
+
+  spec step = step_size(divider.tolerance)
+  prove biased == sample - predicted + divider.bias
+  prove ((2 * Int(biased) * Int(divider.reciprocal)) >> 16) >> divider.shift == biased / step by {
+    cases divider.shift
+  }
+
+  prove biased / step - divider.bias_steps == correction(sample, predicted, divider.tolerance)
 }
