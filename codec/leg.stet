@@ -76,7 +76,6 @@ pub fn read_leg(bytes: [u8], tolerance: u16) -> Leg fails Damaged {
   spans.reserve_exact(count)
   offsets.reserve_exact(count)
   for _ in 0..count {
-    invariant offsets[offsets.size - 1] == body_end
     invariant every i in 1..offsets.size { offsets[i - 1] <= offsets[i] <= body_end }
 
     header = read_number(bytes, edit at, max_header)

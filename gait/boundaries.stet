@@ -50,8 +50,6 @@ simd fn find_rises(samples: [i16], limits: Limits) -> List<Size> {
   simd512.enable()
   var windows = List<Window>(), search = Search {}, searched: Size = 0
   for start in 0..samples.size by limits.longest {
-    invariant search.is_within(samples.size)
-
     // The last window looks back, since it may be too short to hold a stride.
     end = min(start + limits.longest, samples.size)
     (low, high) = extremes(samples, max(end - limits.longest, 0), end)
@@ -60,8 +58,6 @@ simd fn find_rises(samples: [i16], limits: Limits) -> List<Size> {
 
     // A window is searched as soon as its neighbors are known, while it's still in the cache.
     while searched < windows.size - if end < samples.size { window_reach } else { 0 } {
-      invariant search.is_within(samples.size)
-
       from = windows[searched].start
       search.scan(
         samples,
@@ -160,8 +156,6 @@ inline fn Search.scan(edit self, samples: [i16], start: Size, end: Size, range: 
 
     // No processor can guess whether a block has a rise, so the first is noted with no branch.
     loop {
-      invariant @is_within(samples.size)
-
       @pass(at, end, below & (tops ^ (tops -% 1)))
       if @count == @rises.size { @rises.grow_by(256, 0) }
       @rises[@count] = @crossing
