@@ -3,7 +3,7 @@
 import ./direct_bound { least_direct_size }
 import ./narrow_packing { NarrowPacker, overrun }
 import ./packing { Packer }
-import ./rows { load, row_size, store }
+import ./rows { row_size, store }
 import ./span { SpanSize }
 import ./template { Fit, Template }
 import ./tolerance { Correction, Divider, NarrowTolerance, find_corrections }

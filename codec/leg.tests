@@ -72,6 +72,17 @@ test "a span that's played quickly is sound, and has the same samples" (seed: u3
   }
 }
 
+// Half of the bodies are damaged, and some of the rest are too large for 16 bits.
+test "a third of those spans are played quickly" {
+  var rng = random.new(1), quick = [i16(0); 1024], codes = [u16(0); 1024], count = 0
+  for _ in 0..20 {
+    leg = any_leg(edit rng, 50)
+    for index in 0..50 { count += Int(leg.try_span(index, edit quick, edit codes)) }
+  }
+
+  expect 3 * count > 20 * 50
+}
+
 test "a sample's span is found, however uneven the spans are" (seed: u32, count: u8) {
   var rng = random.new(seed)
   leg = any_leg(edit rng, count)
