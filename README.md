@@ -61,7 +61,7 @@ Most spans are worked on in 16-bit vector lanes. One with errors or a tolerance 
 - Whatever was predicted for a sample, its correction brings it within tolerance. So does one that's found in 16 bits, if the error is in their range. That the encoder keeps to that range, and that the file gives back the same predictions and corrections, is only tested.
 - The strides and stretches that the encoder finds lie end to end and cover the leg exactly once, and so do those of any leg that opens. That they're the same ones is only tested.
 - No bytes can make `open`, `play` or `samples` crash or loop forever, short of running out of memory. If they succeed, `play` reports and `samples` returns the right number of samples.
-- The step that tries a stride against the template keeps those bytes only if they're fewer than the size that it's given, which is the direct size or a lower bound on it. Working out those two, and recording the choice, are only tested.
+- The check on a stride that's been written against the template keeps those bytes only if they're fewer than the size that it's given, which is the direct size or a lower bound on it. Working out those two, and recording the choice, are only tested.
 - In each pair from `pair_strides`, both are strides, and the other starts during the reference. That no pair is missed is only tested.
 
 ## What's only tested
