@@ -12,7 +12,7 @@ import ./codec/span { max_duration }
 import ./codec/writer { PackedLeg, pack_leg }
 import ./gait/boundaries { Limits, find_spans }
 import ./gait/learning { learn_template }
-import ./gait/timing { pair_spans, summarize }
+import ./gait/timing { all_pairs, pair_spans, summarize, sums_up }
 
 pub type SpanSize = span.SpanSize
 
@@ -103,11 +103,19 @@ pub fn open(bytes: [u8]) -> Session fails Damaged {
 // Pairs each stride of `other` with the stride of `reference` during which it starts, if there is
 // one. The legs should come from the same session.
 pub fn pair_strides(reference: Leg, other: Leg) -> List<StridePair> {
+  claim result == all_pairs(reference.spans, other.spans)
+  claim never panics
+  claim terminates
+
   pair_spans(reference.spans, other.spans)
 }
 
 // Sums up those pairs, or returns none if the legs never stride at the same time.
 pub fn compare(reference: Leg, other: Leg) -> Comparison? {
+  claim sums_up(result, all_pairs(reference.spans, other.spans))
+  claim never panics
+  claim terminates
+
   summarize(reference.spans, other.spans)
 }
 

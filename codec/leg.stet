@@ -5,7 +5,7 @@ import ./narrow_unpacking { padding, spare, try_corrections }
 import ./numbers { from_zigzag, read_number }
 import ./packing { unpack }
 import ./rows { row_size, store }
-import ./span { Kind, Span, SpanSize, cover, max_duration }
+import ./span { Kind, Span, SpanSize, are_in_order, cover, cover_is_in_order, max_duration }
 import ./template { Template, read_fit, read_short_fit, read_template, template_bytes }
 import ./tolerance { Correction, apply_corrections }
 
@@ -34,7 +34,7 @@ pub type Leg {
   // One for every `mark_spacing` spans, and one for the end.
   marks: List<Mark>,
 }
-  claim cover(@spans, @size)
+  claim cover(@spans, @size), are_in_order(@spans)
   claim @offsets.size == @spans.size + 1
   claim every i in 1..@offsets.size { @offsets[i - 1] <= @offsets[i] <= @bodies.size - padding }
   claim every span in @spans { span.duration <= @longest }
@@ -100,6 +100,7 @@ pub fn read_leg(bytes: [u8], tolerance: u16) -> Leg fails Damaged {
     Mark { start: spans.get(index)?.start else size, offset: offsets[index] }
   })
 
+  proof cover_is_in_order(spans, size)
   Leg { size, spans, tolerance, template, longest, bodies, offsets, marks }
 }
 

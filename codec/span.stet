@@ -23,6 +23,23 @@ pub spec fn cover(spans: [Span], size: Int) -> Bool {
     and every i in 1..spans.size { spans[i].start == spans[i - 1].end() }
 }
 
+// Whether each span ends before any later one starts.
+pub spec fn are_in_order(spans: [Span]) -> Bool {
+  every j in 0..spans.size {
+    every i in 0..j { spans[i].end() <= spans[j].start }
+  }
+}
+
+// Whether no span goes past the last of `size` samples.
+pub spec fn are_within(spans: [Span], size: Int) -> Bool {
+  every span in spans { span.end() <= size }
+}
+
+pub proof fn cover_is_in_order(spans: [Span], size: Int) {
+  require cover(spans, size)
+  claim are_in_order(spans), are_within(spans, size)
+}
+
 // Stretches are kept short, so that playback can start anywhere without decoding much before it.
 const stretch_size = 512
 

@@ -1,7 +1,7 @@
 // Compares two legs' stride timing. It's given only their spans, so it can't unpack a sample.
 
 import math { tau }
-import ../codec/span { Span }
+import ../codec/span { Span, are_in_order, max_duration }
 
 // A stride of the other leg, and the reference leg's stride during which it starts.
 pub data StridePair { reference: Span, other: Span }
@@ -27,28 +27,60 @@ pub data Comparison {
   steadiness: F64,
 }
 
+// Every pair, by a search of all the references for each of the others.
+pub spec fn all_pairs(references: [Span], others: [Span]) -> [StridePair] {
+  others.flat_map(other => pairs_with(references, other))
+}
+
+spec fn pairs_with(references: [Span], other: Span) -> [StridePair] {
+  references
+    .filter(reference => are_paired(reference, other))
+    .map(reference => StridePair { reference, other })
+}
+
+spec fn are_paired(reference: Span, other: Span) -> Bool {
+  reference.kind is not :stretch
+    and other.kind is not :stretch
+    and reference.start <= other.start < reference.start + reference.duration
+}
+
 // A stride that starts while the reference leg isn't striding has no pair.
 pub fn pair_spans(references: [Span], others: [Span]) -> List<StridePair> {
+  proved require are_in_order(references), are_in_order(others)
+  claim result == all_pairs(references, others)
   claim every pair in result {
     pair.reference.is_stride()
       and pair.other.is_stride()
       and 0 <= pair.lag() < pair.reference.duration
   }
 
-  var pairs = List<StridePair>()
-  each_pair(references, others, pair => pairs.push(pair))
+  var pairs = List<StridePair>(), at: Size = 0
+  for done, other in others {
+    invariant pairs == all_pairs(references, others[..done])
+    invariant at <= references.size
+    invariant if at > 0 and done < others.size { references[at - 1].end() <= others[done].start }
+
+    if find_pair(references, edit at, other) is some(pair) { pairs.push(pair) }
+  }
+
   pairs
 }
 
-inline fn each_pair(references: [Span], others: [Span], visit: fn(StridePair)) {
-  var at: Size = 0
-  for other in others {
-    while at < references.size and references[at].end() <= other.start { at += 1 }
-    reference = references.get(at) else break
-    if reference.start <= other.start and reference.is_stride() and other.is_stride() {
-      visit(StridePair { reference, other })
-    }
+// The references before `at` have ended, and it moves past any more that have.
+inline fn find_pair(references: [Span], edit at: Size, other: Span) -> StridePair? {
+  proved require are_in_order(references), at <= references.size
+  proved require at == 0 or references[at - 1].end() <= other.start
+  claim at <= references.size and (at == 0 or references[at - 1].end() <= other.start)
+  claim pairs_with(references, other) == if result is some(pair) { [pair] } else { [] }
+
+  while at < references.size and references[at].end() <= other.start { at += 1 }
+  prove every i in 0..references.size { i == at or not are_paired(references[i], other) }
+  reference = try references.get(at)
+  if reference.start > other.start or not reference.is_stride() or not other.is_stride() {
+    return none
   }
+
+  StridePair { reference, other }
 }
 
 // Where a lag in a stride of some duration is on the circle.
@@ -57,11 +89,37 @@ type Direction { lag: Int = 0, duration: Int = 0, x: F64 = 0.0, y: F64 = 0.0 }
 // A walk has only a few hundred lags and durations, so most sines needn't be worked out again.
 const remembered = 1024
 
+// Whether the count and the mean durations are those of these pairs.
+pub spec fn sums_up(comparison: Comparison?, pairs: [StridePair]) -> Bool {
+  summary = comparison else return pairs.size == 0
+  summary.pair_count == pairs.size
+    and pairs.size > 0
+    and is_mean(summary.reference_duration, pairs.sum(each => each.reference.duration), pairs.size)
+    and is_mean(summary.other_duration, pairs.sum(each => each.other.duration), pairs.size)
+}
+
+spec fn is_mean(mean: F64, total: Int, count: Int) -> Bool {
+  0 <= total <= 1 << 64 and 0 <= count < 1 << 63 and identical(mean, F64(i128(total)) / F64(count))
+}
+
 // Sums up the pairs that `pair_spans` would return.
 pub fn summarize(references: [Span], others: [Span]) -> Comparison? {
+  proved require are_in_order(references), are_in_order(others)
+  claim sums_up(result, all_pairs(references, others))
+
   var directions = [Direction {}; remembered], x = 0.0, y = 0.0
-  var pair_count: Size = 0, reference_total = 0, other_total = 0
-  each_pair(references, others, pair => {
+  var pair_count: Size = 0, reference_total: i128 = 0, other_total = 0, at: Size = 0
+  for done, other in others {
+    spec pairs = all_pairs(references, others[..done])
+
+    invariant pair_count == pairs.size, pair_count <= done, reference_total <= max_duration * done
+    invariant reference_total == pairs.sum(each => each.reference.duration)
+    invariant other_total == pairs.sum(each => each.other.duration)
+    invariant other_total <= if done == 0 { 0 } else { others[done - 1].end() }
+    invariant at <= references.size
+    invariant if at > 0 and done < others.size { references[at - 1].end() <= others[done].start }
+
+    pair = find_pair(references, edit at, other) else continue
     (lag, duration) = (pair.lag(), pair.reference.duration)
     edit direction = directions[(15 * duration + lag) & (remembered - 1)]
     if direction.lag != lag or direction.duration != duration {
@@ -74,7 +132,7 @@ pub fn summarize(references: [Span], others: [Span]) -> Comparison? {
     pair_count += 1
     reference_total += duration
     other_total += pair.other.duration
-  })
+  }
 
   if pair_count == 0 { return none }
   count = F64(pair_count)
