@@ -1,9 +1,21 @@
 // Packs a span's corrections into bits, as "Corrections" in FORMAT.md describes.
 
 import cursor/low_bits
+import ../format/bits {
+  field, field_drops_high_bits, fields_join, has_bits, rice, rice_is_a_field,
+  rice_starts_with_zeros,
+}
+import ../format/corrections {
+  are_codes, codes_of, dense_bits, dense_size, dense_zeros, gap_before, hits_in, is_packing, layout,
+  order_for, packed_bits, packed_size, packing_is_small, roughness, sparse_bits, total_of,
+  width_for, width_is_near_the_mean,
+}
 import ./damage { Damaged }
 import ./numbers { from_zigzag }
+import ./span { max_duration }
 import ./tolerance { Correction, max_correction }
+
+part proofs/packing
 
 pub const max_code_width = 19
 pub const max_gap_width = 15
@@ -11,10 +23,11 @@ pub const max_gap_width = 15
 pub type Order = Int where 0 <= it <= 2
 pub type Width = Int where 0 <= it <= max_code_width
 type Code = u32 where it < 1 << max_code_width
+type Gap = Int where 0 <= it <= max_duration
 type Layout = empty | dense | sparse
 
 // A code that isn't 0, and how many zeros come before it.
-type Hit { gap: Size, code: Code }
+type Hit { gap: Gap, code: Code } where code > 0
 
 // Knows what some corrections will take before any are written, so that a coding can be priced and
 // then dropped. Reuse one, since it keeps its memory.
@@ -26,12 +39,29 @@ pub type Packer {
   gap_width: Width = 0,
   codes: List<Code> = [],
   hits: List<Hit> = [],
-  last_gap: Size = 0,
+  last_gap: Gap = 0,
 }
 
 pub fn Packer.new() -> Packer { Packer {} }
 
+// The bits that `write` would add.
+pub spec fn Packer.planned(self) -> [Int] {
+  header = @order + 4 * @code_width
+  match @layout {
+    :empty => []
+    :dense => field(header, 8) + dense_bits(@codes, @code_width, @codes.size)
+    :sparse => field(header + 128 + 256 * @gap_width, 12)
+      + hit_bits(@hits, @code_width, @gap_width, @hits.size)
+      + rice(@last_gap, @gap_width)
+  }
+}
+
 pub simd fn Packer.plan(edit self, corrections: [Correction]) {
+  require corrections.size <= max_duration
+  claim @planned() == packed_bits(corrections)
+  claim @byte_count == packed_size(corrections)
+  claim never panics
+
   count = corrections.size
   @order = best_order(corrections)
   @codes.truncate(count)
@@ -43,7 +73,10 @@ pub simd fn Packer.plan(edit self, corrections: [Correction]) {
   }
 
   var total = 0, hit_count = 0
-  for code in @codes {
+  for at, code in @codes {
+    invariant total == total_of(@codes, at), hit_count == hits_in(@codes, at)
+    invariant hit_count <= total <= at << max_code_width
+
     total += code
     hit_count += Int(code != 0)
   }
@@ -57,39 +90,71 @@ pub simd fn Packer.plan(edit self, corrections: [Correction]) {
     @gap_width = rice_width(count - hit_count, hit_count + 1, max_gap_width)
     @last_gap = find_hits(@codes, edit @hits)
     bits = 12 + rice_size(@last_gap, @gap_width)
-    for hit in @hits {
+    proof hits_are_the_sparse_layout(@hits, @codes, @code_width, @gap_width, count)
+    for at, hit in @hits {
+      invariant bits
+        == 12 + rice_size(@last_gap, @gap_width) + hit_bits(@hits, @code_width, @gap_width, at).size
+      invariant bits <= (at + 1) << 20
+
       bits += rice_size(hit.gap, @gap_width) + rice_size(hit.code - 1, @code_width)
     }
   } else {
     @layout = :dense
     @code_width = rice_width(total, count, max_code_width)
     bits = 8 + count * (1 + @code_width)
-    for code in @codes { bits += code >> @code_width }
+    proof dense_size(@codes, @code_width, count)
+    for at, code in @codes {
+      invariant bits == 8 + count * (1 + @code_width) + dense_zeros(@codes, @code_width, at)
+      invariant 0 <= bits <= (at + 2) << 20
+
+      bits += code >> @code_width
+    }
   }
 
+  prove bits == @planned().size
+  prove @planned() == layout(@codes, @order) by { unfold layout(@codes, @order) }
   @byte_count = (bits + 7) / 8
 }
 
 // Appends the corrections that were last planned, in `byte_count` bytes.
 pub fn Packer.write(self, edit out: List<u8>) {
+  claim out.size == old out.size + (@planned().size + 7) / 8 and out.starts_with(old out)
+  claim has_bits(out[old out.size..], 0, @planned())
+  claim never panics
+
   if @layout is :empty { return }
   var writer = low_bits.Writer.append_to(out.take())
-  writer.put(@order, 2)
-  writer.put(@code_width, 5)
-  writer.put(Int(@layout is :sparse), 1)
+  spec before = bits_in(writer)
+  header = @order + 4 * @code_width
   if @layout is :sparse {
-    writer.put(@gap_width, 4)
-    for hit in @hits {
+    put_field(edit writer, header + 128 + 256 * @gap_width, 12)
+    spec start = bits_in(writer)
+    for at, hit in @hits {
+      invariant bits_in(writer) == start + hit_bits(@hits, @code_width, @gap_width, at)
+      invariant writer.out.starts_with(old out)
+
       put_rice(edit writer, hit.gap, @gap_width)
       put_rice(edit writer, hit.code - 1, @code_width)
     }
 
     put_rice(edit writer, @last_gap, @gap_width)
   } else {
-    for code in @codes { put_rice(edit writer, code, @code_width) }
+    put_field(edit writer, header, 8)
+    spec start = bits_in(writer)
+    for at, code in @codes {
+      invariant bits_in(writer) == start + dense_bits(@codes, @code_width, at)
+      invariant writer.out.starts_with(old out)
+
+      put_rice(edit writer, code, @code_width)
+    }
   }
 
+  prove bits_in(writer) == before + @planned()
+  spec written = bits_in(writer)
+  writer.align()
   out = writer.finish()
+  prove every i in 0..written.size { low_bits.bit_at(out, i) == written[i] }
+  prove every k in 0..@planned().size { low_bits.bit_at(out, before.size + k) == @planned()[k] }
 }
 
 // Fills `corrections` from bytes that hold exactly that many.
@@ -139,8 +204,15 @@ inline fn Sums.add(edit self, code: Size, order: u8) -> Correction fails Damaged
 }
 
 inline fn best_order(corrections: [Correction]) -> Order {
+  require corrections.size <= max_duration
+  claim result == order_for(corrections)
+
   var plain = 0, first = 0, second = 0
   for i in 2..corrections.size {
+    invariant plain == roughness(corrections, 0, i)
+    invariant first == roughness(corrections, 1, i)
+    invariant second == roughness(corrections, 2, i)
+
     plain += corrections[i].abs()
     first += (corrections[i] - corrections[i - 1]).abs()
     second += (corrections[i] - 2 * corrections[i - 1] + corrections[i - 2]).abs()
@@ -156,6 +228,7 @@ pub inline fn lowest_order(plain: Int, first: Int, second: Int) -> Order {
 
 inline fn find_codes(corrections: [Correction], order: Order, edit codes: [Code]) {
   require codes.size == corrections.size
+  claim codes == codes_of(corrections, order)
 
   if codes.size > 0 { codes[0] = code_of(corrections[0], 0, 0, order) }
   if codes.size > 1 { codes[1] = code_of(corrections[1], corrections[0], 0, order) }
@@ -170,10 +243,15 @@ inline fn code_of(value: Correction, last: Correction, before: Correction, order
 }
 
 // Returns how many zeros follow the last hit.
-inline fn find_hits(codes: [Code], edit hits: List<Hit>) -> Size {
+inline fn find_hits(codes: [Code], edit hits: List<Hit>) -> Gap {
+  require codes.size <= max_duration
+  claim are_hits(hits, codes, codes.size) and result == gap_before(codes, codes.size)
+
   hits.clear()
   var next: Size = 0
   for i, code in codes {
+    invariant are_hits(hits, codes, i) and i - next == gap_before(codes, i)
+
     if code != 0 {
       hits.push(Hit { gap: i - next, code })
       next = i + 1
@@ -186,6 +264,10 @@ inline fn find_hits(codes: [Code], edit hits: List<Hit>) -> Size {
 // This keeps the runs of zeros to a few bits a number on average, however large an outlier is.
 pub inline fn rice_width(total: Size, count: Size, limit: Width) -> Width {
   require limit > 0
+  proved require count > 0
+  claim result == width_for(total, count, limit)
+
+  proof mean_is_found_by_bit_widths(total, count, limit)
 
   // This is the mean's highest bit, with no division.
   most = (total.bit_width() - count.bit_width()).clamp(1, limit)
@@ -194,14 +276,38 @@ pub inline fn rice_width(total: Size, count: Size, limit: Width) -> Width {
 
 pub fn rice_size(number: Size, width: Width) -> Int { (number >> width) + 1 + width }
 
+// The widest Rice code fits in 32 bits if it has no more zeros than this.
+const max_zeros = 12
+
 inline fn put_rice(edit writer: low_bits.Writer, number: Size, width: Width) {
-  zeros = number >> width
-  if zeros + 1 + width <= 32 {
-    writer.put((2 * (number - (zeros << width)) + 1) << zeros, zeros + 1 + width)
-  } else {
-    writer.unary(u32(zeros))
-    writer.put(number, width)
+  require number < 1 << max_code_width
+  claim bits_in(writer) == bits_in(old writer) + rice(number, width)
+  claim writer.out.starts_with(old writer.out)
+
+  var rest = number
+  while rest >> width > max_zeros {
+    invariant bits_in(writer) + rice(rest, width) == bits_in(old writer) + rice(number, width)
+    invariant writer.out.starts_with(old writer.out)
+
+    proof rice_starts_with_zeros(rest, width, max_zeros)
+    put_field(edit writer, 0, max_zeros)
+    rest -= max_zeros << width
   }
+
+  zeros = rest >> width
+  proof rice_is_a_field(rest, width)
+  put_field(edit writer, (2 * (rest - (zeros << width)) + 1) << zeros, zeros + 1 + width)
+}
+
+inline fn put_field(edit writer: low_bits.Writer, number: Size, size: Size) {
+  require size <= 32
+  claim bits_in(writer) == bits_in(old writer) + field(number, size)
+  claim writer.out.starts_with(old writer.out)
+
+  writer.put(number, size)
+  proof written_number_is_a_field(writer, (old writer).position(), size)
+  proof field_drops_high_bits(number % (1 << size), size, number >> size)
+  prove bits_in(writer)[..(old writer).position()] == bits_in(old writer)
 }
 
 inline fn read_rice(bytes: [u8], edit position: Size, width: Width) -> Size fails Damaged {

@@ -1,0 +1,74 @@
+part of bits
+
+pub proof fn bits_split(bytes: [u8], at: Int, early: [Int], late: [Int]) {
+  claim has_bits(bytes, at, early + late)
+    == (has_bits(bytes, at, early) and has_bits(bytes, at + early.size, late))
+
+  prove every k in 0..early.size { (early + late)[k] == early[k] }
+  prove every k in 0..late.size { (early + late)[early.size + k] == late[k] }
+}
+
+pub proof fn field_has_bit(word: u64, size: Int, k: Int) {
+  require 0 <= k < size <= 64
+  decreases k
+  claim field(Int(word), size)[k] == Int(has_bit(word, k))
+
+  if k > 0 {
+    field_has_bit(word / 2, size - 1, k - 1)
+    prove has_bit(word / 2, k - 1) == has_bit(word, k) by bits
+  }
+}
+
+pub proof fn fields_join(low: Int, low_size: Int, high: Int, high_size: Int) {
+  require 0 <= low_size <= 64, 0 <= high_size, 0 <= low < 1 << low_size, 0 <= high
+  decreases low_size
+  claim field(low + (high << low_size), low_size + high_size)
+    == field(low, low_size) + field(high, high_size)
+
+  if low_size > 0 {
+    prove high << low_size == 2 * (high << (low_size - 1))
+    fields_join(low / 2, low_size - 1, high, high_size)
+  }
+}
+
+pub proof fn field_drops_high_bits(low: Int, size: Int, high: Int) {
+  require 0 <= size <= 64, 0 <= low, 0 <= high
+  decreases size
+  claim field(low + (high << size), size) == field(low, size)
+
+  if size > 0 {
+    prove high << size == 2 * (high << (size - 1))
+    field_drops_high_bits(low / 2, size - 1, high)
+  }
+}
+
+// A short Rice code can be written as one number.
+pub proof fn rice_is_a_field(number: Int, width: Int) {
+  spec zeros = number >> width
+  spec low = number - (zeros << width)
+
+  require 0 <= number, 0 <= width <= 19, zeros <= 32
+
+  claim rice(number, width) == field((2 * low + 1) << zeros, zeros + 1 + width)
+
+  unfold rice(number, width)
+  prove 0 <= low
+  field_drops_high_bits(low, width, zeros)
+  fields_join(0, zeros, 2 * low + 1, 1 + width)
+  prove field(2 * low + 1, 1 + width) == [1] + field(low, width)
+}
+
+// A long one can be written a few zeros at a time.
+pub proof fn rice_starts_with_zeros(number: Int, width: Int, zeros: Int) {
+  spec rest = number - (zeros << width)
+
+  require 0 <= number, 0 <= width <= 19, 0 <= zeros <= min(number >> width, 32)
+
+  claim rest >= 0 and rice(number, width) == field(0, zeros) + rice(rest, width)
+
+  unfold rice(number, width)
+  unfold rice(rest, width)
+  prove rest >= 0 and rest >> width == (number >> width) - zeros by { cases width }
+  field_drops_high_bits(rest, width, zeros)
+  fields_join(0, zeros, 0, rest >> width)
+}

@@ -1,0 +1,139 @@
+part of corrections
+
+pub proof fn codes_are_small(values: [Int], order: Int) {
+  require are_corrections(values)
+  claim are_codes(codes_of(values, order))
+}
+
+pub proof fn total_is_bounded(codes: [Int], most: Int, end: Int) {
+  require 0 <= end <= codes.size, every code in codes { 0 <= code <= most }
+  decreases end
+  claim hits_in(codes, end) <= total_of(codes, end) <= most * hits_in(codes, end)
+
+  if end > 0 { total_is_bounded(codes, most, end - 1) }
+}
+
+pub proof fn width_is_near_the_mean(total: Int, count: Int, limit: Int) {
+  spec width = width_for(total, count, limit)
+
+  require 0 <= limit <= 19
+  decreases limit
+
+  claim width == 0 or count << width <= total
+  claim width == limit or total < count << (width + 1)
+
+  if limit > 0 { width_is_near_the_mean(total, count, limit - 1) }
+}
+
+// However the corrections fall, they take under 3 bytes each, apart from the header.
+pub proof fn packing_is_small(values: [Int]) {
+  require are_corrections(values)
+  claim packed_size(values) <= 3 * values.size + 4
+
+  codes_are_small(values, order_for(values))
+  layout_is_small(codes_of(values, order_for(values)), order_for(values))
+}
+
+pub proof fn layout_is_small(codes: [Int], order: Int) {
+  require are_codes(codes)
+  claim layout(codes, order).size <= 24 * codes.size + 32
+
+  (count, hits, total) = (codes.size, hits_in(codes, codes.size), total_of(codes, codes.size))
+  unfold layout(codes, order)
+  total_is_bounded(codes, 1 << 19, count)
+  if hits == 0 { return }
+  if 3 * hits >= count {
+    dense_size(codes, dense_width(codes), count)
+    zeros_are_few(total, count, 19, dense_zeros(codes, dense_width(codes), count))
+  } else {
+    sparse_size(codes, hit_width(codes), gaps_width(codes), count)
+    zeros_are_few(total - hits, hits, 19, hit_zeros(codes, hit_width(codes), count))
+    zeros_are_few(
+      count - hits,
+      hits + 1,
+      15,
+      gap_zeros(codes, gaps_width(codes), count)
+        + zero_count(gap_before(codes, count), gaps_width(codes)),
+    )
+  }
+}
+
+proof fn zeros_are_few(total: Int, count: Int, limit: Int, zeros: Int) {
+  spec width = width_for(total, count, limit)
+
+  require 0 <= limit <= 19, 0 < count, total <= count << (limit + 1), zeros << width <= total
+
+  claim zeros + count * (1 + width) <= count * (3 + limit)
+
+  width_is_near_the_mean(total, count, limit)
+  prove zeros <= 2 * count by { cases width }
+}
+
+// How many zeros start the Rice codes of each kind.
+pub spec fn dense_zeros(codes: [Int], width: Int, end: Int) -> Int {
+  decreases end
+
+  if end <= 0 { return 0 }
+  dense_zeros(codes, width, end - 1) + zero_count(value_at(codes, end - 1), width)
+}
+
+spec fn hit_zeros(codes: [Int], width: Int, end: Int) -> Int {
+  decreases end
+
+  if end <= 0 { return 0 }
+  hit_zeros(codes, width, end - 1) + zero_count(value_at(codes, end - 1) - 1, width)
+}
+
+spec fn gap_zeros(codes: [Int], width: Int, end: Int) -> Int {
+  decreases end
+
+  if end <= 0 { return 0 }
+  gap = if value_at(codes, end - 1) == 0 { 0 } else { gap_before(codes, end - 1) }
+  gap_zeros(codes, width, end - 1) + zero_count(gap, width)
+}
+
+pub proof fn dense_size(codes: [Int], width: Int, end: Int) {
+  require are_codes(codes), 0 <= width <= 19, 0 <= end
+  decreases end
+  claim dense_bits(codes, width, end).size == dense_zeros(codes, width, end) + end * (1 + width)
+  claim dense_zeros(codes, width, end) << width <= total_of(codes, end)
+
+  if end > 0 { dense_size(codes, width, end - 1) }
+}
+
+proof fn sparse_size(codes: [Int], width: Int, gap_width: Int, end: Int) {
+  spec hits = hits_in(codes, end)
+
+  require are_codes(codes), 0 <= width <= 19, 0 <= gap_width <= 19, 0 <= end
+  decreases end
+
+  claim sparse_bits(codes, width, gap_width, end).size
+    == hit_zeros(codes, width, end)
+      + hits * (1 + width)
+      + gap_zeros(codes, gap_width, end)
+      + hits * (1 + gap_width)
+  claim hit_zeros(codes, width, end) << width <= total_of(codes, end) - hits
+  claim gap_zeros(codes, gap_width, end) << gap_width <= end - hits - gap_before(codes, end)
+
+  if end > 0 { sparse_size(codes, width, gap_width, end - 1) }
+}
+
+pub proof fn bits_only_grow(codes: [Int], width: Int, gap_width: Int, at: Int, end: Int) {
+  require at <= end
+  decreases end - at
+  claim dense_bits(codes, width, at).size <= dense_bits(codes, width, end).size
+  claim sparse_bits(codes, width, gap_width, at).size
+    <= sparse_bits(codes, width, gap_width, end).size
+
+  if at < end { bits_only_grow(codes, width, gap_width, at, end - 1) }
+}
+
+// A run of zeros only makes the next gap longer.
+pub proof fn zeros_are_skipped(codes: [Int], width: Int, gap_width: Int, from: Int, end: Int) {
+  require 0 <= from <= end, every i in from..end { value_at(codes, i) == 0 }
+  decreases end - from
+  claim sparse_bits(codes, width, gap_width, end) == sparse_bits(codes, width, gap_width, from)
+  claim gap_before(codes, end) == gap_before(codes, from) + end - from
+
+  if from < end { zeros_are_skipped(codes, width, gap_width, from, end - 1) }
+}
