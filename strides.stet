@@ -8,7 +8,7 @@ import parallel
 import ./codec/damage
 import ./codec/leg { measure_leg, read_leg }
 import ./codec/numbers { put_number, read_number }
-import ./codec/span { max_duration }
+import ./codec/span { cover_is_in_order, max_duration }
 import ./codec/writer { PackedLeg, pack_leg }
 import ./gait/boundaries { Limits, find_spans }
 import ./gait/learning { learn_template }
@@ -65,6 +65,7 @@ pub fn encode(legs: [List<i16>], options: Options) -> List<u8> {
 
 fn encode_leg(samples: [i16], options: Options) -> PackedLeg {
   spans = find_spans(samples, limits_of(options))
+  proof cover_is_in_order(spans, samples.size)
   pack_leg(samples, spans, learn_template(samples, spans), options.tolerance)
 }
 

@@ -1,9 +1,14 @@
 // Writes spans' bodies, and chooses each stride's coding.
 
+import ../format/bits { same_bytes_have_same_bits }
+import ../format/body { corrections_for, direct_corrections, direct_size_of, flat, is_direct_body }
+import ../format/corrections {
+  are_corrections, is_packing, packed_bits, packed_size, packing_is_small,
+}
 import ./direct_bound { least_direct_size }
 import ./narrow_packing { NarrowPacker, overrun }
 import ./packing { Packer }
-import ./rows { row_size, store }
+import ./rows { fill_rows, row_size }
 import ./span { SpanSize }
 import ./template { Fit, Template }
 import ./tolerance { Correction, Divider, NarrowTolerance, find_corrections }
@@ -11,7 +16,8 @@ import ./tolerance { Correction, Divider, NarrowTolerance, find_corrections }
 // It keeps its working memory from one span to the next. Each method is given the samples from a
 // span's start to the end of the leg, since rows are read past the span's end.
 pub type Coder {
-  tolerance: u16,
+  pub readonly tolerance: u16,
+  pub readonly longest: SpanSize,
   divider: Divider?,
 
   // The bodies are the first `size` bytes, and the rest are room for the next.
@@ -25,16 +31,25 @@ pub type Coder {
   narrow: NarrowPacker,
   wide: Packer = Packer.new(),
 }
+  claim @size <= @bytes.size
+  claim @narrow.has_room_for(@longest), @predicted.size == @longest + row_size
+  claim if @divider is some(divider) { divider.tolerance == @tolerance }
+
+pub spec fn Coder.bodies(self) -> [u8] { @bytes[..@size] }
 
 // Which packer has the last corrections that were planned.
 type Plan = narrow | wide
 
 pub fn Coder.new(tolerance: u16, longest: SpanSize, expected_bytes: Size = 0) -> Coder {
+  claim result.size == 0, result.tolerance == tolerance, result.longest == longest
+  claim result.least_saved == 0
+
   var bytes = List<u8>()
   bytes.reserve(expected_bytes)
   Coder {
     bytes,
     tolerance,
+    longest,
     divider: NarrowTolerance.of(tolerance).map(narrow => Divider(narrow)),
     predicted: List.filled(longest + row_size, 0),
     narrow: NarrowPacker(longest),
@@ -42,17 +57,27 @@ pub fn Coder.new(tolerance: u16, longest: SpanSize, expected_bytes: Size = 0) ->
 }
 
 pub fn Coder.take_bodies(edit self) -> List<u8> {
+  claim result == (old self).bodies()
+
   @bytes.truncate(replace(edit @size, 0))
   @bytes.shrink_to_fit()
   @bytes.take()
 }
 
 pub simd fn Coder.add_direct(edit self, samples: [i16], duration: SpanSize) {
+  proved require duration <= min(@longest, samples.size)
+  claim @bodies().starts_with((old self).bodies())
+  claim is_direct_body(@bodies()[old @size..], samples[..duration], @tolerance)
+  claim @size - old @size == direct_size_of(samples[..duration], @tolerance)
+  claim never panics
+
   @make_room(duration)
   plan = @plan_direct(samples, duration)
   @bytes.store_le16(@size, u16.wrap(samples[0]))
   @size += 2
-  @write(plan)
+  spec values = direct_corrections(samples[..duration], @tolerance)
+  @write(plan, proof_only(values))
+  prove @bodies()[old @size..][2..] == @bodies()[old @size + 2..]
 }
 
 // Writes the stride against the template, and takes that back unless it beats the direct coding.
@@ -63,6 +88,8 @@ pub inline fn Coder.try_template(
   template: Template,
   fit: Fit,
 ) -> Bool {
+  proved require duration <= min(@longest, samples.size)
+
   @make_room(duration)
   start = @size
   template.predict_rows(fit, duration, edit @predicted)
@@ -72,12 +99,15 @@ pub inline fn Coder.try_template(
     direct_size = least_direct_size(samples, duration, divider)
   }
 
-  @write(@plan(samples, duration))
+  spec values = corrections_for(samples[..duration], @predicted[..duration], @tolerance)
+  plan = @plan(samples, duration)
+  @write(plan, proof_only(values))
   if direct_size <= @size - start { direct_size = @direct_size(samples, duration) }
   @keep_if_smaller(start, direct_size)
 }
 
 inline fn Coder.keep_if_smaller(edit self, start: Size, direct_size: Int) -> Bool {
+  proved require start <= @size
   claim if result { @size - start < direct_size } else { @size == start }
 
   if @size - start >= direct_size {
@@ -90,6 +120,12 @@ inline fn Coder.keep_if_smaller(edit self, start: Size, direct_size: Int) -> Boo
 }
 
 simd fn Coder.direct_size(edit self, samples: [i16], duration: SpanSize) -> Int {
+  proved require duration <= min(@longest, samples.size)
+  claim result == direct_size_of(samples[..duration], @tolerance)
+  claim never panics
+
+  proof packing_is_small(direct_corrections(samples[..duration], @tolerance))
+
   2 + match @plan_direct(samples, duration) {
     :narrow => @narrow.byte_count()
     :wide => @wide.byte_count
@@ -97,11 +133,22 @@ simd fn Coder.direct_size(edit self, samples: [i16], duration: SpanSize) -> Int 
 }
 
 inline fn Coder.plan_direct(edit self, samples: [i16], duration: SpanSize) -> Plan {
-  for at in 0..duration by row_size { store(edit @predicted, at, [samples[0]; row_size]) }
+  proved require duration <= min(@longest, samples.size)
+  claim @has_planned(result, direct_corrections(samples[..duration], @tolerance))
+  claim never panics
+
+  fill_rows(edit @predicted, duration, samples[0])
+  prove @predicted[..duration] == flat(samples[0], duration)
   @plan(samples, duration)
 }
 
 inline fn Coder.plan(edit self, samples: [i16], duration: SpanSize) -> Plan {
+  spec values = corrections_for(samples[..duration], (old @predicted)[..duration], old @tolerance)
+
+  proved require duration <= min(@longest, samples.size)
+  claim @has_planned(result, values)
+  claim never panics
+
   if @divider is some(divider)
       and duration + overrun <= samples.size
       and @narrow.plan(samples, @predicted, duration, divider) {
@@ -115,11 +162,25 @@ inline fn Coder.plan(edit self, samples: [i16], duration: SpanSize) -> Plan {
     @tolerance,
     edit @corrections[..duration],
   )
+  prove @corrections[..duration] == values
   @wide.plan(@corrections[..duration])
   :wide
 }
 
-inline fn Coder.write(edit self, plan: Plan) {
+spec fn Coder.has_planned(self, plan: Plan, values: [Int]) -> Bool {
+  match plan {
+    :narrow => @narrow.has_plan() and @narrow.planned() == packed_bits(values)
+    :wide => @wide.planned() == packed_bits(values) and @wide.byte_count == packed_size(values)
+  }
+}
+
+inline fn Coder.write(edit self, plan: Plan, values: ProofOnly<List<Int>>) {
+  proved require @has_planned(plan, values), are_corrections(values)
+  proved require @size + 3 * values.size + 12 <= @bytes.size
+  claim @bodies().starts_with((old self).bodies()) and is_packing(@bodies()[old @size..], values)
+  claim never panics
+
+  proof packing_is_small(values)
   match plan {
     :narrow => @size += @narrow.write(edit @bytes[@size..])
     :wide => {
@@ -128,10 +189,14 @@ inline fn Coder.write(edit self, plan: Plan) {
       @size = @bytes.size
     }
   }
+
+  proof same_bytes_have_same_bits(@bytes[old @size..], @bodies()[old @size..], packed_bits(values))
 }
 
 // A Rice code's width is at most 19, and its one and its zeros take under 3 more bits on average.
 inline fn Coder.make_room(edit self, duration: SpanSize) {
+  claim @size + 3 * duration + 64 <= @bytes.size and @bodies() == (old self).bodies()
+
   needed = @size + 3 * duration + 64
   if @bytes.size < needed { @bytes.grow_to(needed + 1024, 0) }
 }

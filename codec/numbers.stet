@@ -3,7 +3,12 @@
 import leb128
 import ./damage { Damaged }
 
-pub inline fn put_number(edit out: List<u8>, number: Size) { leb128.put(edit out, u64(number)) }
+pub inline fn put_number(edit out: List<u8>, number: Size) {
+  claim out == old out + leb128.encoding(number)
+  claim if number < 1 << 21 { out.size <= old out.size + 3 }
+
+  leb128.put(edit out, u64(number))
+}
 
 pub inline fn read_number(bytes: [u8], edit at: Int, largest: Size) -> Size fails Damaged {
   claim if succeeds { result <= largest and 0 <= old at < at <= bytes.size }

@@ -289,7 +289,11 @@ pub fn read_template(bytes: [u8], edit at: Int) -> Template fails Damaged {
   Template(center, points)
 }
 
+const max_fit_bytes = 21
+
 pub fn Fit.write(self, edit out: List<u8>) {
+  claim out.size <= old out.size + max_fit_bytes
+
   for knot in @knots() { put_number(edit out, zigzag(knot)) }
   put_number(edit out, zigzag(@scale() - unit_scale))
   put_number(edit out, zigzag(@level()))
@@ -297,6 +301,9 @@ pub fn Fit.write(self, edit out: List<u8>) {
 
 // Does the same at the start of `out`, which needs room for the longest fit. Returns the size.
 pub inline fn Fit.store(self, edit out: [u8]) -> Size {
+  require out.size >= max_fit_bytes
+  claim result <= max_fit_bytes
+
   signed: [i32; 8] = row(k => @numbers[k] - unstretched[k])
   codes: [i32; 8] = row(k => (2 * signed[k]) ^ (signed[k] >> 31))
 

@@ -3,6 +3,10 @@
 
 must not panic
 
+import ../format/body { steps_to }
+
+part proofs/tolerance
+
 // The most steps that can lie between two samples.
 pub const max_correction = 65_535
 
@@ -12,6 +16,7 @@ pub type Correction = i32 where -max_correction <= it <= max_correction
 pub fn step_size(tolerance: u16) -> Int { 2 * Int(tolerance) + 1 }
 
 pub fn correction(sample: i16, predicted: i16, tolerance: u16) -> Correction {
+  claim result == steps_to(sample, predicted, tolerance)
   claim (Int(corrected(predicted, result, tolerance)) - sample).abs() <= tolerance
   claim (result == 0) == ((Int(sample) - predicted).abs() <= tolerance)
 
@@ -32,6 +37,10 @@ pub simd fn find_corrections(
   edit corrections: [Correction],
 ) {
   require predicted.size == samples.size, corrections.size == samples.size
+  claim every i in 0..samples.size {
+    corrections[i] == steps_to(samples[i], predicted[i], tolerance)
+  }
+
   claim every i in 0..samples.size {
     (Int(corrected(predicted[i], corrections[i], tolerance)) - samples[i]).abs() <= tolerance
   }
@@ -67,7 +76,7 @@ pub type Divider {
 }
   claim 0 <= @bias_steps,
     @bias == @bias_steps * step_size(@tolerance) + @tolerance,
-    @bias < narrow_limit / 2
+    @bias < narrow_limit / 2 <= @bias + step_size(@tolerance)
   claim 0 <= @reciprocal * step_size(@tolerance) - (Int(32_768) << @shift) < Int(1) << @shift
 
 pub fn Divider.new(tolerance: NarrowTolerance) -> Divider {
@@ -85,12 +94,36 @@ pub fn Divider.new(tolerance: NarrowTolerance) -> Divider {
   }
 }
 
+// The correction that a biased error stands for.
+pub spec fn Divider.steps_for(self, biased: u16) -> Int {
+  opaque
+  biased / step_size(@tolerance) - @bias_steps
+}
+
 // An error that's too low wraps around to one that's too high.
 inline fn Divider.biased_error(self, sample: i16, predicted: i16) -> u16 {
-  u16.wrap(sample.saturating_sub(predicted) +% @bias)
+  claim if result < narrow_limit {
+    @steps_for(result) == steps_to(sample, predicted, @tolerance)
+  }
+
+  biased = u16.wrap(sample.saturating_sub(predicted) +% @bias)
+  proof if biased < narrow_limit {
+    prove biased == sample - predicted + @bias
+    bias_is_whole_steps(sample - predicted + @tolerance, step_size(@tolerance), @bias_steps)
+    unfold @steps_for(biased)
+    unfold steps_to(sample, predicted, @tolerance)
+  }
+
+  biased
 }
 
 pub inline fn Divider.biased_errors<n>(self, samples: [i16; n], predicted: [i16; n]) -> [u16; n] {
+  claim every k in 0..n {
+    if result[k] < narrow_limit {
+      @steps_for(result[k]) == steps_to(samples[k], predicted[k], @tolerance)
+    }
+  }
+
   var errors = [u16(0); n]
   for k in 0..n { errors[k] = @biased_error(samples[k], predicted[k]) }
   errors
@@ -98,6 +131,12 @@ pub inline fn Divider.biased_errors<n>(self, samples: [i16; n], predicted: [i16;
 
 // A lane that isn't under `narrow_limit` gets a meaningless answer.
 pub inline fn Divider.corrections<n>(self, biased: [u16; n]) -> [i16; n] {
+  claim every k in 0..n {
+    if biased[k] < narrow_limit {
+      result[k] == @steps_for(biased[k]) and -8191 <= result[k] <= 8192
+    }
+  }
+
   reciprocals = [@reciprocal; n]
   var steps = [i16(0); n]
   for k in 0..n { steps[k] = @correction(biased[k], reciprocals[k]) }
@@ -106,6 +145,11 @@ pub inline fn Divider.corrections<n>(self, biased: [u16; n]) -> [i16; n] {
 
 // The multiplication is only one instruction if the reciprocal comes from a row.
 inline fn Divider.correction(self, biased: u16, reciprocal: u16) -> i16 {
+  claim if biased < narrow_limit and reciprocal == @reciprocal {
+    result == @steps_for(biased) and -8191 <= result <= 8192
+  }
+
+  proof if biased < narrow_limit { multiplying_divides(self, biased) }
   high = u16((u32(biased +% biased) * u32(reciprocal)) >> 16)
   i16.wrap(high >> @shift) -% @bias_steps
 }
@@ -118,12 +162,4 @@ pub proof fn narrow_correction_is_exact(divider: Divider, sample: i16, predicted
 
   claim divider.correction(biased, divider.reciprocal)
     == correction(sample, predicted, divider.tolerance)
-
-  spec step = step_size(divider.tolerance)
-  prove biased == sample - predicted + divider.bias
-  prove ((2 * Int(biased) * Int(divider.reciprocal)) >> 16) >> divider.shift == biased / step by {
-    cases divider.shift
-  }
-
-  prove biased / step - divider.bias_steps == correction(sample, predicted, divider.tolerance)
 }

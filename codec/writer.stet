@@ -4,7 +4,7 @@ import parallel
 import ../gait/fitting { Fitter }
 import ./coder { Coder }
 import ./numbers { put_number, zigzag }
-import ./span { Kind, Span, SpanSize }
+import ./span { Kind, Span, SpanSize, are_within }
 import ./template { Template, template_bytes }
 
 // How many spans a core is given at a time.
@@ -30,6 +30,8 @@ pub fn PackedLeg.write(self, edit out: List<u8>) {
 
 // The template is left out unless it saves more than its own size.
 pub fn pack_leg(samples: [i16], spans: [Span], template: Template?, tolerance: u16) -> PackedLeg {
+  proved require are_within(spans, samples.size)
+
   typical = template else return pack_spans(samples, spans, none, tolerance)
   fitted = pack_spans(samples, spans, Fitter(typical), tolerance)
   if fitted.parts.sum(part => part.least_saved) > template_bytes { return fitted }
@@ -38,6 +40,8 @@ pub fn pack_leg(samples: [i16], spans: [Span], template: Template?, tolerance: u
 }
 
 fn pack_spans(samples: [i16], spans: [Span], fitter: Fitter?, tolerance: u16) -> PackedLeg {
+  proved require are_within(spans, samples.size)
+
   var header = List<u8>()
   put_number(edit header, Int(fitter is not none))
   if fitter is some(known) { known.template.write(edit header) }
@@ -57,6 +61,8 @@ simd fn pack_part(
   fitter: Fitter?,
   tolerance: u16,
 ) -> Part {
+  proved require are_within(spans, samples.size)
+
   var longest: SpanSize = 1
   for span in spans { longest = max(longest, span.duration) }
   var coder = Coder(tolerance, longest, spans.sum(span => Int(span.duration)))

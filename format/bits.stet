@@ -13,7 +13,7 @@ pub spec fn has_bits(bytes: [u8], at: Int, bits: [Int]) -> Bool {
 // The low `size` bits of a number, lowest first.
 pub spec fn field(number: Int, size: Int) -> [Int] {
   decreases size
-  claim result.size == max(size, 0)
+  claim result.size == max(size, 0) and every bit in result { -1 <= bit <= 1 }
 
   if size <= 0 { [] } else { [number % 2] + field(number / 2, size - 1) }
 }

@@ -82,6 +82,16 @@ pub spec fn hits_in(codes: [Int], end: Int) -> Int {
   if end <= 0 { 0 } else { hits_in(codes, end - 1) + Int(value_at(codes, end - 1) != 0) }
 }
 
+// Where they are.
+pub spec fn hit_places(codes: [Int], end: Int) -> [Int] {
+  decreases end
+  claim result.size == hits_in(codes, end)
+
+  if end <= 0 { return [] }
+  before = hit_places(codes, end - 1)
+  if value_at(codes, end - 1) == 0 { before } else { before + [end - 1] }
+}
+
 pub spec fn total_of(codes: [Int], end: Int) -> Int {
   decreases end
 

@@ -8,6 +8,13 @@ pub proof fn bits_split(bytes: [u8], at: Int, early: [Int], late: [Int]) {
   prove every k in 0..late.size { (early + late)[early.size + k] == late[k] }
 }
 
+pub proof fn same_bytes_have_same_bits(bytes: [u8], start: [u8], bits: [Int]) {
+  require has_bits(bytes, 0, bits), start.is_prefix_of(bytes), bits.size <= 8 * start.size
+  claim has_bits(start, 0, bits)
+
+  prove every k in 0..bits.size { bit_at(start, k) == bit_at(bytes, k) }
+}
+
 pub proof fn field_has_bit(word: u64, size: Int, k: Int) {
   require 0 <= k < size <= 64
   decreases k

@@ -129,11 +129,31 @@ pub proof fn bits_only_grow(codes: [Int], width: Int, gap_width: Int, at: Int, e
 }
 
 // A run of zeros only makes the next gap longer.
-pub proof fn zeros_are_skipped(codes: [Int], width: Int, gap_width: Int, from: Int, end: Int) {
-  require 0 <= from <= end, every i in from..end { value_at(codes, i) == 0 }
-  decreases end - from
-  claim sparse_bits(codes, width, gap_width, end) == sparse_bits(codes, width, gap_width, from)
-  claim gap_before(codes, end) == gap_before(codes, from) + end - from
+pub proof fn zeros_are_skipped(codes: [Int], width: Int, gap_width: Int, end: Int) {
+  decreases end
+  claim sparse_bits(codes, width, gap_width, end)
+    == sparse_bits(codes, width, gap_width, end - gap_before(codes, end))
 
-  if from < end { zeros_are_skipped(codes, width, gap_width, from, end - 1) }
+  if end > 0 { zeros_are_skipped(codes, width, gap_width, end - 1) }
+}
+
+// Where the gap before a hit starts.
+pub spec fn gap_start(places: [Int], hit: Int) -> Int {
+  if hit == 0 { 0 } else { value_at(places, hit - 1) + 1 }
+}
+
+pub proof fn gaps_lie_between_hits(codes: [Int], end: Int, hit: Int) {
+  spec places = hit_places(codes, end)
+
+  require 0 <= end
+  decreases end
+
+  claim gap_before(codes, end) == end - gap_start(places, places.size)
+  claim if 0 <= hit < places.size {
+    0 <= places[hit] < end
+      and value_at(codes, places[hit]) != 0
+      and gap_before(codes, places[hit]) == places[hit] - gap_start(places, hit)
+  }
+
+  if end > 0 { gaps_lie_between_hits(codes, end - 1, hit) }
 }

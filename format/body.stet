@@ -1,0 +1,52 @@
+// What a span's body holds, from "A leg" and "Corrections" in FORMAT.md.
+
+import ./corrections { is_packing, packed_size }
+
+// Whether this is the direct coding of the samples.
+pub spec fn is_direct_body(body: [u8], samples: [i16], tolerance: u16) -> Bool {
+  opaque
+  body.size >= 2
+    and samples.first() == two_bytes(body, 0)
+    and is_packing(body[2..], direct_corrections(samples, tolerance))
+}
+
+// How many bytes that takes.
+pub spec fn direct_size_of(samples: [i16], tolerance: u16) -> Int {
+  2 + packed_size(direct_corrections(samples, tolerance))
+}
+
+pub spec fn direct_corrections(samples: [i16], tolerance: u16) -> [Int] {
+  corrections_for(samples, flat(samples.first() else 0, samples.size), tolerance)
+}
+
+// A prediction that never changes.
+pub spec fn flat(angle: i16, count: Int) -> [i16] {
+  opaque
+
+  claim result.size == max(count, 0) and every each in result { each == angle }
+
+  range_list(0, count).map(_ => angle)
+}
+
+// A signed number, lowest byte first.
+pub spec fn two_bytes(bytes: [u8], at: Int) -> i16 {
+  i16.wrap((bytes.get(at) else 0) + 256 * (bytes.get(at + 1) else 0))
+}
+
+// The whole number of steps that takes a prediction nearest to a sample.
+pub spec fn steps_to(sample: Int, predicted: Int, tolerance: u16) -> Int {
+  opaque
+  (sample - predicted + tolerance).floor_div(2 * tolerance + 1)
+}
+
+pub spec fn corrections_for(samples: [i16], predicted: [i16], tolerance: u16) -> [Int] {
+  opaque
+
+  require samples.size == predicted.size
+  claim result.size == samples.size
+  claim every i in 0..result.size { result[i] == steps_to(samples[i], predicted[i], tolerance) }
+  claim every steps in result { -65_535 <= steps <= 65_535 }
+
+  range_list(0, samples.size)
+    .map(i => steps_to(samples.get(i) else 0, predicted.get(i) else 0, tolerance))
+}
