@@ -7,9 +7,10 @@ import ../format/bits { rice }
 import ../format/body { direct_corrections, direct_size_of }
 import ../format/corrections {
   are_codes, are_corrections, codes_are_small, codes_of, dense_bits, dense_width, difference,
-  gaps_width, hit_width, hits_in, layout, order_for, packed_bits, sparse_bits, to_code,
-  total_is_bounded, total_of, value_at,
+  gaps_width, hit_width, hits_in, layout, order_for, packed_bits, sparse_bits, total_is_bounded,
+  total_of, value_at,
 }
+import ../format/varints { to_code }
 import ./narrow_packing { overrun }
 import ./rows { Row, delayed, load, row, row_size }
 import ./span { SpanSize }

@@ -7,9 +7,10 @@ import ../format/body { corrections_for }
 import ../format/corrections {
   bits_only_grow, codes_of, dense_bits, dense_size, dense_width, dense_zeros, difference,
   gap_before, gap_start, gaps_lie_between_hits, gaps_width, hit_places, hit_width, hits_in, layout,
-  order_for, packed_bits, roughness, sparse_bits, to_code, total_is_bounded, total_of, value_at,
-  width_for, zeros_are_skipped,
+  order_for, packed_bits, roughness, sparse_bits, total_is_bounded, total_of, value_at, width_for,
+  zeros_are_skipped,
 }
+import ../format/varints { to_code }
 import ./bit_writer { Bits, has_room }
 import ./packing {
   Order, Width, lowest_order, max_code_width, max_gap_width, rice_size, rice_width,

@@ -41,6 +41,10 @@ pub inline fn fill_rows(edit items: [i16], count: Size, value: i16) {
 
 // The same bits, with each lane's low half before its high one.
 pub inline fn halves(words: [u32; 16]) -> Row {
+  claim every k in 0..16 {
+    result[2 * k] == i16.wrap(words[k]) and result[2 * k + 1] == i16.wrap(words[k] >> 16)
+  }
+
   var lanes = [i16(0); row_size]
   for k in 0..16 {
     (lanes[2 * k], lanes[2 * k + 1]) = (i16.wrap(words[k]), i16.wrap(words[k] >> 16))

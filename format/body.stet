@@ -1,6 +1,7 @@
 // What a span's body holds, from "A leg" and "Corrections" in FORMAT.md.
 
 import ./corrections { is_packing, packed_size }
+import ./varints { two_bytes }
 
 // Whether this is the direct coding of the samples.
 pub spec fn is_direct_body(body: [u8], samples: [i16], tolerance: u16) -> Bool {
@@ -26,11 +27,6 @@ pub spec fn flat(angle: i16, count: Int) -> [i16] {
   claim result.size == max(count, 0) and every each in result { each == angle }
 
   range_list(0, count).map(_ => angle)
-}
-
-// A signed number, lowest byte first.
-pub spec fn two_bytes(bytes: [u8], at: Int) -> i16 {
-  i16.wrap((bytes.get(at) else 0) + 256 * (bytes.get(at + 1) else 0))
 }
 
 // The whole number of steps that takes a prediction nearest to a sample.

@@ -1,6 +1,7 @@
 // The bits that the encoder writes for some corrections, from "Corrections" in FORMAT.md.
 
 import ./bits { field, has_bits, rice, zero_count }
+import ./varints { to_code }
 
 part proofs/corrections
 
@@ -67,11 +68,6 @@ pub spec fn codes_of(values: [Int], order: Int) -> [Int] {
   claim every i in 0..values.size { result[i] == to_code(difference(values, order, i)) }
 
   range_list(0, values.size).map(i => to_code(difference(values, order, i)))
-}
-
-// Counts 0, -1, 1, -2 and so on.
-pub spec fn to_code(number: Int) -> Int {
-  if number < 0 { -2 * number - 1 } else { 2 * number }
 }
 
 // How many codes aren't 0.

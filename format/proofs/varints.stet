@@ -1,0 +1,76 @@
+part of varints
+
+// Whether `part` is found in `bytes` at that place.
+pub spec fn has_bytes(bytes: [u8], at: Int, part: [u8]) -> Bool {
+  0 <= at and at + part.size <= bytes.size and bytes[at..at + part.size] == part
+}
+
+pub proof fn bytes_split(bytes: [u8], at: Int, early: [u8], late: [u8]) {
+  require has_bytes(bytes, at, early + late)
+  claim has_bytes(bytes, at, early) and has_bytes(bytes, at + early.size, late)
+}
+
+pub proof fn number_reads_back(bytes: [u8], at: Int, number: Int) {
+  require 0 <= number <= 1 << 56, has_bytes(bytes, at, leb128.encoding(number))
+  claim number_at(bytes, at) == number
+    and number_end(bytes, at) == at + leb128.encoding(number).size
+
+  leb128.reads_back(bytes[at..], u64(number))
+}
+
+pub proof fn numbers_read_back(bytes: [u8], at: Int, numbers: [Int]) {
+  require has_bytes(bytes, at, number_bytes(numbers))
+  require every number in numbers { 0 <= number <= 1 << 56 }
+  decreases numbers.size
+  claim numbers_end(bytes, at, numbers.size) == at + number_bytes(numbers).size
+  claim every n in 0..numbers.size {
+    has_nth_number(bytes, at, n) and nth_number(bytes, at, n) == numbers[n]
+  }
+
+  if numbers.last() is some(last) {
+    before = numbers[..numbers.size - 1]
+    bytes_split(bytes, at, number_bytes(before), leb128.encoding(last))
+    numbers_read_back(bytes, at, before)
+    number_reads_back(bytes, at + number_bytes(before).size, last)
+  }
+}
+
+pub proof fn numbers_join(early: [Int], late: [Int]) {
+  decreases late.size
+  claim number_bytes(early + late) == number_bytes(early) + number_bytes(late)
+
+  if late.size > 0 {
+    numbers_join(early, late[..late.size - 1])
+    prove (early + late)[..early.size + late.size - 1] == early + late[..late.size - 1]
+  }
+}
+
+pub proof fn short_number(bytes: [u8], at: Int) {
+  require 0 <= at < bytes.size
+  claim if bytes[at] < 128 {
+    number_at(bytes, at) == bytes[at] and number_end(bytes, at) == at + 1
+  }
+
+  claim if bytes[at] >= 128 and bytes.get(at + 1) is some(high) and high < 128 {
+    number_at(bytes, at) == bytes[at] - 128 + 128 * high and number_end(bytes, at) == at + 2
+  }
+
+  unfold number_at(bytes, at)
+  unfold number_end(bytes, at)
+  unfold leb128.end(bytes[at..], 0) 2
+  unfold leb128.value(bytes[at..], 2) 3
+}
+
+pub proof fn short_numbers(bytes: [u8], at: Int, count: Int) {
+  require 0 <= at, 0 <= count <= bytes.size - at, every n in 0..count { bytes[at + n] < 128 }
+  decreases count
+  claim numbers_end(bytes, at, count) == at + count
+  claim every n in 0..count {
+    has_nth_number(bytes, at, n) and nth_number(bytes, at, n) == bytes[at + n]
+  }
+
+  if count > 0 {
+    short_numbers(bytes, at, count - 1)
+    short_number(bytes, at + count - 1)
+  }
+}
