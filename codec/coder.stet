@@ -1,10 +1,14 @@
 // Writes spans' bodies, and chooses each stride's coding.
 
 import ../format/bits { same_bytes_have_same_bits }
-import ../format/body { corrections_for, direct_corrections, direct_size_of, flat, is_direct_body }
+import ../format/body {
+  corrections_for, direct_corrections, direct_size_of, fitted_corrections, fitted_size_of, flat,
+  is_direct_body, is_template_body,
+}
 import ../format/corrections {
   are_corrections, is_packing, packed_bits, packed_size, packing_is_small,
 }
+import ../format/templates { fit_bytes, fit_reads_back }
 import ./direct_bound { least_direct_size }
 import ./narrow_packing { NarrowPacker, overrun }
 import ./packing { Packer }
@@ -12,6 +16,9 @@ import ./rows { fill_rows, row_size }
 import ./span { SpanSize }
 import ./template { Fit, Template }
 import ./tolerance { Correction, Divider, NarrowTolerance, find_corrections }
+
+// No direct body is as large as this.
+pub const max_saving = 1 << 18
 
 // It keeps its working memory from one span to the next. Each method is given the samples from a
 // span's start to the end of the leg, since rows are read past the span's end.
@@ -88,35 +95,64 @@ pub inline fn Coder.try_template(
   template: Template,
   fit: Fit,
 ) -> Bool {
-  proved require duration <= min(@longest, samples.size)
+  spec stride = samples[..duration]
+  spec direct = direct_size_of(stride, old @tolerance)
 
-  @make_room(duration)
+  proved require duration <= min(@longest, samples.size), @least_saved < 1 << 40
+  claim result == (fitted_size_of(stride, template.list(), fit.list(), @tolerance) < direct)
+  claim @bodies().starts_with((old self).bodies())
+  claim if result {
+    is_template_body(@bodies()[old @size..], stride, template.list(), @tolerance)
+      and 0 < @least_saved - old @least_saved <= direct - (@size - old @size)
+  } else {
+    @size == old @size and @least_saved == old @least_saved
+  }
+
+  claim @least_saved <= old @least_saved + max_saving
+  claim never panics
+
   start = @size
-  template.predict_rows(fit, duration, edit @predicted)
-  @size += fit.store(edit @bytes[start..])
   var direct_size = 0
   if @divider is some(divider) and duration + overrun <= samples.size {
     direct_size = least_direct_size(samples, duration, divider)
   }
 
-  spec values = corrections_for(samples[..duration], @predicted[..duration], @tolerance)
-  plan = @plan(samples, duration)
-  @write(plan, proof_only(values))
+  @add_fitted(samples, duration, template, fit)
   if direct_size <= @size - start { direct_size = @direct_size(samples, duration) }
-  @keep_if_smaller(start, direct_size)
-}
-
-inline fn Coder.keep_if_smaller(edit self, start: Size, direct_size: Int) -> Bool {
-  proved require start <= @size
-  claim if result { @size - start < direct_size } else { @size == start }
-
   if @size - start >= direct_size {
     @size = start
     return false
   }
 
+  proof packing_is_small(direct_corrections(stride, @tolerance))
   @least_saved += direct_size - (@size - start)
   true
+}
+
+inline fn Coder.add_fitted(
+  edit self,
+  samples: [i16],
+  duration: SpanSize,
+  template: Template,
+  fit: Fit,
+) {
+  spec stride = samples[..duration]
+
+  proved require duration <= min(@longest, samples.size)
+  claim @bodies().starts_with((old self).bodies())
+  claim is_template_body(@bodies()[old @size..], stride, template.list(), @tolerance)
+  claim @size - old @size == fitted_size_of(stride, template.list(), fit.list(), @tolerance)
+  claim never panics
+
+  @make_room(duration)
+  template.predict_rows(fit, duration, edit @predicted)
+  @size += fit.store(edit @bytes[@size..])
+  prove @bodies() == (old self).bodies() + fit_bytes(fit.list())
+  spec fit_end = @size
+  plan = @plan(samples, duration)
+  @write(plan, proof_only(fitted_corrections(stride, template.list(), fit.list(), @tolerance)))
+  proof fit_reads_back(@bodies()[old @size..], fit.list())
+  prove @bodies()[old @size..][fit_end - old @size..] == @bodies()[fit_end..]
 }
 
 simd fn Coder.direct_size(edit self, samples: [i16], duration: SpanSize) -> Int {

@@ -2,7 +2,7 @@
 
 import parallel
 import ../gait/fitting { Fitter }
-import ./coder { Coder }
+import ./coder { Coder, max_saving }
 import ./numbers { put_number, zigzag }
 import ./span { Kind, Span, SpanSize, are_within }
 import ./template { Template, template_bytes }
@@ -61,7 +61,7 @@ simd fn pack_part(
   fitter: Fitter?,
   tolerance: u16,
 ) -> Part {
-  proved require are_within(spans, samples.size)
+  proved require are_within(spans, samples.size), spans.size <= part_size
 
   var longest: SpanSize = 1
   for span in spans { longest = max(longest, span.duration) }
@@ -71,6 +71,8 @@ simd fn pack_part(
   index.reserve(3 * spans.size)
   fits = fitter.map(known => known.fit_all(samples, spans)) else []
   for i, span in spans {
+    invariant coder.least_saved <= i * max_saving
+
     (rest, body_start) = (samples[span.start..], coder.size)
     var kind: Kind = if span.is_stride() { :direct_stride } else { :stretch }
     if span.is_stride()

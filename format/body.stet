@@ -1,6 +1,7 @@
 // What a span's body holds, from "A leg" and "Corrections" in FORMAT.md.
 
 import ./corrections { is_packing, packed_size }
+import ./templates { fit_bytes, fit_in, fit_size, has_fit, predictions }
 import ./varints { two_bytes }
 
 // Whether this is the direct coding of the samples.
@@ -18,6 +19,30 @@ pub spec fn direct_size_of(samples: [i16], tolerance: u16) -> Int {
 
 pub spec fn direct_corrections(samples: [i16], tolerance: u16) -> [Int] {
   corrections_for(samples, flat(samples.first() else 0, samples.size), tolerance)
+}
+
+// Whether this is a fit, and then the corrections that the samples need after it.
+pub spec fn is_template_body(body: [u8], samples: [i16], template: [i16], tolerance: u16) -> Bool {
+  opaque
+  has_fit(body)
+    and fit_size(body) <= body.size
+    and is_packing(
+      body[fit_size(body)..],
+      fitted_corrections(samples, template, fit_in(body), tolerance),
+    )
+}
+
+pub spec fn fitted_size_of(samples: [i16], template: [i16], fit: [Int], tolerance: u16) -> Int {
+  fit_bytes(fit).size + packed_size(fitted_corrections(samples, template, fit, tolerance))
+}
+
+pub spec fn fitted_corrections(
+  samples: [i16],
+  template: [i16],
+  fit: [Int],
+  tolerance: u16,
+) -> [Int] {
+  corrections_for(samples, predictions(template, fit, samples.size), tolerance)
 }
 
 // A prediction that never changes.
