@@ -10,6 +10,12 @@ import ../format/corrections {
   order_for, packed_bits, packed_size, packing_is_small, roughness, sparse_bits, total_of,
   width_for, width_is_near_the_mean,
 }
+import ../format/unpacking {
+  code_in, correction_in, dense_position, gap_at, gap_has_no_codes, gap_over, gap_width_in,
+  has_codes, has_corrections, is_sparse, is_word_at, order_in, reading_only_goes_forward, rice_at,
+  rice_end, rice_is_in_word, width_in, zeros_at, zeros_end_at_a_one,
+}
+import ../format/varints { from_code }
 import ./damage { Damaged }
 import ./numbers { from_zigzag }
 import ./span { max_duration }
@@ -159,42 +165,126 @@ pub fn Packer.write(self, edit out: List<u8>) {
 
 // Fills `corrections` from bytes that hold exactly that many.
 pub fn unpack(bytes: [u8], edit corrections: [Correction]) fails Damaged {
+  require corrections.size <= max_duration
+  claim succeeds == has_corrections(bytes, corrections.size)
+  claim if succeeds { are_read(corrections, bytes, corrections.size) }
+
+  proof unfold has_corrections(bytes, corrections.size)
   corrections.fill(0)
-  header = bytes.first() else return
+  header = bytes.first() else {
+    prove every i in 0..corrections.size { correction_in(bytes, i) == 0 } by {
+      unfold correction_in(bytes, i)
+    }
+
+    return
+  }
+
   order = header & 3
   code_width = Width.of((header >> 2) & 31) else fail :malformed
   if order > 2 { fail :malformed }
-
-  var position: Size = 8, sums = Sums {}
-  if header < 128 {
-    for edit correction in corrections {
-      correction = sums.add(read_rice(bytes, edit position, code_width), order)
-    }
+  end = if header < 128 {
+    unpack_dense(bytes, order, code_width, edit corrections)
   } else {
-    gap_width = Int((bytes.get(1) else fail :malformed) & 15)
-    position = 12
-    var at: Size = 0
-    loop {
-      gap = read_rice(bytes, edit position, gap_width)
-      if gap > corrections.size - at { fail :malformed }
-      if order > 0 {
-        for i in at..at + gap { corrections[i] = sums.add(0, order) }
-      }
-
-      at += gap
-      if at == corrections.size { break }
-      corrections[at] = sums.add(read_rice(bytes, edit position, code_width) + 1, order)
-      at += 1
-    }
+    unpack_sparse(bytes, order, code_width, edit corrections)
   }
 
-  if (position + 7) / 8 != bytes.size { fail :malformed }
+  if (end + 7) / 8 != bytes.size { fail :malformed }
+}
+
+// Whether the first `end` corrections are those in the bytes.
+pub spec fn are_read(corrections: [Correction], bytes: [u8], end: Int) -> Bool {
+  end <= corrections.size and every i in 0..end { corrections[i] == correction_in(bytes, i) }
+}
+
+// Each of these returns how many bits it read.
+inline fn unpack_dense(bytes: [u8], order: u8, width: Width, edit corrections: [Correction]) -> Size
+    fails Damaged {
+  proved require bytes.size > 0,
+    order == order_in(bytes),
+    width == width_in(bytes),
+    not is_sparse(bytes)
+  claim if has_corrections(bytes, corrections.size) { succeeds }
+  claim if succeeds {
+    are_read(corrections, bytes, corrections.size)
+      and result == dense_position(bytes, corrections.size)
+  }
+
+  var position: Size = 8, sums = Sums {}
+  proof sums_start_at_zero(bytes)
+  for i in 0..corrections.size {
+    invariant position == dense_position(bytes, i) and sums.are_before(bytes, i)
+    invariant are_read(corrections, bytes, i)
+
+    proof code_gives_the_correction(sums, bytes, i, corrections.size)
+    proof reading_only_goes_forward(bytes, i + 1, corrections.size)
+    corrections[i] = sums.add(read_rice(bytes, edit position, width), order)
+  }
+
+  position
+}
+
+inline fn unpack_sparse(
+  bytes: [u8],
+  order: u8,
+  width: Width,
+  edit corrections: [Correction],
+) -> Size fails Damaged {
+  spec count = old corrections.size
+
+  proved require order == order_in(bytes),
+    width == width_in(bytes),
+    is_sparse(bytes),
+    count <= max_duration
+  claim if has_corrections(bytes, count) { succeeds }
+  claim if succeeds {
+    are_read(corrections, bytes, count)
+      and result == gap_over(bytes, count).end
+      and gap_over(bytes, count).next_hit == count
+  }
+
+  prove if has_corrections(bytes, count) { has_codes(bytes, count) } by {
+    unfold has_corrections(bytes, count)
+  }
+
+  proof reading_only_goes_forward(bytes, 0, count)
+  gap_width = Int((bytes.get(1) else fail :malformed) & 15)
+  var position: Size = 12, sums = Sums {}, at: Size = 0
+  proof sums_start_at_zero(bytes)
+  loop {
+    invariant gap_over(bytes, at) == gap_at(bytes, position, at) and sums.are_before(bytes, at)
+    invariant are_read(corrections, bytes, at)
+
+    proof reading_only_goes_forward(bytes, at, count)
+    gap = read_rice(bytes, edit position, gap_width)
+    if gap > corrections.size - at { fail :malformed }
+    proof gap_has_no_codes(bytes, at, at + gap)
+    for i in at..at + gap {
+      invariant sums.are_before(bytes, i) and are_read(corrections, bytes, i)
+
+      proof code_gives_the_correction(sums, bytes, i, count)
+      corrections[i] = sums.add(0, order)
+    }
+
+    at += gap
+    if at == corrections.size { return position }
+    proof code_gives_the_correction(sums, bytes, at, count)
+    proof reading_only_goes_forward(bytes, at + 1, count)
+    corrections[at] = sums.add(read_rice(bytes, edit position, width) + 1, order)
+    at += 1
+  }
 }
 
 // The running sums that turn differences back into corrections.
 type Sums { last: Correction = 0, before_last: Correction = 0 }
 
 inline fn Sums.add(edit self, code: Size, order: u8) -> Correction fails Damaged {
+  spec next_sum = (old self).next(code, order)
+
+  claim succeeds == (next_sum.abs() <= max_correction)
+  claim if succeeds {
+    result == next_sum and @last == next_sum and @before_last == old @last
+  }
+
   expected = if order == 0 { 0 } else if order == 1 { @last } else { 2 * @last - @before_last }
   sum = expected + from_zigzag(code)
   if sum < -max_correction or sum > max_correction { fail :malformed }
@@ -311,17 +401,39 @@ inline fn put_field(edit writer: low_bits.Writer, number: Size, size: Size) {
 }
 
 inline fn read_rice(bytes: [u8], edit position: Size, width: Width) -> Size fails Damaged {
+  spec start = old position
+
+  claim if succeeds {
+    result == rice_at(bytes, start, width) and position == rice_end(bytes, start, width)
+  }
+
+  claim if rice_end(bytes, start, width) <= 8 * bytes.size
+      and rice_at(bytes, start, width) < 1 << max_code_width {
+    succeeds
+  }
+
   var zeros = 0, word = low_bits.peek_at(bytes, position)
 
   // A peek has 57 good bits, so a number that starts within 32 of them is all there.
   while u32.wrap(word) == 0 {
-    position += 32
+    invariant position == start + zeros
+      and 0 <= zeros
+      and low_bits.is_buffer_at(word, bytes, position, 64 - (position & 7))
+    invariant every i in start..position { low_bits.bit_at(bytes, i) == 0 }
+
+    proof peek_is_a_word(word, bytes, position)
+    proof zeros_end_at_a_one(bytes, start, zeros + 32)
     zeros += 32
-    if position >= 8 * bytes.size or zeros >= 1 << max_code_width { fail :malformed }
+    if position + 32 >= 8 * bytes.size or zeros >= 1 << max_code_width { fail :malformed }
+    position += 32
     word = low_bits.peek_at(bytes, position)
   }
 
   run = u32.wrap(word).trailing_zeros()
+  proof peek_is_a_word(word, bytes, position)
+  proof zeros_end_at_a_one(bytes, start, zeros + run)
+  proof low_bits.field_is_number(word, bytes, position, run + 1, width)
+  proof unfold rice_at(bytes, start, width)
   position += run + 1 + width
   ((zeros + run) << width) + Int((word >> (run + 1)) & ((u64(1) << width) - 1))
 }

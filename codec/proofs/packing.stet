@@ -80,3 +80,48 @@ proof fn shift_compares_by_bit_widths(total: Size, count: Size, shift: Int) {
   claim if total.bit_width() - count.bit_width() > shift { total >> shift >= count } by bits
   claim if total.bit_width() - count.bit_width() < shift { total >> shift < count } by bits
 }
+
+spec fn Sums.next(self, code: Int, order: Int) -> Int {
+  from_code(code)
+    + if order == 0 { 0 } else if order == 1 { Int(@last) } else { 2 * @last - @before_last }
+}
+
+spec fn Sums.are_before(self, bytes: [u8], i: Int) -> Bool {
+  @last == correction_in(bytes, i - 1)
+    and @before_last == if i == 0 { 0 } else { correction_in(bytes, i - 2) }
+}
+
+proof fn sums_start_at_zero(bytes: [u8]) { claim Sums {}.are_before(bytes, 0) }
+
+proof fn code_gives_the_correction(sums: Sums, bytes: [u8], i: Int, count: Int) {
+  require bytes.size > 0, 0 <= i < count, sums.are_before(bytes, i)
+  claim sums.next(code_in(bytes, i), order_in(bytes)) == correction_in(bytes, i)
+  claim if has_corrections(bytes, count) {
+    has_codes(bytes, count)
+      and correction_in(bytes, i).abs() <= max_correction
+      and code_in(bytes, i) < 1 << max_code_width
+  }
+
+  unfold correction_in(bytes, i)
+  unfold has_corrections(bytes, count)
+}
+
+proof fn peek_is_a_word(word: u64, bytes: [u8], at: Size) {
+  spec zeros = u32.wrap(word).trailing_zeros()
+
+  require low_bits.is_buffer_at(word, bytes, at, 64 - (at & 7))
+
+  claim low_bits.word_matches(word, bytes, at, 0, 57)
+  claim every i in at..at + zeros { low_bits.bit_at(bytes, i) == 0 }
+  claim if u32.wrap(word) == 0 {
+    zeros == 32
+  } else {
+    zeros < 32 and low_bits.bit_at(bytes, at + zeros) == 1
+  }
+
+  unfold low_bits.is_buffer_at(word, bytes, at, 64 - (at & 7))
+  prove low_bits.word_matches(word, bytes, at, 0, 57)
+  prove if u32.wrap(word) == 0 { zeros == 32 } else { zeros < 32 and has_bit(word, zeros) } by bits
+  prove every k in 0..32 { k >= zeros or not has_bit(word, k) } by bits
+  prove every i in at..at + zeros { low_bits.bit_at(bytes, i) == Int(has_bit(word, i - at)) }
+}

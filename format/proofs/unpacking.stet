@@ -208,3 +208,37 @@ pub proof fn gap_has_no_codes(bytes: [u8], from: Int, end: Int) {
 
   if from < end { gap_has_no_codes(bytes, from, end - 1) }
 }
+
+// Whether a word's first `size` bits are those at `at`. Any that are past the end don't matter.
+pub spec fn is_word_at(word: u64, bytes: [u8], at: Int, size: Int) -> Bool {
+  opaque
+  0 <= at
+    and size <= 57
+    and low_bits.word_matches(word, bytes, at, 0, min(size, 8 * bytes.size - at))
+}
+
+pub proof fn rice_is_in_word(word: u64, bytes: [u8], at: Int, size: Int, width: Int) {
+  spec zeros = word.trailing_zeros()
+
+  require is_word_at(word, bytes, at, size), 0 <= width <= 19
+  require zeros + 1 + width <= min(min(size, 57), 8 * bytes.size - at)
+
+  claim zeros_at(bytes, at) == zeros and bit_at(bytes, at + zeros) == 1
+  claim every i in at..at + zeros { bit_at(bytes, i) == 0 }
+  claim low_bits.number_at(bytes, at + zeros + 1, width)
+    == (word >> (zeros + 1)) & low_bits.low_mask(width)
+
+  unfold is_word_at(word, bytes, at, size)
+  prove has_bit(word, zeros) by bits
+  prove every k in 0..64 { k >= zeros or not has_bit(word, k) } by bits
+  prove every i in at..at + zeros { bit_at(bytes, i) == Int(has_bit(word, i - at)) }
+  zeros_end_at_a_one(bytes, at, zeros)
+  low_bits.field_is_number(word, bytes, at, zeros + 1, width)
+}
+
+pub proof fn shift_moves_the_word(word: u64, bytes: [u8], at: Int, size: Int, shift: Int) {
+  require is_word_at(word, bytes, at, size), 0 <= shift < 64
+  claim is_word_at(word >> shift, bytes, at + shift, size - shift)
+
+  low_bits.right_shift_matches(word, bytes, at, min(size, 8 * bytes.size - at), shift)
+}
