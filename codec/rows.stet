@@ -32,9 +32,9 @@ pub inline fn store<T: Plain, n>(edit items: [T], at: Size, lanes: [T; n]) {
 }
 
 // Fills the first `count` items, and the rest of their last row.
-pub inline fn fill_rows(edit items: [i16], count: Size, value: i16) {
+pub inline fn fill_rows<T: Plain>(edit items: [T], count: Size, value: T) {
   require count + row_size <= items.size
-  claim every i in 0..count { items[i] == value }
+  claim every i in 0..count { identical(items[i], value) }
 
   for at in 0..count by row_size { store(edit items, at, [value; row_size]) }
 }

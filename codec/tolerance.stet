@@ -3,7 +3,7 @@
 
 must not panic
 
-import ../format/body { steps_to }
+import ../format/body { angle_after, steps_to }
 
 part proofs/tolerance
 
@@ -27,6 +27,8 @@ pub fn correction(sample: i16, predicted: i16, tolerance: u16) -> Correction {
 
 // The last step may pass the end of a sample's range. Stopping there only brings it closer.
 pub fn corrected(predicted: i16, steps: Correction, tolerance: u16) -> i16 {
+  claim result == angle_after(predicted, steps, tolerance)
+
   i16((predicted + steps * step_size(tolerance)).clamp(-32_768, 32_767))
 }
 

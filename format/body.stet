@@ -1,7 +1,7 @@
 // What a span's body holds, from "A leg" and "Corrections" in FORMAT.md.
 
 import ./corrections { is_packing, packed_size }
-import ./templates { fit_bytes, fit_in, fit_size, has_fit, predictions }
+import ./templates { fit_bytes, fit_in, fit_size, has_fit, limited, predictions }
 import ./varints { two_bytes }
 
 // Whether this is the direct coding of the samples.
@@ -58,6 +58,14 @@ pub spec fn flat(angle: i16, count: Int) -> [i16] {
 pub spec fn steps_to(sample: Int, predicted: Int, tolerance: u16) -> Int {
   opaque
   (sample - predicted + tolerance).floor_div(2 * tolerance + 1)
+}
+
+pub spec fn angle_after(predicted: Int, steps: Int, tolerance: u16) -> i16 {
+  opaque
+
+  claim if steps == 0 { result == limited(predicted) }
+
+  limited(predicted + steps * (2 * tolerance + 1))
 }
 
 pub spec fn corrections_for(samples: [i16], predicted: [i16], tolerance: u16) -> [Int] {
