@@ -1,13 +1,21 @@
 // Reads one leg's index, and plays its samples on demand.
 
+import parallel
+import ../format/body { StoredSpan }
+import ../format/templates { has_fit }
+import ../format/unpacking { no_bytes_mean_no_corrections }
 import ./damage { Damaged }
-import ./narrow_unpacking { padding, spare, try_corrections }
+import ./narrow_unpacking { are_corrected, padding, spare, try_corrections }
 import ./numbers { from_zigzag, read_number }
 import ./packing { unpack }
-import ./rows { row_size, store }
+import ./rows { fill_rows, row_size }
 import ./span { Kind, Span, SpanSize, are_in_order, cover, cover_is_in_order, max_duration }
-import ./template { Template, read_fit, read_short_fit, read_template, template_bytes }
+import ./template {
+  Template, read_fit, read_short_fit, read_template, short_fit_is_the_bodys, template_bytes,
+}
 import ./tolerance { Correction, apply_corrections }
+
+part proofs/leg
 
 // How many samples a core is given at a time.
 const part_size = 1 << 15
@@ -38,7 +46,36 @@ pub type Leg {
   claim @offsets.size == @spans.size + 1
   claim every i in 1..@offsets.size { @offsets[i - 1] <= @offsets[i] <= @bodies.size - padding }
   claim every span in @spans { span.duration <= @longest }
+  claim every span in @spans { span.kind is not :template_stride or @template is not none }
   claim @marks.size >= 2, @marks[0].start == 0, @marks[@marks.size - 1].start == @size
+
+// The angle that FORMAT.md gives a sample.
+pub spec fn Leg.angle_at(self, sample: Int) -> i16 {
+  opaque
+  index = @spans.find_where(span => span.start <= sample < span.end()) else return 0
+  @angle_in(index, sample - @spans[index].start)
+}
+
+spec fn Leg.angle_in(self, index: Int, i: Int) -> i16 {
+  @stored_span(index).angle(i, @template_list(), @tolerance)
+}
+
+// Whether every span that has some of these samples follows the format.
+pub spec fn Leg.is_sound(self, start: Int, end: Int) -> Bool {
+  every index, span in @spans {
+    if max(start, span.start) < min(end, span.end()) { @stored_span(index).is_sound() }
+  }
+}
+
+spec fn Leg.stored_span(self, index: Int) -> StoredSpan {
+  span = @spans.get(index) else return StoredSpan { start: 0, duration: 0, kind: 0, body: [] }
+  body = @bodies[@offsets[index]..@offsets[index + 1]]
+  StoredSpan { start: span.start, duration: span.duration, kind: Int(span.kind), body }
+}
+
+spec fn Leg.template_list(self) -> [i16] {
+  if @template is some(template) { template.list() } else { [] }
+}
 
 // Finds where the leg at the start of `bytes` ends, so that the legs can be read side by side.
 pub fn measure_leg(bytes: [u8]) -> Size fails Damaged {
@@ -106,6 +143,11 @@ pub fn read_leg(bytes: [u8], tolerance: u16) -> Leg fails Damaged {
 
 // Unpacks the whole leg.
 pub fn Leg.samples(self) -> List<i16> fails Damaged {
+  claim succeeds == @is_sound(0, @size)
+  claim if succeeds {
+    every i, angle in result { angle == @angle_at(i) }
+  }
+
   claim never panics
   claim terminates
   claim if succeeds { result.size == @size }
@@ -118,6 +160,13 @@ pub fn Leg.samples(self) -> List<i16> fails Damaged {
 // Fills `out` with the samples from `start` on, and unpacks only the spans that hold them. Returns
 // how many it wrote, which is fewer than `out.size` only if the recording ends first.
 pub fn Leg.play(self, start: Size, edit out: [i16]) -> Size fails Damaged {
+  claim succeeds == @is_sound(start, start + out.size)
+  claim if succeeds {
+    every i, angle in out {
+      angle == if i < result { @angle_at(start + i) } else { (old out)[i] }
+    }
+  }
+
   claim never panics
   claim terminates
   claim if succeeds { result == max(min(out.size, @size - start), 0) }
@@ -128,23 +177,66 @@ pub fn Leg.play(self, start: Size, edit out: [i16]) -> Size fails Damaged {
   if end - start <= part_size {
     @play_part(start, edit out[..end - start])
   } else {
-    out[..end - start].parallel_chunks(
-      part_size,
-      (at, edit part) => @play_part(start + at, edit part),
-    )
+    @play_in_parts(start, edit out[..end - start])
   }
 
   end - start
 }
 
+// A pass notes damage and doesn't fail, since a proof can't follow a parallel pass that may.
+fn Leg.play_in_parts(self, start: Size, edit out: [i16]) fails Damaged {
+  require out.size <= @size - start
+  claim succeeds == @is_sound(start, start + out.size)
+  claim if succeeds {
+    every i, angle in out { angle == @angle_at(start + i) }
+  }
+
+  var is_sound = List.filled(out.size.ceil_div(part_size), true)
+  parallel.each_index(is_sound.size, part => {
+    spec done = min(part * part_size, out.size)
+
+    invariant @is_sound(start, start + done) == every each in 0..part { is_sound[each] }
+    invariant if @is_sound(start, start + done) {
+      every i in 0..done { out[i] == @angle_at(start + i) }
+    }
+
+    is_sound[part] = @try_part(start, part * part_size, edit out.chunk_up_to(part, part_size))
+  })
+
+  if is_sound.has(false) { fail :malformed }
+}
+
+fn Leg.try_part(self, start: Size, at: Size, edit out: [i16]) -> Bool {
+  require start + at < @size
+  proved require 0 < out.size <= @size - start - at
+  claim @is_sound(start, start + at + out.size) == (@is_sound(start, start + at) and result)
+  claim if result {
+    every i, angle in out { angle == @angle_at(start + at + i) }
+  }
+
+  @play_part(start + at, edit out) catch _ { return false }
+  true
+}
+
 simd fn Leg.play_part(self, start: Size, edit out: [i16]) fails Damaged {
   require start < @size
+  proved require 0 < out.size <= @size - start
+  claim succeeds == @is_sound(start, start + out.size)
+  claim if succeeds {
+    every i, angle in out { angle == @angle_at(start + i) }
+  }
 
   end = start + out.size
   guess = @guess_span(start)
   var whole = List.filled(@longest + row_size, i16(0))
   var codes = List.filled(@longest + spare, u16(0))
   for index in @find_span(start, guess)..@spans.size {
+    spec done = if index < @spans.size { min(@spans[index].start, end) } else { end }
+
+    invariant @is_sound(start, done)
+      and every i in 0..done - start { out[i] == @angle_at(start + i) }
+
+    proof span_has_its_samples(self, index)
     span = @spans[index]
     if span.start >= end { break }
     has_room = start <= span.start and span.end() + row_size <= end
@@ -153,6 +245,7 @@ simd fn Leg.play_part(self, start: Size, edit out: [i16]) fails Damaged {
       @play_span(index, edit place[..span.duration])
     }
 
+    prove every i in 0..span.duration { place[i] == @angle_at(span.start + i) }
     if not has_room {
       (from, to) = (max(start, span.start), min(end, span.end()))
       out[from - start..to - start].copy_from(whole[from - span.start..to - span.start])
@@ -194,27 +287,49 @@ inline fn Leg.find_span(self, sample: Size, guess: Size) -> Size {
 // Plays an ordinary span quickly, or returns false. It may spoil the rest of the span's last row.
 inline fn Leg.try_span(self, index: Size, edit out: [i16], edit codes: [u16]) -> Bool {
   require index < @spans.size
+  claim if result { @is_played(index, out) }
 
   duration = @spans[index].duration
   (body, size) = (@bodies[@offsets[index]..], @offsets[index + 1] - @offsets[index])
   var at = 2
+  spec stored = @stored_span(index)
+  prove stored.body == body[..size]
   if @spans[index].kind is :template_stride and @template is some(template) {
     at = 0
-    fit = read_short_fit(body.load_le64(0), edit at)
-      else (read_fit(body, edit at) catch _ { return false })
+    short = read_short_fit(body.load_le64(0), edit at)
+    proof if short is some(known) and at <= size {
+      short_fit_is_the_bodys(body[..size], body.load_le64(0), known, at)
+    }
+
+    fit = short else (read_fit(body[..size], edit at) catch _ { return false })
     template.predict_rows(fit, duration, edit out)
   } else {
-    first = i16.wrap(body.load_le16(0))
-    for i in 0..duration by row_size { store(edit out, i, [first; row_size]) }
+    fill_rows(edit out, duration, i16.wrap(body.load_le16(0)))
   }
 
-  if at >= size { return at == size }
-  try_corrections(body[at..], size - at, @tolerance, duration, edit out, edit codes)
+  if at > size { return false }
+  spec predicted = out[..]
+  prove predicted[..duration] == stored.predicted(@template_list())
+    and stored.rest() == body[at..][..size - at]
+  if at < size
+      and not try_corrections(body[at..], size - at, @tolerance, duration, edit out, edit codes) {
+    return false
+  }
+
+  proof if at == size { no_bytes_mean_no_corrections(stored.rest(), duration) }
+  proof corrected_span_is_played(self, index, out, predicted)
+  true
 }
 
 // This is the one that decides whether a body is damaged.
 fn Leg.play_span(self, index: Size, edit out: [i16]) fails Damaged {
   require index < @spans.size
+  proved require out.size == @spans[index].duration
+  claim succeeds == @stored_span(index).is_sound()
+  claim if succeeds { @is_played(index, out) }
+
+  spec stored = @stored_span(index)
+  proof unfold stored.is_sound()
 
   body = @bodies[@offsets[index]..@offsets[index + 1]]
   var at = 0
@@ -225,9 +340,14 @@ fn Leg.play_span(self, index: Size, edit out: [i16]) fails Damaged {
     at = 2
   }
 
+  spec predicted = out[..]
+  prove predicted == stored.predicted(@template_list()) and stored.rest() == body[at..]
   if at < body.size {
     var corrections = List<Correction>.filled(out.size, 0)
     unpack(body[at..], edit corrections)
     apply_corrections(edit out, corrections, @tolerance)
   }
+
+  proof if at == body.size { no_bytes_mean_no_corrections(stored.rest(), out.size) }
+  proof corrected_span_is_played(self, index, out, predicted)
 }

@@ -2,7 +2,37 @@
 
 import ./corrections { is_packing, packed_size }
 import ./templates { fit_bytes, fit_in, fit_size, has_fit, limited, predictions }
+import ./unpacking { correction_in, has_corrections, packing_reads_back }
 import ./varints { two_bytes }
+
+// A span's entry in the index, with its body. The kind is 2 if it uses the template.
+pub spec data StoredSpan { start: Int, duration: Int, kind: Int, body: List<u8> }
+
+// Whether its body follows the format.
+pub spec fn StoredSpan.is_sound(self) -> Bool {
+  opaque
+  (@kind != 2 or has_fit(@body))
+    and @head_size() <= @body.size
+    and has_corrections(@rest(), @duration)
+}
+
+// The angle that it has for one of its samples.
+pub spec fn StoredSpan.angle(self, i: Int, template: [i16], tolerance: u16) -> i16 {
+  opaque
+  angle_after(@predicted(template).get(i) else 0, correction_in(@rest(), i), tolerance)
+}
+
+pub spec fn StoredSpan.predicted(self, template: [i16]) -> [i16] {
+  if @kind == 2 { return predictions(template, fit_in(@body), @duration) }
+  flat(two_bytes(@body, 0), @duration)
+}
+
+// How many bytes come before the corrections.
+pub spec fn StoredSpan.head_size(self) -> Int {
+  if @kind == 2 { fit_size(@body) } else { 2 }
+}
+
+pub spec fn StoredSpan.rest(self) -> [u8] { @body[min(@head_size(), @body.size)..] }
 
 // Whether this is the direct coding of the samples.
 pub spec fn is_direct_body(body: [u8], samples: [i16], tolerance: u16) -> Bool {

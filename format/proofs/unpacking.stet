@@ -11,7 +11,7 @@ pub proof fn packing_reads_back(bytes: [u8], values: [Int]) {
   if hits_in(codes, count) == 0 {
     prove bytes.size == 0 by { unfold layout(codes, order) }
     no_hits_mean_no_corrections(values, order, count)
-    prove every i in 0..count { correction_in(bytes, i) == 0 } by { unfold correction_in(bytes, i) }
+    no_bytes_mean_no_corrections(bytes, count)
   } else {
     if 3 * hits_in(codes, count) >= count {
       dense_layout_reads_back(bytes, codes, order)
@@ -23,6 +23,14 @@ pub proof fn packing_reads_back(bytes: [u8], values: [Int]) {
   }
 
   unfold has_corrections(bytes, count)
+}
+
+pub proof fn no_bytes_mean_no_corrections(bytes: [u8], count: Int) {
+  require bytes.size == 0
+  claim every i in 0..count { correction_in(bytes, i) == 0 }
+  claim has_corrections(bytes, count)
+
+  prove every i in 0..count { correction_in(bytes, i) == 0 } by { unfold correction_in(bytes, i) }
 }
 
 proof fn no_hits_mean_no_corrections(values: [Int], order: Int, end: Int) {
