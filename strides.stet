@@ -6,10 +6,15 @@ pub module
 import crc
 import parallel
 import ./codec/damage
-import ./codec/leg { measure_leg, read_leg }
+import ./codec/leg { is_opened_from, measure_leg, read_leg }
 import ./codec/numbers { put_number, read_number }
 import ./codec/span { cover_is_in_order, max_duration }
 import ./codec/writer { PackedLeg, pack_leg }
+import ./format/sessions {
+  contents_of, has_checksum, has_nth_leg, is_file, is_sealed, is_session, leg_bytes, leg_count,
+  leg_start, nth_leg, rate_in, tolerance_in,
+}
+import ./format/varints { numbers_end }
 import ./gait/boundaries { Limits, find_spans }
 import ./gait/learning { learn_template }
 import ./gait/timing { all_pairs, pair_spans, summarize, sums_up }
@@ -85,6 +90,8 @@ fn sample_count(duration: Duration, rate: Rate) -> Size {
 
 // Tests the checksum and reads each leg's timing, without unpacking any samples.
 pub fn open(bytes: [u8]) -> Session fails Damaged {
+  claim if is_file(bytes) { succeeds and has_contents(result, contents_of(bytes)) }
+  claim if succeeds { is_sealed(bytes) }
   claim never panics
   claim terminates
 
@@ -122,18 +129,43 @@ pub fn compare(reference: Leg, other: Leg) -> Comparison? {
 
 fn test_checksum(bytes: [u8]) fails Damaged {
   require bytes.size >= 4
+  claim succeeds == has_checksum(bytes)
 
   end = bytes.size - 4
   if bytes.load_le32(end) != crc.crc32(0, bytes[..end]) { fail :bad_checksum }
 }
 
+spec fn has_contents(session: Session, contents: [u8]) -> Bool {
+  opaque
+  session.rate == rate_in(contents)
+    and session.tolerance == tolerance_in(contents)
+    and session.legs.size == leg_count(contents)
+    and every i, each in session.legs {
+      is_opened_from(each, nth_leg(contents, i), session.tolerance)
+    }
+}
+
 // Reads what lies between the version and the checksum.
 fn read_session(contents: [u8]) -> Session fails Damaged {
+  claim if is_session(contents) { succeeds and has_contents(result, contents) }
+
+  proof unfold is_session(contents)
+  proof unfold numbers_end(contents, 0, 3) 4
+
   var at = 0
   rate = Rate.of(read_number(contents, edit at, 1 << 32)) else fail :malformed
   tolerance = u16(read_number(contents, edit at, 65_535))
   var packed = List<[u8]>()
-  for _ in 0..read_number(contents, edit at, contents.size) {
+  count = read_number(contents, edit at, contents.size)
+  for done in 0..count {
+    invariant packed.size == done
+    invariant if is_session(contents) {
+      at == leg_start(contents, done)
+        and every i, bytes in packed { bytes == leg_bytes(contents, i) }
+    }
+
+    prove if is_session(contents) { has_nth_leg(contents, done) }
+    proof unfold leg_bytes(contents, done)
     size = measure_leg(contents[at..])
     packed.push(contents[at..at + size])
     at += size

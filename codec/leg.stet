@@ -2,8 +2,14 @@
 
 import parallel
 import ../format/body { StoredSpan }
+import ../format/legs {
+  StoredLeg, bodies_start, body_offset, duration_of, entry_is_within_the_leg, entry_start,
+  has_entry, has_leg, index_number, index_start, kind_of, leg_in, leg_size, samples_before,
+  span_count, span_in,
+}
 import ../format/templates { has_fit }
 import ../format/unpacking { no_bytes_mean_no_corrections }
+import ../format/varints { numbers_end, short_number }
 import ./damage { Damaged }
 import ./narrow_unpacking { are_corrected, padding, spare, try_corrections }
 import ./numbers { from_zigzag, read_number }
@@ -77,15 +83,43 @@ spec fn Leg.template_list(self) -> [i16] {
   if @template is some(template) { template.list() } else { [] }
 }
 
+// Whether an opened leg has just what was stored.
+pub spec fn is_opened_from(leg: Leg, stored: StoredLeg, tolerance: Int) -> Bool {
+  opaque
+  leg.tolerance == tolerance
+    and leg.template_list() == stored.template
+    and leg.spans.size == stored.spans.size
+    and every index, span in stored.spans { leg.stored_span(index) == span }
+}
+
 // Finds where the leg at the start of `bytes` ends, so that the legs can be read side by side.
 pub fn measure_leg(bytes: [u8]) -> Size fails Damaged {
+  claim if has_leg(bytes) { succeeds and result == leg_size(bytes) }
   claim if succeeds { result <= bytes.size }
 
+  proof unfold has_leg(bytes)
+  proof if has_leg(bytes) { entry_is_within_the_leg(bytes, 0) }
   var at = 0, body_bytes: Size = 0
   if read_number(bytes, edit at, 1) == 1 { at += template_bytes }
   var left = read_number(bytes, edit at, bytes.size)
   while left > 0 and body_bytes <= bytes.size {
+    spec done = span_count(bytes) - left
+
+    invariant if has_leg(bytes) {
+      done >= 0
+        and at == entry_start(bytes, done)
+        and body_bytes == body_offset(bytes, done)
+        and body_bytes <= bytes.size
+    }
+
+    proof if has_leg(bytes) {
+      entry_is_within_the_leg(bytes, done)
+      entry_is_within_the_leg(bytes, done + 1)
+    }
+
     if left >= 4 and bytes.le64(at) is some(word) and word & 0x8080_8080_8080_8080 == 0 {
+      proof if has_leg(bytes) { four_short_entries(bytes, done, word) }
+
       // These are four spans whose numbers each take a byte.
       for span in 0..4 { body_bytes += Int((word >> (16 * span + 8)) & 127) }
       (at, left) = (at + 8, left - 4)
@@ -104,6 +138,12 @@ const max_header = 8 * max_duration + 3
 
 // Reads a leg from just its own bytes. It doesn't look inside the bodies.
 pub fn read_leg(bytes: [u8], tolerance: u16) -> Leg fails Damaged {
+  claim succeeds == (has_leg(bytes) and leg_size(bytes) == bytes.size)
+  claim if succeeds { is_opened_from(result, leg_in(bytes), tolerance) }
+
+  proof unfold has_leg(bytes)
+  proof if has_leg(bytes) { entry_is_within_the_leg(bytes, 0) }
+
   var at = 0
   has_template = read_number(bytes, edit at, 1) == 1
   template = if has_template { some(read_template(bytes, edit at)) } else { none }
@@ -112,8 +152,19 @@ pub fn read_leg(bytes: [u8], tolerance: u16) -> Leg fails Damaged {
   count = read_number(bytes, edit at, bytes.size / 2)  // Each takes two bytes or more.
   spans.reserve_exact(count)
   offsets.reserve_exact(count)
-  for _ in 0..count {
+  for done in 0..count {
     invariant every i in 1..offsets.size { offsets[i - 1] <= offsets[i] <= body_end }
+    invariant spans.size == done, offsets.size == done + 1
+    invariant at == entry_start(bytes, done), body_end == body_offset(bytes, done)
+    invariant size == samples_before(bytes, done), last_duration == duration_of(bytes, done - 1)
+    invariant every i, offset in offsets { offset == body_offset(bytes, i) }
+    invariant every i, span in spans { is_entry(span, bytes, i) }
+    invariant every i in 0..done { has_entry(bytes, i) }
+
+    proof if has_leg(bytes) {
+      entry_is_within_the_leg(bytes, done)
+      entry_is_within_the_leg(bytes, done + 1)
+    }
 
     header = read_number(bytes, edit at, max_header)
     kind = Kind.all.get(header % 4) else fail :malformed
@@ -138,7 +189,9 @@ pub fn read_leg(bytes: [u8], tolerance: u16) -> Leg fails Damaged {
   })
 
   proof cover_is_in_order(spans, size)
-  Leg { size, spans, tolerance, template, longest, bodies, offsets, marks }
+  leg = Leg { size, spans, tolerance, template, longest, bodies, offsets, marks }
+  proof leg_has_what_was_stored(leg, bytes)
+  leg
 }
 
 // Unpacks the whole leg.

@@ -31,3 +31,57 @@ proof fn span_has_its_samples(leg: Leg, index: Size) {
     unfold leg.angle_at(sample)
   }
 }
+
+spec fn is_entry(span: Span, bytes: [u8], i: Int) -> Bool {
+  span.start == samples_before(bytes, i)
+    and span.duration == duration_of(bytes, i)
+    and Int(span.kind) == kind_of(bytes, i)
+}
+
+proof fn leg_has_what_was_stored(leg: Leg, bytes: [u8]) {
+  require leg.template_list() == leg_in(bytes).template, leg.spans.size == span_count(bytes)
+  require every i, span in leg.spans { is_entry(span, bytes, i) }
+  require every i, offset in leg.offsets { offset == body_offset(bytes, i) }
+  require 0 <= bodies_start(bytes) <= bytes.size, leg.bodies.size >= padding
+  require leg.bodies[..leg.bodies.size - padding] == bytes[bodies_start(bytes)..]
+  claim is_opened_from(leg, leg_in(bytes), leg.tolerance)
+
+  prove every i in 0..leg.spans.size { leg.stored_span(i) == span_in(bytes, i) } by {
+    prove is_entry(leg.spans[i], bytes, i)
+    prove leg.offsets[i] == body_offset(bytes, i)
+      and leg.offsets[i + 1] == body_offset(bytes, i + 1)
+    prove leg.offsets[i] <= leg.offsets[i + 1] <= leg.bodies.size - padding
+    prove leg.stored_span(i).body == span_in(bytes, i).body
+  }
+}
+
+proof fn four_short_entries(bytes: [u8], i: Int, word: u64) {
+  spec at = entry_start(bytes, i)
+
+  require has_leg(bytes), 0 <= i <= span_count(bytes) - 4
+  require 0 <= at <= bytes.size - 8, bytes.load_le64(at) == word, word & 0x8080_8080_8080_8080 == 0
+
+  claim entry_start(bytes, i + 4) == at + 8, body_offset(bytes, i + 4) <= bytes.size
+  claim body_offset(bytes, i + 4) - body_offset(bytes, i)
+    == ((word >> 8) & 127) + ((word >> 24) & 127) + ((word >> 40) & 127) + ((word >> 56) & 127)
+
+  prove every k in 0..8 { bytes[at + k] == (word >> (8 * k)) & 127 } by { cases k }
+  short_entry(bytes, i)
+  short_entry(bytes, i + 1)
+  short_entry(bytes, i + 2)
+  short_entry(bytes, i + 3)
+  entry_is_within_the_leg(bytes, i + 4)
+}
+
+proof fn short_entry(bytes: [u8], i: Int) {
+  spec at = entry_start(bytes, i)
+
+  require 0 <= i, 0 <= at <= bytes.size - 2, bytes[at] < 128, bytes[at + 1] < 128
+
+  claim entry_start(bytes, i + 1) == at + 2,
+    body_offset(bytes, i + 1) == body_offset(bytes, i) + bytes[at + 1]
+
+  short_number(bytes, at)
+  short_number(bytes, at + 1)
+  prove numbers_end(bytes, index_start(bytes), 2 * i + 1) == at + 1
+}

@@ -1,0 +1,63 @@
+// The legs that a file holds, from "The session" in FORMAT.md.
+
+import crc
+import ./legs { StoredLeg, has_leg, leg_in, leg_size }
+import ./varints { has_nth_number, nth_number, numbers_end }
+
+// Whether the bytes are a whole file. This doesn't look inside the spans' bodies.
+pub spec fn is_file(bytes: [u8]) -> Bool { is_sealed(bytes) and is_session(contents_of(bytes)) }
+
+pub spec fn is_sealed(bytes: [u8]) -> Bool {
+  bytes.size >= 9 and bytes[..5] == ['D', 'O', 'G', 'S', 1] and has_checksum(bytes)
+}
+
+pub spec fn has_checksum(bytes: [u8]) -> Bool {
+  opaque
+  end = bytes.size - 4
+  end >= 0 and little_endian(bytes[end..]) == crc.crc32_of(0, bytes[..end])
+}
+
+// What lies between the version and the checksum.
+pub spec fn contents_of(bytes: [u8]) -> [u8] {
+  if bytes.size >= 9 { bytes[5..bytes.size - 4] } else { [] }
+}
+
+pub spec fn is_session(contents: [u8]) -> Bool {
+  opaque
+  (every n in 0..3 { has_nth_number(contents, 0, n) })
+    and 1 <= rate_in(contents) < 1 << 32
+    and tolerance_in(contents) <= 65_535
+    and leg_count(contents) <= contents.size
+    and (every i in 0..leg_count(contents) { has_nth_leg(contents, i) })
+    and leg_start(contents, leg_count(contents)) == contents.size
+}
+
+pub spec fn rate_in(contents: [u8]) -> Int { nth_number(contents, 0, 0) }
+
+pub spec fn tolerance_in(contents: [u8]) -> Int { nth_number(contents, 0, 1) }
+
+pub spec fn leg_count(contents: [u8]) -> Int { nth_number(contents, 0, 2) }
+
+pub spec fn nth_leg(contents: [u8], i: Int) -> StoredLeg { leg_in(leg_bytes(contents, i)) }
+
+pub spec fn has_nth_leg(contents: [u8], i: Int) -> Bool {
+  own = leg_bytes(contents, i)
+  has_leg(rest_of(contents, leg_start(contents, i))) and has_leg(own) and leg_size(own) == own.size
+}
+
+pub spec fn leg_bytes(contents: [u8], i: Int) -> [u8] {
+  opaque
+  (start, end) = (leg_start(contents, i), leg_start(contents, i + 1))
+  if 0 <= start <= end <= contents.size { contents[start..end] } else { [] }
+}
+
+pub spec fn leg_start(contents: [u8], i: Int) -> Int {
+  decreases i
+
+  if i <= 0 { return numbers_end(contents, 0, 3) }
+  leg_start(contents, i - 1) + leg_size(rest_of(contents, leg_start(contents, i - 1)))
+}
+
+spec fn rest_of(bytes: [u8], at: Int) -> [u8] {
+  if 0 <= at <= bytes.size { bytes[at..] } else { [] }
+}
