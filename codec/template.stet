@@ -6,10 +6,10 @@ import cpu/simd
 import cpu/simd512
 import ../format/templates {
   fit_bytes, fit_codes, fit_in, fit_size, has_fit, is_fit, limited, phase_of, point_of,
-  prediction_at, predictions, shape_at, template_at,
+  prediction_at, predictions, shape_at, template_at, template_to_bytes,
 }
 import ../format/varints {
-  from_code, has_nth_number, number_bytes, numbers_end, short_number, short_numbers, two_bytes,
+  from_code, has_nth_number, number_bytes, numbers_end, short_number, short_numbers,
 }
 import ./damage { Damaged }
 import ./numbers { from_zigzag, put_number, read_number, zigzag }
@@ -418,14 +418,13 @@ pub inline fn Template.predict_rows(self, fit: Fit, duration: SpanSize, edit out
 }
 
 pub fn Template.write(self, edit out: List<u8>) {
-  claim out.size == old out.size + template_bytes and out.starts_with(old out)
-  claim template_at(out, old out.size) == @list()
+  claim out == old out + template_to_bytes(@list())
 
   out.put_le16(u16.wrap(@center))
   for done, point in @points {
-    invariant out.size == old out.size + 2 + 2 * done and out.starts_with(old out)
-    invariant every i in 0..done + 1 { two_bytes(out, old out.size + 2 * i) == @list()[i] }
+    invariant out == old out + template_to_bytes(@list()[..done + 1])
 
+    prove @list()[..done + 2][..done + 1] == @list()[..done + 1]
     out.put_le16(u16.wrap(point))
   }
 }

@@ -5,6 +5,8 @@ import ./templates { fit_bytes, fit_in, fit_size, has_fit, limited, predictions 
 import ./unpacking { correction_in, has_corrections, packing_reads_back }
 import ./varints { two_bytes }
 
+part proofs/body
+
 // A span's entry in the index, with its body. The kind is 2 if it uses the template.
 pub spec data StoredSpan { start: Int, duration: Int, kind: Int, body: List<u8> }
 
@@ -33,6 +35,33 @@ pub spec fn StoredSpan.head_size(self) -> Int {
 }
 
 pub spec fn StoredSpan.rest(self) -> [u8] { @body[min(@head_size(), @body.size)..] }
+
+// Whether it codes its part of a leg's samples, and uses the template only if that's smaller.
+pub spec fn StoredSpan.codes(self, leg: [i16], template: [i16], tolerance: u16) -> Bool {
+  opaque
+
+  claim if result {
+    1 <= @duration <= 65_536 and 0 <= @kind <= if template.size > 0 { 2 } else { 1 }
+  }
+
+  if not 1 <= @duration <= 65_536 or not 0 <= @start <= leg.size - @duration { return false }
+  if @kind != 2 {
+    return 0 <= @kind <= 1 and is_direct_body(@body, @part_of(leg), tolerance)
+  }
+
+  template.size > 0
+    and is_template_body(@body, @part_of(leg), template, tolerance)
+    and @saving(leg, tolerance) > 0
+}
+
+// How many bytes smaller it is than the direct coding.
+pub spec fn StoredSpan.saving(self, leg: [i16], tolerance: u16) -> Int {
+  direct_size_of(@part_of(leg), tolerance) - @body.size
+}
+
+pub spec fn StoredSpan.part_of(self, leg: [i16]) -> [i16] {
+  if 0 <= @start <= @start + @duration <= leg.size { leg[@start..@start + @duration] } else { [] }
+}
 
 // Whether this is the direct coding of the samples.
 pub spec fn is_direct_body(body: [u8], samples: [i16], tolerance: u16) -> Bool {

@@ -1,13 +1,70 @@
 // The spans that a leg's bytes hold, from "A leg" in FORMAT.md.
 
+import leb128
 import ./body { StoredSpan }
-import ./templates { template_at }
-import ./varints { from_code, has_nth_number, nth_number, number_at, number_end, numbers_end }
+import ./templates { template_at, template_to_bytes }
+import ./varints {
+  bytes_split, from_code, has_bytes, has_nth_number, nth_number, number_at, number_bytes,
+  number_end, number_reads_back, numbers_end, numbers_join, to_code,
+}
 
 part proofs/legs
 
 // The template is empty if there's none.
 pub spec data StoredLeg { template: List<i16>, spans: List<StoredSpan> }
+
+pub spec fn StoredLeg.bytes(self) -> [u8] {
+  opaque
+  header_bytes(@template, @spans.size) + index_bytes(@spans, 0) + body_bytes(@spans)
+}
+
+// Whether its spans lie end to end over the samples, and each one codes its own.
+pub spec fn StoredLeg.codes(self, samples: [i16], tolerance: u16) -> Bool {
+  opaque
+  (@template.size == 0 or @template.size == 129)
+    and end_before(@spans, @spans.size) == samples.size <= 1 << 56
+    and every i, span in @spans {
+      span.start == end_before(@spans, i) and span.codes(samples, @template, tolerance)
+    }
+}
+
+pub spec fn end_before(spans: [StoredSpan], i: Int) -> Int {
+  if spans.get(i - 1) is some(span) { span.start + span.duration } else { 0 }
+}
+
+pub spec fn header_bytes(template: [i16], count: Int) -> [u8] {
+  leb128.encoding(Int(template.size > 0))
+    + template_to_bytes(template)
+    + leb128.encoding(max(count, 0))
+}
+
+pub spec fn index_bytes(spans: [StoredSpan], duration_before: Int) -> [u8] {
+  opaque
+
+  claim if spans.size == 0 { result.size == 0 } else { result.size >= 2 * spans.size }
+
+  number_bytes(index_numbers(spans, duration_before))
+}
+
+spec fn index_numbers(spans: [StoredSpan], duration_before: Int) -> [Int] {
+  decreases spans.size
+  claim result.size == 2 * spans.size
+
+  span = spans.last() else return []
+  earlier = spans[..spans.size - 1]
+  index_numbers(earlier, duration_before)
+    + [first_number(span, duration_after(earlier, duration_before)), span.body.size]
+}
+
+pub spec fn first_number(span: StoredSpan, duration_before: Int) -> Int {
+  4 * to_code(span.duration - duration_before) + span.kind
+}
+
+pub spec fn duration_after(spans: [StoredSpan], duration_before: Int) -> Int {
+  if spans.last() is some(span) { span.duration } else { duration_before }
+}
+
+pub spec fn body_bytes(spans: [StoredSpan]) -> [u8] { spans.flat_map(span => span.body) }
 
 // Whether the bytes start with a leg. This doesn't look inside its bodies.
 pub spec fn has_leg(bytes: [u8]) -> Bool {

@@ -1,8 +1,23 @@
 // The legs that a file holds, from "The session" in FORMAT.md.
 
 import crc
-import ./legs { StoredLeg, has_leg, leg_in, leg_size }
-import ./varints { has_nth_number, nth_number, numbers_end }
+import ./legs { StoredLeg, has_leg, leg_in, leg_reads_back, leg_size }
+import ./varints {
+  bytes_split, has_bytes, has_nth_number, nth_number, number_bytes, numbers_end, numbers_read_back,
+}
+
+part proofs/sessions
+
+// The contents of a file that has these legs.
+pub spec fn session_bytes(rate: Int, tolerance: Int, stored: [StoredLeg]) -> [u8] {
+  number_bytes([rate, tolerance, stored.size]) + joined_legs(stored, stored.size)
+}
+
+pub spec fn joined_legs(stored: [StoredLeg], end: Int) -> [u8] {
+  decreases end
+
+  if 0 < end <= stored.size { joined_legs(stored, end - 1) + stored[end - 1].bytes() } else { [] }
+}
 
 // Whether the bytes are a whole file. This doesn't look inside the spans' bodies.
 pub spec fn is_file(bytes: [u8]) -> Bool { is_sealed(bytes) and is_session(contents_of(bytes)) }

@@ -51,6 +51,17 @@ pub spec fn template_at(bytes: [u8], at: Int) -> [i16] {
   range_list(0, 129).map(i => two_bytes(bytes, at + 2 * i))
 }
 
+pub spec fn template_to_bytes(template: [i16]) -> [u8] {
+  decreases template.size
+  claim result.size == 2 * template.size
+  claim every i in 0..template.size {
+    i16.wrap(result[2 * i] + 256 * result[2 * i + 1]) == template[i]
+  }
+
+  last = template.last() else return []
+  template_to_bytes(template[..template.size - 1]) + [u8.wrap(last), u8.wrap(last >> 8)]
+}
+
 pub spec fn is_fit(fit: [Int]) -> Bool {
   fit.size == 7
     and (every k in 0..5 { -255 <= fit[k] <= 255 })

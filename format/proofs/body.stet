@@ -1,0 +1,39 @@
+part of body
+
+pub proof fn coded_span_is_within_tolerance(
+  span: StoredSpan,
+  leg: [i16],
+  template: [i16],
+  tolerance: u16,
+) {
+  require span.codes(leg, template, tolerance)
+  claim span.is_sound() and 0 <= span.start <= leg.size - span.duration
+  claim every i in 0..span.duration {
+    (Int(span.angle(i, template, tolerance)) - leg[span.start + i]).abs() <= tolerance
+  }
+
+  claim if span.kind == 2 {
+    span.saving(leg, tolerance) > 0
+  } else {
+    span.saving(leg, tolerance) == 0
+  }
+
+  (samples, predicted) = (span.part_of(leg), span.predicted(template))
+  unfold span.codes(leg, template, tolerance)
+  unfold span.is_sound()
+  unfold is_direct_body(span.body, samples, tolerance)
+  unfold is_template_body(span.body, samples, template, tolerance)
+  packing_reads_back(span.rest(), corrections_for(samples, predicted, tolerance))
+  prove every i in 0..span.duration {
+    (Int(span.angle(i, template, tolerance)) - leg[span.start + i]).abs() <= tolerance
+  } by {
+    unfold span.angle(i, template, tolerance)
+    steps_end_within_tolerance(samples[i], predicted[i], tolerance)
+  }
+}
+
+proof fn steps_end_within_tolerance(sample: i16, predicted: i16, tolerance: u16) {
+  spec steps = steps_to(sample, predicted, tolerance)
+
+  claim (Int(angle_after(predicted, steps, tolerance)) - sample).abs() <= tolerance
+}

@@ -1,0 +1,54 @@
+part of sessions
+
+pub spec fn all_code(stored: [StoredLeg], recorded: [List<i16>], tolerance: u16) -> Bool {
+  stored.size == recorded.size and every i, leg in stored { leg.codes(recorded[i], tolerance) }
+}
+
+pub proof fn session_reads_back(
+  contents: [u8],
+  rate: Int,
+  tolerance: u16,
+  stored: [StoredLeg],
+  recorded: [List<i16>],
+) {
+  require 1 <= rate < 1 << 32, all_code(stored, recorded, tolerance)
+  require contents == session_bytes(rate, tolerance, stored),
+    contents.size <= 1 << 56,
+    stored.size <= 1 << 56
+  claim is_session(contents), rate_in(contents) == rate, tolerance_in(contents) == tolerance
+  claim leg_count(contents) == stored.size, every i, leg in stored { nth_leg(contents, i) == leg }
+
+  bytes_split(
+    contents,
+    0,
+    number_bytes([rate, tolerance, stored.size]),
+    joined_legs(stored, stored.size),
+  )
+  numbers_read_back(contents, 0, [rate, tolerance, stored.size])
+  legs_read_back(contents, stored, recorded, tolerance, stored.size)
+  unfold is_session(contents)
+}
+
+proof fn legs_read_back(
+  contents: [u8],
+  stored: [StoredLeg],
+  recorded: [List<i16>],
+  tolerance: u16,
+  end: Int,
+) {
+  require all_code(stored, recorded, tolerance), 0 <= end <= stored.size, contents.size <= 1 << 56
+  require has_bytes(contents, leg_start(contents, 0), joined_legs(stored, end))
+  decreases end
+  claim end <= leg_start(contents, end) == leg_start(contents, 0) + joined_legs(stored, end).size
+  claim every i in 0..end {
+    has_nth_leg(contents, i) and nth_leg(contents, i) == stored[i]
+  }
+
+  if end == 0 { return }
+  (leg, start) = (stored[end - 1], leg_start(contents, end - 1))
+  bytes_split(contents, leg_start(contents, 0), joined_legs(stored, end - 1), leg.bytes())
+  legs_read_back(contents, stored, recorded, tolerance, end - 1)
+  leg_reads_back(rest_of(contents, start), leg, recorded[end - 1], tolerance)
+  unfold leg_bytes(contents, end - 1)
+  leg_reads_back(leg_bytes(contents, end - 1), leg, recorded[end - 1], tolerance)
+}
