@@ -8,13 +8,14 @@ import parallel
 import ./codec/damage
 import ./codec/leg { is_opened_from, measure_leg, read_leg }
 import ./codec/numbers { put_number, read_number }
-import ./codec/span { cover_is_in_order, max_duration }
-import ./codec/writer { PackedLeg, pack_leg }
+import ./codec/span { max_duration }
+import ./codec/writer { PackedLeg, has_timing, pack_leg, saving_of }
+import ./format/legs { StoredLeg }
 import ./format/sessions {
-  contents_of, has_checksum, has_nth_leg, is_file, is_sealed, is_session, leg_bytes, leg_count,
-  leg_start, nth_leg, rate_in, tolerance_in,
+  contents_of, has_checksum, has_nth_leg, is_file, is_sealed, is_session, joined_legs, leg_bytes,
+  leg_count, leg_start, nth_leg, rate_in, session_bytes, session_reads_back, tolerance_in,
 }
-import ./format/varints { numbers_end }
+import ./format/varints { number_bytes, numbers_end }
 import ./gait/boundaries { Limits, find_spans }
 import ./gait/learning { learn_template }
 import ./gait/timing { all_pairs, pair_spans, summarize, sums_up }
@@ -56,21 +57,68 @@ const worth_sharing = 1 << 16
 
 // Compresses each leg's angles. The legs start at the same moment, but needn't end together.
 pub fn encode(legs: [List<i16>], options: Options) -> List<u8> {
+  // proved.stet says what these mean for someone who opens the file.
+  claim is_file(result) and leg_count(contents_of(result)) == legs.size
+  claim rate_in(contents_of(result)) == options.rate
+  claim tolerance_in(contents_of(result)) == options.tolerance
+  claim every i, samples in legs {
+    is_coded_well(nth_leg(contents_of(result), i), samples, options.tolerance)
+  }
+
+  claim every i, samples in legs {
+    has_timing(nth_leg(contents_of(result), i).spans, find_spans(samples, limits_of(options)))
+  }
+
+  packed = parallel.map(legs, samples => encode_leg(samples, options))
+  spec stored = packed.map(each => each.stored)
+  var out = unsealed(packed, options)
+  spec contents = out[5..]
+  proof session_reads_back(contents, options.rate, options.tolerance, stored, legs)
+  seal(edit out)
+  prove contents_of(out) == contents
+  out
+}
+
+fn unsealed(take packed: List<PackedLeg>, options: Options) -> List<u8> {
+  spec stored = (old packed).map(each => each.stored)
+
+  claim result
+    == signature.bytes + [version] + session_bytes(options.rate, options.tolerance, stored)
+
   var out = copy signature.bytes
   out.push(version)
   put_number(edit out, options.rate)
   put_number(edit out, options.tolerance)
-  put_number(edit out, legs.size)
-  packed = parallel.map(legs, samples => encode_leg(samples, options))
+  put_number(edit out, packed.size)
+  proof unfold number_bytes([options.rate, options.tolerance, stored.size]) 4
+  spec header = out
   out.reserve_exact(packed.sum(each => each.size()) + 4)
-  for each in take packed { each.write(edit out) }
-  out.put_le32(crc.crc32(0, out))
+  for done, each in take packed {
+    invariant out == header + joined_legs(stored, done)
+
+    each.write(edit out)
+  }
+
   out
 }
 
+fn seal(edit out: List<u8>) {
+  claim has_checksum(out) and out.size == old out.size + 4 and out.starts_with(old out)
+
+  out.put_le32(crc.crc32(0, out))
+  prove out[..out.size - 4] == old out
+}
+
+spec fn is_coded_well(stored: StoredLeg, samples: [i16], tolerance: u16) -> Bool {
+  stored.codes(samples, tolerance)
+    and (stored.template.size == 0 or saving_of(stored.spans, samples, tolerance) > 258)
+}
+
 fn encode_leg(samples: [i16], options: Options) -> PackedLeg {
+  claim is_coded_well(result.stored, samples, options.tolerance)
+  claim has_timing(result.stored.spans, find_spans(samples, limits_of(options)))
+
   spans = find_spans(samples, limits_of(options))
-  proof cover_is_in_order(spans, samples.size)
   pack_leg(samples, spans, learn_template(samples, spans), options.tolerance)
 }
 

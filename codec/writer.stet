@@ -1,47 +1,109 @@
 // Writes one leg, as "A leg" in FORMAT.md describes.
 
 import parallel
+import ../format/body { StoredSpan, coded_span_is_within_tolerance }
+import ../format/legs {
+  StoredLeg, body_bytes, duration_after, header_bytes, index_bytes, index_gains_an_entry,
+  indexes_join,
+}
 import ../gait/fitting { Fitter }
 import ./coder { Coder, max_saving }
 import ./numbers { put_number, zigzag }
-import ./span { Kind, Span, SpanSize, are_within }
-import ./template { Template, template_bytes }
+import ./span { Kind, Span, SpanSize, are_within, cover, cover_is_in_order }
+import ./template { Fit, Template, template_bytes }
+
+part proofs/writer
 
 // How many spans a core is given at a time.
 const part_size = 1024
 
 // Some spans' entries in the index, and their bodies.
-type Part { index: List<u8>, bodies: List<u8>, least_saved: Int }
+type Part {
+  index: List<u8>,
+  bodies: List<u8>,
+  least_saved: Int,
+  stored: ProofOnly<List<StoredSpan>>,
+}
 
 // A leg's bytes, in pieces so that they're only copied into the file.
-pub type PackedLeg { header: List<u8>, parts: List<Part> }
+pub type PackedLeg {
+  header: List<u8>,
+  parts: List<Part>,
+  pub readonly stored: ProofOnly<StoredLeg>,
+}
+  claim @header == header_bytes(@stored.template, @stored.spans.size)
+  claim @parts.flat_map(part => part.index) == index_bytes(@stored.spans, 0)
+  claim @parts.flat_map(part => part.bodies) == body_bytes(@stored.spans)
+
+// Whether these are the same strides and stretches, however each stride is coded.
+pub spec fn has_timing(stored: [StoredSpan], spans: [Span]) -> Bool {
+  stored.size == spans.size and every i, span in spans {
+    stored[i].start == span.start
+      and stored[i].duration == span.duration
+      and (stored[i].kind == 0) == (span.kind is :stretch)
+  }
+}
+
+pub spec fn saving_of(stored: [StoredSpan], samples: [i16], tolerance: u16) -> Int {
+  stored.sum(span => span.saving(samples, tolerance))
+}
 
 pub fn PackedLeg.size(self) -> Int {
   @header.size + @parts.sum(part => Int(part.index.size)) + @body_bytes()
 }
 
-fn PackedLeg.body_bytes(self) -> Int { @parts.sum(part => Int(part.bodies.size)) }
+fn PackedLeg.body_bytes(self) -> Int {
+  claim result == body_bytes(@stored.spans).size
+
+  proof sizes_add_up(@parts)
+  @parts.sum(part => Int(part.bodies.size))
+}
 
 pub fn PackedLeg.write(self, edit out: List<u8>) {
+  claim out == old out + @stored.bytes()
+
   out.extend(@header)
-  for part in @parts { out.extend(part.index) }
-  for part in @parts { out.extend(part.bodies) }
+  for done, part in @parts {
+    invariant out == old out + @header + @parts[..done].flat_map(each => each.index)
+
+    out.extend(part.index)
+  }
+
+  spec with_index = out
+  for done, part in @parts {
+    invariant out == with_index + @parts[..done].flat_map(each => each.bodies)
+
+    out.extend(part.bodies)
+  }
+
+  proof unfold @stored.bytes()
 }
 
 // The template is left out unless it saves more than its own size.
 pub fn pack_leg(samples: [i16], spans: [Span], template: Template?, tolerance: u16) -> PackedLeg {
-  proved require are_within(spans, samples.size)
+  proved require cover(spans, samples.size)
+  claim result.stored.codes(samples, tolerance) and has_timing(result.stored.spans, spans)
+  claim result.stored.template.size == 0 or saving_of(result.stored.spans, samples, tolerance) > 258
 
   typical = template else return pack_spans(samples, spans, none, tolerance)
   fitted = pack_spans(samples, spans, Fitter(typical), tolerance)
   if fitted.parts.sum(part => part.least_saved) > template_bytes { return fitted }
   direct = pack_spans(samples, spans, none, tolerance)
+  proof unfold direct.stored.codes(samples, tolerance)
+  proof saving_is_the_difference(
+    fitted.stored.spans, direct.stored.spans, spans, samples, tolerance,
+  )
   if direct.body_bytes() - fitted.body_bytes() > template_bytes { fitted } else { direct }
 }
 
 fn pack_spans(samples: [i16], spans: [Span], fitter: Fitter?, tolerance: u16) -> PackedLeg {
-  proved require are_within(spans, samples.size)
+  proved require cover(spans, samples.size)
+  claim result.stored.codes(samples, tolerance) and has_timing(result.stored.spans, spans)
+  claim result.stored.template == template_of(fitter)
+  claim result.parts.sum(part => part.least_saved)
+    <= saving_of(result.stored.spans, samples, tolerance)
 
+  proof cover_is_in_order(spans, samples.size)
   var header = List<u8>()
   put_number(edit header, Int(fitter is not none))
   if fitter is some(known) { known.template.write(edit header) }
@@ -51,7 +113,16 @@ fn pack_spans(samples: [i16], spans: [Span], fitter: Fitter?, tolerance: u16) ->
     pack_part(samples, spans.chunk_up_to(part, part_size), duration_before, fitter, tolerance)
   })
 
-  PackedLeg { header, parts }
+  prove every n, part in parts {
+    part.is_nth(n, spans, samples, template_of(fitter), tolerance)
+  } by {
+    unfold part.is_nth(n, spans, samples, template_of(fitter), tolerance)
+  }
+
+  proof parts_join(parts, spans, samples, template_of(fitter), tolerance)
+  spec stored = StoredLeg { template: template_of(fitter), spans: joined(parts) }
+  proof unfold stored.codes(samples, tolerance)
+  PackedLeg { header, parts, stored: proof_only(stored) }
 }
 
 simd fn pack_part(
@@ -62,6 +133,8 @@ simd fn pack_part(
   tolerance: u16,
 ) -> Part {
   proved require are_within(spans, samples.size), spans.size <= part_size
+  claim result.is_packed(duration_before, samples, tolerance)
+  claim all_code(result.stored, spans, samples, template_of(fitter), tolerance)
 
   var longest: SpanSize = 1
   for span in spans { longest = max(longest, span.duration) }
@@ -70,23 +143,69 @@ simd fn pack_part(
   var last_duration = duration_before
   index.reserve(3 * spans.size)
   fits = fitter.map(known => known.fit_all(samples, spans)) else []
+  spec var stored: List<StoredSpan> = []
   for i, span in spans {
     invariant coder.least_saved <= i * max_saving
+    invariant all_code(stored, spans[..i], samples, template_of(fitter), tolerance)
+    invariant index == index_bytes(stored, duration_before), coder.bodies() == body_bytes(stored)
+    invariant last_duration == duration_after(stored, duration_before)
+    invariant 0 <= coder.least_saved <= saving_of(stored, samples, tolerance)
 
-    (rest, body_start) = (samples[span.start..], coder.size)
-    var kind: Kind = if span.is_stride() { :direct_stride } else { :stretch }
-    if span.is_stride()
-        and fitter is some(known)
-        and coder.try_template(rest, span.duration, known.template, fits[i]) {
-      kind = :template_stride
-    } else {
-      coder.add_direct(rest, span.duration)
-    }
-
+    body_start = coder.size
+    kind = add_body(edit coder, samples, span, fitter, fits, i)
+    spec added = stored_as(span, kind, coder.bodies()[body_start..])
+    proof index_gains_an_entry(stored, added, duration_before)
+    spec stored = stored + [added]
     put_number(edit index, 4 * Int(zigzag(i32(span.duration - last_duration))) + Int(kind))
     put_number(edit index, coder.size - body_start)
     last_duration = span.duration
   }
 
-  Part { index, bodies: coder.take_bodies(), least_saved: coder.least_saved }
+  Part {
+    index,
+    bodies: coder.take_bodies(),
+    least_saved: coder.least_saved,
+    stored: proof_only(stored),
+  }
+}
+
+// Returns how it coded the span, whose fit is `fits[i]` if there's a fitter.
+inline fn add_body(
+  edit coder: Coder,
+  samples: [i16],
+  span: Span,
+  fitter: Fitter?,
+  fits: [Fit],
+  i: Size,
+) -> Kind {
+  proved require span.end() <= samples.size, span.duration <= coder.longest
+  proved require coder.least_saved <= part_size * max_saving
+  claim coder.bodies().starts_with((old coder).bodies())
+  claim stored_as(span, result, coder.bodies()[old coder.size..])
+    .codes(samples, template_of(fitter), coder.tolerance)
+  claim 0
+    <= coder.least_saved - old coder.least_saved
+    <= min(
+      max_saving,
+      stored_as(span, result, coder.bodies()[old coder.size..]).saving(samples, coder.tolerance),
+    )
+
+  rest = samples[span.start..]
+  prove rest[..span.duration] == samples[span.start..span.end()]
+  var kind: Kind = if span.is_stride() { :direct_stride } else { :stretch }
+  if span.is_stride()
+      and fitter is some(known)
+      and coder.try_template(rest, span.duration, known.template, fits[i]) {
+    kind = :template_stride
+  } else {
+    coder.add_direct(rest, span.duration)
+  }
+
+  proof unfold stored_as(span, kind, coder.bodies()[old coder.size..])
+    .codes(samples, template_of(fitter), coder.tolerance)
+  kind
+}
+
+spec fn stored_as(span: Span, kind: Kind, body: [u8]) -> StoredSpan {
+  StoredSpan { start: span.start, duration: span.duration, kind: Int(kind), body }
 }
