@@ -184,7 +184,6 @@ fn test_checksum(bytes: [u8]) fails Damaged {
 }
 
 spec fn has_contents(session: Session, contents: [u8]) -> Bool {
-  opaque
   session.rate == rate_in(contents)
     and session.tolerance == tolerance_in(contents)
     and session.legs.size == leg_count(contents)

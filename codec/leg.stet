@@ -1,7 +1,7 @@
 // Reads one leg's index, and plays its samples on demand.
 
 import parallel
-import ../format/body { StoredSpan }
+import ../format/body { StoredSpan, coded_span_is_within_tolerance, direct_size_of }
 import ../format/legs {
   StoredLeg, bodies_start, body_offset, duration_of, entry_is_within_the_leg, entry_start,
   has_entry, has_leg, index_number, index_start, kind_of, leg_in, leg_size, samples_before,
@@ -15,7 +15,10 @@ import ./narrow_unpacking { are_corrected, padding, spare, try_corrections }
 import ./numbers { from_zigzag, read_number }
 import ./packing { unpack }
 import ./rows { fill_rows, row_size }
-import ./span { Kind, Span, SpanSize, are_in_order, cover, cover_is_in_order, max_duration }
+import ./span {
+  Kind, Span, SpanSize, are_in_order, cover, cover_has_every_sample, cover_is_in_order,
+  max_duration,
+}
 import ./template {
   Template, read_fit, read_short_fit, read_template, short_fit_is_the_bodys, template_bytes,
 }
@@ -82,6 +85,8 @@ spec fn Leg.stored_span(self, index: Int) -> StoredSpan {
 spec fn Leg.template_list(self) -> [i16] {
   if @template is some(template) { template.list() } else { [] }
 }
+
+pub spec fn body_size(leg: Leg, index: Int) -> Int { leg.stored_span(index).body.size }
 
 // Whether an opened leg has just what was stored.
 pub spec fn is_opened_from(leg: Leg, stored: StoredLeg, tolerance: Int) -> Bool {

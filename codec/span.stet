@@ -40,6 +40,16 @@ pub proof fn cover_is_in_order(spans: [Span], size: Int) {
   claim are_in_order(spans), are_within(spans, size)
 }
 
+pub proof fn cover_has_every_sample(spans: [Span], size: Int, sample: Size) {
+  require cover(spans, size)
+  decreases spans.size
+  claim spans.count(span => span.start <= sample < span.start + span.duration) == Int(sample < size)
+
+  if spans.last() is some(last) {
+    cover_has_every_sample(spans[..spans.size - 1], last.start, sample)
+  }
+}
+
 // Stretches are kept short, so that playback can start anywhere without decoding much before it.
 const stretch_size = 512
 

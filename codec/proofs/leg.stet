@@ -85,3 +85,56 @@ proof fn short_entry(bytes: [u8], i: Int) {
   short_number(bytes, at + 1)
   prove numbers_end(bytes, index_start(bytes), 2 * i + 1) == at + 1
 }
+
+pub proof fn opened_leg_has_its_spans(leg: Leg, stored: StoredLeg, tolerance: u16) {
+  require is_opened_from(leg, stored, tolerance)
+  claim leg.spans.size == stored.spans.size and every i, span in leg.spans {
+    span.start == stored.spans[i].start
+      and span.duration == stored.spans[i].duration
+      and Int(span.kind) == stored.spans[i].kind
+  }
+}
+
+pub proof fn coded_leg_is_within_tolerance(
+  leg: Leg,
+  stored: StoredLeg,
+  samples: [i16],
+  tolerance: u16,
+) {
+  require is_opened_from(leg, stored, tolerance), stored.codes(samples, tolerance)
+  claim leg.size == samples.size and leg.is_sound(0, leg.size)
+  claim every i, sample in samples { (Int(leg.angle_at(i)) - sample).abs() <= tolerance }
+
+  unfold is_opened_from(leg, stored, tolerance)
+  unfold stored.codes(samples, tolerance)
+  opened_leg_has_its_spans(leg, stored, tolerance)
+  prove every span in stored.spans { span.is_sound() } by {
+    coded_span_is_within_tolerance(span, samples, stored.template, tolerance)
+  }
+
+  prove leg.size == samples.size
+  prove every i, sample in samples { (Int(leg.angle_at(i)) - sample).abs() <= tolerance } by {
+    cover_has_every_sample(leg.spans, leg.size, i)
+    if leg.spans.find_where(span => span.start <= i < span.start + span.duration) is some(index) {
+      span_has_its_samples(leg, index)
+      coded_span_is_within_tolerance(stored.spans[index], samples, stored.template, tolerance)
+    }
+  }
+}
+
+pub proof fn coded_leg_is_small(leg: Leg, stored: StoredLeg, samples: [i16], tolerance: u16) {
+  require is_opened_from(leg, stored, tolerance), stored.codes(samples, tolerance)
+  claim every i, span in leg.spans { is_small(leg, i, span, samples, tolerance) } by {
+    coded_span_is_within_tolerance(stored.spans[i], samples, stored.template, tolerance)
+  }
+
+  unfold is_opened_from(leg, stored, tolerance)
+  unfold stored.codes(samples, tolerance)
+  opened_leg_has_its_spans(leg, stored, tolerance)
+}
+
+spec fn is_small(leg: Leg, index: Int, span: Span, samples: [i16], tolerance: u16) -> Bool {
+  if span.end() > samples.size { return false }
+  saving = direct_size_of(samples[span.start..span.end()], tolerance) - body_size(leg, index)
+  if span.kind is :template_stride { saving > 0 } else { saving == 0 }
+}

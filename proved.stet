@@ -1,0 +1,122 @@
+// The first five rules in NOTES.md, for any legs and options. Each function makes the calls that a
+// user would, so its claims cover all of the code from `encode` to what comes back.
+
+import ./codec/leg {
+  body_size, coded_leg_is_within_tolerance, coded_leg_is_small, opened_leg_has_its_spans,
+}
+import ./codec/span { cover_has_every_sample }
+import ./format/body { direct_size_of }
+import ./format/sessions { contents_of, nth_leg }
+import ./strides { Leg, Options, Session, encode, open }
+
+pub fn a_file_opens_as_it_was_recorded(legs: [List<i16>], options: Options) -> Session {
+  claim succeeds and result.legs.size == legs.size
+  claim succeeds and result.rate == options.rate and result.tolerance == options.tolerance
+
+  open(encode(legs, options))
+}
+
+pub fn every_sample_comes_back(legs: [List<i16>], options: Options, n: Size) -> List<i16> {
+  require n < legs.size
+  claim succeeds and result.size == legs[n].size
+  claim succeeds
+    and every i, sample in legs[n] { (Int(result[i]) - sample).abs() <= options.tolerance }
+
+  reopened(legs, options, n).samples()
+}
+
+pub fn playing_from_anywhere(
+  legs: [List<i16>],
+  options: Options,
+  n: Size,
+  start: Size,
+  edit out: [i16],
+) -> Size {
+  require n < legs.size
+  claim succeeds and result == max(min(out.size, legs[n].size - start), 0)
+  claim succeeds and every i in 0..result {
+    (Int(out[i]) - legs[n][start + i]).abs() <= options.tolerance
+  }
+
+  reopened(legs, options, n).play(start, edit out)
+}
+
+// This one holds for a leg from any file. It returns the whole leg, and plays a part into `out`.
+pub fn a_moment_has_one_angle(any_leg: Leg, start: Size, edit out: [i16]) -> List<i16> {
+  claim if succeeds {
+    every i in 0..min(out.size, result.size - start) { out[i] == result[start + i] }
+  }
+
+  _ = any_leg.play(start, edit out)
+  any_leg.samples()
+}
+
+pub fn spans_cover_the_leg_once(legs: [List<i16>], options: Options, n: Size, sample: Size) -> Leg {
+  require n < legs.size
+  claim succeeds
+    and result.spans.count(each => each.start <= sample < each.start + each.duration)
+      == Int(sample < legs[n].size)
+
+  opened = reopened(legs, options, n)
+  proof cover_has_every_sample(opened.spans, opened.size, sample)
+  opened
+}
+
+// Every other span takes exactly the direct size, so that's the size that direct coding really has.
+pub fn the_template_is_only_used_if_smaller(legs: [List<i16>], options: Options, n: Size) -> Leg {
+  require n < legs.size
+  claim succeeds and every i, each in result.spans {
+    direct = direct_size_of(legs[n][each.start..each.start + each.duration], options.tolerance)
+    if each.kind is :template_stride {
+      body_size(result, i) < direct
+    } else {
+      body_size(result, i) == direct
+    }
+  }
+
+  bytes = encode(legs, options)
+  opened = open(bytes).legs[n]
+  proof coded_leg_is_small(opened, nth_leg(contents_of(bytes), n), legs[n], options.tolerance)
+  opened
+}
+
+pub fn timing_ignores_the_tolerance(
+  legs: [List<i16>],
+  options: Options,
+  tolerance: u16,
+  n: Size,
+) -> (Leg, Leg) {
+  require n < legs.size
+  claim succeeds
+    and result.0.spans.size == result.1.spans.size
+    and every i, each in result.0.spans {
+      other = result.1.spans[i]
+      other.start == each.start
+        and other.duration == each.duration
+        and (other.kind is :stretch) == (each.kind is :stretch)
+    }
+
+  (bytes, other_bytes) = (encode(legs, options), encode(legs, Options { ..options, tolerance }))
+  (first, second) = (open(bytes).legs[n], open(other_bytes).legs[n])
+  proof opened_leg_has_its_spans(first, nth_leg(contents_of(bytes), n), options.tolerance)
+  proof opened_leg_has_its_spans(second, nth_leg(contents_of(other_bytes), n), tolerance)
+  (first, second)
+}
+
+fn reopened(legs: [List<i16>], options: Options, n: Size) -> Leg {
+  require n < legs.size
+  claim succeeds and result.size == legs[n].size and result.is_sound(0, result.size)
+  claim succeeds and every i, sample in legs[n] {
+    (Int(result.angle_at(i)) - sample).abs() <= options.tolerance
+  }
+
+  bytes = encode(legs, options)
+  opened = open(bytes).legs[n]
+  proof coded_leg_is_within_tolerance(
+    opened,
+    nth_leg(contents_of(bytes), n),
+    legs[n],
+    options.tolerance,
+  )
+  opened
+}
