@@ -135,6 +135,8 @@ simd fn pack_part(
   proved require are_within(spans, samples.size), spans.size <= part_size
   claim result.is_packed(duration_before, samples, tolerance)
   claim all_code(result.stored, spans, samples, template_of(fitter), tolerance)
+  claim never panics
+  claim terminates
 
   var longest: SpanSize = 1
   for span in spans { longest = max(longest, span.duration) }
@@ -179,7 +181,7 @@ inline fn add_body(
   i: Size,
 ) -> Kind {
   proved require span.end() <= samples.size, span.duration <= coder.longest
-  proved require coder.least_saved <= part_size * max_saving
+  proved require coder.least_saved <= part_size * max_saving, fitter is none or i < fits.size
   claim coder.bodies().starts_with((old coder).bodies())
   claim stored_as(span, result, coder.bodies()[old coder.size..])
     .codes(samples, template_of(fitter), coder.tolerance)

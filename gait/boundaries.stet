@@ -19,6 +19,8 @@ const fetch_ahead = 4096
 // Divides the samples into strides, with stretches wherever there are none.
 pub simd fn find_spans(samples: [i16], limits: Limits) -> List<Span> {
   claim cover(result, samples.size)
+  claim never panics
+  claim terminates
 
   var spans = List<Span>(), covered: Size = 0
   cycles = cycles_between(find_rises(samples, limits), limits)

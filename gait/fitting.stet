@@ -8,7 +8,7 @@ import masks
 import cpu/simd
 import cpu/simd512
 import ../codec/rows { Row, folded, halves, load, pair_products, row, row_size, store }
-import ../codec/span { Span, SpanSize }
+import ../codec/span { Span, SpanSize, are_within }
 import ../codec/template {
   Fit, Level, Template, Time, Times, knot_count, knot_units, lanes, level_lane, max_level,
   max_scale, point_count, scale_lane, time_step, unit_scale,
@@ -62,6 +62,14 @@ type Probes {
   unstretched: ProbeRows = [[0; row_size]; 2],
 }
 
+// Whether every probe is one of the stride's own samples.
+spec fn Probes.are_inside(self) -> Bool {
+  opaque
+  @duration == 0 or every half in 0..2 {
+    every k in 0..row_size { half * (@duration / 2) + @places[half][k] < @duration }
+  }
+}
+
 // A stride that's being fitted.
 type Trial {
   times: ProbeTimes = [[0; lanes]; 4],
@@ -76,13 +84,24 @@ type Slot = Int where 0 <= it < batch_size
 
 // Returns a fit for each span. A stretch's means nothing.
 pub simd fn Fitter.fit_all(self, samples: [i16], spans: [Span]) -> List<Fit> {
+  proved require are_within(spans, samples.size)
+  claim result.size == spans.size
+  claim never panics
+  claim terminates
+
   simd512.enable()
   var fits = List<Fit>(), recent = [Probes {}; 32]
   var trials = [Trial {}; batch_size]
   fits.reserve(spans.size)
-  for batch in spans.chunks(batch_size) {
+  for first in 0..spans.size by batch_size {
+    invariant fits.size == min(first, spans.size)
+    invariant every probes in recent { probes.are_inside() }
+
+    batch = spans[first..min(first + batch_size, spans.size)]
     var unsettled: u32 = 0, fetched = batch[batch.size - 1].end()
     for slot, span in batch {
+      invariant every each in recent { each.are_inside() }
+
       if not span.is_stride() { continue }
       edit probes = recent[span.duration % 32]
       if probes.duration != span.duration { @place_probes(edit probes, span.duration) }
@@ -123,22 +142,44 @@ inline fn each_slot(slots: u32, visit: fn(Slot)) {
 }
 
 inline fn Fitter.place_probes(self, edit probes: Probes, duration: SpanSize) {
+  claim probes.duration == duration and probes.are_inside()
+
   step = time_step(duration)
   probes.duration = duration
   for half in 0..2 {
+    invariant every done in 0..half {
+      every k in 0..row_size { done * (duration / 2) + probes.places[done][k] < duration }
+    }
+
     (even, odd) = (places_of(2 * half, duration), places_of(2 * half + 1, duration))
     for k in 0..lanes { probes.times[2 * half][k] = even[k] * step }
     for k in 0..lanes { probes.times[2 * half + 1][k] = odd[k] * step }
-    skipped = i32(half * (duration / 2))
-    both = halves(row(k => u32(even[k] - skipped) | (u32(odd[k] - skipped) << 16)))
-    for k in 0..row_size { probes.places[half][k] = u16.wrap(both[k]) }
+    probes.places[half] = in_turn(even, odd, i32(half * (duration / 2)))
   }
 
   probes.unstretched = @angles_at(Fit(), probes.times)
 }
 
+inline fn in_turn(even: [i32; lanes], odd: [i32; lanes], skipped: i32) -> [u16; row_size] {
+  proved require every k in 0..lanes {
+    0 <= skipped <= min(even[k], odd[k]) and max(even[k], odd[k]) < 65_536
+  }
+
+  claim every k in 0..row_size {
+    skipped + result[k] == if k % 2 == 0 { even[k / 2] } else { odd[k / 2] }
+  }
+
+  both = halves(row(k => u32(even[k] - skipped) | (u32(odd[k] - skipped) << 16)))
+  prove every k in 0..lanes {
+    u16.wrap(both[2 * k]) == even[k] - skipped and u16.wrap(both[2 * k + 1]) == odd[k] - skipped
+  }
+
+  row(k => u16.wrap(both[k]))
+}
+
 inline fn places_of(block: Size, duration: SpanSize) -> [i32; lanes] {
   require block < 4
+  claim every k in 0..lanes { block / 2 * (duration / 2) <= result[k] < duration }
 
   row(k => i32(2 * (block * lanes + k) + 1) * i32(duration) / (2 * probe_count))
 }
@@ -168,6 +209,11 @@ simd fn Fitter.wide_angles_at(self, fit: Fit, times: ProbeTimes) -> ProbeRows {
 
 // `samples` begins with the stride, and goes on to the end of the leg.
 inline fn Trial.start(edit self, probes: Probes, samples: [i16]) {
+  proved require probes.are_inside(), 1 <= probes.duration <= samples.size
+  claim never panics
+
+  proof unfold probes.are_inside()
+
   for block in 0..4 { @times[block] = probes.times[block] }
   @fit = Fit()
   for half in 0..2 {
@@ -184,6 +230,9 @@ inline fn Trial.start(edit self, probes: Probes, samples: [i16]) {
 
 // No place is past `last`. Picking from among 64 samples is a shuffle.
 inline fn pick(samples: [i16], places: [u16; row_size], last: Size) -> Row {
+  proved require every k in 0..row_size { places[k] < samples.size }
+  claim never panics
+
   if last >= 128 or samples.size < 128 { return row(k => samples[Int(places[k])]) }
   near: [i16; 64] = load(samples, 0)
   from_near: Row = row(k => near[Int(places[k] & 63)])

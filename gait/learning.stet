@@ -2,8 +2,10 @@
 
 import cpu/simd512
 import ../codec/rows { row, row_size }
-import ../codec/span { Span, max_duration }
-import ../codec/template { Fit, Template, point_count, time_step, unit_scale }
+import ../codec/span { Span, are_within, max_duration }
+import ../codec/template {
+  Fit, Template, point_count, time_step, times_are_inside_the_stride, unit_scale,
+}
 import ./fitting { Fitter }
 
 // With this many, the template has under a tenth of the sensor's noise.
@@ -12,6 +14,10 @@ const rounds = 3
 
 // Returns none if there are no strides.
 pub fn learn_template(samples: [i16], spans: [Span]) -> Template? {
+  proved require are_within(spans, samples.size)
+  claim never panics
+  claim terminates
+
   examples = choose_examples(spans)
   if examples.is_empty() { return none }
   var template = median_stride(examples.map(stride => samples[stride.start..stride.end()]))
@@ -20,10 +26,17 @@ pub fn learn_template(samples: [i16], spans: [Span]) -> Template? {
 }
 
 fn choose_examples(spans: [Span]) -> List<Span> {
+  claim result.size <= max_examples and every example in result { spans.has(example) }
+  claim never panics
+
   stride_count = spans.count(span => span.is_stride())
   count = min(stride_count, max_examples)
   var examples = List<Span>(), passed = 0, next = 0
-  for span in spans {
+  for done, span in spans {
+    invariant passed == spans[..done].count(each => each.is_stride())
+    invariant examples.size < count or (examples.size == count and next == stride_count)
+
+    prove passed + Int(span.is_stride()) <= stride_count
     if passed == next and span.is_stride() {
       examples.push(span)
       next = examples.size * stride_count / count
@@ -41,24 +54,39 @@ type Error = i32 where -65_535 <= it <= 65_535
 // A first guess, which a few stumbles can't spoil. It's a little blurred, since the strides don't
 // all reach the same point at the same time.
 simd fn median_stride(examples: [[i16]]) -> Template {
+  proved require 1 <= examples.size <= max_examples
+  proved require every stride in examples { 1 <= stride.size <= max_duration }
+  claim never panics
+
   simd512.enable()
-  means = examples.map(stride => i16(stride.sum(sample => Int(sample)) / stride.size))
+  means = examples.map(stride => mean_of(stride))
   shapes = List.filled_by(examples.size, i => resampled(examples[i], means[i]))
 
   // A median is the largest number that has at most half of them below it. That's found a bit at a
   // time, for all of the points at once.
   var medians = [i32(-65_536); point_count]
   for bit in reverse 0..17 {
+    invariant every k in 0..point_count { medians[k] <= 65_536 * (17 - bit) }
+
     tries: [i32; point_count] = row(k => medians[k] + (i32(1) << bit))
     var below = [i32(0); point_count]
-    for shape in shapes {
-      for k in 0..point_count { below[k] += i32(Int(shape[k] < tries[k])) }
+    for done, shape in shapes {
+      invariant every k in 0..point_count { 0 <= below[k] <= done }
+
+      below = row(k => below[k] + i32(Int(shape[k] < tries[k])))
     }
 
     medians = row(k => if below[k] <= i32(shapes.size / 2) { tries[k] } else { medians[k] })
   }
 
-  Template(i16(means.sum(mean => Int(mean)) / means.size), rounded(row(k => F64(medians[k]))))
+  Template(mean_of(means), rounded(row(k => F64(medians[k]))))
+}
+
+inline fn mean_of(angles: [i16]) -> i16 {
+  require 1 <= angles.size <= max_duration
+  claim never panics
+
+  i16(angles.sum(angle => Int(angle)) / angles.size)
 }
 
 inline fn resampled(stride: [i16], mean: i16) -> [Error; point_count] {
@@ -76,9 +104,13 @@ inline fn resampled(stride: [i16], mean: i16) -> [Error; point_count] {
 
 // How one stride differs from the template that has been fitted to it.
 type Misfit { fit: Fit, errors: List<Error>, mean_error: Int }
+  claim 1 <= @errors.size <= max_duration, 0 <= @mean_error <= 65_535
 
 // Lines each stride up with the template, and moves each point by the mean error around it.
 simd fn sharpened(template: Template, samples: [i16], examples: [Span]) -> Template {
+  proved require are_within(examples, samples.size), examples.size > 0
+  claim never panics
+
   misfits = misfits_of(template, samples, examples)
   var mean_errors = misfits.map(misfit => misfit.mean_error)
   usual_error = median(edit mean_errors)
@@ -89,6 +121,7 @@ simd fn sharpened(template: Template, samples: [i16], examples: [Span]) -> Templ
     if 2 * misfit.mean_error > 3 * usual_error { continue }  // This one isn't typical.
     scale = F64(misfit.fit.scale()) / F64(unit_scale)
     step = time_step(misfit.errors.size)
+    proof times_are_inside_the_stride(misfit.errors.size)
 
     // These products are exact, so only the order of the additions can change the template.
     for i, error in misfit.errors {
@@ -111,6 +144,10 @@ simd fn sharpened(template: Template, samples: [i16], examples: [Span]) -> Templ
 }
 
 fn misfits_of(template: Template, samples: [i16], strides: [Span]) -> List<Misfit> {
+  proved require are_within(strides, samples.size)
+  claim result.size == strides.size
+  claim never panics
+
   fits = Fitter(template).fit_all(samples, strides)
   List.filled_by(
     strides.size,
@@ -119,6 +156,9 @@ fn misfits_of(template: Template, samples: [i16], strides: [Span]) -> List<Misfi
 }
 
 simd fn misfit_of(template: Template, fit: Fit, stride: [i16]) -> Misfit {
+  require 1 <= stride.size <= max_duration
+  claim never panics
+
   var predicted = List.filled(stride.size + row_size, i16(0))
   template.predict_rows(fit, stride.size, edit predicted)
   errors = List<Error>.filled_by(stride.size, i => i32(stride[i]) - predicted[i])

@@ -1,6 +1,6 @@
 part of template
 
-proof fn times_are_inside_the_stride(duration: SpanSize) {
+pub proof fn times_are_inside_the_stride(duration: SpanSize) {
   claim every i in 0..duration { 0 <= i * ((1 << 30) / duration) <= last_time }
 }
 
