@@ -9,7 +9,7 @@ import ./codec/damage
 import ./codec/leg { is_opened_from, measure_leg, read_leg }
 import ./codec/numbers { put_number, read_number }
 import ./codec/span { max_duration }
-import ./codec/writer { PackedLeg, has_timing, pack_leg, saving_of }
+import ./codec/writer { PackedLeg, has_timing, pack_leg, room_for, saving_of }
 import ./format/legs { StoredLeg }
 import ./format/sessions {
   contents_of, has_checksum, has_nth_leg, is_file, is_sealed, is_session, joined_legs, leg_bytes,
@@ -57,6 +57,9 @@ const worth_sharing = 1 << 16
 
 // Compresses each leg's angles. The legs start at the same moment, but needn't end together.
 pub fn encode(legs: [List<i16>], options: Options) -> List<u8> {
+  claim never panics
+  claim terminates
+
   // proved.stet says what these mean for someone who opens the file.
   claim is_file(result) and leg_count(contents_of(result)) == legs.size
   claim rate_in(contents_of(result)) == options.rate
@@ -92,7 +95,7 @@ fn unsealed(take packed: List<PackedLeg>, options: Options) -> List<u8> {
   put_number(edit out, packed.size)
   proof unfold number_bytes([options.rate, options.tolerance, stored.size]) 4
   spec header = out
-  out.reserve_exact(packed.sum(each => each.size()) + 4)
+  out.reserve_exact(room_for(packed, 4))
   for done, each in take packed {
     invariant out == header + joined_legs(stored, done)
 

@@ -48,15 +48,27 @@ pub spec fn saving_of(stored: [StoredSpan], samples: [i16], tolerance: u16) -> I
   stored.sum(span => span.saving(samples, tolerance))
 }
 
-pub fn PackedLeg.size(self) -> Int {
-  @header.size + @parts.sum(part => Int(part.index.size)) + @body_bytes()
+// How much memory to reserve for these legs. A sum that stopped short would still be more than any
+// machine has.
+pub fn room_for(packed: [PackedLeg], extra: Size) -> Int {
+  claim result >= extra
+
+  var room: Int = extra
+  for each in packed {
+    room = room.saturating_add(each.header.size)
+    for part in each.parts {
+      room = room.saturating_add(part.index.size + part.bodies.size)
+    }
+  }
+
+  room
 }
 
-fn PackedLeg.body_bytes(self) -> Int {
+fn PackedLeg.body_bytes(self) -> i128 {
   claim result == body_bytes(@stored.spans).size
 
   proof sizes_add_up(@parts)
-  @parts.sum(part => Int(part.bodies.size))
+  @parts.sum(part => i128(part.bodies.size))
 }
 
 pub fn PackedLeg.write(self, edit out: List<u8>) {
@@ -84,10 +96,12 @@ pub fn pack_leg(samples: [i16], spans: [Span], template: Template?, tolerance: u
   proved require cover(spans, samples.size)
   claim result.stored.codes(samples, tolerance) and has_timing(result.stored.spans, spans)
   claim result.stored.template.size == 0 or saving_of(result.stored.spans, samples, tolerance) > 258
+  claim never panics
+  claim terminates
 
   typical = template else return pack_spans(samples, spans, none, tolerance)
   fitted = pack_spans(samples, spans, Fitter(typical), tolerance)
-  if fitted.parts.sum(part => part.least_saved) > template_bytes { return fitted }
+  if fitted.parts.sum(part => i128(part.least_saved)) > template_bytes { return fitted }
   direct = pack_spans(samples, spans, none, tolerance)
   proof unfold direct.stored.codes(samples, tolerance)
   proof saving_is_the_difference(
