@@ -74,6 +74,7 @@ pub fn encode(legs: [List<i16>], options: Options) -> List<u8> {
 
   packed = parallel.map(legs, samples => encode_leg(samples, options))
   spec stored = packed.map(each => each.stored)
+  prove every i, samples in legs { is_coded_well(stored[i], samples, options.tolerance) }
   var out = unsealed(packed, options)
   spec contents = out[5..]
   proof session_reads_back(contents, options.rate, options.tolerance, stored, legs)
@@ -113,6 +114,10 @@ fn seal(edit out: List<u8>) {
 }
 
 spec fn is_coded_well(stored: StoredLeg, samples: [i16], tolerance: u16) -> Bool {
+  opaque
+
+  claim if result { stored.codes(samples, tolerance) }
+
   stored.codes(samples, tolerance)
     and (stored.template.size == 0 or saving_of(stored.spans, samples, tolerance) > 258)
 }

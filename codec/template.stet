@@ -69,7 +69,14 @@ pub inline fn Fit.new(
 
 // Stops each number at the end of the format's range.
 pub inline fn Fit.nearest(numbers: FitNumbers) -> Fit {
-  Fit { numbers: row(k => min(max(numbers[k], lowest[k]), highest[k])) }
+  var kept = numbers
+  for k in 0..8 {
+    invariant every j in 0..k { lowest[j] <= kept[j] <= highest[j] }
+
+    kept[k] = min(max(numbers[k], lowest[k]), highest[k])
+  }
+
+  Fit { numbers: kept }
 }
 
 pub spec fn Fit.list(self) -> [Int] { @numbers[..7] }

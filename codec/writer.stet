@@ -9,13 +9,16 @@ import ../format/legs {
 import ../gait/fitting { Fitter }
 import ./coder { Coder, max_saving }
 import ./numbers { put_number, zigzag }
-import ./span { Kind, Span, SpanSize, are_within, cover, cover_is_in_order }
+import ./span { Kind, Span, SpanSize, are_within, cover, cover_is_in_order, max_duration }
 import ./template { Fit, Template, template_bytes }
 
 part proofs/writer
 
 // How many spans a core is given at a time.
 const part_size = 1024
+
+// This is 0 for a leg's first span.
+type DurationBefore = Int where 0 <= it <= max_duration
 
 // Some spans' entries in the index, and their bodies.
 type Part {
@@ -116,33 +119,66 @@ fn pack_spans(samples: [i16], spans: [Span], fitter: Fitter?, tolerance: u16) ->
   claim result.stored.template == template_of(fitter)
   claim result.parts.sum(part => part.least_saved)
     <= saving_of(result.stored.spans, samples, tolerance)
+  claim never panics
+  claim terminates
 
   proof cover_is_in_order(spans, samples.size)
+  header = header_for(fitter, spans.size)
+  parts = pack_parts(samples, spans, fitter, tolerance)
+  prove spans[..min(parts.size * part_size, spans.size)] == spans
+  proof parts_join(parts, spans, samples, template_of(fitter), tolerance)
+  spec stored = StoredLeg { template: template_of(fitter), spans: joined(parts) }
+  prove stored.spans.size == spans.size and stored.template == template_of(fitter)
+  proof unfold stored.codes(samples, tolerance)
+  PackedLeg { header, parts, stored: proof_only(stored) }
+}
+
+fn header_for(fitter: Fitter?, span_count: Size) -> List<u8> {
+  claim result == header_bytes(template_of(fitter), span_count)
+
   var header = List<u8>()
   put_number(edit header, Int(fitter is not none))
   if fitter is some(known) { known.template.write(edit header) }
-  put_number(edit header, spans.size)
-  parts = parallel.filled_by(spans.size.ceil_div(part_size), part => {
-    duration_before = if part == 0 { 0 } else { spans[part * part_size - 1].duration }
-    pack_part(samples, spans.chunk_up_to(part, part_size), duration_before, fitter, tolerance)
-  })
+  put_number(edit header, span_count)
+  proof unfold header_bytes(template_of(fitter), span_count)
+  proof unfold template_of(fitter)
+  header
+}
 
-  prove every n, part in parts {
+fn pack_parts(samples: [i16], spans: [Span], fitter: Fitter?, tolerance: u16) -> List<Part> {
+  proved require are_within(spans, samples.size)
+  claim result.size == spans.size.ceil_div(part_size)
+  claim every n, part in result {
     part.is_nth(n, spans, samples, template_of(fitter), tolerance)
-  } by {
-    unfold part.is_nth(n, spans, samples, template_of(fitter), tolerance)
   }
 
-  proof parts_join(parts, spans, samples, template_of(fitter), tolerance)
-  spec stored = StoredLeg { template: template_of(fitter), spans: joined(parts) }
-  proof unfold stored.codes(samples, tolerance)
-  PackedLeg { header, parts, stored: proof_only(stored) }
+  claim never panics
+  claim terminates
+
+  parallel.filled_by(
+    spans.size.ceil_div(part_size),
+    n => pack_nth_part(samples, spans, n, fitter, tolerance),
+  )
+}
+
+fn pack_nth_part(samples: [i16], spans: [Span], n: Size, fitter: Fitter?, tolerance: u16) -> Part {
+  require n < spans.size.ceil_div(part_size)
+  proved require are_within(spans, samples.size)
+  claim result.is_nth(n, spans, samples, template_of(fitter), tolerance) by {
+    unfold result.is_nth(n, spans, samples, template_of(fitter), tolerance)
+  }
+
+  claim never panics
+  claim terminates
+
+  duration_before = if n == 0 { 0 } else { spans[n * part_size - 1].duration }
+  pack_part(samples, spans.chunk_up_to(n, part_size), duration_before, fitter, tolerance)
 }
 
 simd fn pack_part(
   samples: [i16],
   spans: [Span],
-  duration_before: Size,
+  duration_before: DurationBefore,
   fitter: Fitter?,
   tolerance: u16,
 ) -> Part {
@@ -154,7 +190,7 @@ simd fn pack_part(
 
   var longest: SpanSize = 1
   for span in spans { longest = max(longest, span.duration) }
-  var coder = Coder(tolerance, longest, spans.sum(span => Int(span.duration)))
+  var coder = Coder(tolerance, longest, sample_count(spans))
   var index = List<u8>()
   var last_duration = duration_before
   index.reserve(3 * spans.size)
@@ -185,6 +221,13 @@ simd fn pack_part(
   }
 }
 
+inline fn sample_count(spans: [Span]) -> Size {
+  require spans.size <= part_size
+  claim never panics
+
+  spans.sum(span => Int(span.duration))
+}
+
 // Returns how it coded the span, whose fit is `fits[i]` if there's a fitter.
 inline fn add_body(
   edit coder: Coder,
@@ -205,7 +248,10 @@ inline fn add_body(
       max_saving,
       stored_as(span, result, coder.bodies()[old coder.size..]).saving(samples, coder.tolerance),
     )
+  claim never panics
+  claim terminates
 
+  proof unfold template_of(fitter)
   rest = samples[span.start..]
   prove rest[..span.duration] == samples[span.start..span.end()]
   var kind: Kind = if span.is_stride() { :direct_stride } else { :stretch }

@@ -33,6 +33,7 @@ pub spec fn end_before(spans: [StoredSpan], i: Int) -> Int {
 }
 
 pub spec fn header_bytes(template: [i16], count: Int) -> [u8] {
+  opaque
   leb128.encoding(Int(template.size > 0))
     + template_to_bytes(template)
     + leb128.encoding(max(count, 0))

@@ -77,6 +77,7 @@ simd fn find_rises(samples: [i16], limits: Limits) -> List<Size> {
 
 inline fn extremes(samples: [i16], start: Size, end: Size) -> (i16, i16) {
   require start < end <= samples.size
+  claim result.0 <= samples[end - 1] <= result.1
 
   var low = i16.max_value(), high = i16.min_value()
   if end - start < row_size {
@@ -86,6 +87,8 @@ inline fn extremes(samples: [i16], start: Size, end: Size) -> (i16, i16) {
 
   var lows: Row = load(samples, end - row_size), highs = lows
   for at in start..end - row_size by row_size {
+    invariant lows[row_size - 1] <= samples[end - 1] <= highs[row_size - 1]
+
     angles: Row = load(samples, at)
     lows = row(k => min(lows[k], angles[k]))
     highs = row(k => max(highs[k], angles[k]))

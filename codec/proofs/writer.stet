@@ -1,6 +1,10 @@
 part of writer
 
 spec fn template_of(fitter: Fitter?) -> [i16] {
+  opaque
+
+  claim result.size == if fitter is none { 0 } else { 129 }
+
   if fitter is some(known) { known.template.list() } else { [] }
 }
 

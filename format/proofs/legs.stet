@@ -85,6 +85,7 @@ proof fn header_reads_back(bytes: [u8], template: [i16], count: Int) {
   claim count_start(bytes) < index_start(bytes) == header_bytes(template, count).size
 
   (flag, points) = (leb128.encoding(Int(template.size > 0)), template_to_bytes(template))
+  unfold header_bytes(template, count)
   bytes_split(bytes, 0, flag + points, leb128.encoding(count))
   bytes_split(bytes, 0, flag, points)
   number_reads_back(bytes, 0, Int(template.size > 0))
