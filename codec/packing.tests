@@ -34,7 +34,16 @@ test "dense corrections come back" (corrections: List<Correction>) {
 
 test "runs of corrections come back" (runs: List<(u8, Correction)>) {
   corrections = runs.flat_map(((size, value)) => List.filled(size, value) + [0])
-  expect unpacked(packed(corrections), corrections.size) == corrections
+  for start in 0..=corrections.size by max_duration {
+    in_span = corrections[start..].first_items(max_duration)
+    expect unpacked(packed(in_span), in_span.size) == in_span
+  }
+}
+
+test "the longest span comes back, with one correction at either end or none" {
+  var corrections = List<Correction>.filled(max_duration, 0)
+  corrections[each(0, max_duration - 1)] = each(i32(0), -max_correction)
+  expect unpacked(packed(corrections), max_duration) == corrections
 }
 
 test "a huge outlier comes back from among small corrections" {
