@@ -1,5 +1,6 @@
 import strides { Options }
 import ./helpers { is_covered_once, sealed, stored, worst_error }
+import ./plain { plain_read }
 
 const options = Options { rate: 100, tolerance: 2 }
 
@@ -81,4 +82,22 @@ test "a large file is opened and refused as a small one is" {
   expect strides.open(bytes).legs.map(leg => leg.samples()) == [noise, [], noise.reversed()]
   expect strides.open(bytes[..70_000]) fails :bad_checksum
   expect strides.open(sealed(bytes[..70_000])) fails :malformed
+}
+
+test "damage stops only the plays that reach it, however many cores they use" {
+  // Each stretch of this leg has a body of the same size, and the last one ends at the checksum.
+  samples = List.filled_by(200 * 512, i => i16(100 * Int(i % 512 == 7)))
+  bytes = strides.encode([copy samples], options)
+  (body_size, stretch) = (plain_read(bytes)[0].spans[0].body_size, each(0, 63, 64, 199))
+  var spoiled = copy bytes[..bytes.size - 4]
+  spoiled[spoiled.size - (200 - stretch) * body_size + 2] |= 3  // No body has an order of 3.
+
+  leg = strides.open(sealed(spoiled)).legs[0]
+  var out = List.filled(leg.size, i16(0))
+  (start, end) = (512 * stretch, 512 * (stretch + 1))
+  expect leg.samples() fails :malformed
+  expect leg.play(0, edit out[..start + 1]) fails :malformed
+  expect leg.play(end - 1, edit out) fails :malformed
+  expect leg.play(0, edit out[..start]) == start and out[..start] == samples[..start]
+  expect leg.play(end, edit out) == leg.size - end and out[..leg.size - end] == samples[end..]
 }
