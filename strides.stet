@@ -12,10 +12,9 @@ import ./codec/span { max_duration }
 import ./codec/writer { PackedLeg, has_timing, pack_leg, room_for, saving_of }
 import ./format/legs { StoredLeg }
 import ./format/sessions {
-  contents_of, has_checksum, has_nth_leg, is_file, is_sealed, is_session, joined_legs, leg_bytes,
-  leg_count, leg_start, nth_leg, rate_in, session_bytes, session_reads_back, tolerance_in,
+  contents_of, has_checksum, is_file, is_sealed, is_session, joined_legs, leg_bytes, leg_count,
+  leg_start, nth_leg, rate_in, session_bytes, session_reads_back, tolerance_in,
 }
-import ./format/varints { number_bytes, numbers_end }
 import ./gait/boundaries { Limits, find_spans }
 import ./gait/learning { learn_template }
 import ./gait/timing { all_pairs, pair_spans, summarize, sums_up }
@@ -94,7 +93,6 @@ fn unsealed(take packed: List<PackedLeg>, options: Options) -> List<u8> {
   put_number(edit out, options.rate)
   put_number(edit out, options.tolerance)
   put_number(edit out, packed.size)
-  proof unfold number_bytes([options.rate, options.tolerance, stored.size]) 4
   spec header = out
   out.reserve_exact(room_for(packed, 4))
   for done, each in take packed {
@@ -110,9 +108,9 @@ fn seal(edit out: List<u8>) {
   claim has_checksum(out) and out.size == old out.size + 4 and out.starts_with(old out)
 
   out.put_le32(crc.crc32(0, out))
-  prove out[..out.size - 4] == old out
 }
 
+// Whether the leg codes the samples, and has a template only if that saves more than its own bytes.
 spec fn is_coded_well(stored: StoredLeg, samples: [i16], tolerance: u16) -> Bool {
   opaque
 
@@ -204,9 +202,6 @@ spec fn has_contents(session: Session, contents: [u8]) -> Bool {
 fn read_session(contents: [u8]) -> Session fails Damaged {
   claim if is_session(contents) { succeeds and has_contents(result, contents) }
 
-  proof unfold is_session(contents)
-  proof unfold numbers_end(contents, 0, 3) 4
-
   var at = 0
   rate = Rate.of(read_number(contents, edit at, 1 << 32)) else fail :malformed
   tolerance = u16(read_number(contents, edit at, 65_535))
@@ -219,8 +214,6 @@ fn read_session(contents: [u8]) -> Session fails Damaged {
         and every i, bytes in packed { bytes == leg_bytes(contents, i) }
     }
 
-    prove if is_session(contents) { has_nth_leg(contents, done) }
-    proof unfold leg_bytes(contents, done)
     size = measure_leg(contents[at..])
     packed.push(contents[at..at + size])
     at += size

@@ -78,16 +78,10 @@ inline fn Bits.put(edit self, edit out: [u8], value: u64, size: Size) {
   spec start = old @count - used
   proof low_bits.stored_word_matches(word, out, start / 8)
   prove every k in 0..used + size { Int(has_bit(word, k)) == @written[start + k] } by {
-    word_has_both(old @last, used, value, size, k)
     if k >= used { field_has_bit(value, size, k - used) }
   }
 
-  prove every i in 0..start { bit_at(out, i) == bit_at(old out, i) }
-  prove every i in start..@count { bit_at(out, i) == Int(has_bit(word, i - start)) }
-  prove (used + size) & 56 == used + size - @count % 8
   proof last_byte_is_kept(old @last, used, value, size)
-  prove @count % 8 == (used + size) % 8
-  proof unfold @are_in(out)
 }
 
 pub inline fn Bits.put_rice(edit self, edit out: [u8], number: u16, width: Width) {

@@ -1,14 +1,13 @@
 // Writes spans' bodies, and chooses each stride's coding.
 
-import ../format/bits { same_bytes_have_same_bits }
 import ../format/body {
-  corrections_for, direct_corrections, direct_size_of, fitted_corrections, fitted_size_of, flat,
+  corrections_for, direct_corrections, direct_size_of, fitted_corrections, fitted_size_of,
   is_direct_body, is_template_body,
 }
 import ../format/corrections {
   are_corrections, is_packing, packed_bits, packed_size, packing_is_small,
 }
-import ../format/templates { fit_bytes, fit_reads_back }
+import ../format/templates { fit_reads_back }
 import ./direct_bound { least_direct_size }
 import ./narrow_packing { NarrowPacker, overrun }
 import ./packing { Packer }
@@ -84,7 +83,6 @@ pub simd fn Coder.add_direct(edit self, samples: [i16], duration: SpanSize) {
   @size += 2
   spec values = direct_corrections(samples[..duration], @tolerance)
   @write(plan, proof_only(values))
-  prove @bodies()[old @size..][2..] == @bodies()[old @size + 2..]
 }
 
 // Writes the stride against the template, and takes that back unless it beats the direct coding.
@@ -147,12 +145,9 @@ inline fn Coder.add_fitted(
   @make_room(duration)
   template.predict_rows(fit, duration, edit @predicted)
   @size += fit.store(edit @bytes[@size..])
-  prove @bodies() == (old self).bodies() + fit_bytes(fit.list())
-  spec fit_end = @size
   plan = @plan(samples, duration)
   @write(plan, proof_only(fitted_corrections(stride, template.list(), fit.list(), @tolerance)))
   proof fit_reads_back(@bodies()[old @size..], fit.list())
-  prove @bodies()[old @size..][fit_end - old @size..] == @bodies()[fit_end..]
 }
 
 simd fn Coder.direct_size(edit self, samples: [i16], duration: SpanSize) -> Int {
@@ -174,7 +169,6 @@ inline fn Coder.plan_direct(edit self, samples: [i16], duration: SpanSize) -> Pl
   claim never panics
 
   fill_rows(edit @predicted, duration, samples[0])
-  prove @predicted[..duration] == flat(samples[0], duration)
   @plan(samples, duration)
 }
 
@@ -198,7 +192,6 @@ inline fn Coder.plan(edit self, samples: [i16], duration: SpanSize) -> Plan {
     @tolerance,
     edit @corrections[..duration],
   )
-  prove @corrections[..duration] == values
   @wide.plan(@corrections[..duration])
   :wide
 }
@@ -225,8 +218,6 @@ inline fn Coder.write(edit self, plan: Plan, values: ProofOnly<List<Int>>) {
       @size = @bytes.size
     }
   }
-
-  proof same_bytes_have_same_bits(@bytes[old @size..], @bodies()[old @size..], packed_bits(values))
 }
 
 // A Rice code's width is at most 19, and its one and its zeros take under 3 more bits on average.

@@ -3,12 +3,10 @@
 
 import masks
 import cpu/simd
-import ../format/bits { rice }
 import ../format/body { direct_corrections, direct_size_of }
 import ../format/corrections {
-  are_codes, are_corrections, codes_are_small, codes_of, dense_bits, dense_width, difference,
-  gaps_width, hit_width, hits_in, layout, order_for, packed_bits, sparse_bits, total_is_bounded,
-  total_of, value_at,
+  are_codes, are_corrections, codes_of, dense_bits, dense_width, difference, gaps_width, hit_width,
+  hits_in, order_for, packed_bits, sparse_bits, total_of, value_at,
 }
 import ../format/varints { to_code }
 import ./narrow_packing { overrun }
@@ -41,9 +39,6 @@ pub inline fn least_direct_size(samples: [i16], count: SpanSize, divider: Divide
   spec exact = direct_corrections(samples[..count], divider.tolerance)
   spec var is_narrow = true
   spec var done = 0
-  prove every order in 0..3 { are_under_the_widths(sums[order], exact, order, 0) } by {
-    sums_start_under_the_widths(exact, order)
-  }
 
   for at in 0..count by 64 {
     invariant done == at
@@ -58,6 +53,8 @@ pub inline fn least_direct_size(samples: [i16], count: SpanSize, divider: Divide
     all_errors = either(either(all_errors, early), late)
     spec is_narrow = is_narrow and every k in 0..row_size { max(early[k], late[k]) < narrow_limit }
     values = low_bytes(divider.corrections(early), divider.corrections(late))
+
+    // Low bytes are enough, since a difference is only looked up modulo 64.
     prove if is_narrow { has_low_bytes(values, exact, at) }
     orders = differences(before, values)
     for order in 0..3 {
@@ -82,7 +79,6 @@ pub inline fn least_direct_size(samples: [i16], count: SpanSize, divider: Divide
   widths = least_total(sums)
   if widths == 0 { return 2 }
   prove are_under_the_widths(sums[order_for(exact)], exact, order_for(exact), done)
-  proof unfold are_under_the_widths(sums[order_for(exact)], exact, order_for(exact), done)
   proof widths_bound_the_size(exact, widths)
 
   // Whatever the order and the Rice width, a code that's written takes a bit more than its own
@@ -155,7 +151,6 @@ inline fn in_quarters(sums: ByteRow) -> [u64; 4] {
   claim result[0] + result[1] + result[2] + result[3] <= min(total_of(sums, 64), 32 * 255)
 
   twos: [u8; 32] = row(k => sums[k].saturating_add(sums[k + 32]))
-  proof halves_add_up(twos, sums, 32)
   sum_by_eights(twos)
 }
 
@@ -163,6 +158,5 @@ inline fn sum_by_eights(bytes: [u8; 32]) -> [u64; 4] {
   claim result[0] + result[1] + result[2] + result[3] == total_of(bytes, 32),
     total_of(bytes, 32) <= 32 * 255
 
-  proof unfold total_of(bytes, 32) 33
   simd.sum_abs_diff_u8x32(bytes, [0; 32])
 }

@@ -4,21 +4,17 @@ import parallel
 import ../format/body { StoredSpan, coded_span_is_within_tolerance, direct_size_of }
 import ../format/legs {
   StoredLeg, bodies_start, body_offset, duration_of, entry_is_within_the_leg, entry_start,
-  has_entry, has_leg, index_number, index_start, kind_of, leg_in, leg_size, samples_before,
-  span_count, span_in,
+  has_entry, has_leg, kind_of, leg_in, leg_size, samples_before, span_count,
 }
 import ../format/templates { has_fit }
 import ../format/unpacking { no_bytes_mean_no_corrections }
-import ../format/varints { numbers_end, short_number }
+import ../format/varints { short_number }
 import ./damage { Damaged }
 import ./narrow_unpacking { are_corrected, padding, spare, try_corrections }
 import ./numbers { from_zigzag, read_number }
 import ./packing { unpack }
 import ./rows { fill_rows, row_size }
-import ./span {
-  Kind, Span, SpanSize, are_in_order, cover, cover_has_every_sample, cover_is_in_order,
-  max_duration,
-}
+import ./span { Kind, Span, SpanSize, are_in_order, cover, max_duration }
 import ./template {
   Template, read_fit, read_short_fit, read_template, short_fit_is_the_bodys, template_bytes,
 }
@@ -102,7 +98,6 @@ pub fn measure_leg(bytes: [u8]) -> Size fails Damaged {
   claim if has_leg(bytes) { succeeds and result == leg_size(bytes) }
   claim if succeeds { result <= bytes.size }
 
-  proof unfold has_leg(bytes)
   proof if has_leg(bytes) { entry_is_within_the_leg(bytes, 0) }
   var at = 0, body_bytes: Size = 0
   if read_number(bytes, edit at, 1) == 1 { at += template_bytes }
@@ -117,10 +112,7 @@ pub fn measure_leg(bytes: [u8]) -> Size fails Damaged {
         and body_bytes <= bytes.size
     }
 
-    proof if has_leg(bytes) {
-      entry_is_within_the_leg(bytes, done)
-      entry_is_within_the_leg(bytes, done + 1)
-    }
+    proof if has_leg(bytes) { entry_is_within_the_leg(bytes, done + 1) }
 
     if left >= 4 and bytes.le64(at) is some(word) and word & 0x8080_8080_8080_8080 == 0 {
       proof if has_leg(bytes) { four_short_entries(bytes, done, word) }
@@ -146,7 +138,6 @@ pub fn read_leg(bytes: [u8], tolerance: u16) -> Leg fails Damaged {
   claim succeeds == (has_leg(bytes) and leg_size(bytes) == bytes.size)
   claim if succeeds { is_opened_from(result, leg_in(bytes), tolerance) }
 
-  proof unfold has_leg(bytes)
   proof if has_leg(bytes) { entry_is_within_the_leg(bytes, 0) }
 
   var at = 0
@@ -193,7 +184,6 @@ pub fn read_leg(bytes: [u8], tolerance: u16) -> Leg fails Damaged {
     Mark { start: spans.get(index)?.start else size, offset: offsets[index] }
   })
 
-  proof cover_is_in_order(spans, size)
   leg = Leg { size, spans, tolerance, template, longest, bodies, offsets, marks }
   proof leg_has_what_was_stored(leg, bytes)
   leg
@@ -303,7 +293,6 @@ simd fn Leg.play_part(self, start: Size, edit out: [i16]) fails Damaged {
       @play_span(index, edit place[..span.duration])
     }
 
-    prove every i in 0..span.duration { place[i] == @angle_at(span.start + i) }
     if not has_room {
       (from, to) = (max(start, span.start), min(end, span.end()))
       out[from - start..to - start].copy_from(whole[from - span.start..to - span.start])
@@ -387,7 +376,6 @@ fn Leg.play_span(self, index: Size, edit out: [i16]) fails Damaged {
   claim if succeeds { @is_played(index, out) }
 
   spec stored = @stored_span(index)
-  proof unfold stored.is_sound()
 
   body = @bodies[@offsets[index]..@offsets[index + 1]]
   var at = 0
@@ -399,7 +387,6 @@ fn Leg.play_span(self, index: Size, edit out: [i16]) fails Damaged {
   }
 
   spec predicted = out[..]
-  prove predicted == stored.predicted(@template_list()) and stored.rest() == body[at..]
   if at < body.size {
     var corrections = List<Correction>.filled(out.size, 0)
     unpack(body[at..], edit corrections)

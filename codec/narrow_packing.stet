@@ -2,7 +2,7 @@
 
 import masks
 import cpu/simd512
-import ../format/bits { field, has_bits, rice }
+import ../format/bits { has_bits, rice }
 import ../format/body { corrections_for }
 import ../format/corrections {
   bits_only_grow, codes_of, dense_bits, dense_size, dense_width, dense_zeros, difference,
@@ -89,9 +89,6 @@ pub inline fn NarrowPacker.plan(
   var counted: Row = row(k => i16(Int(k >= 2)))
   spec var is_narrow = true
   spec var done = 0
-  prove every order in 0..3 { add_up_to_roughness(sums[order], values, order, 0) } by {
-    sums_start_at_zero(values, order)
-  }
 
   for at in 0..count by row_size {
     invariant done % row_size == 0 and done < count + row_size and done == at
@@ -152,7 +149,7 @@ pub inline fn NarrowPacker.plan(
   [plain, first, second] = totals(sums)
   @count = count
   @order = lowest_order(plain, first, second)
-  prove @order == order_for(values) by { unfold order_for(values) }
+  prove @order == order_for(values)
   match @order {
     0 => @find_codes(0, proof_only(values))
     1 => @find_codes(1, proof_only(values))
@@ -242,7 +239,6 @@ inline fn NarrowPacker.find_codes(edit self, order: Order, values: ProofOnly<Lis
   var before = [i16(0); row_size], places: Codes = row(k => u16(k))
   var sums = [u32(0); 16], hit_count: Size = 0
   spec var done = 0
-  proof total_is_bounded(sums, 0, 16)
   for at in 0..@count by row_size {
     invariant every k in 0..16 { sums[k] <= 2 * 65_535 * (at / row_size) }
     invariant done % row_size == 0 and done < @count + row_size and done == at
@@ -297,9 +293,7 @@ inline fn codes_for(changes: Row, count: Size) -> Codes {
 inline fn plus_codes(sums: [u32; 16], codes: Codes) -> [u32; 16] {
   proved require every k in 0..16 { sums[k] < 1 << 30 }
   claim every k in 0..16 { result[k] == sums[k] + codes[2 * k] + codes[2 * k + 1] }
-  claim total_of(result, 16) == total_of(sums, 16) + total_of(codes, row_size) by {
-    pairs_add_up(result, sums, codes, 16)
-  }
+  claim total_of(result, 16) == total_of(sums, 16) + total_of(codes, row_size)
 
   pairs = pairs_of(codes)
   row(k => sums[k] + ((pairs[k] & 0xffff) + (pairs[k] >> 16)))
@@ -367,13 +361,11 @@ pub simd fn NarrowPacker.byte_count(self) -> Int {
   claim result == (@planned().size + 7) / 8
   claim never panics
 
-  proof unfold layout(codes, @order)
   if @hit_count == 0 { return 0 }
   var bits = 0, next = 0
   if @is_sparse() {
     (code_width, gap_width) = @sparse_widths()
     for hit in 0..Int(@hit_count) {
-      invariant next == gap_start(hit_places(codes, @count), hit)
       invariant bits == @sparse_bits(next).size and bits <= hit << 18
 
       (gap, code) = @pass_hit(hit, edit next)
@@ -404,7 +396,6 @@ pub inline fn NarrowPacker.write(self, edit out: [u8]) -> Size {
   claim result == (@planned().size + 7) / 8 and has_bits(out, 0, @planned())
   claim never panics
 
-  proof unfold layout(@planned_codes(), @order)
   if @hit_count == 0 { return 0 }
   bits = if @is_sparse() { @write_sparse(edit out) } else { @write_dense(edit out) }
   bits.byte_count(proof_only(out))
@@ -420,7 +411,6 @@ inline fn NarrowPacker.write_sparse(self, edit out: [u8]) -> Bits {
   var bits = Bits(edit out, u64(@order + 4 * code_width + 128 + 256 * gap_width), 12), next = 0
   spec header = bits.written
   for hit in 0..Int(@hit_count) {
-    invariant next == gap_start(hit_places(@planned_codes(), @count), hit)
     invariant bits.are_in(out) and bits.written == header + @sparse_bits(next)
 
     (gap, code) = @pass_hit(hit, edit next)

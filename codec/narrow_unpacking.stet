@@ -8,7 +8,7 @@ import ../format/corrections { gap_start, hit_places, total_of, value_at }
 import ../format/unpacking {
   code_in, correction_in, dense_position, gap_at, gap_has_no_codes, gap_over, gap_width_in,
   has_codes, has_corrections, is_sparse, is_word_at, order_in, rice_at, rice_end, rice_is_in_word,
-  shift_moves_the_word, width_in, zeros_end_at_a_one,
+  width_in, zeros_end_at_a_one,
 }
 import ../format/varints { from_code }
 import ./numbers { from_zigzag }
@@ -116,12 +116,9 @@ inline fn Word.take_rice(edit self, width: Width, body: ProofOnly<List<u8>>) -> 
   low = (@bits >> (zeros & 63) >> 1) & ((u64(1) << width) - 1)
   proof if @used + zeros + 1 + width <= word_size {
     shifts_add_up(@bits, zeros, width)
-    shift_moves_the_word(@bits, body, start, word_size - @used, zeros + 1 + width)
     if start + zeros + 1 + width <= 8 * body.size {
       rice_is_in_word(@bits, body, start, word_size - @used, width)
     }
-
-    unfold rice_at(body, start, width)
   }
 
   @bits = @bits >> (width + 1) >> (zeros & 63)
@@ -257,7 +254,6 @@ inline fn read_unary(bytes: [u8], size: Size, count: SpanSize, edit codes: [u16]
   for at in 1..size by 4 {
     invariant done == 8 * (at - 1) and done % row_size == 0
     invariant every k in 0..row_size { places[k] == (done + k) % 65_536 }
-    invariant found <= codes.size and codes[..found] == hit_places(unary_bits(body), done)
 
     if found > count { return false }
     ones = bytes.load_le32(at) & (u32.max_value() >> (8 * max(at + 4 - size, 0)))
@@ -274,8 +270,6 @@ inline fn read_unary(bytes: [u8], size: Size, count: SpanSize, edit codes: [u16]
 
   if found != count or Int(codes[count - 1]) / 8 + 2 != size { return false }
   proof unary_codes_end_at_the_ones(body, done)
-  prove every i in 0..count { code_in(body, i) == codes[i] - gap_start(codes, i) }
-  prove has_codes(body, count)
   take_distances(edit codes, count)
   true
 }
@@ -328,8 +322,6 @@ inline fn read_dense(bytes: [u8], size: Size, width: Width, edit codes: [u16]) -
       // If all four are in the word, none has enough zeros to wrap.
       spec var has_wrapped = false
       for k in 0..4 {
-        invariant 0 <= word.used <= 100 * k
-        invariant word.used > word_size or word.is_from(body)
         invariant word.used >= k * (width + 1) + if has_wrapped { 65_536 >> width } else { 0 }
         invariant if word.used <= word_size
             and position + word.used <= 8 * size
@@ -337,17 +329,12 @@ inline fn read_dense(bytes: [u8], size: Size, width: Width, edit codes: [u16]) -
           position + word.used == dense_position(body, at + k) and are_read(codes, body, at + k)
         }
 
-        invariant are_read(codes, body, at)
-
-        spec used = word.used
         code = word.take_rice(width, proof_only(body))
-        proof large_codes_are_long(code, width, word.used - used)
         spec has_wrapped = has_wrapped or code > 65_535
         codes[at + k] = u16.wrap(code)
       }
 
       if word.used <= word_size {
-        prove not has_wrapped by { cases width }
         position += word.used
         at += 4
         continue
@@ -384,15 +371,9 @@ inline fn add_codes(
 
   step = step_size(tolerance)
   var sums = [[i16(0); row_size]; 2], largest = [u16(0); row_size]
-  prove every level in 0..3 { wrapped(codes, level, -1) == 0 } by {
-    unfold wrapped(codes, level, -1)
-  }
 
   for at in 0..count by row_size {
     invariant at % row_size == 0
-    invariant at >= count or every level in 0..order {
-      sums[level][row_size - 1] == wrapped(codes, level + 1, at - 1)
-    }
 
     invariant every i in at..out.size { out[i] == (old out)[i] }
     invariant every i in 0..min(at, count) {
@@ -408,8 +389,6 @@ inline fn add_codes(
   // Nothing has wrapped unless this is false.
   limit = u16(min(i16.max_value() / step, max_narrow))
   if masks.bitmask_x32(k => largest[k] > limit) != 0 { return false }
-  prove every k in 0..row_size { largest[k] <= limit }
-  prove every i in 0..count { is_small(codes, order, i, limit) }
   proof small_sums_have_not_wrapped(codes, body, count)
   prove every i in 0..count {
     out[i] == angle_after((old out)[i], correction_in(body, i), tolerance)
@@ -417,7 +396,6 @@ inline fn add_codes(
     small_steps_have_not_wrapped((old out)[i], wrapped(codes, order, i), tolerance)
   }
 
-  proof unfold has_corrections(body, count)
   true
 }
 
@@ -445,9 +423,6 @@ inline fn sum_row(
 
   inside = first_lanes(count - at)
   var values = masked(signed(load(codes, at)), inside)
-  prove every k in 0..min(row_size, count - at) { values[k] == wrapped(codes, 0, at + k) } by {
-    unfold wrapped(codes, 0, at + k)
-  }
 
   largest = at_least(largest, values)
   if order == 0 { return values }

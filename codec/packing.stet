@@ -2,18 +2,16 @@
 
 import cursor/low_bits
 import ../format/bits {
-  field, field_drops_high_bits, fields_join, has_bits, rice, rice_is_a_field,
-  rice_starts_with_zeros,
+  field, field_drops_high_bits, has_bits, rice, rice_is_a_field, rice_starts_with_zeros,
 }
 import ../format/corrections {
-  are_codes, codes_of, dense_bits, dense_size, dense_zeros, gap_before, hits_in, is_packing, layout,
-  order_for, packed_bits, packed_size, packing_is_small, roughness, sparse_bits, total_of,
-  width_for, width_is_near_the_mean,
+  codes_of, dense_bits, dense_size, dense_zeros, gap_before, hits_in, layout, order_for,
+  packed_bits, packed_size, roughness, sparse_bits, total_of, width_for,
 }
 import ../format/unpacking {
-  code_in, correction_in, dense_position, gap_at, gap_has_no_codes, gap_over, gap_width_in,
-  has_codes, has_corrections, is_sparse, is_word_at, order_in, reading_only_goes_forward, rice_at,
-  rice_end, rice_is_in_word, width_in, zeros_at, zeros_end_at_a_one,
+  code_in, correction_in, dense_position, gap_at, gap_has_no_codes, gap_over, has_codes,
+  has_corrections, is_sparse, order_in, reading_only_goes_forward, rice_at, rice_end, width_in,
+  zeros_end_at_a_one,
 }
 import ../format/varints { from_code }
 import ./damage { Damaged }
@@ -81,7 +79,6 @@ pub simd fn Packer.plan(edit self, corrections: [Correction]) {
   var total = 0, hit_count = 0
   for at, code in @codes {
     invariant total == total_of(@codes, at), hit_count == hits_in(@codes, at)
-    invariant hit_count <= total <= at << max_code_width
 
     total += code
     hit_count += Int(code != 0)
@@ -100,7 +97,6 @@ pub simd fn Packer.plan(edit self, corrections: [Correction]) {
     for at, hit in @hits {
       invariant bits
         == 12 + rice_size(@last_gap, @gap_width) + hit_bits(@hits, @code_width, @gap_width, at).size
-      invariant bits <= (at + 1) << 20
 
       bits += rice_size(hit.gap, @gap_width) + rice_size(hit.code - 1, @code_width)
     }
@@ -111,14 +107,12 @@ pub simd fn Packer.plan(edit self, corrections: [Correction]) {
     proof dense_size(@codes, @code_width, count)
     for at, code in @codes {
       invariant bits == 8 + count * (1 + @code_width) + dense_zeros(@codes, @code_width, at)
-      invariant 0 <= bits <= (at + 2) << 20
 
       bits += code >> @code_width
     }
   }
 
-  prove bits == @planned().size
-  prove @planned() == layout(@codes, @order) by { unfold layout(@codes, @order) }
+  prove @planned() == layout(@codes, @order)
   @byte_count = (bits + 7) / 8
 }
 
@@ -137,7 +131,6 @@ pub fn Packer.write(self, edit out: List<u8>) {
     spec start = bits_in(writer)
     for at, hit in @hits {
       invariant bits_in(writer) == start + hit_bits(@hits, @code_width, @gap_width, at)
-      invariant writer.out.starts_with(old out)
 
       put_rice(edit writer, hit.gap, @gap_width)
       put_rice(edit writer, hit.code - 1, @code_width)
@@ -149,7 +142,6 @@ pub fn Packer.write(self, edit out: List<u8>) {
     spec start = bits_in(writer)
     for at, code in @codes {
       invariant bits_in(writer) == start + dense_bits(@codes, @code_width, at)
-      invariant writer.out.starts_with(old out)
 
       put_rice(edit writer, code, @code_width)
     }
@@ -160,7 +152,6 @@ pub fn Packer.write(self, edit out: List<u8>) {
   writer.align()
   out = writer.finish()
   prove every i in 0..written.size { low_bits.bit_at(out, i) == written[i] }
-  prove every k in 0..@planned().size { low_bits.bit_at(out, before.size + k) == @planned()[k] }
 }
 
 // Fills `corrections` from bytes that hold exactly that many.
@@ -169,15 +160,8 @@ pub fn unpack(bytes: [u8], edit corrections: [Correction]) fails Damaged {
   claim succeeds == has_corrections(bytes, corrections.size)
   claim if succeeds { are_read(corrections, bytes, corrections.size) }
 
-  proof unfold has_corrections(bytes, corrections.size)
   corrections.fill(0)
-  header = bytes.first() else {
-    prove every i in 0..corrections.size { correction_in(bytes, i) == 0 } by {
-      unfold correction_in(bytes, i)
-    }
-
-    return
-  }
+  header = bytes.first() else return
 
   order = header & 3
   code_width = Width.of((header >> 2) & 31) else fail :malformed
@@ -210,10 +194,8 @@ inline fn unpack_dense(bytes: [u8], order: u8, width: Width, edit corrections: [
   }
 
   var position: Size = 8, sums = Sums {}
-  proof sums_start_at_zero(bytes)
   for i in 0..corrections.size {
     invariant position == dense_position(bytes, i) and sums.are_before(bytes, i)
-    invariant are_read(corrections, bytes, i)
 
     proof code_gives_the_correction(sums, bytes, i, corrections.size)
     proof reading_only_goes_forward(bytes, i + 1, corrections.size)
@@ -377,7 +359,6 @@ inline fn put_rice(edit writer: low_bits.Writer, number: Size, width: Width) {
   var rest = number
   while rest >> width > max_zeros {
     invariant bits_in(writer) + rice(rest, width) == bits_in(old writer) + rice(number, width)
-    invariant writer.out.starts_with(old writer.out)
 
     proof rice_starts_with_zeros(rest, width, max_zeros)
     put_field(edit writer, 0, max_zeros)

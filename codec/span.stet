@@ -35,11 +35,6 @@ pub spec fn are_within(spans: [Span], size: Int) -> Bool {
   every span in spans { span.end() <= size }
 }
 
-pub proof fn cover_is_in_order(spans: [Span], size: Int) {
-  require cover(spans, size)
-  claim are_in_order(spans), are_within(spans, size)
-}
-
 pub proof fn cover_has_every_sample(spans: [Span], size: Int, sample: Size) {
   require cover(spans, size)
   decreases spans.size

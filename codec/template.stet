@@ -1,7 +1,6 @@
 // A leg's typical stride, and how it's stretched over one step. "Templates" in FORMAT.md has the
 // arithmetic, which is all in integers so that every machine plays the same samples.
 
-import leb128
 import cpu/simd
 import cpu/simd512
 import ../format/templates {
@@ -125,10 +124,6 @@ pub fn Template.new(center: i16, points: [i16; point_count]) -> Template {
 
   var pairs = [i32(0); point_count]
   for i in 0..point_count {
-    invariant every j in 0..i {
-      i16.wrap(pairs[j]) == points[j] and pairs[j] >> 16 == points[(j + 1) % point_count]
-    }
-
     pairs[i] = i32(Int(points[(i + 1) % point_count]) * 65_536 + Int(u16.wrap(points[i])))
   }
 
@@ -206,7 +201,6 @@ pub simd fn Template.predict(self, fit: Fit, edit out: [i16]) {
   simd.enable_gathers()
   step = time_step(out.size)
   spec wanted = predictions(@list(), fit.list(), out.size)
-  proof times_are_inside_the_stride(out.size)
   if out.size < lanes {
     angles = @angles_at(fit, times_from(0, step))
     for i in 0..out.size { out[i] = i16.wrap(angles[i]) }
@@ -410,7 +404,6 @@ pub inline fn Template.predict_rows(self, fit: Fit, duration: SpanSize, edit out
   spec wanted = predictions(@list(), fit.list(), duration)
   for at in 0..duration by row_size {
     invariant every k in 0..lanes { times[k] == time_at(at + 2 * k, step) }
-    invariant every i in 0..min(at, duration) { out[i] == wanted[i] }
 
     odd_times: Times = row(k => times[k] +% step)
     angles = @narrow_angles_at(narrow, times, odd_times)
@@ -431,7 +424,6 @@ pub fn Template.write(self, edit out: List<u8>) {
   for done, point in @points {
     invariant out == old out + template_to_bytes(@list()[..done + 1])
 
-    prove @list()[..done + 2][..done + 1] == @list()[..done + 1]
     out.put_le16(u16.wrap(point))
   }
 }
@@ -459,7 +451,6 @@ pub fn Fit.write(self, edit out: List<u8>) {
   for k in 0..7 {
     invariant out == old out + number_bytes(codes[..k]) and out.size <= old out.size + 3 * k
 
-    prove codes[..k + 1][..k] == codes[..k] and codes[k] == zigzag(@numbers[k] - unstretched[k])
     put_number(edit out, zigzag(@numbers[k] - unstretched[k]))
   }
 }
@@ -517,10 +508,6 @@ pub fn read_fit(bytes: [u8], edit at: Int) -> Fit fails Damaged {
         and every j in 0..k { has_nth_number(bytes, 0, j) and knots[j] == fit_in(bytes)[j] }
     }
 
-    prove if has_fit(bytes) {
-      has_nth_number(bytes, 0, k) and fit_in(bytes)[k].abs() <= max_knot
-    }
-
     knots[k] = i32(from_zigzag(read_number(bytes, edit at, 2 * max_knot)))
   }
 
@@ -548,12 +535,11 @@ pub inline fn read_short_fit(word: u64, edit at: Int) -> Fit? {
   limits: [u32; 8] = [127, 127, 127, 127, 127, 127, 16_383, 0]
   spread: [u32; 8] = row(k => if k < 4 { early } else { late })
   codes: [i32; 8] = row(k => i32((spread[k] >> Int(shifts[k])) & limits[k]))
-  prove every k in 0..6 { codes[k] == byte_of(word, k) and codes[k] < 128 } by { cases k }
+  prove every k in 0..6 { codes[k] == byte_of(word, k) and codes[k] < 128 }
   prove codes[6] == level and level < 128 * 128
   signed: [i32; 8] = row(k => (codes[k] >> 1) ^ -(codes[k] & 1))
   prove every k in 0..7 { signed[k] == from_code(codes[k]) }
   fit = Fit.nearest(row(k => signed[k] + unstretched[k]))
-  prove every k in 0..7 { fit.numbers[k] == signed[k] + unstretched[k] } by { cases k }
-  proof unfold is_short_fit(word, fit, at)
+  prove every k in 0..7 { fit.numbers[k] == signed[k] + unstretched[k] }
   fit
 }

@@ -110,10 +110,7 @@ inline fn Divider.biased_error(self, sample: i16, predicted: i16) -> u16 {
 
   biased = u16.wrap(sample.saturating_sub(predicted) +% @bias)
   proof if biased < narrow_limit {
-    prove biased == sample - predicted + @bias
     bias_is_whole_steps(sample - predicted + @tolerance, step_size(@tolerance), @bias_steps)
-    unfold @steps_for(biased)
-    unfold steps_to(sample, predicted, @tolerance)
   }
 
   biased

@@ -9,7 +9,7 @@ import ../format/legs {
 import ../gait/fitting { Fitter }
 import ./coder { Coder, max_saving }
 import ./numbers { put_number, zigzag }
-import ./span { Kind, Span, SpanSize, are_within, cover, cover_is_in_order, max_duration }
+import ./span { Kind, Span, SpanSize, are_within, cover, max_duration }
 import ./template { Fit, Template, template_bytes }
 
 part proofs/writer
@@ -90,8 +90,6 @@ pub fn PackedLeg.write(self, edit out: List<u8>) {
 
     out.extend(part.bodies)
   }
-
-  proof unfold @stored.bytes()
 }
 
 // The template is left out unless it saves more than its own size.
@@ -106,7 +104,6 @@ pub fn pack_leg(samples: [i16], spans: [Span], template: Template?, tolerance: u
   fitted = pack_spans(samples, spans, Fitter(typical), tolerance)
   if fitted.parts.sum(part => i128(part.least_saved)) > template_bytes { return fitted }
   direct = pack_spans(samples, spans, none, tolerance)
-  proof unfold direct.stored.codes(samples, tolerance)
   proof saving_is_the_difference(
     fitted.stored.spans, direct.stored.spans, spans, samples, tolerance,
   )
@@ -122,14 +119,10 @@ fn pack_spans(samples: [i16], spans: [Span], fitter: Fitter?, tolerance: u16) ->
   claim never panics
   claim terminates
 
-  proof cover_is_in_order(spans, samples.size)
   header = header_for(fitter, spans.size)
   parts = pack_parts(samples, spans, fitter, tolerance)
-  prove spans[..min(parts.size * part_size, spans.size)] == spans
   proof parts_join(parts, spans, samples, template_of(fitter), tolerance)
   spec stored = StoredLeg { template: template_of(fitter), spans: joined(parts) }
-  prove stored.spans.size == spans.size and stored.template == template_of(fitter)
-  proof unfold stored.codes(samples, tolerance)
   PackedLeg { header, parts, stored: proof_only(stored) }
 }
 
@@ -140,11 +133,10 @@ fn header_for(fitter: Fitter?, span_count: Size) -> List<u8> {
   put_number(edit header, Int(fitter is not none))
   if fitter is some(known) { known.template.write(edit header) }
   put_number(edit header, span_count)
-  proof unfold header_bytes(template_of(fitter), span_count)
-  proof unfold template_of(fitter)
   header
 }
 
+// The parallel loop stands alone, which keeps its proof small.
 fn pack_parts(samples: [i16], spans: [Span], fitter: Fitter?, tolerance: u16) -> List<Part> {
   proved require are_within(spans, samples.size)
   claim result.size == spans.size.ceil_div(part_size)
@@ -164,9 +156,7 @@ fn pack_parts(samples: [i16], spans: [Span], fitter: Fitter?, tolerance: u16) ->
 fn pack_nth_part(samples: [i16], spans: [Span], n: Size, fitter: Fitter?, tolerance: u16) -> Part {
   require n < spans.size.ceil_div(part_size)
   proved require are_within(spans, samples.size)
-  claim result.is_nth(n, spans, samples, template_of(fitter), tolerance) by {
-    unfold result.is_nth(n, spans, samples, template_of(fitter), tolerance)
-  }
+  claim result.is_nth(n, spans, samples, template_of(fitter), tolerance)
 
   claim never panics
   claim terminates
@@ -251,9 +241,7 @@ inline fn add_body(
   claim never panics
   claim terminates
 
-  proof unfold template_of(fitter)
   rest = samples[span.start..]
-  prove rest[..span.duration] == samples[span.start..span.end()]
   var kind: Kind = if span.is_stride() { :direct_stride } else { :stretch }
   if span.is_stride()
       and fitter is some(known)
@@ -263,8 +251,6 @@ inline fn add_body(
     coder.add_direct(rest, span.duration)
   }
 
-  proof unfold stored_as(span, kind, coder.bodies()[old coder.size..])
-    .codes(samples, template_of(fitter), coder.tolerance)
   kind
 }
 

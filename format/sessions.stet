@@ -3,7 +3,7 @@
 import crc
 import ./legs { StoredLeg, has_leg, leg_in, leg_reads_back, leg_size }
 import ./varints {
-  bytes_split, has_bytes, has_nth_number, nth_number, number_bytes, numbers_end, numbers_read_back,
+  has_bytes, has_nth_number, nth_number, number_bytes, numbers_end, numbers_read_back,
 }
 
 part proofs/sessions

@@ -1,10 +1,10 @@
 // The corrections that any bytes stand for, from "Corrections" in FORMAT.md.
 
 import cursor/low_bits { bit_at }
-import ./bits { bits_split, field, has_bits, rice }
+import ./bits { field, has_bits, rice }
 import ./corrections {
-  are_codes, are_corrections, codes_are_small, codes_of, dense_bits, dense_width, gap_before,
-  gaps_width, hit_width, hits_in, is_packing, layout, order_for, sparse_bits, value_at,
+  are_codes, are_corrections, codes_of, dense_bits, dense_width, gap_before, gaps_width, hit_width,
+  hits_in, is_packing, layout, order_for, sparse_bits,
 }
 import ./varints { from_code }
 

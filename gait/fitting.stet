@@ -147,10 +147,6 @@ inline fn Fitter.place_probes(self, edit probes: Probes, duration: SpanSize) {
   step = time_step(duration)
   probes.duration = duration
   for half in 0..2 {
-    invariant every done in 0..half {
-      every k in 0..row_size { done * (duration / 2) + probes.places[done][k] < duration }
-    }
-
     (even, odd) = (places_of(2 * half, duration), places_of(2 * half + 1, duration))
     for k in 0..lanes { probes.times[2 * half][k] = even[k] * step }
     for k in 0..lanes { probes.times[2 * half + 1][k] = odd[k] * step }

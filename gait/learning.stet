@@ -3,9 +3,7 @@
 import cpu/simd512
 import ../codec/rows { row, row_size }
 import ../codec/span { Span, are_within, max_duration }
-import ../codec/template {
-  Fit, Template, point_count, time_step, times_are_inside_the_stride, unit_scale,
-}
+import ../codec/template { Fit, Template, point_count, time_step, unit_scale }
 import ./fitting { Fitter }
 
 // With this many, the template has under a tenth of the sensor's noise.
@@ -36,7 +34,6 @@ fn choose_examples(spans: [Span]) -> List<Span> {
     invariant passed == spans[..done].count(each => each.is_stride())
     invariant examples.size < count or (examples.size == count and next == stride_count)
 
-    prove passed + Int(span.is_stride()) <= stride_count
     if passed == next and span.is_stride() {
       examples.push(span)
       next = examples.size * stride_count / count
@@ -121,7 +118,6 @@ simd fn sharpened(template: Template, samples: [i16], examples: [Span]) -> Templ
     if 2 * misfit.mean_error > 3 * usual_error { continue }  // This one isn't typical.
     scale = F64(misfit.fit.scale()) / F64(unit_scale)
     step = time_step(misfit.errors.size)
-    proof times_are_inside_the_stride(misfit.errors.size)
 
     // These products are exact, so only the order of the additions can change the template.
     for i, error in misfit.errors {

@@ -56,8 +56,6 @@ pub fn pair_spans(references: [Span], others: [Span]) -> List<StridePair> {
 
   var pairs = List<StridePair>(), at: Size = 0
   for done, other in others {
-    invariant pairs == all_pairs(references, others[..done])
-    invariant at <= references.size
     invariant if at > 0 and done < others.size { references[at - 1].end() <= others[done].start }
 
     if find_pair(references, edit at, other) is some(pair) { pairs.push(pair) }
@@ -74,6 +72,8 @@ inline fn find_pair(references: [Span], edit at: Size, other: Span) -> StridePai
   claim pairs_with(references, other) == if result is some(pair) { [pair] } else { [] }
 
   while at < references.size and references[at].end() <= other.start { at += 1 }
+
+  // The earlier references have ended, and the later ones haven't started.
   prove every i in 0..references.size { i == at or not are_paired(references[i], other) }
   reference = try references.get(at)
   if reference.start > other.start or not reference.is_stride() or not other.is_stride() {
@@ -117,7 +117,6 @@ pub simd fn summarize(references: [Span], others: [Span]) -> Comparison? {
     invariant reference_total == pairs.sum(each => each.reference.duration)
     invariant other_total == pairs.sum(each => each.other.duration)
     invariant other_total <= if done == 0 { 0 } else { others[done - 1].end() }
-    invariant at <= references.size
     invariant if at > 0 and done < others.size { references[at - 1].end() <= others[done].start }
 
     pair = find_pair(references, edit at, other) else continue

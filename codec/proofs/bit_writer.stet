@@ -82,12 +82,6 @@ proof fn neighbors_join(
   pieces_join(a, lane_bits(codes, width, from, size), b, lane_bits(codes, width, from + size, size))
 }
 
-proof fn word_has_both(last: u64, used: Int, value: u64, size: Int, k: Int) {
-  require 0 <= used < 8, 0 <= size <= max_put, last >> used == 0, 0 <= k < used + size
-  claim has_bit(last | (value <<% used), k)
-    == if k < used { has_bit(last, k) } else { has_bit(value, k - used) } by bits
-}
-
 proof fn last_byte_is_kept(last: u64, used: Int, value: u64, size: Int) {
   spec word = last | (value <<% used)
   spec whole = (used + size) & 56
@@ -107,8 +101,6 @@ proof fn rice_is_a_piece(number: u16, width: Width) {
   claim is_piece(u64((2 * low + 1) << zeros), zeros + 1 + width, rice(number, width))
 
   rice_is_a_field(number, width)
-  prove low == number - (zeros << width) by bits
-  prove Int((2 * low + 1) << zeros) < 1 << (zeros + 1 + width) by bits
 }
 
 proof fn lane_is_a_piece(
@@ -134,9 +126,6 @@ proof fn lane_is_a_piece(
     rice_is_a_piece(code, width)
     prove value == (2 * (u64(code) & ((u64(1) << width) - 1)) + 1) << (Int(code) >> width) by bits
     prove size == zeros + 1 + width
-    prove lane_bits(codes, width, k, 1) == rice(code, width)
-  } else {
-    prove value == 0 and size == 0
   }
 }
 

@@ -16,11 +16,6 @@ spec fn widths_in(codes: [Int], end: Int) -> Int {
   }
 }
 
-proof fn rice_is_wider_than_its_code(code: Int, width: Int) {
-  require 0 <= code < 1 << 19, 0 <= width <= 19
-  claim rice(code, width).size > width_of(code) by { cases width }
-}
-
 proof fn layouts_are_wider_than_their_codes(codes: [Int], end: Int) {
   require are_codes(codes), 0 <= end <= codes.size
   decreases end
@@ -30,10 +25,6 @@ proof fn layouts_are_wider_than_their_codes(codes: [Int], end: Int) {
 
   if end == 0 { return }
   layouts_are_wider_than_their_codes(codes, end - 1)
-  rice_is_wider_than_its_code(codes[end - 1], dense_width(codes))
-  if codes[end - 1] > 0 {
-    rice_is_wider_than_its_code(codes[end - 1] - 1, hit_width(codes))
-  }
 }
 
 proof fn widths_bound_the_size(values: [Int], widths: Int) {
@@ -44,9 +35,7 @@ proof fn widths_bound_the_size(values: [Int], widths: Int) {
   claim packed_bits(values).size
     >= 8 + widths + if widths >= codes.size { Int(codes.size) } else { widths / 3 }
 
-  codes_are_small(values, order_for(values))
   layouts_are_wider_than_their_codes(codes, codes.size)
-  unfold layout(codes, order_for(values))
 }
 
 // Whether a row has the low bytes of the values from `at` on, as far as those go.
@@ -62,16 +51,8 @@ spec fn are_under_the_widths(sums: ByteRow, values: [Int], order: Int, at: Int) 
   total_of(sums, 64) <= widths_in(codes_of(values, order), min(at, values.size))
 }
 
-proof fn sums_start_under_the_widths(values: [Int], order: Int) {
-  claim are_under_the_widths([0; 64], values, order, 0)
-
-  total_is_bounded([0; 64], 0, 64)
-}
-
 proof fn table_is_never_too_wide(change: Int) {
-  claim code_widths[change.floor_mod(64)] <= width_of(to_code(change)) by {
-    cases change.floor_mod(64)
-  }
+  claim code_widths[change.floor_mod(64)] <= width_of(to_code(change))
 }
 
 proof fn row_adds_its_widths(
@@ -95,7 +76,6 @@ proof fn row_adds_its_widths(
   prove every k in 0..64 { after[k] <= sums[k] + width_of(value_at(codes, at + k)) } by {
     if at + k < values.size {
       prove changes[k] == difference(values, order, at + k).floor_mod(256) by { cases order }
-      prove changes[k] % 64 == difference(values, order, at + k).floor_mod(64)
       table_is_never_too_wide(difference(values, order, at + k))
     }
   }
@@ -111,13 +91,4 @@ proof fn widths_add_up(sums: [Int], before: [Int], codes: [Int], at: Int, end: I
     <= widths_in(codes, min(at + end, codes.size)) - widths_in(codes, min(at, codes.size))
 
   if end > 0 { widths_add_up(sums, before, codes, at, end - 1) }
-}
-
-proof fn halves_add_up(twos: [Int], sums: [Int], end: Int) {
-  require twos.size == 32, sums.size == 64, 0 <= end <= 32
-  require every k in 0..32 { twos[k] <= sums[k] + sums[k + 32] }
-  decreases end
-  claim total_of(twos, end) <= total_of(sums, end) + total_of(sums, 32 + end) - total_of(sums, 32)
-
-  if end > 0 { halves_add_up(twos, sums, end - 1) }
 }

@@ -16,19 +16,12 @@ proof fn corrected_span_is_played(leg: Leg, index: Size, out: [i16], predicted: 
   require stored.kind != 2 or has_fit(stored.body), stored.head_size() <= stored.body.size
 
   claim leg.is_played(index, out)
-
-  unfold stored.is_sound()
-  prove every i in 0..stored.duration { out[i] == leg.angle_in(index, i) } by {
-    unfold stored.angle(i, leg.template_list(), leg.tolerance)
-  }
 }
 
 proof fn span_has_its_samples(leg: Leg, index: Size) {
   require index < leg.spans.size
   claim every sample in leg.spans[index].start..leg.spans[index].end() {
     leg.angle_at(sample) == leg.angle_in(index, sample - leg.spans[index].start)
-  } by {
-    unfold leg.angle_at(sample)
   }
 }
 
@@ -45,14 +38,6 @@ proof fn leg_has_what_was_stored(leg: Leg, bytes: [u8]) {
   require 0 <= bodies_start(bytes) <= bytes.size, leg.bodies.size >= padding
   require leg.bodies[..leg.bodies.size - padding] == bytes[bodies_start(bytes)..]
   claim is_opened_from(leg, leg_in(bytes), leg.tolerance)
-
-  prove every i in 0..leg.spans.size { leg.stored_span(i) == span_in(bytes, i) } by {
-    prove is_entry(leg.spans[i], bytes, i)
-    prove leg.offsets[i] == body_offset(bytes, i)
-      and leg.offsets[i + 1] == body_offset(bytes, i + 1)
-    prove leg.offsets[i] <= leg.offsets[i + 1] <= leg.bodies.size - padding
-    prove leg.stored_span(i).body == span_in(bytes, i).body
-  }
 }
 
 proof fn four_short_entries(bytes: [u8], i: Int, word: u64) {
@@ -65,7 +50,7 @@ proof fn four_short_entries(bytes: [u8], i: Int, word: u64) {
   claim body_offset(bytes, i + 4) - body_offset(bytes, i)
     == ((word >> 8) & 127) + ((word >> 24) & 127) + ((word >> 40) & 127) + ((word >> 56) & 127)
 
-  prove every k in 0..8 { bytes[at + k] == (word >> (8 * k)) & 127 } by { cases k }
+  prove every k in 0..8 { bytes[at + k] == (word >> (8 * k)) & 127 }
   short_entry(bytes, i)
   short_entry(bytes, i + 1)
   short_entry(bytes, i + 2)
@@ -83,7 +68,6 @@ proof fn short_entry(bytes: [u8], i: Int) {
 
   short_number(bytes, at)
   short_number(bytes, at + 1)
-  prove numbers_end(bytes, index_start(bytes), 2 * i + 1) == at + 1
 }
 
 pub proof fn opened_leg_has_its_spans(leg: Leg, stored: StoredLeg, tolerance: u16) {
@@ -105,18 +89,12 @@ pub proof fn coded_leg_is_within_tolerance(
   claim leg.size == samples.size and leg.is_sound(0, leg.size)
   claim every i, sample in samples { (Int(leg.angle_at(i)) - sample).abs() <= tolerance }
 
-  unfold is_opened_from(leg, stored, tolerance)
-  unfold stored.codes(samples, tolerance)
-  opened_leg_has_its_spans(leg, stored, tolerance)
   prove every span in stored.spans { span.is_sound() } by {
     coded_span_is_within_tolerance(span, samples, stored.template, tolerance)
   }
 
-  prove leg.size == samples.size
   prove every i, sample in samples { (Int(leg.angle_at(i)) - sample).abs() <= tolerance } by {
-    cover_has_every_sample(leg.spans, leg.size, i)
     if leg.spans.find_where(span => span.start <= i < span.start + span.duration) is some(index) {
-      span_has_its_samples(leg, index)
       coded_span_is_within_tolerance(stored.spans[index], samples, stored.template, tolerance)
     }
   }
@@ -127,10 +105,6 @@ pub proof fn coded_leg_is_small(leg: Leg, stored: StoredLeg, samples: [i16], tol
   claim every i, span in leg.spans { is_small(leg, i, span, samples, tolerance) } by {
     coded_span_is_within_tolerance(stored.spans[i], samples, stored.template, tolerance)
   }
-
-  unfold is_opened_from(leg, stored, tolerance)
-  unfold stored.codes(samples, tolerance)
-  opened_leg_has_its_spans(leg, stored, tolerance)
 }
 
 spec fn is_small(leg: Leg, index: Int, span: Span, samples: [i16], tolerance: u16) -> Bool {

@@ -32,12 +32,6 @@ spec fn add_up_to_roughness(sums: [i32; 16], values: [Int], order: Int, at: Int)
     and every k in 0..16 { 0 <= 16 * sums[k] <= 32_766 * at }
 }
 
-proof fn sums_start_at_zero(values: [Int], order: Int) {
-  claim add_up_to_roughness([0; 16], values, order, 0)
-
-  total_is_bounded([0; 16], 0, 16)
-}
-
 proof fn row_adds_its_roughness(
   sums: [i32; 16],
   before: Row,
@@ -56,8 +50,6 @@ proof fn row_adds_its_roughness(
 
   claim add_up_to_roughness(after, values, order, at + row_size)
 
-  unfold add_up_to_roughness(sums, values, order, at)
-  unfold add_up_to_roughness(after, values, order, at + row_size)
   row_has_the_differences(before, lanes, values, order, at)
   sizes = range_list(0, row_size).map(k => counted_size(changes, weights, k))
   prove every k in 0..row_size {
@@ -65,7 +57,6 @@ proof fn row_adds_its_roughness(
   }
 
   sizes_add_up(values, order, at, sizes, row_size)
-  prove every k in 0..16 { after[k] == sums[k] + sizes[2 * k] + sizes[2 * k + 1] }
   pairs_add_up(after, sums, sizes, 16)
 }
 
@@ -126,6 +117,4 @@ proof fn narrow_codes_have_narrow_widths(codes: [u16]) {
   claim hits_in(codes, codes.size) == 0 or hit_width(codes) <= 15
 
   total_is_bounded(codes, 65_535, codes.size)
-  unfold width_for(total, codes.size, 19) 5
-  unfold width_for(total - hits_in(codes, codes.size), hits_in(codes, codes.size), 19) 5
 }

@@ -15,7 +15,6 @@ proof fn load_is_a_word(bytes: [u8], size: Int, position: Int) {
   )
 
   low_bits.shifted_load_matches(bytes, position)
-  prove every i in 0..8 * size { bit_at(bytes[..size], i) == bit_at(bytes, i) }
 }
 
 proof fn shifts_add_up(word: u64, zeros: Int, width: Width) {
@@ -25,16 +24,9 @@ proof fn shifts_add_up(word: u64, zeros: Int, width: Width) {
     == (word >> (zeros + 1)) & low_bits.low_mask(width) by bits
 }
 
-proof fn large_codes_are_long(code: Size, width: Width, size: Int) {
-  require code < (size - width) << width
-  claim size >= width + 1 + if code > 65_535 { 65_536 >> width } else { 0 } by { cases width }
-}
-
 proof fn plain_corrections_are_their_codes(body: [u8], count: Int) {
   require body.size > 0, order_in(body) == 0
-  claim every i in 0..count { correction_in(body, i) == from_code(code_in(body, i)) } by {
-    unfold correction_in(body, i)
-  }
+  claim every i in 0..count { correction_in(body, i) == from_code(code_in(body, i)) }
 }
 
 // A body's bits, after its first byte.
@@ -56,8 +48,6 @@ proof fn load_has_the_unary_bits(bytes: [u8], size: Int, at: Int, k: Int) {
 
   mask_keeps_low_bytes(bytes.load_le32(at), max(at + 4 - size, 0), k)
   word_has_its_bytes_bits(bytes.load_le32(at), k)
-  prove u8.wrap(bytes.load_le32(at) >> (k / 8 * 8)) == bytes[at + k / 8] by { cases k / 8 }
-  prove Int(has_bit(bytes.load_le32(at), k)) == bit_at(bytes, 8 * at + k)
 }
 
 proof fn mask_keeps_low_bytes(word: u32, dropped: Int, k: Int) {
@@ -83,11 +73,9 @@ proof fn unary_codes_end_at_the_ones(body: [u8], end: Int) {
 
   if end == 0 { return }
   unary_codes_end_at_the_ones(body, end - 1)
-  prove value_at(unary_bits(body), end - 1) == bit_at(body, 7 + end)
   if bit_at(body, 7 + end) == 1 {
     position = dense_position(body, ones.size - 1)
     zeros_end_at_a_one(body, position, 7 + end - position)
-    unfold rice_at(body, position, 0)
   }
 }
 
@@ -123,12 +111,6 @@ proof fn sums_are_the_next_level(
   require before[row_size - 1] == wrapped(codes, level + 1, at - 1)
 
   claim is_wrapped_row(sums, codes, level + 1, at, count)
-
-  prove every k in 0..min(row_size, count - at) {
-    sums[k] == wrapped(codes, level + 1, at + k)
-  } by {
-    unfold wrapped(codes, level + 1, at + k)
-  }
 }
 
 spec fn is_small(codes: [u16], order: Int, i: Int, limit: Int) -> Bool {
@@ -146,18 +128,6 @@ proof fn small_sums_have_not_wrapped(codes: [u16], body: [u8], end: Int) {
 
   if end == 0 { return }
   small_sums_have_not_wrapped(codes, body, end - 1)
-  unfold correction_in(body, end - 1)
-  unfold correction_in(body, -1)
-  prove every level in 0..3 { wrapped(codes, level, -1) == 0 } by {
-    unfold wrapped(codes, level, -1)
-  }
-
-  unfold wrapped(codes, 0, end - 1)
-  unfold wrapped(codes, 1, end - 1)
-  unfold wrapped(codes, 2, end - 1)
-  unfold wrapped(codes, 2, end - 2)
-  prove wrapped(codes, 0, end - 1) == from_code(code_in(body, end - 1))
-  prove wrapped(codes, order, end - 1) == correction_in(body, end - 1) by { cases order }
 }
 
 spec fn narrow_angle(predicted: i16, steps: i16, tolerance: u16) -> i16 {
@@ -168,8 +138,4 @@ spec fn narrow_angle(predicted: i16, steps: i16, tolerance: u16) -> i16 {
 proof fn small_steps_have_not_wrapped(predicted: i16, steps: i16, tolerance: u16) {
   require Int(steps).abs() <= i16.max_value() / step_size(tolerance)
   claim narrow_angle(predicted, steps, tolerance) == angle_after(predicted, steps, tolerance)
-
-  prove -32_767 <= steps * step_size(tolerance) <= 32_767
-  prove steps == 0 or step_size(tolerance) <= 32_767
-  prove steps *% i16.wrap(step_size(tolerance)) == steps * step_size(tolerance)
 }

@@ -69,7 +69,6 @@ proof fn mean_is_found_by_bit_widths(total: Size, count: Size, limit: Width) {
   claim most - Int(total >> most < count) == width_for(total, count, limit)
 
   width = width_for(total, count, limit)
-  width_is_near_the_mean(total, count, limit)
   shift_compares_by_bit_widths(total, count, width)
   shift_compares_by_bit_widths(total, count, width + 1)
 }
@@ -101,9 +100,6 @@ proof fn code_gives_the_correction(sums: Sums, bytes: [u8], i: Int, count: Int) 
       and correction_in(bytes, i).abs() <= max_correction
       and code_in(bytes, i) < 1 << max_code_width
   }
-
-  unfold correction_in(bytes, i)
-  unfold has_corrections(bytes, count)
 }
 
 proof fn peek_is_a_word(word: u64, bytes: [u8], at: Size) {
@@ -118,10 +114,4 @@ proof fn peek_is_a_word(word: u64, bytes: [u8], at: Size) {
   } else {
     zeros < 32 and low_bits.bit_at(bytes, at + zeros) == 1
   }
-
-  unfold low_bits.is_buffer_at(word, bytes, at, 64 - (at & 7))
-  prove low_bits.word_matches(word, bytes, at, 0, 57)
-  prove if u32.wrap(word) == 0 { zeros == 32 } else { zeros < 32 and has_bit(word, zeros) } by bits
-  prove every k in 0..32 { k >= zeros or not has_bit(word, k) } by bits
-  prove every i in at..at + zeros { low_bits.bit_at(bytes, i) == Int(has_bit(word, i - at)) }
 }

@@ -1,9 +1,5 @@
 part of template
 
-pub proof fn times_are_inside_the_stride(duration: SpanSize) {
-  claim every i in 0..duration { 0 <= i * ((1 << 30) / duration) <= last_time }
-}
-
 spec fn time_at(sample: Int, step: u32) -> u32 {
   opaque
   u32((sample * step).floor_mod(1 << 32))
@@ -19,8 +15,6 @@ proof fn times_go_on(sample: Int, step: u32) {
 proof fn time_has_not_wrapped(sample: Int, duration: SpanSize, step: u32) {
   require 0 <= sample < duration, step == (1 << 30) / duration
   claim time_at(sample, step) == sample * ((1 << 30) / duration) <= last_time
-
-  times_are_inside_the_stride(duration)
 }
 
 spec fn in_turn(even: [u32; lanes], odd: [u32; lanes], k: Int) -> u32 {
@@ -58,19 +52,9 @@ proof fn narrow_lane_is_exact(template: Template, fit: NarrowFit, time: u32, k: 
     == prediction_at(template.list(), fit.original.list(), time)
 
   phase = phase_of(fit.original.list(), time)
-  prove phase == Int(time) / 128 + fit.lead(time) by {
-    unfold phase_of(fit.original.list(), time)
-    cases time >> 28
-  }
+  prove phase == Int(time) / 128 + fit.lead(time)
 
   narrow_shape_is_exact(template, phase, half)
-  gain_is_the_scale(shape, fit.original.scale(), fit.gains[k], fit.levels[k])
-  unfold prediction_at(template.list(), fit.original.list(), time)
-}
-
-proof fn gain_is_the_scale(shape: Int, scale: Int, gain: Int, level: Int) {
-  require gain == (scale - unit_scale) * 128
-  claim narrow_angle(shape, gain, level) == limited(level + (shape * scale + 128).floor_div(256))
 }
 
 proof fn narrow_shape_is_exact(template: Template, phase: Int, half: u32) {
@@ -84,11 +68,7 @@ proof fn narrow_shape_is_exact(template: Template, phase: Int, half: u32) {
   half_phase_has_both(half)
   (before, after) =
     (template.narrow_points[place % 2][place / 2], template.narrow_points[next % 2][next / 2])
-  prove before == point_of(template.list(), phase.floor_div(65_536))
   prove after == point_of(template.list(), phase.floor_div(65_536) + 1)
-  between_goes_either_way(before, after, part)
-  unfold shape_at(template.list(), phase)
-  cases place % 2
 }
 
 proof fn half_phase_has_both(half: u32) {
@@ -100,15 +80,6 @@ proof fn half_phase_has_both(half: u32) {
   claim Int(i16.wrap(half >> 16) -% (offset >> 15)).floor_mod(64) == (place + 1) % 128 / 2
 }
 
-proof fn between_goes_either_way(before: NarrowPoint, after: NarrowPoint, part: Int) {
-  spec exact = before + ((Int(after) - before) * part + 2048).floor_div(4096)
-
-  require 0 <= part < 4096
-
-  claim between(before, after, i16(8 * part)) == exact
-  claim between(after, before, i16(8 * part - 32_768)) == exact
-}
-
 proof fn fit_is_in_range(fit: Fit) {
   about fit.list()
   claim is_fit(fit.list())
@@ -118,17 +89,6 @@ proof fn short_fit_bytes(codes: [Int]) {
   require codes.size == 7, 0 <= codes[6] < 128 * 128, every k in 0..6 { 0 <= codes[k] < 128 }
   claim number_bytes(codes)
     == codes[..6] + if codes[6] < 128 { [codes[6]] } else { [128 + codes[6] % 128, codes[6] / 128] }
-
-  short_numbers_are_bytes(codes[..6])
-  unfold leb128.encoding(codes[6]) 2
-}
-
-proof fn short_numbers_are_bytes(numbers: [Int]) {
-  require every number in numbers { 0 <= number < 128 }
-  decreases numbers.size
-  claim number_bytes(numbers) == numbers
-
-  if numbers.size > 0 { short_numbers_are_bytes(numbers[..numbers.size - 1]) }
 }
 
 // Whether this is the fit in a word's bytes, and takes that many of them.
@@ -152,7 +112,6 @@ pub proof fn short_fit_is_the_bodys(body: [u8], word: u64, fit: Fit, size: Int) 
   require every k in 0..min(body.size, 8) { body[k] == byte_of(word, k) }
   claim has_fit(body) and fit_in(body) == fit.list() and fit_size(body) == size
 
-  unfold is_short_fit(word, fit, size)
   short_numbers(body, 0, 6)
   short_number(body, 6)
 }

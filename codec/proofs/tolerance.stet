@@ -8,27 +8,12 @@ proof fn multiplying_divides(divider: Divider, biased: u16) {
   claim high >> divider.shift == biased / step_size(divider.tolerance)
 
   (step, unit) = (step_size(divider.tolerance), Int(32_768) << divider.shift)
-  prove 0 <= divider.reciprocal * step - unit < unit / 32_768 by { cases divider.shift }
   product_is_near_the_quotient(biased, step, divider.reciprocal, unit)
-  shift_divides(Int(biased) * Int(divider.reciprocal), divider.shift, biased / step)
 }
 
 proof fn product_is_near_the_quotient(number: Int, step: Int, reciprocal: Int, unit: Int) {
   require 0 <= number < narrow_limit, step > 0, 0 <= reciprocal * step - unit < unit / 32_768
   claim number / step * unit <= number * reciprocal < (number / step + 1) * unit
-
-  (quotient, excess) = (number / step, reciprocal * step - unit)
-  prove 0 <= number * excess < unit
-  prove number * reciprocal * step == number * unit + number * excess
-  prove quotient * step * unit <= number * unit <= ((quotient + 1) * step - 1) * unit
-}
-
-proof fn shift_divides(product: Int, shift: Int, quotient: Int) {
-  spec unit = Int(32_768) << shift
-
-  require 0 <= shift <= 14, 0 <= product, quotient * unit <= product < (quotient + 1) * unit
-
-  claim ((2 * product) >> 16) >> shift == quotient by { cases shift }
 }
 
 proof fn bias_is_whole_steps(error: Int, step: Int, steps: Int) {

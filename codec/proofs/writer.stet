@@ -59,9 +59,6 @@ proof fn parts_join(parts: [Part], spans: [Span], samples: [i16], template: [i16
   if parts.size == 0 { return }
   (earlier, last) = (parts[..parts.size - 1], parts[parts.size - 1])
   parts_join(earlier, spans, samples, template, tolerance)
-  unfold last.is_nth(earlier.size, spans, samples, template, tolerance)
-  prove parts == earlier + [last]
-  prove joined(parts) == joined(earlier) + last.stored
   indexes_join(joined(earlier), last.stored)
 }
 
@@ -88,5 +85,4 @@ proof fn saving_is_the_difference(
   last = spans.size - 1
   saving_is_the_difference(fitted[..last], direct[..last], spans[..last], samples, tolerance)
   coded_span_is_within_tolerance(direct[last], samples, [], tolerance)
-  prove fitted == fitted[..last] + [fitted[last]] and direct == direct[..last] + [direct[last]]
 }

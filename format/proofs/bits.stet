@@ -1,29 +1,11 @@
 part of bits
 
-pub proof fn bits_split(bytes: [u8], at: Int, early: [Int], late: [Int]) {
-  claim has_bits(bytes, at, early + late)
-    == (has_bits(bytes, at, early) and has_bits(bytes, at + early.size, late))
-
-  prove every k in 0..early.size { (early + late)[k] == early[k] }
-  prove every k in 0..late.size { (early + late)[early.size + k] == late[k] }
-}
-
-pub proof fn same_bytes_have_same_bits(bytes: [u8], start: [u8], bits: [Int]) {
-  require has_bits(bytes, 0, bits), start.is_prefix_of(bytes), bits.size <= 8 * start.size
-  claim has_bits(start, 0, bits)
-
-  prove every k in 0..bits.size { bit_at(start, k) == bit_at(bytes, k) }
-}
-
 pub proof fn field_has_bit(word: u64, size: Int, k: Int) {
   require 0 <= k < size <= 64
   decreases k
   claim field(Int(word), size)[k] == Int(has_bit(word, k))
 
-  if k > 0 {
-    field_has_bit(word / 2, size - 1, k - 1)
-    prove has_bit(word / 2, k - 1) == has_bit(word, k) by bits
-  }
+  if k > 0 { field_has_bit(word / 2, size - 1, k - 1) }
 }
 
 pub proof fn fields_join(low: Int, low_size: Int, high: Int, high_size: Int) {
@@ -32,10 +14,7 @@ pub proof fn fields_join(low: Int, low_size: Int, high: Int, high_size: Int) {
   claim field(low + (high << low_size), low_size + high_size)
     == field(low, low_size) + field(high, high_size)
 
-  if low_size > 0 {
-    prove high << low_size == 2 * (high << (low_size - 1))
-    fields_join(low / 2, low_size - 1, high, high_size)
-  }
+  if low_size > 0 { fields_join(low / 2, low_size - 1, high, high_size) }
 }
 
 pub proof fn field_drops_high_bits(low: Int, size: Int, high: Int) {
@@ -43,10 +22,7 @@ pub proof fn field_drops_high_bits(low: Int, size: Int, high: Int) {
   decreases size
   claim field(low + (high << size), size) == field(low, size)
 
-  if size > 0 {
-    prove high << size == 2 * (high << (size - 1))
-    field_drops_high_bits(low / 2, size - 1, high)
-  }
+  if size > 0 { field_drops_high_bits(low / 2, size - 1, high) }
 }
 
 // A short Rice code can be written as one number.
@@ -58,11 +34,8 @@ pub proof fn rice_is_a_field(number: Int, width: Int) {
 
   claim rice(number, width) == field((2 * low + 1) << zeros, zeros + 1 + width)
 
-  unfold rice(number, width)
-  prove 0 <= low
   field_drops_high_bits(low, width, zeros)
   fields_join(0, zeros, 2 * low + 1, 1 + width)
-  prove field(2 * low + 1, 1 + width) == [1] + field(low, width)
 }
 
 // A long one can be written a few zeros at a time.
@@ -73,9 +46,7 @@ pub proof fn rice_starts_with_zeros(number: Int, width: Int, zeros: Int) {
 
   claim rest >= 0 and rice(number, width) == field(0, zeros) + rice(rest, width)
 
-  unfold rice(number, width)
-  unfold rice(rest, width)
-  prove rest >= 0 and rest >> width == (number >> width) - zeros by { cases width }
+  prove rest >= 0 and rest >> width == (number >> width) - zeros
   field_drops_high_bits(rest, width, zeros)
   fields_join(0, zeros, 0, rest >> width)
 }

@@ -20,14 +20,10 @@ pub proof fn coded_span_is_within_tolerance(
 
   (samples, predicted) = (span.part_of(leg), span.predicted(template))
   unfold span.codes(leg, template, tolerance)
-  unfold span.is_sound()
-  unfold is_direct_body(span.body, samples, tolerance)
-  unfold is_template_body(span.body, samples, template, tolerance)
   packing_reads_back(span.rest(), corrections_for(samples, predicted, tolerance))
   prove every i in 0..span.duration {
     (Int(span.angle(i, template, tolerance)) - leg[span.start + i]).abs() <= tolerance
   } by {
-    unfold span.angle(i, template, tolerance)
     steps_end_within_tolerance(samples[i], predicted[i], tolerance)
   }
 }

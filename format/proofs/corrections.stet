@@ -1,10 +1,5 @@
 part of corrections
 
-pub proof fn codes_are_small(values: [Int], order: Int) {
-  require are_corrections(values)
-  claim are_codes(codes_of(values, order))
-}
-
 pub proof fn total_is_bounded(codes: [Int], most: Int, end: Int) {
   require 0 <= end <= codes.size, every code in codes { 0 <= code <= most }
   decreases end
@@ -30,7 +25,6 @@ pub proof fn packing_is_small(values: [Int]) {
   require are_corrections(values)
   claim packed_size(values) <= 3 * values.size + 4
 
-  codes_are_small(values, order_for(values))
   layout_is_small(codes_of(values, order_for(values)), order_for(values))
 }
 
@@ -39,22 +33,13 @@ pub proof fn layout_is_small(codes: [Int], order: Int) {
   claim layout(codes, order).size <= 24 * codes.size + 32
 
   (count, hits, total) = (codes.size, hits_in(codes, codes.size), total_of(codes, codes.size))
-  unfold layout(codes, order)
   total_is_bounded(codes, 1 << 19, count)
   if hits == 0 { return }
   if 3 * hits >= count {
     dense_size(codes, dense_width(codes), count)
-    zeros_are_few(total, count, 19, dense_zeros(codes, dense_width(codes), count))
   } else {
     sparse_size(codes, hit_width(codes), gaps_width(codes), count)
     zeros_are_few(total - hits, hits, 19, hit_zeros(codes, hit_width(codes), count))
-    zeros_are_few(
-      count - hits,
-      hits + 1,
-      15,
-      gap_zeros(codes, gaps_width(codes), count)
-        + zero_count(gap_before(codes, count), gaps_width(codes)),
-    )
   }
 }
 
@@ -66,7 +51,6 @@ proof fn zeros_are_few(total: Int, count: Int, limit: Int, zeros: Int) {
   claim zeros + count * (1 + width) <= count * (3 + limit)
 
   width_is_near_the_mean(total, count, limit)
-  prove zeros <= 2 * count by { cases width }
 }
 
 // How many zeros start the Rice codes of each kind.

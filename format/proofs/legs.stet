@@ -11,11 +11,7 @@ pub proof fn entry_is_within_the_leg(bytes: [u8], i: Int) {
   claim samples_before(bytes, i) <= 1 << 56
   claim i == count or (has_entry(bytes, i) and index_number(bytes, 2 * i) <= 8 * 65_536 + 3)
 
-  unfold has_leg(bytes)
-  if i < count {
-    entry_is_within_the_leg(bytes, i + 1)
-    prove has_entry(bytes, i) and (i == 0 or has_entry(bytes, i - 1))
-  }
+  if i < count { entry_is_within_the_leg(bytes, i + 1) }
 }
 
 pub proof fn index_gains_an_entry(spans: [StoredSpan], span: StoredSpan, duration_before: Int) {
@@ -27,14 +23,6 @@ pub proof fn index_gains_an_entry(spans: [StoredSpan], span: StoredSpan, duratio
     == index_bytes(spans, duration_before)
       + leb128.encoding(first)
       + leb128.encoding(span.body.size)
-
-  before = index_numbers(spans, duration_before)
-  unfold index_bytes(spans + [span], duration_before)
-  unfold index_bytes(spans, duration_before)
-  prove (spans + [span])[..spans.size] == spans
-  prove index_numbers(spans + [span], duration_before) == before + [first] + [span.body.size]
-  numbers_join(before, [first])
-  numbers_join(before + [first], [span.body.size])
 }
 
 pub proof fn indexes_join(early: [StoredSpan], late: [StoredSpan]) {
@@ -50,10 +38,7 @@ proof fn index_numbers_join(early: [StoredSpan], late: [StoredSpan]) {
   claim index_numbers(early + late, 0)
     == index_numbers(early, 0) + index_numbers(late, duration_after(early, 0))
 
-  if late.size > 0 {
-    index_numbers_join(early, late[..late.size - 1])
-    prove (early + late)[..early.size + late.size - 1] == early + late[..late.size - 1]
-  }
+  if late.size > 0 { index_numbers_join(early, late[..late.size - 1]) }
 }
 
 // Whatever follows a leg's bytes, they're read as that leg.
@@ -63,18 +48,8 @@ pub proof fn leg_reads_back(bytes: [u8], leg: StoredLeg, samples: [i16], toleran
 
   (spans, count) = (leg.spans, leg.spans.size)
   (header, index) = (header_bytes(leg.template, count), index_bytes(spans, 0))
-  unfold leg.bytes()
-  unfold leg.codes(samples, tolerance)
-  bytes_split(bytes, 0, header + index, body_bytes(spans))
-  bytes_split(bytes, 0, header, index)
   header_reads_back(bytes, leg.template, count)
   spans_read_back(bytes, spans, header.size + index.size)
-  prove every i in 0..count { span_in(bytes, i) == spans[i] and has_entry(bytes, i) } by {
-    prove is_read_back(bytes, i, spans[i], header.size + index.size)
-  }
-
-  prove leg_in(bytes).spans == spans
-  unfold has_leg(bytes)
 }
 
 proof fn header_reads_back(bytes: [u8], template: [i16], count: Int) {
@@ -83,14 +58,6 @@ proof fn header_reads_back(bytes: [u8], template: [i16], count: Int) {
   claim number_end(bytes, 0) > 0, number_at(bytes, 0) == Int(template.size > 0)
   claim template_in(bytes) == template, span_count(bytes) == count
   claim count_start(bytes) < index_start(bytes) == header_bytes(template, count).size
-
-  (flag, points) = (leb128.encoding(Int(template.size > 0)), template_to_bytes(template))
-  unfold header_bytes(template, count)
-  bytes_split(bytes, 0, flag + points, leb128.encoding(count))
-  bytes_split(bytes, 0, flag, points)
-  number_reads_back(bytes, 0, Int(template.size > 0))
-  number_reads_back(bytes, flag.size + points.size, count)
-  prove every k in 0..points.size { bytes[flag.size + k] == points[k] }
 }
 
 spec fn is_read_back(bytes: [u8], i: Int, span: StoredSpan, bodies: Int) -> Bool {
@@ -120,7 +87,6 @@ proof fn spans_read_back(bytes: [u8], spans: [StoredSpan], bodies: Int) {
   if spans.size == 0 { return }
   (i, earlier, span) = (spans.size - 1, spans[..spans.size - 1], spans[spans.size - 1])
   (first, before) = (first_number(span, duration_after(earlier, 0)), index_bytes(earlier, 0))
-  prove spans == earlier + [span]
   index_gains_an_entry(earlier, span, 0)
   bytes_split(
     bytes,
@@ -128,10 +94,7 @@ proof fn spans_read_back(bytes: [u8], spans: [StoredSpan], bodies: Int) {
     before + leb128.encoding(first),
     leb128.encoding(span.body.size),
   )
-  bytes_split(bytes, index_start(bytes), before, leb128.encoding(first))
-  bytes_split(bytes, bodies, body_bytes(earlier), span.body)
   spans_read_back(bytes, earlier, bodies)
   number_reads_back(bytes, entry_start(bytes, i), first)
-  number_reads_back(bytes, numbers_end(bytes, index_start(bytes), 2 * i + 1), span.body.size)
   prove is_read_back(bytes, i, span, bodies)
 }

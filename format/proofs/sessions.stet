@@ -18,15 +18,8 @@ pub proof fn session_reads_back(
   claim is_session(contents), rate_in(contents) == rate, tolerance_in(contents) == tolerance
   claim leg_count(contents) == stored.size, every i, leg in stored { nth_leg(contents, i) == leg }
 
-  bytes_split(
-    contents,
-    0,
-    number_bytes([rate, tolerance, stored.size]),
-    joined_legs(stored, stored.size),
-  )
   numbers_read_back(contents, 0, [rate, tolerance, stored.size])
   legs_read_back(contents, stored, recorded, tolerance, stored.size)
-  unfold is_session(contents)
 }
 
 proof fn legs_read_back(
@@ -46,9 +39,7 @@ proof fn legs_read_back(
 
   if end == 0 { return }
   (leg, start) = (stored[end - 1], leg_start(contents, end - 1))
-  bytes_split(contents, leg_start(contents, 0), joined_legs(stored, end - 1), leg.bytes())
   legs_read_back(contents, stored, recorded, tolerance, end - 1)
   leg_reads_back(rest_of(contents, start), leg, recorded[end - 1], tolerance)
-  unfold leg_bytes(contents, end - 1)
   leg_reads_back(leg_bytes(contents, end - 1), leg, recorded[end - 1], tolerance)
 }

@@ -7,11 +7,8 @@ pub proof fn packing_reads_back(bytes: [u8], values: [Int]) {
 
   (order, count) = (order_for(values), values.size)
   codes = codes_of(values, order)
-  codes_are_small(values, order)
   if hits_in(codes, count) == 0 {
-    prove bytes.size == 0 by { unfold layout(codes, order) }
     no_hits_mean_no_corrections(values, order, count)
-    no_bytes_mean_no_corrections(bytes, count)
   } else {
     if 3 * hits_in(codes, count) >= count {
       dense_layout_reads_back(bytes, codes, order)
@@ -21,16 +18,12 @@ pub proof fn packing_reads_back(bytes: [u8], values: [Int]) {
 
     sums_undo_differences(bytes, values, count)
   }
-
-  unfold has_corrections(bytes, count)
 }
 
 pub proof fn no_bytes_mean_no_corrections(bytes: [u8], count: Int) {
   require bytes.size == 0
   claim every i in 0..count { correction_in(bytes, i) == 0 }
   claim has_corrections(bytes, count)
-
-  prove every i in 0..count { correction_in(bytes, i) == 0 } by { unfold correction_in(bytes, i) }
 }
 
 proof fn no_hits_mean_no_corrections(values: [Int], order: Int, end: Int) {
@@ -47,12 +40,7 @@ proof fn sums_undo_differences(bytes: [u8], values: [Int], end: Int) {
   decreases end
   claim every i in 0..end { correction_in(bytes, i) == values[i] }
 
-  if end > 0 {
-    sums_undo_differences(bytes, values, end - 1)
-    unfold correction_in(bytes, end - 1)
-    unfold correction_in(bytes, -1)
-    prove code_in(bytes, end - 1) == codes_of(values, order_in(bytes))[end - 1]
-  }
+  if end > 0 { sums_undo_differences(bytes, values, end - 1) }
 }
 
 proof fn dense_layout_reads_back(bytes: [u8], codes: [Int], order: Int) {
@@ -63,11 +51,8 @@ proof fn dense_layout_reads_back(bytes: [u8], codes: [Int], order: Int) {
   claim every i in 0..codes.size { code_in(bytes, i) == codes[i] }
 
   header = order + 4 * dense_width(codes)
-  unfold layout(codes, order)
-  bits_split(bytes, 0, field(header, 8), dense_bits(codes, dense_width(codes), codes.size))
   field_reads_back(bytes, 0, header, 8)
   low_bits.byte_is_number(bytes, 0)
-  prove bytes[0] == header and width_in(bytes) == dense_width(codes)
   dense_codes_read_back(bytes, codes, codes.size)
 }
 
@@ -82,7 +67,6 @@ proof fn dense_codes_read_back(bytes: [u8], codes: [Int], end: Int) {
   claim every i in 0..end { code_in(bytes, i) == codes[i] }
 
   if end == 0 { return }
-  bits_split(bytes, 8, dense_bits(codes, width, end - 1), rice(codes[end - 1], width))
   dense_codes_read_back(bytes, codes, end - 1)
   rice_reads_back(bytes, dense_position(bytes, end - 1), codes[end - 1], width)
 }
@@ -96,11 +80,7 @@ proof fn sparse_layout_reads_back(bytes: [u8], codes: [Int], order: Int) {
 
   (width, gap_width, count) = (hit_width(codes), gaps_width(codes), codes.size)
   header = order + 4 * width + 128 + 256 * gap_width
-  rest = sparse_bits(codes, width, gap_width, count) + rice(gap_before(codes, count), gap_width)
-  prove layout(codes, order) == field(header, 12) + rest by { unfold layout(codes, order) }
-  bits_split(bytes, 0, field(header, 12), rest)
   sparse_header_reads_back(bytes, header)
-  prove order_in(bytes) == order and width_in(bytes) == width and gap_width_in(bytes) == gap_width
   sparse_codes_read_back(bytes, codes, count, gap_before(codes, count))
 }
 
@@ -108,11 +88,7 @@ proof fn sparse_header_reads_back(bytes: [u8], header: Int) {
   require 0 <= header < 4096, bytes.size >= 2, has_bits(bytes, 0, field(header, 12))
   claim bytes[0] == header % 256 and bytes[1] % 16 == header / 256
 
-  field_reads_back(bytes, 0, header, 12)
-  low_bits.number_splits(bytes, 0, 8, 4)
-  low_bits.number_splits(bytes, 8, 4, 4)
   low_bits.byte_is_number(bytes, 0)
-  low_bits.byte_is_number(bytes, 1)
 }
 
 // The last gap may go on past `end`.
@@ -129,7 +105,6 @@ proof fn sparse_codes_read_back(bytes: [u8], codes: [Int], end: Int, gap: Int) {
     == Gap { next_hit: end - gap_before(codes, end) + gap, end: 12 + all.size }
   claim every i in 0..end { code_in(bytes, i) == codes[i] }
 
-  bits_split(bytes, 12, sparse_bits(codes, width, gap_width, end), rice(gap, gap_width))
   rice_reads_back(bytes, 12 + sparse_bits(codes, width, gap_width, end).size, gap, gap_width)
   if end == 0 { return }
   if codes[end - 1] == 0 {
@@ -137,7 +112,6 @@ proof fn sparse_codes_read_back(bytes: [u8], codes: [Int], end: Int, gap: Int) {
   } else {
     before =
       sparse_bits(codes, width, gap_width, end - 1) + rice(gap_before(codes, end - 1), gap_width)
-    bits_split(bytes, 12, before, rice(codes[end - 1] - 1, width))
     sparse_codes_read_back(bytes, codes, end - 1, gap_before(codes, end - 1))
     rice_reads_back(bytes, 12 + before.size, codes[end - 1] - 1, width)
   }
@@ -149,19 +123,8 @@ proof fn rice_reads_back(bytes: [u8], at: Int, number: Int, width: Int) {
   claim rice_end(bytes, at, width) == at + rice(number, width).size
 
   zeros = number >> width
-  unfold rice(number, width)
-  unfold rice_at(bytes, at, width)
-  bits_split(bytes, at, field(0, zeros) + [1], field(number, width))
-  bits_split(bytes, at, field(0, zeros), [1])
-  one_bit_reads_back(bytes, at + zeros, 1)
   zeros_read_back(bytes, at, zeros)
   field_reads_back(bytes, at + zeros + 1, number, width)
-  cases width
-}
-
-proof fn one_bit_reads_back(bytes: [u8], at: Int, bit: Int) {
-  require has_bits(bytes, at, [bit])
-  claim bit_at(bytes, at) == bit
 }
 
 proof fn zeros_read_back(bytes: [u8], at: Int, zeros: Int) {
@@ -169,10 +132,7 @@ proof fn zeros_read_back(bytes: [u8], at: Int, zeros: Int) {
   decreases zeros
   claim zeros_at(bytes, at) == zeros
 
-  unfold zeros_at(bytes, at)
   if zeros == 0 { return }
-  bits_split(bytes, at, [0], field(0, zeros - 1))
-  one_bit_reads_back(bytes, at, 0)
   zeros_read_back(bytes, at + 1, zeros - 1)
 }
 
@@ -182,10 +142,7 @@ proof fn field_reads_back(bytes: [u8], at: Int, number: Int, size: Int) {
   claim low_bits.number_at(bytes, at, size) == number % (1 << size)
 
   if size == 0 { return }
-  bits_split(bytes, at, [number % 2], field(number / 2, size - 1))
-  one_bit_reads_back(bytes, at, number % 2)
   field_reads_back(bytes, at + 1, number / 2, size - 1)
-  cases size
 }
 
 pub proof fn zeros_end_at_a_one(bytes: [u8], at: Int, zeros: Int) {
@@ -194,7 +151,6 @@ pub proof fn zeros_end_at_a_one(bytes: [u8], at: Int, zeros: Int) {
   claim zeros_at(bytes, at) >= min(zeros, 8 * bytes.size - at)
   claim if bit_at(bytes, at + zeros) == 1 { zeros_at(bytes, at) == zeros }
 
-  unfold zeros_at(bytes, at)
   if zeros > 0 { zeros_end_at_a_one(bytes, at + 1, zeros - 1) }
 }
 
@@ -236,17 +192,6 @@ pub proof fn rice_is_in_word(word: u64, bytes: [u8], at: Int, size: Int, width: 
   claim low_bits.number_at(bytes, at + zeros + 1, width)
     == (word >> (zeros + 1)) & low_bits.low_mask(width)
 
-  unfold is_word_at(word, bytes, at, size)
-  prove has_bit(word, zeros) by bits
-  prove every k in 0..64 { k >= zeros or not has_bit(word, k) } by bits
-  prove every i in at..at + zeros { bit_at(bytes, i) == Int(has_bit(word, i - at)) }
   zeros_end_at_a_one(bytes, at, zeros)
   low_bits.field_is_number(word, bytes, at, zeros + 1, width)
-}
-
-pub proof fn shift_moves_the_word(word: u64, bytes: [u8], at: Int, size: Int, shift: Int) {
-  require is_word_at(word, bytes, at, size), 0 <= shift < 64
-  claim is_word_at(word >> shift, bytes, at + shift, size - shift)
-
-  low_bits.right_shift_matches(word, bytes, at, min(size, 8 * bytes.size - at), shift)
 }

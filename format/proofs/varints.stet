@@ -14,8 +14,6 @@ pub proof fn number_reads_back(bytes: [u8], at: Int, number: Int) {
   require 0 <= number <= 1 << 56, has_bytes(bytes, at, leb128.encoding(number))
   claim number_at(bytes, at) == number
     and number_end(bytes, at) == at + leb128.encoding(number).size
-
-  leb128.reads_back(bytes[at..], u64(number))
 }
 
 pub proof fn numbers_read_back(bytes: [u8], at: Int, numbers: [Int]) {
@@ -29,9 +27,7 @@ pub proof fn numbers_read_back(bytes: [u8], at: Int, numbers: [Int]) {
 
   if numbers.last() is some(last) {
     before = numbers[..numbers.size - 1]
-    bytes_split(bytes, at, number_bytes(before), leb128.encoding(last))
     numbers_read_back(bytes, at, before)
-    number_reads_back(bytes, at + number_bytes(before).size, last)
   }
 }
 
@@ -39,10 +35,7 @@ pub proof fn numbers_join(early: [Int], late: [Int]) {
   decreases late.size
   claim number_bytes(early + late) == number_bytes(early) + number_bytes(late)
 
-  if late.size > 0 {
-    numbers_join(early, late[..late.size - 1])
-    prove (early + late)[..early.size + late.size - 1] == early + late[..late.size - 1]
-  }
+  if late.size > 0 { numbers_join(early, late[..late.size - 1]) }
 }
 
 pub proof fn short_number(bytes: [u8], at: Int) {
@@ -54,11 +47,6 @@ pub proof fn short_number(bytes: [u8], at: Int) {
   claim if bytes[at] >= 128 and bytes.get(at + 1) is some(high) and high < 128 {
     number_at(bytes, at) == bytes[at] - 128 + 128 * high and number_end(bytes, at) == at + 2
   }
-
-  unfold number_at(bytes, at)
-  unfold number_end(bytes, at)
-  unfold leb128.end(bytes[at..], 0) 2
-  unfold leb128.value(bytes[at..], 2) 3
 }
 
 pub proof fn short_numbers(bytes: [u8], at: Int, count: Int) {
@@ -69,8 +57,5 @@ pub proof fn short_numbers(bytes: [u8], at: Int, count: Int) {
     has_nth_number(bytes, at, n) and nth_number(bytes, at, n) == bytes[at + n]
   }
 
-  if count > 0 {
-    short_numbers(bytes, at, count - 1)
-    short_number(bytes, at + count - 1)
-  }
+  if count > 0 { short_numbers(bytes, at, count - 1) }
 }
