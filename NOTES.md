@@ -21,3 +21,4 @@
 - Legs start at the same moment, and may have different lengths or be empty.
 - A stride that's coded directly is still a stride, and counts in the timing. A tie in size goes to direct coding.
 - A leg's template is stored only if it saves more than its own 258 bytes, so a short clip may have none.
+- A reader ignores the padding bits at the end of a body, and accepts any order, layout and widths, even if the encoder wouldn't have chosen them.

@@ -58,16 +58,26 @@ bench/archive.stet encodes, opens, compares and plays 200 such recordings of noi
 Most spans are worked on in 16-bit vector lanes. One with errors or a tolerance of over about 80° takes slower code, which gives the same bytes.
 
 ## What's proved
-- Whatever was predicted for a sample, its correction brings it within tolerance. So does one that's found in 16 bits, if the error is in their range. That the encoder keeps to that range, and that the file gives back the same predictions and corrections, is only tested.
-- The strides and stretches that the encoder finds lie end to end and cover the leg exactly once, and so do those of any leg that opens. That they're the same ones is only tested.
-- No bytes can make `open`, `play` or `samples` crash or loop forever, short of running out of memory. If they succeed, `play` reports and `samples` returns the right number of samples.
-- The check on a stride that's been written against the template keeps those bytes only if they're fewer than the size that it's given, which is the direct size or a lower bound on it. Working out those two, and recording the choice, are only tested.
-- In each pair from `pair_strides`, both are strides, and the other starts during the reference. That no pair is missed is only tested.
+For any legs and options, proved.stet follows the real calls from `encode` through `open` to what comes back, including the vector code:
+- The file opens, with the same rate, tolerance and count of legs.
+- Every sample comes back within tolerance, from `samples` or from `play` at any point, and neither fails.
+- A leg's strides and stretches cover each of its samples exactly once.
+- A stride that uses the template has a smaller body than its direct coding, and every other span's body has exactly the direct size.
+- Changing the tolerance doesn't change any span's start or duration, or whether it's a stride.
+
+These are claimed on the functions themselves:
+- `encode`, `open`, `play`, `samples`, `pair_strides` and `compare` never crash or loop forever, on any samples or bytes, short of running out of memory. `stet add` still counts about 100 "unproved guards". Those tests stay in the built code, and these claims prove that they never fail in those calls.
+- A leg has a template only if that saves more than its own 258 bytes.
+- `open` accepts every file that follows the format, and none whose signature, version or checksum is wrong.
+- For any leg that opens, `play` fails just if a span that it's asked for breaks the format. Otherwise it gives the format's angles, so a moment has the same one wherever you start, and it leaves the rest of the buffer alone.
+- `pair_strides` gives just the pairs that a full search would. `compare` has their count and their mean durations, and is none just if there are no pairs.
+
+To the proofs, "the format" and "the direct size" are the spec functions in format/, which restate FORMAT.md and call none of the package's code. Each folder's proofs/ has its lemmas. The proofs trust the compiler, and the claims of Stet's own libraries.
 
 ## What's only tested
-- The whole round trip, on generated samples and walks, and on an eight-hour session. A slow reader written from FORMAT.md has to play the same samples, and works out each stride's direct size for itself.
-- That the files are byte for byte those of the plain encoder in tests/plain_encoder, and that the quick reader of a span agrees with the slow one, even on damaged bytes.
-- That playing from any point gives the same samples, and that the timing is the same at any tolerance.
-- That a file which is cut short or has a bit flipped is refused.
-- Where strides are found, how well the template fits, and the averages in `compare`.
-- That `encode` doesn't crash. Some of its indexes and sums are checked as it runs.
+- That format/ says what FORMAT.md does. A slow reader written from FORMAT.md has to play the same samples, and works out each stride's direct size for itself.
+- Where strides are found, how well the template fits, and so how small a file is. An encoder that found no strides would pass every proof.
+- That the files are byte for byte those of the plain encoder in tests/plain_encoder, and those of earlier versions.
+- The `phase` and `steadiness` from `compare`, and a pair's `lag()` and `phase()`.
+- That cutting a file short or flipping a bit spoils its checksum, and that `open` refuses a bad rate or leftover bytes behind a good checksum. A file that's been changed and given a new checksum may play other samples.
+- That ordinary spans take the quick code, and that the built package's vector instructions give the same answers, on an eight-hour session, 1,000 odd ones and 20,000 damaged files.
