@@ -27,6 +27,14 @@ test "legs that take turns to be just ahead are in step" {
   expect min(timing.phase, 1.0 - timing.phase) < 0.002 and timing.steadiness > 0.99
 }
 
+test "legs that take turns to be just ahead have the same mean duration" {
+  even = stored(cycles([100].repeat(42)), options)
+  uneven = stored(cycles([98] + [104, 96].repeat(20) + [102]), options)
+  for timing in [compared(uneven, even), compared(even, uneven)] {
+    expect timing.reference_duration == 100.0 and timing.other_duration == 100.0
+  }
+}
+
 test "legs with different rhythms aren't steady" {
   slow = stored(cycles([100].repeat(42)), options)
   timing = compared(slow, stored(cycles([70].repeat(60)), options))
