@@ -7,7 +7,7 @@ import ./codec/leg {
 import ./codec/span { cover_has_every_sample }
 import ./format/body { direct_size_of }
 import ./format/sessions { contents_of, nth_leg }
-import ./strides { Leg, Options, Session, encode, open }
+import ./strides { Comparison, Leg, Options, Session, compare, encode, open }
 
 pub fn a_file_opens_as_it_was_recorded(legs: [List<i16>], options: Options) -> Session {
   claim succeeds and result.legs.size == legs.size
@@ -101,6 +101,14 @@ pub fn timing_ignores_the_tolerance(
   proof opened_leg_has_its_spans(first, nth_leg(contents_of(bytes), n), options.tolerance)
   proof opened_leg_has_its_spans(second, nth_leg(contents_of(other_bytes), n), tolerance)
   (first, second)
+}
+
+pub fn a_leg_is_no_slower_as_the_reference(a: Leg, b: Leg) -> (Comparison?, Comparison?) {
+  claim if result.0 is some(from_a) and result.1 is some(from_b) {
+    identical(from_a.reference_duration, from_b.other_duration)
+  }
+
+  (compare(a, b), compare(b, a))
 }
 
 fn reopened(legs: [List<i16>], options: Options, n: Size) -> Leg {

@@ -1,3 +1,4 @@
+import random
 import strides { Comparison, Leg, Options }
 import ../demo/treadmill { Walk, record }
 import ./helpers { cycles, sealed, stored }
@@ -33,6 +34,28 @@ test "legs that take turns to be just ahead have the same mean duration" {
   for timing in [compared(uneven, even), compared(even, uneven)] {
     expect timing.reference_duration == 100.0 and timing.other_duration == 100.0
   }
+}
+
+// Each rise is up to 3 samples from its place in a steady beat.
+fn jittery_leg(edit rng: random.Rng, beat: Int, lag: Int) -> Leg {
+  rises = [0] + List.filled_by(101, i => (i + 1) * beat + lag + rng.below(7) - 3)
+  stored(cycles(List.filled_by(101, i => rises[i + 1] - rises[i])), options)
+}
+
+test "legs that keep to one beat have its duration and their own phase" (seed: u32) {
+  var rng = random.new(seed)
+  beat = 60 + rng.below(60)
+  lag = each(0, rng.below(beat))
+  timing = compared(jittery_leg(edit rng, beat, 0), jittery_leg(edit rng, beat, lag))
+
+  // Only the jitter of the first and last rises is left in a mean.
+  for mean in [timing.reference_duration, timing.other_duration] {
+    expect (mean - F64(beat)).abs() < 6.0 / 95.0
+  }
+
+  error = timing.phase - F64(lag) / F64(beat)
+  expect 0.0 <= timing.phase < 1.0 and (error - error.round()).abs() < 0.025
+  expect 0.9 < timing.steadiness < 1.0
 }
 
 test "legs with different rhythms aren't steady" {
