@@ -34,7 +34,7 @@ fn main() {
 | `leg.spans` | Each stride and stretch, with its `start` and `duration` in samples, and its `kind` |
 | `leg.play(start, edit out)` | Fills a buffer from any point, and returns how many samples it wrote |
 | `leg.samples()` | Unpacks the whole leg. A small file can hold a great many, so look at `leg.size` first if you don't trust it |
-| `compare(reference, other)` | Gives two legs' mean stride durations, how far one is behind, and how steady that is |
+| `compare(reference, other)` | Gives two legs' mean stride durations while both are striding, how far one is behind, and how steady that is |
 | `pair_strides(reference, other)` | Gives the same stride by stride, with each pair's `lag()` and `phase()` |
 
 `open`, `play` and `samples` fail with `Damaged`, and after `play` fails, nothing in its buffer can be trusted. By default a stride lasts from 0.3 to 4 seconds and swings through at least 500 units. If yours differ, or your unit isn't a hundredth of a degree, set `shortest_stride`, `longest_stride` and `smallest_swing` in the options.
@@ -53,7 +53,7 @@ These are from bench/main.stet, for four hours of four legs at 100 samples a sec
 
 The dog is made up, with 0.12° of sensor noise, and no real recording has been tried. The template helps most when the tolerance is well above the noise.
 
-bench/archive.stet encodes, opens, compares and plays 200 such recordings of noisier dogs. It takes about 2.5 seconds there, or 4.5 without AVX-512. Comparing two legs takes 0.1 ms, and playing a second from a scattered point takes half a microsecond.
+bench/archive.stet encodes, opens, compares and plays 200 such recordings of noisier dogs. It takes about 2.5 seconds there, or 4.5 without AVX-512. Comparing two legs takes 0.3 ms, and playing a second from a scattered point takes half a microsecond.
 
 Most spans are worked on in 16-bit vector lanes. One with errors or a tolerance of over about 80° takes slower code, which gives the same bytes.
 
@@ -70,7 +70,8 @@ These are claimed on the functions themselves:
 - A leg has a template only if that saves more than its own 258 bytes.
 - `open` accepts every file that follows the format, and none whose signature, version or checksum is wrong.
 - For any leg that opens, `play` fails just if a span that it's asked for breaks the format. Otherwise it gives the format's angles, so a moment has the same one wherever you start, and it leaves the rest of the buffer alone.
-- `pair_strides` gives just the pairs that a full search would. `compare` has their count and their mean durations, and is none just if there are no pairs.
+- `pair_strides` gives just the pairs that a full search would. `compare` has their count, and is none just if there are no pairs.
+- A mean duration from `compare` counts each of the leg's strides that overlaps one of the other leg's, once. So it's the same whichever leg is the reference.
 
 To the proofs, "the format" and "the direct size" are the spec functions in format/, which restate FORMAT.md and call none of the package's code. Each folder's proofs/ has its lemmas. The proofs trust the compiler, and the claims of Stet's own libraries.
 

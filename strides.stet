@@ -172,9 +172,9 @@ pub fn pair_strides(reference: Leg, other: Leg) -> List<StridePair> {
   pair_spans(reference.spans, other.spans)
 }
 
-// Sums up those pairs, or returns none if the legs never stride at the same time.
+// Sums up the two legs' timing, or returns none if they have no such pairs.
 pub fn compare(reference: Leg, other: Leg) -> Comparison? {
-  claim sums_up(result, all_pairs(reference.spans, other.spans))
+  claim sums_up(result, reference.spans, other.spans)
   claim never panics
   claim terminates
 

@@ -1,7 +1,7 @@
 // Compares two legs' stride timing. It's given only their spans, so it can't unpack a sample.
 
 import math { tau }
-import ../codec/span { Span, are_in_order, max_duration }
+import ../codec/span { Span, are_in_order }
 
 // A stride of the other leg, and the reference leg's stride during which it starts.
 pub data StridePair { reference: Span, other: Span }
@@ -15,7 +15,7 @@ pub fn StridePair.phase(self) -> F64 { F64(@lag()) / F64(@reference.duration) }
 pub data Comparison {
   pair_count: Size,
 
-  // The mean durations of the paired strides, in samples.
+  // The mean duration in samples of each leg's strides that overlap a stride of the other leg.
   reference_duration: F64,
   other_duration: F64,
 
@@ -89,34 +89,83 @@ type Direction { lag: Int = 0, duration: Int = 0, x: F64 = 0.0, y: F64 = 0.0 }
 // A walk has only a few hundred lags and durations, so most sines needn't be worked out again.
 const remembered = 1024
 
-// Whether the count and the mean durations are those of these pairs.
-pub spec fn sums_up(comparison: Comparison?, pairs: [StridePair]) -> Bool {
-  summary = comparison else return pairs.size == 0
-  summary.pair_count == pairs.size
-    and pairs.size > 0
-    and is_mean(summary.reference_duration, pairs.sum(each => each.reference.duration), pairs.size)
-    and is_mean(summary.other_duration, pairs.sum(each => each.other.duration), pairs.size)
+// Whether the count and the mean durations are those of these legs.
+pub spec fn sums_up(comparison: Comparison?, references: [Span], others: [Span]) -> Bool {
+  summary = comparison else return all_pairs(references, others).size == 0
+  0 < summary.pair_count == all_pairs(references, others).size
+    and is_mean_duration(summary.reference_duration, strides_beside(references, others))
+    and is_mean_duration(summary.other_duration, strides_beside(others, references))
 }
 
-spec fn is_mean(mean: F64, total: Int, count: Int) -> Bool {
-  0 <= total <= 1 << 64 and 0 <= count < 1 << 63 and identical(mean, F64(i128(total)) / F64(count))
+spec fn strides_beside(spans: [Span], partners: [Span]) -> [Span] {
+  spans.filter(span => is_beside(span, partners))
+}
+
+// Whether it's a stride that overlaps one of the partners' strides.
+spec fn is_beside(span: Span, partners: [Span]) -> Bool {
+  span.kind is not :stretch and any partner in partners {
+    partner.kind is not :stretch
+      and partner.start < span.start + span.duration
+      and span.start < partner.start + partner.duration
+  }
+}
+
+spec fn is_mean_duration(mean: F64, strides: [Span]) -> Bool {
+  total = strides.sum(stride => stride.duration)
+  0 <= total < 1 << 63
+    and strides.size < 1 << 63
+    and identical(mean, F64(total) / F64(strides.size))
+}
+
+// A mean over the pairs would be too high, since a long stride has more of them than a short one.
+fn mean_duration(spans: [Span], partners: [Span]) -> F64 {
+  proved require are_in_order(spans), are_in_order(partners)
+  claim is_mean_duration(result, strides_beside(spans, partners))
+
+  var count: Size = 0, total = 0, at: Size = 0
+  for done, span in spans {
+    spec counted = strides_beside(spans[..done], partners)
+
+    invariant count == counted.size, count <= done, total == counted.sum(stride => stride.duration)
+    invariant 0 <= total <= if done == 0 { 0 } else { spans[done - 1].end() }
+    invariant if done < spans.size { have_ended(partners[..at], spans[done].start) }
+
+    if find_partner(partners, edit at, span) {
+      count += 1
+      total += span.duration
+    }
+  }
+
+  F64(total) / F64(count)
+}
+
+// Moves `at` to the first of the partners' strides that hasn't ended when the span starts.
+inline fn find_partner(partners: [Span], edit at: Size, span: Span) -> Bool {
+  proved require are_in_order(partners), at <= partners.size, have_ended(partners[..at], span.start)
+  claim at <= partners.size and have_ended(partners[..at], span.start)
+  claim result == is_beside(span, partners)
+
+  while at < partners.size and (partners[at].end() <= span.start or not partners[at].is_stride()) {
+    at += 1
+  }
+
+  span.is_stride() and at < partners.size and partners[at].start < span.end()
+}
+
+spec fn have_ended(spans: [Span], time: Int) -> Bool {
+  every span in spans { span.kind is :stretch or span.end() <= time }
 }
 
 // Sums up the pairs that `pair_spans` would return. Without `simd`, its loop reloads the sines'
 // constants for every pair, and takes about 40% longer.
 pub simd fn summarize(references: [Span], others: [Span]) -> Comparison? {
   proved require are_in_order(references), are_in_order(others)
-  claim sums_up(result, all_pairs(references, others))
+  claim sums_up(result, references, others)
 
   var directions = [Direction {}; remembered], x = 0.0, y = 0.0
-  var pair_count: Size = 0, reference_total: i128 = 0, other_total = 0, at: Size = 0
+  var pair_count: Size = 0, at: Size = 0
   for done, other in others {
-    spec pairs = all_pairs(references, others[..done])
-
-    invariant pair_count == pairs.size, pair_count <= done, reference_total <= max_duration * done
-    invariant reference_total == pairs.sum(each => each.reference.duration)
-    invariant other_total == pairs.sum(each => each.other.duration)
-    invariant other_total <= if done == 0 { 0 } else { others[done - 1].end() }
+    invariant pair_count == all_pairs(references, others[..done]).size, pair_count <= done
     invariant if at > 0 and done < others.size { references[at - 1].end() <= others[done].start }
 
     pair = find_pair(references, edit at, other) else continue
@@ -130,8 +179,6 @@ pub simd fn summarize(references: [Span], others: [Span]) -> Comparison? {
     x += direction.x
     y += direction.y
     pair_count += 1
-    reference_total += duration
-    other_total += pair.other.duration
   }
 
   if pair_count == 0 { return none }
@@ -139,8 +186,8 @@ pub simd fn summarize(references: [Span], others: [Span]) -> Comparison? {
   turns = y.atan2(x) / tau + 1.0
   Comparison {
     pair_count,
-    reference_duration: F64(reference_total) / count,
-    other_duration: F64(other_total) / count,
+    reference_duration: mean_duration(references, others),
+    other_duration: mean_duration(others, references),
     phase: turns - turns.floor(),
     steadiness: min(x.hypot(y) / count, 1.0),
   }

@@ -1,7 +1,18 @@
 import random
 import ../codec/span { Kind }
 
-fn plain_summary(pairs: [StridePair]) -> Comparison? {
+fn plain_mean(spans: [Span], partners: [Span]) -> F64 {
+  counted = spans.filter(
+    span => span.is_stride() and partners.any(partner => {
+      partner.is_stride() and max(span.start, partner.start) < min(span.end(), partner.end())
+    })
+  )
+
+  F64(counted.sum(span => Int(span.duration))) / F64(counted.size)
+}
+
+fn plain_summary(references: [Span], others: [Span]) -> Comparison? {
+  pairs = pair_spans(references, others)
   if pairs.is_empty() { return none }
   var x = 0.0, y = 0.0
   for pair in pairs {
@@ -13,8 +24,8 @@ fn plain_summary(pairs: [StridePair]) -> Comparison? {
   turns = y.atan2(x) / tau + 1.0
   Comparison {
     pair_count: pairs.size,
-    reference_duration: F64(pairs.sum(pair => Int(pair.reference.duration))) / count,
-    other_duration: F64(pairs.sum(pair => Int(pair.other.duration))) / count,
+    reference_duration: plain_mean(references, others),
+    other_duration: plain_mean(others, references),
     phase: turns - turns.floor(),
     steadiness: min(x.hypot(y) / count, 1.0),
   }
@@ -30,9 +41,9 @@ fn any_spans(edit rng: random.Rng, longest: Int) -> List<Span> {
   spans
 }
 
-test "a summary is exactly that of the list of pairs" (seed: u32) {
+test "a summary is exactly the plain one" (seed: u32) {
   var rng = random.new(seed)
   longest = 1 << rng.below(17)
   (references, others) = (any_spans(edit rng, longest), any_spans(edit rng, longest))
-  expect summarize(references, others) == plain_summary(pair_spans(references, others))
+  expect summarize(references, others) == plain_summary(references, others)
 }
