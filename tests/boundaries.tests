@@ -53,6 +53,12 @@ test "a step that a shake cuts short isn't a stride" {
   expect found.size == 26 and found.all(span => span.duration == 100)
 }
 
+test "a wild sample near either end doesn't make an even walk look uneven" {
+  var samples = cycles([100].repeat(20))
+  samples[each(25, 1925)] = each(i16(3500), 12_000)
+  expect strides_in(samples).map(span => span.duration) == [100].repeat(18)
+}
+
 test "a rest isn't taken for a long stride" {
   walk = cycles([100].repeat(10))
   found = strides_in(walk + List.filled(each(150, 2000), i16(1)) + walk)
