@@ -1,3 +1,4 @@
+import random
 import strides { Options, Span }
 import ../demo/treadmill { Walk, record }
 import ./helpers { cycles, is_covered_once, stored, worst_error }
@@ -57,6 +58,25 @@ test "a wild sample near either end doesn't make an even walk look uneven" {
   var samples = cycles([100].repeat(20))
   samples[each(25, 1925)] = each(i16(3500), 12_000)
   expect strides_in(samples).map(span => span.duration) == [100].repeat(18)
+}
+
+test "a stumble, wherever it is, changes only the strides next to it" (seed: u32) {
+  var rng = random.new(seed)
+  pace = 50 + rng.below(100)
+  walk = cycles([pace].repeat(90))[rng.below(pace)..][..2800 + rng.below(1200)]
+  (size, lurch) = (1 + rng.below(100), rng.between(-12_000, 12_000))
+  from = each(rng.below(800), rng.below(walk.size - size), walk.size - size - rng.below(800))
+  var stumbling = copy walk
+  for edit sample in stumbling[from..from + size] { sample += i16(lurch) }
+
+  (before, after) = (from - 2 * pace, from + size + 2 * pace)
+  expect timing_outside(stumbling, before, after) == timing_outside(walk, before, after)
+}
+
+fn timing_outside(samples: [i16], before: Int, after: Int) -> List<(Size, Int)> {
+  strides_in(samples)
+    .filter(span => span.end() < before or span.start > after)
+    .map(span => (span.start, span.end()))
 }
 
 test "a rest isn't taken for a long stride" {
