@@ -78,7 +78,7 @@ To the proofs, "the format" and "the direct size" are the spec functions in form
 ## What's only tested
 - That format/ says what FORMAT.md does. A slow reader written from FORMAT.md has to play the same samples, and works out each stride's direct size for itself.
 - Where strides are found, how well the template fits, and so how small a file is. An encoder that found no strides would pass every proof.
-- That the files are byte for byte those of the plain encoder in tests/plain_encoder, and those of earlier versions.
+- That the files are byte for byte those of the plain encoder in tests/plain_encoder, and that a file from the first version still plays the same.
 - The `phase` and `steadiness` from `compare`, and a pair's `lag()` and `phase()`.
 - That cutting a file short or flipping a bit spoils its checksum, and that `open` refuses a bad rate or leftover bytes behind a good checksum. A file that's been changed and given a new checksum may play other samples.
 - That ordinary spans take the quick code, and that the built package's vector instructions give the same answers, on an eight-hour session, 1,000 odd ones and 20,000 damaged files.

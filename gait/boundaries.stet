@@ -59,6 +59,7 @@ simd fn find_rises(samples: [i16], limits: Limits) -> List<Size> {
     if swing >= limits.smallest_swing { windows.push(Window { start, middle, swing }) }
 
     // A window is searched as soon as its neighbors are known, while it's still in the cache.
+    if windows.size <= 2 * window_reach and end < samples.size { continue }
     while searched < windows.size - if end < samples.size { window_reach } else { 0 } {
       from = windows[searched].start
       search.scan(
@@ -103,18 +104,34 @@ inline fn extremes(samples: [i16], start: Size, end: Size) -> (i16, i16) {
 type Range { bottom: i16, middle: i16, top: i16 }
 
 // Medians keep a violent shake from hiding the strides around it. The middle's reaches equally far
-// each way, or it would lag behind a drifting sensor.
+// each way, or it would lag behind a drifting sensor. Near an end that leaves too few windows to
+// outvote a stumble, so each is first steadied by what's usual further in.
 inline fn range_at(windows: [Window], index: Size) -> Range {
   require index < windows.size
 
+  nearest = windows[..min(max(index, window_reach) + window_reach + 1, windows.size)].last_items(
+    2 * window_reach + 1
+  )
+  usual_middle = median(nearest, each => each.middle)
+  usual_swing = median(nearest, each => each.swing)
   even_reach = min(window_reach, min(index, windows.size - 1 - index))
-  middle = median(neighbors(windows, index, even_reach), each => each.middle)
-  margin = median(neighbors(windows, index, window_reach), each => each.swing) / 6
+  middle = median(
+    neighbors(windows, index, even_reach),
+    each => each.steadied_middle(usual_middle, usual_swing),
+  )
+  margin = usual_swing / 6
   Range {
     bottom: i16(max(middle - margin, i16.min_value())),
     middle: i16(middle),
     top: i16(min(middle + margin, i16.max_value())),
   }
+}
+
+// Whatever moves one end of the range changes the swing by twice as much as the middle. A drift or
+// a change of posture moves both ends, and is left alone.
+inline fn Window.steadied_middle(self, usual_middle: Int, usual_swing: Int) -> Int {
+  doubt = (@swing - usual_swing).abs().ceil_div(2)
+  usual_middle.clamp(@middle - doubt, @middle + doubt)
 }
 
 type Search {

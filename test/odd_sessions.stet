@@ -25,8 +25,8 @@ fn main() {
     }
   }
 
-  check(files == 3_412_211_332, "the files that earlier versions wrote")
-  check(outcomes == 165_862_201, "damaged files to be played or refused as they were before")
+  check(files == 280_413_763, "the same files as before")
+  check(outcomes == 2_730_556_651, "damaged files to be played or refused as they were before")
 }
 
 // A walk that may fill the sensor's range or run into its ends, with a few wild samples.

@@ -8,14 +8,15 @@ fn check_same(samples: [i16], options: Options) {
   expect strides.encode([copy samples], options) == plain_encode([copy samples], options)
 }
 
-test "files are the same as the first version of the package wrote" {
+// Only a change to how strides are found or fitted should change these.
+test "files are the same as before" {
   legs = record(Walk { seconds: 120, noise: 30.0, mishaps: 0.02 })
   checksums = [u16(0), 25, 50, 100].map(tolerance => {
     bytes = strides.encode(legs, Options { rate: 100, tolerance })
     bytes.load_le32(bytes.size - 4)
   })
 
-  expect checksums == [165_636_501, 1_835_043_480, 4_047_711_532, 2_385_375_482]
+  expect checksums == [1_245_893_315, 1_112_183_544, 1_561_281_152, 1_600_154_388]
 }
 
 test "any walk is encoded as the plain encoder would" (seed: u16) {

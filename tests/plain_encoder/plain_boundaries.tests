@@ -43,8 +43,16 @@ fn find_rises(samples: [i16], limits: Limits) -> List<Size> {
   var rises = List<Size>(), was_low = false, crossing: Size = 0
   for index, window in windows {
     even_reach = min(window_reach, min(index, windows.size - 1 - index))
-    middle = median(neighbors(windows, index, even_reach), each => each.middle)
-    margin = median(neighbors(windows, index, window_reach), each => each.swing) / 6
+    first = max(min(index - window_reach, windows.size - 2 * window_reach - 1), 0)
+    nearest = windows[first..].first_items(2 * window_reach + 1)
+    usual_swing = median(nearest, each => each.swing)
+    usual_middle = median(nearest, each => each.middle)
+    middle = median(neighbors(windows, index, even_reach), each => {
+      doubt = ((each.swing - usual_swing).abs() + 1) / 2
+      each.middle + (usual_middle - each.middle).clamp(-doubt, doubt)
+    })
+
+    margin = usual_swing / 6
     var at = window.start
     while at < window.end {
       if not was_low {
