@@ -85,6 +85,13 @@ test "a rest isn't taken for a long stride" {
   expect found.size == 17 and found.all(span => span.duration == 100)
 }
 
+test "a leg that settles during a rest doesn't seem to end on a long stride" {
+  walk = cycles([100].repeat(8))
+  rest = List.filled_by(6000, i => i16(i / 10 - 300))
+  found = strides_in(walk[30..798] + rest + walk[3..])
+  expect found.map(span => span.duration) == [100].repeat(12)
+}
+
 test "a small second bump doesn't split a stride" {
   stride = cycles([60]) + cycles([50], 600.0)
   expect strides_in(stride.repeat(12)).map(span => span.duration) == [110].repeat(10)
