@@ -92,6 +92,19 @@ test "a leg that settles during a rest doesn't seem to end on a long stride" {
   expect found.map(span => span.duration) == [100].repeat(12)
 }
 
+test "no stride takes in part of a rest, wherever the leg stops and however it settles" (
+  seed: u32,
+) {
+  var rng = random.new(seed)
+  walk = cycles([100].repeat(16))
+  stop = 1400 + each(rng.below(100), rng.between(-4, 4))
+  resume = stop % 100 + 100 + rng.between(-3, 3)
+  (from, to, size) = (Int(walk[stop]), Int(walk[resume]), 800 + rng.below(1000))
+  rest = List.filled_by(size, i => i16(from + (to - from) * i / size + rng.between(-50, 50)))
+  found = strides_in(walk[rng.below(400)..stop] + rest + walk[resume..])
+  expect found.size >= 20 and found.all(span => span.duration == 100)
+}
+
 test "a small second bump doesn't split a stride" {
   stride = cycles([60]) + cycles([50], 600.0)
   expect strides_in(stride.repeat(12)).map(span => span.duration) == [110].repeat(10)
