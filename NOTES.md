@@ -16,6 +16,7 @@
 ## Other rules
 - A stride lasts from one rise to the next. A rise goes from the bottom third of the angle's recent range to the top third, so a step too small for that becomes part of a longer cycle.
 - A cycle isn't a stride if it's under 3/5 or over 5/3 of the median of the cycles around it, or if it's next to one that's shorter than `shortest_stride`, as in a shake. Its samples are kept in a stretch.
+- A rise doesn't count if the leg rests partway up, so the step on each side of that rest is kept in a stretch. A pause of under twice `longest_stride` may not be seen as a rest, and is then part of a cycle.
 - The samples before the first rise and after the last are a stretch.
 - A stretch is cut into spans of at most 512 samples. A cycle of over 65,536 samples is never a stride.
 - Legs start at the same moment, and may have different lengths or be empty.

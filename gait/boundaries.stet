@@ -62,6 +62,12 @@ simd fn find_rises(samples: [i16], limits: Limits) -> List<Size> {
     if windows.size <= 2 * window_reach and end < samples.size { continue }
     while searched < windows.size - if end < samples.size { window_reach } else { 0 } {
       from = windows[searched].start
+
+      // There's no telling when a leg rose if it rested on the way up.
+      if searched > 0 and from - windows[searched - 1].start > limits.longest {
+        search.was_low = false
+      }
+
       search.scan(
         samples,
         from,

@@ -81,8 +81,11 @@ fn timing_outside(samples: [i16], before: Int, after: Int) -> List<(Size, Int)> 
 
 test "a rest isn't taken for a long stride" {
   walk = cycles([100].repeat(10))
-  found = strides_in(walk + List.filled(each(150, 2000), i16(1)) + walk)
-  expect found.size == 17 and found.all(span => span.duration == 100)
+
+  // The leg stops halfway up, so a long rest leaves the stride before it with no end.
+  (rest, count) = each((150, 17), (2000, 16))
+  found = strides_in(walk + List.filled(rest, i16(1)) + walk)
+  expect found.size == count and found.all(span => span.duration == 100)
 }
 
 test "a leg that settles during a rest doesn't seem to end on a long stride" {

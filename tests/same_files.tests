@@ -16,7 +16,7 @@ test "files are the same as before" {
     bytes.load_le32(bytes.size - 4)
   })
 
-  expect checksums == [1_245_893_315, 1_112_183_544, 1_561_281_152, 1_600_154_388]
+  expect checksums == [47_003_999, 2_478_503_218, 366_490_036, 2_812_094_695]
 }
 
 test "any walk is encoded as the plain encoder would" (seed: u16) {

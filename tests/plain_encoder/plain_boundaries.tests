@@ -53,6 +53,7 @@ fn find_rises(samples: [i16], limits: Limits) -> List<Size> {
     })
 
     margin = usual_swing / 6
+    if index > 0 and windows[index - 1].end != window.start { was_low = false }
     var at = window.start
     while at < window.end {
       if not was_low {
