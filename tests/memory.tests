@@ -1,0 +1,39 @@
+import leb128
+import strides
+import tasks
+import ./helpers { sealed }
+
+// A sound file whose legs each have `span_count` level stretches of 65,536 samples.
+fn level_file(leg_count: Size, span_count: Size) -> List<u8> {
+  var bytes = concat(["DOGS", [1, 100, 0]]), leg: List<u8> = [0]
+  leb128.put(edit bytes, u64(leg_count))
+  leb128.put(edit leg, u64(span_count))
+  for i in 0..span_count {
+    leb128.put(edit leg, if i == 0 { 8 * 65_536 } else { 0 })
+    leg.push(2)
+  }
+
+  leg.grow_by(2 * span_count, 1)
+  sealed(bytes + leg.repeat(leg_count))
+}
+
+fn open_within(memory: Int, bytes: [u8]) -> Int {
+  tasks.isolated(limits: tasks.Limits { memory }, () => strides.open(bytes).legs.size)
+}
+
+// Unpacks a file that isn't trusted, in 16 MB. Returns its count of samples, or none if it's
+// refused.
+fn unpack_warily(bytes: [u8]) -> Int? {
+  tasks.isolated(limits: tasks.Limits { memory: 16 << 20 }, () => {
+    session = strides.open(bytes) catch _ { return none }
+    some(session.legs.map(leg => leg.samples()).sum(samples => Int(samples.size)))
+  })
+}
+
+test "a file of empty legs is opened without filling the memory" {
+  expect open_within(16 << 20, level_file(40_000, 0)) == 40_000
+}
+
+test "a small file with a great many samples can be refused" {
+  expect unpack_warily(level_file(1, 1000)) is none
+}
