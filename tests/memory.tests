@@ -1,4 +1,5 @@
 import leb128
+import random
 import strides
 import tasks
 import ./helpers { sealed }
@@ -36,4 +37,24 @@ test "a file of empty legs is opened without filling the memory" {
 
 test "a small file with a great many samples can be refused" {
   expect unpack_warily(level_file(1, 1000)) is none
+}
+
+// The sizes are of every order, up to about 200 KB in all.
+fn any_counts(seed: u32) -> (Size, Size) {
+  var rng = random.new(seed)
+  leg_count = rng.below(1 << rng.below(17))
+  (leg_count, rng.below(1 + (40_000 >> rng.below(16)) / max(leg_count, 1)))
+}
+
+test "opening a file takes memory in proportion to its size" (seed: u32) {
+  (leg_count, span_count) = any_counts(seed)
+  bytes = level_file(leg_count, span_count)
+  expect open_within((1 << 20) + 200 * bytes.size, bytes) == leg_count
+}
+
+test "a file that isn't trusted is unpacked just if it's within the limits" (seed: u32) {
+  (leg_count, span_count) = each(any_counts(seed), (Size(seed % 7), Size(seed / 7 % 6)))
+  is_small = leg_count == 0 or (leg_count <= 4 and span_count <= 3)
+  expect unpack_warily(level_file(leg_count, span_count))
+    == if is_small { some(leg_count * span_count * 65_536) } else { none }
 }
