@@ -35,7 +35,9 @@ pub type Leg {
   pub readonly size: Size,
   pub readonly spans: List<Span>,
   tolerance: u16,
-  template: Template?,
+
+  // A template takes a kilobyte, and a leg that has none may take only two bytes of a file.
+  template: Box<Template>?,
   longest: SpanSize,
 
   // These are followed by padding.
@@ -142,7 +144,7 @@ pub fn read_leg(bytes: [u8], tolerance: u16) -> Leg fails Damaged {
 
   var at = 0
   has_template = read_number(bytes, edit at, 1) == 1
-  template = if has_template { some(read_template(bytes, edit at)) } else { none }
+  template = if has_template { some(Box.of(read_template(bytes, edit at))) } else { none }
   var spans = List<Span>(), offsets: List<Size> = [0]
   var size: Size = 0, body_end: Size = 0, last_duration = 0, longest: SpanSize = 1
   count = read_number(bytes, edit at, bytes.size / 2)  // Each takes two bytes or more.
