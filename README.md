@@ -15,7 +15,8 @@ fn main() {
   // 100 samples a second, each to come back within half a degree.
   bytes = strides.encode([left, right], Options { rate: 100, tolerance: 50 })
 
-  session = strides.open(bytes)
+  // Refuse a file that holds more than a day of four legs.
+  session = strides.open(bytes, max_legs: 4, max_samples: 24 * 3600 * 100)
   if strides.compare(session.legs[0], session.legs[1]) is some(timing) {
     Console.print("The right leg is {timing.phase.to_fixed(2)} of a stride behind.")
   }
@@ -30,14 +31,16 @@ fn main() {
 | Call | What it does |
 |-|-|
 | `encode(legs, options)` | Compresses a list of `i16` angles for each leg. A tolerance of 0 is lossless |
-| `open(bytes)` | Tests the checksum and reads the timing. It returns the `rate`, the `tolerance` and the `legs` |
+| `open(bytes, max_legs, max_samples)` | Tests the checksum and reads the timing. It returns the `rate`, the `tolerance` and the `legs`. The limits are optional, and the second is for each leg |
 | `leg.spans` | Each stride and stretch, with its `start` and `duration` in samples, and its `kind` |
 | `leg.play(start, edit out)` | Fills a buffer from any point, and returns how many samples it wrote |
-| `leg.samples()` | Unpacks the whole leg. A small file can hold a great many, so look at `leg.size` first if you don't trust it |
+| `leg.samples()` | Unpacks the whole leg |
 | `compare(reference, other)` | Gives two legs' mean stride durations while both are striding, how far one is behind, and how steady that is |
 | `pair_strides(reference, other)` | Gives the same stride by stride, with each pair's `lag()` and `phase()` |
 
-`open`, `play` and `samples` fail with `Damaged`, and after `play` fails, nothing in its buffer can be trusted. By default a stride lasts from 0.3 to 4 seconds and swings through at least 500 units. If yours differ, or your unit isn't a hundredth of a degree, set `shortest_stride`, `longest_stride` and `smallest_swing` in the options.
+`open`, `play` and `samples` fail with `Damaged`, and after `play` fails, nothing in its buffer can be trusted. **Give `open` both limits if you don't trust a file.** With none, opening it can take 200 times its size in memory, and `samples` 65,536 times.
+
+By default a stride lasts from 0.3 to 4 seconds and swings through at least 500 units. If yours differ, or your unit isn't a hundredth of a degree, set `shortest_stride`, `longest_stride` and `smallest_swing` in the options.
 
 `stet run demo/main.stet` finds a limp in a made-up dog. FORMAT.md describes the bytes, and NOTES.md what counts as a stride.
 
@@ -68,7 +71,7 @@ For any legs and options, proved.stet follows the real calls from `encode` throu
 These are claimed on the functions themselves:
 - `encode`, `open`, `play`, `samples`, `pair_strides` and `compare` never crash or loop forever, on any samples or bytes, short of running out of memory. `stet add` still counts about 100 "unproved guards". Those tests stay in the built code, and these claims prove that they never fail in those calls.
 - A leg has a template only if that saves more than its own 258 bytes.
-- `open` accepts every file that follows the format, and none whose signature, version or checksum is wrong.
+- `open` accepts every file that follows the format and is within your limits. It accepts none that's over them, or whose signature, version or checksum is wrong.
 - For any leg that opens, `play` fails just if a span that it's asked for breaks the format. Otherwise it gives the format's angles, so a moment has the same one wherever you start, and it leaves the rest of the buffer alone.
 - `pair_strides` gives just the pairs that a full search would. `compare` has their count, and is none just if there are no pairs.
 - A mean duration from `compare` counts each of the leg's strides that overlaps one of the other leg's, once. So it's the same whichever leg is the reference.

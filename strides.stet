@@ -5,6 +5,7 @@ pub module
 
 import crc
 import parallel
+import system { default_decode_limit }
 import ./codec/damage
 import ./codec/leg { is_opened_from, measure_leg, read_leg }
 import ./codec/numbers { put_number, read_number }
@@ -12,8 +13,8 @@ import ./codec/span { max_duration }
 import ./codec/writer { PackedLeg, has_timing, pack_leg, room_for, saving_of }
 import ./format/legs { StoredLeg }
 import ./format/sessions {
-  contents_of, has_checksum, is_file, is_sealed, is_session, joined_legs, leg_bytes, leg_count,
-  leg_start, nth_leg, rate_in, session_bytes, session_reads_back, tolerance_in,
+  contents_of, has_checksum, is_file, is_sealed, is_session, is_within, joined_legs, leg_bytes,
+  leg_count, leg_start, nth_leg, rate_in, session_bytes, session_reads_back, tolerance_in,
 }
 import ./gait/boundaries { Limits, find_spans }
 import ./gait/learning { learn_template }
@@ -142,10 +143,19 @@ fn sample_count(duration: Duration, rate: Rate) -> Size {
   duration.ms().clamp(0, 1000 * (max_duration + 1)) * rate / 1000
 }
 
-// Tests the checksum and reads each leg's timing, without unpacking any samples.
-pub fn open(bytes: [u8]) -> Session fails Damaged {
-  claim if is_file(bytes) { succeeds and has_contents(result, contents_of(bytes)) }
+// Tests the checksum and reads each leg's timing, without unpacking any samples. A small file can
+// hold gigabytes, so if you don't trust it, limit its legs and the samples in each one.
+pub fn open(
+  bytes: [u8],
+  max_legs: Size = default_decode_limit,
+  max_samples: Size = default_decode_limit,
+) -> Session fails Damaged {
+  claim if is_file(bytes) and is_within(contents_of(bytes), max_legs, max_samples) {
+    succeeds and has_contents(result, contents_of(bytes))
+  }
+
   claim if succeeds { is_sealed(bytes) }
+  claim if succeeds { has_at_most(result, max_legs, max_samples) }
   claim never panics
   claim terminates
 
@@ -155,11 +165,14 @@ pub fn open(bytes: [u8]) -> Session fails Damaged {
   if bytes[start - 1] != version { fail :unknown_version(bytes[start - 1]) }
   if bytes.size < worth_sharing {
     test_checksum(bytes)
-    return read_session(bytes[start..end])
+    return read_session(bytes[start..end], max_legs, max_samples)
   }
 
   // If both fail, it's the checksum that's reported.
-  parallel.both_complete(() => test_checksum(bytes), () => read_session(bytes[start..end])).1
+  parallel.both_complete(
+    () => test_checksum(bytes),
+    () => read_session(bytes[start..end], max_legs, max_samples),
+  ).1
 }
 
 // Pairs each stride of `other` with the stride of `reference` during which it starts, if there is
@@ -198,15 +211,24 @@ spec fn has_contents(session: Session, contents: [u8]) -> Bool {
     }
 }
 
+spec fn has_at_most(session: Session, max_legs: Int, max_samples: Int) -> Bool {
+  session.legs.size <= max_legs and every each in session.legs { each.size <= max_samples }
+}
+
 // Reads what lies between the version and the checksum.
-fn read_session(contents: [u8]) -> Session fails Damaged {
-  claim if is_session(contents) { succeeds and has_contents(result, contents) }
+fn read_session(contents: [u8], max_legs: Size, max_samples: Size) -> Session fails Damaged {
+  claim if is_session(contents) and is_within(contents, max_legs, max_samples) {
+    succeeds and has_contents(result, contents)
+  }
+
+  claim if succeeds { has_at_most(result, max_legs, max_samples) }
 
   var at = 0
   rate = Rate.of(read_number(contents, edit at, 1 << 32)) else fail :malformed
   tolerance = u16(read_number(contents, edit at, 65_535))
   var packed = List<[u8]>()
   count = read_number(contents, edit at, contents.size)
+  if count > max_legs { fail :too_many_legs }
   for done in 0..count {
     invariant packed.size == done
     invariant if is_session(contents) {
@@ -226,5 +248,6 @@ fn read_session(contents: [u8]) -> Session fails Damaged {
     parallel.map(packed, bytes => read_leg(bytes, tolerance))
   }
 
+  if legs.any(each => each.size > max_samples) { fail :too_many_samples }
   Session { rate, tolerance, legs }
 }

@@ -1,5 +1,11 @@
 // Why a file can't be read.
-pub type Damaged = not_a_session | unknown_version(u8) | bad_checksum | malformed
+pub type Damaged =
+  | not_a_session
+  | unknown_version(u8)
+  | bad_checksum
+  | malformed
+  | too_many_legs
+  | too_many_samples
 
 Damaged is Shown {
   fn text(self) -> Text {
@@ -8,6 +14,8 @@ Damaged is Shown {
       :unknown_version(version) => "the session is in version {version} of the format, and not 1"
       :bad_checksum => "the session has been damaged or cut short"
       :malformed => "the session's contents don't follow its format"
+      :too_many_legs => "the session has more legs than max_legs allows"
+      :too_many_samples => "a leg has more samples than max_samples allows"
     }
   }
 }

@@ -139,6 +139,7 @@ const max_header = 8 * max_duration + 3
 pub fn read_leg(bytes: [u8], tolerance: u16) -> Leg fails Damaged {
   claim succeeds == (has_leg(bytes) and leg_size(bytes) == bytes.size)
   claim if succeeds { is_opened_from(result, leg_in(bytes), tolerance) }
+  claim if succeeds { result.size == samples_before(bytes, span_count(bytes)) }
 
   proof if has_leg(bytes) { entry_is_within_the_leg(bytes, 0) }
 

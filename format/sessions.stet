@@ -1,7 +1,7 @@
 // The legs that a file holds, from "The session" in FORMAT.md.
 
 import crc
-import ./legs { StoredLeg, has_leg, leg_in, leg_reads_back, leg_size }
+import ./legs { StoredLeg, has_leg, leg_in, leg_reads_back, leg_size, samples_before, span_count }
 import ./varints {
   has_bytes, has_nth_number, nth_number, number_bytes, numbers_end, numbers_read_back,
 }
@@ -45,6 +45,17 @@ pub spec fn is_session(contents: [u8]) -> Bool {
     and leg_count(contents) <= contents.size
     and (every i in 0..leg_count(contents) { has_nth_leg(contents, i) })
     and leg_start(contents, leg_count(contents)) == contents.size
+}
+
+// Whether a session is within a reader's limits. The largest limits allow every one.
+pub spec fn is_within(contents: [u8], max_legs: Int, max_samples: Int) -> Bool {
+  opaque
+
+  claim if is_session(contents) and max_legs >= contents.size and max_samples >= 1 << 56 { result }
+
+  leg_count(contents) <= max_legs and every i in 0..leg_count(contents) {
+    samples_before(leg_bytes(contents, i), span_count(leg_bytes(contents, i))) <= max_samples
+  }
 }
 
 pub spec fn rate_in(contents: [u8]) -> Int { nth_number(contents, 0, 0) }

@@ -26,7 +26,11 @@ fn open_within(memory: Int, bytes: [u8]) -> Int {
 // refused.
 fn unpack_warily(bytes: [u8]) -> Int? {
   tasks.isolated(limits: tasks.Limits { memory: 16 << 20 }, () => {
-    session = strides.open(bytes) catch _ { return none }
+    session = strides.open(bytes, max_legs: 4, max_samples: 3 * 65_536) catch e {
+      expect e is :too_many_legs | :too_many_samples
+      return none
+    }
+
     some(session.legs.map(leg => leg.samples()).sum(samples => Int(samples.size)))
   })
 }
@@ -57,4 +61,9 @@ test "a file that isn't trusted is unpacked just if it's within the limits" (see
   is_small = leg_count == 0 or (leg_count <= 4 and span_count <= 3)
   expect unpack_warily(level_file(leg_count, span_count))
     == if is_small { some(leg_count * span_count * 65_536) } else { none }
+}
+
+test "a refusal names the limit" {
+  expect strides.open(level_file(2, 1), max_legs: 1) fails :too_many_legs
+  expect strides.open(level_file(2, 1), max_samples: 65_535) fails :too_many_samples
 }
