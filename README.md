@@ -71,7 +71,7 @@ For any legs and options, proved.stet follows the real calls from `encode` throu
 These are claimed on the functions themselves:
 - `encode`, `open`, `play`, `samples`, `pair_strides` and `compare` never crash or loop forever, on any samples or bytes, short of running out of memory. `stet add` still counts about 100 "unproved guards". Those tests stay in the built code, and these claims prove that they never fail in those calls.
 - A leg has a template only if that saves more than its own 258 bytes.
-- `open` accepts every file that follows the format and is within your limits. It accepts none that's over them, or whose signature, version or checksum is wrong.
+- `open` accepts a file just if it's within your limits and follows the format, checksum included, and then gives the legs that it holds. It doesn't look inside the spans' bodies.
 - For any leg that opens, `play` fails just if a span that it's asked for breaks the format. Otherwise it gives the format's angles, so a moment has the same one wherever you start, and it leaves the rest of the buffer alone.
 - `pair_strides` gives just the pairs that a full search would. `compare` has their count, and is none just if there are no pairs.
 - A mean duration from `compare` counts each of the leg's strides that overlaps one of the other leg's, once. So it's the same whichever leg is the reference.
@@ -83,5 +83,5 @@ To the proofs, "the format" and "the direct size" are the spec functions in form
 - Where strides are found, how well the template fits, and so how small a file is. An encoder that found no strides would pass every proof.
 - That the files are byte for byte those of the plain encoder in tests/plain_encoder, and that a file from the first version still plays the same.
 - The `phase` and `steadiness` from `compare`, and a pair's `lag()` and `phase()`.
-- That cutting a file short or flipping a bit spoils its checksum, and that `open` refuses a bad rate or leftover bytes behind a good checksum. A file that's been changed and given a new checksum may play other samples.
+- That cutting a file short or flipping a bit spoils its checksum. A file that's been changed and given a new checksum may play other samples.
 - That ordinary spans take the quick code, and that the built package's vector instructions give the same answers, on an eight-hour session, 1,000 odd ones and 20,000 damaged files.

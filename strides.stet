@@ -13,8 +13,9 @@ import ./codec/span { max_duration }
 import ./codec/writer { PackedLeg, has_timing, pack_leg, room_for, saving_of }
 import ./format/legs { StoredLeg }
 import ./format/sessions {
-  contents_of, has_checksum, is_file, is_sealed, is_session, is_within, joined_legs, leg_bytes,
-  leg_count, leg_start, nth_leg, rate_in, session_bytes, session_reads_back, tolerance_in,
+  contents_of, has_checksum, is_file, is_session, is_within, joined_legs, leg_bytes, leg_count,
+  leg_start, legs_can_be_tested_alone, nth_leg, rate_in, session_bytes, session_reads_back,
+  tolerance_in,
 }
 import ./gait/boundaries { Limits, find_spans }
 import ./gait/learning { learn_template }
@@ -150,11 +151,8 @@ pub fn open(
   max_legs: Size = default_decode_limit,
   max_samples: Size = default_decode_limit,
 ) -> Session fails Damaged {
-  claim if is_file(bytes) and is_within(contents_of(bytes), max_legs, max_samples) {
-    succeeds and has_contents(result, contents_of(bytes))
-  }
-
-  claim if succeeds { is_sealed(bytes) }
+  claim succeeds == (is_file(bytes) and is_within(contents_of(bytes), max_legs, max_samples))
+  claim if succeeds { has_contents(result, contents_of(bytes)) }
   claim if succeeds { has_at_most(result, max_legs, max_samples) }
   claim never panics
   claim terminates
@@ -217,24 +215,43 @@ spec fn has_at_most(session: Session, max_legs: Int, max_samples: Int) -> Bool {
 
 // Reads what lies between the version and the checksum.
 fn read_session(contents: [u8], max_legs: Size, max_samples: Size) -> Session fails Damaged {
-  claim if is_session(contents) and is_within(contents, max_legs, max_samples) {
-    succeeds and has_contents(result, contents)
-  }
-
+  claim succeeds == (is_session(contents) and is_within(contents, max_legs, max_samples))
+  claim if succeeds { has_contents(result, contents) }
   claim if succeeds { has_at_most(result, max_legs, max_samples) }
 
   var at = 0
   rate = Rate.of(read_number(contents, edit at, 1 << 32)) else fail :malformed
   tolerance = u16(read_number(contents, edit at, 65_535))
-  var packed = List<[u8]>()
   count = read_number(contents, edit at, contents.size)
   if count > max_legs { fail :too_many_legs }
+  packed = split_legs(contents, at, count)
+  legs = if contents.size < worth_sharing {
+    packed.map(bytes => read_leg(bytes, tolerance))
+  } else {
+    parallel.map(packed, bytes => read_leg(bytes, tolerance))
+  }
+
+  proof legs_can_be_tested_alone(contents)
+  if legs.any(each => each.size > max_samples) { fail :too_many_samples }
+  Session { rate, tolerance, legs }
+}
+
+fn split_legs(contents: [u8], start: Int, count: Size) -> List<[u8]> fails Damaged {
+  proved require start == leg_start(contents, 0), 0 <= start <= contents.size
+  proved require count == leg_count(contents)
+  claim if is_session(contents) { succeeds }
+  claim if succeeds {
+    result.size == count and leg_start(contents, count) == contents.size
+  }
+
+  claim if succeeds {
+    every i, bytes in result { bytes == leg_bytes(contents, i) }
+  }
+
+  var packed = List<[u8]>(), at = start
   for done in 0..count {
-    invariant packed.size == done
-    invariant if is_session(contents) {
-      at == leg_start(contents, done)
-        and every i, bytes in packed { bytes == leg_bytes(contents, i) }
-    }
+    invariant packed.size == done, at == leg_start(contents, done)
+    invariant every i, bytes in packed { bytes == leg_bytes(contents, i) }
 
     size = measure_leg(contents[at..])
     packed.push(contents[at..at + size])
@@ -242,12 +259,5 @@ fn read_session(contents: [u8], max_legs: Size, max_samples: Size) -> Session fa
   }
 
   if at != contents.size { fail :malformed }
-  legs = if contents.size < worth_sharing {
-    packed.map(bytes => read_leg(bytes, tolerance))
-  } else {
-    parallel.map(packed, bytes => read_leg(bytes, tolerance))
-  }
-
-  if legs.any(each => each.size > max_samples) { fail :too_many_samples }
-  Session { rate, tolerance, legs }
+  packed
 }

@@ -97,8 +97,8 @@ pub spec fn is_opened_from(leg: Leg, stored: StoredLeg, tolerance: Int) -> Bool 
 
 // Finds where the leg at the start of `bytes` ends, so that the legs can be read side by side.
 pub fn measure_leg(bytes: [u8]) -> Size fails Damaged {
-  claim if has_leg(bytes) { succeeds and result == leg_size(bytes) }
-  claim if succeeds { result <= bytes.size }
+  claim if has_leg(bytes) { succeeds }
+  claim if succeeds { result == leg_size(bytes) and result <= bytes.size }
 
   proof if has_leg(bytes) { entry_is_within_the_leg(bytes, 0) }
   var at = 0, body_bytes: Size = 0
@@ -107,17 +107,13 @@ pub fn measure_leg(bytes: [u8]) -> Size fails Damaged {
   while left > 0 and body_bytes <= bytes.size {
     spec done = span_count(bytes) - left
 
-    invariant if has_leg(bytes) {
-      done >= 0
-        and at == entry_start(bytes, done)
-        and body_bytes == body_offset(bytes, done)
-        and body_bytes <= bytes.size
-    }
+    invariant done >= 0, at == entry_start(bytes, done), body_bytes == body_offset(bytes, done)
+    invariant if has_leg(bytes) { body_bytes <= bytes.size }
 
     proof if has_leg(bytes) { entry_is_within_the_leg(bytes, done + 1) }
 
     if left >= 4 and bytes.le64(at) is some(word) and word & 0x8080_8080_8080_8080 == 0 {
-      proof if has_leg(bytes) { four_short_entries(bytes, done, word) }
+      proof four_short_entries(bytes, done, word)
 
       // These are four spans whose numbers each take a byte.
       for span in 0..4 { body_bytes += Int((word >> (16 * span + 8)) & 127) }

@@ -5,7 +5,7 @@ import ./body { StoredSpan }
 import ./templates { template_at, template_to_bytes }
 import ./varints {
   bytes_split, from_code, has_bytes, has_nth_number, nth_number, number_at, number_bytes,
-  number_end, number_reads_back, numbers_end, numbers_join, to_code,
+  number_end, number_ignores_what_follows, number_reads_back, numbers_end, numbers_join, to_code,
 }
 
 part proofs/legs

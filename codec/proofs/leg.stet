@@ -43,10 +43,11 @@ proof fn leg_has_what_was_stored(leg: Leg, bytes: [u8]) {
 proof fn four_short_entries(bytes: [u8], i: Int, word: u64) {
   spec at = entry_start(bytes, i)
 
-  require has_leg(bytes), 0 <= i <= span_count(bytes) - 4
+  require 0 <= i <= span_count(bytes) - 4
   require 0 <= at <= bytes.size - 8, bytes.load_le64(at) == word, word & 0x8080_8080_8080_8080 == 0
 
-  claim entry_start(bytes, i + 4) == at + 8, body_offset(bytes, i + 4) <= bytes.size
+  claim entry_start(bytes, i + 4) == at + 8
+  claim if has_leg(bytes) { body_offset(bytes, i + 4) <= bytes.size }
   claim body_offset(bytes, i + 4) - body_offset(bytes, i)
     == ((word >> 8) & 127) + ((word >> 24) & 127) + ((word >> 40) & 127) + ((word >> 56) & 127)
 
@@ -55,7 +56,7 @@ proof fn four_short_entries(bytes: [u8], i: Int, word: u64) {
   short_entry(bytes, i + 1)
   short_entry(bytes, i + 2)
   short_entry(bytes, i + 3)
-  entry_is_within_the_leg(bytes, i + 4)
+  if has_leg(bytes) { entry_is_within_the_leg(bytes, i + 4) }
 }
 
 proof fn short_entry(bytes: [u8], i: Int) {

@@ -98,3 +98,30 @@ proof fn spans_read_back(bytes: [u8], spans: [StoredSpan], bodies: Int) {
   number_reads_back(bytes, entry_start(bytes, i), first)
   prove is_read_back(bytes, i, span, bodies)
 }
+
+pub proof fn leg_ignores_what_follows(own: [u8], bytes: [u8]) {
+  require bytes.starts_with(own), has_leg(own)
+  claim has_leg(bytes)
+
+  number_ignores_what_follows(own, bytes, 0)
+  number_ignores_what_follows(own, bytes, count_start(own))
+  entries_ignore_what_follows(own, bytes, span_count(own))
+}
+
+proof fn entries_ignore_what_follows(own: [u8], bytes: [u8], end: Int) {
+  require bytes.starts_with(own), 0 <= end, every i in 0..end { has_entry(own, i) }
+  require index_start(bytes) == index_start(own), number_at(bytes, 0) == number_at(own, 0)
+  decreases end
+  claim entry_start(bytes, end) == entry_start(own, end)
+  claim duration_of(bytes, end - 1) == duration_of(own, end - 1)
+  claim samples_before(bytes, end) == samples_before(own, end)
+  claim body_offset(bytes, end) == body_offset(own, end)
+  claim every i in 0..end { has_entry(bytes, i) }
+
+  if end == 0 { return }
+  entries_ignore_what_follows(own, bytes, end - 1)
+  prove has_entry(own, end - 1)
+  number_ignores_what_follows(own, bytes, entry_start(own, end - 1))
+  number_ignores_what_follows(own, bytes, number_end(own, entry_start(own, end - 1)))
+  prove has_entry(bytes, end - 1)
+}

@@ -43,3 +43,14 @@ proof fn legs_read_back(
   leg_reads_back(rest_of(contents, start), leg, recorded[end - 1], tolerance)
   leg_reads_back(leg_bytes(contents, end - 1), leg, recorded[end - 1], tolerance)
 }
+
+pub proof fn legs_can_be_tested_alone(contents: [u8]) {
+  require every i in 0..leg_count(contents) {
+    own = leg_bytes(contents, i)
+    has_leg(own) and leg_size(own) == own.size
+  }
+
+  claim every i in 0..leg_count(contents) { has_nth_leg(contents, i) } by {
+    leg_ignores_what_follows(leg_bytes(contents, i), rest_of(contents, leg_start(contents, i)))
+  }
+}

@@ -59,3 +59,27 @@ pub proof fn short_numbers(bytes: [u8], at: Int, count: Int) {
 
   if count > 0 { short_numbers(bytes, at, count - 1) }
 }
+
+pub proof fn number_ignores_what_follows(own: [u8], bytes: [u8], at: Int) {
+  require bytes.starts_with(own), number_end(own, at) > at
+  claim number_end(bytes, at) == number_end(own, at), number_at(bytes, at) == number_at(own, at)
+
+  end_ignores_what_follows(own[at..], bytes[at..], 0)
+  value_ignores_what_follows(own[at..], bytes[at..], leb128.end(own[at..], 0))
+}
+
+proof fn end_ignores_what_follows(own: [u8], bytes: [u8], i: Int) {
+  require bytes.starts_with(own), 0 <= i < min(own.size, 10), leb128.end(own, i) > 0
+  decreases 10 - i
+  claim leb128.end(bytes, i) == leb128.end(own, i)
+
+  if own[i] >= 128 { end_ignores_what_follows(own, bytes, i + 1) }
+}
+
+proof fn value_ignores_what_follows(own: [u8], bytes: [u8], size: Int) {
+  require bytes.starts_with(own), 0 <= size <= min(own.size, 10)
+  decreases size
+  claim leb128.value(bytes, size) == leb128.value(own, size)
+
+  if size > 0 { value_ignores_what_follows(own, bytes, size - 1) }
+}
