@@ -1,7 +1,7 @@
 # The file format
 The spec functions in format/ say the same for the proofs, so change them with it.
 
-A *number* is an unsigned LEB128 varint. A *signed number* is one in zigzag form, which counts 0, -1, 1, -2 and so on.
+A *number* is an unsigned LEB128 varint, of at most 10 bytes. A *signed number* is one in zigzag form, which counts 0, -1, 1, -2 and so on.
 
 ## The session
 | Field | Form |

@@ -79,7 +79,7 @@ These are claimed on the functions themselves:
 To the proofs, "the format" and "the direct size" are the spec functions in format/, which restate FORMAT.md and call none of the package's code. Each folder's proofs/ has its lemmas. The proofs trust the compiler, and the claims of Stet's own libraries.
 
 ## What's only tested
-- That format/ says what FORMAT.md does. A slow reader written from FORMAT.md has to play the same samples, and works out each stride's direct size for itself.
+- That format/ says what FORMAT.md does. A slow reader written from FORMAT.md has to play the same samples, even from files that the encoder would never write, and works out each stride's direct size for itself.
 - Where strides are found, how well the template fits, and so how small a file is. An encoder that found no strides would pass every proof.
 - That the files are byte for byte those of the plain encoder in tests/plain_encoder, and that a file from the first version still plays the same.
 - The `phase` and `steadiness` from `compare`, and a pair's `lag()` and `phase()`.
