@@ -40,7 +40,7 @@ fn main() {
 
 `open`, `play` and `samples` fail with `Damaged`, and after `play` fails, nothing in its buffer can be trusted. **Give `open` both limits if you don't trust a file.** With none, opening it can take 200 times its size in memory, and `samples` 65,536 times.
 
-By default a stride lasts from 0.3 to 4 seconds and swings through at least 500 units. If yours differ, or your unit isn't a hundredth of a degree, set `shortest_stride`, `longest_stride` and `smallest_swing` in the options.
+By default a stride lasts from 0.3 to 4 seconds, and a leg is at rest if its angle varies by less than 500 units in 4 seconds. If yours differ, or your unit isn't a hundredth of a degree, set `shortest_stride`, `longest_stride` and `smallest_swing` in the options. Keep `longest_stride` near the slowest real stride, since a much longer one lets wild samples hide strides.
 
 `stet run demo/main.stet` finds a limp in a made-up dog. FORMAT.md describes the bytes, and NOTES.md what counts as a stride.
 
@@ -80,7 +80,7 @@ To the proofs, "the format" and "the direct size" are the spec functions in form
 
 ## What's only tested
 - That format/ says what FORMAT.md does. A slow reader written from FORMAT.md has to play the same samples, even from files that the encoder would never write, and works out each stride's direct size for itself.
-- Where strides are found, how well the template fits, and so how small a file is. An encoder that found no strides would pass every proof.
+- Where strides are found, how well the template fits, and so how small a file is. An encoder that found no strides, or never used a template, would pass every proof. NOTES.md lists the gaits that it gets wrong.
 - That the files are byte for byte those of the plain encoder in tests/plain_encoder, and that a file from the first version still plays the same.
 - The `phase` and `steadiness` from `compare`, and a pair's `lag()` and `phase()`.
 - That cutting a file short or flipping a bit spoils its checksum. A file that's been changed and given a new checksum may play other samples.

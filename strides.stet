@@ -41,9 +41,12 @@ pub data Options {
 
   // The rest say what counts as a stride. They never affect how close the samples come back.
   shortest_stride: Duration = 300ms,
+
+  // The angle's range is measured over this long, so keep it near the slowest real stride.
   longest_stride: Duration = 4s,
 
-  // A leg whose angle varies by less than this is at rest. It's 5° in hundredths of a degree.
+  // A leg whose angle varies by less than this in that time is at rest. It's 5° in hundredths of a
+  // degree.
   smallest_swing: u16 = 500,
 }
 
