@@ -120,8 +120,6 @@ proof fn entries_ignore_what_follows(own: [u8], bytes: [u8], end: Int) {
 
   if end == 0 { return }
   entries_ignore_what_follows(own, bytes, end - 1)
-  prove has_entry(own, end - 1)
   number_ignores_what_follows(own, bytes, entry_start(own, end - 1))
   number_ignores_what_follows(own, bytes, number_end(own, entry_start(own, end - 1)))
-  prove has_entry(bytes, end - 1)
 }
