@@ -50,7 +50,7 @@ These are from bench/main.stet, for four hours of four legs at 100 samples a sec
 | Tolerance | Times smaller | With no template | Encode | Play it all |
 |-|-:|-:|-:|-:|
 | Lossless | 2.4 | 2.2 | 8 ms | 5 ms |
-| 0.25° | 11.9 | 7.5 | 6 ms | 2 ms |
+| 0.25° | 11.8 | 7.5 | 6 ms | 2 ms |
 | 0.5° | 21.7 | 8.2 | 5 ms | 1 ms |
 | 1° | 23.4 | 9.8 | 5 ms | 1 ms |
 
