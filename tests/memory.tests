@@ -43,6 +43,12 @@ test "a small file with a great many samples can be refused" {
   expect unpack_warily(level_file(1, 1000)) is none
 }
 
+test "a plain open refuses a small file that would unpack to 131 MB" {
+  bytes = level_file(1, 1000)
+  expect bytes.size == 4017
+  expect strides.open(bytes) fails :too_many_samples
+}
+
 // The sizes are of every order, up to about 200 KB in all.
 fn any_counts(seed: u32) -> (Size, Size) {
   var rng = random.new(seed)
