@@ -6,7 +6,7 @@ import ./codec/leg {
 }
 import ./codec/span { cover_has_every_sample }
 import ./format/body { direct_size_of }
-import ./format/sessions { contents_of, nth_leg }
+import ./format/sessions { contents_of, is_file, is_within, nth_leg }
 import ./strides { Comparison, Leg, Options, Session, compare, encode, open }
 
 pub fn a_file_opens_as_it_was_recorded(legs: [List<i16>], options: Options) -> Session {
@@ -109,6 +109,18 @@ pub fn a_leg_is_no_slower_as_the_reference(a: Leg, b: Leg) -> (Comparison?, Comp
   }
 
   (compare(a, b), compare(b, a))
+}
+
+// The limits are written out here, so that a change to `open`'s defaults can't change them too.
+pub fn a_plain_open_is_limited(bytes: [u8]) -> Session {
+  claim succeeds == (is_file(bytes) and is_within(contents_of(bytes), 16, 20_000_000))
+
+  // No file leaves more to unpack than README.md says.
+  claim if succeeds {
+    result.legs.size <= 16 and every each in result.legs { each.size <= 20_000_000 }
+  }
+
+  open(bytes)
 }
 
 fn reopened(legs: [List<i16>], options: Options, n: Size) -> Leg {
