@@ -15,8 +15,7 @@ fn main() {
   // 100 samples a second, each to come back within half a degree.
   bytes = strides.encode([left, right], Options { rate: 100, tolerance: 50 })
 
-  // Refuse a file that holds more than a day of four legs.
-  session = strides.open(bytes, max_legs: 4, max_samples: 24 * 3600 * 100)
+  session = strides.open(bytes)
   if strides.compare(session.legs[0], session.legs[1]) is some(timing) {
     Console.print("The right leg is {timing.phase.to_fixed(2)} of a stride behind.")
   }
@@ -31,18 +30,27 @@ fn main() {
 | Call | What it does |
 |-|-|
 | `encode(legs, options)` | Compresses a list of `i16` angles for each leg. A tolerance of 0 is lossless |
-| `open(bytes, max_legs, max_samples)` | Tests the checksum and reads the timing. It returns the `rate`, the `tolerance` and the `legs`. The limits are optional, and the second is for each leg |
+| `open(bytes, max_legs, max_samples)` | Tests the checksum and reads the timing. It returns the `rate`, the `tolerance` and the `legs`. Either limit may be left out |
 | `leg.spans` | Each stride and stretch, with its `start` and `duration` in samples, and its `kind` |
 | `leg.play(start, edit out)` | Fills a buffer from any point, and returns how many samples it wrote |
 | `leg.samples()` | Unpacks the whole leg |
 | `compare(reference, other)` | Gives two legs' mean stride durations while both are striding, how far one is behind, and how steady that is |
 | `pair_strides(reference, other)` | Gives the same stride by stride, with each pair's `lag()` and `phase()` |
 
-`open`, `play` and `samples` fail with `Damaged`, and after `play` fails, nothing in its buffer can be trusted. **Give `open` both limits if you don't trust a file.** With none, opening it can take 200 times its size in memory, and `samples` 65,536 times.
+`open`, `play` and `samples` fail with `Damaged`, and after `play` fails, nothing in its buffer can be trusted.
 
 By default a stride lasts from 0.3 to 4 seconds, and a leg is at rest if its angle varies by less than 500 units in 4 seconds. If yours differ, or your unit isn't a hundredth of a degree, set `shortest_stride`, `longest_stride` and `smallest_swing` in the options. Keep `longest_stride` near the slowest real stride, since a much longer one lets wild samples hide strides.
 
 `stet run demo/main.stet` finds a limp in a made-up dog. FORMAT.md describes the bytes, and NOTES.md what counts as a stride.
+
+## Limits and memory
+`open` refuses a file of over **16 legs** with `:too_many_legs`, and one with over **20,000,000 samples** in a leg with `:too_many_samples`. That's over a day at 200 samples a second. Give `max_legs` or `max_samples` to raise or lower that limit, and the other keeps its default. `encode` has no limit, so to open anything that it wrote, lift both:
+
+```stet fragment
+session = strides.open(bytes, max_legs: strides.no_limit, max_samples: strides.no_limit)
+```
+
+**Lift them only for a file that you trust.** Opening it can then take 200 times its size in memory, and `samples` 65,536 times.
 
 ## Size and speed
 These are from bench/main.stet, for four hours of four legs at 100 samples a second (11.5 MB), on a server with four cores and AVX-512. Encoding, opening a large file and playing over 32,768 samples all use several cores. Opening takes half a millisecond or less.
@@ -61,7 +69,7 @@ bench/archive.stet encodes, opens, compares and plays 200 such recordings of noi
 Most spans are worked on in 16-bit vector lanes. One with errors or a tolerance of over about 80° takes slower code, which gives the same bytes.
 
 ## What's proved
-For any legs and options, proved.stet follows the real calls from `encode` through `open` to what comes back, including the vector code:
+For any legs and options, proved.stet follows the real calls from `encode` through `open` to what comes back, including the vector code. With `open`'s limits lifted:
 - The file opens, with the same rate, tolerance and count of legs.
 - Every sample comes back within tolerance, from `samples` or from `play` at any point, and neither fails.
 - A leg's strides and stretches cover each of its samples exactly once.
@@ -72,6 +80,7 @@ These are claimed on the functions themselves:
 - `encode`, `open`, `play`, `samples`, `pair_strides` and `compare` never crash or loop forever, on any samples or bytes, short of running out of memory. `stet add` still counts about 100 "unproved guards". Those tests stay in the built code, and these claims prove that they never fail in those calls.
 - A leg has a template only if that saves more than its own 258 bytes.
 - `open` accepts a file just if it's within your limits and follows the format, checksum included, and then gives the legs that it holds. It doesn't look inside the spans' bodies.
+- A plain `open(bytes)` does that with limits of 16 legs and 20,000,000 samples, and never returns more.
 - For any leg that opens, `play` fails just if a span that it's asked for breaks the format. Otherwise it gives the format's angles, so a moment has the same one wherever you start, and it leaves the rest of the buffer alone.
 - `pair_strides` gives just the pairs that a full search would. `compare` has their count, and is none just if there are no pairs.
 - A mean duration from `compare` counts each of the leg's strides that overlaps one of the other leg's, once. So it's the same whichever leg is the reference.

@@ -1,5 +1,5 @@
-// The first five rules in NOTES.md, for any legs and options. Each function makes the calls that a
-// user would, so its claims cover all of the code from `encode` to what comes back.
+// The rules in NOTES.md, for any legs and options. Each function makes the calls that a user would,
+// so its claims cover all of the code from `encode` to what comes back.
 
 import ./codec/leg {
   body_size, coded_leg_is_within_tolerance, coded_leg_is_small, opened_leg_has_its_spans,
@@ -7,13 +7,13 @@ import ./codec/leg {
 import ./codec/span { cover_has_every_sample }
 import ./format/body { direct_size_of }
 import ./format/sessions { contents_of, is_file, is_within, nth_leg }
-import ./strides { Comparison, Leg, Options, Session, compare, encode, open }
+import ./strides { Comparison, Leg, Options, Session, compare, encode, no_limit, open }
 
 pub fn a_file_opens_as_it_was_recorded(legs: [List<i16>], options: Options) -> Session {
   claim succeeds and result.legs.size == legs.size
   claim succeeds and result.rate == options.rate and result.tolerance == options.tolerance
 
-  open(encode(legs, options))
+  open_any_size(encode(legs, options))
 }
 
 pub fn every_sample_comes_back(legs: [List<i16>], options: Options, n: Size) -> List<i16> {
@@ -75,7 +75,7 @@ pub fn the_template_is_only_used_if_smaller(legs: [List<i16>], options: Options,
   }
 
   bytes = encode(legs, options)
-  opened = open(bytes).legs[n]
+  opened = open_any_size(bytes).legs[n]
   proof coded_leg_is_small(opened, nth_leg(contents_of(bytes), n), legs[n], options.tolerance)
   opened
 }
@@ -97,7 +97,7 @@ pub fn timing_ignores_the_tolerance(
     }
 
   (bytes, other_bytes) = (encode(legs, options), encode(legs, Options { ..options, tolerance }))
-  (first, second) = (open(bytes).legs[n], open(other_bytes).legs[n])
+  (first, second) = (open_any_size(bytes).legs[n], open_any_size(other_bytes).legs[n])
   proof opened_leg_has_its_spans(first, nth_leg(contents_of(bytes), n), options.tolerance)
   proof opened_leg_has_its_spans(second, nth_leg(contents_of(other_bytes), n), tolerance)
   (first, second)
@@ -123,6 +123,8 @@ pub fn a_plain_open_is_limited(bytes: [u8]) -> Session {
   open(bytes)
 }
 
+fn open_any_size(bytes: [u8]) -> Session { open(bytes, max_legs: no_limit, max_samples: no_limit) }
+
 fn reopened(legs: [List<i16>], options: Options, n: Size) -> Leg {
   require n < legs.size
   claim succeeds and result.size == legs[n].size and result.is_sound(0, result.size)
@@ -131,7 +133,7 @@ fn reopened(legs: [List<i16>], options: Options, n: Size) -> Leg {
   }
 
   bytes = encode(legs, options)
-  opened = open(bytes).legs[n]
+  opened = open_any_size(bytes).legs[n]
   proof coded_leg_is_within_tolerance(
     opened,
     nth_leg(contents_of(bytes), n),

@@ -5,7 +5,7 @@ pub module
 
 import crc
 import parallel
-import system { default_decode_limit }
+import system
 import ./codec/damage
 import ./codec/leg { is_opened_from, measure_leg, read_leg }
 import ./codec/numbers { put_number, read_number }
@@ -52,6 +52,14 @@ pub data Options {
 
 // An opened session, whose samples are still packed.
 pub data Session { rate: Rate, tolerance: u16, legs: List<Leg> }
+
+pub const default_max_legs: Size = 16
+
+// This is for each leg, and is over a day at 200 samples a second.
+pub const default_max_samples: Size = 20_000_000
+
+// Lifts either of `open`'s limits.
+pub const no_limit: Size = system.no_limit
 
 const signature = "DOGS"
 const version = 1
@@ -148,11 +156,11 @@ fn sample_count(duration: Duration, rate: Rate) -> Size {
 }
 
 // Tests the checksum and reads each leg's timing, without unpacking any samples. A small file can
-// hold gigabytes, so if you don't trust it, limit its legs and the samples in each one.
+// hold gigabytes, so raise the limits on its legs and their samples only if you trust it.
 pub fn open(
   bytes: [u8],
-  max_legs: Size = default_decode_limit,
-  max_samples: Size = default_decode_limit,
+  max_legs: Size = default_max_legs,
+  max_samples: Size = default_max_samples,
 ) -> Session fails Damaged {
   claim succeeds == (is_file(bytes) and is_within(contents_of(bytes), max_legs, max_samples))
   claim if succeeds { has_contents(result, contents_of(bytes)) }

@@ -3,7 +3,7 @@
 
 import crc
 import random
-import strides { Options }
+import strides { Options, no_limit }
 import ../demo/treadmill { Walk, record }
 
 const tolerances: [u16; 10] = [0, 0, 1, 12, 50, 700, 8191, 8192, 20_000, 65_535]
@@ -66,9 +66,10 @@ fn damaged(edit rng: random.Rng, bytes: [u8]) -> List<u8> {
   changed
 }
 
-// The samples' bytes, or else why the file was refused.
+// The samples' bytes, or else why the file was refused. The limit is lifted so that a damaged count
+// of legs reaches the code behind it.
 fn outcome_of(bytes: [u8]) -> List<u8> {
-  played = strides.open(bytes).legs.flat_map(leg => leg.samples()) catch e {
+  played = strides.open(bytes, max_legs: no_limit).legs.flat_map(leg => leg.samples()) catch e {
     return copy "{e}".bytes
   }
 

@@ -1,5 +1,5 @@
 import strides { Options }
-import ./helpers { is_covered_once, sealed, stored, worst_error }
+import ./helpers { is_covered_once, open_any_size, sealed, stored, worst_error }
 import ./plain { plain_read }
 
 const options = Options { rate: 100, tolerance: 2 }
@@ -20,7 +20,7 @@ test "a file, worked by hand" {
 }
 
 test "any legs come back within tolerance" (legs: List<List<i16>>, any_options: Options) {
-  session = strides.open(strides.encode(legs, any_options))
+  session = open_any_size(strides.encode(legs, any_options))
   expect session.legs.size == legs.size
   for i, leg in session.legs {
     expect worst_error(leg.samples(), legs[i]) <= any_options.tolerance

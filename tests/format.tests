@@ -1,6 +1,6 @@
 import strides { Options }
 import ../demo/treadmill { Walk, record }
-import ./helpers { cycles, sealed, worst_error }
+import ./helpers { cycles, open_any_size, sealed, worst_error }
 import ./plain { plain_direct_size, plain_read }
 
 // Checks the first three rules on the bytes themselves, and that the package plays what the plain
@@ -44,7 +44,7 @@ test "the longest stride is played as the format says, and a longer one is a str
 test "a file that's been changed and sealed again is played or refused" (changes: List<(u16, u8)>) {
   var bytes = copy sample_file[..sample_file.size - 4]
   for (at, byte) in changes.first_items(3) { bytes[5 + Int(at) * 7 % (bytes.size - 5)] = byte }
-  session = strides.open(sealed(bytes)) catch :malformed { return }
+  session = open_any_size(sealed(bytes)) catch :malformed { return }
   for leg in session.legs {
     samples = leg.samples() catch :malformed { continue }
     expect samples.size == leg.size

@@ -1,6 +1,10 @@
 import crc
 import math { tau }
-import strides { Leg, Options }
+import strides { Leg, Options, Session, no_limit }
+
+pub fn open_any_size(bytes: [u8]) -> Session {
+  strides.open(bytes, max_legs: no_limit, max_samples: no_limit)
+}
 
 // Compresses one leg, and opens it again.
 pub fn stored(samples: [i16], options: Options) -> Leg {

@@ -1,8 +1,8 @@
 import leb128
 import random
-import strides
+import strides { Options, no_limit }
 import tasks
-import ./helpers { sealed }
+import ./helpers { open_any_size, sealed }
 
 // A sound file whose legs each have `span_count` level stretches of 65,536 samples.
 fn level_file(leg_count: Size, span_count: Size) -> List<u8> {
@@ -19,7 +19,7 @@ fn level_file(leg_count: Size, span_count: Size) -> List<u8> {
 }
 
 fn open_within(memory: Int, bytes: [u8]) -> Int {
-  tasks.isolated(limits: tasks.Limits { memory }, () => strides.open(bytes).legs.size)
+  tasks.isolated(limits: tasks.Limits { memory }, () => open_any_size(bytes).legs.size)
 }
 
 // Unpacks a file that isn't trusted, in 16 MB. Returns its count of samples, or none if it's
@@ -72,4 +72,14 @@ test "a file that isn't trusted is unpacked just if it's within the limits" (see
 test "a refusal names the limit" {
   expect strides.open(level_file(2, 1), max_legs: 1) fails :too_many_legs
   expect strides.open(level_file(2, 1), max_samples: 65_535) fails :too_many_samples
+}
+
+test "a file may have 16 legs, unless that limit is given" {
+  options = Options { rate: 100, tolerance: 50 }
+  expect strides.open(strides.encode(List.filled(16, List<i16>()), options)).legs.size == 16
+
+  bytes = strides.encode(List.filled(17, List<i16>()), options)
+  expect strides.open(bytes) fails :too_many_legs
+  expect strides.open(bytes, max_samples: each(0, no_limit)) fails :too_many_legs
+  expect strides.open(bytes, max_legs: each(17, no_limit)).legs.size == 17
 }
