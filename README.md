@@ -52,6 +52,16 @@ session = strides.open(bytes, max_legs: strides.no_limit, max_samples: strides.n
 
 **Lift them only for a file that you trust.** Opening it can then take 200 times its size in memory, and `samples` 65,536 times.
 
+With the defaults, no file takes more than **100 times its size, plus 650 MB, plus 1 MB for each core**, to open it and hold all of its samples and one list of pairs. That goes for a file that's refused too. A file of 20 KB can still unpack to 640 MB, so lower the limits if you have less to spare.
+
+| Call | The most that it takes, with the defaults |
+|-|-|
+| `open` | 20 times the file's size, plus 1 MB |
+| `compare` | 1 MB |
+| `pair_strides` | 80 times the file's size, plus 1 MB |
+| `leg.play` | 1 MB for each core |
+| `leg.samples` | What `play` does, plus 2 bytes a sample, which is up to 40 MB a leg and 640 MB for all 16 |
+
 ## Size and speed
 These are from bench/main.stet, for four hours of four legs at 100 samples a second (11.5 MB), on a server with four cores and AVX-512. Encoding, opening a large file and playing over 32,768 samples all use several cores. Opening takes half a millisecond or less.
 
@@ -92,5 +102,6 @@ To the proofs, "the format" and "the direct size" are the spec functions in form
 - Where strides are found, how well the template fits, and so how small a file is. An encoder that found no strides, or never used a template, would pass every proof. NOTES.md lists the gaits that it gets wrong.
 - That the files are byte for byte those of the plain encoder in tests/plain_encoder, and that a file from the first version still plays the same.
 - The `phase` and `steadiness` from `compare`, and a pair's `lag()` and `phase()`.
+- How much memory each call takes, and which limit a refusal names.
 - That cutting a file short or flipping a bit spoils its checksum. A file that's been changed and given a new checksum may play other samples.
 - That ordinary spans take the quick code, and that the built package's vector instructions give the same answers, on an eight-hour session, 1,000 odd ones and 20,000 damaged files.

@@ -1,6 +1,6 @@
 import leb128
 import random
-import strides { Options, no_limit }
+import strides { Damaged, Options, no_limit }
 import tasks
 import ./helpers { open_any_size, sealed }
 
@@ -82,4 +82,64 @@ test "a file may have 16 legs, unless that limit is given" {
   expect strides.open(bytes) fails :too_many_legs
   expect strides.open(bytes, max_samples: each(0, no_limit)) fails :too_many_legs
   expect strides.open(bytes, max_legs: each(17, no_limit)).legs.size == 17
+}
+
+// A leg of strides that all last as long. Without bodies they can't be played, but they open, and
+// nothing else fits so many in a file.
+fn striding_leg(count: Size, duration: Size, body_size: u8, has_template: Bool) -> List<u8> {
+  var bytes: List<u8> = [u8(Int(has_template))]
+  if has_template { bytes.grow_by(258, 0) }
+  leb128.put(edit bytes, u64(count))
+  for i in 0..count {
+    leb128.put(edit bytes, u64(if i == 0 { 8 * duration + 1 } else { 1 }))
+    bytes.push(body_size)
+  }
+
+  bytes.grow_by(count * body_size, 1)
+  bytes
+}
+
+fn file_of(leg: [u8], leg_count: u8) -> List<u8> {
+  sealed(concat(["DOGS", [1, 100, 0, leg_count], leg.repeat(leg_count)]))
+}
+
+// README.md gives each call a megabyte, and then `memory` for what it returns.
+fn limited_to(memory: Int) -> tasks.Limits { tasks.Limits { memory: 1_000_000 + memory } }
+
+// Makes each call in the memory that README.md gives it. Returns why the file is refused, if it is.
+fn refusal_in_stated_memory(bytes: [u8]) -> Damaged? {
+  use_in_stated_memory(bytes) catch Damaged(e) { return e }
+  none
+}
+
+fn use_in_stated_memory(bytes: [u8]) {
+  leg = tasks.isolated(limits: limited_to(20 * bytes.size), () => strides.open(bytes)).legs[0]
+  _ = tasks.isolated(limits: limited_to(0), () => strides.compare(leg, leg))
+  _ = tasks.isolated(limits: limited_to(80 * bytes.size), () => strides.pair_strides(leg, leg).size)
+  _ = tasks.isolated(limits: limited_to(2 * leg.size), () => leg.samples().size)
+}
+
+test "any file is read or refused for its limit, in the memory that README.md gives" (seed: u32) {
+  var rng = random.new(seed)
+  leg_count = u8(1 + rng.below(1 << rng.below(6)))
+  count = 1 + rng.below(1 + (100_000 >> rng.below(17)) / leg_count)
+  (duration, body_size) = (1 << rng.below(17), u8(each(0, 2)))
+  bytes = file_of(striding_leg(count, duration, body_size, rng.below(2) == 0), leg_count)
+
+  refusal = refusal_in_stated_memory(bytes)
+  if leg_count > 16 {
+    expect refusal == :too_many_legs
+  } else if count * duration > 20_000_000 {
+    expect refusal == :too_many_samples
+  } else if body_size == 0 {
+    expect refusal == :malformed
+  } else {
+    expect refusal is none
+  }
+}
+
+test "the file that takes the most memory for its size takes no more than README.md gives" {
+  // The list of pairs has only just doubled.
+  bytes = file_of(striding_leg((1 << 19) + 1, 1, 0, false), 1)
+  expect refusal_in_stated_memory(bytes) == :malformed
 }
