@@ -34,14 +34,31 @@ fn main() {
 | `leg.spans` | Each stride and stretch, with its `start` and `duration` in samples, and its `kind` |
 | `leg.play(start, edit out)` | Fills a buffer from any point, and returns how many samples it wrote |
 | `leg.samples()` | Unpacks the whole leg |
-| `compare(reference, other)` | Gives two legs' mean stride durations while both are striding, how far one is behind, and how steady that is |
-| `pair_strides(reference, other)` | Gives the same stride by stride, with each pair's `lag()` and `phase()` |
+| `compare(reference, other)` | Gives two legs' mean stride durations while both are striding, how far one is behind, how steady that is, and the four counts below. It's none if there are no pairs |
+| `pair_strides(reference, other)` | Pairs each stride of `other` with the stride of `reference` during which it starts. A pair has a `lag()` and `phase()` |
 
 `open`, `play` and `samples` fail with `Damaged`, and after `play` fails, nothing in its buffer can be trusted.
 
 By default a stride lasts from 0.3 to 4 seconds, and a leg is at rest if its angle varies by less than 500 units in 4 seconds. If yours differ, or your unit isn't a hundredth of a degree, set `shortest_stride`, `longest_stride` and `smallest_swing` in the options. Keep `longest_stride` near the slowest real stride, since a much longer one lets wild samples hide strides.
 
 `stet run demo/main.stet` finds a limp in a made-up dog. FORMAT.md describes the bytes, and NOTES.md what counts as a stride.
+
+## Finding missed steps
+A very uneven step isn't a stride, so a skipping dog can have the durations, phase and steadiness of a sound one. Look at the comparison's `in_stride`. It counts the samples when `both` legs are in a stride, when `only_reference` or `only_other` is, and when `neither` is. Only moments that both legs recorded count, and a stride counts however it's coded.
+
+These are the legs above, with the left one as the reference:
+
+| The dog | `both` | `only_reference` | `only_other` | `neither` |
+|-|-:|-:|-:|-:|
+| Is sound | 5,820 | 60 | 60 | 60 |
+| Holds up its right leg for every fifth step | 3,540 | **2,340** | 60 | 60 |
+| Stands for 12 seconds | 4,440 | 120 | 120 | **1,320** |
+
+- **A skip** makes one side's count far larger than the other's. The larger one is the leg that kept striding. One missed step can spoil the strides on both sides of it, so this is time, and not a count of steps.
+- **A rest** adds to `neither`.
+- **A sound dog has a little one-sided time at each start and stop,** since one leg's strides begin and end before the other's.
+
+Swapping the legs swaps the two one-sided counts. If their strides barely overlap, though, there may be pairs in only one order, and no comparison in the other.
 
 ## Limits and memory
 `open` refuses a file of over **16 legs** with `:too_many_legs`, and one with over **20,000,000 samples** in a leg with `:too_many_samples`. That's over a day at 200 samples a second. Give `max_legs` or `max_samples` to raise or lower that limit, and the other keeps its default. `encode` has no limit, so to open anything that it wrote, lift both:
@@ -94,6 +111,7 @@ These are claimed on the functions themselves:
 - For any leg that opens, `play` fails just if a span that it's asked for breaks the format. Otherwise it gives the format's angles, so a moment has the same one wherever you start, and it leaves the rest of the buffer alone.
 - `pair_strides` gives just the pairs that a full search would. `compare` has their count, and is none just if there are no pairs.
 - A mean duration from `compare` counts each of the leg's strides that overlaps one of the other leg's, once. So it's the same whichever leg is the reference.
+- The four counts from `compare` are those that looking up each moment in both legs' spans would give, as far as the shorter leg goes.
 
 To the proofs, "the format" and "the direct size" are the spec functions in format/, which restate FORMAT.md and call none of the package's code. Each folder's proofs/ has its lemmas. The proofs trust the compiler, and the claims of Stet's own libraries.
 

@@ -19,6 +19,7 @@ import ./format/sessions {
 }
 import ./gait/boundaries { Limits, find_spans }
 import ./gait/learning { learn_template }
+import ./gait/moments
 import ./gait/timing { all_pairs, pair_spans, summarize, sums_up }
 
 pub type SpanSize = span.SpanSize
@@ -27,6 +28,7 @@ pub type Comparison = timing.Comparison
 pub type Damaged = damage.Damaged
 pub type Kind = span.Kind
 pub type Leg = leg.Leg
+pub type MomentCounts = moments.MomentCounts
 pub type Span = span.Span
 pub type StridePair = timing.StridePair
 

@@ -23,11 +23,18 @@ pub spec fn cover(spans: [Span], size: Int) -> Bool {
     and every i in 1..spans.size { spans[i].start == spans[i - 1].end() }
 }
 
+pub spec fn end_of(spans: [Span]) -> Int { spans.last()?.end() else 0 }
+
 // Whether each span ends before any later one starts.
 pub spec fn are_in_order(spans: [Span]) -> Bool {
   every j in 0..spans.size {
     every i in 0..j { spans[i].end() <= spans[j].start }
   }
+}
+
+// Whether these are all the spans of some leg.
+pub spec fn are_a_leg(spans: [Span]) -> Bool {
+  are_in_order(spans) and cover(spans, end_of(spans)) and end_of(spans) <= Size.largest()
 }
 
 // Whether no span goes past the last of `size` samples.

@@ -1,7 +1,8 @@
 // Compares two legs' stride timing. It's given only their spans, so it can't unpack a sample.
 
 import math { tau }
-import ../codec/span { Span, are_in_order }
+import ../codec/span { Span, are_a_leg, are_in_order }
+import ./moments { MomentCounts, are_counts_of, count_moments }
 
 // A stride of the other leg, and the reference leg's stride during which it starts.
 pub data StridePair { reference: Span, other: Span }
@@ -25,6 +26,9 @@ pub data Comparison {
 
   // 1 if the phase never varies. Near 0 the legs keep no common rhythm, and `phase` means little.
   steadiness: F64,
+
+  // For how long both legs are in a stride, or one, or neither. This is where a skip shows.
+  in_stride: MomentCounts,
 }
 
 // Every pair, by a search of all the references for each of the others.
@@ -89,12 +93,13 @@ type Direction { lag: Int = 0, duration: Int = 0, x: F64 = 0.0, y: F64 = 0.0 }
 // A walk has only a few hundred lags and durations, so most sines needn't be worked out again.
 const remembered = 1024
 
-// Whether the count and the mean durations are those of these legs.
+// Whether the counts and the mean durations are those of these legs.
 pub spec fn sums_up(comparison: Comparison?, references: [Span], others: [Span]) -> Bool {
   summary = comparison else return all_pairs(references, others).size == 0
   0 < summary.pair_count == all_pairs(references, others).size
     and is_mean_duration(summary.reference_duration, strides_beside(references, others))
     and is_mean_duration(summary.other_duration, strides_beside(others, references))
+    and are_counts_of(summary.in_stride, references, others)
 }
 
 spec fn strides_beside(spans: [Span], partners: [Span]) -> [Span] {
@@ -159,7 +164,7 @@ spec fn have_ended(spans: [Span], time: Int) -> Bool {
 // Sums up the pairs that `pair_spans` would return. Without `simd`, its loop reloads the sines'
 // constants for every pair, and takes about 40% longer.
 pub simd fn summarize(references: [Span], others: [Span]) -> Comparison? {
-  proved require are_in_order(references), are_in_order(others)
+  proved require are_a_leg(references), are_a_leg(others)
   claim sums_up(result, references, others)
 
   var directions = [Direction {}; remembered], x = 0.0, y = 0.0
@@ -190,5 +195,6 @@ pub simd fn summarize(references: [Span], others: [Span]) -> Comparison? {
     other_duration: mean_duration(others, references),
     phase: turns - turns.floor(),
     steadiness: min(x.hypot(y) / count, 1.0),
+    in_stride: count_moments(references, others),
   }
 }

@@ -11,6 +11,20 @@ fn plain_mean(spans: [Span], partners: [Span]) -> F64 {
   F64(counted.sum(span => Int(span.duration))) / F64(counted.size)
 }
 
+// Adds up the overlap of every two spans, one from each leg.
+fn plain_counts(references: [Span], others: [Span]) -> MomentCounts {
+  var totals = [0; 4]
+  for reference in references {
+    for other in others {
+      overlap = min(reference.end(), other.end()) - max(reference.start, other.start)
+      totals[2 * Int(reference.kind is :stretch) + Int(other.kind is :stretch)] += max(overlap, 0)
+    }
+  }
+
+  [both, only_reference, only_other, neither] = totals
+  MomentCounts { both, only_reference, only_other, neither }
+}
+
 fn plain_summary(references: [Span], others: [Span]) -> Comparison? {
   pairs = pair_spans(references, others)
   if pairs.is_empty() { return none }
@@ -28,6 +42,7 @@ fn plain_summary(references: [Span], others: [Span]) -> Comparison? {
     other_duration: plain_mean(others, references),
     phase: turns - turns.floor(),
     steadiness: min(x.hypot(y) / count, 1.0),
+    in_stride: plain_counts(references, others),
   }
 }
 

@@ -1,0 +1,40 @@
+part of moments
+
+// Whether the span at `at` has the moment, or else the spans end just there.
+spec fn is_at(spans: [Span], at: Int, moment: Int) -> Bool {
+  span = spans.get(at) else return moment == end_of(spans)
+  span.start <= moment < span.end()
+}
+
+proof fn span_decides_its_moments(spans: [Span], at: Size) {
+  require are_in_order(spans), at < spans.size
+  claim every moment in spans[at].start..spans[at].end() {
+    is_in_stride(spans, moment) == spans[at].is_stride()
+  }
+}
+
+proof fn like_moments_count_together(
+  a: [Span],
+  a_strides: Bool,
+  b: [Span],
+  b_strides: Bool,
+  start: Int,
+  end: Int,
+) {
+  require 0 <= start <= end
+  require every moment in start..end {
+    is_in_stride(a, moment) == a_strides and is_in_stride(b, moment) == b_strides
+  }
+
+  decreases end - start
+  claim every x: Bool {
+    every y: Bool {
+      moments_when(a, x, b, y, end) - moments_when(a, x, b, y, start)
+        == if x == a_strides and y == b_strides { end - start } else { 0 }
+    }
+  }
+
+  if start < end {
+    like_moments_count_together(a, a_strides, b, b_strides, start, end - 1)
+  }
+}

@@ -1,0 +1,51 @@
+import strides { Comparison, Options }
+
+// These are the legs in README.md's example.
+const left = List.filled_by(6000, i => i16((i % 120 - 60).abs() * 70))
+const right = List.filled_by(6000, i => i16(((i + 60) % 120 - 60).abs() * 70))
+
+// The right leg is held up for every fifth step.
+const skipping = List.filled_by(6000, i => if i % 600 >= 480 { i16(0) } else { right[i] })
+
+fn compared(reference: [i16], other: [i16], tolerance: u16 = 50) -> Comparison? {
+  bytes = strides.encode([copy reference, copy other], Options { rate: 100, tolerance })
+  legs = strides.open(bytes).legs
+  strides.compare(legs[0], legs[1])
+}
+
+// Expects the timing of an even dog, and returns the count of pairs and the counts of moments.
+fn counts_of(reference: [i16], other: [i16], tolerance: u16 = 50) -> (Int, [Int; 4]) {
+  timing = compared(reference, other, tolerance) else panic("the legs stride together")
+  expect timing.reference_duration == 120.0 and timing.other_duration == 120.0
+  expect timing.phase.is_near(0.5, 1e-9) and timing.steadiness.is_near(1.0, 1e-9)
+  counts = timing.in_stride
+  (timing.pair_count, [counts.both, counts.only_reference, counts.only_other, counts.neither])
+}
+
+test "a sound dog is on one side only as it starts and stops" {
+  expect counts_of(left, right) == (48, [5820, 60, 60, 60])
+}
+
+test "a skip is time when only the sound leg strides, at any tolerance" {
+  expect counts_of(left, skipping, each(u16(0), 50, 400)) == (29, [3540, 2340, 60, 60])
+}
+
+test "swapping the legs swaps the one-sided counts" {
+  expect counts_of(skipping, left) == (30, [3540, 60, 2340, 60])
+}
+
+test "a rest is time when neither leg strides" {
+  var resting_left = copy left, resting_right = copy right
+  resting_left[2400..3600].fill(4200)
+  resting_right[2400..3600].fill(0)
+  expect counts_of(resting_left, resting_right) == (36, [4440, 120, 120, 1320])
+}
+
+test "a sensor that stops early isn't a leg that stops" {
+  expect counts_of(left, right[..3000]) == (23, [2820, 90, 60, 30])
+  expect counts_of(right[..3000], left).1 == [2820, 60, 90, 30]
+}
+
+test "a leg that never strides has no comparison" {
+  expect compared(left, List.filled(6000, i16(0))) is none
+}
