@@ -101,7 +101,7 @@ For any legs and options, proved.stet follows the real calls from `encode` throu
 - Every sample comes back within tolerance, from `samples` or from `play` at any point, and neither fails.
 - A leg's strides and stretches cover each of its samples exactly once.
 - A stride that uses the template has a smaller body than its direct coding, and every other span's body has exactly the direct size.
-- Changing the tolerance doesn't change any span's start or duration, or whether it's a stride.
+- Changing the tolerance doesn't change any span's start or duration, or whether it's a stride. Nor does it change the four counts from `compare`, or whether there are any.
 
 These are claimed on the functions themselves:
 - `encode`, `open`, `play`, `samples`, `pair_strides` and `compare` never crash or loop forever, on any samples or bytes, short of running out of memory. `stet add` still counts about 100 "unproved guards". Those tests stay in the built code, and these claims prove that they never fail in those calls.
@@ -111,7 +111,7 @@ These are claimed on the functions themselves:
 - For any leg that opens, `play` fails just if a span that it's asked for breaks the format. Otherwise it gives the format's angles, so a moment has the same one wherever you start, and it leaves the rest of the buffer alone.
 - `pair_strides` gives just the pairs that a full search would. `compare` has their count, and is none just if there are no pairs.
 - A mean duration from `compare` counts each of the leg's strides that overlaps one of the other leg's, once. So it's the same whichever leg is the reference.
-- The four counts from `compare` are those that looking up each moment in both legs' spans would give, as far as the shorter leg goes.
+- The four counts from `compare` are those that looking up each moment in both legs' spans would give, as far as the shorter leg goes. They add up to that leg's size, and if there's a comparison both ways, swapping the legs only swaps the one-sided counts.
 
 To the proofs, "the format" and "the direct size" are the spec functions in format/, which restate FORMAT.md and call none of the package's code. Each folder's proofs/ has its lemmas. The proofs trust the compiler, and the claims of Stet's own libraries.
 

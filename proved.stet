@@ -4,10 +4,14 @@
 import ./codec/leg {
   body_size, coded_leg_is_within_tolerance, coded_leg_is_small, opened_leg_has_its_spans,
 }
-import ./codec/span { cover_has_every_sample }
+import ./codec/span { cover_has_every_sample, have_same_timing }
 import ./format/body { direct_size_of }
 import ./format/sessions { contents_of, is_file, is_within, nth_leg }
-import ./strides { Comparison, Leg, Options, Session, compare, encode, no_limit, open }
+import ./gait/moments { counts_can_be_swapped }
+import ./gait/timing { counts_follow_the_timing }
+import ./strides {
+  Comparison, Leg, MomentCounts, Options, Session, compare, encode, no_limit, open,
+}
 
 pub fn a_file_opens_as_it_was_recorded(legs: [List<i16>], options: Options) -> Session {
   claim succeeds and result.legs.size == legs.size
@@ -87,14 +91,7 @@ pub fn timing_ignores_the_tolerance(
   n: Size,
 ) -> (Leg, Leg) {
   require n < legs.size
-  claim succeeds
-    and result.0.spans.size == result.1.spans.size
-    and every i, each in result.0.spans {
-      other = result.1.spans[i]
-      other.start == each.start
-        and other.duration == each.duration
-        and (other.kind is :stretch) == (each.kind is :stretch)
-    }
+  claim succeeds and have_same_timing(result.0.spans, result.1.spans)
 
   (bytes, other_bytes) = (encode(legs, options), encode(legs, Options { ..options, tolerance }))
   (first, second) = (open_any_size(bytes).legs[n], open_any_size(other_bytes).legs[n])
@@ -109,6 +106,47 @@ pub fn a_leg_is_no_slower_as_the_reference(a: Leg, b: Leg) -> (Comparison?, Comp
   }
 
   (compare(a, b), compare(b, a))
+}
+
+pub fn every_shared_moment_is_counted_once(a: Leg, b: Leg) -> Comparison? {
+  claim if result?.in_stride is some(counts) {
+    counts.both + counts.only_reference + counts.only_other + counts.neither == min(a.size, b.size)
+  }
+
+  compare(a, b)
+}
+
+pub fn swapping_legs_swaps_the_one_sided_counts(a: Leg, b: Leg) -> (Comparison?, Comparison?) {
+  claim if result.0?.in_stride is some(from_a) and result.1?.in_stride is some(from_b) {
+    from_a.both == from_b.both
+      and from_a.only_reference == from_b.only_other
+      and from_a.only_other == from_b.only_reference
+      and from_a.neither == from_b.neither
+  }
+
+  (first, second) = (compare(a, b), compare(b, a))
+  proof if first is some(from_a) and second is some(from_b) {
+    counts_can_be_swapped(from_a.in_stride, from_b.in_stride, a.spans, b.spans)
+  }
+
+  (first, second)
+}
+
+pub fn the_counts_ignore_the_tolerance(
+  legs: [List<i16>],
+  options: Options,
+  tolerance: u16,
+  reference: Size,
+  other: Size,
+) -> (MomentCounts?, MomentCounts?) {
+  require reference < legs.size, other < legs.size
+  claim succeeds and result.0 == result.1
+
+  (a, a_again) = timing_ignores_the_tolerance(legs, options, tolerance, reference)
+  (b, b_again) = timing_ignores_the_tolerance(legs, options, tolerance, other)
+  (first, second) = (compare(a, b), compare(a_again, b_again))
+  proof counts_follow_the_timing(first, second, a.spans, a_again.spans, b.spans, b_again.spans)
+  (first?.in_stride, second?.in_stride)
 }
 
 // The limits are written out here, so that a change to `open`'s defaults can't change them too.

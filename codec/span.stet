@@ -37,6 +37,15 @@ pub spec fn are_a_leg(spans: [Span]) -> Bool {
   are_in_order(spans) and cover(spans, end_of(spans)) and end_of(spans) <= Size.largest()
 }
 
+// Whether the spans differ only in how their strides are coded.
+pub spec fn have_same_timing(spans: [Span], others: [Span]) -> Bool {
+  spans.size == others.size and every i, span in spans {
+    others[i].start == span.start
+      and others[i].duration == span.duration
+      and (others[i].kind is :stretch) == (span.kind is :stretch)
+  }
+}
+
 // Whether no span goes past the last of `size` samples.
 pub spec fn are_within(spans: [Span], size: Int) -> Bool {
   every span in spans { span.end() <= size }

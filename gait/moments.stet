@@ -1,6 +1,6 @@
 // Counts the moments when each of two legs is in a stride, from their spans alone.
 
-import ../codec/span { Span, are_a_leg, are_in_order, end_of }
+import ../codec/span { Span, are_a_leg, are_in_order, end_of, have_same_timing }
 
 part proofs/moments
 
@@ -26,6 +26,7 @@ spec fn are_counts_before(
 }
 
 spec fn moments_when(a: [Span], a_strides: Bool, b: [Span], b_strides: Bool, end: Int) -> Int {
+  opaque
   range_list(0, end)
     .count(moment => is_in_stride(a, moment) == a_strides and is_in_stride(b, moment) == b_strides)
 }

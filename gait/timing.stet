@@ -1,8 +1,10 @@
 // Compares two legs' stride timing. It's given only their spans, so it can't unpack a sample.
 
 import math { tau }
-import ../codec/span { Span, are_a_leg, are_in_order }
-import ./moments { MomentCounts, are_counts_of, count_moments }
+import ../codec/span { Span, are_a_leg, are_in_order, end_of, have_same_timing }
+import ./moments { MomentCounts, are_counts_of, count_moments, moments_follow_the_timing }
+
+part proofs/timing
 
 // A stride of the other leg, and the reference leg's stride during which it starts.
 pub data StridePair { reference: Span, other: Span }
