@@ -107,7 +107,7 @@ These are claimed on the functions themselves:
 - `encode`, `open`, `play`, `samples`, `pair_strides` and `compare` never crash or loop forever, on any samples or bytes, short of running out of memory. `stet add` still counts about 100 "unproved guards". Those tests stay in the built code, and these claims prove that they never fail in those calls.
 - A leg has a template only if that saves more than its own 258 bytes.
 - `open` accepts a file just if it's within your limits and follows the format, checksum included, and then gives the legs that it holds. It doesn't look inside the spans' bodies.
-- A plain `open(bytes)` does that with limits of 16 legs and 20,000,000 samples, and never returns more.
+- A plain `open(bytes)` does that with limits of 16 legs and 20,000,000 samples, and never returns more. It opens what `encode` wrote just if the recording is within both.
 - For any leg that opens, `play` fails just if a span that it's asked for breaks the format. Otherwise it gives the format's angles, so a moment has the same one wherever you start, and it leaves the rest of the buffer alone.
 - `pair_strides` gives just the pairs that a full search would. `compare` has their count, and is none just if there are no pairs.
 - A mean duration from `compare` counts each of the leg's strides that overlaps one of the other leg's, once. So it's the same whichever leg is the reference.

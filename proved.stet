@@ -6,7 +6,7 @@ import ./codec/leg {
 }
 import ./codec/span { cover_has_every_sample, have_same_timing }
 import ./format/body { direct_size_of }
-import ./format/sessions { contents_of, is_file, is_within, nth_leg }
+import ./format/sessions { contents_of, is_file, is_within, limits_are_on_what_was_coded, nth_leg }
 import ./gait/moments { counts_can_be_swapped }
 import ./gait/timing { counts_follow_the_timing }
 import ./strides {
@@ -158,6 +158,17 @@ pub fn a_plain_open_is_limited(bytes: [u8]) -> Session {
     result.legs.size <= 16 and every each in result.legs { each.size <= 20_000_000 }
   }
 
+  open(bytes)
+}
+
+pub fn a_plain_open_refuses_only_a_recording_past_a_limit(
+  legs: [List<i16>],
+  options: Options,
+) -> Session {
+  claim succeeds == (legs.size <= 16 and every samples in legs { samples.size <= 20_000_000 })
+
+  bytes = encode(legs, options)
+  proof limits_are_on_what_was_coded(contents_of(bytes), legs, options.tolerance, 16, 20_000_000)
   open(bytes)
 }
 

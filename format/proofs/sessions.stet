@@ -54,3 +54,22 @@ pub proof fn legs_can_be_tested_alone(contents: [u8]) {
     leg_ignores_what_follows(leg_bytes(contents, i), rest_of(contents, leg_start(contents, i)))
   }
 }
+
+pub proof fn limits_are_on_what_was_coded(
+  contents: [u8],
+  legs: [List<i16>],
+  tolerance: u16,
+  max_legs: Int,
+  max_samples: Int,
+) {
+  require leg_count(contents) == legs.size
+  require every i, samples in legs { nth_leg(contents, i).codes(samples, tolerance) }
+  claim is_within(contents, max_legs, max_samples)
+    == (legs.size <= max_legs and every samples in legs { samples.size <= max_samples })
+
+  prove every i, samples in legs {
+    samples_before(leg_bytes(contents, i), span_count(leg_bytes(contents, i))) == samples.size
+  } by {
+    coded_leg_has_its_size(leg_bytes(contents, i), samples, tolerance)
+  }
+}
