@@ -41,7 +41,7 @@ fn main() {
 
 By default a stride lasts from 0.3 to 4 seconds, and a leg is at rest if its angle varies by less than 500 units in 4 seconds. If yours differ, or your unit isn't a hundredth of a degree, set `shortest_stride`, `longest_stride` and `smallest_swing` in the options. Keep `longest_stride` near the slowest real stride, since a much longer one lets wild samples hide strides.
 
-`stet run demo/main.stet` finds a limp in a made-up dog. FORMAT.md describes the bytes, and NOTES.md what counts as a stride.
+`stet run demo/main.stet` finds a limp in a made-up dog, and shows its counts with a skip and without. FORMAT.md describes the bytes, and NOTES.md what counts as a stride.
 
 ## Finding missed steps
 A very uneven step isn't a stride, so a skipping dog can have the durations, phase and steadiness of a sound one. Look at the comparison's `in_stride`. It counts the samples when `both` legs are in a stride, when `only_reference` or `only_other` is, and when `neither` is. Only moments that both legs recorded count, and a stride counts however it's coded.
@@ -91,7 +91,7 @@ These are from bench/main.stet, for four hours of four legs at 100 samples a sec
 
 The dog is made up, with 0.12° of sensor noise, and no real recording has been tried. The template helps most when the tolerance is well above the noise.
 
-bench/archive.stet encodes, opens, compares and plays 200 such recordings of noisier dogs. It takes about 2.5 seconds there, or 4.5 without AVX-512. Comparing two legs takes 0.3 ms, and playing a second from a scattered point takes half a microsecond.
+bench/archive.stet encodes, opens, compares and plays 200 such recordings of noisier dogs. It takes about 2.5 seconds there, or 4.5 without AVX-512. Comparing two legs takes half a millisecond, and playing a second from a scattered point takes half a microsecond.
 
 Most spans are worked on in 16-bit vector lanes. One with errors or a tolerance of over about 80° takes slower code, which gives the same bytes.
 

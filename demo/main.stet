@@ -1,11 +1,14 @@
-// Compresses ten minutes of a made-up dog that's late on one foreleg, and finds the limp.
+// Compresses ten minutes of a made-up dog that's late on one foreleg, and finds the limp. Then it
+// shows what a skip would look like.
 
 import strides { Options }
 import ./treadmill { Walk, leg_names, record }
 
+const options = Options { rate: 100, tolerance: 50 }
+
 fn main() {
   recorded = record(Walk { seconds: 600, limp: 0.05 })
-  bytes = strides.encode(recorded, Options { rate: 100, tolerance: 50 })
+  bytes = strides.encode(recorded, options)
   raw_size = 2 * recorded.sum(samples => Int(samples.size))
   Console.print("{raw_size.with_commas()} bytes became {bytes.size.with_commas()}.")
 
@@ -31,6 +34,25 @@ fn main() {
         + "over {timing.pair_count} strides of {seconds.to_fixed(2)} s."
     )
   }
+
+  Console.print("\nsamples in a stride        both   only left  only right     neither")
+  print_counts("hind legs", session.legs[0], session.legs[2])
+  print_counts("forelegs", session.legs[1], session.legs[3])
+  skipping = strides.open(strides.encode([recorded[0], with_skips(recorded[2])], options))
+  print_counts("if right hind skips", skipping.legs[0], skipping.legs[1])
+}
+
+// Holds the leg still for about one step in ten.
+fn with_skips(samples: [i16]) -> List<i16> {
+  List.filled_by(samples.size, i => samples[if i % 1200 < 120 { i - i % 1200 } else { i }])
+}
+
+fn print_counts(title: Str, left: strides.Leg, right: strides.Leg) {
+  counts = strides.compare(left, right)?.in_stride else return
+  columns = [counts.both, counts.only_reference, counts.only_other, counts.neither]
+  Console.print(
+    title.pad_end(19) + columns.map(count => count.with_commas().pad_start(12)).join("")
+  )
 }
 
 fn count_of(leg: strides.Leg, kind: strides.Kind) -> Text {
