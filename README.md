@@ -54,11 +54,17 @@ These are the legs above, with the left one as the reference:
 | Holds up its right leg for every fifth step | 3,540 | **2,340** | 60 | 60 |
 | Stands for 12 seconds | 4,440 | 120 | 120 | **1,320** |
 
-- **A skip** makes one side's count far larger than the other's. The larger one is the leg that kept striding. One missed step can spoil the strides on both sides of it, so this is time, and not a count of steps.
+- **A skip** makes one side's count far larger than the other's. The larger one is the leg that kept striding. One missed step can spoil the strides on both sides of it, so this is time, and not a count of steps. A leg that's held up throughout has no strides, and so no comparison.
 - **A rest** adds to `neither`.
 - **A sound dog has a little one-sided time at each start and stop,** since one leg's strides begin and end before the other's.
 
 Swapping the legs swaps the two one-sided counts. If their strides barely overlap, though, there may be pairs in only one order, and no comparison in the other.
+
+## What can mislead `compare`
+A stride begins where a leg's angle rises through the middle of its recent range. That has three limits to know of. Every sample still comes back within tolerance.
+- **A joint that bends deeply twice in a stride,** as a stifle or a hock may, is found as two strides. Its mean duration is then halved. If both legs do it, the phase is of half strides, so a true 0.5 reads as 0. If only `other` does, the steadiness can fall to near 0. If the halves are too short, as they are if either is under `shortest_stride`, the leg has no strides there. That looks like a skip, or leaves no comparison at all.
+- **A short bout between rests** is judged against the walking around it. It may get no strides if it's up to 12 seconds at a very different level or swing, or up to seven strides at a very different pace. It's then left out of the pairs, durations and phase. It counts as `neither` if both legs lose it, and as one-sided time, like a skip, if only one does.
+- **Sensors that count in opposite directions** begin one leg's strides as it bends and the other's as it straightens. The phase is then off by about half a stride, though the durations and the steadiness look right. Reverse one leg's angles before you encode them.
 
 ## Limits and memory
 `open` refuses a file of over **16 legs** with `:too_many_legs`, and one with over **20,000,000 samples** in a leg with `:too_many_samples`. That's over a day at 200 samples a second. Give `max_legs` or `max_samples` to raise or lower that limit, and the other keeps its default. `encode` has no limit, so to open anything that it wrote, lift both:
@@ -117,7 +123,7 @@ To the proofs, "the format" and "the direct size" are the spec functions in form
 
 ## What's only tested
 - That format/ says what FORMAT.md does. A slow reader written from FORMAT.md has to play the same samples, even from files that the encoder would never write, and works out each stride's direct size for itself.
-- Where strides are found, how well the template fits, and so how small a file is. An encoder that found no strides, or never used a template, would pass every proof. NOTES.md lists the gaits that it gets wrong.
+- Where strides are found, how well the template fits, and so how small a file is. An encoder that found no strides, or never used a template, would pass every proof. The gaits that it gets wrong are listed above.
 - That the files are byte for byte those of the plain encoder in tests/plain_encoder, and that a file from the first version still plays the same.
 - The `phase` and `steadiness` from `compare`, and a pair's `lag()` and `phase()`.
 - How much memory each call takes, and which limit a refusal names.

@@ -1,4 +1,5 @@
 import strides { Comparison, Options }
+import ./helpers { cycles, stored }
 
 // These are the legs in README.md's example.
 const left = List.filled_by(6000, i => i16((i % 120 - 60).abs() * 70))
@@ -13,9 +14,13 @@ fn compared(reference: [i16], other: [i16], tolerance: u16 = 50) -> Comparison? 
   strides.compare(legs[0], legs[1])
 }
 
+fn timing_of(reference: [i16], other: [i16], tolerance: u16 = 50) -> Comparison {
+  compared(reference, other, tolerance) else panic("the legs stride together")
+}
+
 // Expects the timing of an even dog, and returns the count of pairs and the counts of moments.
 fn counts_of(reference: [i16], other: [i16], tolerance: u16 = 50) -> (Int, [Int; 4]) {
-  timing = compared(reference, other, tolerance) else panic("the legs stride together")
+  timing = timing_of(reference, other, tolerance)
   expect timing.reference_duration == 120.0 and timing.other_duration == 120.0
   expect timing.phase.is_near(0.5, 1e-9) and timing.steadiness.is_near(1.0, 1e-9)
   counts = timing.in_stride
@@ -23,6 +28,12 @@ fn counts_of(reference: [i16], other: [i16], tolerance: u16 = 50) -> (Int, [Int;
 }
 
 test "a sound dog is on one side only as it starts and stops" {
+  for (samples, start, end) in [(left, 90, 5970), (right, 30, 5910)] {
+    found =
+      stored(samples, Options { rate: 100, tolerance: 50 }).spans.filter(span => span.is_stride())
+    expect found[0].start == start and found[found.size - 1].end() == end
+  }
+
   expect counts_of(left, right) == (48, [5820, 60, 60, 60])
 }
 
@@ -48,4 +59,31 @@ test "a sensor that stops early isn't a leg that stops" {
 
 test "a leg that never strides has no comparison" {
   expect compared(left, List.filled(6000, i16(0))) is none
+}
+
+// README.md warns of the next three.
+
+test "a joint that bends twice in a stride is timed in half strides, or not at all" {
+  (once, twice) = (cycles([120].repeat(50)), cycles([60].repeat(100)))
+  alike = timing_of(twice[60..], twice)
+  expect alike.reference_duration == 60.0 and alike.phase == 0.0 and alike.pair_count == 97
+
+  unlike = timing_of(once, twice)
+  expect unlike.other_duration == 60.0 and unlike.steadiness < 0.01
+  expect compared(once, cycles([95, 25].repeat(50))) is none
+}
+
+test "a short bout at another swing looks like a skip, or like a rest if both legs have it" {
+  (walk, rest) = (cycles([120].repeat(50)), List.filled(1200, i16(0)))
+  usual = walk + rest + cycles([120].repeat(10)) + rest + walk
+  gentle = walk + rest + cycles([120].repeat(10), 500.0) + rest + walk
+  expect timing_of(usual, gentle).in_stride.only_reference == 8 * 120
+  expect timing_of(gentle, gentle).in_stride.neither
+    == timing_of(usual, usual).in_stride.neither + 8 * 120
+}
+
+test "a sensor that counts the other way moves the phase by half a stride" {
+  timing = timing_of(left, right.map(sample => -sample))
+  expect min(timing.phase, 1.0 - timing.phase) < 0.01 and timing.steadiness.is_near(1.0, 1e-9)
+  expect timing.other_duration == 120.0
 }
