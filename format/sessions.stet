@@ -2,8 +2,8 @@
 
 import crc
 import ./legs {
-  StoredLeg, coded_leg_has_its_size, has_leg, leg_ignores_what_follows, leg_in, leg_reads_back,
-  leg_size, samples_before, span_count,
+  StoredLeg, has_leg, leg_ignores_what_follows, leg_in, leg_reads_back, leg_size, samples_before,
+  span_count,
 }
 import ./varints {
   has_bytes, has_nth_number, nth_number, number_bytes, numbers_end, numbers_read_back,

@@ -1,6 +1,6 @@
 // Counts the moments when each of two legs is in a stride, from their spans alone.
 
-import ../codec/span { Span, are_a_leg, are_in_order, end_of, have_same_timing }
+import ../codec/span { Span, are_a_leg, end_of, have_same_timing }
 
 part proofs/moments
 
@@ -51,8 +51,6 @@ pub fn count_moments(references: [Span], others: [Span]) -> MomentCounts {
     // Neither leg changes until the sooner of these spans ends.
     (reference, other) = (references[reference_at], others[other_at])
     end = min(reference.end(), other.end())
-    proof span_decides_its_moments(references, reference_at)
-    proof span_decides_its_moments(others, other_at)
     proof like_moments_count_together(
       references,
       reference.is_stride(),

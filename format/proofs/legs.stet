@@ -123,8 +123,3 @@ proof fn entries_ignore_what_follows(own: [u8], bytes: [u8], end: Int) {
   number_ignores_what_follows(own, bytes, entry_start(own, end - 1))
   number_ignores_what_follows(own, bytes, number_end(own, entry_start(own, end - 1)))
 }
-
-pub proof fn coded_leg_has_its_size(bytes: [u8], samples: [i16], tolerance: u16) {
-  require leg_in(bytes).codes(samples, tolerance)
-  claim samples_before(bytes, span_count(bytes)) == samples.size
-}

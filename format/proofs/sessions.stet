@@ -66,10 +66,4 @@ pub proof fn limits_are_on_what_was_coded(
   require every i, samples in legs { nth_leg(contents, i).codes(samples, tolerance) }
   claim is_within(contents, max_legs, max_samples)
     == (legs.size <= max_legs and every samples in legs { samples.size <= max_samples })
-
-  prove every i, samples in legs {
-    samples_before(leg_bytes(contents, i), span_count(leg_bytes(contents, i))) == samples.size
-  } by {
-    coded_leg_has_its_size(leg_bytes(contents, i), samples, tolerance)
-  }
 }

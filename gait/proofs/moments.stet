@@ -6,13 +6,6 @@ spec fn is_at(spans: [Span], at: Int, moment: Int) -> Bool {
   span.start <= moment < span.end()
 }
 
-proof fn span_decides_its_moments(spans: [Span], at: Size) {
-  require are_in_order(spans), at < spans.size
-  claim every moment in spans[at].start..spans[at].end() {
-    is_in_stride(spans, moment) == spans[at].is_stride()
-  }
-}
-
 proof fn like_moments_count_together(
   a: [Span],
   a_strides: Bool,
