@@ -64,7 +64,7 @@ Swapping the legs swaps the two one-sided counts. If their strides barely overla
 A stride begins where a leg's angle rises through the middle of its recent range. That has three limits to know of. Every sample still comes back within tolerance.
 - **A joint that bends deeply twice in a stride,** as a stifle or a hock may, is found as two strides. Its mean duration is then halved. If both legs do it, the phase is of half strides, so a true 0.5 reads as 0. If only `other` does, the steadiness can fall to near 0. If the halves are too short, as they are if either is under `shortest_stride`, the leg has no strides there. That looks like a skip, or leaves no comparison at all.
 - **A short bout between rests** is judged against the walking around it. It may get no strides if it's up to 12 seconds at a very different level or swing, or up to seven strides at a very different pace. It's then left out of the pairs, durations and phase. It counts as `neither` if both legs lose it, and as one-sided time, like a skip, if only one does.
-- **Sensors that count in opposite directions** begin one leg's strides as it bends and the other's as it straightens. The phase is then off by about half a stride, though the durations and the steadiness look right. Reverse one leg's angles before you encode them.
+- **Sensors that count in opposite directions** begin one leg's strides as it bends and the other's as it straightens. The phase is then off by about half a stride, though the durations and the steadiness look right. Negate one leg's angles before you encode them.
 
 ## Limits and memory
 `open` refuses a file of over **16 legs** with `:too_many_legs`, and one with over **20,000,000 samples** in a leg with `:too_many_samples`. That's over a day at 200 samples a second. Give `max_legs` or `max_samples` to raise or lower that limit, and the other keeps its default. `encode` has no limit, so to open anything that it wrote, lift both:
