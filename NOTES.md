@@ -1,30 +1,38 @@
 # Notes
 
 ## Rules that must always hold
-1. Every sample comes back within the tolerance that I asked for, so an uneven step is never smoothed into a normal one.
-2. Strides and directly coded stretches cover each leg's recording exactly once, with no gap and no overlap.
-3. A stride uses the template only when that takes fewer bytes than coding it directly.
+1. Every sample of every joint comes back within the tolerance that I asked for, however wrong my strikes or my choice of lead, so an uneven step is never smoothed into a normal one.
+2. Strides and directly coded stretches cover each joint's recording exactly once, with no gap and no overlap.
+3. A joint's stride uses that joint's template only when that takes fewer bytes than coding it directly.
 4. I get the same angle for a moment wherever I start playing.
 5. I can compare the legs' timing, with its four counts, without unpacking samples, and it doesn't depend on the tolerance or on how a stride was coded.
 6. A damaged file is refused, and unless I raise the limits, no file can crash my program or take more memory than README.md says.
 7. Every moment that both legs recorded is in exactly one of a comparison's four counts, the one that the legs' strides say. Swapping the legs only swaps the two one-sided counts.
-8. `encode` has no limit, and whatever it wrote, in any version, opens once I lift `open`'s limits.
+8. `encode` and `encode_joints` have no limit, and whatever they wrote, in any version, opens once I lift `open`'s limits. `encode` never fails.
+9. All joints of a leg have the same strides and stretches, which are those that its source gives. No other joint's samples, and no tolerance, can move them.
+10. A leg whose joints, lead or strikes make no sense is refused. Nothing is sorted or dropped for me.
 
 ## Other rules
-- A sample is a 16-bit whole number, taken to be hundredths of a degree, and the caller gives the rate. Each leg has one series.
+- A sample is a 16-bit whole number, taken to be hundredths of a degree, and the caller gives the rate.
+- Legs, joints and samples are numbered from 0.
+- The rules below on rises, ranges, rests and cycles are for a lead joint. None of them applies to paw strikes.
 - A stride lasts from one rise to the next. A rise goes from the bottom third of the angle's recent range to the top third, so a step too small for that becomes part of a longer cycle.
 - A stride begins where its rise passes the middle of that range, whichever direction the sensor counts in.
 - The recent range is measured in windows of `longest_stride`, and has no option of its own.
-- A joint that rises twice in a stride is found as two strides, or as none if those are too short. They're never joined by a guess.
+- A lead joint that rises twice in a stride is found as two strides, or as none if those are too short. They're never joined by a guess.
 - A short bout isn't judged alone. The recent range and the median cycle reach across rests.
 - A leg is at rest in a window of `longest_stride` if its angle varies by less than `smallest_swing` there. That isn't asked of each stride, so a smaller tremble counts as strides if drift makes up the difference.
-- `shortest_stride` and `longest_stride` are rounded down to whole milliseconds, and then to whole samples.
+- `shortest_stride` and `longest_stride` are rounded down to whole milliseconds, and then to whole samples. If `longest_stride` comes to 0 samples, no two strikes make a stride.
 - A cycle isn't a stride if it's under 3/5 or over 5/3 of the median of the cycles around it, or if it's next to one that's shorter than `shortest_stride`, as in a shake. Its samples are kept in a stretch, even if it's a real but very uneven step.
 - A rise doesn't count if the leg rests partway up, so the step on each side of that rest is kept in a stretch. A pause of under twice `longest_stride` may not be seen as a rest, and is then part of a cycle.
 - The samples before the first rise and after the last are a stretch.
 - A stretch is cut into spans of at most 512 samples. A cycle of over 65,536 samples is never a stride.
+- A strike that bounds no stride isn't kept, and doesn't cut a stretch.
+- If a leg has several faults, the reason is the first of: no joints, unequal lengths, and then its lead or its first bad strike. A strike that's outside the leg is reported as that, even if it also goes backward.
 - Legs start at the same moment, and may have different lengths or be empty.
 - A stride that's coded directly is still a stride, and counts in the timing however badly it fits. A tie in size goes to direct coding.
 - A stride that uses the template has a level beside its scale, so that a change of posture or a drifting sensor needs no corrections.
-- A leg's template is stored only if it saves more than its own 258 bytes, so a short clip may have none.
+- A joint's template is stored only if it saves more than its own 258 bytes, so a short clip may have none.
 - A reader ignores the padding bits at the end of a body, and accepts any order, layout and widths, even if the encoder wouldn't have chosen them.
+- A file in which one leg's joints have different strides or stretches is refused as `:malformed`.
+- `encode_joints` always writes version 2 of the format, which an older copy of this package refuses as `:unknown_version`.
