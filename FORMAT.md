@@ -9,12 +9,14 @@ A *number* is an unsigned LEB128 varint, of at most 10 bytes. A *signed number* 
 | The signature | `DOGS`, and then the version, which is the byte 1 |
 | Samples in a second | A number, from 1 to 2^32 - 1 |
 | The tolerance | A number, up to 65,535 |
-| The count of legs | A number |
-| Each leg | See below |
+| The count of joints | A number |
+| Each joint | See below |
 | The CRC-32 of all the bytes before it | 4 bytes, lowest first |
 
-## A leg
-A leg is a series of *spans*. Each starts where the one before it ends, so a gap or an overlap can't be written. All the timing is in the index, apart from the samples.
+Each joint is a leg of its own.
+
+## A joint
+A joint is a series of *spans*. Each starts where the one before it ends, so a gap or an overlap can't be written. All the timing is in the index, apart from the samples.
 
 | Field | Form |
 |-|-|
@@ -30,7 +32,7 @@ A span's first number is `4 × change + kind`. The change is its duration less t
 |-|-|-|
 | 0 | A stretch with no stride in it | Direct |
 | 1 | A stride | Direct |
-| 2 | A stride | A fit, and then the corrections. The leg must have a template |
+| 2 | A stride | A fit, and then the corrections. The joint must have a template |
 
 A **direct** body has the first sample in 2 bytes, lowest first, and then the corrections. That sample is the prediction for the whole span.
 

@@ -1,12 +1,14 @@
 // The rules in NOTES.md, for any legs and options. Each function makes the calls that a user would,
 // so its claims cover all of the code from `encode` to what comes back.
 
-import ./codec/leg {
-  body_size, coded_leg_is_within_tolerance, coded_leg_is_small, opened_leg_has_its_spans,
+import ./codec/joint {
+  body_size, coded_joint_is_within_tolerance, coded_joint_is_small, opened_joint_has_its_spans,
 }
 import ./codec/span { cover_has_every_sample, have_same_timing }
 import ./format/body { direct_size_of }
-import ./format/sessions { contents_of, is_file, is_within, limits_are_on_what_was_coded, nth_leg }
+import ./format/sessions {
+  contents_of, is_file, is_within, limits_are_on_what_was_coded, nth_joint,
+}
 import ./gait/moments { counts_can_be_swapped }
 import ./gait/timing { counts_follow_the_timing }
 import ./strides {
@@ -80,7 +82,7 @@ pub fn the_template_is_only_used_if_smaller(legs: [List<i16>], options: Options,
 
   bytes = encode(legs, options)
   opened = open_any_size(bytes).legs[n]
-  proof coded_leg_is_small(opened, nth_leg(contents_of(bytes), n), legs[n], options.tolerance)
+  proof coded_joint_is_small(opened, nth_joint(contents_of(bytes), n), legs[n], options.tolerance)
   opened
 }
 
@@ -95,8 +97,8 @@ pub fn timing_ignores_the_tolerance(
 
   (bytes, other_bytes) = (encode(legs, options), encode(legs, Options { ..options, tolerance }))
   (first, second) = (open_any_size(bytes).legs[n], open_any_size(other_bytes).legs[n])
-  proof opened_leg_has_its_spans(first, nth_leg(contents_of(bytes), n), options.tolerance)
-  proof opened_leg_has_its_spans(second, nth_leg(contents_of(other_bytes), n), tolerance)
+  proof opened_joint_has_its_spans(first, nth_joint(contents_of(bytes), n), options.tolerance)
+  proof opened_joint_has_its_spans(second, nth_joint(contents_of(other_bytes), n), tolerance)
   (first, second)
 }
 
@@ -183,9 +185,9 @@ fn reopened(legs: [List<i16>], options: Options, n: Size) -> Leg {
 
   bytes = encode(legs, options)
   opened = open_any_size(bytes).legs[n]
-  proof coded_leg_is_within_tolerance(
+  proof coded_joint_is_within_tolerance(
     opened,
-    nth_leg(contents_of(bytes), n),
+    nth_joint(contents_of(bytes), n),
     legs[n],
     options.tolerance,
   )

@@ -7,15 +7,15 @@ import crc
 import parallel
 import system
 import ./codec/damage
-import ./codec/leg { is_opened_from, measure_leg, read_leg }
+import ./codec/joint { is_opened_from, measure_joint, read_joint }
 import ./codec/numbers { put_number, read_number }
 import ./codec/span { max_duration }
-import ./codec/writer { PackedLeg, has_timing, pack_leg, room_for, saving_of }
-import ./format/legs { StoredLeg }
+import ./codec/writer { PackedJoint, has_timing, pack_joint, room_for, saving_of }
+import ./format/joints { StoredJoint }
 import ./format/sessions {
-  contents_of, has_checksum, is_file, is_session, is_within, joined_legs, leg_bytes, leg_count,
-  leg_start, legs_can_be_tested_alone, nth_leg, rate_in, session_bytes, session_reads_back,
-  tolerance_in,
+  contents_of, has_checksum, is_file, is_session, is_within, all_joint_bytes, joint_bytes,
+  joint_count, joint_start, joints_can_be_tested_alone, nth_joint, rate_in, session_bytes,
+  session_reads_back, tolerance_in,
 }
 import ./gait/boundaries { Limits, find_spans }
 import ./gait/learning { learn_template }
@@ -27,7 +27,7 @@ pub type SpanSize = span.SpanSize
 pub type Comparison = timing.Comparison
 pub type Damaged = damage.Damaged
 pub type Kind = span.Kind
-pub type Leg = leg.Leg
+pub type Leg = joint.Joint
 pub type MomentCounts = moments.MomentCounts
 pub type Span = span.Span
 pub type StridePair = timing.StridePair
@@ -75,18 +75,18 @@ pub fn encode(legs: [List<i16>], options: Options) -> List<u8> {
   claim terminates
 
   // proved.stet says what these mean for someone who opens the file.
-  claim is_file(result) and leg_count(contents_of(result)) == legs.size
+  claim is_file(result) and joint_count(contents_of(result)) == legs.size
   claim rate_in(contents_of(result)) == options.rate
   claim tolerance_in(contents_of(result)) == options.tolerance
   claim every i, samples in legs {
-    is_coded_well(nth_leg(contents_of(result), i), samples, options.tolerance)
+    is_coded_well(nth_joint(contents_of(result), i), samples, options.tolerance)
   }
 
   claim every i, samples in legs {
-    has_timing(nth_leg(contents_of(result), i).spans, find_spans(samples, limits_of(options)))
+    has_timing(nth_joint(contents_of(result), i).spans, find_spans(samples, limits_of(options)))
   }
 
-  packed = parallel.map(legs, samples => encode_leg(samples, options))
+  packed = parallel.map(legs, samples => encode_joint(samples, options))
   spec stored = packed.map(each => each.stored)
   prove every i, samples in legs { is_coded_well(stored[i], samples, options.tolerance) }
   var out = unsealed(packed, options)
@@ -97,7 +97,7 @@ pub fn encode(legs: [List<i16>], options: Options) -> List<u8> {
   out
 }
 
-fn unsealed(take packed: List<PackedLeg>, options: Options) -> List<u8> {
+fn unsealed(take packed: List<PackedJoint>, options: Options) -> List<u8> {
   spec stored = (old packed).map(each => each.stored)
 
   claim result
@@ -111,7 +111,7 @@ fn unsealed(take packed: List<PackedLeg>, options: Options) -> List<u8> {
   spec header = out
   out.reserve_exact(room_for(packed, 4))
   for done, each in take packed {
-    invariant out == header + joined_legs(stored, done)
+    invariant out == header + all_joint_bytes(stored, done)
 
     each.write(edit out)
   }
@@ -125,8 +125,9 @@ fn seal(edit out: List<u8>) {
   out.put_le32(crc.crc32(0, out))
 }
 
-// Whether the leg codes the samples, and has a template only if that saves more than its own bytes.
-spec fn is_coded_well(stored: StoredLeg, samples: [i16], tolerance: u16) -> Bool {
+// Whether the joint codes the samples, and has a template only if that saves more than its own
+// bytes.
+spec fn is_coded_well(stored: StoredJoint, samples: [i16], tolerance: u16) -> Bool {
   opaque
 
   claim if result { stored.codes(samples, tolerance) }
@@ -135,12 +136,12 @@ spec fn is_coded_well(stored: StoredLeg, samples: [i16], tolerance: u16) -> Bool
     and (stored.template.size == 0 or saving_of(stored.spans, samples, tolerance) > 258)
 }
 
-fn encode_leg(samples: [i16], options: Options) -> PackedLeg {
+fn encode_joint(samples: [i16], options: Options) -> PackedJoint {
   claim is_coded_well(result.stored, samples, options.tolerance)
   claim has_timing(result.stored.spans, find_spans(samples, limits_of(options)))
 
   spans = find_spans(samples, limits_of(options))
-  pack_leg(samples, spans, learn_template(samples, spans), options.tolerance)
+  pack_joint(samples, spans, learn_template(samples, spans), options.tolerance)
 }
 
 // Options may allow durations that no span can have, which is the same as allowing all that it can.
@@ -216,9 +217,9 @@ fn test_checksum(bytes: [u8]) fails Damaged {
 spec fn has_contents(session: Session, contents: [u8]) -> Bool {
   session.rate == rate_in(contents)
     and session.tolerance == tolerance_in(contents)
-    and session.legs.size == leg_count(contents)
+    and session.legs.size == joint_count(contents)
     and every i, each in session.legs {
-      is_opened_from(each, nth_leg(contents, i), session.tolerance)
+      is_opened_from(each, nth_joint(contents, i), session.tolerance)
     }
 }
 
@@ -237,36 +238,36 @@ fn read_session(contents: [u8], max_legs: Size, max_samples: Size) -> Session fa
   tolerance = u16(read_number(contents, edit at, 65_535))
   count = read_number(contents, edit at, contents.size)
   if count > max_legs { fail :too_many_legs }
-  packed = split_legs(contents, at, count)
+  packed = split_joints(contents, at, count)
   legs = if contents.size < worth_sharing {
-    packed.map(bytes => read_leg(bytes, tolerance))
+    packed.map(bytes => read_joint(bytes, tolerance))
   } else {
-    parallel.map(packed, bytes => read_leg(bytes, tolerance))
+    parallel.map(packed, bytes => read_joint(bytes, tolerance))
   }
 
-  proof legs_can_be_tested_alone(contents)
+  proof joints_can_be_tested_alone(contents)
   if legs.any(each => each.size > max_samples) { fail :too_many_samples }
   Session { rate, tolerance, legs }
 }
 
-fn split_legs(contents: [u8], start: Int, count: Size) -> List<[u8]> fails Damaged {
-  proved require start == leg_start(contents, 0), 0 <= start <= contents.size
-  proved require count == leg_count(contents)
+fn split_joints(contents: [u8], start: Int, count: Size) -> List<[u8]> fails Damaged {
+  proved require start == joint_start(contents, 0), 0 <= start <= contents.size
+  proved require count == joint_count(contents)
   claim if is_session(contents) { succeeds }
   claim if succeeds {
-    result.size == count and leg_start(contents, count) == contents.size
+    result.size == count and joint_start(contents, count) == contents.size
   }
 
   claim if succeeds {
-    every i, bytes in result { bytes == leg_bytes(contents, i) }
+    every i, bytes in result { bytes == joint_bytes(contents, i) }
   }
 
   var packed = List<[u8]>(), at = start
   for done in 0..count {
-    invariant packed.size == done, at == leg_start(contents, done)
-    invariant every i, bytes in packed { bytes == leg_bytes(contents, i) }
+    invariant packed.size == done, at == joint_start(contents, done)
+    invariant every i, bytes in packed { bytes == joint_bytes(contents, i) }
 
-    size = measure_leg(contents[at..])
+    size = measure_joint(contents[at..])
     packed.push(contents[at..at + size])
     at += size
   }

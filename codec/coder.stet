@@ -20,7 +20,7 @@ import ./tolerance { Correction, Divider, NarrowTolerance, find_corrections }
 pub const max_saving = 1 << 18
 
 // It keeps its working memory from one span to the next. Each method is given the samples from a
-// span's start to the end of the leg, since rows are read past the span's end.
+// span's start to the end of the joint, since rows are read past the span's end.
 pub type Coder {
   pub readonly tolerance: u16,
   pub readonly longest: SpanSize,

@@ -1,4 +1,4 @@
-// A leg's typical stride, and how it's stretched over one step. "Templates" in FORMAT.md has the
+// A joint's typical stride, and how it's stretched over one step. "Templates" in FORMAT.md has the
 // arithmetic, which is all in integers so that every machine plays the same samples.
 
 import cpu/simd

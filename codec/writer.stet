@@ -1,9 +1,9 @@
-// Writes one leg, as "A leg" in FORMAT.md describes.
+// Writes one joint, as "A joint" in FORMAT.md describes.
 
 import parallel
 import ../format/body { StoredSpan, coded_span_is_within_tolerance }
-import ../format/legs {
-  StoredLeg, body_bytes, duration_after, header_bytes, index_bytes, index_gains_an_entry,
+import ../format/joints {
+  StoredJoint, body_bytes, duration_after, header_bytes, index_bytes, index_gains_an_entry,
   indexes_join,
 }
 import ../gait/fitting { Fitter }
@@ -17,7 +17,7 @@ part proofs/writer
 // How many spans a core is given at a time.
 const part_size = 1024
 
-// This is 0 for a leg's first span.
+// This is 0 for a joint's first span.
 type DurationBefore = Int where 0 <= it <= max_duration
 
 // Some spans' entries in the index, and their bodies.
@@ -28,11 +28,11 @@ type Part {
   stored: ProofOnly<List<StoredSpan>>,
 }
 
-// A leg's bytes, in pieces so that they're only copied into the file.
-pub type PackedLeg {
+// A joint's bytes, in pieces so that they're only copied into the file.
+pub type PackedJoint {
   header: List<u8>,
   parts: List<Part>,
-  pub readonly stored: ProofOnly<StoredLeg>,
+  pub readonly stored: ProofOnly<StoredJoint>,
 }
   claim @header == header_bytes(@stored.template, @stored.spans.size)
   claim @parts.flat_map(part => part.index) == index_bytes(@stored.spans, 0)
@@ -51,9 +51,9 @@ pub spec fn saving_of(stored: [StoredSpan], samples: [i16], tolerance: u16) -> I
   stored.sum(span => span.saving(samples, tolerance))
 }
 
-// How much memory to reserve for these legs. A sum that stopped short would still be more than any
-// machine has.
-pub fn room_for(packed: [PackedLeg], extra: Size) -> Int {
+// How much memory to reserve for these joints. A sum that stopped short would still be more than
+// any machine has.
+pub fn room_for(packed: [PackedJoint], extra: Size) -> Int {
   claim result >= extra
 
   var room: Int = extra
@@ -67,14 +67,14 @@ pub fn room_for(packed: [PackedLeg], extra: Size) -> Int {
   room
 }
 
-fn PackedLeg.body_bytes(self) -> i128 {
+fn PackedJoint.body_bytes(self) -> i128 {
   claim result == body_bytes(@stored.spans).size
 
   proof sizes_add_up(@parts)
   @parts.sum(part => i128(part.bodies.size))
 }
 
-pub fn PackedLeg.write(self, edit out: List<u8>) {
+pub fn PackedJoint.write(self, edit out: List<u8>) {
   claim out == old out + @stored.bytes()
 
   out.extend(@header)
@@ -93,7 +93,12 @@ pub fn PackedLeg.write(self, edit out: List<u8>) {
 }
 
 // The template is left out unless it saves more than its own size.
-pub fn pack_leg(samples: [i16], spans: [Span], template: Template?, tolerance: u16) -> PackedLeg {
+pub fn pack_joint(
+  samples: [i16],
+  spans: [Span],
+  template: Template?,
+  tolerance: u16,
+) -> PackedJoint {
   proved require cover(spans, samples.size)
   claim result.stored.codes(samples, tolerance) and has_timing(result.stored.spans, spans)
   claim result.stored.template.size == 0 or saving_of(result.stored.spans, samples, tolerance) > 258
@@ -110,7 +115,7 @@ pub fn pack_leg(samples: [i16], spans: [Span], template: Template?, tolerance: u
   if direct.body_bytes() - fitted.body_bytes() > template_bytes { fitted } else { direct }
 }
 
-fn pack_spans(samples: [i16], spans: [Span], fitter: Fitter?, tolerance: u16) -> PackedLeg {
+fn pack_spans(samples: [i16], spans: [Span], fitter: Fitter?, tolerance: u16) -> PackedJoint {
   proved require cover(spans, samples.size)
   claim result.stored.codes(samples, tolerance) and has_timing(result.stored.spans, spans)
   claim result.stored.template == template_of(fitter)
@@ -122,8 +127,8 @@ fn pack_spans(samples: [i16], spans: [Span], fitter: Fitter?, tolerance: u16) ->
   header = header_for(fitter, spans.size)
   parts = pack_parts(samples, spans, fitter, tolerance)
   proof parts_join(parts, spans, samples, template_of(fitter), tolerance)
-  spec stored = StoredLeg { template: template_of(fitter), spans: joined(parts) }
-  PackedLeg { header, parts, stored: proof_only(stored) }
+  spec stored = StoredJoint { template: template_of(fitter), spans: joined(parts) }
+  PackedJoint { header, parts, stored: proof_only(stored) }
 }
 
 fn header_for(fitter: Fitter?, span_count: Size) -> List<u8> {

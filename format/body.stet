@@ -1,4 +1,4 @@
-// What a span's body holds, from "A leg" and "Corrections" in FORMAT.md.
+// What a span's body holds, from "A joint" and "Corrections" in FORMAT.md.
 
 import ./corrections { is_packing, packed_size }
 import ./templates { fit_bytes, fit_in, fit_size, has_fit, limited, predictions }
@@ -36,31 +36,35 @@ pub spec fn StoredSpan.head_size(self) -> Int {
 
 pub spec fn StoredSpan.rest(self) -> [u8] { @body[min(@head_size(), @body.size)..] }
 
-// Whether it codes its part of a leg's samples, and uses the template only if that's smaller.
-pub spec fn StoredSpan.codes(self, leg: [i16], template: [i16], tolerance: u16) -> Bool {
+// Whether it codes its part of a joint's samples, and uses the template only if that's smaller.
+pub spec fn StoredSpan.codes(self, joint: [i16], template: [i16], tolerance: u16) -> Bool {
   opaque
 
   claim if result {
     1 <= @duration <= 65_536 and 0 <= @kind <= if template.size > 0 { 2 } else { 1 }
   }
 
-  if not 1 <= @duration <= 65_536 or not 0 <= @start <= leg.size - @duration { return false }
+  if not 1 <= @duration <= 65_536 or not 0 <= @start <= joint.size - @duration { return false }
   if @kind != 2 {
-    return 0 <= @kind <= 1 and is_direct_body(@body, @part_of(leg), tolerance)
+    return 0 <= @kind <= 1 and is_direct_body(@body, @part_of(joint), tolerance)
   }
 
   template.size > 0
-    and is_template_body(@body, @part_of(leg), template, tolerance)
-    and @saving(leg, tolerance) > 0
+    and is_template_body(@body, @part_of(joint), template, tolerance)
+    and @saving(joint, tolerance) > 0
 }
 
 // How many bytes smaller it is than the direct coding.
-pub spec fn StoredSpan.saving(self, leg: [i16], tolerance: u16) -> Int {
-  direct_size_of(@part_of(leg), tolerance) - @body.size
+pub spec fn StoredSpan.saving(self, joint: [i16], tolerance: u16) -> Int {
+  direct_size_of(@part_of(joint), tolerance) - @body.size
 }
 
-pub spec fn StoredSpan.part_of(self, leg: [i16]) -> [i16] {
-  if 0 <= @start <= @start + @duration <= leg.size { leg[@start..@start + @duration] } else { [] }
+pub spec fn StoredSpan.part_of(self, joint: [i16]) -> [i16] {
+  if 0 <= @start <= @start + @duration <= joint.size {
+    joint[@start..@start + @duration]
+  } else {
+    []
+  }
 }
 
 // Whether this is the direct coding of the samples.

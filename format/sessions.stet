@@ -1,9 +1,9 @@
-// The legs that a file holds, from "The session" in FORMAT.md.
+// The joints that a file holds, from "The session" in FORMAT.md.
 
 import crc
-import ./legs {
-  StoredLeg, has_leg, leg_ignores_what_follows, leg_in, leg_reads_back, leg_size, samples_before,
-  span_count,
+import ./joints {
+  StoredJoint, has_joint, joint_ignores_what_follows, joint_in, joint_reads_back, joint_size,
+  samples_before, span_count,
 }
 import ./varints {
   has_bytes, has_nth_number, nth_number, number_bytes, numbers_end, numbers_read_back,
@@ -11,15 +11,19 @@ import ./varints {
 
 part proofs/sessions
 
-// The contents of a file that has these legs.
-pub spec fn session_bytes(rate: Int, tolerance: Int, stored: [StoredLeg]) -> [u8] {
-  number_bytes([rate, tolerance, stored.size]) + joined_legs(stored, stored.size)
+// The contents of a file that has these joints.
+pub spec fn session_bytes(rate: Int, tolerance: Int, stored: [StoredJoint]) -> [u8] {
+  number_bytes([rate, tolerance, stored.size]) + all_joint_bytes(stored, stored.size)
 }
 
-pub spec fn joined_legs(stored: [StoredLeg], end: Int) -> [u8] {
+pub spec fn all_joint_bytes(stored: [StoredJoint], end: Int) -> [u8] {
   decreases end
 
-  if 0 < end <= stored.size { joined_legs(stored, end - 1) + stored[end - 1].bytes() } else { [] }
+  if 0 < end <= stored.size {
+    all_joint_bytes(stored, end - 1) + stored[end - 1].bytes()
+  } else {
+    []
+  }
 }
 
 // Whether the bytes are a whole file. This doesn't look inside the spans' bodies.
@@ -45,9 +49,9 @@ pub spec fn is_session(contents: [u8]) -> Bool {
   (every n in 0..3 { has_nth_number(contents, 0, n) })
     and 1 <= rate_in(contents) < 1 << 32
     and tolerance_in(contents) <= 65_535
-    and leg_count(contents) <= contents.size
-    and (every i in 0..leg_count(contents) { has_nth_leg(contents, i) })
-    and leg_start(contents, leg_count(contents)) == contents.size
+    and joint_count(contents) <= contents.size
+    and (every i in 0..joint_count(contents) { has_nth_joint(contents, i) })
+    and joint_start(contents, joint_count(contents)) == contents.size
 }
 
 // Whether a session is within a reader's limits. The largest limits allow every one.
@@ -56,8 +60,8 @@ pub spec fn is_within(contents: [u8], max_legs: Int, max_samples: Int) -> Bool {
 
   claim if is_session(contents) and max_legs >= contents.size and max_samples >= 1 << 56 { result }
 
-  leg_count(contents) <= max_legs and every i in 0..leg_count(contents) {
-    samples_before(leg_bytes(contents, i), span_count(leg_bytes(contents, i))) <= max_samples
+  joint_count(contents) <= max_legs and every i in 0..joint_count(contents) {
+    samples_before(joint_bytes(contents, i), span_count(joint_bytes(contents, i))) <= max_samples
   }
 }
 
@@ -65,26 +69,28 @@ pub spec fn rate_in(contents: [u8]) -> Int { nth_number(contents, 0, 0) }
 
 pub spec fn tolerance_in(contents: [u8]) -> Int { nth_number(contents, 0, 1) }
 
-pub spec fn leg_count(contents: [u8]) -> Int { nth_number(contents, 0, 2) }
+pub spec fn joint_count(contents: [u8]) -> Int { nth_number(contents, 0, 2) }
 
-pub spec fn nth_leg(contents: [u8], i: Int) -> StoredLeg { leg_in(leg_bytes(contents, i)) }
+pub spec fn nth_joint(contents: [u8], i: Int) -> StoredJoint { joint_in(joint_bytes(contents, i)) }
 
-pub spec fn has_nth_leg(contents: [u8], i: Int) -> Bool {
-  own = leg_bytes(contents, i)
-  has_leg(rest_of(contents, leg_start(contents, i))) and has_leg(own) and leg_size(own) == own.size
+pub spec fn has_nth_joint(contents: [u8], i: Int) -> Bool {
+  own = joint_bytes(contents, i)
+  has_joint(rest_of(contents, joint_start(contents, i)))
+    and has_joint(own)
+    and joint_size(own) == own.size
 }
 
-pub spec fn leg_bytes(contents: [u8], i: Int) -> [u8] {
+pub spec fn joint_bytes(contents: [u8], i: Int) -> [u8] {
   opaque
-  (start, end) = (leg_start(contents, i), leg_start(contents, i + 1))
+  (start, end) = (joint_start(contents, i), joint_start(contents, i + 1))
   if 0 <= start <= end <= contents.size { contents[start..end] } else { [] }
 }
 
-pub spec fn leg_start(contents: [u8], i: Int) -> Int {
+pub spec fn joint_start(contents: [u8], i: Int) -> Int {
   decreases i
 
   if i <= 0 { return numbers_end(contents, 0, 3) }
-  leg_start(contents, i - 1) + leg_size(rest_of(contents, leg_start(contents, i - 1)))
+  joint_start(contents, i - 1) + joint_size(rest_of(contents, joint_start(contents, i - 1)))
 }
 
 spec fn rest_of(bytes: [u8], at: Int) -> [u8] {

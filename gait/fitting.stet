@@ -1,7 +1,7 @@
 // Finds the knots, scale and level that bring a template closest to a stride, by least squares.
 //
 // It takes Gauss-Newton steps, but always with the slopes of the unstretched template. So the
-// equations are solved once for a leg, and a step is only seven dot products. A poor fit costs
+// equations are solved once for a joint, and a step is only seven dot products. A poor fit costs
 // bytes and never accuracy, since the corrections are found afterward.
 
 import masks
@@ -203,7 +203,7 @@ simd fn Fitter.wide_angles_at(self, fit: Fit, times: ProbeTimes) -> ProbeRows {
   angles
 }
 
-// `samples` begins with the stride, and goes on to the end of the leg.
+// `samples` begins with the stride, and goes on to the end of the joint.
 inline fn Trial.start(edit self, probes: Probes, samples: [i16]) {
   proved require probes.are_inside(), 1 <= probes.duration <= samples.size
   claim never panics

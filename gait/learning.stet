@@ -1,4 +1,4 @@
-// Learns a leg's typical stride from a few of its strides, taken evenly from the whole session.
+// Learns a joint's typical stride from a few of its strides, taken evenly from the whole session.
 
 import cpu/simd512
 import ../codec/rows { row, row_size }

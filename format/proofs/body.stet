@@ -2,27 +2,27 @@ part of body
 
 pub proof fn coded_span_is_within_tolerance(
   span: StoredSpan,
-  leg: [i16],
+  joint: [i16],
   template: [i16],
   tolerance: u16,
 ) {
-  require span.codes(leg, template, tolerance)
-  claim span.is_sound() and 0 <= span.start <= leg.size - span.duration
+  require span.codes(joint, template, tolerance)
+  claim span.is_sound() and 0 <= span.start <= joint.size - span.duration
   claim every i in 0..span.duration {
-    (Int(span.angle(i, template, tolerance)) - leg[span.start + i]).abs() <= tolerance
+    (Int(span.angle(i, template, tolerance)) - joint[span.start + i]).abs() <= tolerance
   }
 
   claim if span.kind == 2 {
-    span.saving(leg, tolerance) > 0
+    span.saving(joint, tolerance) > 0
   } else {
-    span.saving(leg, tolerance) == 0
+    span.saving(joint, tolerance) == 0
   }
 
-  (samples, predicted) = (span.part_of(leg), span.predicted(template))
-  unfold span.codes(leg, template, tolerance)
+  (samples, predicted) = (span.part_of(joint), span.predicted(template))
+  unfold span.codes(joint, template, tolerance)
   packing_reads_back(span.rest(), corrections_for(samples, predicted, tolerance))
   prove every i in 0..span.duration {
-    (Int(span.angle(i, template, tolerance)) - leg[span.start + i]).abs() <= tolerance
+    (Int(span.angle(i, template, tolerance)) - joint[span.start + i]).abs() <= tolerance
   } by {
     steps_end_within_tolerance(samples[i], predicted[i], tolerance)
   }

@@ -41,7 +41,7 @@ fn any_body(edit rng: random.Rng, kind: Kind, duration: SpanSize) -> List<u8> {
   body
 }
 
-fn any_leg(edit rng: random.Rng, count: Size) -> Leg {
+fn any_joint(edit rng: random.Rng, count: Size) -> Joint {
   var bytes: List<u8> = [1], bodies = List<u8>(), last_duration = 0
   reach = 1 << rng.below(16)
   Template(i16.wrap(rng.below(65_536)), row(_ => i16(rng.below(2 * reach) - reach)))
@@ -56,18 +56,18 @@ fn any_leg(edit rng: random.Rng, count: Size) -> Leg {
     last_duration = duration
   }
 
-  read_leg(bytes + bodies, u16(rng.below(1 << rng.below(17))))
+  read_joint(bytes + bodies, u16(rng.below(1 << rng.below(17))))
 }
 
 test "a span that's played quickly is sound, and has the same samples" (seed: u32) {
   var rng = random.new(seed)
-  leg = any_leg(edit rng, 50)
-  var quick = List.filled(leg.longest + row_size, i16(0))
-  var codes = List.filled(leg.longest + spare, u16(0))
-  for index, span in leg.spans {
-    if not leg.try_span(index, edit quick, edit codes) { continue }
+  joint = any_joint(edit rng, 50)
+  var quick = List.filled(joint.longest + row_size, i16(0))
+  var codes = List.filled(joint.longest + spare, u16(0))
+  for index, span in joint.spans {
+    if not joint.try_span(index, edit quick, edit codes) { continue }
     var plain = List.filled(span.duration, i16(0))
-    leg.play_span(index, edit plain)
+    joint.play_span(index, edit plain)
     expect quick[..span.duration] == plain
   }
 }
@@ -76,8 +76,8 @@ test "a span that's played quickly is sound, and has the same samples" (seed: u3
 test "a third of those spans are played quickly" {
   var rng = random.new(1), quick = [i16(0); 1024], codes = [u16(0); 1024], count = 0
   for _ in 0..20 {
-    leg = any_leg(edit rng, 50)
-    for index in 0..50 { count += Int(leg.try_span(index, edit quick, edit codes)) }
+    joint = any_joint(edit rng, 50)
+    for index in 0..50 { count += Int(joint.try_span(index, edit quick, edit codes)) }
   }
 
   expect 3 * count > 20 * 50
@@ -85,10 +85,10 @@ test "a third of those spans are played quickly" {
 
 test "a sample's span is found, however uneven the spans are" (seed: u32, count: u8) {
   var rng = random.new(seed)
-  leg = any_leg(edit rng, count)
-  for index, span in leg.spans {
+  joint = any_joint(edit rng, count)
+  for index, span in joint.spans {
     for sample in [span.start, span.end() - 1] {
-      expect leg.find_span(sample, leg.guess_span(sample)) == index
+      expect joint.find_span(sample, joint.guess_span(sample)) == index
     }
   }
 }

@@ -1,4 +1,4 @@
-// The spans that a leg's bytes hold, from "A leg" in FORMAT.md.
+// The spans that a joint's bytes hold, from "A joint" in FORMAT.md.
 
 import leb128
 import ./body { StoredSpan }
@@ -8,18 +8,18 @@ import ./varints {
   number_end, number_ignores_what_follows, number_reads_back, numbers_end, numbers_join, to_code,
 }
 
-part proofs/legs
+part proofs/joints
 
 // The template is empty if there's none.
-pub spec data StoredLeg { template: List<i16>, spans: List<StoredSpan> }
+pub spec data StoredJoint { template: List<i16>, spans: List<StoredSpan> }
 
-pub spec fn StoredLeg.bytes(self) -> [u8] {
+pub spec fn StoredJoint.bytes(self) -> [u8] {
   opaque
   header_bytes(@template, @spans.size) + index_bytes(@spans, 0) + body_bytes(@spans)
 }
 
 // Whether its spans lie end to end over the samples, and each one codes its own.
-pub spec fn StoredLeg.codes(self, samples: [i16], tolerance: u16) -> Bool {
+pub spec fn StoredJoint.codes(self, samples: [i16], tolerance: u16) -> Bool {
   opaque
   (@template.size == 0 or @template.size == 129)
     and end_before(@spans, @spans.size) == samples.size <= 1 << 56
@@ -67,14 +67,14 @@ pub spec fn duration_after(spans: [StoredSpan], duration_before: Int) -> Int {
 
 pub spec fn body_bytes(spans: [StoredSpan]) -> [u8] { spans.flat_map(span => span.body) }
 
-// Whether the bytes start with a leg. This doesn't look inside its bodies.
-pub spec fn has_leg(bytes: [u8]) -> Bool {
+// Whether the bytes start with a joint. This doesn't look inside its bodies.
+pub spec fn has_joint(bytes: [u8]) -> Bool {
   opaque
   number_end(bytes, 0) > 0
     and number_at(bytes, 0) <= 1
     and index_start(bytes) > count_start(bytes)
     and (every i in 0..span_count(bytes) { has_entry(bytes, i) })
-    and leg_size(bytes) <= bytes.size
+    and joint_size(bytes) <= bytes.size
     and samples_before(bytes, span_count(bytes)) <= 1 << 56
 }
 
@@ -85,13 +85,13 @@ pub spec fn has_entry(bytes: [u8], i: Int) -> Bool {
     and 1 <= duration_of(bytes, i) <= 65_536
 }
 
-pub spec fn leg_in(bytes: [u8]) -> StoredLeg {
+pub spec fn joint_in(bytes: [u8]) -> StoredJoint {
   opaque
 
   claim result.template == template_in(bytes), result.spans.size == span_count(bytes)
   claim every i, span in result.spans { span == span_in(bytes, i) }
 
-  StoredLeg {
+  StoredJoint {
     template: template_in(bytes),
     spans: range_list(0, span_count(bytes)).map(i => span_in(bytes, i)),
   }
@@ -112,7 +112,7 @@ pub spec fn span_in(bytes: [u8], i: Int) -> StoredSpan {
   }
 }
 
-pub spec fn leg_size(bytes: [u8]) -> Int {
+pub spec fn joint_size(bytes: [u8]) -> Int {
   bodies_start(bytes) + body_offset(bytes, span_count(bytes))
 }
 

@@ -1,10 +1,10 @@
-// Reads one leg's index, and plays its samples on demand.
+// Reads one joint's index, and plays its samples on demand.
 
 import parallel
 import ../format/body { StoredSpan, coded_span_is_within_tolerance, direct_size_of }
-import ../format/legs {
-  StoredLeg, bodies_start, body_offset, duration_of, entry_is_within_the_leg, entry_start,
-  has_entry, has_leg, kind_of, leg_in, leg_size, samples_before, span_count,
+import ../format/joints {
+  StoredJoint, bodies_start, body_offset, duration_of, entry_is_within_the_joint, entry_start,
+  has_entry, has_joint, kind_of, joint_in, joint_size, samples_before, span_count,
 }
 import ../format/templates { has_fit }
 import ../format/unpacking { no_bytes_mean_no_corrections }
@@ -20,7 +20,7 @@ import ./template {
 }
 import ./tolerance { Correction, apply_corrections }
 
-part proofs/leg
+part proofs/joint
 
 // How many samples a core is given at a time.
 const part_size = 1 << 15
@@ -30,13 +30,13 @@ type Mark { start: Size, offset: Size }
 
 const mark_spacing = 32
 
-pub type Leg {
+pub type Joint {
   // The count of samples.
   pub readonly size: Size,
   pub readonly spans: List<Span>,
   tolerance: u16,
 
-  // A template takes a kilobyte, and a leg that has none may take only two bytes of a file.
+  // A template takes a kilobyte, and a joint that has none may take only two bytes of a file.
   template: Box<Template>?,
   longest: SpanSize,
 
@@ -57,50 +57,50 @@ pub type Leg {
   claim @marks.size >= 2, @marks[0].start == 0, @marks[@marks.size - 1].start == @size
 
 // The angle that FORMAT.md gives a sample.
-pub spec fn Leg.angle_at(self, sample: Int) -> i16 {
+pub spec fn Joint.angle_at(self, sample: Int) -> i16 {
   opaque
   index = @spans.find_where(span => span.start <= sample < span.end()) else return 0
   @angle_in(index, sample - @spans[index].start)
 }
 
-spec fn Leg.angle_in(self, index: Int, i: Int) -> i16 {
+spec fn Joint.angle_in(self, index: Int, i: Int) -> i16 {
   @stored_span(index).angle(i, @template_list(), @tolerance)
 }
 
 // Whether every span that has some of these samples follows the format.
-pub spec fn Leg.is_sound(self, start: Int, end: Int) -> Bool {
+pub spec fn Joint.is_sound(self, start: Int, end: Int) -> Bool {
   every index, span in @spans {
     if max(start, span.start) < min(end, span.end()) { @stored_span(index).is_sound() }
   }
 }
 
-spec fn Leg.stored_span(self, index: Int) -> StoredSpan {
+spec fn Joint.stored_span(self, index: Int) -> StoredSpan {
   span = @spans.get(index) else return StoredSpan { start: 0, duration: 0, kind: 0, body: [] }
   body = @bodies[@offsets[index]..@offsets[index + 1]]
   StoredSpan { start: span.start, duration: span.duration, kind: Int(span.kind), body }
 }
 
-spec fn Leg.template_list(self) -> [i16] {
+spec fn Joint.template_list(self) -> [i16] {
   if @template is some(template) { template.list() } else { [] }
 }
 
-pub spec fn body_size(leg: Leg, index: Int) -> Int { leg.stored_span(index).body.size }
+pub spec fn body_size(joint: Joint, index: Int) -> Int { joint.stored_span(index).body.size }
 
-// Whether an opened leg has just what was stored.
-pub spec fn is_opened_from(leg: Leg, stored: StoredLeg, tolerance: Int) -> Bool {
+// Whether an opened joint has just what was stored.
+pub spec fn is_opened_from(joint: Joint, stored: StoredJoint, tolerance: Int) -> Bool {
   opaque
-  leg.tolerance == tolerance
-    and leg.template_list() == stored.template
-    and leg.spans.size == stored.spans.size
-    and every index, span in stored.spans { leg.stored_span(index) == span }
+  joint.tolerance == tolerance
+    and joint.template_list() == stored.template
+    and joint.spans.size == stored.spans.size
+    and every index, span in stored.spans { joint.stored_span(index) == span }
 }
 
-// Finds where the leg at the start of `bytes` ends, so that the legs can be read side by side.
-pub fn measure_leg(bytes: [u8]) -> Size fails Damaged {
-  claim if has_leg(bytes) { succeeds }
-  claim if succeeds { result == leg_size(bytes) and result <= bytes.size }
+// Finds where the joint at the start of `bytes` ends, so that the joints can be read side by side.
+pub fn measure_joint(bytes: [u8]) -> Size fails Damaged {
+  claim if has_joint(bytes) { succeeds }
+  claim if succeeds { result == joint_size(bytes) and result <= bytes.size }
 
-  proof if has_leg(bytes) { entry_is_within_the_leg(bytes, 0) }
+  proof if has_joint(bytes) { entry_is_within_the_joint(bytes, 0) }
   var at = 0, body_bytes: Size = 0
   if read_number(bytes, edit at, 1) == 1 { at += template_bytes }
   var left = read_number(bytes, edit at, bytes.size)
@@ -108,9 +108,9 @@ pub fn measure_leg(bytes: [u8]) -> Size fails Damaged {
     spec done = span_count(bytes) - left
 
     invariant done >= 0, at == entry_start(bytes, done), body_bytes == body_offset(bytes, done)
-    invariant if has_leg(bytes) { body_bytes <= bytes.size }
+    invariant if has_joint(bytes) { body_bytes <= bytes.size }
 
-    proof if has_leg(bytes) { entry_is_within_the_leg(bytes, done + 1) }
+    proof if has_joint(bytes) { entry_is_within_the_joint(bytes, done + 1) }
 
     if left >= 4 and bytes.le64(at) is some(word) and word & 0x8080_8080_8080_8080 == 0 {
       proof four_short_entries(bytes, done, word)
@@ -131,13 +131,13 @@ pub fn measure_leg(bytes: [u8]) -> Size fails Damaged {
 
 const max_header = 8 * max_duration + 3
 
-// Reads a leg from just its own bytes. It doesn't look inside the bodies.
-pub fn read_leg(bytes: [u8], tolerance: u16) -> Leg fails Damaged {
-  claim succeeds == (has_leg(bytes) and leg_size(bytes) == bytes.size)
-  claim if succeeds { is_opened_from(result, leg_in(bytes), tolerance) }
+// Reads a joint from just its own bytes. It doesn't look inside the bodies.
+pub fn read_joint(bytes: [u8], tolerance: u16) -> Joint fails Damaged {
+  claim succeeds == (has_joint(bytes) and joint_size(bytes) == bytes.size)
+  claim if succeeds { is_opened_from(result, joint_in(bytes), tolerance) }
   claim if succeeds { result.size == samples_before(bytes, span_count(bytes)) }
 
-  proof if has_leg(bytes) { entry_is_within_the_leg(bytes, 0) }
+  proof if has_joint(bytes) { entry_is_within_the_joint(bytes, 0) }
 
   var at = 0
   has_template = read_number(bytes, edit at, 1) == 1
@@ -156,9 +156,9 @@ pub fn read_leg(bytes: [u8], tolerance: u16) -> Leg fails Damaged {
     invariant every i, span in spans { is_entry(span, bytes, i) }
     invariant every i in 0..done { has_entry(bytes, i) }
 
-    proof if has_leg(bytes) {
-      entry_is_within_the_leg(bytes, done)
-      entry_is_within_the_leg(bytes, done + 1)
+    proof if has_joint(bytes) {
+      entry_is_within_the_joint(bytes, done)
+      entry_is_within_the_joint(bytes, done + 1)
     }
 
     header = read_number(bytes, edit at, max_header)
@@ -183,13 +183,13 @@ pub fn read_leg(bytes: [u8], tolerance: u16) -> Leg fails Damaged {
     Mark { start: spans.get(index)?.start else size, offset: offsets[index] }
   })
 
-  leg = Leg { size, spans, tolerance, template, longest, bodies, offsets, marks }
-  proof leg_has_what_was_stored(leg, bytes)
-  leg
+  joint = Joint { size, spans, tolerance, template, longest, bodies, offsets, marks }
+  proof joint_has_what_was_stored(joint, bytes)
+  joint
 }
 
-// Unpacks the whole leg.
-pub fn Leg.samples(self) -> List<i16> fails Damaged {
+// Unpacks the whole joint.
+pub fn Joint.samples(self) -> List<i16> fails Damaged {
   claim succeeds == @is_sound(0, @size)
   claim if succeeds {
     every i, angle in result { angle == @angle_at(i) }
@@ -206,7 +206,7 @@ pub fn Leg.samples(self) -> List<i16> fails Damaged {
 
 // Fills `out` with the samples from `start` on, and unpacks only the spans that hold them. Returns
 // how many it wrote, which is fewer than `out.size` only if the recording ends first.
-pub fn Leg.play(self, start: Size, edit out: [i16]) -> Size fails Damaged {
+pub fn Joint.play(self, start: Size, edit out: [i16]) -> Size fails Damaged {
   claim succeeds == @is_sound(start, start + out.size)
   claim if succeeds {
     every i, angle in out {
@@ -231,7 +231,7 @@ pub fn Leg.play(self, start: Size, edit out: [i16]) -> Size fails Damaged {
 }
 
 // A pass notes damage and doesn't fail, since a proof can't follow a parallel pass that may.
-fn Leg.play_in_parts(self, start: Size, edit out: [i16]) fails Damaged {
+fn Joint.play_in_parts(self, start: Size, edit out: [i16]) fails Damaged {
   require out.size <= @size - start
   claim succeeds == @is_sound(start, start + out.size)
   claim if succeeds {
@@ -253,7 +253,7 @@ fn Leg.play_in_parts(self, start: Size, edit out: [i16]) fails Damaged {
   if is_sound.has(false) { fail :malformed }
 }
 
-fn Leg.try_part(self, start: Size, at: Size, edit out: [i16]) -> Bool {
+fn Joint.try_part(self, start: Size, at: Size, edit out: [i16]) -> Bool {
   require start + at < @size
   proved require 0 < out.size <= @size - start - at
   claim @is_sound(start, start + at + out.size) == (@is_sound(start, start + at) and result)
@@ -265,7 +265,7 @@ fn Leg.try_part(self, start: Size, at: Size, edit out: [i16]) -> Bool {
   true
 }
 
-simd fn Leg.play_part(self, start: Size, edit out: [i16]) fails Damaged {
+simd fn Joint.play_part(self, start: Size, edit out: [i16]) fails Damaged {
   require start < @size
   proved require 0 < out.size <= @size - start
   claim succeeds == @is_sound(start, start + out.size)
@@ -301,7 +301,7 @@ simd fn Leg.play_part(self, start: Size, edit out: [i16]) fails Damaged {
 
 // Guesses from the marks on each side, so that a span, its offset and its body can all be fetched
 // from memory at once.
-inline fn Leg.guess_span(self, sample: Size) -> Size {
+inline fn Joint.guess_span(self, sample: Size) -> Size {
   require sample < @size
   claim result < @spans.size
 
@@ -320,7 +320,7 @@ inline fn Leg.guess_span(self, sample: Size) -> Size {
   index
 }
 
-inline fn Leg.find_span(self, sample: Size, guess: Size) -> Size {
+inline fn Joint.find_span(self, sample: Size, guess: Size) -> Size {
   require guess < @spans.size, sample < @size
   claim result < @spans.size and @spans[result].start <= sample < @spans[result].end()
 
@@ -331,7 +331,7 @@ inline fn Leg.find_span(self, sample: Size, guess: Size) -> Size {
 }
 
 // Plays an ordinary span quickly, or returns false. It may spoil the rest of the span's last row.
-inline fn Leg.try_span(self, index: Size, edit out: [i16], edit codes: [u16]) -> Bool {
+inline fn Joint.try_span(self, index: Size, edit out: [i16], edit codes: [u16]) -> Bool {
   require index < @spans.size
   claim if result { @is_played(index, out) }
 
@@ -368,7 +368,7 @@ inline fn Leg.try_span(self, index: Size, edit out: [i16], edit codes: [u16]) ->
 }
 
 // This is the one that decides whether a body is damaged.
-fn Leg.play_span(self, index: Size, edit out: [i16]) fails Damaged {
+fn Joint.play_span(self, index: Size, edit out: [i16]) fails Damaged {
   require index < @spans.size
   proved require out.size == @spans[index].duration
   claim succeeds == @stored_span(index).is_sound()

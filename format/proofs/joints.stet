@@ -1,17 +1,17 @@
-part of legs
+part of joints
 
-// In a sound leg, no entry passes the limits that a reader tests as it goes.
-pub proof fn entry_is_within_the_leg(bytes: [u8], i: Int) {
+// In a sound joint, no entry passes the limits that a reader tests as it goes.
+pub proof fn entry_is_within_the_joint(bytes: [u8], i: Int) {
   spec count = span_count(bytes)
 
-  require has_leg(bytes), 0 <= i <= count
+  require has_joint(bytes), 0 <= i <= count
   decreases count - i
 
   claim entry_start(bytes, i) + 2 * (count - i) + body_offset(bytes, i) <= bytes.size
   claim samples_before(bytes, i) <= 1 << 56
   claim i == count or (has_entry(bytes, i) and index_number(bytes, 2 * i) <= 8 * 65_536 + 3)
 
-  if i < count { entry_is_within_the_leg(bytes, i + 1) }
+  if i < count { entry_is_within_the_joint(bytes, i + 1) }
 }
 
 pub proof fn index_gains_an_entry(spans: [StoredSpan], span: StoredSpan, duration_before: Int) {
@@ -41,14 +41,16 @@ proof fn index_numbers_join(early: [StoredSpan], late: [StoredSpan]) {
   if late.size > 0 { index_numbers_join(early, late[..late.size - 1]) }
 }
 
-// Whatever follows a leg's bytes, they're read as that leg.
-pub proof fn leg_reads_back(bytes: [u8], leg: StoredLeg, samples: [i16], tolerance: u16) {
-  require leg.codes(samples, tolerance), has_bytes(bytes, 0, leg.bytes()), bytes.size <= 1 << 56
-  claim has_leg(bytes) and leg_in(bytes) == leg and 0 < leg_size(bytes) == leg.bytes().size
+// Whatever follows a joint's bytes, they're read as that joint.
+pub proof fn joint_reads_back(bytes: [u8], joint: StoredJoint, samples: [i16], tolerance: u16) {
+  require joint.codes(samples, tolerance), has_bytes(bytes, 0, joint.bytes()), bytes.size <= 1 << 56
+  claim has_joint(bytes)
+    and joint_in(bytes) == joint
+    and 0 < joint_size(bytes) == joint.bytes().size
 
-  (spans, count) = (leg.spans, leg.spans.size)
-  (header, index) = (header_bytes(leg.template, count), index_bytes(spans, 0))
-  header_reads_back(bytes, leg.template, count)
+  (spans, count) = (joint.spans, joint.spans.size)
+  (header, index) = (header_bytes(joint.template, count), index_bytes(spans, 0))
+  header_reads_back(bytes, joint.template, count)
   spans_read_back(bytes, spans, header.size + index.size)
 }
 
@@ -99,9 +101,9 @@ proof fn spans_read_back(bytes: [u8], spans: [StoredSpan], bodies: Int) {
   prove is_read_back(bytes, i, span, bodies)
 }
 
-pub proof fn leg_ignores_what_follows(own: [u8], bytes: [u8]) {
-  require bytes.starts_with(own), has_leg(own)
-  claim has_leg(bytes)
+pub proof fn joint_ignores_what_follows(own: [u8], bytes: [u8]) {
+  require bytes.starts_with(own), has_joint(own)
+  claim has_joint(bytes)
 
   number_ignores_what_follows(own, bytes, 0)
   number_ignores_what_follows(own, bytes, count_start(own))
