@@ -74,15 +74,20 @@ pub fn the_template_is_only_used_if_smaller(legs: [List<i16>], options: Options,
   claim succeeds and every i, each in result.spans {
     direct = direct_size_of(legs[n][each.start..each.start + each.duration], options.tolerance)
     if each.kind is :template_stride {
-      body_size(result, i) < direct
+      body_size(result.joint(0), i) < direct
     } else {
-      body_size(result, i) == direct
+      body_size(result.joint(0), i) == direct
     }
   }
 
   bytes = encode(legs, options)
   opened = open_any_size(bytes).legs[n]
-  proof coded_joint_is_small(opened, nth_joint(contents_of(bytes), n), legs[n], options.tolerance)
+  proof coded_joint_is_small(
+    opened.joint(0),
+    nth_joint(contents_of(bytes), n),
+    legs[n],
+    options.tolerance,
+  )
   opened
 }
 
@@ -97,8 +102,16 @@ pub fn timing_ignores_the_tolerance(
 
   (bytes, other_bytes) = (encode(legs, options), encode(legs, Options { ..options, tolerance }))
   (first, second) = (open_any_size(bytes).legs[n], open_any_size(other_bytes).legs[n])
-  proof opened_joint_has_its_spans(first, nth_joint(contents_of(bytes), n), options.tolerance)
-  proof opened_joint_has_its_spans(second, nth_joint(contents_of(other_bytes), n), tolerance)
+  proof opened_joint_has_its_spans(
+    first.joint(0),
+    nth_joint(contents_of(bytes), n),
+    options.tolerance,
+  )
+  proof opened_joint_has_its_spans(
+    second.joint(0),
+    nth_joint(contents_of(other_bytes), n),
+    tolerance,
+  )
   (first, second)
 }
 
@@ -178,15 +191,15 @@ fn open_any_size(bytes: [u8]) -> Session { open(bytes, max_legs: no_limit, max_s
 
 fn reopened(legs: [List<i16>], options: Options, n: Size) -> Leg {
   require n < legs.size
-  claim succeeds and result.size == legs[n].size and result.is_sound(0, result.size)
+  claim succeeds and result.size == legs[n].size and result.joint(0).is_sound(0, result.size)
   claim succeeds and every i, sample in legs[n] {
-    (Int(result.angle_at(i)) - sample).abs() <= options.tolerance
+    (Int(result.joint(0).angle_at(i)) - sample).abs() <= options.tolerance
   }
 
   bytes = encode(legs, options)
   opened = open_any_size(bytes).legs[n]
   proof coded_joint_is_within_tolerance(
-    opened,
+    opened.joint(0),
     nth_joint(contents_of(bytes), n),
     legs[n],
     options.tolerance,

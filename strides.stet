@@ -7,7 +7,8 @@ import crc
 import parallel
 import system
 import ./codec/damage
-import ./codec/joint { is_opened_from, measure_joint, read_joint }
+import ./codec/joint { is_opened_from, measure_joint }
+import ./codec/leg { read_leg }
 import ./codec/numbers { put_number, read_number }
 import ./codec/span { max_duration }
 import ./codec/writer { PackedJoint, has_timing, pack_joint, room_for, saving_of }
@@ -26,8 +27,9 @@ pub type SpanSize = span.SpanSize
 
 pub type Comparison = timing.Comparison
 pub type Damaged = damage.Damaged
+pub type Joint = joint.Joint
 pub type Kind = span.Kind
-pub type Leg = joint.Joint
+pub type Leg = leg.Leg
 pub type MomentCounts = moments.MomentCounts
 pub type Span = span.Span
 pub type StridePair = timing.StridePair
@@ -219,7 +221,7 @@ spec fn has_contents(session: Session, contents: [u8]) -> Bool {
     and session.tolerance == tolerance_in(contents)
     and session.legs.size == joint_count(contents)
     and every i, each in session.legs {
-      is_opened_from(each, nth_joint(contents, i), session.tolerance)
+      is_opened_from(each.joint(0), nth_joint(contents, i), session.tolerance)
     }
 }
 
@@ -240,9 +242,9 @@ fn read_session(contents: [u8], max_legs: Size, max_samples: Size) -> Session fa
   if count > max_legs { fail :too_many_legs }
   packed = split_joints(contents, at, count)
   legs = if contents.size < worth_sharing {
-    packed.map(bytes => read_joint(bytes, tolerance))
+    packed.map(bytes => read_leg(bytes, tolerance))
   } else {
-    parallel.map(packed, bytes => read_joint(bytes, tolerance))
+    parallel.map(packed, bytes => read_leg(bytes, tolerance))
   }
 
   proof joints_can_be_tested_alone(contents)

@@ -30,10 +30,18 @@ type Mark { start: Size, offset: Size }
 
 const mark_spacing = 32
 
+// One joint of an opened leg, which it borrows from.
 pub type Joint {
   // The count of samples.
   pub readonly size: Size,
-  pub readonly spans: List<Span>,
+  pub readonly spans: [Span],
+  coding: read Coding,
+}
+  claim @coding.fits(@spans, @size)
+
+// All that it takes to play a joint, but for its spans. Those are kept apart because a leg has to
+// own its first joint's, and a second copy of them would take more memory than README.md gives.
+internal type Coding {
   tolerance: u16,
 
   // A template takes a kilobyte, and a joint that has none may take only two bytes of a file.
@@ -49,12 +57,34 @@ pub type Joint {
   // One for every `mark_spacing` spans, and one for the end.
   marks: List<Mark>,
 }
-  claim cover(@spans, @size), are_in_order(@spans)
-  claim @offsets.size == @spans.size + 1
   claim every i in 1..@offsets.size { @offsets[i - 1] <= @offsets[i] <= @bodies.size - padding }
-  claim every span in @spans { span.duration <= @longest }
-  claim every span in @spans { span.kind is not :template_stride or @template is not none }
-  claim @marks.size >= 2, @marks[0].start == 0, @marks[@marks.size - 1].start == @size
+
+internal spec fn Coding.fits(self, spans: [Span], size: Int) -> Bool {
+  cover(spans, size)
+    and are_in_order(spans)
+    and @offsets.size == spans.size + 1
+    and (every span in spans { span.duration <= @longest })
+    and (every span in spans { span.kind is not :template_stride or @template is not none })
+    and @marks.size >= 2
+    and @marks[0].start == 0
+    and @marks[@marks.size - 1].start == size
+}
+
+internal inline fn Joint.new(size: Size, spans: [Span], coding: Coding) -> Joint {
+  proved require coding.fits(spans, size)
+
+  Joint { size, spans, coding }
+}
+
+// A joint as it's read from a file.
+internal type OwnedJoint { size: Size, spans: List<Span>, coding: Coding }
+  claim @coding.fits(@spans, @size)
+
+internal inline fn OwnedJoint.borrowed(self) -> Joint { Joint(@size, @spans, @coding) }
+
+internal fn OwnedJoint.into_parts(take self) -> (Size, List<Span>, Coding) {
+  (@size, take @spans, take @coding)
+}
 
 // The angle that FORMAT.md gives a sample.
 pub spec fn Joint.angle_at(self, sample: Int) -> i16 {
@@ -64,7 +94,7 @@ pub spec fn Joint.angle_at(self, sample: Int) -> i16 {
 }
 
 spec fn Joint.angle_in(self, index: Int, i: Int) -> i16 {
-  @stored_span(index).angle(i, @template_list(), @tolerance)
+  @stored_span(index).angle(i, @template_list(), @coding.tolerance)
 }
 
 // Whether every span that has some of these samples follows the format.
@@ -76,12 +106,12 @@ pub spec fn Joint.is_sound(self, start: Int, end: Int) -> Bool {
 
 spec fn Joint.stored_span(self, index: Int) -> StoredSpan {
   span = @spans.get(index) else return StoredSpan { start: 0, duration: 0, kind: 0, body: [] }
-  body = @bodies[@offsets[index]..@offsets[index + 1]]
+  body = @coding.bodies[@coding.offsets[index]..@coding.offsets[index + 1]]
   StoredSpan { start: span.start, duration: span.duration, kind: Int(span.kind), body }
 }
 
 spec fn Joint.template_list(self) -> [i16] {
-  if @template is some(template) { template.list() } else { [] }
+  if @coding.template is some(template) { template.list() } else { [] }
 }
 
 pub spec fn body_size(joint: Joint, index: Int) -> Int { joint.stored_span(index).body.size }
@@ -89,7 +119,7 @@ pub spec fn body_size(joint: Joint, index: Int) -> Int { joint.stored_span(index
 // Whether an opened joint has just what was stored.
 pub spec fn is_opened_from(joint: Joint, stored: StoredJoint, tolerance: Int) -> Bool {
   opaque
-  joint.tolerance == tolerance
+  joint.coding.tolerance == tolerance
     and joint.template_list() == stored.template
     and joint.spans.size == stored.spans.size
     and every index, span in stored.spans { joint.stored_span(index) == span }
@@ -132,9 +162,12 @@ pub fn measure_joint(bytes: [u8]) -> Size fails Damaged {
 const max_header = 8 * max_duration + 3
 
 // Reads a joint from just its own bytes. It doesn't look inside the bodies.
-pub fn read_joint(bytes: [u8], tolerance: u16) -> Joint fails Damaged {
+internal fn read_joint(bytes: [u8], tolerance: u16) -> OwnedJoint fails Damaged {
   claim succeeds == (has_joint(bytes) and joint_size(bytes) == bytes.size)
-  claim if succeeds { is_opened_from(result, joint_in(bytes), tolerance) }
+  claim if succeeds {
+    is_opened_from(result.borrowed(), joint_in(bytes), tolerance)
+  }
+
   claim if succeeds { result.size == samples_before(bytes, span_count(bytes)) }
 
   proof if has_joint(bytes) { entry_is_within_the_joint(bytes, 0) }
@@ -183,8 +216,9 @@ pub fn read_joint(bytes: [u8], tolerance: u16) -> Joint fails Damaged {
     Mark { start: spans.get(index)?.start else size, offset: offsets[index] }
   })
 
-  joint = Joint { size, spans, tolerance, template, longest, bodies, offsets, marks }
-  proof joint_has_what_was_stored(joint, bytes)
+  coding = Coding { tolerance, template, longest, bodies, offsets, marks }
+  joint = OwnedJoint { size, spans, coding }
+  proof joint_has_what_was_stored(joint.borrowed(), bytes)
   joint
 }
 
@@ -275,8 +309,8 @@ simd fn Joint.play_part(self, start: Size, edit out: [i16]) fails Damaged {
 
   end = start + out.size
   guess = @guess_span(start)
-  var whole = List.filled(@longest + row_size, i16(0))
-  var codes = List.filled(@longest + spare, u16(0))
+  var whole = List.filled(@coding.longest + row_size, i16(0))
+  var codes = List.filled(@coding.longest + spare, u16(0))
   for index in @find_span(start, guess)..@spans.size {
     spec done = if index < @spans.size { min(@spans[index].start, end) } else { end }
 
@@ -305,16 +339,16 @@ inline fn Joint.guess_span(self, sample: Size) -> Size {
   require sample < @size
   claim result < @spans.size
 
-  mark = @marks[1..@marks.size - 1].partition_point(each => each.start <= sample)
-  (before, after) = (@marks[mark], @marks[mark + 1])
+  mark = @coding.marks[1..@coding.marks.size - 1].partition_point(each => each.start <= sample)
+  (before, after) = (@coding.marks[mark], @coding.marks[mark + 1])
   steps = (sample - before.start) * mark_spacing / (after.start - before.start)
   index = min(mark * mark_spacing + steps, @spans.size - 1)
   body = before.offset + (after.offset - before.offset) / mark_spacing * steps
   for line in 0..3 {
     @spans.prefetch(index + 3 * line - 2)
-    @offsets.prefetch(index + 8 * line - 7)
-    @bodies.prefetch(body + 128 * line - 128)
-    @bodies.prefetch(body + 128 * line - 64)
+    @coding.offsets.prefetch(index + 8 * line - 7)
+    @coding.bodies.prefetch(body + 128 * line - 128)
+    @coding.bodies.prefetch(body + 128 * line - 64)
   }
 
   index
@@ -336,11 +370,12 @@ inline fn Joint.try_span(self, index: Size, edit out: [i16], edit codes: [u16]) 
   claim if result { @is_played(index, out) }
 
   duration = @spans[index].duration
-  (body, size) = (@bodies[@offsets[index]..], @offsets[index + 1] - @offsets[index])
+  (body, size) =
+    (@coding.bodies[@coding.offsets[index]..], @coding.offsets[index + 1] - @coding.offsets[index])
   var at = 2
   spec stored = @stored_span(index)
   prove stored.body == body[..size]
-  if @spans[index].kind is :template_stride and @template is some(template) {
+  if @spans[index].kind is :template_stride and @coding.template is some(template) {
     at = 0
     short = read_short_fit(body.load_le64(0), edit at)
     proof if short is some(known) and at <= size {
@@ -358,7 +393,14 @@ inline fn Joint.try_span(self, index: Size, edit out: [i16], edit codes: [u16]) 
   prove predicted[..duration] == stored.predicted(@template_list())
     and stored.rest() == body[at..][..size - at]
   if at < size
-      and not try_corrections(body[at..], size - at, @tolerance, duration, edit out, edit codes) {
+      and not try_corrections(
+        body[at..],
+        size - at,
+        @coding.tolerance,
+        duration,
+        edit out,
+        edit codes,
+      ) {
     return false
   }
 
@@ -376,9 +418,9 @@ fn Joint.play_span(self, index: Size, edit out: [i16]) fails Damaged {
 
   spec stored = @stored_span(index)
 
-  body = @bodies[@offsets[index]..@offsets[index + 1]]
+  body = @coding.bodies[@coding.offsets[index]..@coding.offsets[index + 1]]
   var at = 0
-  if @spans[index].kind is :template_stride and @template is some(template) {
+  if @spans[index].kind is :template_stride and @coding.template is some(template) {
     template.predict(read_fit(body, edit at), edit out)
   } else {
     out.fill(i16.wrap(body.le16(0) else fail :malformed))
@@ -389,7 +431,7 @@ fn Joint.play_span(self, index: Size, edit out: [i16]) fails Damaged {
   if at < body.size {
     var corrections = List<Correction>.filled(out.size, 0)
     unpack(body[at..], edit corrections)
-    apply_corrections(edit out, corrections, @tolerance)
+    apply_corrections(edit out, corrections, @coding.tolerance)
   }
 
   proof if at == body.size { no_bytes_mean_no_corrections(stored.rest(), out.size) }

@@ -41,7 +41,7 @@ fn any_body(edit rng: random.Rng, kind: Kind, duration: SpanSize) -> List<u8> {
   body
 }
 
-fn any_joint(edit rng: random.Rng, count: Size) -> Joint {
+fn any_joint(edit rng: random.Rng, count: Size) -> OwnedJoint {
   var bytes: List<u8> = [1], bodies = List<u8>(), last_duration = 0
   reach = 1 << rng.below(16)
   Template(i16.wrap(rng.below(65_536)), row(_ => i16(rng.below(2 * reach) - reach)))
@@ -61,9 +61,10 @@ fn any_joint(edit rng: random.Rng, count: Size) -> Joint {
 
 test "a span that's played quickly is sound, and has the same samples" (seed: u32) {
   var rng = random.new(seed)
-  joint = any_joint(edit rng, 50)
-  var quick = List.filled(joint.longest + row_size, i16(0))
-  var codes = List.filled(joint.longest + spare, u16(0))
+  owned = any_joint(edit rng, 50)
+  joint = owned.borrowed()
+  var quick = List.filled(joint.coding.longest + row_size, i16(0))
+  var codes = List.filled(joint.coding.longest + spare, u16(0))
   for index, span in joint.spans {
     if not joint.try_span(index, edit quick, edit codes) { continue }
     var plain = List.filled(span.duration, i16(0))
@@ -76,7 +77,8 @@ test "a span that's played quickly is sound, and has the same samples" (seed: u3
 test "a third of those spans are played quickly" {
   var rng = random.new(1), quick = [i16(0); 1024], codes = [u16(0); 1024], count = 0
   for _ in 0..20 {
-    joint = any_joint(edit rng, 50)
+    owned = any_joint(edit rng, 50)
+    joint = owned.borrowed()
     for index in 0..50 { count += Int(joint.try_span(index, edit quick, edit codes)) }
   }
 
@@ -85,7 +87,8 @@ test "a third of those spans are played quickly" {
 
 test "a sample's span is found, however uneven the spans are" (seed: u32, count: u8) {
   var rng = random.new(seed)
-  joint = any_joint(edit rng, count)
+  owned = any_joint(edit rng, count)
+  joint = owned.borrowed()
   for index, span in joint.spans {
     for sample in [span.start, span.end() - 1] {
       expect joint.find_span(sample, joint.guess_span(sample)) == index

@@ -101,3 +101,9 @@ test "damage stops only the plays that reach it, however many cores they use" {
   expect leg.play(0, edit out[..start]) == start and out[..start] == samples[..start]
   expect leg.play(end, edit out) == leg.size - end and out[..leg.size - end] == samples[end..]
 }
+
+test "playing a leg, or reading its spans, gives its first joint" {
+  leg = stored(ramp(1100), options)
+  expect leg.joint_count() == 1 and leg.joint(0).size == 1100
+  expect leg.joint(0).spans == leg.spans and leg.joint(0).samples() == leg.samples()
+}

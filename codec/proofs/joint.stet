@@ -11,7 +11,7 @@ spec fn Joint.is_played(self, index: Int, out: [i16]) -> Bool {
 proof fn corrected_span_is_played(joint: Joint, index: Size, out: [i16], predicted: [i16]) {
   spec stored = joint.stored_span(index)
 
-  require are_corrected(out, predicted, stored.rest(), joint.tolerance, stored.duration)
+  require are_corrected(out, predicted, stored.rest(), joint.coding.tolerance, stored.duration)
   require predicted[..stored.duration] == stored.predicted(joint.template_list())
   require stored.kind != 2 or has_fit(stored.body), stored.head_size() <= stored.body.size
 
@@ -34,10 +34,10 @@ spec fn is_entry(span: Span, bytes: [u8], i: Int) -> Bool {
 proof fn joint_has_what_was_stored(joint: Joint, bytes: [u8]) {
   require joint.template_list() == joint_in(bytes).template, joint.spans.size == span_count(bytes)
   require every i, span in joint.spans { is_entry(span, bytes, i) }
-  require every i, offset in joint.offsets { offset == body_offset(bytes, i) }
-  require 0 <= bodies_start(bytes) <= bytes.size, joint.bodies.size >= padding
-  require joint.bodies[..joint.bodies.size - padding] == bytes[bodies_start(bytes)..]
-  claim is_opened_from(joint, joint_in(bytes), joint.tolerance)
+  require every i, offset in joint.coding.offsets { offset == body_offset(bytes, i) }
+  require 0 <= bodies_start(bytes) <= bytes.size, joint.coding.bodies.size >= padding
+  require joint.coding.bodies[..joint.coding.bodies.size - padding] == bytes[bodies_start(bytes)..]
+  claim is_opened_from(joint, joint_in(bytes), joint.coding.tolerance)
 }
 
 proof fn four_short_entries(bytes: [u8], i: Int, word: u64) {
