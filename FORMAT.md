@@ -6,14 +6,26 @@ A *number* is an unsigned LEB128 varint, of at most 10 bytes. A *signed number* 
 ## The session
 | Field | Form |
 |-|-|
-| The signature | `DOGS`, and then the version, which is the byte 1 |
+| The signature | `DOGS`, and then the version, which is the byte 1 or 2 |
 | Samples in a second | A number, from 1 to 2^32 - 1 |
 | The tolerance | A number, up to 65,535 |
 | The count of joints | A number |
 | Each joint | See below |
+| The legs | Only in version 2. See below |
 | The CRC-32 of all the bytes before it | 4 bytes, lowest first |
 
-Each joint is a leg of its own.
+`encode` writes version 1, in which each joint is a leg of its own, and leads it.
+
+## The legs
+Each leg takes the next of the joints, in order, and together they take them all.
+
+| Field | Form |
+|-|-|
+| The count of legs | A number |
+| For each leg, its count of joints | A number, from 1 |
+| And then what timed it | A number: 0 for paw strikes, or else 1 for its first joint, 2 for its second and so on |
+
+All of a leg's joints must have spans of the same durations, with their stretches in the same places.
 
 ## A joint
 A joint is a series of *spans*. Each starts where the one before it ends, so a gap or an overlap can't be written. All the timing is in the index, apart from the samples.

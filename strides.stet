@@ -8,7 +8,7 @@ import parallel
 import system
 import ./codec/damage
 import ./codec/joint { is_opened_from, measure_joint }
-import ./codec/leg { read_leg }
+import ./codec/leg { read_leg, read_leg_list }
 import ./codec/numbers { put_number, read_number }
 import ./codec/span { max_duration }
 import ./codec/writer { PackedJoint, has_timing, pack_joint, room_for, saving_of }
@@ -31,6 +31,7 @@ pub type Joint = joint.Joint
 pub type Kind = span.Kind
 pub type Leg = leg.Leg
 pub type MomentCounts = moments.MomentCounts
+pub type Source = leg.Source
 pub type Span = span.Span
 pub type StridePair = timing.StridePair
 
@@ -57,16 +58,19 @@ pub data Options {
 // An opened session, whose samples are still packed.
 pub data Session { rate: Rate, tolerance: u16, legs: List<Leg> }
 
+// Each of a leg's joints counts as one.
 pub const default_max_legs: Size = 16
 
-// This is for each leg, and is over a day at 200 samples a second.
+// This is for each joint, and is over a day at 200 samples a second.
 pub const default_max_samples: Size = 20_000_000
 
 // Lifts either of `open`'s limits.
 pub const no_limit: Size = system.no_limit
 
 const signature = "DOGS"
-const version = 1
+
+// Version 1 has no list of legs, since each has just one joint.
+type Version = u8 where 1 <= it <= 2
 
 // A file of fewer bytes than this is opened sooner than other cores could help.
 const worth_sharing = 1 << 16
@@ -102,11 +106,10 @@ pub fn encode(legs: [List<i16>], options: Options) -> List<u8> {
 fn unsealed(take packed: List<PackedJoint>, options: Options) -> List<u8> {
   spec stored = (old packed).map(each => each.stored)
 
-  claim result
-    == signature.bytes + [version] + session_bytes(options.rate, options.tolerance, stored)
+  claim result == signature.bytes + [1] + session_bytes(options.rate, options.tolerance, stored)
 
   var out = copy signature.bytes
-  out.push(version)
+  out.push(1)
   put_number(edit out, options.rate)
   put_number(edit out, options.tolerance)
   put_number(edit out, packed.size)
@@ -176,16 +179,16 @@ pub fn open(
   if not bytes.starts_with(signature) { fail :not_a_session }
   (start, end) = (signature.size + 1, bytes.size - 4)
   if end < start { fail :bad_checksum }
-  if bytes[start - 1] != version { fail :unknown_version(bytes[start - 1]) }
+  version = Version.of(bytes[start - 1]) else fail :unknown_version(bytes[start - 1])
   if bytes.size < worth_sharing {
     test_checksum(bytes)
-    return read_session(bytes[start..end], max_legs, max_samples)
+    return read_session(bytes[start..end], version, max_legs, max_samples)
   }
 
   // If both fail, it's the checksum that's reported.
   parallel.both_complete(
     () => test_checksum(bytes),
-    () => read_session(bytes[start..end], max_legs, max_samples),
+    () => read_session(bytes[start..end], version, max_legs, max_samples),
   ).1
 }
 
@@ -230,7 +233,8 @@ spec fn has_at_most(session: Session, max_legs: Int, max_samples: Int) -> Bool {
 }
 
 // Reads what lies between the version and the checksum.
-fn read_session(contents: [u8], max_legs: Size, max_samples: Size) -> Session fails Damaged {
+fn read_session(contents: [u8], version: Version, max_legs: Size, max_samples: Size) -> Session
+    fails Damaged {
   claim succeeds == (is_session(contents) and is_within(contents, max_legs, max_samples))
   claim if succeeds { has_contents(result, contents) }
   claim if succeeds { has_at_most(result, max_legs, max_samples) }
@@ -240,11 +244,13 @@ fn read_session(contents: [u8], max_legs: Size, max_samples: Size) -> Session fa
   tolerance = u16(read_number(contents, edit at, 65_535))
   count = read_number(contents, edit at, contents.size)
   if count > max_legs { fail :too_many_legs }
-  packed = split_joints(contents, at, count)
+  packed = split_joints(contents, edit at, count)
+  if (version == 1) != (at == contents.size) { fail :malformed }
+  entries = read_leg_list(contents[at..], count)
   legs = if contents.size < worth_sharing {
-    packed.map(bytes => read_leg(bytes, tolerance))
+    entries.map(entry => read_leg(packed, entry, tolerance))
   } else {
-    parallel.map(packed, bytes => read_leg(bytes, tolerance))
+    parallel.map(entries, entry => read_leg(packed, entry, tolerance))
   }
 
   proof joints_can_be_tested_alone(contents)
@@ -252,19 +258,20 @@ fn read_session(contents: [u8], max_legs: Size, max_samples: Size) -> Session fa
   Session { rate, tolerance, legs }
 }
 
-fn split_joints(contents: [u8], start: Int, count: Size) -> List<[u8]> fails Damaged {
-  proved require start == joint_start(contents, 0), 0 <= start <= contents.size
+fn split_joints(contents: [u8], edit at: Int, count: Size) -> List<[u8]> fails Damaged {
+  proved require at == joint_start(contents, 0), 0 <= at <= contents.size
   proved require count == joint_count(contents)
   claim if is_session(contents) { succeeds }
   claim if succeeds {
-    result.size == count and joint_start(contents, count) == contents.size
+    result.size == count and at == joint_start(contents, count) and 0 <= at <= contents.size
   }
 
   claim if succeeds {
     every i, bytes in result { bytes == joint_bytes(contents, i) }
   }
 
-  var packed = List<[u8]>(), at = start
+  var packed = List<[u8]>()
+  packed.reserve_exact(count)
   for done in 0..count {
     invariant packed.size == done, at == joint_start(contents, done)
     invariant every i, bytes in packed { bytes == joint_bytes(contents, i) }
@@ -274,6 +281,5 @@ fn split_joints(contents: [u8], start: Int, count: Size) -> List<[u8]> fails Dam
     at += size
   }
 
-  if at != contents.size { fail :malformed }
   packed
 }

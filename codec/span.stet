@@ -46,6 +46,19 @@ pub spec fn have_same_timing(spans: [Span], others: [Span]) -> Bool {
   }
 }
 
+pub fn keep_time(spans: [Span], others: [Span]) -> Bool {
+  claim result == have_same_timing(spans, others)
+
+  if spans.size != others.size { return false }
+  for i, span in spans {
+    other = others[i]
+    if other.start != span.start or other.duration != span.duration { return false }
+    if other.is_stride() != span.is_stride() { return false }
+  }
+
+  true
+}
+
 // Whether no span goes past the last of `size` samples.
 pub spec fn are_within(spans: [Span], size: Int) -> Bool {
   every span in spans { span.end() <= size }

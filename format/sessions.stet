@@ -1,10 +1,11 @@
-// The joints that a file holds, from "The session" in FORMAT.md.
+// The joints and legs that a file holds, from "The session" in FORMAT.md.
 
 import crc
 import ./joints {
   StoredJoint, has_joint, joint_ignores_what_follows, joint_in, joint_reads_back, joint_size,
   samples_before, span_count,
 }
+import ./legs { are_timed_alike, first_joint, is_leg_list, joints_of, leg_count }
 import ./varints {
   has_bytes, has_nth_number, nth_number, number_bytes, numbers_end, numbers_read_back,
 }
@@ -27,10 +28,12 @@ pub spec fn all_joint_bytes(stored: [StoredJoint], end: Int) -> [u8] {
 }
 
 // Whether the bytes are a whole file. This doesn't look inside the spans' bodies.
-pub spec fn is_file(bytes: [u8]) -> Bool { is_sealed(bytes) and is_session(contents_of(bytes)) }
+pub spec fn is_file(bytes: [u8]) -> Bool {
+  is_sealed(bytes) and is_session(contents_of(bytes)) and bytes[4] == version_of(contents_of(bytes))
+}
 
 pub spec fn is_sealed(bytes: [u8]) -> Bool {
-  bytes.size >= 9 and bytes[..5] == ['D', 'O', 'G', 'S', 1] and has_checksum(bytes)
+  bytes.size >= 9 and bytes[..4] == ['D', 'O', 'G', 'S'] and has_checksum(bytes)
 }
 
 pub spec fn has_checksum(bytes: [u8]) -> Bool {
@@ -51,7 +54,31 @@ pub spec fn is_session(contents: [u8]) -> Bool {
     and tolerance_in(contents) <= 65_535
     and joint_count(contents) <= contents.size
     and (every i in 0..joint_count(contents) { has_nth_joint(contents, i) })
-    and joint_start(contents, joint_count(contents)) == contents.size
+    and joint_start(contents, joint_count(contents)) <= contents.size
+    and is_leg_list(leg_list(contents), joint_count(contents))
+    and every n in 0..legs_in(contents) { keeps_time(contents, n) }
+}
+
+pub spec fn version_of(contents: [u8]) -> Int {
+  if leg_list(contents).size == 0 { 1 } else { 2 }
+}
+
+// What follows the last joint.
+pub spec fn leg_list(contents: [u8]) -> [u8] {
+  rest_of(contents, joint_start(contents, joint_count(contents)))
+}
+
+pub spec fn legs_in(contents: [u8]) -> Int { leg_count(leg_list(contents), joint_count(contents)) }
+
+pub spec fn joint_of_leg(contents: [u8], n: Int, j: Int) -> StoredJoint {
+  nth_joint(contents, first_joint(leg_list(contents), n) + j)
+}
+
+// Whether all of a leg's joints have the strides and stretches of its first.
+pub spec fn keeps_time(contents: [u8], n: Int) -> Bool {
+  every j in 1..joints_of(leg_list(contents), n) {
+    are_timed_alike(joint_of_leg(contents, n, 0).spans, joint_of_leg(contents, n, j).spans)
+  }
 }
 
 // Whether a session is within a reader's limits. The largest limits allow every one.

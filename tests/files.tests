@@ -56,7 +56,7 @@ test "a file that's cut short or has a bit flipped is refused" {
 
 test "a refusal says why" {
   expect strides.open("time,angle") fails :not_a_session
-  expect strides.open(sealed(concat(["DOGS", [2, 100, 2, 0]]))) fails :unknown_version(2)
+  expect strides.open(sealed(concat(["DOGS", [3, 100, 2, 0]]))) fails :unknown_version(3)
   expect strides.open(strides.encode([], options) + [0]) fails :bad_checksum
   expect strides.open(sealed(concat(["DOGS", [1, 0, 2, 0]]))) fails :malformed  // The rate is 0.
 }
