@@ -11,10 +11,11 @@ Damaged is Shown {
   fn text(self) -> Text {
     match self {
       :not_a_session => "this isn't a compressed session"
-      :unknown_version(version) => "the session is in version {version} of the format, and not 1"
+      :unknown_version(version) =>
+        "the session is in version {version} of the format, and not 1 or 2"
       :bad_checksum => "the session has been damaged or cut short"
       :malformed => "the session's contents don't follow its format"
-      :too_many_legs => "the session has more legs than max_legs allows"
+      :too_many_legs => "the session has more legs than max_legs allows, counting each joint as one"
       :too_many_samples => "a leg has more samples than max_samples allows"
     }
   }

@@ -62,7 +62,7 @@ test "a refusal says why" {
 }
 
 test "a refusal can be shown" {
-  expect "{strides.Damaged.unknown_version(2)}".contains("version 2")
+  expect "{strides.Damaged.unknown_version(3)}".contains("version 3")
 }
 
 test "an impossible index is refused" {
