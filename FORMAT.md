@@ -14,7 +14,7 @@ A *number* is an unsigned LEB128 varint, of at most 10 bytes. A *signed number* 
 | The legs | Only in version 2. See below |
 | The CRC-32 of all the bytes before it | 4 bytes, lowest first |
 
-`encode` writes version 1, in which each joint is a leg of its own, and leads it.
+`encode` writes version 1, in which each joint is a leg of its own, and leads it. `encode_joints` writes version 2.
 
 ## The legs
 Each leg takes the next of the joints, in order, and together they take them all.

@@ -10,7 +10,7 @@ import ./codec/damage
 import ./codec/joint { is_opened_from, measure_joint }
 import ./codec/leg { read_leg, read_leg_list }
 import ./codec/numbers { put_number, read_number }
-import ./codec/span { max_duration }
+import ./codec/span { cover, max_duration }
 import ./codec/writer { PackedJoint, has_timing, pack_joint, room_for, saving_of }
 import ./format/joints { StoredJoint }
 import ./format/sessions {
@@ -21,19 +21,24 @@ import ./format/sessions {
 import ./gait/boundaries { Limits, find_spans }
 import ./gait/learning { learn_template }
 import ./gait/moments
+import ./gait/recorded
 import ./gait/timing { all_pairs, pair_spans, summarize, sums_up }
 
 pub type SpanSize = span.SpanSize
 
 pub type Comparison = timing.Comparison
 pub type Damaged = damage.Damaged
+pub type Fault = recorded.Fault
 pub type Joint = joint.Joint
 pub type Kind = span.Kind
 pub type Leg = leg.Leg
 pub type MomentCounts = moments.MomentCounts
+pub type RecordedLeg = recorded.RecordedLeg
+pub type Refused = recorded.Refused
 pub type Source = leg.Source
 pub type Span = span.Span
 pub type StridePair = timing.StridePair
+pub type Timing = recorded.Timing
 
 // Samples in a second.
 pub type Rate = Int where 1 <= it < 1 << 32
@@ -92,10 +97,10 @@ pub fn encode(legs: [List<i16>], options: Options) -> List<u8> {
     has_timing(nth_joint(contents_of(result), i).spans, find_spans(samples, limits_of(options)))
   }
 
-  packed = parallel.map(legs, samples => encode_joint(samples, options))
+  packed = parallel.map(legs, samples => encode_alone(samples, options))
   spec stored = packed.map(each => each.stored)
   prove every i, samples in legs { is_coded_well(stored[i], samples, options.tolerance) }
-  var out = unsealed(packed, options)
+  var out = unsealed(packed, [], options)
   spec contents = out[5..]
   proof session_reads_back(contents, options.rate, options.tolerance, stored, legs)
   seal(edit out)
@@ -103,24 +108,54 @@ pub fn encode(legs: [List<i16>], options: Options) -> List<u8> {
   out
 }
 
-fn unsealed(take packed: List<PackedJoint>, options: Options) -> List<u8> {
+// Compresses legs that each have one or more joints, all cut at the same strides.
+pub fn encode_joints(legs: [RecordedLeg], options: Options) -> List<u8> fails Refused {
+  for n, each in legs {
+    if each.fault() is some(reason) { fail Refused { leg: n, reason } }
+  }
+
+  by_leg = parallel.map(legs, each => encode_leg(each, options))
+  var packed = List<PackedJoint>()
+  for joints in take by_leg { packed.append(joints) }
+  var out = unsealed(packed, leg_list_of(legs), options)
+  seal(edit out)
+  out
+}
+
+// "The legs" in FORMAT.md.
+fn leg_list_of(legs: [RecordedLeg]) -> List<u8> {
+  var list = List<u8>()
+  put_number(edit list, legs.size)
+  for each in legs {
+    put_number(edit list, each.joints.size)
+    put_number(edit list, match each.timed_by {
+      :lead(lead) => lead + 1
+    })
+  }
+
+  list
+}
+
+// With no list of legs, this is version 1.
+fn unsealed(take packed: List<PackedJoint>, leg_list: [u8], options: Options) -> List<u8> {
   spec stored = (old packed).map(each => each.stored)
 
   claim result == signature.bytes + [1] + session_bytes(options.rate, options.tolerance, stored)
 
   var out = copy signature.bytes
-  out.push(1)
+  out.push(if leg_list.is_empty() { 1 } else { 2 })
   put_number(edit out, options.rate)
   put_number(edit out, options.tolerance)
   put_number(edit out, packed.size)
   spec header = out
-  out.reserve_exact(room_for(packed, 4))
+  out.reserve_exact(room_for(packed, leg_list.size + 4))
   for done, each in take packed {
     invariant out == header + all_joint_bytes(stored, done)
 
     each.write(edit out)
   }
 
+  out.extend(leg_list)
   out
 }
 
@@ -141,12 +176,29 @@ spec fn is_coded_well(stored: StoredJoint, samples: [i16], tolerance: u16) -> Bo
     and (stored.template.size == 0 or saving_of(stored.spans, samples, tolerance) > 258)
 }
 
-fn encode_joint(samples: [i16], options: Options) -> PackedJoint {
+fn encode_alone(samples: [i16], options: Options) -> PackedJoint {
   claim is_coded_well(result.stored, samples, options.tolerance)
   claim has_timing(result.stored.spans, find_spans(samples, limits_of(options)))
 
-  spans = find_spans(samples, limits_of(options))
-  pack_joint(samples, spans, learn_template(samples, spans), options.tolerance)
+  encode_joint(samples, find_spans(samples, limits_of(options)), options.tolerance)
+}
+
+fn encode_leg(recorded_leg: RecordedLeg, options: Options) -> List<PackedJoint> {
+  spans = spans_of(recorded_leg, options)
+  parallel.map(recorded_leg.joints, samples => encode_joint(samples, spans, options.tolerance))
+}
+
+fn spans_of(recorded_leg: RecordedLeg, options: Options) -> List<Span> {
+  match recorded_leg.timed_by {
+    :lead(lead) => find_spans(recorded_leg.joints[lead], limits_of(options))
+  }
+}
+
+fn encode_joint(samples: [i16], spans: [Span], tolerance: u16) -> PackedJoint {
+  proved require cover(spans, samples.size)
+  claim is_coded_well(result.stored, samples, tolerance) and has_timing(result.stored.spans, spans)
+
+  pack_joint(samples, spans, learn_template(samples, spans), tolerance)
 }
 
 // Options may allow durations that no span can have, which is the same as allowing all that it can.

@@ -1,0 +1,135 @@
+import strides { Joint, Leg, Options, RecordedLeg, Refused }
+import ./helpers { is_covered_once, worst_error }
+
+// These are the options and the legs in README.md's first example.
+const options = Options { rate: 100, tolerance: 50 }
+const left_hip = List.filled_by(6000, i => i16((i % 120 - 60).abs() * 70))
+const right_hip = List.filled_by(6000, i => i16(((i + 60) % 120 - 60).abs() * 70))
+
+// A hock bends twice in each stride.
+const left_hock = List.filled_by(6000, i => hock(i))
+const right_hock = List.filled_by(6000, i => hock(i + 60))
+
+fn hock(i: Int) -> i16 {
+  i16(min(i % 60, 60 - i % 60) * if i % 120 < 60 { 140 } else { 110 })
+}
+
+fn zeros(count: Size) -> List<i16> { List.filled(count, i16(0)) }
+
+fn led_by(lead: Int, joints: [List<i16>]) -> RecordedLeg {
+  RecordedLeg { joints: copy joints, timed_by: :lead(lead) }
+}
+
+fn reopened(legs: [RecordedLeg], tolerance: u16 = 50) -> List<Leg> {
+  strides.open(strides.encode_joints(legs, Options { ..options, tolerance })).legs
+}
+
+// The count of strides, where the first one starts and where the last one ends.
+fn extent_of(joint: Joint) -> (Int, Int, Int) {
+  found = joint.spans.filter(span => span.is_stride())
+  (found.size, found[0].start, found[found.size - 1].end())
+}
+
+// Expects the phase, and returns the count of pairs, the mean durations and the counts of moments.
+fn timing_of(legs: [Leg], phase: F64) -> (Int, [F64; 2], [Int; 4]) {
+  timing = strides.compare(legs[0], legs[1]) else panic("the legs stride together")
+  expect timing.phase.is_near(phase, 1e-9)
+  expect strides.pair_strides(legs[0], legs[1]).size == timing.pair_count
+  counts = timing.in_stride
+  (
+    timing.pair_count,
+    [timing.reference_duration, timing.other_duration],
+    [counts.both, counts.only_reference, counts.only_other, counts.neither],
+  )
+}
+
+test "hocks alone are timed in half strides, and read as in step" {
+  legs = strides.open(strides.encode([left_hock, right_hock], options)).legs
+  expect legs.map(leg => extent_of(leg.joint(0)).0) == [99, 99]
+  expect (try strides.compare(legs[0], legs[1])).phase < 0.01
+}
+
+test "a hock that's led by its hip has the hip's strides" {
+  (tolerance, sign) = (each(u16(0), 50, 400), each(i16(1), -1))
+  right = led_by(1, [right_hock.map(sample => sign * sample), right_hip])
+  legs = reopened([led_by(1, [left_hock, left_hip]), right], tolerance)
+  for j in 0..2 {
+    expect extent_of(legs[0].joint(j)) == (49, 90, 5970)
+    expect extent_of(legs[1].joint(j)) == (49, 30, 5910)
+  }
+
+  expect legs.all(leg => leg.joint_count() == 2 and leg.timed_by == :lead(1))
+  expect timing_of(legs, 0.5) == (48, [120.0, 120.0], [5820, 60, 60, 60])
+  expect worst_error(legs[0].samples(), left_hock) <= tolerance
+
+  var second = [i16(0); 100]
+  expect legs[0].play(3000, edit second) == 100
+  expect worst_error(second, left_hock[3000..3100]) <= tolerance
+  expect legs[0].joint(1).play(3000, edit second) == 100
+  expect worst_error(second, left_hip[3000..3100]) <= tolerance
+}
+
+test "each joint is coded its own way, and comes back whichever one leads" {
+  wild = List.filled_by(6000, i => i16(if i % 2 == 0 { -32_768 } else { 32_767 }))
+  joints: List<List<i16>> = [left_hip, zeros(6000), wild]
+  legs = reopened([led_by(0, joints), led_by(1, joints)])
+  for j, samples in joints {
+    expect extent_of(legs[0].joint(j)) == (49, 90, 5970)
+    expect not legs[1].joint(j).spans.any(span => span.is_stride())
+    for leg in legs { expect worst_error(leg.joint(j).samples(), samples) <= 50 }
+  }
+
+  expect legs[0].joint(0).spans.count(span => span.kind is :template_stride) == 49
+  expect legs[0].joint(1).spans.count(span => span.kind is :direct_stride) == 49
+  expect legs.all(leg => is_covered_once(leg, 6000))
+}
+
+// Returns why the leg is refused, when it comes after a good one and before another bad one.
+fn fault_of(leg: RecordedLeg) -> strides.Fault? {
+  _ = strides.encode_joints([led_by(0, [left_hip]), copy leg, led_by(0, [])], options) catch e {
+    return if e.leg == 1 { some(e.reason) } else { none }
+  }
+
+  none
+}
+
+test "a leg whose joints or lead make no sense is refused" {
+  expect fault_of(led_by(0, [])) == :no_joints
+  expect fault_of(led_by(0, [zeros(6000), zeros(5999)])) == :unequal_lengths
+  expect fault_of(led_by(7, [zeros(5), zeros(5), zeros(6)])) == :unequal_lengths
+  for lead in [2, -1, Int.max_value()] {
+    expect fault_of(led_by(lead, [left_hock, left_hip])) == :no_such_lead
+  }
+
+  expect "{Refused { leg: 1, reason: :no_joints }}" == "leg 1 has no joints"
+}
+
+test "there may be no legs, and they may differ in length and in their count of joints" {
+  expect reopened([]).is_empty()
+  legs = reopened([led_by(2, [zeros(3)].repeat(3)), led_by(0, [[]])])
+  expect legs.map(leg => (leg.joint_count(), leg.size)) == [(3, 3), (1, 0)]
+}
+
+test "every joint counts toward the limit on legs" {
+  var legs = [led_by(0, [zeros(10)].repeat(4))].repeat(4)
+  expect reopened(legs).size == 4
+
+  legs[2].joints.push(zeros(10))
+  bytes = strides.encode_joints(legs, options)
+  expect strides.open(bytes) fails :too_many_legs
+  expect strides.open(bytes, max_legs: 17).legs.map(leg => leg.joint_count()) == [4, 4, 5, 4]
+}
+
+test "the limit on samples is for each joint" {
+  legs = [led_by(1, [left_hock, left_hip]), led_by(1, [right_hock, right_hip])]
+  bytes = strides.encode_joints(legs, options)
+  expect strides.open(bytes, max_samples: 6000) succeeds
+  expect strides.open(bytes, max_samples: 5999) fails :too_many_samples
+}
+
+test "one series for each leg is written as before, and opens as a joint that leads" {
+  bytes = strides.encode([left_hip, right_hip], options)
+  expect bytes.size == 1500 and bytes.load_le32(1496) == 1_697_281_443
+  expect strides.open(bytes).legs.map(leg => (leg.joint_count(), leg.timed_by))
+    == [(1, :lead(0)), (1, :lead(0))]
+}
