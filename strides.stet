@@ -22,6 +22,7 @@ import ./gait/boundaries { Limits, find_spans }
 import ./gait/learning { learn_template }
 import ./gait/moments
 import ./gait/recorded
+import ./gait/strikes { spans_between }
 import ./gait/timing { all_pairs, pair_spans, summarize, sums_up }
 
 pub type SpanSize = span.SpanSize
@@ -56,7 +57,7 @@ pub data Options {
   longest_stride: Duration = 4s,
 
   // A leg whose angle varies by less than this in that time is at rest. It's 5° in hundredths of a
-  // degree.
+  // degree. Paw strikes ignore it.
   smallest_swing: u16 = 500,
 }
 
@@ -130,6 +131,7 @@ fn leg_list_of(legs: [RecordedLeg]) -> List<u8> {
     put_number(edit list, each.joints.size)
     put_number(edit list, match each.timed_by {
       :lead(lead) => lead + 1
+      :strikes(_) => 0
     })
   }
 
@@ -191,6 +193,14 @@ fn encode_leg(recorded_leg: RecordedLeg, options: Options) -> List<PackedJoint> 
 fn spans_of(recorded_leg: RecordedLeg, options: Options) -> List<Span> {
   match recorded_leg.timed_by {
     :lead(lead) => find_spans(recorded_leg.joints[lead], limits_of(options))
+
+    // `limits_of` would raise a longest stride of 0 samples to 1, which two strikes can be apart.
+    :strikes(landings) => spans_between(
+      landings,
+      recorded_leg.joints[0].size,
+      sample_count(options.shortest_stride, options.rate),
+      sample_count(options.longest_stride, options.rate),
+    )
   }
 }
 

@@ -20,6 +20,10 @@ fn led_by(lead: Int, joints: [List<i16>]) -> RecordedLeg {
   RecordedLeg { joints: copy joints, timed_by: :lead(lead) }
 }
 
+fn struck_at(strikes: [Int], samples: [i16]) -> RecordedLeg {
+  RecordedLeg { joints: [copy samples], timed_by: :strikes(copy strikes) }
+}
+
 fn reopened(legs: [RecordedLeg], tolerance: u16 = 50) -> List<Leg> {
   strides.open(strides.encode_joints(legs, Options { ..options, tolerance })).legs
 }
@@ -84,6 +88,69 @@ test "each joint is coded its own way, and comes back whichever one leads" {
   expect legs.all(leg => is_covered_once(leg, 6000))
 }
 
+const left_strikes = List.filled_by(51, i => 120 * i)
+const right_strikes = List.filled_by(50, i => 120 * i + 60)
+
+// Each span's duration, and whether it's a stride.
+fn cuts_of(leg: Leg) -> List<(Int, Bool)> {
+  leg.spans.map(span => (Int(span.duration), span.is_stride()))
+}
+
+test "hocks that are timed by paw strikes are half a stride apart, and take fewer bytes" {
+  recorded = [struck_at(left_strikes, left_hock), struck_at(right_strikes, right_hock)]
+  legs = reopened(recorded)
+  expect legs.all(leg => leg.timed_by == :strikes)
+  expect cuts_of(legs[0]) == [(120, true)].repeat(50)
+  expect cuts_of(legs[1]) == [(60, false)] + [(120, true)].repeat(49) + [(60, false)]
+  expect timing_of(legs, 0.5) == (49, [120.0, 120.0], [5880, 120, 0, 0])
+  expect strides.encode_joints(recorded, options).size < 2000
+  expect strides.encode([left_hock, right_hock], options).size == 3348
+}
+
+test "the phase between legs that are timed in different ways includes their sources' offset" {
+  legs = reopened([struck_at(left_strikes, left_hock), led_by(1, [right_hock, right_hip])])
+  expect timing_of(legs, 0.25) == (49, [120.0, 120.0], [5880, 120, 0, 0])
+}
+
+test "with strikes, a skip is a long stride" {
+  skipping = struck_at(right_strikes.filter(strike => strike % 600 != 540), right_hock)
+  legs = reopened([struck_at(left_strikes, left_hock), skipping])
+  expect cuts_of(legs[1]).count(cut => cut == (120, true)) == 30
+  expect cuts_of(legs[1]).count(cut => cut == (240, true)) == 9
+  expect timing_of(legs, 0.5) == (39, [120.0, 5760.0 / 39.0], [5760, 240, 0, 0])
+}
+
+fn cuts_at(strikes: [Int], size: Size, chosen: Options = options) -> List<(Int, Bool)> {
+  cuts_of(strides.open(strides.encode_joints([struck_at(strikes, zeros(size))], chosen)).legs[0])
+}
+
+test "two strikes make a stride just if it lasts from the shortest to the longest" {
+  expect cuts_at([10, 39, 69, 469, 870, 1000], 2000)
+    == [(39, false), (30, true), (400, true), (401, false), (130, true), (512, false), (488, false)]
+}
+
+test "a leg with no strikes or one has no strides" {
+  for count in 0..2 {
+    expect cuts_at([7].repeat(count), 2000) == [(512, false)].repeat(3) + [(464, false)]
+  }
+
+  expect cuts_at([0], 0).is_empty()
+}
+
+test "the limits on a stride between strikes are rounded down, even to 0" {
+  rounded = Options { ..options, shortest_stride: 29_999us, longest_stride: 39_999us }
+  expect cuts_at([0, 1, 3, 6, 10], 10, rounded) == [(1, false), (2, true), (3, true), (4, false)]
+
+  any_short = Options { ..options, shortest_stride: 0s }
+  expect cuts_at([0, 1], 1, Options { ..any_short, longest_stride: 10ms }) == [(1, true)]
+  expect cuts_at([0, 1], 1, Options { ..any_short, longest_stride: 9ms }) == [(1, false)]
+}
+
+test "strikes that are over 65,536 samples apart never make a stride" {
+  expect cuts_at([0, 65_536, 131_073], 131_073, Options { ..options, longest_stride: 1h })
+    == [(65_536, true)] + [(512, false)].repeat(128) + [(1, false)]
+}
+
 // Returns why the leg is refused, when it comes after a good one and before another bad one.
 fn fault_of(leg: RecordedLeg) -> strides.Fault? {
   _ = strides.encode_joints([led_by(0, [left_hip]), copy leg, led_by(0, [])], options) catch e {
@@ -102,6 +169,16 @@ test "a leg whose joints or lead make no sense is refused" {
   }
 
   expect "{Refused { leg: 1, reason: :no_joints }}" == "leg 1 has no joints"
+}
+
+test "strikes that repeat, go backward or lie outside the leg are refused" {
+  expect fault_of(struck_at([120, 120], left_hip)) == :strike_repeats
+  expect fault_of(struck_at([240, 120], left_hip)) == :strike_goes_backward
+  expect fault_of(struck_at([0, 6001], left_hip)) == :strike_outside_leg
+  expect fault_of(struck_at([-1], left_hip)) == :strike_outside_leg
+  expect fault_of(struck_at([5, Int.min_value()], left_hip)) == :strike_outside_leg
+  expect fault_of(struck_at([5, 4, 6001], left_hip)) == :strike_goes_backward
+  expect fault_of(RecordedLeg { joints: [], timed_by: :strikes([]) }) == :no_joints
 }
 
 test "there may be no legs, and they may differ in length and in their count of joints" {
