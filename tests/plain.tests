@@ -2,7 +2,10 @@
 // with the package, or one slip could change both.
 
 pub data PlainSpan { start: Int, duration: Int, kind: Int, body_size: Int }
-pub data PlainLeg { spans: List<PlainSpan>, samples: List<i16> }
+pub data PlainJoint { spans: List<PlainSpan>, samples: List<i16> }
+
+// There's no lead if paw strikes timed it.
+pub data PlainLeg { joints: List<PlainJoint>, lead: Int? }
 
 type Bits { bytes: [u8], at: Int }
 
@@ -37,16 +40,26 @@ fn to_signed(code: Int) -> Int {
 
 fn limited(angle: Int) -> Int { max(-32_768, min(angle, 32_767)) }
 
-pub fn plain_read(bytes: [u8]) -> List<PlainLeg> {
-  var bits = Bits { bytes, at: 8 * 5 }, legs = List<PlainLeg>()
+// Every joint of every leg.
+pub fn plain_read(bytes: [u8]) -> List<PlainJoint> { plain_legs(bytes).flat_map(leg => leg.joints) }
+
+pub fn plain_legs(bytes: [u8]) -> List<PlainLeg> {
+  var bits = Bits { bytes, at: 8 * 5 }, joints = Deque<PlainJoint>(), legs = List<PlainLeg>()
   _ = bits.number()
   tolerance = bits.number()
-  for _ in 0..bits.number() { legs.push(bits.leg(tolerance)) }
-  expect bits.at == 8 * (bytes.size - 4)
+  for _ in 0..bits.number() { joints.push_back(bits.joint(tolerance)) }
+  leg_count = if bytes[4] == 1 { joints.size } else { bits.number() }
+  for _ in 0..leg_count {
+    (count, source) = if bytes[4] == 1 { (1, 1) } else { (bits.number(), bits.number()) }
+    own = List.filled_by(count, _ => joints.pop_front() else panic("a leg has too many joints"))
+    legs.push(PlainLeg { joints: own, lead: if source == 0 { none } else { some(source - 1) } })
+  }
+
+  expect joints.is_empty() and bits.at == 8 * (bytes.size - 4)
   legs
 }
 
-fn Bits.leg(edit self, tolerance: Int) -> PlainLeg {
+fn Bits.joint(edit self, tolerance: Int) -> PlainJoint {
   template = List.filled_by(129 * @number(), _ => @two_bytes())
   var spans = List<PlainSpan>(), start = 0, duration = 0
   for _ in 0..@number() {
@@ -74,7 +87,7 @@ fn Bits.leg(edit self, tolerance: Int) -> PlainLeg {
     }
   }
 
-  PlainLeg { spans, samples }
+  PlainJoint { spans, samples }
 }
 
 fn prediction(template: [Int], fit: [Int], duration: Int, i: Int) -> Int {
