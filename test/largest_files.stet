@@ -1,6 +1,6 @@
 // Runs the largest files that a plain `open` allows through the built package.
 
-import strides { Damaged, Options, no_limit }
+import strides { Damaged, Options, RecordedLeg, no_limit }
 
 const options = Options { rate: 200, tolerance: 50 }
 
@@ -26,6 +26,33 @@ fn main() {
 
   played = strides.open(bytes, max_samples: no_limit).legs[0].samples()
   check(played == zeros(20_000_001), "it to play once the limit is lifted")
+
+  check_joints()
+}
+
+// Two legs of eight joints are at both limits too.
+fn check_joints() {
+  wave = List.filled_by(20_000_000, i => i16((i % 200 - 100).abs() * 40))
+  joints = List.filled_by(8, j => if j == 7 { copy wave } else { zeros(20_000_000) })
+  strikes = List.filled_by(100_001, i => 200 * i)
+  recorded: List<RecordedLeg> = [
+    RecordedLeg { joints: copy joints, timed_by: :lead(7) },
+    RecordedLeg { joints, timed_by: :strikes(strikes) },
+  ]
+
+  for n, leg in strides.open(strides.encode_joints(recorded, options)).legs {
+    for j, samples in recorded[n].joints {
+      stride_count = leg.joint(j).spans.count(span => span.is_stride())
+      check(stride_count == [99_999, 100_000][n], "each joint to have its leg's strides")
+      if j < 7 {
+        check(leg.joint(j).samples() == samples, "each of its joints to play")
+      }
+    }
+
+    for at, sample in leg.joint(7).samples() {
+      check((sample - wave[at]).abs() <= 50, "every sample within tolerance")
+    }
+  }
 }
 
 fn zeros(count: Size) -> List<i16> { List.filled(count, i16(0)) }

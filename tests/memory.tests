@@ -143,3 +143,47 @@ test "the file that takes the most memory for its size takes no more than README
   bytes = file_of(striding_leg((1 << 19) + 1, 1, 0, false), 1)
   expect refusal_in_stated_memory(bytes) == :malformed
 }
+
+// A file in version 2, whose legs are timed by strikes and whose joints are all alike.
+fn jointed_file(joint: [u8], leg_count: Size, joints_each: Size) -> List<u8> {
+  var bytes = concat(["DOGS", [2, 100, 0]])
+  leb128.put(edit bytes, u64(leg_count * joints_each))
+  bytes.extend(joint.repeat(leg_count * joints_each))
+  leb128.put(edit bytes, u64(leg_count))
+  for _ in 0..leg_count {
+    leb128.put(edit bytes, u64(joints_each))
+    bytes.push(0)
+  }
+
+  sealed(bytes)
+}
+
+test "a file of joints is read or refused in the memory that README.md gives" (seed: u32) {
+  var rng = random.new(seed)
+  (leg_count, joints_each) = (1 + rng.below(5), 1 + rng.below(1 << rng.below(5)))
+  count = 1 + rng.below(1 + (100_000 >> rng.below(17)) / (leg_count * joints_each))
+  duration = 1 << rng.below(17)
+  joint = striding_leg(count, duration, 2, rng.below(2) == 0)
+
+  refusal = refusal_in_stated_memory(jointed_file(joint, leg_count, joints_each))
+  if leg_count * joints_each > 16 {
+    expect refusal == :too_many_legs
+  } else if count * duration > 20_000_000 {
+    expect refusal == :too_many_samples
+  } else {
+    expect refusal is none
+  }
+}
+
+test "the joints that take the most memory for their size take no more than README.md gives" {
+  (leg_count, joints_each) = each((1, 1), (1, 2), (1, 16), (4, 4))
+  joint = striding_leg((1 << 19) / (leg_count * joints_each) + 1, 1, 0, false)
+  expect refusal_in_stated_memory(jointed_file(joint, leg_count, joints_each)) == :malformed
+}
+
+test "a great many empty joints are refused, or opened in proportion to the file's size" {
+  (leg_count, joints_each) = each((1, 65_538), (258, 258), (32_769, 2), (65_537, 1))
+  bytes = jointed_file([0, 0], leg_count, joints_each)
+  expect refusal_in_stated_memory(bytes) == :too_many_legs
+  expect open_within((1 << 20) + 200 * bytes.size, bytes) == leg_count
+}
