@@ -1,13 +1,14 @@
 // Compresses ten minutes of a made-up dog that's late on one foreleg, and finds the limp. Then it
-// shows what a skip would look like.
+// shows what a skip would look like, and times a hock by its hip.
 
-import strides { Options }
-import ./treadmill { Walk, leg_names, record }
+import strides { Options, RecordedLeg }
+import ./treadmill { Walk, leg_names, record, record_hock }
 
 const options = Options { rate: 100, tolerance: 50 }
+const walk = Walk { seconds: 600, limp: 0.05 }
 
 fn main() {
-  recorded = record(Walk { seconds: 600, limp: 0.05 })
+  recorded = record(walk)
   bytes = strides.encode(recorded, options)
   raw_size = 2 * recorded.sum(samples => Int(samples.size))
   Console.print("{raw_size.with_commas()} bytes became {bytes.size.with_commas()}.")
@@ -40,6 +41,26 @@ fn main() {
   print_counts("forelegs", session.legs[1], session.legs[3])
   skipping = strides.open(strides.encode([recorded[0], with_skips(recorded[2])], options))
   print_counts("if right hind skips", skipping.legs[0], skipping.legs[1])
+
+  Console.print("\nA hock bends twice in a stride, so it should be timed by its hip.")
+  print_hocks("By itself", recorded, lead: 0)
+  print_hocks("By its hip", recorded, lead: 1)
+}
+
+// Gives each hind leg as its hock and then its hip.
+fn print_hocks(title: Str, hips: [List<i16>], lead: Int) {
+  hind_legs = [0, 2].map(leg => {
+    RecordedLeg { joints: [record_hock(walk, leg), hips[leg]], timed_by: :lead(lead) }
+  })
+
+  bytes = strides.encode_joints(hind_legs, options)
+  legs = strides.open(bytes).legs
+  timing = strides.compare(legs[0], legs[1]) else return
+  seconds = timing.other_duration / F64(options.rate)
+  Console.print(
+    "{title}, the right hock is {timing.phase.to_fixed(2)} behind, in strides of "
+      + "{seconds.to_fixed(2)} s. The four joints take {bytes.size.with_commas()} bytes."
+  )
 }
 
 // Holds the leg still for about one step in ten.

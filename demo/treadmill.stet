@@ -28,7 +28,12 @@ type Move { start: F64, seconds: F64, motion: Motion }
 // Returns four legs' angles. Each leg is a quarter of a stride behind the one before it.
 pub fn record(walk: Walk) -> List<List<i16>> {
   moves = plan_moves(walk)
-  List.filled_by(4, leg => record_leg(walk, moves, leg))
+  List.filled_by(4, leg => record_leg(walk, moves, leg, progress => hip(leg, progress)))
+}
+
+// Returns the hock of one of those legs.
+pub fn record_hock(walk: Walk, leg: Int) -> List<i16> {
+  record_leg(walk, plan_moves(walk), leg, hock)
 }
 
 fn plan_moves(walk: Walk) -> List<Move> {
@@ -53,7 +58,7 @@ fn plan_moves(walk: Walk) -> List<Move> {
   moves
 }
 
-fn record_leg(walk: Walk, moves: [Move], leg: Int) -> List<i16> {
+fn record_leg(walk: Walk, moves: [Move], leg: Int, joint: fn(F64) -> F64) -> List<i16> {
   var rng = random.stream(walk.seed, leg), angles = List<i16>(), last_reach = 1.0
   delay = F64(leg) / 4.0 + if leg == 3 { walk.limp } else { 0.0 }
   for move in moves {
@@ -68,10 +73,10 @@ fn record_leg(walk: Walk, moves: [Move], leg: Int) -> List<i16> {
       progress = part + hurry * middle + lean * (tau * part).sin()
       swing = last_reach + (reach - last_reach) * part
       degrees = match move.motion {
-        :walking => swing * joint(leg, progress - delay)
-        :stumbling => swing * joint(leg, progress - delay) + 9.0 * middle * (23.0 * part).sin()
-        :shaking => swing * joint(leg, -delay) + 35.0 * middle * (4.5 * tau * time).sin()
-        :resting => swing * joint(leg, -delay)
+        :walking => swing * joint(progress - delay)
+        :stumbling => swing * joint(progress - delay) + 9.0 * middle * (23.0 * part).sin()
+        :shaking => swing * joint(-delay) + 35.0 * middle * (4.5 * tau * time).sin()
+        :resting => swing * joint(-delay)
       }
 
       posture = 120.0 + 3.0 * (time / 200.0 + F64(leg)).sin()
@@ -85,8 +90,13 @@ fn record_leg(walk: Walk, moves: [Move], leg: Int) -> List<i16> {
   angles
 }
 
-// A joint's angle through one stride: a slow push and a quick swing.
-fn joint(leg: Int, progress: F64) -> F64 {
+// A hock bends twice in a stride, and less deeply the second time.
+fn hock(progress: F64) -> F64 {
+  18.0 * (2.0 * tau * progress).sin() + 5.0 * (tau * progress).sin()
+}
+
+// A hip's or a shoulder's angle through one stride: a slow push and a quick swing.
+fn hip(leg: Int, progress: F64) -> F64 {
   turn = tau * progress
   if leg % 2 == 0 {
     20.0 * turn.sin() + 7.0 * (2.0 * turn).sin() + 2.5 * (3.0 * turn + 0.4).sin()
