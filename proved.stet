@@ -4,20 +4,26 @@
 import ./codec/joint {
   body_size, coded_joint_is_within_tolerance, coded_joint_is_small, opened_joint_has_its_spans,
 }
-import ./codec/span { cover_has_every_sample, have_same_timing }
+import ./codec/span { Span, cover_has_every_sample, have_same_timing, strides_in }
 import ./format/body { direct_size_of }
 import ./format/sessions {
-  contents_of, is_file, is_within, limits_are_on_what_was_coded, nth_joint,
+  contents_of, is_file, is_within, joint_of_leg, limits_are_on_what_was_coded, nth_joint,
 }
 import ./gait/moments { counts_can_be_swapped }
+import ./gait/strikes { steps_in }
 import ./gait/timing { counts_follow_the_timing }
 import ./strides {
-  Comparison, Leg, MomentCounts, Options, Session, compare, encode, no_limit, open,
+  Comparison, Joint, Leg, MomentCounts, Options, RecordedLeg, Refused, Session, compare, encode,
+  encode_joints, no_limit, open, series_in, a_lead_gives_the_timing, strikes_give_the_strides,
 }
+
+part proved_joints
 
 pub fn a_file_opens_as_it_was_recorded(legs: [List<i16>], options: Options) -> Session {
   claim succeeds and result.legs.size == legs.size
   claim succeeds and result.rate == options.rate and result.tolerance == options.tolerance
+  claim succeeds
+    and every each in result.legs { each.joint_count() == 1 and each.timed_by == :lead(0) }
 
   open_any_size(encode(legs, options))
 }
@@ -171,6 +177,13 @@ pub fn a_plain_open_is_limited(bytes: [u8]) -> Session {
   // No file leaves more to unpack than README.md says.
   claim if succeeds {
     result.legs.size <= 16 and every each in result.legs { each.size <= 20_000_000 }
+  }
+
+  claim if succeeds { result.legs.sum(each => each.joint_count()) <= 16 }
+  claim if succeeds {
+    every each in result.legs {
+      every j in 0..each.joint_count() { each.joint(j).size <= 20_000_000 }
+    }
   }
 
   open(bytes)

@@ -7,23 +7,32 @@ import crc
 import parallel
 import system
 import ./codec/damage
-import ./codec/joint { is_opened_from, measure_joint }
-import ./codec/leg { read_leg, read_leg_list }
+import ./codec/joint { measure_joint }
+import ./codec/leg {
+  LegEntry, is_leg, is_nth_leg, is_read_from, legs_are_the_files, legs_can_be_tested_alone,
+  read_leg, read_leg_list,
+}
 import ./codec/numbers { put_number, read_number }
-import ./codec/span { cover, max_duration }
+import ./codec/span { cover, max_duration, strides_follow_the_timing, strides_in }
 import ./codec/writer { PackedJoint, has_timing, pack_joint, room_for, saving_of }
 import ./format/joints { StoredJoint }
-import ./format/sessions {
-  contents_of, has_checksum, is_file, is_session, is_within, all_joint_bytes, joint_bytes,
-  joint_count, joint_start, joints_can_be_tested_alone, nth_joint, rate_in, session_bytes,
-  session_reads_back, tolerance_in,
+import ./format/legs {
+  are_timed_alike, first_joint, has_nth_leg, is_leg_list, joints_of, leg_count, source_of,
 }
+import ./format/sessions {
+  all_code, all_joint_bytes, contents_of, has_checksum, has_joints, is_file, is_session, is_within,
+  joint_bytes, joint_count, joint_of_leg, joint_start, keeps_time, leg_list, legs_in, nth_joint,
+  rate_in, session_bytes, session_reads_back, tolerance_in, version_of,
+}
+import ./format/varints { number_bytes, numbers_read_back }
 import ./gait/boundaries { Limits, find_spans }
 import ./gait/learning { learn_template }
 import ./gait/moments
 import ./gait/recorded
-import ./gait/strikes { spans_between }
+import ./gait/strikes { far_limits_are_alike, spans_between, steps_in }
 import ./gait/timing { all_pairs, pair_spans, summarize, sums_up }
+
+part proofs/strides
 
 pub type SpanSize = span.SpanSize
 
@@ -88,6 +97,7 @@ pub fn encode(legs: [List<i16>], options: Options) -> List<u8> {
 
   // proved.stet says what these mean for someone who opens the file.
   claim is_file(result) and joint_count(contents_of(result)) == legs.size
+  claim leg_list(contents_of(result)).size == 0
   claim rate_in(contents_of(result)) == options.rate
   claim tolerance_in(contents_of(result)) == options.tolerance
   claim every i, samples in legs {
@@ -99,11 +109,12 @@ pub fn encode(legs: [List<i16>], options: Options) -> List<u8> {
   }
 
   packed = parallel.map(legs, samples => encode_alone(samples, options))
-  spec stored = packed.map(each => each.stored)
+  spec stored = stored_in(packed)
   prove every i, samples in legs { is_coded_well(stored[i], samples, options.tolerance) }
   var out = unsealed(packed, [], options)
   spec contents = out[5..]
-  proof session_reads_back(contents, options.rate, options.tolerance, stored, legs)
+  proof session_reads_back(contents, options.rate, options.tolerance, stored, legs, [])
+  proof legs_of_one_joint_keep_time(contents)
   seal(edit out)
   prove contents_of(out) == contents
   out
@@ -111,23 +122,45 @@ pub fn encode(legs: [List<i16>], options: Options) -> List<u8> {
 
 // Compresses legs that each have one or more joints, all cut at the same strides.
 pub fn encode_joints(legs: [RecordedLeg], options: Options) -> List<u8> fails Refused {
+  claim never panics
+  claim terminates
+  claim succeeds == every each in legs { each.is_valid() }
+  claim if fails Refused(refused) { names_the_first_fault(refused, legs) }
+  claim if succeeds {
+    is_file(result) and holds_legs(contents_of(result), legs, options)
+  }
+
   for n, each in legs {
     if each.fault() is some(reason) { fail Refused { leg: n, reason } }
   }
 
   by_leg = parallel.map(legs, each => encode_leg(each, options))
+  spec stored = by_leg.map(joints => stored_in(joints))
   var packed = List<PackedJoint>()
-  for joints in take by_leg { packed.append(joints) }
+  for done, joints in take by_leg {
+    invariant are_laid_out(packed), stored_in(packed) == joints_in(stored, done)
+
+    packed.append(joints)
+  }
+
   var out = unsealed(packed, leg_list_of(legs), options)
+  spec contents = out[5..]
+  proof legs_read_back(contents, stored, legs, options)
   seal(edit out)
+  prove contents_of(out) == contents
   out
 }
 
 // "The legs" in FORMAT.md.
 fn leg_list_of(legs: [RecordedLeg]) -> List<u8> {
+  proved require every each in legs { each.is_valid() }
+  claim result == number_bytes(leg_numbers(legs, legs.size))
+
   var list = List<u8>()
   put_number(edit list, legs.size)
-  for each in legs {
+  for done, each in legs {
+    invariant list == number_bytes(leg_numbers(legs, done))
+
     put_number(edit list, each.joints.size)
     put_number(edit list, match each.timed_by {
       :lead(lead) => lead + 1
@@ -139,25 +172,28 @@ fn leg_list_of(legs: [RecordedLeg]) -> List<u8> {
 }
 
 // With no list of legs, this is version 1.
-fn unsealed(take packed: List<PackedJoint>, leg_list: [u8], options: Options) -> List<u8> {
-  spec stored = (old packed).map(each => each.stored)
+fn unsealed(take packed: List<PackedJoint>, list: [u8], options: Options) -> List<u8> {
+  spec stored = stored_in(old packed)
+  spec version = u8(if list.size == 0 { 1 } else { 2 })
 
-  claim result == signature.bytes + [1] + session_bytes(options.rate, options.tolerance, stored)
+  proved require are_laid_out(packed)
+  claim result
+    == signature.bytes + [version] + session_bytes(options.rate, options.tolerance, stored) + list
 
   var out = copy signature.bytes
-  out.push(if leg_list.is_empty() { 1 } else { 2 })
+  out.push(if list.is_empty() { 1 } else { 2 })
   put_number(edit out, options.rate)
   put_number(edit out, options.tolerance)
   put_number(edit out, packed.size)
   spec header = out
-  out.reserve_exact(room_for(packed, leg_list.size + 4))
+  out.reserve_exact(room_for(packed, list.size + 4))
   for done, each in take packed {
     invariant out == header + all_joint_bytes(stored, done)
 
     each.write(edit out)
   }
 
-  out.extend(leg_list)
+  out.extend(list)
   out
 }
 
@@ -179,18 +215,43 @@ spec fn is_coded_well(stored: StoredJoint, samples: [i16], tolerance: u16) -> Bo
 }
 
 fn encode_alone(samples: [i16], options: Options) -> PackedJoint {
-  claim is_coded_well(result.stored, samples, options.tolerance)
+  claim result.is_laid_out() and is_coded_well(result.stored, samples, options.tolerance)
   claim has_timing(result.stored.spans, find_spans(samples, limits_of(options)))
 
   encode_joint(samples, find_spans(samples, limits_of(options)), options.tolerance)
 }
 
 fn encode_leg(recorded_leg: RecordedLeg, options: Options) -> List<PackedJoint> {
+  proved require recorded_leg.is_valid()
+  claim are_laid_out(result) and codes_leg(stored_in(result), recorded_leg, options)
+
   spans = spans_of(recorded_leg, options)
-  parallel.map(recorded_leg.joints, samples => encode_joint(samples, spans, options.tolerance))
+  packed = encode_all(recorded_leg.joints, spans, options.tolerance)
+  proof joints_code_the_leg(stored_in(packed), spans, recorded_leg, options)
+  packed
+}
+
+// The parallel loop stands alone, which keeps its proof small.
+fn encode_all(joints: [List<i16>], spans: [Span], tolerance: u16) -> List<PackedJoint> {
+  proved require every samples in joints { cover(spans, samples.size) }
+  claim result.size == joints.size and are_laid_out(result)
+  claim every j, each in result { is_cut_at(each.stored, joints[j], spans, tolerance) }
+  claim never panics
+  claim terminates
+
+  parallel.filled_by(joints.size, j => encode_joint(joints[j], spans, tolerance))
 }
 
 fn spans_of(recorded_leg: RecordedLeg, options: Options) -> List<Span> {
+  proved require recorded_leg.is_valid()
+  claim cover(result, recorded_leg.joints[0].size)
+  claim if recorded_leg.timed_by is :lead(lead) {
+    result == find_spans(recorded_leg.joints[lead], limits_of(options))
+  }
+
+  claim never panics
+  claim terminates
+
   match recorded_leg.timed_by {
     :lead(lead) => find_spans(recorded_leg.joints[lead], limits_of(options))
 
@@ -206,7 +267,9 @@ fn spans_of(recorded_leg: RecordedLeg, options: Options) -> List<Span> {
 
 fn encode_joint(samples: [i16], spans: [Span], tolerance: u16) -> PackedJoint {
   proved require cover(spans, samples.size)
-  claim is_coded_well(result.stored, samples, tolerance) and has_timing(result.stored.spans, spans)
+  claim result.is_laid_out() and is_cut_at(result.stored, samples, spans, tolerance)
+  claim never panics
+  claim terminates
 
   pack_joint(samples, spans, learn_template(samples, spans), tolerance)
 }
@@ -284,20 +347,22 @@ fn test_checksum(bytes: [u8]) fails Damaged {
 spec fn has_contents(session: Session, contents: [u8]) -> Bool {
   session.rate == rate_in(contents)
     and session.tolerance == tolerance_in(contents)
-    and session.legs.size == joint_count(contents)
-    and every i, each in session.legs {
-      is_opened_from(each.joint(0), nth_joint(contents, i), session.tolerance)
-    }
+    and session.legs.size == legs_in(contents)
+    and every n, each in session.legs { is_nth_leg(each, contents, n, session.tolerance) }
 }
 
 spec fn has_at_most(session: Session, max_legs: Int, max_samples: Int) -> Bool {
-  session.legs.size <= max_legs and every each in session.legs { each.size <= max_samples }
+  session.legs.size <= session.legs.sum(each => each.joint_count()) <= max_legs
+    and every each in session.legs { each.size <= max_samples }
 }
 
 // Reads what lies between the version and the checksum.
 fn read_session(contents: [u8], version: Version, max_legs: Size, max_samples: Size) -> Session
     fails Damaged {
-  claim succeeds == (is_session(contents) and is_within(contents, max_legs, max_samples))
+  claim succeeds
+    == (is_session(contents)
+      and version == version_of(contents)
+      and is_within(contents, max_legs, max_samples))
   claim if succeeds { has_contents(result, contents) }
   claim if succeeds { has_at_most(result, max_legs, max_samples) }
 
@@ -309,21 +374,36 @@ fn read_session(contents: [u8], version: Version, max_legs: Size, max_samples: S
   packed = split_joints(contents, edit at, count)
   if (version == 1) != (at == contents.size) { fail :malformed }
   entries = read_leg_list(contents[at..], count)
-  legs = if contents.size < worth_sharing {
+  proof legs_can_be_tested_alone(packed, entries, contents)
+  legs = read_legs(packed, entries, tolerance, contents.size)
+  proof legs_are_the_files(legs, packed, entries, contents, tolerance, max_legs, max_samples)
+  if legs.any(each => each.size > max_samples) { fail :too_many_samples }
+  Session { rate, tolerance, legs }
+}
+
+fn read_legs(packed: [[u8]], entries: [LegEntry], tolerance: u16, file_size: Size) -> List<Leg>
+    fails Damaged {
+  proved require every entry in entries {
+    entry.count >= 1 and entry.first + entry.count <= packed.size
+  }
+
+  claim succeeds == every entry in entries { is_leg(packed, entry) }
+  claim if succeeds {
+    result.size == entries.size
+      and every n, each in result { is_read_from(each, packed, entries[n], tolerance) }
+  }
+
+  if file_size < worth_sharing {
     entries.map(entry => read_leg(packed, entry, tolerance))
   } else {
     parallel.map(entries, entry => read_leg(packed, entry, tolerance))
   }
-
-  proof joints_can_be_tested_alone(contents)
-  if legs.any(each => each.size > max_samples) { fail :too_many_samples }
-  Session { rate, tolerance, legs }
 }
 
 fn split_joints(contents: [u8], edit at: Int, count: Size) -> List<[u8]> fails Damaged {
   proved require at == joint_start(contents, 0), 0 <= at <= contents.size
   proved require count == joint_count(contents)
-  claim if is_session(contents) { succeeds }
+  claim if has_joints(contents) { succeeds }
   claim if succeeds {
     result.size == count and at == joint_start(contents, count) and 0 <= at <= contents.size
   }

@@ -4,7 +4,8 @@ import parallel
 import ../format/body { StoredSpan, coded_span_is_within_tolerance, direct_size_of }
 import ../format/joints {
   StoredJoint, bodies_start, body_offset, duration_of, entry_is_within_the_joint, entry_start,
-  has_entry, has_joint, kind_of, joint_in, joint_size, samples_before, span_count,
+  has_entry, has_joint, kind_of, is_joint, samples_in, joint_in, joint_size, samples_before,
+  span_count,
 }
 import ../format/templates { has_fit }
 import ../format/unpacking { no_bytes_mean_no_corrections }
@@ -163,12 +164,12 @@ const max_header = 8 * max_duration + 3
 
 // Reads a joint from just its own bytes. It doesn't look inside the bodies.
 internal fn read_joint(bytes: [u8], tolerance: u16) -> OwnedJoint fails Damaged {
-  claim succeeds == (has_joint(bytes) and joint_size(bytes) == bytes.size)
+  claim succeeds == is_joint(bytes)
   claim if succeeds {
     is_opened_from(result.borrowed(), joint_in(bytes), tolerance)
   }
 
-  claim if succeeds { result.size == samples_before(bytes, span_count(bytes)) }
+  claim if succeeds { result.borrowed().size == samples_in(bytes) }
 
   proof if has_joint(bytes) { entry_is_within_the_joint(bytes, 0) }
 

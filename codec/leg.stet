@@ -1,12 +1,28 @@
 // An opened leg, which has one or more joints with the same strides and stretches.
 
+import ../format/joints { is_joint, joint_in, samples_in }
+import ../format/legs {
+  are_timed_alike, first_joint, has_nth_leg, is_leg_list, joints_of, leg_count, source_of,
+}
+import ../format/sessions {
+  has_nth_joint, is_within, joint_bytes, joint_count, joint_of_leg, joints_can_be_tested_alone,
+  keeps_time, leg_list, legs_in,
+}
+import ../format/varints { numbers_end }
 import ./damage { Damaged }
-import ./joint { Coding, Joint, OwnedJoint, read_joint }
+import ./joint { Coding, Joint, OwnedJoint, is_opened_from, opened_joint_has_its_spans, read_joint }
 import ./numbers { read_number }
 import ./span { Span, keep_time, have_same_timing }
 
+part proofs/leg
+
 // What gave a leg its strides: one of its own joints, or paw strikes.
 pub type Source = lead(Size) | strikes
+
+// The number that a file has for it.
+pub spec fn Source.number(self) -> Int {
+  if self is :lead(lead) { lead + 1 } else { 0 }
+}
 
 pub type Leg {
   // The count of samples in each joint.
@@ -27,12 +43,19 @@ pub fn Leg.joint_count(self) -> Size { 1 + @later_joints.size }
 // The joints are in the order that they were given, from 0.
 pub inline fn Leg.joint(self, index: Size) -> Joint {
   require index < @joint_count()
+  claim result.size == @size and have_same_timing(@spans, result.spans)
+  claim index > 0 or result.spans == @spans
 
   if index == 0 { Joint(@size, @spans, @coding) } else { @later_joints[index - 1].borrowed() }
 }
 
 // Unpacks the first joint.
 pub fn Leg.samples(self) -> List<i16> fails Damaged {
+  claim succeeds == @joint(0).is_sound(0, @size)
+  claim if succeeds {
+    result.size == @size and every i, angle in result { angle == @joint(0).angle_at(i) }
+  }
+
   claim never panics
   claim terminates
 
@@ -41,6 +64,14 @@ pub fn Leg.samples(self) -> List<i16> fails Damaged {
 
 // Plays the first joint, as `Joint.play` says.
 pub fn Leg.play(self, start: Size, edit out: [i16]) -> Size fails Damaged {
+  claim succeeds == @joint(0).is_sound(start, start + out.size)
+  claim if succeeds { result == max(min(out.size, @size - start), 0) }
+  claim if succeeds {
+    every i, angle in out {
+      angle == if i < result { @joint(0).angle_at(start + i) } else { (old out)[i] }
+    }
+  }
+
   claim never panics
   claim terminates
 
@@ -51,15 +82,23 @@ pub fn Leg.play(self, start: Size, edit out: [i16]) -> Size fails Damaged {
 pub data LegEntry { first: Size, count: Size, source: Source }
 
 // Reads "The legs" in FORMAT.md, which take no bytes in version 1.
-pub fn read_leg_list(list: [u8], joint_count: Size) -> List<LegEntry> fails Damaged {
+pub fn read_leg_list(list: [u8], count_of_joints: Size) -> List<LegEntry> fails Damaged {
+  claim succeeds == is_leg_list(list, count_of_joints)
+  claim if succeeds { are_entries(result, list, count_of_joints) }
+
   if list.is_empty() {
-    return List.filled_by(joint_count, first => LegEntry { first, count: 1, source: :lead(0) })
+    return List.filled_by(count_of_joints, first => LegEntry { first, count: 1, source: :lead(0) })
   }
 
   var entries = List<LegEntry>(), at = 0, first: Size = 0
-  leg_count = read_number(list, edit at, joint_count)
-  for _ in 0..leg_count {
-    count = read_number(list, edit at, joint_count - first)
+  count_of_legs = read_number(list, edit at, count_of_joints)
+  for done in 0..count_of_legs {
+    invariant entries.size == done, at == numbers_end(list, 0, 2 * done + 1)
+    invariant first == first_joint(list, done), first <= count_of_joints
+    invariant every n in 0..done { has_nth_leg(list, n, count_of_joints) }
+    invariant every n, entry in entries { entry.is_nth(list, n) }
+
+    count = read_number(list, edit at, count_of_joints - first)
     if count == 0 { fail :malformed }
     number = read_number(list, edit at, count)
     source: Source = if number == 0 { :strikes } else { :lead(number - 1) }
@@ -67,15 +106,20 @@ pub fn read_leg_list(list: [u8], joint_count: Size) -> List<LegEntry> fails Dama
     first += count
   }
 
-  if first != joint_count or at != list.size { fail :malformed }
+  if first != count_of_joints or at != list.size { fail :malformed }
   entries
 }
 
 // `packed` has the bytes of each of the file's joints.
 pub fn read_leg(packed: [[u8]], entry: LegEntry, tolerance: u16) -> Leg fails Damaged {
+  proved require entry.count >= 1, entry.first + entry.count <= packed.size
+  claim succeeds == is_leg(packed, entry)
+  claim if succeeds { is_read_from(result, packed, entry, tolerance) }
+
   own = packed[entry.first..entry.first + entry.count]
   (size, spans, coding) = read_joint(own[0], tolerance).into_parts()
   later_joints = own[1..].map(bytes => read_joint(bytes, tolerance))
+  proof every_joint_is_timed_as_stored(Joint(size, spans, coding), later_joints, own, tolerance)
   if later_joints.any(each => not keep_time(spans, each.borrowed().spans)) { fail :malformed }
   Leg { size, timed_by: entry.source, spans, coding: Box.of(coding), later_joints }
 }

@@ -59,6 +59,25 @@ pub fn keep_time(spans: [Span], others: [Span]) -> Bool {
   true
 }
 
+// Where each stride starts and ends.
+pub spec fn strides_in(spans: [Span]) -> [(Int, Int)] {
+  decreases spans.size
+
+  last = spans.last() else return []
+  earlier = strides_in(spans[..spans.size - 1])
+  if last.kind is :stretch { earlier } else { earlier + [(last.start, last.start + last.duration)] }
+}
+
+pub proof fn strides_follow_the_timing(spans: [Span], others: [Span]) {
+  require have_same_timing(spans, others)
+  decreases spans.size
+  claim strides_in(spans) == strides_in(others)
+
+  if spans.size > 0 {
+    strides_follow_the_timing(spans[..spans.size - 1], others[..spans.size - 1])
+  }
+}
+
 // Whether no span goes past the last of `size` samples.
 pub spec fn are_within(spans: [Span], size: Int) -> Bool {
   every span in spans { span.end() <= size }
@@ -80,7 +99,7 @@ const stretch_size = 512
 // Adds stretches from where the spans end up to `end`.
 pub fn add_stretches(edit spans: List<Span>, from: Size, end: Size) {
   proved require cover(spans, from), from <= end
-  claim cover(spans, end)
+  claim cover(spans, end), strides_in(spans) == strides_in(old spans)
 
   var start = from
   while start < end {

@@ -34,9 +34,15 @@ pub type PackedJoint {
   parts: List<Part>,
   pub readonly stored: ProofOnly<StoredJoint>,
 }
-  claim @header == header_bytes(@stored.template, @stored.spans.size)
-  claim @parts.flat_map(part => part.index) == index_bytes(@stored.spans, 0)
-  claim @parts.flat_map(part => part.bodies) == body_bytes(@stored.spans)
+
+// Whether the pieces are the bytes of what's stored. As a claim on the type, its proof would rest
+// on `parallel`'s claims, and theirs on it, since both parts and joints are made in parallel.
+pub spec fn PackedJoint.is_laid_out(self) -> Bool {
+  opaque
+  @header == header_bytes(@stored.template, @stored.spans.size)
+    and @parts.flat_map(part => part.index) == index_bytes(@stored.spans, 0)
+    and @parts.flat_map(part => part.bodies) == body_bytes(@stored.spans)
+}
 
 // Whether these are the same strides and stretches, however each stride is coded.
 pub spec fn has_timing(stored: [StoredSpan], spans: [Span]) -> Bool {
@@ -68,14 +74,14 @@ pub fn room_for(packed: [PackedJoint], extra: Size) -> Int {
 }
 
 fn PackedJoint.body_bytes(self) -> i128 {
-  claim result == body_bytes(@stored.spans).size
+  claim if @is_laid_out() { result == body_bytes(@stored.spans).size }
 
   proof sizes_add_up(@parts)
   @parts.sum(part => i128(part.bodies.size))
 }
 
 pub fn PackedJoint.write(self, edit out: List<u8>) {
-  claim out == old out + @stored.bytes()
+  claim if @is_laid_out() { out == old out + @stored.bytes() }
 
   out.extend(@header)
   for done, part in @parts {
@@ -101,6 +107,7 @@ pub fn pack_joint(
 ) -> PackedJoint {
   proved require cover(spans, samples.size)
   claim result.stored.codes(samples, tolerance) and has_timing(result.stored.spans, spans)
+  claim result.is_laid_out()
   claim result.stored.template.size == 0 or saving_of(result.stored.spans, samples, tolerance) > 258
   claim never panics
   claim terminates
@@ -118,7 +125,7 @@ pub fn pack_joint(
 fn pack_spans(samples: [i16], spans: [Span], fitter: Fitter?, tolerance: u16) -> PackedJoint {
   proved require cover(spans, samples.size)
   claim result.stored.codes(samples, tolerance) and has_timing(result.stored.spans, spans)
-  claim result.stored.template == template_of(fitter)
+  claim result.is_laid_out() and result.stored.template == template_of(fitter)
   claim result.parts.sum(part => part.least_saved)
     <= saving_of(result.stored.spans, samples, tolerance)
   claim never panics

@@ -78,6 +78,11 @@ pub spec fn has_joint(bytes: [u8]) -> Bool {
     and samples_before(bytes, span_count(bytes)) <= 1 << 56
 }
 
+// Whether they're a joint and nothing more.
+pub spec fn is_joint(bytes: [u8]) -> Bool { has_joint(bytes) and joint_size(bytes) == bytes.size }
+
+pub spec fn samples_in(bytes: [u8]) -> Int { samples_before(bytes, span_count(bytes)) }
+
 pub spec fn has_entry(bytes: [u8], i: Int) -> Bool {
   has_nth_number(bytes, index_start(bytes), 2 * i)
     and has_nth_number(bytes, index_start(bytes), 2 * i + 1)

@@ -3,7 +3,7 @@
 import crc
 import ./joints {
   StoredJoint, has_joint, joint_ignores_what_follows, joint_in, joint_reads_back, joint_size,
-  samples_before, span_count,
+  is_joint, samples_in, samples_before, span_count,
 }
 import ./legs { are_timed_alike, first_joint, is_leg_list, joints_of, leg_count }
 import ./varints {
@@ -12,7 +12,7 @@ import ./varints {
 
 part proofs/sessions
 
-// The contents of a file that has these joints.
+// The contents of a file that has these joints, up to its list of legs.
 pub spec fn session_bytes(rate: Int, tolerance: Int, stored: [StoredJoint]) -> [u8] {
   number_bytes([rate, tolerance, stored.size]) + all_joint_bytes(stored, stored.size)
 }
@@ -48,6 +48,12 @@ pub spec fn contents_of(bytes: [u8]) -> [u8] {
 }
 
 pub spec fn is_session(contents: [u8]) -> Bool {
+  has_joints(contents)
+    and is_leg_list(leg_list(contents), joint_count(contents))
+    and every n in 0..legs_in(contents) { keeps_time(contents, n) }
+}
+
+pub spec fn has_joints(contents: [u8]) -> Bool {
   opaque
   (every n in 0..3 { has_nth_number(contents, 0, n) })
     and 1 <= rate_in(contents) < 1 << 32
@@ -55,8 +61,6 @@ pub spec fn is_session(contents: [u8]) -> Bool {
     and joint_count(contents) <= contents.size
     and (every i in 0..joint_count(contents) { has_nth_joint(contents, i) })
     and joint_start(contents, joint_count(contents)) <= contents.size
-    and is_leg_list(leg_list(contents), joint_count(contents))
-    and every n in 0..legs_in(contents) { keeps_time(contents, n) }
 }
 
 pub spec fn version_of(contents: [u8]) -> Int {
@@ -76,6 +80,7 @@ pub spec fn joint_of_leg(contents: [u8], n: Int, j: Int) -> StoredJoint {
 
 // Whether all of a leg's joints have the strides and stretches of its first.
 pub spec fn keeps_time(contents: [u8], n: Int) -> Bool {
+  opaque
   every j in 1..joints_of(leg_list(contents), n) {
     are_timed_alike(joint_of_leg(contents, n, 0).spans, joint_of_leg(contents, n, j).spans)
   }
@@ -85,11 +90,10 @@ pub spec fn keeps_time(contents: [u8], n: Int) -> Bool {
 pub spec fn is_within(contents: [u8], max_legs: Int, max_samples: Int) -> Bool {
   opaque
 
-  claim if is_session(contents) and max_legs >= contents.size and max_samples >= 1 << 56 { result }
+  claim if has_joints(contents) and max_legs >= contents.size and max_samples >= 1 << 56 { result }
 
-  joint_count(contents) <= max_legs and every i in 0..joint_count(contents) {
-    samples_before(joint_bytes(contents, i), span_count(joint_bytes(contents, i))) <= max_samples
-  }
+  joint_count(contents) <= max_legs
+    and every i in 0..joint_count(contents) { samples_in(joint_bytes(contents, i)) <= max_samples }
 }
 
 pub spec fn rate_in(contents: [u8]) -> Int { nth_number(contents, 0, 0) }
@@ -101,10 +105,7 @@ pub spec fn joint_count(contents: [u8]) -> Int { nth_number(contents, 0, 2) }
 pub spec fn nth_joint(contents: [u8], i: Int) -> StoredJoint { joint_in(joint_bytes(contents, i)) }
 
 pub spec fn has_nth_joint(contents: [u8], i: Int) -> Bool {
-  own = joint_bytes(contents, i)
-  has_joint(rest_of(contents, joint_start(contents, i)))
-    and has_joint(own)
-    and joint_size(own) == own.size
+  has_joint(rest_of(contents, joint_start(contents, i))) and is_joint(joint_bytes(contents, i))
 }
 
 pub spec fn joint_bytes(contents: [u8], i: Int) -> [u8] {

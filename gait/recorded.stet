@@ -1,5 +1,7 @@
 // A leg as its recorder gives it, and why one may be refused.
 
+import ./strikes { are_strikes }
+
 // What gives a leg its strides.
 pub type Timing =
   // The strides are found in this one of its joints, counting from 0.
@@ -37,7 +39,45 @@ Refused is Shown {
   }
 }
 
+// The number that a file has for it.
+pub spec fn Timing.number(self) -> Int {
+  if self is :lead(joint) { joint + 1 } else { 0 }
+}
+
+pub spec fn RecordedLeg.is_valid(self) -> Bool {
+  @joints.size >= 1
+    and (every samples in @joints { samples.size == @joints[0].size })
+    and match @timed_by {
+      :lead(joint) => 0 <= joint < @joints.size
+      :strikes(strikes) => are_strikes(strikes, @joints[0].size)
+    }
+}
+
+pub spec fn RecordedLeg.has(self, fault: Fault) -> Bool {
+  if @joints.size == 0 { return fault is :no_joints }
+  size = @joints[0].size
+  strikes: [Int] = if @timed_by is :strikes(given) { given } else { [] }
+  match fault {
+    :no_joints => false
+    :unequal_lengths => any samples in @joints { samples.size != size }
+    :no_such_lead => @timed_by is :lead(joint) and not 0 <= joint < @joints.size
+    else => have_fault(strikes, size, fault)
+  }
+}
+
+spec fn have_fault(strikes: [Int], size: Int, fault: Fault) -> Bool {
+  match fault {
+    :strike_repeats => any i in 1..strikes.size { strikes[i] == strikes[i - 1] }
+    :strike_goes_backward => any i in 1..strikes.size { strikes[i] < strikes[i - 1] }
+    :strike_outside_leg => any strike in strikes { strike < 0 or strike > size }
+    else => false
+  }
+}
+
 pub fn RecordedLeg.fault(self) -> Fault? {
+  claim (result is none) == @is_valid()
+  claim if result is some(fault) { @has(fault) }
+
   if @joints.is_empty() { return :no_joints }
   size = @joints[0].size
   if @joints.any(samples => samples.size != size) { return :unequal_lengths }
@@ -48,6 +88,9 @@ pub fn RecordedLeg.fault(self) -> Fault? {
 }
 
 fn fault_in(strikes: [Int], size: Size) -> Fault? {
+  claim (result is none) == are_strikes(strikes, size)
+  claim if result is some(fault) { have_fault(strikes, size, fault) }
+
   for i, strike in strikes {
     if not 0 <= strike <= size { return :strike_outside_leg }
     if i > 0 and strike == strikes[i - 1] { return :strike_repeats }

@@ -10,12 +10,14 @@ pub proof fn session_reads_back(
   tolerance: u16,
   stored: [StoredJoint],
   recorded: [List<i16>],
+  list: [u8],
 ) {
   require 1 <= rate < 1 << 32, all_code(stored, recorded, tolerance)
-  require contents == session_bytes(rate, tolerance, stored),
+  require contents == session_bytes(rate, tolerance, stored) + list,
     contents.size <= 1 << 56,
     stored.size <= 1 << 56
-  claim is_session(contents), rate_in(contents) == rate, tolerance_in(contents) == tolerance
+  claim leg_list(contents) == list
+  claim has_joints(contents), rate_in(contents) == rate, tolerance_in(contents) == tolerance
   claim joint_count(contents) == stored.size,
     every i, joint in stored { nth_joint(contents, i) == joint }
 
@@ -48,10 +50,7 @@ proof fn joints_read_back(
 }
 
 pub proof fn joints_can_be_tested_alone(contents: [u8]) {
-  require every i in 0..joint_count(contents) {
-    own = joint_bytes(contents, i)
-    has_joint(own) and joint_size(own) == own.size
-  }
+  require every i in 0..joint_count(contents) { is_joint(joint_bytes(contents, i)) }
 
   claim every i in 0..joint_count(contents) { has_nth_joint(contents, i) } by {
     joint_ignores_what_follows(
