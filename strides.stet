@@ -114,7 +114,6 @@ pub fn encode(legs: [List<i16>], options: Options) -> List<u8> {
   var out = unsealed(packed, [], options)
   spec contents = out[5..]
   proof session_reads_back(contents, options.rate, options.tolerance, stored, legs, [])
-  proof legs_of_one_joint_keep_time(contents)
   seal(edit out)
   prove contents_of(out) == contents
   out
@@ -225,10 +224,7 @@ fn encode_leg(recorded_leg: RecordedLeg, options: Options) -> List<PackedJoint> 
   proved require recorded_leg.is_valid()
   claim are_laid_out(result) and codes_leg(stored_in(result), recorded_leg, options)
 
-  spans = spans_of(recorded_leg, options)
-  packed = encode_all(recorded_leg.joints, spans, options.tolerance)
-  proof joints_code_the_leg(stored_in(packed), spans, recorded_leg, options)
-  packed
+  encode_all(recorded_leg.joints, spans_of(recorded_leg, options), options.tolerance)
 }
 
 // The parallel loop stands alone, which keeps its proof small.

@@ -96,7 +96,6 @@ pub fn read_leg_list(list: [u8], count_of_joints: Size) -> List<LegEntry> fails 
     invariant entries.size == done, at == numbers_end(list, 0, 2 * done + 1)
     invariant first == first_joint(list, done), first <= count_of_joints
     invariant every n in 0..done { has_nth_leg(list, n, count_of_joints) }
-    invariant every n, entry in entries { entry.is_nth(list, n) }
 
     count = read_number(list, edit at, count_of_joints - first)
     if count == 0 { fail :malformed }

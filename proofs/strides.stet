@@ -83,27 +83,6 @@ spec fn leg_numbers(legs: [RecordedLeg], end: Int) -> [Int] {
   leg_numbers(legs, end - 1) + [legs[end - 1].joints.size] + [legs[end - 1].timed_by.number()]
 }
 
-proof fn joints_code_the_leg(
-  stored: [StoredJoint],
-  spans: [Span],
-  recorded_leg: RecordedLeg,
-  options: Options,
-) {
-  require recorded_leg.is_valid(), spans == spans_of(recorded_leg, options)
-  require stored.size == recorded_leg.joints.size
-  require every j, each in stored {
-    is_cut_at(each, recorded_leg.joints[j], spans, options.tolerance)
-  }
-
-  claim codes_leg(stored, recorded_leg, options)
-}
-
-proof fn legs_of_one_joint_keep_time(contents: [u8]) {
-  require leg_list(contents).size == 0
-  claim is_leg_list(leg_list(contents), joint_count(contents))
-  claim every n in 0..legs_in(contents) { keeps_time(contents, n) }
-}
-
 proof fn legs_read_back(
   contents: [u8],
   stored: [[StoredJoint]],
@@ -183,10 +162,6 @@ proof fn a_held_leg_keeps_time(
 ) {
   require holds_leg(contents, n, recorded_leg, options)
   claim keeps_time(contents, n)
-
-  prove every j in 1..recorded_leg.joints.size {
-    are_timed_alike(joint_of_leg(contents, n, 0).spans, joint_of_leg(contents, n, j).spans)
-  }
 }
 
 internal proof fn a_lead_gives_the_timing(
@@ -208,9 +183,6 @@ internal proof fn a_lead_gives_the_timing(
       and alone.spans[i].duration == each.duration
       and (alone.spans[i].kind == 0) == (each.kind == 0)
   }
-
-  prove limits_of(Options { ..options, tolerance }) == limits_of(options)
-  prove spans_of(recorded_leg, options) == find_spans(recorded_leg.joints[lead], limits_of(options))
 }
 
 internal proof fn strikes_give_the_strides(

@@ -61,7 +61,6 @@ proof fn every_joint_is_timed_as_stored(
     have_same_timing(first.spans, each.borrowed().spans)
       == are_timed_alike(joint_in(own[0]).spans, joint_in(own[j + 1]).spans)
   } by {
-    opened_joint_has_its_spans(first, joint_in(own[0]), tolerance)
     opened_joint_has_its_spans(each.borrowed(), joint_in(own[j + 1]), tolerance)
   }
 }
@@ -84,7 +83,6 @@ pub proof fn legs_can_be_tested_alone(packed: [[u8]], entries: [LegEntry], conte
     prove every i in 0..packed.size { is_joint(joint_bytes(contents, i)) } by {
       n = leg_with(leg_list(contents), i, entries.size)
       prove is_leg(packed, entries[n])
-      prove is_joint(bytes_of(packed, entries[n].first + (i - entries[n].first)))
     }
 
     joints_can_be_tested_alone(contents)
