@@ -1,5 +1,5 @@
 # strides
-A Stet package that compresses a dog's leg angles from a treadmill. It finds each leg's strides, learns one typical stride, and stores every step as a duration, five timing knots, a scale, a level and corrections where the step differs. Shakes, stumbles and rests that fit badly are coded directly. Every sample comes back within a tolerance that you choose, and the legs' timing can be compared without unpacking any.
+A Stet package that compresses a dog's leg angles from a treadmill. It finds each leg's strides, learns one typical stride, and stores every step as a duration, five timing knots, a scale, a level and corrections where the step differs. Shakes, stumbles and rests that fit badly are coded directly. A leg may have several joints, timed by one of them or by paw strikes. Every sample comes back within a tolerance that you choose, and the legs' timing can be compared without unpacking any.
 
 ## Using it
 Add this folder to your program with `stet add PATH pool/strides`.
@@ -30,10 +30,13 @@ fn main() {
 | Call | What it does |
 |-|-|
 | `encode(legs, options)` | Compresses a list of `i16` angles for each leg. A tolerance of 0 is lossless |
+| `encode_joints(legs, options)` | Does that for legs of several joints, or that are timed by paw strikes. See below |
 | `open(bytes, max_legs, max_samples)` | Tests the checksum and reads the timing. It returns the `rate`, the `tolerance` and the `legs`. Either limit may be left out |
 | `leg.spans` | Each stride and stretch, with its `start` and `duration` in samples, and its `kind` |
 | `leg.play(start, edit out)` | Fills a buffer from any point, and returns how many samples it wrote |
 | `leg.samples()` | Unpacks the whole leg |
+| `leg.joint(j)` | One of its `joint_count()` joints, from 0, with its own `spans`, `play` and `samples`. The leg's are those of its first joint |
+| `leg.timed_by` | `:lead(j)` or `:strikes`. A leg from `encode` has one joint, which leads |
 | `compare(reference, other)` | Gives two legs' mean stride durations while both are striding, how far one is behind, how steady that is, and the four counts below. It's none if there are no pairs |
 | `pair_strides(reference, other)` | Pairs each stride of `other` with the stride of `reference` during which it starts. A pair has a `lag()` and `phase()` |
 
@@ -41,7 +44,56 @@ fn main() {
 
 By default a stride lasts from 0.3 to 4 seconds, and a leg is at rest if its angle varies by less than 500 units in 4 seconds. If yours differ, or your unit isn't a hundredth of a degree, set `shortest_stride`, `longest_stride` and `smallest_swing` in the options. Keep `longest_stride` near the slowest real stride, since a much longer one lets wild samples hide strides.
 
-`stet run demo/main.stet` finds a limp in a made-up dog, and shows its counts with a skip and without. FORMAT.md describes the bytes, and NOTES.md what counts as a stride.
+`stet run demo/main.stet` finds a limp in a made-up dog, shows its counts with a skip and without, and times a hock by its hip. FORMAT.md describes the bytes, and NOTES.md what counts as a stride.
+
+## Several joints, and paw strikes
+Give `encode_joints` each leg's joints, all of the same length, and say what times the leg. All of its joints then have the same strides and stretches, and each learns its own template.
+
+```stet
+import pool/strides { Options, RecordedLeg }
+
+// A hock bends twice in a stride, so alone it would be timed in half strides.
+fn hock(i: Int) -> i16 { i16(min(i % 60, 60 - i % 60) * if i % 120 < 60 { 140 } else { 110 }) }
+
+fn hip(i: Int) -> i16 { i16((i % 120 - 60).abs() * 70) }
+
+fn main() {
+  options = Options { rate: 100, tolerance: 50 }
+  left = [List.filled_by(6000, hock), List.filled_by(6000, hip)]
+  right = [List.filled_by(6000, i => hock(i + 60)), List.filled_by(6000, i => hip(i + 60))]
+
+  // Each leg is led by its hip, which is joint 1.
+  by_hips = [
+    RecordedLeg { joints: left, timed_by: :lead(1) },
+    RecordedLeg { joints: right, timed_by: :lead(1) },
+  ]
+
+  // Or it's timed by the samples at which its paw landed.
+  by_paws = [
+    RecordedLeg { joints: left, timed_by: :strikes(List.filled_by(51, i => 120 * i)) },
+    RecordedLeg { joints: right, timed_by: :strikes(List.filled_by(50, i => 120 * i + 60)) },
+  ]
+
+  for recorded in [by_hips, by_paws] {
+    legs = strides.open(strides.encode_joints(recorded, options)).legs
+    if strides.compare(legs[0], legs[1]) is some(timing) {
+      Console.print("The right leg is {timing.phase.to_fixed(2)} of a stride behind.")
+    }
+
+    // Play a second of the left hip, without unpacking its hock.
+    var second = [i16(0); 100]
+    _ = legs[0].joint(1).play(3000, edit second)
+    Console.print("Timed by {legs[0].timed_by}, the left hip is at {second[0]} after 30 seconds.")
+  }
+}
+```
+
+- **`:lead(j)`** gives the leg the strides that `encode` would find in that joint alone. Choose one that bends once in a stride, such as the hip.
+- **`:strikes(samples)`** takes the samples at which the paw landed, each greater than the last, from 0 up to and including the leg's length. From one to the next is a stride just if it lasts from `shortest_stride` to `longest_stride`, both included, and at most 65,536 samples. The angles have no say, and everything else is kept in stretches.
+
+A poor lead or wrong strikes spoil the timing and make the file larger, but every sample still comes back within tolerance.
+
+`encode_joints` fails with `Refused`, which has the first faulty `leg`, from 0, and a `reason`: `:no_joints`, `:unequal_lengths`, `:no_such_lead`, `:strike_repeats`, `:strike_goes_backward` or `:strike_outside_leg`. It never sorts or drops anything.
 
 ## Finding missed steps
 A very uneven step isn't a stride, so a skipping dog can have the durations, phase and steadiness of a sound one. Look at the comparison's `in_stride`. It counts the samples when `both` legs are in a stride, when `only_reference` or `only_other` is, and when `neither` is. Only moments that both legs recorded count, and a stride counts however it's coded.
@@ -58,16 +110,26 @@ These are the legs above, with the left one as the reference:
 - **A rest** adds to `neither`.
 - **A sound dog has a little one-sided time at each start and stop,** since one leg's strides begin and end before the other's.
 
+**With strikes, a skip shows as a long stride** and not in these counts, as long as it fits in `longest_stride`. If the right paw misses every fifth landing, its mean duration is 148 samples against the left's 120. A brief pause, or a landing that wasn't recorded, looks the same.
+
 Swapping the legs swaps the two one-sided counts. If their strides barely overlap, though, there may be pairs in only one order, and no comparison in the other.
 
 ## What can mislead `compare`
-A stride begins where a leg's angle rises through the middle of its recent range. That has three limits to know of. Every sample still comes back within tolerance.
+Unless strikes time a leg, a stride begins where its lead joint's angle rises through the middle of its recent range. That has three limits to know of. Every sample still comes back within tolerance.
 - **A joint that bends deeply twice in a stride,** as a stifle or a hock may, is found as two strides. Its mean duration is then halved. If both legs do it, the phase is of half strides, so a true 0.5 reads as 0. If only `other` does, the steadiness can fall to near 0. If the halves are too short, as they are if either is under `shortest_stride`, the leg has no strides there. That looks like a skip, or leaves no comparison at all.
 - **A short bout between rests** is judged against the walking around it. It may get no strides if it's up to 12 seconds at a very different level or swing, or up to seven strides at a very different pace. It's then left out of the pairs, durations and phase. It counts as `neither` if both legs lose it, and as one-sided time, like a skip, if only one does.
 - **Sensors that count in opposite directions** begin one leg's strides as it bends and the other's as it straightens. The phase is then off by about half a stride, though the durations and the steadiness look right. Negate one leg's angles before you encode them.
 
+| The limit | With a lead joint | With paw strikes |
+|-|-|-|
+| A joint that bends twice | Removed, if the lead bends once | Removed |
+| A short bout | Remains, as the lead sees it | Removed |
+| Opposite sensors | Removed for the other joints. The legs' leads must still count the same way | Removed |
+
+**The phase between legs that are timed in different ways includes the offset between their sources.** A paw doesn't land as its hip rises, and nor do two different joints rise together. In the example, the left leg by its paw and the right by its hip have a phase of 0.25, and not 0.5. Time both legs the same way.
+
 ## Limits and memory
-`open` refuses a file of over **16 legs** with `:too_many_legs`, and one with over **20,000,000 samples** in a leg with `:too_many_samples`. That's over a day at 200 samples a second. Give `max_legs` or `max_samples` to raise or lower that limit, and the other keeps its default. `encode` has no limit, so to open anything that it wrote, lift both:
+`open` refuses a file of over **16 legs** with `:too_many_legs`, and one with over **20,000,000 samples** in a joint with `:too_many_samples`. That's over a day at 200 samples a second. Every joint counts as a leg, so four legs of four joints are at the limit. Give `max_legs` or `max_samples` to raise or lower that limit, and the other keeps its default. Encoding has no limit, so to open anything that was written, lift both:
 
 ```stet fragment
 session = strides.open(bytes, max_legs: strides.no_limit, max_samples: strides.no_limit)
@@ -82,8 +144,8 @@ With the defaults, no file takes more than **100 times its size, plus 650 MB, pl
 | `open` | 20 times the file's size, plus 1 MB |
 | `compare` | 1 MB |
 | `pair_strides` | 80 times the file's size, plus 1 MB |
-| `leg.play` | 1 MB for each core |
-| `leg.samples` | What `play` does, plus 2 bytes a sample, which is up to 40 MB a leg and 640 MB for all 16 |
+| `play` | 1 MB for each core |
+| `samples` | What `play` does, plus 2 bytes a sample, which is up to 40 MB a joint and 640 MB for all 16 |
 
 ## Size and speed
 These are from bench/main.stet, for four hours of four legs at 100 samples a second (11.5 MB), on a server with four cores and AVX-512. Encoding, opening a large file and playing over 32,768 samples all use several cores. Opening takes half a millisecond or less.
@@ -102,19 +164,22 @@ bench/archive.stet encodes, opens, compares and plays 200 such recordings of noi
 Most spans are worked on in 16-bit vector lanes. One with errors or a tolerance of over about 80° takes slower code, which gives the same bytes.
 
 ## What's proved
-For any legs and options, proved.stet follows the real calls from `encode` through `open` to what comes back, including the vector code. With `open`'s limits lifted:
-- The file opens, with the same rate, tolerance and count of legs.
-- Every sample comes back within tolerance, from `samples` or from `play` at any point, and neither fails.
-- A leg's strides and stretches cover each of its samples exactly once.
+For any legs and options, proved.stet follows the real calls from `encode` through `open` to what comes back, including the vector code. proved_joints.stet does that from `encode_joints`, for any lead or strikes that it accepts. With `open`'s limits lifted:
+- The file opens, with the same rate, tolerance and count of legs. Each leg has as many joints as it was given, and says what timed it.
+- Every sample of every joint comes back within tolerance, from `samples` or from `play` at any point, and neither fails.
+- A joint's strides and stretches cover each of its samples exactly once.
 - A stride that uses the template has a smaller body than its direct coding, and every other span's body has exactly the direct size.
-- Changing the tolerance doesn't change any span's start or duration, or whether it's a stride. Nor does it change the four counts from `compare`, or whether there are any.
+- All joints of a leg have the same strides and stretches, whatever file it came from.
+- With a lead, those are the ones that `encode` gives that joint alone, at any tolerance. With strikes, the strides are just the steps from one strike to the next that are within the limits.
+- With `encode`, changing the tolerance doesn't change any span's start or duration, or whether it's a stride. Nor does it change the four counts from `compare`, or whether there are any.
 
 These are claimed on the functions themselves:
-- `encode`, `open`, `play`, `samples`, `pair_strides` and `compare` never crash or loop forever, on any samples or bytes, short of running out of memory. `stet add` still counts about 100 "unproved guards". Those tests stay in the built code, and these claims prove that they never fail in those calls.
-- A leg has a template only if that saves more than its own 258 bytes.
+- `encode_joints` fails just if a leg has one of the six faults. It names the first such leg, and a fault that it has.
+- `encode`, `encode_joints`, `open`, `play`, `samples`, `pair_strides` and `compare` never crash or loop forever, on any samples or bytes, short of running out of memory. `stet add` still counts about 100 "unproved guards". Those tests stay in the built code, and these claims prove that they never fail in those calls.
+- A joint has a template only if that saves more than its own 258 bytes.
 - `open` accepts a file just if it's within your limits and follows the format, checksum included, and then gives the legs that it holds. It doesn't look inside the spans' bodies.
-- A plain `open(bytes)` does that with limits of 16 legs and 20,000,000 samples, and never returns more. It opens what `encode` wrote just if the recording is within both.
-- For any leg that opens, `play` fails just if a span that it's asked for breaks the format. Otherwise it gives the format's angles, so a moment has the same one wherever you start, and it leaves the rest of the buffer alone.
+- A plain `open(bytes)` does that with limits of 16 joints in all and 20,000,000 samples in each, and never returns more. It opens what `encode` or `encode_joints` wrote just if the recording is within both.
+- For any joint that opens, `play` fails just if a span that it's asked for breaks the format. Otherwise it gives the format's angles, so a moment has the same one wherever you start, and it leaves the rest of the buffer alone.
 - `pair_strides` gives just the pairs that a full search would. `compare` has their count, and is none just if there are no pairs.
 - A mean duration from `compare` counts each of the leg's strides that overlaps one of the other leg's, once. So it's the same whichever leg is the reference.
 - The four counts from `compare` are those that looking up each moment in both legs' spans would give, as far as the shorter leg goes. They add up to that leg's size, and if there's a comparison both ways, swapping the legs only swaps the one-sided counts.
@@ -123,7 +188,8 @@ To the proofs, "the format" and "the direct size" are the spec functions in form
 
 ## What's only tested
 - That format/ says what FORMAT.md does. A slow reader written from FORMAT.md has to play the same samples, even from files that the encoder would never write, and works out each stride's direct size for itself.
-- Where strides are found, how well the template fits, and so how small a file is. An encoder that found no strides, or never used a template, would pass every proof. The gaits that it gets wrong are listed above.
+- Where strides are found in a lead joint, how well the template fits, and so how small a file is. An encoder that found no strides there, or never used a template, would pass every proof. The gaits that it gets wrong are listed above.
+- How the samples between strikes' strides are cut into stretches, and which reason is given for a leg with several faults.
 - That the files are byte for byte those of the plain encoder in tests/plain_encoder, and that a file from the first version still plays the same.
 - The `phase` and `steadiness` from `compare`, and a pair's `lag()` and `phase()`.
 - How much memory each call takes, and which limit a refusal names.

@@ -16,9 +16,7 @@ import ./codec/numbers { put_number, read_number }
 import ./codec/span { cover, max_duration, strides_follow_the_timing, strides_in }
 import ./codec/writer { PackedJoint, has_timing, pack_joint, room_for, saving_of }
 import ./format/joints { StoredJoint }
-import ./format/legs {
-  are_timed_alike, first_joint, has_nth_leg, is_leg_list, joints_of, leg_count, source_of,
-}
+import ./format/legs { first_joint, has_nth_leg, is_leg_list, joints_of, leg_count, source_of }
 import ./format/sessions {
   all_code, all_joint_bytes, contents_of, has_checksum, has_joints, is_file, is_session, is_within,
   joint_bytes, joint_count, joint_of_leg, joint_start, keeps_time, leg_list, legs_in, nth_joint,

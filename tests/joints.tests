@@ -1,5 +1,5 @@
 import strides { Joint, Leg, Options, RecordedLeg, Refused }
-import ./helpers { is_covered_once, worst_error }
+import ./helpers { cycles, is_covered_once, worst_error }
 
 // These are the options and the legs in README.md's first example.
 const options = Options { rate: 100, tolerance: 50 }
@@ -118,6 +118,26 @@ test "with strikes, a skip is a long stride" {
   expect cuts_of(legs[1]).count(cut => cut == (120, true)) == 30
   expect cuts_of(legs[1]).count(cut => cut == (240, true)) == 9
   expect timing_of(legs, 0.5) == (39, [120.0, 5760.0 / 39.0], [5760, 240, 0, 0])
+}
+
+test "a lead's sensor that counts the other way still moves the phase, and a struck leg's doesn't" {
+  (hock_negated, hip_negated) =
+    (right_hock.map(sample => -sample), right_hip.map(sample => -sample))
+  led = reopened([led_by(1, [left_hock, left_hip]), led_by(1, [right_hock, hip_negated])])
+  phase = (try strides.compare(led[0], led[1])).phase
+  expect min(phase, 1.0 - phase) < 0.01
+
+  struck = reopened([struck_at(left_strikes, left_hock), struck_at(right_strikes, hock_negated)])
+  expect timing_of(struck, 0.5).0 == 49
+}
+
+test "a short bout at another swing is lost by a lead, and kept by strikes" {
+  (walk, rest) = (cycles([120].repeat(50)), zeros(1200))
+  samples = walk + rest + cycles([120].repeat(10), 500.0) + rest + walk
+  strikes = List.filled_by(11, i => 7200 + 120 * i)
+  legs = reopened([led_by(0, [samples]), struck_at(strikes, samples)])
+  expect legs.map(leg => leg.spans.count(span => span.is_stride() and 7200 <= span.start < 8400))
+    == [0, 10]
 }
 
 fn cuts_at(strikes: [Int], size: Size, chosen: Options = options) -> List<(Int, Bool)> {
