@@ -1,7 +1,7 @@
 # Notes
 
 ## Rules that must always hold
-1. Every sample of every joint comes back within the tolerance that I asked for, however wrong my strikes or my choice of lead, so an uneven step is never smoothed into a normal one.
+1. Every sample of every joint comes back within the tolerance that I asked for, however wrong my strikes or my choice of lead, so an uneven step is never smoothed into a normal one. That goes for a saved part too, and for a part of a part.
 2. Strides and directly coded stretches cover each joint's recording exactly once, with no gap and no overlap.
 3. A joint's stride uses that joint's template only when that takes fewer bytes than coding it directly.
 4. I get the same angle for a moment wherever I start playing.
@@ -11,6 +11,8 @@
 8. `encode` and `encode_joints` have no limit, and whatever they wrote, in any version, opens once I lift `open`'s limits. `encode` never fails.
 9. All joints of a leg have the same strides and stretches, which are those that its source gives. No other joint's samples, and no tolerance, can move them.
 10. A leg whose joints, lead or strikes make no sense is refused. Nothing is sorted or dropped for me.
+11. A part has just the session's strides that lie wholly inside it, each with its duration, at the same moment in the recording.
+12. Saving a part never crashes, whatever the start and length, and what it writes opens with the limits that the session needed.
 
 ## Other rules
 - A sample is a 16-bit whole number, taken to be hundredths of a degree, and the caller gives the rate.
@@ -32,7 +34,12 @@
 - Legs start at the same moment, and may have different lengths or be empty.
 - A stride that's coded directly is still a stride, and counts in the timing however badly it fits. A tie in size goes to direct coding.
 - A stride that uses the template has a level beside its scale, so that a change of posture or a drifting sensor needs no corrections.
-- A joint's template is stored only if it saves more than its own 258 bytes, so a short clip may have none.
+- Encoding stores a joint's template only if it saves more than its own 258 bytes, so a short clip may have none. A part keeps it just if one of the part's strides uses it, however little that saves.
 - A reader ignores the padding bits at the end of a body, and accepts any order, layout and widths, even if the encoder wouldn't have chosen them.
 - A file in which one leg's joints have different strides or stretches is refused as `:malformed`.
 - `encode_joints` always writes version 2 of the format, which an older copy of this package refuses as `:unknown_version`.
+- `save_part` always writes version 3, which an older copy refuses in the same way. A reader accepts that version's exact stretches in a file of any version.
+- A part plays exactly the samples that its session plays, since to round them again could take them twice the tolerance from the recording.
+- A span that lies wholly inside a part is kept as it is. What's left of the others is cut into stretches as usual, and coded without loss.
+- Damage to a span that has none of a part's samples doesn't stop it from being saved.
+- A `Session` that I put together myself can be saved, but fails as `:malformed` if a leg was opened with another tolerance than the one that I gave it.
