@@ -6,15 +6,15 @@ A *number* is an unsigned LEB128 varint, of at most 10 bytes. A *signed number* 
 ## The session
 | Field | Form |
 |-|-|
-| The signature | `DOGS`, and then the version, which is the byte 1 or 2 |
+| The signature | `DOGS`, and then the version, which is the byte 1, 2 or 3 |
 | Samples in a second | A number, from 1 to 2^32 - 1 |
 | The tolerance | A number, up to 65,535 |
 | The count of joints | A number |
 | Each joint | See below |
-| The legs | Only in version 2. See below |
+| The legs | Not in version 1. See below |
 | The CRC-32 of all the bytes before it | 4 bytes, lowest first |
 
-`encode` writes version 1, in which each joint is a leg of its own, and leads it. `encode_joints` writes version 2.
+`encode` writes version 1, in which each joint is a leg of its own, and leads it. `encode_joints` writes version 2. Version 3 is laid out like version 2, and tells a reader that it has to know exact stretches.
 
 ## The legs
 Each leg takes the next of the joints, in order, and together they take them all.
@@ -42,11 +42,13 @@ A span's first number is `4 × change + kind`. The change is its duration less t
 
 | Kind | The span is | Its body is |
 |-|-|-|
-| 0 | A stretch with no stride in it | Direct |
+| 0 | A stretch with no stride in it | Direct, or exact |
 | 1 | A stride | Direct |
 | 2 | A stride | A fit, and then the corrections. The joint must have a template |
 
 A **direct** body has the first sample in 2 bytes, lowest first, and then the corrections. That sample is the prediction for the whole span.
+
+An **exact** body is a direct one with the byte 255 between the first sample and the corrections, which never start with that byte. Its tolerance is 0, whatever the session's is. A reader accepts it in any version.
 
 ## Templates
 A template is a *center* and 128 *points*, each in 2 signed bytes, lowest first. The points are evenly spaced around one stride, so point 128 is point 0 again.

@@ -20,7 +20,7 @@ import ./format/legs { first_joint, has_nth_leg, is_leg_list, joints_of, leg_cou
 import ./format/sessions {
   all_code, all_joint_bytes, contents_of, has_checksum, has_joints, is_file, is_session, is_within,
   joint_bytes, joint_count, joint_of_leg, joint_start, keeps_time, leg_list, legs_in, nth_joint,
-  rate_in, session_bytes, session_reads_back, tolerance_in, version_of,
+  rate_in, session_bytes, session_reads_back, suits_version, tolerance_in,
 }
 import ./format/varints { number_bytes, numbers_read_back }
 import ./gait/boundaries { Limits, find_spans }
@@ -82,8 +82,9 @@ pub const no_limit: Size = system.no_limit
 
 const signature = "DOGS"
 
-// Version 1 has no list of legs, since each has just one joint.
-type Version = u8 where 1 <= it <= 2
+// Version 1 has no list of legs, since each has just one joint. Version 3 may have exact stretches,
+// which a reader of version 2 would take for damage.
+type Version = u8 where 1 <= it <= 3
 
 // A file of fewer bytes than this is opened sooner than other cores could help.
 const worth_sharing = 1 << 16
@@ -355,7 +356,7 @@ fn read_session(contents: [u8], version: Version, max_legs: Size, max_samples: S
     fails Damaged {
   claim succeeds
     == (is_session(contents)
-      and version == version_of(contents)
+      and suits_version(contents, version)
       and is_within(contents, max_legs, max_samples))
   claim if succeeds { has_contents(result, contents) }
   claim if succeeds { has_at_most(result, max_legs, max_samples) }

@@ -31,6 +31,9 @@ type Mark { start: Size, offset: Size }
 
 const mark_spacing = 32
 
+// This follows a stretch's first sample if the rest are coded without loss.
+pub const exact_flag: u8 = 255
+
 // One joint of an opened leg, which it borrows from.
 pub type Joint {
   // The count of samples.
@@ -366,6 +369,7 @@ inline fn Joint.find_span(self, sample: Size, guess: Size) -> Size {
 }
 
 // Plays an ordinary span quickly, or returns false. It may spoil the rest of the span's last row.
+// An exact stretch isn't ordinary, since `try_corrections` refuses its flag.
 inline fn Joint.try_span(self, index: Size, edit out: [i16], edit codes: [u16]) -> Bool {
   require index < @spans.size
   claim if result { @is_played(index, out) }
@@ -392,7 +396,7 @@ inline fn Joint.try_span(self, index: Size, edit out: [i16], edit codes: [u16]) 
   if at > size { return false }
   spec predicted = out[..]
   prove predicted[..duration] == stored.predicted(@template_list())
-    and stored.rest() == body[at..][..size - at]
+    and (stored.is_exact() or stored.rest() == body[at..][..size - at])
   if at < size
       and not try_corrections(
         body[at..],
@@ -420,19 +424,20 @@ fn Joint.play_span(self, index: Size, edit out: [i16]) fails Damaged {
   spec stored = @stored_span(index)
 
   body = @coding.bodies[@coding.offsets[index]..@coding.offsets[index + 1]]
-  var at = 0
+  var at = 0, tolerance = @coding.tolerance
   if @spans[index].kind is :template_stride and @coding.template is some(template) {
     template.predict(read_fit(body, edit at), edit out)
   } else {
     out.fill(i16.wrap(body.le16(0) else fail :malformed))
     at = 2
+    if @spans[index].kind is :stretch and body.get(2) == exact_flag { (at, tolerance) = (3, 0) }
   }
 
   spec predicted = out[..]
   if at < body.size {
     var corrections = List<Correction>.filled(out.size, 0)
     unpack(body[at..], edit corrections)
-    apply_corrections(edit out, corrections, @coding.tolerance)
+    apply_corrections(edit out, corrections, tolerance)
   }
 
   proof if at == body.size { no_bytes_mean_no_corrections(stored.rest(), out.size) }

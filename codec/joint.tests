@@ -26,6 +26,7 @@ fn any_body(edit rng: random.Rng, kind: Kind, duration: SpanSize) -> List<u8> {
     })).write(edit body)
   } else {
     body.put_le16(u16(rng.below(65_536)))
+    if rng.below(16) == 0 { body.push(exact_flag) }
   }
 
   packer.plan(any_corrections(edit rng, duration))

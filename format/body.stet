@@ -21,7 +21,14 @@ pub spec fn StoredSpan.is_sound(self) -> Bool {
 // The angle that it has for one of its samples.
 pub spec fn StoredSpan.angle(self, i: Int, template: [i16], tolerance: u16) -> i16 {
   opaque
-  angle_after(@predicted(template).get(i) else 0, correction_in(@rest(), i), tolerance)
+  angle_after(@predicted(template).get(i) else 0, correction_in(@rest(), i), @tolerance(tolerance))
+}
+
+pub spec fn StoredSpan.is_exact(self) -> Bool { @kind == 0 and @body.get(2) == 255 }
+
+// Its own tolerance, given the session's.
+pub spec fn StoredSpan.tolerance(self, tolerance: u16) -> u16 {
+  if @is_exact() { 0 } else { tolerance }
 }
 
 pub spec fn StoredSpan.predicted(self, template: [i16]) -> [i16] {
@@ -31,7 +38,7 @@ pub spec fn StoredSpan.predicted(self, template: [i16]) -> [i16] {
 
 // How many bytes come before the corrections.
 pub spec fn StoredSpan.head_size(self) -> Int {
-  if @kind == 2 { fit_size(@body) } else { 2 }
+  if @kind == 2 { fit_size(@body) } else if @is_exact() { 3 } else { 2 }
 }
 
 pub spec fn StoredSpan.rest(self) -> [u8] { @body[min(@head_size(), @body.size)..] }

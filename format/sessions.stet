@@ -29,7 +29,9 @@ pub spec fn all_joint_bytes(stored: [StoredJoint], end: Int) -> [u8] {
 
 // Whether the bytes are a whole file. This doesn't look inside the spans' bodies.
 pub spec fn is_file(bytes: [u8]) -> Bool {
-  is_sealed(bytes) and is_session(contents_of(bytes)) and bytes[4] == version_of(contents_of(bytes))
+  is_sealed(bytes)
+    and is_session(contents_of(bytes))
+    and suits_version(contents_of(bytes), bytes[4])
 }
 
 pub spec fn is_sealed(bytes: [u8]) -> Bool {
@@ -63,8 +65,8 @@ pub spec fn has_joints(contents: [u8]) -> Bool {
     and joint_start(contents, joint_count(contents)) <= contents.size
 }
 
-pub spec fn version_of(contents: [u8]) -> Int {
-  if leg_list(contents).size == 0 { 1 } else { 2 }
+pub spec fn suits_version(contents: [u8], version: Int) -> Bool {
+  if leg_list(contents).size == 0 { version == 1 } else { 2 <= version <= 3 }
 }
 
 // What follows the last joint.

@@ -96,7 +96,7 @@ proof fn legs_read_back(
   require contents == session_bytes(options.rate, options.tolerance, joints) + list
   require contents.size <= 1 << 56, joints.size <= 1 << 56, legs.size <= 1 << 56
 
-  claim is_session(contents), version_of(contents) == 2, holds_legs(contents, legs, options)
+  claim is_session(contents), suits_version(contents, 2), holds_legs(contents, legs, options)
 
   numbers_are_small(legs, legs.size)
   numbers_read_back(list, 0, leg_numbers(legs, legs.size))

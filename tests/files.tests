@@ -19,6 +19,17 @@ test "a file, worked by hand" {
   expect session.legs[0].samples() == [258, 258, 263]
 }
 
+test "an exact stretch, worked by hand" {
+  // This is the stretch above with the flag, so its last correction is 1 and not 5.
+  expect strides.open(file_with([1, 24, 5, 2, 1, 255, 0, 0b100_1_1])).legs[0].samples()
+    == [258, 258, 259]
+  expect strides.open(file_with([1, 24, 3, 2, 1, 255])).legs[0].samples() == [258, 258, 258]
+
+  // A stride is never exact.
+  stride = strides.open(file_with([1, 25, 5, 2, 1, 255, 0, 0b100_1_1])).legs[0]
+  expect stride.samples() fails :malformed
+}
+
 test "any legs come back within tolerance" (legs: List<List<i16>>, any_options: Options) {
   session = open_any_size(strides.encode(legs, any_options))
   expect session.legs.size == legs.size
@@ -56,13 +67,13 @@ test "a file that's cut short or has a bit flipped is refused" {
 
 test "a refusal says why" {
   expect strides.open("time,angle") fails :not_a_session
-  expect strides.open(sealed(concat(["DOGS", [3, 100, 2, 0]]))) fails :unknown_version(3)
+  expect strides.open(sealed(concat(["DOGS", [4, 100, 2, 0]]))) fails :unknown_version(4)
   expect strides.open(strides.encode([], options) + [0]) fails :bad_checksum
   expect strides.open(sealed(concat(["DOGS", [1, 0, 2, 0]]))) fails :malformed  // The rate is 0.
 }
 
 test "a refusal can be shown" {
-  expect "{strides.Damaged.unknown_version(3)}".contains("version 3")
+  expect "{strides.Damaged.unknown_version(4)}".contains("version 4")
 }
 
 test "an impossible index is refused" {

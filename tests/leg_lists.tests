@@ -1,4 +1,4 @@
-// Files in version 2, written by hand from FORMAT.md.
+// Files in versions 2 and 3, written by hand from FORMAT.md.
 
 import strides { Span }
 import ./helpers { sealed }
@@ -24,7 +24,7 @@ fn three_joints() -> List<List<u8>> {
 }
 
 test "the list of legs shares out the joints, and says what timed each leg" {
-  legs = strides.open(file_of(three_joints(), [2, 2, 2, 1, 0])).legs
+  legs = strides.open(file_of(three_joints(), [2, 2, 2, 1, 0], each(u8(2), 3))).legs
   expect legs.map(leg => (leg.joint_count(), leg.size)) == [(2, 3), (1, 4)]
   expect legs[0].timed_by == :lead(1) and legs[1].timed_by == :strikes
   expect legs[0].samples() == [7, 7, 7] and legs[0].joint(1).samples() == [8, 8, 8]
@@ -40,6 +40,7 @@ test "in version 1, each joint is a leg and leads it" {
 test "an impossible list of legs is refused" {
   joints = three_joints()
   expect strides.open(file_of(joints, [])) fails :malformed                     // There's none.
+  expect strides.open(file_of(joints, [], 3)) fails :malformed                  // Nor in version 3.
   expect strides.open(file_of(joints, [2, 2, 2, 1, 0], 1)) fails :malformed     // It's version 1.
   expect strides.open(file_of(joints, [1, 2, 2])) fails :malformed              // A joint is left.
   expect strides.open(file_of(joints, [2, 2, 2, 2, 0])) fails :malformed        // One is lacking.

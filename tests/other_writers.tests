@@ -57,6 +57,7 @@ fn any_body(edit rng: random.Rng, kind: Int, duration: Size) -> List<u8> {
     }
   } else {
     body.put_le16(u16.wrap(any_number(edit rng, -32_768, 32_767)))
+    if kind == 0 and rng.below(3) == 0 { body.push(255) }  // The stretch is exact.
   }
 
   if rng.below(4) == 0 { body } else { body + any_corrections(edit rng, duration) }

@@ -79,12 +79,13 @@ fn Bits.joint(edit self, tolerance: Int) -> PlainJoint {
       List.filled(span.duration, @two_bytes())
     }
 
+    is_exact = span.kind == 0 and @at < end and @bytes[@at / 8] == 255
+    if is_exact { @at += 8 }
+    step_size = if is_exact { 1 } else { 2 * tolerance + 1 }
     steps = if @at == end { List.filled(span.duration, 0) } else { @corrections(span.duration) }
     expect @at.round_up(8) == end
     @at = end
-    for i, guess in predictions {
-      samples.push(i16(limited(guess + steps[i] * (2 * tolerance + 1))))
-    }
+    for i, guess in predictions { samples.push(i16(limited(guess + steps[i] * step_size))) }
   }
 
   PlainJoint { spans, samples }

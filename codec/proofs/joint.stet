@@ -10,8 +10,9 @@ spec fn Joint.is_played(self, index: Int, out: [i16]) -> Bool {
 
 proof fn corrected_span_is_played(joint: Joint, index: Size, out: [i16], predicted: [i16]) {
   spec stored = joint.stored_span(index)
+  spec tolerance = stored.tolerance(joint.coding.tolerance)
 
-  require are_corrected(out, predicted, stored.rest(), joint.coding.tolerance, stored.duration)
+  require are_corrected(out, predicted, stored.rest(), tolerance, stored.duration)
   require predicted[..stored.duration] == stored.predicted(joint.template_list())
   require stored.kind != 2 or has_fit(stored.body), stored.head_size() <= stored.body.size
 
