@@ -18,9 +18,9 @@ import ./codec/writer { PackedJoint, has_timing, pack_joint, room_for, saving_of
 import ./format/joints { StoredJoint }
 import ./format/legs { first_joint, has_nth_leg, is_leg_list, joints_of, leg_count, source_of }
 import ./format/sessions {
-  all_code, all_joint_bytes, contents_of, has_checksum, has_joints, is_file, is_session, is_within,
-  joint_bytes, joint_count, joint_of_leg, joint_start, keeps_time, leg_list, legs_in, nth_joint,
-  rate_in, session_bytes, session_reads_back, suits_version, tolerance_in,
+  all_code, all_joint_bytes, are_storable, contents_of, has_checksum, has_joints, is_file,
+  is_session, is_within, joint_bytes, joint_count, joint_of_leg, joint_start, keeps_time, leg_list,
+  legs_in, nth_joint, rate_in, session_bytes, session_reads_back, suits_version, tolerance_in,
 }
 import ./format/varints { number_bytes, numbers_read_back }
 import ./gait/boundaries { Limits, find_spans }
@@ -110,9 +110,9 @@ pub fn encode(legs: [List<i16>], options: Options) -> List<u8> {
   packed = parallel.map(legs, samples => encode_alone(samples, options))
   spec stored = stored_in(packed)
   prove every i, samples in legs { is_coded_well(stored[i], samples, options.tolerance) }
-  var out = unsealed(packed, [], options)
+  var out = unsealed(1, options.rate, options.tolerance, packed, [])
   spec contents = out[5..]
-  proof session_reads_back(contents, options.rate, options.tolerance, stored, legs, [])
+  proof session_reads_back(contents, options.rate, options.tolerance, stored, [])
   seal(edit out)
   prove contents_of(out) == contents
   out
@@ -141,17 +141,33 @@ pub fn encode_joints(legs: [RecordedLeg], options: Options) -> List<u8> fails Re
     packed.append(joints)
   }
 
-  var out = unsealed(packed, leg_list_of(legs), options)
+  listed = legs.map(each => listing_of(each))
+  var out = unsealed(2, options.rate, options.tolerance, packed, leg_list_of(listed))
   spec contents = out[5..]
-  proof legs_read_back(contents, stored, legs, options)
+  proof recorded_legs_read_back(contents, stored, listed, legs, options)
   seal(edit out)
   prove contents_of(out) == contents
   out
 }
 
-// "The legs" in FORMAT.md.
-fn leg_list_of(legs: [RecordedLeg]) -> List<u8> {
-  proved require every each in legs { each.is_valid() }
+fn listing_of(recorded_leg: RecordedLeg) -> Listing {
+  proved require recorded_leg.is_valid()
+  claim result.joint_count == recorded_leg.joints.size
+  claim result.source == recorded_leg.timed_by.number()
+
+  Listing {
+    joint_count: recorded_leg.joints.size,
+    source: match recorded_leg.timed_by {
+      :lead(lead) => lead + 1
+      :strikes(_) => 0
+    },
+  }
+}
+
+// A leg's two numbers in "The legs" in FORMAT.md.
+type Listing { joint_count: Size, source: Size }
+
+fn leg_list_of(legs: [Listing]) -> List<u8> {
   claim result == number_bytes(leg_numbers(legs, legs.size))
 
   var list = List<u8>()
@@ -159,29 +175,29 @@ fn leg_list_of(legs: [RecordedLeg]) -> List<u8> {
   for done, each in legs {
     invariant list == number_bytes(leg_numbers(legs, done))
 
-    put_number(edit list, each.joints.size)
-    put_number(edit list, match each.timed_by {
-      :lead(lead) => lead + 1
-      :strikes(_) => 0
-    })
+    put_number(edit list, each.joint_count)
+    put_number(edit list, each.source)
   }
 
   list
 }
 
-// With no list of legs, this is version 1.
-fn unsealed(take packed: List<PackedJoint>, list: [u8], options: Options) -> List<u8> {
+fn unsealed(
+  version: Version,
+  rate: Rate,
+  tolerance: u16,
+  take packed: List<PackedJoint>,
+  list: [u8],
+) -> List<u8> {
   spec stored = stored_in(old packed)
-  spec version = u8(if list.size == 0 { 1 } else { 2 })
 
   proved require are_laid_out(packed)
-  claim result
-    == signature.bytes + [version] + session_bytes(options.rate, options.tolerance, stored) + list
+  claim result == signature.bytes + [version] + session_bytes(rate, tolerance, stored) + list
 
   var out = copy signature.bytes
-  out.push(if list.is_empty() { 1 } else { 2 })
-  put_number(edit out, options.rate)
-  put_number(edit out, options.tolerance)
+  out.push(version)
+  put_number(edit out, rate)
+  put_number(edit out, tolerance)
   put_number(edit out, packed.size)
   spec header = out
   out.reserve_exact(room_for(packed, list.size + 4))
@@ -206,7 +222,7 @@ fn seal(edit out: List<u8>) {
 spec fn is_coded_well(stored: StoredJoint, samples: [i16], tolerance: u16) -> Bool {
   opaque
 
-  claim if result { stored.codes(samples, tolerance) }
+  claim if result { stored.codes(samples, tolerance) and stored.is_storable() }
 
   stored.codes(samples, tolerance)
     and (stored.template.size == 0 or saving_of(stored.spans, samples, tolerance) > 258)

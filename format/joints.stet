@@ -18,9 +18,24 @@ pub spec fn StoredJoint.bytes(self) -> [u8] {
   header_bytes(@template, @spans.size) + index_bytes(@spans, 0) + body_bytes(@spans)
 }
 
+// Whether an index can say just where its spans are and what kind they are.
+pub spec fn StoredJoint.is_storable(self) -> Bool {
+  opaque
+  (@template.size == 0 or @template.size == 129)
+    and end_before(@spans, @spans.size) <= 1 << 56
+    and every i, span in @spans {
+      span.start == end_before(@spans, i)
+        and 1 <= span.duration <= 65_536
+        and 0 <= span.kind <= if @template.size > 0 { 2 } else { 1 }
+    }
+}
+
 // Whether its spans lie end to end over the samples, and each one codes its own.
 pub spec fn StoredJoint.codes(self, samples: [i16], tolerance: u16) -> Bool {
   opaque
+
+  claim if result { @is_storable() }
+
   (@template.size == 0 or @template.size == 129)
     and end_before(@spans, @spans.size) == samples.size <= 1 << 56
     and every i, span in @spans {

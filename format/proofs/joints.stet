@@ -42,8 +42,8 @@ proof fn index_numbers_join(early: [StoredSpan], late: [StoredSpan]) {
 }
 
 // Whatever follows a joint's bytes, they're read as that joint.
-pub proof fn joint_reads_back(bytes: [u8], joint: StoredJoint, samples: [i16], tolerance: u16) {
-  require joint.codes(samples, tolerance), has_bytes(bytes, 0, joint.bytes()), bytes.size <= 1 << 56
+pub proof fn joint_reads_back(bytes: [u8], joint: StoredJoint) {
+  require joint.is_storable(), has_bytes(bytes, 0, joint.bytes()), bytes.size <= 1 << 56
   claim has_joint(bytes)
     and joint_in(bytes) == joint
     and 0 < joint_size(bytes) == joint.bytes().size

@@ -4,15 +4,18 @@ pub spec fn all_code(stored: [StoredJoint], recorded: [List<i16>], tolerance: u1
   stored.size == recorded.size and every i, joint in stored { joint.codes(recorded[i], tolerance) }
 }
 
+pub spec fn are_storable(stored: [StoredJoint]) -> Bool {
+  every joint in stored { joint.is_storable() }
+}
+
 pub proof fn session_reads_back(
   contents: [u8],
   rate: Int,
   tolerance: u16,
   stored: [StoredJoint],
-  recorded: [List<i16>],
   list: [u8],
 ) {
-  require 1 <= rate < 1 << 32, all_code(stored, recorded, tolerance)
+  require 1 <= rate < 1 << 32, are_storable(stored)
   require contents == session_bytes(rate, tolerance, stored) + list,
     contents.size <= 1 << 56,
     stored.size <= 1 << 56
@@ -22,17 +25,11 @@ pub proof fn session_reads_back(
     every i, joint in stored { nth_joint(contents, i) == joint }
 
   numbers_read_back(contents, 0, [rate, tolerance, stored.size])
-  joints_read_back(contents, stored, recorded, tolerance, stored.size)
+  joints_read_back(contents, stored, stored.size)
 }
 
-proof fn joints_read_back(
-  contents: [u8],
-  stored: [StoredJoint],
-  recorded: [List<i16>],
-  tolerance: u16,
-  end: Int,
-) {
-  require all_code(stored, recorded, tolerance), 0 <= end <= stored.size, contents.size <= 1 << 56
+proof fn joints_read_back(contents: [u8], stored: [StoredJoint], end: Int) {
+  require are_storable(stored), 0 <= end <= stored.size, contents.size <= 1 << 56
   require has_bytes(contents, joint_start(contents, 0), all_joint_bytes(stored, end))
   decreases end
   claim end
@@ -44,9 +41,9 @@ proof fn joints_read_back(
 
   if end == 0 { return }
   (joint, start) = (stored[end - 1], joint_start(contents, end - 1))
-  joints_read_back(contents, stored, recorded, tolerance, end - 1)
-  joint_reads_back(rest_of(contents, start), joint, recorded[end - 1], tolerance)
-  joint_reads_back(joint_bytes(contents, end - 1), joint, recorded[end - 1], tolerance)
+  joints_read_back(contents, stored, end - 1)
+  joint_reads_back(rest_of(contents, start), joint)
+  joint_reads_back(joint_bytes(contents, end - 1), joint)
 }
 
 pub proof fn joints_can_be_tested_alone(contents: [u8]) {
