@@ -14,7 +14,7 @@ A *number* is an unsigned LEB128 varint, of at most 10 bytes. A *signed number* 
 | The legs | Not in version 1. See below |
 | The CRC-32 of all the bytes before it | 4 bytes, lowest first |
 
-`encode` writes version 1, in which each joint is a leg of its own, and leads it. `encode_joints` writes version 2. Version 3 is laid out like version 2, and tells a reader that it has to know exact stretches.
+`encode` writes version 1, in which each joint is a leg of its own, and leads it. `encode_joints` writes version 2. `save_part` writes version 3, which is laid out like version 2, and tells a reader that it has to know exact stretches.
 
 ## The legs
 Each leg takes the next of the joints, in order, and together they take them all.

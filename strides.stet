@@ -6,6 +6,7 @@ pub module
 import crc
 import parallel
 import system
+import ./codec/copying { copy_leg }
 import ./codec/damage
 import ./codec/joint { measure_joint }
 import ./codec/leg {
@@ -345,6 +346,30 @@ pub fn compare(reference: Leg, other: Leg) -> Comparison? {
   claim terminates
 
   summarize(reference.spans, other.spans)
+}
+
+// Writes a new file that has `length` samples of each leg from `start` on, or as many as it has. It
+// plays just what the session does there, and keeps the strides that lie wholly inside it.
+pub fn save_part(session: Session, start: Size, length: Size) -> List<u8> fails Damaged {
+  var packed = List<PackedJoint>()
+  for each in session.legs {
+    packed.append(copy_leg(each, start, length, session.tolerance))
+  }
+
+  listed = session.legs.map(each => listing_of_opened(each))
+  var out = unsealed(3, session.rate, session.tolerance, packed, leg_list_of(listed))
+  seal(edit out)
+  out
+}
+
+fn listing_of_opened(opened: Leg) -> Listing {
+  Listing {
+    joint_count: opened.joint_count(),
+    source: match opened.timed_by {
+      :lead(lead) => lead + 1
+      :strikes => 0
+    },
+  }
 }
 
 fn test_checksum(bytes: [u8]) fails Damaged {

@@ -90,6 +90,18 @@ internal fn OwnedJoint.into_parts(take self) -> (Size, List<Span>, Coding) {
   (@size, take @spans, take @coding)
 }
 
+internal fn Joint.tolerance(self) -> u16 { @coding.tolerance }
+
+internal fn Joint.template(self) -> Template? {
+  if @coding.template is some(template) { some(template) } else { none }
+}
+
+internal fn Joint.body(self, index: Size) -> [u8] {
+  require index < @spans.size
+
+  @coding.bodies[@coding.offsets[index]..@coding.offsets[index + 1]]
+}
+
 // The angle that FORMAT.md gives a sample.
 pub spec fn Joint.angle_at(self, sample: Int) -> i16 {
   opaque
@@ -423,7 +435,7 @@ fn Joint.play_span(self, index: Size, edit out: [i16]) fails Damaged {
 
   spec stored = @stored_span(index)
 
-  body = @coding.bodies[@coding.offsets[index]..@coding.offsets[index + 1]]
+  body = @body(index)
   var at = 0, tolerance = @coding.tolerance
   if @spans[index].kind is :template_stride and @coding.template is some(template) {
     template.predict(read_fit(body, edit at), edit out)

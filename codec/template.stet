@@ -417,6 +417,11 @@ pub inline fn Template.predict_rows(self, fit: Fit, duration: SpanSize, edit out
   }
 }
 
+// This is empty if there's no template.
+pub spec fn list_of(template: Template?) -> [i16] {
+  if template is some(known) { known.list() } else { [] }
+}
+
 pub fn Template.write(self, edit out: List<u8>) {
   claim out == old out + template_to_bytes(@list())
 

@@ -10,7 +10,7 @@ import ../gait/fitting { Fitter }
 import ./coder { Coder, max_saving }
 import ./numbers { put_number, zigzag }
 import ./span { Kind, Span, SpanSize, are_within, cover, max_duration }
-import ./template { Fit, Template, template_bytes }
+import ./template { Fit, Template, list_of, template_bytes }
 
 part proofs/writer
 
@@ -131,19 +131,19 @@ fn pack_spans(samples: [i16], spans: [Span], fitter: Fitter?, tolerance: u16) ->
   claim never panics
   claim terminates
 
-  header = header_for(fitter, spans.size)
+  header = header_for(fitter?.template, spans.size)
   parts = pack_parts(samples, spans, fitter, tolerance)
   proof parts_join(parts, spans, samples, template_of(fitter), tolerance)
   spec stored = StoredJoint { template: template_of(fitter), spans: joined(parts) }
   PackedJoint { header, parts, stored: proof_only(stored) }
 }
 
-fn header_for(fitter: Fitter?, span_count: Size) -> List<u8> {
-  claim result == header_bytes(template_of(fitter), span_count)
+fn header_for(template: Template?, span_count: Size) -> List<u8> {
+  claim result == header_bytes(list_of(template), span_count)
 
   var header = List<u8>()
-  put_number(edit header, Int(fitter is not none))
-  if fitter is some(known) { known.template.write(edit header) }
+  put_number(edit header, Int(template is not none))
+  if template is some(known) { known.write(edit header) }
   put_number(edit header, span_count)
   header
 }
@@ -210,8 +210,7 @@ simd fn pack_part(
     spec added = stored_as(span, kind, coder.bodies()[body_start..])
     proof index_gains_an_entry(stored, added, duration_before)
     spec stored = stored + [added]
-    put_number(edit index, 4 * Int(zigzag(i32(span.duration - last_duration))) + Int(kind))
-    put_number(edit index, coder.size - body_start)
+    put_entry(edit index, i32(span.duration - last_duration), kind, coder.size - body_start)
     last_duration = span.duration
   }
 
@@ -221,6 +220,11 @@ simd fn pack_part(
     least_saved: coder.least_saved,
     stored: proof_only(stored),
   }
+}
+
+inline fn put_entry(edit index: List<u8>, change: i32, kind: Kind, body_size: Size) {
+  put_number(edit index, 4 * Int(zigzag(change)) + Int(kind))
+  put_number(edit index, body_size)
 }
 
 inline fn sample_count(spans: [Span]) -> Size {
@@ -268,4 +272,34 @@ inline fn add_body(
 
 spec fn stored_as(span: Span, kind: Kind, body: [u8]) -> StoredSpan {
   StoredSpan { start: span.start, duration: span.duration, kind: Int(kind), body }
+}
+
+// Writes a joint from bodies that have been coded already.
+pub type JointWriter {
+  index: List<u8>,
+  bodies: List<u8>,
+  span_count: Size,
+  last_duration: DurationBefore,
+  pub readonly stored: ProofOnly<List<StoredSpan>>,
+}
+
+pub fn JointWriter.new() -> JointWriter {
+  JointWriter { index: [], bodies: [], span_count: 0, last_duration: 0, stored: proof_only([]) }
+}
+
+pub fn JointWriter.add(edit self, span: Span, body: [u8]) {
+  put_entry(edit @index, i32(span.duration - @last_duration), span.kind, body.size)
+  @bodies.extend(body)
+  @span_count += 1
+  @last_duration = span.duration
+  @stored = proof_only(@stored + [stored_as(span, span.kind, body)])
+}
+
+pub fn JointWriter.finish(take self, template: Template?) -> PackedJoint {
+  spec stored = StoredJoint { template: list_of(template), spans: @stored }
+  PackedJoint {
+    header: header_for(template, @span_count),
+    parts: [Part { index: take @index, bodies: take @bodies, least_saved: 0, stored: @stored }],
+    stored: proof_only(stored),
+  }
 }

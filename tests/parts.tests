@@ -1,0 +1,148 @@
+import strides { Leg, Options, RecordedLeg, Session, no_limit }
+import ./helpers { is_covered_once, worst_error }
+
+// These are the legs in README.md's example for several joints.
+fn hock(i: Int) -> i16 {
+  i16(min(i % 60, 60 - i % 60) * if i % 120 < 60 { 140 } else { 110 })
+}
+
+fn hip(i: Int) -> i16 { i16((i % 120 - 60).abs() * 70) }
+
+// The right leg is 60 samples ahead.
+fn joints_of(leg: Size, size: Size = 6000) -> List<List<i16>> {
+  [List.filled_by(size, i => hock(i + 60 * leg)), List.filled_by(size, i => hip(i + 60 * leg))]
+}
+
+fn every_from(first: Int, step: Int, last: Int) -> List<Int> {
+  List.filled_by((last - first) / step + 1, i => first + step * i)
+}
+
+fn session_of(legs: [RecordedLeg], tolerance: u16 = 0) -> Session {
+  strides.open(strides.encode_joints(legs, Options { rate: 100, tolerance }))
+}
+
+fn by_hips(tolerance: u16 = 0) -> Session {
+  legs = [0, 1].map(leg => RecordedLeg { joints: joints_of(leg), timed_by: :lead(1) })
+  session_of(legs, tolerance)
+}
+
+fn part_of(session: Session, start: Size, length: Size) -> Session {
+  strides.open(strides.save_part(session, start, length))
+}
+
+fn stride_count(leg: Leg) -> Int { leg.spans.count(span => span.is_stride()) }
+
+// The count of strides, where the first one starts and where the last one ends.
+fn extent_of(leg: Leg) -> (Int, Int, Int) {
+  found = leg.spans.filter(span => span.is_stride())
+  (found.size, found[0].start, found[found.size - 1].end())
+}
+
+// Expects the phase, and returns the count of pairs, the mean durations and the counts of moments.
+fn timing_of(session: Session, phase: F64) -> (Int, [F64; 2], [Int; 4]) {
+  timing = strides.compare(session.legs[0], session.legs[1]) else panic("the legs stride together")
+  expect timing.phase.is_near(phase, 1e-9)
+  counts = timing.in_stride
+  (
+    timing.pair_count,
+    [timing.reference_duration, timing.other_duration],
+    [counts.both, counts.only_reference, counts.only_other, counts.neither],
+  )
+}
+
+test "a part has the session's samples, and the strides that lie wholly inside it" {
+  saved = part_of(by_hips(), 1000, 2000)
+  for n, leg in saved.legs {
+    expect leg.timed_by == :lead(1) and leg.joint_count() == 2 and is_covered_once(leg, 2000)
+    for j, samples in joints_of(n) { expect leg.joint(j).samples() == samples[1000..3000] }
+  }
+
+  expect saved.legs.map(extent_of) == [(16, 50, 1970), (15, 110, 1910)]
+  expect timing_of(saved, 0.5) == (15, [120.0, 120.0], [1800, 120, 0, 80])
+}
+
+test "a part of a part is a part of the session" {
+  for saved in [
+    part_of(part_of(by_hips(), 1000, 2000), 500, 1000),
+    part_of(by_hips(), 1500, 1000),
+  ] {
+    expect saved.legs.map(extent_of) == [(8, 30, 990), (7, 90, 930)]
+    for n, leg in saved.legs {
+      for j, samples in joints_of(n) { expect leg.joint(j).samples() == samples[1500..2500] }
+    }
+  }
+}
+
+test "a stride that begins or ends exactly at an edge is inside" {
+  session = session_of([0, 1].map(leg => {
+    RecordedLeg { joints: joints_of(leg), timed_by: :strikes(every_from(60 * leg, 120, 6000)) }
+  }))
+
+  legs = part_of(session, 120, 120).legs
+  expect legs.map(stride_count) == [1, 0] and legs[0].spans.size == 1
+  expect strides.compare(legs[0], legs[1]) is none
+  for start in [120, 121] {
+    expect part_of(session, start, 119).legs.map(stride_count) == [0, 0]
+  }
+
+  longer = part_of(session, 120, 180)
+  expect longer.legs.map(stride_count) == [1, 1]
+  expect timing_of(longer, 0.5) == (1, [120.0, 120.0], [60, 60, 60, 0])
+}
+
+test "the trot can be compared apart from the walk" {
+  left = every_from(0, 120, 3000) + every_from(3060, 60, 6000)
+  right = every_from(30, 120, 2910) + every_from(3030, 60, 5970)
+  session = session_of([
+    RecordedLeg { joints: [joints_of(0)[1]], timed_by: :strikes(left) },
+    RecordedLeg { joints: [joints_of(1)[1]], timed_by: :strikes(right) },
+  ])
+
+  (walk, trot) = (part_of(session, 0, 3000), part_of(session, 3000, 3000))
+  expect timing_of(walk, 0.25) is (24, means, _) and means == [120.0, 120.0]
+  expect timing_of(trot, 0.5) is (49, means, _) and means == [60.0, 60.0]
+  expect (walk.legs + trot.legs).all(leg => leg.timed_by == :strikes)
+}
+
+test "a leg that ends sooner gives what it has, which may be nothing" {
+  (left, right) = (joints_of(0)[1], joints_of(1)[1])
+  recorded: List<List<i16>> = [copy left, copy right[..1500], copy left[..900]]
+  session = strides.open(strides.encode(recorded, Options { rate: 100, tolerance: 0 }))
+  for length in [10_000, no_limit] {
+    legs = part_of(session, 1000, length).legs
+    expect legs.map(leg => (leg.size, stride_count(leg))) == [(5000, 41), (500, 3), (0, 0)]
+    expect legs.all(leg => leg.joint_count() == 1 and leg.timed_by == :lead(0))
+  }
+
+  for (start, length) in [(6000, 100), (1000, 0), (no_limit, no_limit)] {
+    legs = part_of(session, start, length).legs
+    expect legs.size == 3 and legs.all(leg => leg.size == 0 and leg.spans.is_empty())
+  }
+}
+
+test "a minute of an hour is a small file, wherever its edges fall" {
+  legs = [0, 1].map(leg => {
+    RecordedLeg { joints: joints_of(leg, 360_000), timed_by: :strikes(every_from(0, 120, 360_000)) }
+  })
+
+  hour = strides.encode_joints(legs, Options { rate: 100, tolerance: 50 })
+  expect hour.size == 109_065
+  session = strides.open(hour)
+  for start in 120_000..120_120 { expect strides.save_part(session, start, 6000).size < 4000 }
+
+  saved = part_of(session, 120_000, 6000)
+  expect saved.rate == 100 and saved.tolerance == 50
+  expect saved.legs.map(leg => (stride_count(leg), leg.spans.size)) == [(50, 50), (50, 50)]
+}
+
+test "samples stay within tolerance of the recording, however often an edge cuts their stride" {
+  var saved = by_hips(tolerance: 50)
+  for times in 1..=30 {
+    saved = part_of(saved, 7, 6000 - 14 * times)
+    for n, leg in saved.legs {
+      for j, samples in joints_of(n) {
+        expect worst_error(leg.joint(j).samples(), samples[7 * times..6000 - 7 * times]) <= 50
+      }
+    }
+  }
+}
