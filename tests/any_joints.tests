@@ -31,7 +31,7 @@ fn any_leg(edit rng: random.Rng) -> RecordedLeg {
   RecordedLeg { joints, timed_by: :strikes(strikes) }
 }
 
-fn any_session(seed: u32) -> (List<RecordedLeg>, Options) {
+pub fn any_session(seed: u32) -> (List<RecordedLeg>, Options) {
   var rng = random.new(seed)
   options = Options {
     rate: 30,
