@@ -146,6 +146,7 @@ With the defaults, no file takes more than **100 times its size, plus 650 MB, pl
 | `pair_strides` | 80 times the file's size, plus 1 MB |
 | `play` | 1 MB for each core |
 | `samples` | What `play` does, plus 2 bytes a sample, which is up to 40 MB a joint and 640 MB for all 16 |
+| `save_part` | What `play` does, plus 50 times the file's size, plus 1 MB for each joint |
 
 ## Size and speed
 These are from bench/main.stet, for four hours of four legs at 100 samples a second (11.5 MB), on a server with four cores and AVX-512. Encoding, opening a large file and playing over 32,768 samples all use several cores. Opening takes half a millisecond or less.

@@ -40,7 +40,9 @@ fn check_joints() {
     RecordedLeg { joints, timed_by: :strikes(strikes) },
   ]
 
-  for n, leg in strides.open(strides.encode_joints(recorded, options)).legs {
+  session = strides.open(strides.encode_joints(recorded, options))
+  check_part(session)
+  for n, leg in session.legs {
     for j, samples in recorded[n].joints {
       stride_count = leg.joint(j).spans.count(span => span.is_stride())
       check(stride_count == [99_999, 100_000][n], "each joint to have its leg's strides")
@@ -51,6 +53,18 @@ fn check_joints() {
 
     for at, sample in leg.joint(7).samples() {
       check((sample - wave[at]).abs() <= 50, "every sample within tolerance")
+    }
+  }
+}
+
+// All but the first and last samples, so that both edges cut a span.
+fn check_part(session: strides.Session) {
+  for n, leg in strides.open(strides.save_part(session, 1, 19_999_998)).legs {
+    stride_count = leg.spans.count(span => span.is_stride())
+    check(stride_count == [99_999, 99_998][n], "a part to have the strides inside it")
+    for j in 0..8 {
+      whole = session.legs[n].joint(j).samples()
+      check(leg.joint(j).samples() == whole[1..19_999_999], "a part to play as its session does")
     }
   }
 }

@@ -19,6 +19,7 @@ fn main() {
     (recorded, tolerance) = (odd_leg(edit rng, seed, rate), tolerances[rng.below(tolerances.size)])
     bytes = strides.encode([copy recorded], Options { rate, tolerance })
     check_playing(edit rng, strides.open(bytes).legs[0], recorded, tolerance)
+    check_part(seed, strides.open(bytes))
     files = crc.crc32(files, bytes[..bytes.size - 4])
     for _ in 0..20 {
       outcomes = crc.crc32(outcomes, outcome_of(damaged(edit rng, bytes)))
@@ -56,6 +57,15 @@ fn check_playing(edit rng: random.Rng, leg: strides.Leg, recorded: [i16], tolera
   var part = List.filled(rng.below(700), i16(0))
   count = leg.play(start, edit part)
   check(part[..count] == played[start..].first_items(part.size), "the same samples from anywhere")
+}
+
+// This has its own random numbers, so that it can't change the checksums above.
+fn check_part(seed: Int, session: strides.Session) {
+  var rng = random.new(seed)
+  played = session.legs[0].samples()
+  (start, length) = (rng.below(played.size), rng.below(1 << rng.below(13)))
+  saved = strides.open(strides.save_part(session, start, length)).legs[0].samples()
+  check(saved == played[start..].first_items(length), "a part to play as its session does")
 }
 
 // Flips a bit, and seals the file again so that it gets past the checksum.

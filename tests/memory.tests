@@ -187,3 +187,33 @@ test "a great many empty joints are refused, or opened in proportion to the file
   expect refusal_in_stated_memory(bytes) == :too_many_legs
   expect open_within((1 << 20) + 200 * bytes.size, bytes) == leg_count
 }
+
+// Returns the size of the part's file.
+fn save_in_stated_memory(bytes: [u8], start: Size, length: Size) -> Int {
+  session = strides.open(bytes)
+  memory = 50 * bytes.size + 1_000_000 * session.legs.sum(leg => leg.joint_count())
+  tasks.isolated(limits: limited_to(memory), () => strides.save_part(session, start, length).size)
+}
+
+test "a part is saved without holding its samples" {
+  bytes = level_file(1, 305)
+  expect save_in_stated_memory(bytes, 0, no_limit) == bytes.size + 3
+}
+
+test "the most strides for a file's size are saved in the memory that README.md gives" {
+  // The lists of spans have only just doubled.
+  bytes = file_of(striding_leg((1 << 18) + 2, 1, 2, false), 1)
+  expect save_in_stated_memory(bytes, 1, no_limit) == bytes.size - 1
+}
+
+test "the most that edges can leave of two strides is saved in the memory that README.md gives" {
+  var rng = random.new(1)
+  noise = List.filled_by(131_072, _ => i16.wrap(rng.below(65_536)))
+
+  // At this tolerance the file is small, and the part has to keep each large step exactly.
+  options = Options { rate: 10_000, tolerance: 16_000, longest_stride: 1h }
+  joints = [noise].repeat(each(1, 4))
+  leg = strides.RecordedLeg { joints, timed_by: :strikes([0, 65_536, 131_072]) }
+  bytes = strides.encode_joints([leg], options)
+  expect save_in_stated_memory(bytes, 1, 131_070) < 300_000 * leg.joints.size
+}
