@@ -1,10 +1,16 @@
 // The rules in NOTES.md, for any legs and options. Each function makes the calls that a user would,
 // so its claims cover all of the code from `encode` to what comes back.
 
+import ./codec/copying { can_copy, size_of_part, spans_of_part }
+import ./codec/cut { strides_inside }
 import ./codec/joint {
-  body_size, coded_joint_is_within_tolerance, coded_joint_is_small, opened_joint_has_its_spans,
+  a_copy_plays_the_same, has_same_coding, body_size, coded_joint_is_within_tolerance,
+  coded_joint_is_small, opened_joint_has_its_spans,
 }
-import ./codec/span { Span, cover_has_every_sample, have_same_timing, strides_in }
+import ./codec/leg { is_nth_leg, opened_legs_show_the_limits }
+import ./codec/span {
+  Span, cover_has_every_sample, have_same_timing, strides_follow_the_timing, strides_in,
+}
 import ./format/body { direct_size_of }
 import ./format/sessions {
   contents_of, is_file, is_within, joint_of_leg, limits_are_on_what_was_coded, nth_joint,
@@ -14,10 +20,11 @@ import ./gait/strikes { steps_in }
 import ./gait/timing { counts_follow_the_timing }
 import ./strides {
   Comparison, Joint, Leg, MomentCounts, Options, RecordedLeg, Refused, Session, compare, encode,
-  encode_joints, no_limit, open, series_in, a_lead_gives_the_timing, strikes_give_the_strides,
+  encode_joints, holds_part_of_leg, no_limit, open, save_part, series_in, a_lead_gives_the_timing,
+  strikes_give_the_strides,
 }
 
-part proved_joints
+part proved_joints, proved_parts
 
 pub fn a_file_opens_as_it_was_recorded(legs: [List<i16>], options: Options) -> Session {
   claim succeeds and result.legs.size == legs.size

@@ -6,7 +6,7 @@ pub module
 import crc
 import parallel
 import system
-import ./codec/copying { copy_leg }
+import ./codec/copying { are_copies, can_copy, copy_leg, is_copy }
 import ./codec/damage
 import ./codec/joint { measure_joint }
 import ./codec/leg {
@@ -15,7 +15,9 @@ import ./codec/leg {
 }
 import ./codec/numbers { put_number, read_number }
 import ./codec/span { cover, max_duration, strides_follow_the_timing, strides_in }
-import ./codec/writer { PackedJoint, has_timing, pack_joint, room_for, saving_of }
+import ./codec/writer {
+  PackedJoint, are_laid_out, has_timing, pack_joint, room_for, saving_of, stored_in,
+}
 import ./format/joints { StoredJoint }
 import ./format/legs { first_joint, has_nth_leg, is_leg_list, joints_of, leg_count, source_of }
 import ./format/sessions {
@@ -351,18 +353,42 @@ pub fn compare(reference: Leg, other: Leg) -> Comparison? {
 // Writes a new file that has `length` samples of each leg from `start` on, or as many as it has. It
 // plays just what the session does there, and keeps the strides that lie wholly inside it.
 pub fn save_part(session: Session, start: Size, length: Size) -> List<u8> fails Damaged {
+  claim never panics
+  claim terminates
+
+  // proved_parts.stet says what these mean for someone who opens the file.
+  claim succeeds == every each in session.legs { can_copy(each, start, length, session.tolerance) }
+  claim if succeeds {
+    is_file(result) and holds_part(contents_of(result), session, start, length)
+  }
+
   var packed = List<PackedJoint>()
-  for each in session.legs {
-    packed.append(copy_leg(each, start, length, session.tolerance))
+  spec var stored: List<List<StoredJoint>> = []
+  for done, each in session.legs {
+    invariant stored.size == done,
+      are_laid_out(packed),
+      stored_in(packed) == stored.flat_map(own => own)
+    invariant every n in 0..done { can_copy(session.legs[n], start, length, session.tolerance) }
+    invariant every n, own in stored { are_copies(own, session.legs[n], start, length) }
+
+    joints = copy_leg(each, start, length, session.tolerance)
+    spec stored = stored + [stored_in(joints)]
+    packed.append(joints)
   }
 
   listed = session.legs.map(each => listing_of_opened(each))
+  proof joints_are_joined(stored, stored.size)
   var out = unsealed(3, session.rate, session.tolerance, packed, leg_list_of(listed))
+  spec contents = out[5..]
+  proof part_reads_back(contents, stored, listed, session, start, length)
   seal(edit out)
+  prove contents_of(out) == contents
   out
 }
 
 fn listing_of_opened(opened: Leg) -> Listing {
+  claim result.joint_count == opened.joint_count() and result.source == opened.timed_by.number()
+
   Listing {
     joint_count: opened.joint_count(),
     source: match opened.timed_by {
@@ -420,7 +446,9 @@ fn read_session(contents: [u8], version: Version, max_legs: Size, max_samples: S
 fn read_legs(packed: [[u8]], entries: [LegEntry], tolerance: u16, file_size: Size) -> List<Leg>
     fails Damaged {
   proved require every entry in entries {
-    entry.count >= 1 and entry.first + entry.count <= packed.size
+    entry.count >= 1
+      and entry.first + entry.count <= packed.size
+      and entry.source.number() <= entry.count
   }
 
   claim succeeds == every entry in entries { is_leg(packed, entry) }

@@ -1,11 +1,14 @@
 // Reads one joint's index, and plays its samples on demand.
 
 import parallel
-import ../format/body { StoredSpan, coded_span_is_within_tolerance, direct_size_of }
+import ../format/body {
+  StoredSpan, coded_span_is_within_tolerance, direct_size_of, exact_span_has_its_samples,
+  is_exact_body,
+}
 import ../format/joints {
   StoredJoint, bodies_start, body_offset, duration_of, entry_is_within_the_joint, entry_start,
   has_entry, has_joint, kind_of, is_joint, samples_in, joint_in, joint_size, samples_before,
-  span_count,
+  span_count, end_before,
 }
 import ../format/templates { has_fit }
 import ../format/unpacking { no_bytes_mean_no_corrections }
@@ -15,9 +18,10 @@ import ./narrow_unpacking { are_corrected, padding, spare, try_corrections }
 import ./numbers { from_zigzag, read_number }
 import ./packing { unpack }
 import ./rows { fill_rows, row_size }
-import ./span { Kind, Span, SpanSize, are_in_order, cover, max_duration }
+import ./span { Kind, Span, SpanSize, are_in_order, cover, cover_has_every_sample, max_duration }
 import ./template {
-  Template, read_fit, read_short_fit, read_template, short_fit_is_the_bodys, template_bytes,
+  Template, list_of, read_fit, read_short_fit, read_template, short_fit_is_the_bodys,
+  template_bytes,
 }
 import ./tolerance { Correction, apply_corrections }
 
@@ -93,6 +97,8 @@ internal fn OwnedJoint.into_parts(take self) -> (Size, List<Span>, Coding) {
 internal fn Joint.tolerance(self) -> u16 { @coding.tolerance }
 
 internal fn Joint.template(self) -> Template? {
+  claim list_of(result) == @template_list()
+
   if @coding.template is some(template) { some(template) } else { none }
 }
 
@@ -126,7 +132,7 @@ spec fn Joint.stored_span(self, index: Int) -> StoredSpan {
   StoredSpan { start: span.start, duration: span.duration, kind: Int(span.kind), body }
 }
 
-spec fn Joint.template_list(self) -> [i16] {
+internal spec fn Joint.template_list(self) -> [i16] {
   if @coding.template is some(template) { template.list() } else { [] }
 }
 

@@ -37,6 +37,7 @@ pub type Leg {
 }
   claim @coding.fits(@spans, @size)
   claim every each in @later_joints { have_same_timing(@spans, each.borrowed().spans) }
+  claim @timed_by.number() <= 1 + @later_joints.size
 
 pub fn Leg.joint_count(self) -> Size { 1 + @later_joints.size }
 
@@ -112,6 +113,7 @@ pub fn read_leg_list(list: [u8], count_of_joints: Size) -> List<LegEntry> fails 
 // `packed` has the bytes of each of the file's joints.
 pub fn read_leg(packed: [[u8]], entry: LegEntry, tolerance: u16) -> Leg fails Damaged {
   proved require entry.count >= 1, entry.first + entry.count <= packed.size
+  proved require entry.source.number() <= entry.count
   claim succeeds == is_leg(packed, entry)
   claim if succeeds { is_read_from(result, packed, entry, tolerance) }
 

@@ -100,6 +100,8 @@ const stretch_size = 512
 pub fn add_stretches(edit spans: List<Span>, from: Size, end: Size) {
   proved require cover(spans, from), from <= end
   claim cover(spans, end), strides_in(spans) == strides_in(old spans)
+  claim spans.starts_with(old spans)
+  claim every i in old spans.size..spans.size { spans[i].kind is :stretch }
 
   var start = from
   while start < end {

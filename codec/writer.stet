@@ -44,6 +44,12 @@ pub spec fn PackedJoint.is_laid_out(self) -> Bool {
     and @parts.flat_map(part => part.bodies) == body_bytes(@stored.spans)
 }
 
+pub spec fn stored_in(packed: [PackedJoint]) -> [StoredJoint] { packed.map(each => each.stored) }
+
+pub spec fn are_laid_out(packed: [PackedJoint]) -> Bool {
+  every each in packed { each.is_laid_out() }
+}
+
 // Whether these are the same strides and stretches, however each stride is coded.
 pub spec fn has_timing(stored: [StoredSpan], spans: [Span]) -> Bool {
   stored.size == spans.size and every i, span in spans {
@@ -270,7 +276,7 @@ inline fn add_body(
   kind
 }
 
-spec fn stored_as(span: Span, kind: Kind, body: [u8]) -> StoredSpan {
+pub spec fn stored_as(span: Span, kind: Kind, body: [u8]) -> StoredSpan {
   StoredSpan { start: span.start, duration: span.duration, kind: Int(kind), body }
 }
 
@@ -282,12 +288,20 @@ pub type JointWriter {
   last_duration: DurationBefore,
   pub readonly stored: ProofOnly<List<StoredSpan>>,
 }
+  claim @index == index_bytes(@stored, 0), @bodies == body_bytes(@stored)
+  claim @span_count == @stored.size, @last_duration == duration_after(@stored, 0)
 
 pub fn JointWriter.new() -> JointWriter {
+  claim result.stored.size == 0
+
   JointWriter { index: [], bodies: [], span_count: 0, last_duration: 0, stored: proof_only([]) }
 }
 
 pub fn JointWriter.add(edit self, span: Span, body: [u8]) {
+  claim @stored == old @stored + [stored_as(span, span.kind, body)]
+  claim never panics
+
+  proof index_gains_an_entry(@stored, stored_as(span, span.kind, body), 0)
   put_entry(edit @index, i32(span.duration - @last_duration), span.kind, body.size)
   @bodies.extend(body)
   @span_count += 1
@@ -296,7 +310,10 @@ pub fn JointWriter.add(edit self, span: Span, body: [u8]) {
 }
 
 pub fn JointWriter.finish(take self, template: Template?) -> PackedJoint {
-  spec stored = StoredJoint { template: list_of(template), spans: @stored }
+  spec stored = StoredJoint { template: list_of(template), spans: old @stored }
+
+  claim result.is_laid_out() and result.stored == stored
+
   PackedJoint {
     header: header_for(template, @span_count),
     parts: [Part { index: take @index, bodies: take @bodies, least_saved: 0, stored: @stored }],

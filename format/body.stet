@@ -82,7 +82,12 @@ pub spec fn is_direct_body(body: [u8], samples: [i16], tolerance: u16) -> Bool {
     and is_packing(body[2..], direct_corrections(samples, tolerance))
 }
 
-// How many bytes that takes.
+// Whether this is the exact coding of the samples.
+pub spec fn is_exact_body(body: [u8], samples: [i16]) -> Bool {
+  body.get(2) == 255 and is_direct_body(body[..2] + body[3..], samples, 0)
+}
+
+// How many bytes their direct coding takes.
 pub spec fn direct_size_of(samples: [i16], tolerance: u16) -> Int {
   2 + packed_size(direct_corrections(samples, tolerance))
 }

@@ -6,12 +6,6 @@ spec fn names_the_first_fault(refused: Refused, legs: [RecordedLeg]) -> Bool {
     and every n in 0..refused.leg { legs[n].is_valid() }
 }
 
-spec fn stored_in(packed: [PackedJoint]) -> [StoredJoint] { packed.map(each => each.stored) }
-
-spec fn are_laid_out(packed: [PackedJoint]) -> Bool {
-  every each in packed { each.is_laid_out() }
-}
-
 spec fn is_cut_at(stored: StoredJoint, samples: [i16], spans: [Span], tolerance: u16) -> Bool {
   opaque
   is_coded_well(stored, samples, tolerance) and has_timing(stored.spans, spans)
@@ -237,4 +231,72 @@ internal proof fn strikes_give_the_strides(
     sample_count(options.longest_stride, options.rate),
   )
   far_limits_are_alike(landings, recorded_leg.joints[0].size, counts, (shortest, longest))
+}
+
+// Whether a file holds just this part of a session.
+spec fn holds_part(contents: [u8], session: Session, start: Size, length: Size) -> Bool {
+  rate_in(contents) == session.rate
+    and tolerance_in(contents) == session.tolerance
+    and legs_in(contents) == session.legs.size
+    and every n, each in session.legs { holds_part_of_leg(contents, n, each, start, length) }
+}
+
+internal spec fn holds_part_of_leg(
+  contents: [u8],
+  n: Int,
+  whole: Leg,
+  start: Size,
+  length: Size,
+) -> Bool {
+  joints_of(leg_list(contents), n) == whole.joint_count()
+    and source_of(leg_list(contents), n) == whole.timed_by.number()
+    and every j in 0..whole.joint_count() {
+      is_copy(joint_of_leg(contents, n, j), whole, j, start, length)
+    }
+}
+
+proof fn joints_are_joined(stored: [[StoredJoint]], end: Int) {
+  require 0 <= end <= stored.size
+  decreases end
+  claim joints_in(stored, end) == stored[..end].flat_map(own => own)
+
+  if end > 0 { joints_are_joined(stored, end - 1) }
+}
+
+proof fn part_reads_back(
+  contents: [u8],
+  stored: [[StoredJoint]],
+  listed: [Listing],
+  session: Session,
+  start: Size,
+  length: Size,
+) {
+  spec legs = session.legs
+  spec joints = joints_in(stored, legs.size)
+  spec list = number_bytes(leg_numbers(listed, legs.size))
+
+  require stored.size == legs.size,
+    every n, each in legs { are_copies(stored[n], each, start, length) }
+  require listed.size == legs.size,
+    every n, each in legs {
+      listed[n].joint_count == each.joint_count() and listed[n].source == each.timed_by.number()
+    }
+
+  require contents == session_bytes(session.rate, session.tolerance, joints) + list
+  require contents.size <= 1 << 56, joints.size <= 1 << 56
+
+  claim is_session(contents),
+    suits_version(contents, 3),
+    holds_part(contents, session, start, length)
+
+  legs_read_back(contents, session.rate, session.tolerance, stored, listed)
+  prove every n, each in legs { holds_part_of_leg(contents, n, each, start, length) }
+  prove every n, each in legs { keeps_time(contents, n) } by {
+    a_held_part_keeps_time(contents, n, each, start, length)
+  }
+}
+
+proof fn a_held_part_keeps_time(contents: [u8], n: Int, whole: Leg, start: Size, length: Size) {
+  require holds_part_of_leg(contents, n, whole, start, length)
+  claim keeps_time(contents, n)
 }

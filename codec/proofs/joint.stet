@@ -119,3 +119,82 @@ spec fn is_small(joint: Joint, index: Int, span: Span, samples: [i16], tolerance
   saving = direct_size_of(samples[span.start..span.end()], tolerance) - body_size(joint, index)
   if span.kind is :template_stride { saving > 0 } else { saving == 0 }
 }
+
+// Whether a span plays what the joint does `start` samples later. A stride has to be coded as it is
+// there, too.
+internal spec fn Joint.has_copy(self, span: StoredSpan, start: Int) -> Bool {
+  opaque
+  span.is_sound()
+    and (every i in 0..span.duration {
+      span.angle(i, @template_list(), @coding.tolerance) == @angle_at(start + span.start + i)
+    })
+    and every index, own in @spans {
+      if span.kind != 0 and own.start == start + span.start {
+        Int(own.kind) == span.kind and body_size(self, index) == span.body.size
+      }
+    }
+}
+
+internal proof fn whole_span_is_a_copy(joint: Joint, index: Size, span: StoredSpan, start: Int) {
+  require index < joint.spans.size, joint.spans[index].start == start + span.start
+  require joint.is_sound(joint.spans[index].start, joint.spans[index].end())
+  require span.duration == joint.spans[index].duration, span.kind == Int(joint.spans[index].kind)
+  require span.body == joint.body(index)
+  claim joint.has_copy(span, start), span.kind != 2 or joint.template_list().size == 129
+
+  span_has_its_samples(joint, index)
+}
+
+internal proof fn exact_span_is_a_copy(joint: Joint, samples: [i16], span: StoredSpan, start: Int) {
+  require span.kind == 0, span.duration == samples.size <= 65_536, is_exact_body(span.body, samples)
+  require every i, sample in samples { sample == joint.angle_at(start + span.start + i) }
+  claim joint.has_copy(span, start)
+
+  exact_span_has_its_samples(span, samples, joint.template_list(), joint.coding.tolerance)
+}
+
+// Whether what's stored is so many of the joint's samples, from `start` on.
+pub spec fn is_copy_of(stored: StoredJoint, joint: Joint, start: Int, size: Int) -> Bool {
+  opaque
+
+  claim if result {
+    stored.is_storable() and end_before(stored.spans, stored.spans.size) == size
+  }
+
+  stored.is_storable()
+    and end_before(stored.spans, stored.spans.size) == size
+    and every span in stored.spans {
+      joint.has_copy(span, start) and (span.kind != 2 or stored.template == joint.template_list())
+    }
+}
+
+// Whether each of a part's strides is coded as the joint's that starts at the same moment.
+pub spec fn has_same_coding(saved: Joint, joint: Joint, start: Int) -> Bool {
+  every i, span in saved.spans {
+    every index, own in joint.spans {
+      if span.is_stride() and own.start == start + span.start {
+        own.kind == span.kind and body_size(joint, index) == body_size(saved, i)
+      }
+    }
+  }
+}
+
+pub proof fn a_copy_plays_the_same(
+  saved: Joint,
+  stored: StoredJoint,
+  joint: Joint,
+  start: Int,
+  size: Int,
+) {
+  require is_opened_from(saved, stored, joint.coding.tolerance),
+    is_copy_of(stored, joint, start, size)
+  claim saved.size == size and saved.is_sound(0, size) and has_same_coding(saved, joint, start)
+  claim every i in 0..size { saved.angle_at(i) == joint.angle_at(start + i) }
+
+  prove every i in 0..size { saved.angle_at(i) == joint.angle_at(start + i) } by {
+    cover_has_every_sample(saved.spans, size, i)
+    if saved.spans.find_where(span => span.start <= i < span.start + span.duration) is some(index) {
+      prove joint.has_copy(stored.spans[index], start)
+    }
+  }
+}

@@ -10,7 +10,10 @@ pub spec fn are_entries(entries: [LegEntry], list: [u8], count_of_joints: Int) -
   entries.size == leg_count(list, count_of_joints)
     and first_joint(list, entries.size) == count_of_joints
     and every n, entry in entries {
-      entry.is_nth(list, n) and entry.count >= 1 and entry.first + entry.count <= count_of_joints
+      entry.is_nth(list, n)
+        and entry.count >= 1
+        and entry.first + entry.count <= count_of_joints
+        and entry.source.number() <= entry.count
     }
 }
 
@@ -135,4 +138,31 @@ proof fn joint_counts_add_up(legs: [Leg], list: [u8]) {
   claim legs.size <= legs.sum(leg => leg.joint_count()) == first_joint(list, legs.size)
 
   if legs.size > 0 { joint_counts_add_up(legs[..legs.size - 1], list) }
+}
+
+// A file is within any limits that its opened legs are.
+pub proof fn opened_legs_show_the_limits(
+  legs: [Leg],
+  contents: [u8],
+  tolerance: u16,
+  max_legs: Int,
+  max_samples: Int,
+) {
+  require is_leg_list(leg_list(contents), joint_count(contents)), legs.size == legs_in(contents)
+  require every n, leg in legs {
+    is_nth_leg(leg, contents, n, tolerance) and leg.size <= max_samples
+  }
+
+  require legs.sum(leg => leg.joint_count()) <= max_legs
+  claim is_within(contents, max_legs, max_samples)
+
+  list = leg_list(contents)
+  joint_counts_add_up(legs, list)
+  prove every i in 0..joint_count(contents) {
+    samples_in(joint_bytes(contents, i)) <= max_samples
+  } by {
+    n = leg_with(list, i, legs.size)
+    j = i - first_joint(list, n)
+    opened_joint_has_its_spans(legs[n].joint(j), joint_of_leg(contents, n, j), tolerance)
+  }
 }

@@ -20,6 +20,7 @@ pub proof fn coded_span_is_within_tolerance(
 
   (samples, predicted) = (span.part_of(joint), span.predicted(template))
   unfold span.codes(joint, template, tolerance)
+  if span.kind != 2 { direct_body_has_no_flag(span.body, samples, tolerance) }
   packing_reads_back(span.rest(), corrections_for(samples, predicted, tolerance))
   prove every i in 0..span.duration {
     (Int(span.angle(i, template, tolerance)) - joint[span.start + i]).abs() <= tolerance
@@ -28,8 +29,35 @@ pub proof fn coded_span_is_within_tolerance(
   }
 }
 
+// The flag would be an order of 3.
+proof fn direct_body_has_no_flag(body: [u8], samples: [i16], tolerance: u16) {
+  require is_direct_body(body, samples, tolerance), samples.size <= 65_536
+  claim body.get(2) != 255
+
+  packing_reads_back(body[2..], direct_corrections(samples, tolerance))
+}
+
 proof fn steps_end_within_tolerance(sample: i16, predicted: i16, tolerance: u16) {
   spec steps = steps_to(sample, predicted, tolerance)
 
   claim (Int(angle_after(predicted, steps, tolerance)) - sample).abs() <= tolerance
+}
+
+pub proof fn exact_span_has_its_samples(
+  span: StoredSpan,
+  samples: [i16],
+  template: [i16],
+  tolerance: u16,
+) {
+  require span.kind == 0, span.duration == samples.size <= 65_536, is_exact_body(span.body, samples)
+  claim span.is_sound()
+    and every i, sample in samples { span.angle(i, template, tolerance) == sample }
+
+  predicted = span.predicted(template)
+  unfold is_direct_body(span.body[..2] + span.body[3..], samples, 0)
+  prove (span.body[..2] + span.body[3..])[2..] == span.rest()
+  packing_reads_back(span.rest(), corrections_for(samples, predicted, 0))
+  prove every i, sample in samples { span.angle(i, template, tolerance) == sample } by {
+    steps_end_within_tolerance(sample, predicted[i], 0)
+  }
 }
