@@ -54,7 +54,6 @@ pub fn a_part_opens_with_its_sessions_limits(
     opened_part_is_a_copy(each, contents_of(saved), n, session, 0, start, length)
   }
 
-  proof joint_counts_agree(legs, session.legs)
   proof opened_legs_show_the_limits(
     legs,
     contents_of(saved),
@@ -227,16 +226,5 @@ proof fn coded_leg_can_be_copied(
       samples,
       tolerance,
     )
-  }
-}
-
-proof fn joint_counts_agree(legs: [Leg], others: [Leg]) {
-  require legs.size == others.size
-  require every n, each in legs { each.joint_count() == others[n].joint_count() }
-  decreases legs.size
-  claim legs.sum(each => each.joint_count()) == others.sum(each => each.joint_count())
-
-  if legs.size > 0 {
-    joint_counts_agree(legs[..legs.size - 1], others[..legs.size - 1])
   }
 }

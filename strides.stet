@@ -368,7 +368,8 @@ pub fn save_part(session: Session, start: Size, length: Size) -> List<u8> fails 
     invariant stored.size == done,
       are_laid_out(packed),
       stored_in(packed) == stored.flat_map(own => own)
-    invariant every n in 0..done { can_copy(session.legs[n], start, length, session.tolerance) }
+
+    // This says what `stored` is for: it keeps each leg's joints apart, where `packed` doesn't.
     invariant every n, own in stored { are_copies(own, session.legs[n], start, length) }
 
     joints = copy_leg(each, start, length, session.tolerance)
@@ -382,7 +383,6 @@ pub fn save_part(session: Session, start: Size, length: Size) -> List<u8> fails 
   spec contents = out[5..]
   proof part_reads_back(contents, stored, listed, session, start, length)
   seal(edit out)
-  prove contents_of(out) == contents
   out
 }
 

@@ -90,7 +90,6 @@ fn test_samples(joint: Joint, start: Size, size: Size) fails Damaged {
 
   var played = List.filled(min(test_size, size), i16(0)), done = 0
   while done < size {
-    invariant 0 <= done <= size, joint.is_sound(start, start + done)
     decreases size - done
 
     done += joint.play(start + done, edit played[..min(played.size, size - done)])

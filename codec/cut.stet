@@ -43,7 +43,6 @@ pub fn cut_spans(spans: [Span], start: Size, size: Size) -> Cut {
   for index, span in spans {
     invariant cover(kept, covered), covered <= size, origins.size == kept.size
     invariant covered == 0 or (index > 0 and start + covered <= spans[index - 1].end())
-    invariant every i, each in kept { has_origin(each, origins[i], spans, start) }
     invariant strides_in(kept) == strides_inside(spans[..index], start, start + size)
 
     if span.start < start or span.end() > start + size { continue }

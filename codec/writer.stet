@@ -301,7 +301,6 @@ pub fn JointWriter.add(edit self, span: Span, body: [u8]) {
   claim @stored == old @stored + [stored_as(span, span.kind, body)]
   claim never panics
 
-  proof index_gains_an_entry(@stored, stored_as(span, span.kind, body), 0)
   put_entry(edit @index, i32(span.duration - @last_duration), span.kind, body.size)
   @bodies.extend(body)
   @span_count += 1

@@ -141,8 +141,6 @@ internal proof fn whole_span_is_a_copy(joint: Joint, index: Size, span: StoredSp
   require span.duration == joint.spans[index].duration, span.kind == Int(joint.spans[index].kind)
   require span.body == joint.body(index)
   claim joint.has_copy(span, start), span.kind != 2 or joint.template_list().size == 129
-
-  span_has_its_samples(joint, index)
 }
 
 internal proof fn exact_span_is_a_copy(joint: Joint, samples: [i16], span: StoredSpan, start: Int) {

@@ -54,10 +54,5 @@ pub proof fn exact_span_has_its_samples(
     and every i, sample in samples { span.angle(i, template, tolerance) == sample }
 
   predicted = span.predicted(template)
-  unfold is_direct_body(span.body[..2] + span.body[3..], samples, 0)
-  prove (span.body[..2] + span.body[3..])[2..] == span.rest()
   packing_reads_back(span.rest(), corrections_for(samples, predicted, 0))
-  prove every i, sample in samples { span.angle(i, template, tolerance) == sample } by {
-    steps_end_within_tolerance(sample, predicted[i], 0)
-  }
 }
