@@ -1,5 +1,5 @@
 # strides
-A Stet package that compresses a dog's leg angles from a treadmill. It finds each leg's strides, learns one typical stride, and stores every step as a duration, five timing knots, a scale, a level and corrections where the step differs. Shakes, stumbles and rests that fit badly are coded directly. A leg may have several joints, timed by one of them or by paw strikes. Every sample comes back within a tolerance that you choose, and the legs' timing can be compared without unpacking any.
+A Stet package that compresses a dog's leg angles from a treadmill. It finds each leg's strides, learns one typical stride, and stores every step as a duration, five timing knots, a scale, a level and corrections where the step differs. Shakes, stumbles and rests that fit badly are coded directly. A leg may have several joints, timed by one of them or by paw strikes. Every sample comes back within a tolerance that you choose, and the legs' timing can be compared without unpacking any. Part of a session can be saved as a file of its own, with no further loss.
 
 ## Using it
 Add this folder to your program with `stet add PATH pool/strides`.
@@ -39,8 +39,9 @@ fn main() {
 | `leg.timed_by` | `:lead(j)` or `:strikes`. A leg from `encode` has one joint, which leads |
 | `compare(reference, other)` | Gives two legs' mean stride durations while both are striding, how far one is behind, how steady that is, and the four counts below. It's none if there are no pairs |
 | `pair_strides(reference, other)` | Pairs each stride of `other` with the stride of `reference` during which it starts. A pair has a `lag()` and `phase()` |
+| `save_part(session, start, length)` | Returns a new file with just those samples of an opened session. See below |
 
-`open`, `play` and `samples` fail with `Damaged`, and after `play` fails, nothing in its buffer can be trusted.
+`open`, `play`, `samples` and `save_part` fail with `Damaged`, and after `play` fails, nothing in its buffer can be trusted.
 
 By default a stride lasts from 0.3 to 4 seconds, and a leg is at rest if its angle varies by less than 500 units in 4 seconds. If yours differ, or your unit isn't a hundredth of a degree, set `shortest_stride`, `longest_stride` and `smallest_swing` in the options. Keep `longest_stride` near the slowest real stride, since a much longer one lets wild samples hide strides.
 
@@ -94,6 +95,44 @@ fn main() {
 A poor lead or wrong strikes spoil the timing and make the file larger, but every sample still comes back within tolerance.
 
 `encode_joints` fails with `Refused`, which has the first faulty `leg`, from 0, and a `reason`: `:no_joints`, `:unequal_lengths`, `:no_such_lead`, `:strike_repeats`, `:strike_goes_backward` or `:strike_outside_leg`. It never sorts or drops anything.
+
+## Saving a part
+Give `save_part` an opened session, a start and a length, both in samples. Its bytes are a session like any other, with the same rate, tolerance, legs and joints, and each leg says that it was timed as before.
+
+```stet
+import pool/strides { Options }
+
+// Ten minutes of walking, and then five at a trot.
+fn hip(i: Int, quarters_behind: Int) -> i16 {
+  duration = if i < 60_000 { 120 } else { 60 }
+  at = (i - duration * quarters_behind / 4).floor_mod(duration)
+  i16((2 * at - duration).abs() * 4200 / duration)
+}
+
+fn main() {
+  left = List.filled_by(90_000, i => hip(i, 0))
+  right = List.filled_by(90_000, i => hip(i, if i < 60_000 { 1 } else { 2 }))
+  bytes = strides.encode([left, right], Options { rate: 100, tolerance: 50 })
+  session = strides.open(bytes)
+
+  // Save two minutes of the trot, starting 11 minutes in.
+  saved = strides.save_part(session, 11 * 60 * session.rate, 2 * 60 * session.rate)
+  Console.print("The part takes {saved.size} bytes, and the session {bytes.size}.")
+
+  trot = strides.open(saved)
+  if strides.compare(trot.legs[0], trot.legs[1]) is some(timing) {
+    Console.print("At the trot, the right leg is {timing.phase.to_fixed(2)} of a stride behind.")
+  }
+}
+```
+
+- **Its sample 0 is the session's sample at your start,** in every leg. A leg that ends sooner gives what it has, which may be nothing, so a length of 0 or a start past the end isn't an error. Give `strides.no_limit` as the length to save the rest.
+- **It plays exactly what the session does there,** so it's still within tolerance of the recording, however many times you save a part of a part. To play samples and `encode` them again could double the error.
+- **Its strides are the session's that lie wholly inside it,** even if they begin or end exactly at an edge. They aren't looked for again. What's left of a stride that an edge passes through is a stretch, so each edge can add up to a stride's time to a comparison's `neither` or one-sided counts.
+- **It stays compressed.** Whole strides and stretches are copied, with the template if they use it. Only what the edges cut is coded again, without loss.
+- **It fails with `:malformed`** if damage stops any of those samples from playing, in any joint.
+
+A part is in version 3 of the format, so whoever opens it needs a copy of this package that has `save_part`.
 
 ## Finding missed steps
 A very uneven step isn't a stride, so a skipping dog can have the durations, phase and steadiness of a sound one. Look at the comparison's `in_stride`. It counts the samples when `both` legs are in a stride, when `only_reference` or `only_other` is, and when `neither` is. Only moments that both legs recorded count, and a stride counts however it's coded.
@@ -176,14 +215,20 @@ For any legs and options, proved.stet follows the real calls from `encode` throu
 
 These are claimed on the functions themselves:
 - `encode_joints` fails just if a leg has one of the six faults. It names the first such leg, and a fault that it has.
-- `encode`, `encode_joints`, `open`, `play`, `samples`, `pair_strides` and `compare` never crash or loop forever, on any samples or bytes, short of running out of memory. `stet add` still counts about 100 "unproved guards". Those tests stay in the built code, and these claims prove that they never fail in those calls.
-- A joint has a template only if that saves more than its own 258 bytes.
+- `encode`, `encode_joints`, `open`, `play`, `samples`, `pair_strides`, `compare` and `save_part` never crash or loop forever, on any samples or bytes, short of running out of memory. `stet add` still counts over 100 "unproved guards". Those tests stay in the built code, and these claims prove that they never fail in those calls.
+- An encoded joint has a template only if that saves more than its own 258 bytes.
 - `open` accepts a file just if it's within your limits and follows the format, checksum included, and then gives the legs that it holds. It doesn't look inside the spans' bodies.
 - A plain `open(bytes)` does that with limits of 16 joints in all and 20,000,000 samples in each, and never returns more. It opens what `encode` or `encode_joints` wrote just if the recording is within both.
 - For any joint that opens, `play` fails just if a span that it's asked for breaks the format. Otherwise it gives the format's angles, so a moment has the same one wherever you start, and it leaves the rest of the buffer alone.
 - `pair_strides` gives just the pairs that a full search would. `compare` has their count, and is none just if there are no pairs.
 - A mean duration from `compare` counts each of the leg's strides that overlaps one of the other leg's, once. So it's the same whichever leg is the reference.
 - The four counts from `compare` are those that looking up each moment in both legs' spans would give, as far as the shorter leg goes. They add up to that leg's size, and if there's a comparison both ways, swapping the legs only swaps the one-sided counts.
+
+proved_parts.stet follows `save_part` through `open`, for any session, start and length:
+- Saving an opened session fails just if one of the part's samples wouldn't play.
+- The part opens with any limits that its session opened with. It has the same rate, tolerance, legs and joints, and each leg has the same source and as many samples as it had there.
+- It has just the session's strides that lie wholly inside it, each with its duration, at the same moment. Each is of the same kind as before, with a body of the same size.
+- All of it plays, and gives exactly the session's samples. So a part of what `encode_joints` wrote is within tolerance of the recording.
 
 To the proofs, "the format" and "the direct size" are the spec functions in format/, which restate FORMAT.md and call none of the package's code. Each folder's proofs/ has its lemmas. The proofs trust the compiler, and the claims of Stet's own libraries.
 
@@ -192,6 +237,7 @@ To the proofs, "the format" and "the direct size" are the spec functions in form
 - Where strides are found in a lead joint, how well the template fits, and so how small a file is. An encoder that found no strides there, or never used a template, would pass every proof. The gaits that it gets wrong are listed above.
 - How the samples between strikes' strides are cut into stretches, and which reason is given for a leg with several faults.
 - That the files are byte for byte those of the plain encoder in tests/plain_encoder, and that a file from the first version still plays the same.
+- How small a part is, when it keeps a template, how what's left at its edges is cut into stretches, and that a failure to save it is `:malformed`.
 - The `phase` and `steadiness` from `compare`, and a pair's `lag()` and `phase()`.
 - How much memory each call takes, and which limit a refusal names.
 - That cutting a file short or flipping a bit spoils its checksum. A file that's been changed and given a new checksum may play other samples.
