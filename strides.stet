@@ -128,7 +128,7 @@ pub fn encode_joints(legs: [RecordedLeg], options: Options) -> List<u8> fails Re
   claim succeeds == every each in legs { each.is_valid() }
   claim if fails Refused(refused) { names_the_first_fault(refused, legs) }
   claim if succeeds {
-    is_file(result) and holds_legs(contents_of(result), legs, options)
+    is_file(result) and result[4] == 2 and holds_legs(contents_of(result), legs, options)
   }
 
   for n, each in legs {
@@ -359,7 +359,7 @@ pub fn save_part(session: Session, start: Size, length: Size) -> List<u8> fails 
   // proved_parts.stet says what these mean for someone who opens the file.
   claim succeeds == every each in session.legs { can_copy(each, start, length, session.tolerance) }
   claim if succeeds {
-    is_file(result) and holds_part(contents_of(result), session, start, length)
+    is_file(result) and result[4] == 3 and holds_part(contents_of(result), session, start, length)
   }
 
   var packed = List<PackedJoint>()
