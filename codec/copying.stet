@@ -88,11 +88,12 @@ fn test_samples(joint: Joint, start: Size, size: Size) fails Damaged {
   claim never panics
   claim terminates
 
-  var played = List.filled(min(test_size, size), i16(0)), done = 0
-  while done < size {
-    decreases size - done
+  var played = List.filled(min(test_size, size), i16(0))
+  for batch in 0..size.ceil_div(test_size) {
+    invariant joint.is_sound(start, start + min(batch * test_size, size))
 
-    done += joint.play(start + done, edit played[..min(played.size, size - done)])
+    done = batch * test_size
+    _ = joint.play(start + done, edit played[..min(test_size, size - done)])
   }
 }
 
