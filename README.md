@@ -204,37 +204,44 @@ bench/archive.stet encodes, opens, compares and plays 200 such recordings of noi
 Most spans are worked on in 16-bit vector lanes. One with errors or a tolerance of over about 80° takes slower code, which gives the same bytes.
 
 ## What's proved
-For any legs and options, proved.stet follows the real calls from `encode` through `open` to what comes back, including the vector code. proved_joints.stet does that from `encode_joints`, for any lead or strikes that it accepts. With `open`'s limits lifted:
-- The file opens, with the same rate, tolerance and count of legs. Each leg has as many joints as it was given, and says what timed it.
-- Every sample of every joint comes back within tolerance, from `samples` or from `play` at any point, and neither fails.
+These hold for any recording and options that encoding accepts, through the real calls from encoding to playing. Unless a rule mentions `open`'s limits, it assumes that the file is within them, or that you've lifted them.
+
+**Finding a lead joint's strides is only tested.** So the rules below say that the strides that were found are stored, compared and saved correctly, and not that they're the dog's real steps.
+
+**Encoding**
+- The file opens, with the same rate, tolerance, legs and joints, and each leg says what timed it.
+- Every sample of every joint comes back within tolerance, from `samples` or from `play` at any point.
 - A joint's strides and stretches cover each of its samples exactly once.
-- A stride that uses the template has a smaller body than its direct coding, and every other span's body has exactly the direct size.
-- All joints of a leg have the same strides and stretches, whatever file it came from.
-- With a lead, those are the ones that `encode` gives that joint alone, at any tolerance. With strikes, the strides are just the steps from one strike to the next that are within the limits.
-- With `encode`, changing the tolerance doesn't change any span's start or duration, or whether it's a stride. Nor does it change the four counts from `compare`, or whether there are any.
+- A stride uses the template only if that takes fewer bytes than direct coding. A joint stores a template only if that saves more than the template's own 258 bytes.
+- With a lead, a leg has the strides and stretches that `encode` gives that joint alone. With strikes, its strides are exactly the steps from one strike to the next that are neither too short nor too long. The tolerance never moves a stride.
+- `encode_joints` refuses a leg that has one of the six faults, and nothing else. It names the first such leg, and a fault that it has.
 
-These are claimed on the functions themselves:
-- `encode_joints` fails just if a leg has one of the six faults. It names the first such leg, and a fault that it has.
-- `encode`, `encode_joints`, `open`, `play`, `samples`, `pair_strides`, `compare` and `save_part` never crash or loop forever, on any samples or bytes, short of running out of memory. `stet add` still counts over 100 "unproved guards". Those tests stay in the built code, and these claims prove that they never fail in those calls.
-- An encoded joint has a template only if that saves more than its own 258 bytes.
-- `open` accepts a file just if it's within your limits and follows the format, checksum included, and then gives the legs that it holds. It doesn't look inside the spans' bodies.
-- A plain `open(bytes)` does that with limits of 16 joints in all and 20,000,000 samples in each, and never returns more. It opens what `encode` or `encode_joints` wrote just if the recording is within both.
-- For any joint that opens, `play` fails just if a span that it's asked for breaks the format. Otherwise it gives the format's angles, so a moment has the same one wherever you start, and it leaves the rest of the buffer alone.
-- `pair_strides` gives just the pairs that a full search would. `compare` has their count, and is none just if there are no pairs.
-- A mean duration from `compare` counts each of the leg's strides that overlaps one of the other leg's, once. So it's the same whichever leg is the reference.
-- The four counts from `compare` are those that looking up each moment in both legs' spans would give, as far as the shorter leg goes. They add up to that leg's size, and if there's a comparison both ways, swapping the legs only swaps the one-sided counts.
+**Opening and playing any file**
+- `open` accepts every file that's within your limits, has the right checksum and follows the format, and no other. It gives the legs that the file holds. It doesn't look at the packed samples, so a file that opens may still fail to play.
+- The default limits are 16 joints in all, and 20,000,000 samples in each.
+- All joints of a leg have the same strides and stretches.
+- `play` fails if you ask for samples from a stride or stretch that breaks the format, and never otherwise. It gives the angles that the format defines, so a moment has the same angle wherever you start. If it succeeds, the rest of your buffer is untouched.
 
-proved_parts.stet follows `save_part` through `open`, for any session, start and length:
-- Saving an opened session fails just if one of the part's samples wouldn't play.
-- The part opens with any limits that its session opened with. It has the same rate, tolerance, legs and joints, and each leg has the same source and as many samples as it had there.
-- It has just the session's strides that lie wholly inside it, each with its duration, at the same moment. Each is of the same kind as before, with a body of the same size.
-- All of it plays, and gives exactly the session's samples. So a part of what `encode_joints` wrote is within tolerance of the recording.
+**Comparing**
+- `pair_strides` gives every pair, and nothing else. `compare` counts those pairs, and is none only if there aren't any.
+- A leg's mean duration is the mean of its strides that overlap a stride of the other leg. It's the same whichever leg is the reference.
+- Every moment that both legs recorded is in exactly one of the four counts, the one that their strides say. If there's a comparison both ways, swapping the legs only swaps the one-sided counts.
 
-To the proofs, "the format" and "the direct size" are the spec functions in format/, which restate FORMAT.md and call none of the package's code. Each folder's proofs/ has its lemmas. The proofs trust the compiler, and the claims of Stet's own libraries.
+**Saving a part of an opened session, with any start and length**
+- Saving fails if one of the part's samples wouldn't play, and never otherwise.
+- The part opens with any limits that its session opened with. It has the same rate, tolerance, legs and joints, and each leg says that it was timed as before.
+- It plays exactly the session's samples from your start, for your length or until the leg ends. So it's still within tolerance of the recording.
+- Its strides are exactly the session's that lie wholly inside it, each with its duration, at the same moment. Each uses the template if it did before, and its samples take as many bytes.
+
+**No crashes**
+- `encode`, `encode_joints`, `open`, `play`, `samples`, `pair_strides`, `compare` and `save_part` never crash or loop forever, on any samples or bytes, unless memory runs out. `stet add` still reports over 100 "unproved guards". Those are checks that stay in the built code, and it's proved that none fails in these calls.
+- `leg.joint(j)` isn't one of them. It panics if the leg has no such joint, so look at `joint_count()` if the file isn't yours.
+
+The claims are in proved.stet, proved_joints.stet and proved_parts.stet, and on the functions themselves. To them, "the format" and the size of direct coding are what format/ says, which restates FORMAT.md and calls none of the package's code. Each folder's proofs/ has its lemmas. The proofs cover the vector code too, but trust the compiler and the claims of Stet's own libraries.
 
 ## What's only tested
 - That format/ says what FORMAT.md does. A slow reader written from FORMAT.md has to play the same samples, even from files that the encoder would never write, and works out each stride's direct size for itself.
-- Where strides are found in a lead joint, how well the template fits, and so how small a file is. An encoder that found no strides there, or never used a template, would pass every proof. The gaits that it gets wrong are listed above.
+- Where strides are found in a lead joint, how well the template fits, and so how small a file is. An encoder that found no strides there, or never used a template, would pass every proof. Some gaits that it gets wrong are listed above. REVIEWS.md has more, such as a skip on every second or third step.
 - How the samples between strikes' strides are cut into stretches, and which reason is given for a leg with several faults.
 - That the files are byte for byte those of the plain encoder in tests/plain_encoder, and that a file from the first version still plays the same.
 - How small a part is, when it keeps a template, how what's left at its edges is cut into stretches, and that a failure to save it is `:malformed`.
