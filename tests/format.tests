@@ -61,6 +61,22 @@ test "a stored session is still read the same" {
   for kind in strides.Kind.all { expect leg.spans.any(span => span.kind == kind) }
 }
 
+// This is README.md's first example, with the right leg at -2,000 for every fifth step. The encoder
+// of the time began that leg's strides 14 samples early.
+const tucked_file: [u8] = embed "tucked.dogs"
+
+test "a stored session and its parts keep their strides, wherever they'd be found today" {
+  session = strides.open(tucked_file)
+  samples = plain_read(tucked_file)[1].samples
+  starts = List.filled_by(30, n => 16 + 600 * (n / 3) + 120 * (n % 3))
+  part = strides.open(strides.save_part(session, 600, strides.no_limit))
+  for (leg, from) in [(session.legs[1], 0), (part.legs[1], 600)] {
+    expect leg.samples() == samples[from..]
+    expect leg.spans.filter(span => span.is_stride()).map(span => from + span.start)
+      == starts.filter(start => start >= from)
+  }
+}
+
 test "a leg that's long enough to be played in parts is played as the format says" {
   samples = record(Walk { seconds: 700, noise: 30.0, mishaps: 0.01 })[0]
   expect check_file(samples, Options { rate: 100, tolerance: each(u16(0), 25) }) > 400

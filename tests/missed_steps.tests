@@ -6,7 +6,18 @@ const left = List.filled_by(6000, i => i16((i % 120 - 60).abs() * 70))
 const right = List.filled_by(6000, i => i16(((i + 60) % 120 - 60).abs() * 70))
 
 // The right leg is held up for every fifth step.
-const skipping = List.filled_by(6000, i => if i % 600 >= 480 { i16(0) } else { right[i] })
+const skipping = held(right, 600, 480, 0)
+
+// Holds a leg at one angle, from `from` to the end of every period.
+fn held(samples: [i16], period: Int, from: Int, angle: i16) -> List<i16> {
+  List.filled_by(samples.size, i => if i % period >= from { angle } else { samples[i] })
+}
+
+fn strides_of(samples: [i16]) -> List<(Size, Int)> {
+  stored(samples, Options { rate: 100, tolerance: 50 }).spans
+    .filter(span => span.is_stride())
+    .map(span => (span.start, span.end()))
+}
 
 fn compared(reference: [i16], other: [i16], tolerance: u16 = 50) -> Comparison? {
   bytes = strides.encode([copy reference, copy other], Options { rate: 100, tolerance })
@@ -23,8 +34,11 @@ fn counts_of(reference: [i16], other: [i16], tolerance: u16 = 50) -> (Int, [Int;
   timing = timing_of(reference, other, tolerance)
   expect timing.reference_duration == 120.0 and timing.other_duration == 120.0
   expect timing.phase.is_near(0.5, 1e-9) and timing.steadiness.is_near(1.0, 1e-9)
-  counts = timing.in_stride
-  (timing.pair_count, [counts.both, counts.only_reference, counts.only_other, counts.neither])
+  (timing.pair_count, listed(timing.in_stride))
+}
+
+fn listed(counts: strides.MomentCounts) -> [Int; 4] {
+  [counts.both, counts.only_reference, counts.only_other, counts.neither]
 }
 
 test "a sound dog is on one side only as it starts and stops" {
@@ -52,6 +66,15 @@ test "a rest is time when neither leg strides" {
   expect counts_of(resting_left, resting_right) == (36, [4440, 120, 120, 1320])
 }
 
+test "a freeze of just under the longest stride moves no stride" {
+  [frozen_left, frozen_right] = [left, right].map(leg => {
+    List.filled_by(26_280, i => leg[min(i % 2190, 1800) + 15])
+  }) else panic("there are two legs")
+
+  expect strides_of(frozen_left).size == 168 and strides_of(frozen_right).size == 168
+  expect counts_of(frozen_left, frozen_right) == (156, [19_440, 720, 720, 5400])
+}
+
 test "a sensor that stops early isn't a leg that stops" {
   expect counts_of(left, right[..3000]) == (23, [2820, 90, 60, 30])
   expect counts_of(right[..3000], left).1 == [2820, 60, 90, 30]
@@ -61,7 +84,23 @@ test "a leg that never strides has no comparison" {
   expect compared(left, List.filled(6000, i16(0))) is none
 }
 
-// README.md warns of the next three.
+// README.md warns of the rest.
+
+test "a skip on every second step shows only as a long stride" {
+  timing = timing_of(left, held(right, 240, 120, 0))
+  expect timing.reference_duration == 120.0 and timing.other_duration == 240.0
+  expect listed(timing.in_stride) == [5700, 180, 60, 60]
+}
+
+test "a skip on every third step leaves no comparison, until the longest stride is lowered" {
+  recorded = [left, held(right, 360, 240, 0)]
+  expect compared(recorded[0], recorded[1]) is none
+
+  options = Options { rate: 100, tolerance: 50, longest_stride: 1500ms }
+  legs = strides.open(strides.encode(recorded, options)).legs
+  timing = strides.compare(legs[0], legs[1]) else panic("the legs stride together")
+  expect timing.phase.is_near(0.5, 1e-9) and listed(timing.in_stride) == [1980, 3900, 60, 60]
+}
 
 test "a joint that bends twice in a stride is timed in half strides, or not at all" {
   (once, twice) = (cycles([120].repeat(50)), cycles([60].repeat(100)))

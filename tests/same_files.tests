@@ -1,7 +1,9 @@
+import crc
 import random
 import sim
 import strides { Options }
 import ../demo/treadmill { Walk, record }
+import ./helpers { stored }
 import ./plain_encoder/plain_writer { plain_encode }
 
 fn check_same(samples: [i16], options: Options) {
@@ -17,6 +19,34 @@ test "files are the same as before" {
   })
 
   expect checksums == [47_003_999, 2_478_503_218, 366_490_036, 2_812_094_695]
+}
+
+test "README.md's first example is the same file as before" {
+  legs = [0, 60].map(lag => List.filled_by(6000, i => i16(((i + lag) % 120 - 60).abs() * 70)))
+  bytes = strides.encode(legs, Options { rate: 100, tolerance: 50 })
+  expect (bytes.size, bytes.load_le32(bytes.size - 4)) == (1500, 1_697_281_443)
+}
+
+// Not even a change to how strides are found should change these.
+test "steady walks have the same strides as before, with or without pauses" {
+  var starts = List<u8>()
+  for seed in 0..12 {
+    (stride_seconds, noise) = (0.5 + F64(seed) / 6.0, F64(5 * (seed * 7 % 12)))
+    (bout, pause) = (900 + 173 * seed, [0, 150, 390, 1200][seed % 4])
+    for leg in record(Walk { seconds: 100, seed, stride_seconds, noise, mishaps: 0.0 }) {
+      var paused = List<i16>()
+      for steps in leg.chunks(bout) {
+        paused.extend(steps)
+        paused.grow_by(pause, steps[steps.size - 1])
+      }
+
+      for span in stored(paused, Options { rate: 100, tolerance: 50 }).spans {
+        if span.is_stride() { starts.put_le32(u32(span.start)) }
+      }
+    }
+  }
+
+  expect (starts.size / 4, crc.crc32(0, starts)) == (3795, 3_895_874_059)
 }
 
 test "any walk is encoded as the plain encoder would" (seed: u16) {
