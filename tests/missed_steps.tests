@@ -1,5 +1,5 @@
 import strides { Comparison, Options }
-import ./helpers { cycles, stored }
+import ./helpers { cycles, stored, worst_error }
 
 // These are the legs in README.md's example.
 const left = List.filled_by(6000, i => i16((i % 120 - 60).abs() * 70))
@@ -53,6 +53,35 @@ test "a sound dog is on one side only as it starts and stops" {
 
 test "a skip is time when only the sound leg strides, at any tolerance" {
   expect counts_of(left, skipping, each(u16(0), 50, 400)) == (29, [3540, 2340, 60, 60])
+}
+
+test "a skip looks the same however far the leg is tucked up" {
+  tucked = held(right, 600, 480, each(i16(-200), -1000, -2000, -2100, -6000))
+  expect strides_of(tucked).size == 30 and strides_of(tucked) == strides_of(skipping)
+  expect counts_of(left, tucked, each(u16(0), 50, 400)) == (29, [3540, 2340, 60, 60])
+}
+
+test "a leg that's tucked up for an hour is compared throughout" {
+  expect counts_of(left.repeat(60), held(right.repeat(60), 600, 480, -2100))
+    == (1799, [215_940, 143_940, 60, 60])
+}
+
+test "a dog that sits between bouts keeps their strides" {
+  (left_sit, right_sit) = each((i16(-3000), i16(-3000)), (7000, 7000), (0, -3000))
+  sitting_left = held(left.repeat(8)[..43_200], 2160, 960, left_sit)
+  sitting_right = held(right.repeat(8)[..43_200], 2160, 960, right_sit)
+  expect strides_of(sitting_left).size >= 140 and strides_of(sitting_right).size >= 140
+
+  counts = timing_of(sitting_left, sitting_right).in_stride
+  expect counts.only_reference <= 1680 and counts.only_other <= 1680
+}
+
+test "a sensor's dropouts don't make a sound dog skip" {
+  wild = List.filled_by(6000, i => if i % 800 == 77 { i16(-32_768) } else { left[i] })
+  (found, sound) = (strides_of(wild), strides_of(left))
+  expect found.size >= 45 and found.all(stride => sound.has(stride))
+  expect timing_of(wild, right).phase.is_near(0.5, 1e-9)
+  expect worst_error(stored(wild, Options { rate: 100, tolerance: 50 }).samples(), wild) <= 50
 }
 
 test "swapping the legs swaps the one-sided counts" {
