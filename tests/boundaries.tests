@@ -74,9 +74,56 @@ test "a stumble, wherever it is, changes only the strides next to it" (seed: u32
 }
 
 fn timing_outside(samples: [i16], before: Int, after: Int) -> List<(Size, Int)> {
-  strides_in(samples)
-    .filter(span => span.end() < before or span.start > after)
-    .map(span => (span.start, span.end()))
+  starts_and_ends(samples).filter(((start, end)) => end < before or start > after)
+}
+
+// Takes the leg away to an angle and back, over `ramp` samples each way.
+fn take_away(edit samples: [i16], angle: Int, ramp: Int) {
+  (first, last) = (Int(samples[0]), Int(samples[samples.size - 1]))
+  for i, edit sample in samples {
+    (from, gone) = if 2 * i < samples.size { (first, i + 1) } else { (last, samples.size - i) }
+    sample = i16(from + (angle - from) * min(gone, ramp + 1) / (ramp + 1))
+  }
+}
+
+test "steps between holds, sits or wild samples are found where a sound dog's are" (seed: u32) {
+  var rng = random.new(seed)
+  longest = 150 + rng.below(300)
+  pace = 40 + rng.below(each(longest / 3, longest * 9 / 10) - 40)
+  chosen = Options { ..options, longest_stride: Duration.from_ms(10 * longest) }
+  walk = cycles([pace].repeat(8000 / pace))[rng.below(pace)..]
+
+  // A shorter bout may have too few cycles to say which are usual, as with a frequent skip.
+  bout = max(longest + 1, 4 * pace) + [0, rng.below(100), rng.below(600)][rng.below(3)]
+  away = each(1, 1 + rng.below(longest), 1 + rng.below(4 * longest))
+  ramp = rng.below(2) * rng.below(min(away / 2, pace) + 1)
+  sides = [[-1, -1], [1, 1], [-1, 1]][rng.below(3)]
+  first = rng.below(bout)
+  var disturbed = copy walk
+  for from in first..walk.size by away + bout {
+    angle = sides[rng.below(2)] * (3000 + rng.below(1 << rng.below(15)))
+    take_away(edit disturbed[from..min(from + away, walk.size)], angle, ramp)
+  }
+
+  // A stride's rises have to be in the bout too, and clear of any that's made by leaving it.
+  margin = max(pace / 4, 31)
+  ordinary = starts_and_ends(walk, chosen).filter(((start, end)) => {
+    into_bout = (start - first - away).floor_mod(away + bout)
+    start > first and into_bout >= margin and into_bout + end - start + margin <= bout
+  })
+
+  // A window may hold only part of a slow stride, and then its range is a little off.
+  slack = if 2 * pace > longest { pace / 25 } else { 0 }
+  found = starts_and_ends(disturbed, chosen)
+  for (start, end) in ordinary {
+    expect found.any(
+      stride => (stride.0 - start).abs() <= slack and (stride.1 - end).abs() <= slack
+    )
+  }
+}
+
+fn starts_and_ends(samples: [i16], chosen: Options = options) -> List<(Size, Int)> {
+  strides_in(samples, chosen).map(span => (span.start, span.end()))
 }
 
 test "a rest isn't taken for a long stride" {
