@@ -1,5 +1,9 @@
 # Notes
 
+## Open questions
+- **Should a hold that stays within the leg's swing have a say in the recent range?** It can't be told from a pause, and a walk with pauses has to keep its strides, so it still does. That only matters if the leg pauses every few steps.
+- **Should two slow steps between skips be strides, if they last longer than `longest_stride`?** The skip has no say in the range then, but the rule on the median cycle can still drop them, as it does for any skip on every third step. I left that rule alone, since it would take a guess.
+
 ## Rules that must always hold
 1. Every sample of every joint comes back within the tolerance that I asked for, however wrong my strikes or my choice of lead, so an uneven step is never smoothed into a normal one. That goes for a saved part too, and for a part of a part.
 2. Strides and directly coded stretches cover each joint's recording exactly once, with no gap and no overlap.
@@ -13,6 +17,7 @@
 10. A leg whose joints, lead or strikes make no sense is refused. Nothing is sorted or dropped for me.
 11. A part has just the session's strides that lie wholly inside it, each with its duration, at the same moment in the recording.
 12. Saving a part never crashes, whatever the start and length, and what it writes opens with the limits that the session needed.
+13. A file keeps the samples and strides that it was written with, and so do its parts, even if encoding would now find others.
 
 ## Other rules
 - A sample is a 16-bit whole number, taken to be hundredths of a degree, and the caller gives the rate.
@@ -21,6 +26,9 @@
 - A stride lasts from one rise to the next. A rise goes from the bottom third of the angle's recent range to the top third, so a step too small for that becomes part of a longer cycle.
 - A stride begins where its rise passes the middle of that range, whichever direction the sensor counts in.
 - The recent range is measured in windows of `longest_stride`, and has no option of its own.
+- A hold, a sit or a wild sample has no say in the recent range, however far past the leg's swing it goes, if the leg takes ordinary steps for longer than `longest_stride` before the next one. A movement that comes back sooner counts, since it may be part of the stride.
+- A movement that goes only a little further than the steps beside it is taken for a large step, and counts. A little is eight times as much as those steps usually differ, but at least 1/32 of their swing and at most 1/6, plus any drift among them.
+- Where no more than a third of the windows have a hold, a sit or a wild sample, they're just outvoted, which can move an uneven dog's strides by a sample or two.
 - A lead joint that rises twice in a stride is found as two strides, or as none if those are too short. They're never joined by a guess.
 - A short bout isn't judged alone. The recent range and the median cycle reach across rests.
 - A leg is at rest in a window of `longest_stride` if its angle varies by less than `smallest_swing` there. That isn't asked of each stride, so a smaller tremble counts as strides if drift makes up the difference.

@@ -5,6 +5,7 @@ import masks
 import cpu/simd512
 import ../codec/rows { Row, delayed, load, row, row_size }
 import ../codec/span { Span, SpanSize, add_stretches, cover, max_duration }
+import ./steps { Extent, StepMeter }
 
 // What counts as a stride. The durations are in samples.
 pub data Limits { shortest: Size, longest: SpanSize, smallest_swing: u16 }
@@ -42,7 +43,21 @@ pub simd fn find_spans(samples: [i16], limits: Limits) -> List<Span> {
 }
 
 // Some samples in which the leg moves, and the range of its angle there.
-type Window { start: Size, middle: i16, swing: u16 }
+type Window { start: Size, extent: Extent }
+
+// What's known so far of the windows in which the leg moves.
+type Survey {
+  windows: List<Window> = [],
+
+  // Just those that have steps in them, each with the extent of its steps.
+  steps: List<Window> = [],
+
+  // The first so many of `windows`, with no say for a hold, a sit or a wild sample.
+  trimmed: List<Window> = [],
+
+  // The first of `steps` that starts after all of those.
+  next_steps: Size = 0,
+}
 
 // A rise has to go from the bottom third of the range to the top third, so that noise or a small
 // second bump doesn't split a stride. Returns the last crossing of the middle in each.
@@ -50,30 +65,31 @@ simd fn find_rises(samples: [i16], limits: Limits) -> List<Size> {
   claim result.is_sorted() and every rise in result { rise <= samples.size }
 
   simd512.enable()
-  var windows = List<Window>(), search = Search {}, searched: Size = 0
+  var survey = Survey {}, meter = StepMeter(), search = Search {}, searched: Size = 0
   for start in 0..samples.size by limits.longest {
     // The last window looks back, since it may be too short to hold a stride.
     end = min(start + limits.longest, samples.size)
-    (low, high) = extremes(samples, max(end - limits.longest, 0), end)
-    (middle, swing) = (i16((Int(low) + high) / 2), u16(Int(high) - low))
-    if swing >= limits.smallest_swing { windows.push(Window { start, middle, swing }) }
+    extent = extremes(samples, max(end - limits.longest, 0), end)
+    if extent.swing() >= limits.smallest_swing {
+      survey.windows.push(Window { start, extent })
+      steps = meter.measure(samples, start, limits.longest, extent, limits.smallest_swing)
+      if steps is some(found) { survey.steps.push(Window { start, extent: found }) }
+    }
 
     // A window is searched as soon as its neighbors are known, while it's still in the cache.
-    if windows.size <= 2 * window_reach and end < samples.size { continue }
-    while searched < windows.size - if end < samples.size { window_reach } else { 0 } {
-      from = windows[searched].start
+    is_last = end == samples.size
+    survey.trim(is_last)
+    while searched < survey.trimmed.size {
+      if not is_last and not has_neighbors(survey.trimmed, searched) { break }
+      from = survey.windows[searched].start
+      to = min(from + limits.longest, samples.size)
 
       // There's no telling when a leg rose if it rested on the way up.
-      if searched > 0 and from - windows[searched - 1].start > limits.longest {
+      if searched > 0 and from - survey.windows[searched - 1].start > limits.longest {
         search.was_low = false
       }
 
-      search.scan(
-        samples,
-        from,
-        min(from + limits.longest, samples.size),
-        range_at(windows, searched),
-      )
+      search.scan(samples, from, to, range_at(survey.voters(searched), searched))
       searched += 1
     }
   }
@@ -82,14 +98,85 @@ simd fn find_rises(samples: [i16], limits: Limits) -> List<Size> {
   take search.rises
 }
 
-inline fn extremes(samples: [i16], start: Size, end: Size) -> (i16, i16) {
+// Trims each window that the steps around it are known for.
+inline fn Survey.trim(edit self, is_last: Bool) {
+  while @trimmed.size < @windows.size and (is_last or has_neighbors(@steps, @next_steps)) {
+    index = @trimmed.size
+    window = @windows[index]
+    @trimmed.push(Window { ..window, extent: @trimmed_extent(index) })
+    if @steps.get(@next_steps)?.start == window.start { @next_steps += 1 }
+  }
+}
+
+// A window that goes further than the steps beside it takes the extent of the widest of those.
+inline fn Survey.trimmed_extent(self, index: Size) -> Extent {
+  require index < @windows.size
+
+  own = @windows[index].extent
+  if @steps.get(@next_steps)?.extent == own { return own }
+  beside = nearest(@steps, @next_steps, 1)
+  var widest = (beside.first() else return own).extent, low = widest.low, high = widest.high
+  for each in beside {
+    (low, high) = (min(low, each.extent.low), max(high, each.extent.high))
+    if each.extent.swing() > widest.swing() { widest = each.extent }
+  }
+
+  // At either end of a recording, a drifting leg is beyond all of the steps beside it.
+  var drift = 0
+  for each in beside { drift = max(drift, widest.drift_to(each.extent)) }
+  excess = max(Int(low) - own.low, Int(own.high) - high) - drift
+  if excess <= widest.leeway() { return own }
+
+  // No two steps are quite alike, and a large one mustn't move the strides of a steady walk.
+  if excess <= widest.swing() / 6
+      and excess <= 8 * scatter(nearest(@steps, @next_steps, window_reach)) {
+    return own
+  }
+
+  // Steps that are out of reach say nothing of this window.
+  around = neighbors(@windows, index, window_reach)
+  (first, last) = (around[0].start, around[around.size - 1].start)
+  if beside.any(each => first <= each.start <= last) { widest } else { own }
+}
+
+// How far these extents usually are from their median, at whichever end is further.
+fn scatter(windows: [Window]) -> Int {
+  require windows.size > 0
+
+  low = median(windows, each => each.extent.low)
+  high = median(windows, each => each.extent.high)
+  median(windows, each => max((each.extent.low - low).abs(), (each.extent.high - high).abs()))
+}
+
+// The windows to take a range from. Its medians outvote a few anyway, so the trimmed ones are only
+// used where over a third differ. That way, the odd large step doesn't move the strides around it.
+inline fn Survey.voters(self, index: Size) -> [Window] {
+  proved require index < @trimmed.size <= @windows.size
+  claim index < result.size
+
+  reach = even_reach(@trimmed, index)
+  is_needed = @are_often_trimmed(index, window_reach)
+    or (reach < window_reach and @are_often_trimmed(index, reach))
+  if is_needed { @trimmed } else { @windows }
+}
+
+inline fn Survey.are_often_trimmed(self, index: Size, reach: Size) -> Bool {
+  proved require @trimmed.size <= @windows.size
+
+  trimmed = nearest(@trimmed, index, reach)
+  whole = nearest(@windows[..@trimmed.size], index, reach)
+  var count = 0
+  for i, each in trimmed { count += Int(each.extent != whole[i].extent) }
+  3 * count > trimmed.size
+}
+
+inline fn extremes(samples: [i16], start: Size, end: Size) -> Extent {
   require start < end <= samples.size
-  claim result.0 <= samples[end - 1] <= result.1
 
   var low = i16.max_value(), high = i16.min_value()
   if end - start < row_size {
     for sample in samples[start..end] { (low, high) = (min(low, sample), max(high, sample)) }
-    return (low, high)
+    return Extent { low, high }
   }
 
   var lows: Row = load(samples, end - row_size), highs = lows
@@ -103,7 +190,7 @@ inline fn extremes(samples: [i16], start: Size, end: Size) -> (i16, i16) {
 
   for k in 0..row_size { low = min(low, lows[k]) }
   for k in 0..row_size { high = max(high, highs[k]) }
-  (low, high)
+  Extent { low, high }
 }
 
 // The middle third of the angle's recent range.
@@ -115,16 +202,21 @@ type Range { bottom: i16, middle: i16, top: i16 }
 inline fn range_at(windows: [Window], index: Size) -> Range {
   require index < windows.size
 
-  nearest = windows[..min(max(index, window_reach) + window_reach + 1, windows.size)].last_items(
-    2 * window_reach + 1
-  )
-  usual_middle = median(nearest, each => each.middle)
-  usual_swing = median(nearest, each => each.swing)
-  even_reach = min(window_reach, min(index, windows.size - 1 - index))
-  middle = median(
-    neighbors(windows, index, even_reach),
-    each => each.steadied_middle(usual_middle, usual_swing),
-  )
+  around = nearest(windows, index, window_reach)
+  usual_middle = median(around, each => each.extent.middle())
+  usual_swing = median(around, each => each.extent.swing())
+
+  // With the full reach, steadying wouldn't move the median.
+  reach = even_reach(windows, index)
+  middle = if reach == window_reach {
+    usual_middle
+  } else {
+    median(
+      neighbors(windows, index, reach),
+      each => each.steadied_middle(usual_middle, usual_swing),
+    )
+  }
+
   margin = usual_swing / 6
   Range {
     bottom: i16(max(middle - margin, i16.min_value())),
@@ -136,8 +228,8 @@ inline fn range_at(windows: [Window], index: Size) -> Range {
 // Whatever moves one end of the range changes the swing by twice as much as the middle. A drift or
 // a change of posture moves both ends, and is left alone.
 inline fn Window.steadied_middle(self, usual_middle: Int, usual_swing: Int) -> Int {
-  doubt = (@swing - usual_swing).abs().ceil_div(2)
-  usual_middle.clamp(@middle - doubt, @middle + doubt)
+  doubt = (@extent.swing() - usual_swing).abs().ceil_div(2)
+  usual_middle.clamp(@extent.middle() - doubt, @extent.middle() + doubt)
 }
 
 type Search {
@@ -269,6 +361,23 @@ fn neighbors<T>(items: [T], index: Size, reach: Size) -> [T] {
   require index < items.size
 
   items[max(index - reach, 0)..min(index + reach + 1, items.size)]
+}
+
+// As many as `neighbors` gives in the middle, even near an end.
+inline fn nearest(windows: [Window], index: Size, reach: Size) -> [Window] {
+  windows[..min(max(index, reach) + reach + 1, windows.size)].last_items(2 * reach + 1)
+}
+
+// How far the windows around this one can reach equally each way.
+inline fn even_reach(windows: [Window], index: Size) -> Size {
+  require index < windows.size
+
+  min(window_reach, min(index, windows.size - 1 - index))
+}
+
+// Whether more windows would leave those nearest to this one as they are.
+inline fn has_neighbors(windows: [Window], index: Size) -> Bool {
+  max(index, window_reach) + window_reach < windows.size
 }
 
 // The upper median. With seven items it sorts by a network, which has no branches to guess.

@@ -14,6 +14,12 @@ pub inline fn Extent.middle(self) -> Int { (Int(@low) + @high) / 2 }
 
 pub inline fn Extent.swing(self) -> Int { Int(@high) - @low }
 
+// How far both ends have moved the same way.
+pub inline fn Extent.drift_to(self, other: Extent) -> Int {
+  (low, high) = (Int(other.low) - @low, Int(other.high) - @high)
+  max(0, max(min(low, high), -max(low, high)))
+}
+
 // To go this little further than a leg's steps hardly moves their middle.
 pub inline fn Extent.leeway(self) -> Int { @swing() / 32 }
 

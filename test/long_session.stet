@@ -9,7 +9,7 @@ fn check(is_true: Bool, what: Str) {
 
 fn main() {
   recorded = record(Walk { seconds: 8 * 3600, limp: 0.05 })
-  for (tolerance, least_ratio, checksum) in [(u16(0), 2, 183_430_930), (50, 20, 542_231_334)] {
+  for (tolerance, least_ratio, checksum) in [(u16(0), 2, 2_312_274_207), (50, 20, 903_040_997)] {
     bytes = strides.encode(recorded, Options { rate: 100, tolerance })
     check(bytes.size * least_ratio <= 2 * 4 * recorded[0].size, "a file that's small enough")
     check(bytes.load_le32(bytes.size - 4) == checksum, "the same file as before")

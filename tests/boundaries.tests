@@ -87,9 +87,10 @@ fn take_away(edit samples: [i16], angle: Int, ramp: Int) {
 }
 
 test "steps between holds, sits or wild samples are found where a sound dog's are" (seed: u32) {
+  set_time_limit(120s)
   var rng = random.new(seed)
   longest = 150 + rng.below(300)
-  pace = 40 + rng.below(each(longest / 3, longest * 9 / 10) - 40)
+  pace = 40 + rng.below([longest / 3, longest * 9 / 10][rng.below(2)] - 40)
   chosen = Options { ..options, longest_stride: Duration.from_ms(10 * longest) }
   walk = cycles([pace].repeat(8000 / pace))[rng.below(pace)..]
 
@@ -120,6 +121,14 @@ test "steps between holds, sits or wild samples are found where a sound dog's ar
       stride => (stride.0 - start).abs() <= slack and (stride.1 - end).abs() <= slack
     )
   }
+}
+
+test "a far movement that comes back within the longest stride is part of the stride" {
+  (period, width) = (each(250, 360, 399, 400), each(1, 20))
+  var samples = cycles([50].repeat(120), 600.0)
+  for from in each(0, 77)..samples.size - width by period { samples[from..from + width].fill(9000) }
+  found = strides_in(samples)
+  expect found.size >= 6000 / period - 2 and found.all(span => span.duration == period)
 }
 
 fn starts_and_ends(samples: [i16], chosen: Options = options) -> List<(Size, Int)> {

@@ -2,6 +2,7 @@
 
 import ../../codec/span { Span, SpanSize, add_stretches }
 import ../../gait/boundaries { Limits }
+import ./plain_steps { Extent, extent_of, steps_in, swing, union }
 
 const window_reach = 3
 const cycle_reach = 7
@@ -19,37 +20,69 @@ pub fn find_spans(samples: [i16], limits: Limits) -> List<Span> {
   spans
 }
 
-type Window { start: Size, end: Size, middle: Int, swing: Int }
+type Window { start: Size, end: Size, extent: Extent }
+
+fn middle_of(extent: Extent) -> Int { (extent.0 + extent.1) / 2 }
 
 fn moving_windows(samples: [i16], limits: Limits) -> List<Window> {
   var windows = List<Window>()
   for start in 0..samples.size by limits.longest {
     end = min(start + limits.longest, samples.size)
-    var low = i16.max_value(), high = i16.min_value()
-
-    for sample in samples[..end].last_items(limits.longest) {
-      (low, high) = (min(low, sample), max(high, sample))
-    }
-
-    (middle, swing) = ((Int(low) + high) / 2, Int(high) - low)
-    if swing >= limits.smallest_swing { windows.push(Window { start, end, middle, swing }) }
+    extent = extent_of(samples[..end].last_items(limits.longest))
+    if swing(extent) >= limits.smallest_swing { windows.push(Window { start, end, extent }) }
   }
 
   windows
 }
 
+fn trimmed_extents(samples: [i16], windows: [Window], limits: Limits) -> List<Extent> {
+  var places = List<Int>(), steps = List<Extent>()
+  for index, window in windows {
+    found = steps_in(samples, window.start, limits.longest, window.extent, limits.smallest_swing)
+    if found is some(extent) {
+      places.push(index)
+      steps.push(extent)
+    }
+  }
+
+  List.filled_by(windows.size, index => {
+    own = windows[index].extent
+    if places.all(place => (place - index).abs() > window_reach) { return own }
+    next = places.count(place => place < index)
+    beside = nearest(steps, next, 1)
+    widest = beside.sorted_by(extent => -swing(extent))[0]
+    drift = beside.map(each => drift_between(widest, each)).max() else 0
+    excess = max(union(beside).0 - own.0, own.1 - union(beside).1) - drift
+
+    around = nearest(steps, next, window_reach)
+    (low, high) = (median(around, each => each.0), median(around, each => each.1))
+    scatter = median(around, each => max((each.0 - low).abs(), (each.1 - high).abs()))
+    if excess > (8 * scatter).clamp(swing(widest) / 32, swing(widest) / 6) { widest } else { own }
+  })
+}
+
+fn drift_between(one: Extent, other: Extent) -> Int {
+  (low, high) = (other.0 - one.0, other.1 - one.1)
+  if low.sign() == high.sign() { min(low.abs(), high.abs()) } else { 0 }
+}
+
 fn find_rises(samples: [i16], limits: Limits) -> List<Size> {
   windows = moving_windows(samples, limits)
+  (whole, trimmed) = (windows.map(each => each.extent), trimmed_extents(samples, windows, limits))
+  differs = List.filled_by(windows.size, index => whole[index] != trimmed[index])
   var rises = List<Size>(), was_low = false, crossing: Size = 0
   for index, window in windows {
     even_reach = min(window_reach, min(index, windows.size - 1 - index))
-    first = max(min(index - window_reach, windows.size - 2 * window_reach - 1), 0)
-    nearest = windows[first..].first_items(2 * window_reach + 1)
-    usual_swing = median(nearest, each => each.swing)
-    usual_middle = median(nearest, each => each.middle)
-    middle = median(neighbors(windows, index, even_reach), each => {
-      doubt = ((each.swing - usual_swing).abs() + 1) / 2
-      each.middle + (usual_middle - each.middle).clamp(-doubt, doubt)
+    uses_trimmed = [window_reach, even_reach].any(reach => {
+      3 * nearest(differs, index, reach).count(each => each) > nearest(differs, index, reach).size
+    })
+
+    extents: [Extent] = if uses_trimmed { trimmed } else { whole }
+    usual_swing = median(nearest(extents, index, window_reach), swing)
+    usual_middle = median(nearest(extents, index, window_reach), middle_of)
+    middle = median(neighbors(extents, index, even_reach), each => {
+      doubt = ((swing(each) - usual_swing).abs() + 1) / 2
+      middle_of(each) + (usual_middle - middle_of(each)).clamp(-doubt, doubt)
     })
 
     margin = usual_swing / 6
@@ -109,6 +142,10 @@ fn neighbors<T>(items: [T], index: Size, reach: Size) -> [T] {
   require index < items.size
 
   items[max(index - reach, 0)..min(index + reach + 1, items.size)]
+}
+
+fn nearest<T>(items: [T], index: Size, reach: Size) -> [T] {
+  items[max(min(index - reach, items.size - 2 * reach - 1), 0)..].first_items(2 * reach + 1)
 }
 
 fn median<T>(items: [T], value_of: fn(T) -> Int) -> Int {

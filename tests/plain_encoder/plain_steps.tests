@@ -18,8 +18,13 @@ pub fn union(extents: [Extent]) -> Extent {
   all
 }
 
-pub fn steps_in(samples: [i16], start: Size, longest: SpanSize, whole: Extent, smallest_swing: Int)
-    -> Extent? {
+pub fn steps_in(
+  samples: [i16],
+  start: Size,
+  longest: SpanSize,
+  whole: Extent,
+  smallest_swing: Int,
+) -> Extent? {
   // These are the blocks of three windows, so the window's own are from 8 up to 16.
   edges = List.filled_by(25, block => start - longest + block * longest / 8)
   blocks = edges.map(at => {
