@@ -84,6 +84,11 @@ test "a sensor's dropouts don't make a sound dog skip" {
   expect worst_error(stored(wild, Options { rate: 100, tolerance: 50 }).samples(), wild) <= 50
 }
 
+test "a dropout just after a rise doesn't make a short stride" {
+  wild = List.filled_by(6000, i => if i % 600 == 125 { i16(-32_768) } else { left[i] })
+  expect counts_of(wild, right) == (48, [5820, 60, 60, 60])
+}
+
 test "swapping the legs swaps the one-sided counts" {
   expect counts_of(skipping, left) == (30, [3540, 60, 2340, 60])
 }
