@@ -123,6 +123,18 @@ test "steps between holds, sits or wild samples are found where a sound dog's ar
   }
 }
 
+test "wild samples that are far apart change no stride, wherever they fall" (seed: u32) {
+  var rng = random.new(seed)
+  pace = 40 + rng.below(160)
+  walk = cycles([pace].repeat(4000 / pace))[rng.below(pace)..]
+  var wild = copy walk
+  for at in rng.below(400)..walk.size by 401 + rng.below(1 << rng.below(10)) {
+    wild[at] = i16([-1, 1][rng.below(2)] * (3000 + rng.below(1 << rng.below(15))))
+  }
+
+  expect starts_and_ends(wild) == starts_and_ends(walk)
+}
+
 test "a far movement that comes back within the longest stride is part of the stride" {
   (period, width) = (each(250, 360, 399, 400), each(1, 20))
   var samples = cycles([50].repeat(120), 600.0)
