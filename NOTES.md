@@ -28,6 +28,7 @@
 - The recent range is measured in windows of `longest_stride`, and has no option of its own.
 - A hold, a sit or a wild sample has no say in the recent range, however far past the leg's swing it goes, if the leg takes ordinary steps for longer than `longest_stride` before the next one. A movement that comes back sooner counts, since it may be part of the stride.
 - A movement that goes only a little further than the steps beside it is taken for a large step, and counts. A little is eight times as much as those steps usually differ, but at least 1/32 of their swing and at most 1/6, plus any drift among them.
+- One wild sample that has no say makes no rise either. Several in a row, or one within the leg's swing, can, and so can the way into or out of a hold or a sit.
 - Where no more than a third of the windows have a hold, a sit or a wild sample, they're just outvoted, which can move an uneven dog's strides by a sample or two.
 - A lead joint that rises twice in a stride is found as two strides, or as none if those are too short. They're never joined by a guess.
 - A short bout isn't judged alone. The recent range and the median cycle reach across rests.

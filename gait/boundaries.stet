@@ -81,7 +81,7 @@ simd fn find_rises(samples: [i16], limits: Limits) -> List<Size> {
     survey.trim(is_last)
     while searched < survey.trimmed.size {
       if not is_last and not has_neighbors(survey.trimmed, searched) { break }
-      from = survey.windows[searched].start
+      var from = survey.windows[searched].start
       to = min(from + limits.longest, samples.size)
 
       // There's no telling when a leg rose if it rested on the way up.
@@ -89,7 +89,15 @@ simd fn find_rises(samples: [i16], limits: Limits) -> List<Size> {
         search.was_low = false
       }
 
-      search.scan(samples, from, to, range_at(survey.voters(searched), searched))
+      // The way to a wild sample or back is no rise.
+      range = range_at(survey.voters(searched), searched)
+      if survey.wild_sample(samples, searched, to) is some((wild, likely_angle)) {
+        search.scan(samples, from, wild, range)
+        search.pass(wild, to, u64(Int(likely_angle < range.middle)))
+        from = wild + 1
+      }
+
+      search.scan(samples, from, to, range)
       searched += 1
     }
   }
@@ -168,6 +176,20 @@ inline fn Survey.are_often_trimmed(self, index: Size, reach: Size) -> Bool {
   var count = 0
   for i, each in trimmed { count += Int(each.extent != whole[i].extent) }
   3 * count > trimmed.size
+}
+
+// If a window was trimmed for a sample that's far from those on both sides of it, returns where
+// that is, and the angle between theirs.
+inline fn Survey.wild_sample(self, samples: [i16], index: Size, end: Size) -> (Size, Int)? {
+  (start, own, steps) = (@windows[index].start, @windows[index].extent, @trimmed[index].extent)
+  if own == steps { return none }
+  (below, above) = (Int(steps.low) - own.low, Int(own.high) - steps.high)
+  wild = if below > above { own.low } else { own.high }
+  at = start + try samples[start..end].find(wild)
+  before = try (samples.get(at - 1) else samples.get(at + 1))
+  after = samples.get(at + 1) else before
+  jump = min((Int(before) - wild).abs(), (Int(after) - wild).abs())
+  if 2 * jump > max(below, above) { some((at, (Int(before) + after) / 2)) } else { none }
 }
 
 inline fn extremes(samples: [i16], start: Size, end: Size) -> Extent {

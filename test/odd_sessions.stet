@@ -26,8 +26,8 @@ fn main() {
     }
   }
 
-  check(files == 1_490_319_857, "the same files as before")
-  check(outcomes == 2_103_802_720, "damaged files to be played or refused as they were before")
+  check(files == 1_923_232_151, "the same files as before")
+  check(outcomes == 1_037_422_557, "damaged files to be played or refused as they were before")
 }
 
 // A walk that may fill the sensor's range or run into its ends, with a few wild samples.

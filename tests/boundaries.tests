@@ -127,8 +127,10 @@ test "wild samples that are far apart change no stride, wherever they fall" (see
   var rng = random.new(seed)
   pace = 40 + rng.below(160)
   walk = cycles([pace].repeat(4000 / pace))[rng.below(pace)..]
+
+  // The first or last sample may be all that shows of a rise, and then nothing could replace it.
   var wild = copy walk
-  for at in rng.below(400)..walk.size by 401 + rng.below(1 << rng.below(10)) {
+  for at in 1 + rng.below(400)..walk.size - 1 by 402 + rng.below(1 << rng.below(10)) {
     wild[at] = i16([-1, 1][rng.below(2)] * (3000 + rng.below(1 << rng.below(15))))
   }
 

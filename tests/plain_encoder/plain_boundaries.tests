@@ -87,19 +87,16 @@ fn find_rises(samples: [i16], limits: Limits) -> List<Size> {
 
     margin = usual_swing / 6
     if index > 0 and windows[index - 1].end != window.start { was_low = false }
-    var at = window.start
-    while at < window.end {
-      if not was_low {
-        while at < window.end and samples[at] >= middle - margin { at += 1 }
-        was_low = at < window.end
+    wild = wild_sample(samples, window, trimmed[index])
+    for at in window.start..window.end {
+      if at == wild {
+        if angles_beside(samples, at).sum() / 2 < middle { crossing = at + 1 }
+        continue
       }
 
-      while at < window.end and samples[at] <= middle + margin {
-        if samples[at] < middle { crossing = at + 1 }
-        at += 1
-      }
-
-      if at < window.end {
+      if samples[at] < middle - margin { was_low = true }
+      if samples[at] < middle { crossing = at + 1 }
+      if was_low and samples[at] > middle + margin {
         rises.push(crossing)
         was_low = false
       }
@@ -107,6 +104,20 @@ fn find_rises(samples: [i16], limits: Limits) -> List<Size> {
   }
 
   rises
+}
+
+fn wild_sample(samples: [i16], window: Window, trimmed: Extent) -> Int? {
+  if window.extent == trimmed or samples.size == 1 { return none }
+  (below, above) = (trimmed.0 - window.extent.0, window.extent.1 - trimmed.1)
+  angle = if below > above { window.extent.0 } else { window.extent.1 }
+  at = window.start + try samples[window.start..window.end].find(i16(angle))
+  is_alone = angles_beside(samples, at).all(each => 2 * (each - angle).abs() > max(below, above))
+  if is_alone { some(at) } else { none }
+}
+
+// At an end, the one that there is counts twice.
+fn angles_beside(samples: [i16], at: Int) -> List<Int> {
+  [-1, 1].map(step => Int(samples.get(at + step) else samples[at - step]))
 }
 
 type Cycle { start: Size, duration: SpanSize }
