@@ -144,6 +144,32 @@ test "the file that takes the most memory for its size takes no more than README
   expect refusal_in_stated_memory(bytes) == :malformed
 }
 
+// Time is hard to test, but room that's set aside takes time to clear.
+test "playing takes room only for the spans that it plays, however long the others are" (
+  seed: u32,
+) {
+  var rng = random.new(seed), bytes = concat(["DOGS", [1, 100, 0, 1, 0, 40]]), last_duration = 0
+  for _ in 0..40 {
+    duration = 1 + rng.below(1 << rng.below(17))
+    change = duration - last_duration
+    leb128.put(edit bytes, u64(4 * (2 * change.abs() - Int(change < 0)) + rng.below(2)))
+    bytes.push(2)
+    last_duration = duration
+  }
+
+  bytes.grow_by(2 * 40, 1)
+  leg = strides.open(sealed(bytes)).legs[0]
+  first = rng.below(38)
+  played = leg.spans[first..][..1 + rng.below(3)]
+  start = played[0].start + rng.below(played[0].duration)
+  size = played[played.size - 1].end() - start
+  memory = 4000 + 8 * played.sum(span => Int(span.duration))
+  expect size == tasks.isolated(limits: tasks.Limits { memory }, () => {
+    var out = List.filled(size, i16(0))
+    leg.play(start, edit out)
+  })
+}
+
 // A file in version 2, whose legs are timed by strikes and whose joints are all alike.
 fn jointed_file(joint: [u8], leg_count: Size, joints_each: Size) -> List<u8> {
   var bytes = concat(["DOGS", [2, 100, 0]])
