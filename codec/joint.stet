@@ -331,8 +331,9 @@ simd fn Joint.play_part(self, start: Size, edit out: [i16]) fails Damaged {
 
   end = start + out.size
   guess = @guess_span(start)
-  var whole = List.filled(@coding.longest + row_size, i16(0))
-  var codes = List.filled(@coding.longest + spare, u16(0))
+  room = @room_to_play(start, end, guess)
+  var whole = List.filled(room + row_size, i16(0))
+  var codes = List.filled(room + spare, u16(0))
   for index in @find_span(start, guess)..@spans.size {
     spec done = if index < @spans.size { min(@spans[index].start, end) } else { end }
 
@@ -353,6 +354,26 @@ simd fn Joint.play_part(self, start: Size, edit out: [i16]) fails Damaged {
       out[from - start..to - start].copy_from(whole[from - span.start..to - span.start])
     }
   }
+}
+
+// Room for a span of this many samples is cleared sooner than the spans could be looked at.
+const little_room = 1024
+
+// How long a span there has to be room for. A long one that isn't played has no say.
+inline fn Joint.room_to_play(self, start: Size, end: Size, guess: Size) -> SpanSize {
+  require guess < @spans.size, start < @size
+  claim every span in @spans {
+    span.end() <= start or span.start >= end or span.duration <= result
+  }
+
+  if @coding.longest <= little_room { return @coding.longest }
+  var longest: SpanSize = 1
+  for span in @spans[@find_span(start, guess)..] {
+    if span.start >= end { break }
+    longest = max(longest, span.duration)
+  }
+
+  longest
 }
 
 // Guesses from the marks on each side, so that a span, its offset and its body can all be fetched

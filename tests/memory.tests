@@ -163,7 +163,7 @@ test "playing takes room only for the spans that it plays, however long the othe
   played = leg.spans[first..][..1 + rng.below(3)]
   start = played[0].start + rng.below(played[0].duration)
   size = played[played.size - 1].end() - start
-  memory = 4000 + 8 * played.sum(span => Int(span.duration))
+  memory = 5000 + 8 * played.sum(span => Int(span.duration))
   expect size == tasks.isolated(limits: tasks.Limits { memory }, () => {
     var out = List.filled(size, i16(0))
     leg.play(start, edit out)
