@@ -55,8 +55,17 @@ type Survey {
   // The first so many of `windows`, with no say for a hold, a sit or a wild sample.
   trimmed: List<Window> = [],
 
-  // The first of `steps` that starts after all of those.
+  // How many of them that changed, before each and in all.
+  changes: List<Size> = [0],
+
+  // The first of `steps` that starts after all that are trimmed.
   next_steps: Size = 0,
+}
+
+spec fn Survey.is_sound(self) -> Bool {
+  @trimmed.size <= @windows.size
+    and @changes.size == @trimmed.size + 1
+    and @changes[@trimmed.size] <= @trimmed.size
 }
 
 // A rise has to go from the bottom third of the range to the top third, so that noise or a small
@@ -67,17 +76,22 @@ simd fn find_rises(samples: [i16], limits: Limits) -> List<Size> {
   simd512.enable()
   var survey = Survey {}, meter = StepMeter(), search = Search {}, searched: Size = 0
   for start in 0..samples.size by limits.longest {
+    invariant survey.is_sound()
+    invariant every window in survey.windows { window.start < samples.size }
+
     // The last window looks back, since it may be too short to hold a stride.
     end = min(start + limits.longest, samples.size)
     extent = extremes(samples, max(end - limits.longest, 0), end)
+    is_last = end == samples.size
     if extent.swing() >= limits.smallest_swing {
       survey.windows.push(Window { start, extent })
       steps = meter.measure(samples, start, limits.longest, extent, limits.smallest_swing)
       if steps is some(found) { survey.steps.push(Window { start, extent: found }) }
+    } else if not is_last {
+      continue
     }
 
     // A window is searched as soon as its neighbors are known, while it's still in the cache.
-    is_last = end == samples.size
     survey.trim(is_last)
     while searched < survey.trimmed.size {
       if not is_last and not has_neighbors(survey.trimmed, searched) { break }
@@ -108,10 +122,14 @@ simd fn find_rises(samples: [i16], limits: Limits) -> List<Size> {
 
 // Trims each window that the steps around it are known for.
 inline fn Survey.trim(edit self, is_last: Bool) {
+  proved require @is_sound()
+  claim @is_sound()
+
   while @trimmed.size < @windows.size and (is_last or has_neighbors(@steps, @next_steps)) {
     index = @trimmed.size
     window = @windows[index]
     @trimmed.push(Window { ..window, extent: @trimmed_extent(index) })
+    @changes.push(@changes[index] + Int(@trimmed[index] != window))
     if @steps.get(@next_steps)?.start == window.start { @next_steps += 1 }
   }
 }
@@ -151,15 +169,15 @@ inline fn Survey.trimmed_extent(self, index: Size) -> Extent {
 fn scatter(windows: [Window]) -> Int {
   require windows.size > 0
 
-  low = median(windows, each => each.extent.low)
-  high = median(windows, each => each.extent.high)
+  low = Int(median(windows, each => each.extent.low))
+  high = Int(median(windows, each => each.extent.high))
   median(windows, each => max((each.extent.low - low).abs(), (each.extent.high - high).abs()))
 }
 
 // The windows to take a range from. Its medians outvote a few anyway, so the trimmed ones are only
 // used where over a third differ. That way, the odd large step doesn't move the strides around it.
 inline fn Survey.voters(self, index: Size) -> [Window] {
-  proved require index < @trimmed.size <= @windows.size
+  proved require @is_sound(), index < @trimmed.size
   claim index < result.size
 
   reach = even_reach(@trimmed, index)
@@ -169,13 +187,11 @@ inline fn Survey.voters(self, index: Size) -> [Window] {
 }
 
 inline fn Survey.are_often_trimmed(self, index: Size, reach: Size) -> Bool {
-  proved require @trimmed.size <= @windows.size
+  proved require @is_sound()
 
-  trimmed = nearest(@trimmed, index, reach)
-  whole = nearest(@windows[..@trimmed.size], index, reach)
-  var count = 0
-  for i, each in trimmed { count += Int(each.extent != whole[i].extent) }
-  3 * count > trimmed.size
+  end = min(max(index, reach) + reach + 1, @trimmed.size)
+  count = min(2 * reach + 1, end)
+  3 * (@changes[end] - @changes[end - count]) > count
 }
 
 // If a window was trimmed for a sample that's far from those on both sides of it, returns where
@@ -195,7 +211,7 @@ inline fn Survey.wild_sample(self, samples: [i16], index: Size, end: Size) -> (S
 inline fn extremes(samples: [i16], start: Size, end: Size) -> Extent {
   require start < end <= samples.size
 
-  var low = i16.max_value(), high = i16.min_value()
+  var low = samples[start], high = low
   if end - start < row_size {
     for sample in samples[start..end] { (low, high) = (min(low, sample), max(high, sample)) }
     return Extent { low, high }
@@ -203,8 +219,6 @@ inline fn extremes(samples: [i16], start: Size, end: Size) -> Extent {
 
   var lows: Row = load(samples, end - row_size), highs = lows
   for at in start..end - row_size by row_size {
-    invariant lows[row_size - 1] <= samples[end - 1] <= highs[row_size - 1]
-
     angles: Row = load(samples, at)
     lows = row(k => min(lows[k], angles[k]))
     highs = row(k => max(highs[k], angles[k]))
@@ -231,7 +245,7 @@ inline fn range_at(windows: [Window], index: Size) -> Range {
   // With the full reach, steadying wouldn't move the median.
   reach = even_reach(windows, index)
   middle = if reach == window_reach {
-    usual_middle
+    Int(usual_middle)
   } else {
     median(
       neighbors(windows, index, reach),
@@ -249,9 +263,9 @@ inline fn range_at(windows: [Window], index: Size) -> Range {
 
 // Whatever moves one end of the range changes the swing by twice as much as the middle. A drift or
 // a change of posture moves both ends, and is left alone.
-inline fn Window.steadied_middle(self, usual_middle: Int, usual_swing: Int) -> Int {
-  doubt = (@extent.swing() - usual_swing).abs().ceil_div(2)
-  usual_middle.clamp(@extent.middle() - doubt, @extent.middle() + doubt)
+inline fn Window.steadied_middle(self, usual_middle: i16, usual_swing: u16) -> Int {
+  doubt = (Int(@extent.swing()) - usual_swing).abs().ceil_div(2)
+  Int(usual_middle).clamp(@extent.middle() - doubt, @extent.middle() + doubt)
 }
 
 type Search {
@@ -403,7 +417,7 @@ inline fn has_neighbors(windows: [Window], index: Size) -> Bool {
 }
 
 // The upper median. With seven items it sorts by a network, which has no branches to guess.
-inline fn median<T>(items: [T], value_of: fn(T) -> Int) -> Int {
+inline fn median<T, V: Plain + Ordered>(items: [T], value_of: fn(T) -> V) -> V {
   require items.size > 0
 
   if items.size != 7 { return items.map(value_of).sorted()[items.size / 2] }

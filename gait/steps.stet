@@ -10,9 +10,9 @@ import ../codec/span { SpanSize }
 // The lowest and highest angles of some samples.
 pub data Extent { low: i16, high: i16 } where low <= high
 
-pub inline fn Extent.middle(self) -> Int { (Int(@low) + @high) / 2 }
+pub inline fn Extent.middle(self) -> i16 { i16((Int(@low) + @high) / 2) }
 
-pub inline fn Extent.swing(self) -> Int { Int(@high) - @low }
+pub inline fn Extent.swing(self) -> u16 { u16(Int(@high) - @low) }
 
 // How far both ends have moved the same way.
 pub inline fn Extent.drift_to(self, other: Extent) -> Int {
@@ -36,12 +36,17 @@ const no_blocks: Blocks = [i16.min_value(); 2 * block_count]
 // How many samples of a block are read at once.
 const piece_size = 16
 
-// The blocks of the window at `start`, and of those on each side, which the next window needs too.
+// A run is built up by joining each block with the one so many before it, and keeping the higher.
+// A block's nine runs are then joined in the same way, keeping the lower.
+const joins = [1, 2, 3, 1, 2, 4, 1]
+const joins_in_a_run = 3
+
+// It reads a window ahead, and keeps what the next window needs of those before it.
 pub type StepMeter {
   start: Size? = none,
-  before: Blocks = no_blocks,
-  own: Blocks = no_blocks,
-  after: Blocks = no_blocks,
+
+  // The last window that was read, before each of the joins and after them all.
+  stages: [Blocks; 8] = [no_blocks; 8],
 }
 
 pub fn StepMeter.new() -> StepMeter { StepMeter {} }
@@ -58,19 +63,19 @@ pub inline fn StepMeter.measure(
   require start < samples.size
 
   new_windows = if @start is some(last) and last + longest == start { 1 } else { 3 }
+  var own = no_blocks, reach = no_blocks
   for i in 2 - new_windows..2 {
-    (@before, @own) = (@own, @after)
-    @after = blocks_at(samples, start + i * longest, longest)
+    own = @stages[0]
+    reach = @read(blocks_at(samples, start + i * longest, longest))
   }
 
   @start = start
-  reach = least_reach([@before, @own, @after])
 
   // A block that crosses the middle is in a step. At the edge of a bout it may see only part of
   // one, so the widest is chosen, and then the last.
   ranks: [i32; block_count] = row(k => {
     (low, high) = (i32(~reach[2 * k + 1]), i32(reach[2 * k]))
-    is_in_step = i32(~@own[2 * k + 1]) <= (low + high) >> 1 <= i32(@own[2 * k])
+    is_in_step = i32(~own[2 * k + 1]) <= (low + high) >> 1 <= i32(own[2 * k])
     if is_in_step { (high - low) * block_count + i32(k) } else { -1 }
   })
 
@@ -129,10 +134,10 @@ inline fn blocks_at(samples: [i16], start: Int, longest: SpanSize) -> Blocks {
 
 inline fn higher(a: i16, b: i16) -> i16 { max(a, b) }
 
-inline fn lower(a: i16, b: i16) -> i16 { min(a, b) }
-
 // Whatever is outside the recording reaches nowhere.
 fn blocks_at_an_end(samples: [i16], start: Int, longest: SpanSize) -> Blocks {
+  require start <= samples.size + longest
+
   var blocks = no_blocks
   for block in 0..block_count {
     at = start + block * longest / block_count
@@ -146,27 +151,21 @@ fn blocks_at_an_end(samples: [i16], start: Int, longest: SpanSize) -> Blocks {
   blocks
 }
 
-// For each block of the middle window, what's reached in every run that has it or is next to it.
-inline fn least_reach(windows: [Blocks; 3]) -> Blocks {
-  // These are the runs of seven that end at each block.
-  var joined = widened(widened(widened(windows, 1, higher), 2, higher), 3, higher)
-
-  // A block has nine such runs, and the last of them ends seven blocks after it.
-  joined = widened(widened(widened(widened(joined, 1, lower), 2, lower), 4, lower), 1, lower)
-  delayed(joined[1], joined[2], 2)
-}
-
-// Joins each block with the one that's `count` before it.
-inline fn widened(windows: [Blocks; 3], count: Size, pick: fn(i16, i16) -> i16) -> [Blocks; 3] {
-  require count <= block_count
-
-  var joined = windows
-  for i in 0..3 {
-    earlier = delayed(if i == 0 { no_blocks } else { windows[i - 1] }, windows[i], 2 * count)
-    joined[i] = row(k => pick(windows[i][k], earlier[k]))
+// Returns what's reached in every run that has a block or is next to it, for each block of the
+// window before this one.
+inline fn StepMeter.read(edit self, blocks: Blocks) -> Blocks {
+  var joined = blocks
+  for i, count in joins {
+    earlier = delayed(replace(edit @stages[i], joined), joined, 2 * count)
+    joined = row(k => if i < joins_in_a_run {
+      max(joined[k], earlier[k])
+    } else {
+      min(joined[k], earlier[k])
+    })
   }
 
-  joined
+  // The last of a block's runs ends seven blocks after it.
+  delayed(replace(edit @stages[joins.size], joined), joined, 2)
 }
 
 // Whether both ends of a block have a far angle on each side, with no more than `longest` samples
