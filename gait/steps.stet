@@ -41,9 +41,15 @@ const piece_size = 16
 const joins = [1, 2, 3, 1, 2, 4, 1]
 const joins_in_a_run = 3
 
-// It reads a window ahead, and keeps what the next window needs of those before it.
+// It reads two windows ahead. A window's runs need the one after it, and with another in hand the
+// processor doesn't have to wait for them.
 pub type StepMeter {
+  // Of the window that was last measured.
   start: Size? = none,
+
+  // The blocks of the window after that, and what their runs reach.
+  own: Blocks = no_blocks,
+  reach: Blocks = no_blocks,
 
   // The last window that was read, before each of the joins and after them all.
   stages: [Blocks; 8] = [no_blocks; 8],
@@ -62,11 +68,12 @@ pub inline fn StepMeter.measure(
 ) -> Extent? {
   require start < samples.size
 
-  new_windows = if @start is some(last) and last + longest == start { 1 } else { 3 }
+  new_windows = if @start is some(last) and last + longest == start { 1 } else { 4 }
   var own = no_blocks, reach = no_blocks
-  for i in 2 - new_windows..2 {
-    own = @stages[0]
-    reach = @read(blocks_at(samples, start + i * longest, longest))
+  for i in 3 - new_windows..3 {
+    (own, reach) = (@own, @reach)
+    @own = @stages[0]
+    @reach = @read(blocks_at(samples, start + i * longest, longest))
   }
 
   @start = start
@@ -136,7 +143,7 @@ inline fn higher(a: i16, b: i16) -> i16 { max(a, b) }
 
 // Whatever is outside the recording reaches nowhere.
 fn blocks_at_an_end(samples: [i16], start: Int, longest: SpanSize) -> Blocks {
-  require start <= samples.size + longest
+  require start <= samples.size + 2 * longest
 
   var blocks = no_blocks
   for block in 0..block_count {
