@@ -41,9 +41,11 @@ fn main() {
 | `pair_strides(reference, other)` | Pairs each stride of `other` with the stride of `reference` during which it starts. A pair has a `lag()` and `phase()` |
 | `save_part(session, start, length)` | Returns a new file with just those samples of an opened session. See below |
 
+Legs that you compare or save together must come from one session, since their rates aren't checked.
+
 `open`, `play`, `samples` and `save_part` fail with `Damaged`, and after `play` fails, nothing in its buffer can be trusted.
 
-By default a stride lasts from 0.3 to 4 seconds, and a leg is at rest if its angle varies by less than 500 units in 4 seconds. If yours differ, or your unit isn't a hundredth of a degree, set `shortest_stride`, `longest_stride` and `smallest_swing` in the options. Keep `longest_stride` near the slowest real stride, since a much longer one lets wild samples hide strides.
+By default a stride lasts from 0.3 to 4 seconds, and a leg is at rest if its angle varies by less than 500 units in 4 seconds. If yours differ, or your unit isn't a hundredth of a degree, set `shortest_stride`, `longest_stride` and `smallest_swing` in the options. Keep `longest_stride` near the slowest real stride, since holds and wild samples that come more often than that can hide strides.
 
 `stet run demo/main.stet` finds a limp in a made-up dog, shows its counts with a skip and without, and times a hock by its hip. FORMAT.md describes the bytes, and NOTES.md what counts as a stride.
 
@@ -92,7 +94,7 @@ fn main() {
 - **`:lead(j)`** gives the leg the strides that `encode` would find in that joint alone. Choose one that bends once in a stride, such as the hip.
 - **`:strikes(samples)`** takes the samples at which the paw landed, each greater than the last, from 0 up to and including the leg's length. From one to the next is a stride just if it lasts from `shortest_stride` to `longest_stride`, both included, and at most 65,536 samples. The angles have no say, and everything else is kept in stretches.
 
-A poor lead or wrong strikes spoil the timing and make the file larger, but every sample still comes back within tolerance.
+A poor lead or wrong strikes spoil the timing and make the file larger, but every sample still comes back within tolerance. A paw sensor that bounces shortens the strides, since each one then starts at the last bounce.
 
 `encode_joints` fails with `Refused`, which has the first faulty `leg`, from 0, and a `reason`: `:no_joints`, `:unequal_lengths`, `:no_such_lead`, `:strike_repeats`, `:strike_goes_backward` or `:strike_outside_leg`. It never sorts or drops anything.
 
@@ -126,7 +128,7 @@ fn main() {
 }
 ```
 
-- **Its sample 0 is the session's sample at your start,** in every leg. A leg that ends sooner gives what it has, which may be nothing, so a length of 0 or a start past the end isn't an error. Give `strides.no_limit` as the length to save the rest.
+- **Its sample 0 is the session's sample at your start,** in every leg. A leg that ends sooner gives what it has, which may be nothing, so a length of 0 or a start past the end isn't an error. Give `strides.no_limit` as the length to save the rest. Neither the start nor the length can be negative, and one that is panics in your own code.
 - **It plays exactly what the session does there,** so it's still within tolerance of the recording, however many times you save a part of a part. To play samples and `encode` them again could double the error.
 - **Its strides are the session's that lie wholly inside it,** even if they begin or end exactly at an edge. They aren't looked for again. What's left of a stride that an edge passes through is a stretch, so each edge can add up to a stride's time to a comparison's `neither` or one-sided counts.
 - **It stays compressed.** Whole strides and stretches are copied, with the template if they use it. Only what the edges cut is coded again, without loss.
@@ -145,24 +147,41 @@ These are the legs above, with the left one as the reference:
 | Holds up its right leg for every fifth step | 3,540 | **2,340** | 60 | 60 |
 | Stands for 12 seconds | 4,440 | 120 | 120 | **1,320** |
 
-- **A skip** makes one side's count far larger than the other's. The larger one is the leg that kept striding. One missed step can spoil the strides on both sides of it, so this is time, and not a count of steps. A leg that's held up throughout has no strides, and so no comparison.
+- **A skip** on every fourth step or less often makes one side's count far larger than the other's. The larger one is the leg that kept striding. One missed step can spoil the strides on both sides of it, so this is time, and not a count of steps. A leg that's held up throughout has no strides, and so no comparison.
 - **A rest** adds to `neither`.
-- **A sound dog has a little one-sided time at each start and stop,** since one leg's strides begin and end before the other's.
+- **A sound dog has a little one-sided time at each start and stop,** since one leg's strides begin and end before the other's. The pose that it keeps stopping in can put all of that on one side, so that the counts are lopsided.
+- **A leg that's snatched up to the top of its swing** still strides, so it shows only in the timing, as a lower steadiness.
+
+**A more frequent skip doesn't show in the counts,** since one joint can't tell it from a slow stride, or from bending twice in a stride.
+
+| The right leg is held up for | What you see | With a `longest_stride` of 1.5 seconds |
+|-|-|-|
+| Every second step | Nearly a sound dog's counts (5,700, 180, 60 and 60), and a mean duration of 240 against the left's 120 | It has no strides, so there's no comparison |
+| Every third step | It has no strides, so there's no comparison | A phase of 0.5, and counts of 1,980, **3,900**, 60 and 60 |
+
+So compare the two mean durations as well. If one is twice the other, or a leg that moves has no strides, encode again with a `longest_stride` a little over the sound leg's stride, or time the legs by paw strikes.
 
 **With strikes, a skip shows as a long stride** and not in these counts, as long as it fits in `longest_stride`. If the right paw misses every fifth landing, its mean duration is 148 samples against the left's 120. A brief pause, or a landing that wasn't recorded, looks the same.
 
 Swapping the legs swaps the two one-sided counts. If their strides barely overlap, though, there may be pairs in only one order, and no comparison in the other.
 
 ## What can mislead `compare`
-Unless strikes time a leg, a stride begins where its lead joint's angle rises through the middle of its recent range. That has three limits to know of. Every sample still comes back within tolerance.
+Unless strikes time a leg, a stride begins where its lead joint's angle rises through the middle of its recent range. A hold, a sit or a wild sample has no say in that range, however far it goes, if the leg takes ordinary steps for longer than `longest_stride` before the next one. Those steps are then found where a sound dog's are.
+
+These limits remain, and their numbers were measured on the legs of the first example. Every sample still comes back within tolerance.
+- **A movement that comes back sooner** may be part of the stride, so it counts. A leg that's tucked up 20° past its swing for every fourth step has a phase of 0.383 for a true 0.5, and at 22° there's no comparison. Wild samples that come every 4 seconds or sooner can be taken for the strides. A leg that shakes by `smallest_swing` while it sits isn't at rest, and 12-second sits like that left 6 strides of 140. A `longest_stride` of 1.5 seconds gets round the first two, and finds over 130 of those 140.
+- **The step at the edge of a hold or a sit** may be lost or mistimed, since the way in or out can look like a rise. So can a burst of wild samples, or one that's within the leg's swing. With a sit after every eight steps, that gave a phase of 0.483 and a steadiness of 0.95.
+- **A hold that goes only a little past the swing** is taken for a large step, and counts. That's up to 1/32 of the swing if the steps are all alike, which moved the phase by 0.008, and up to 1/6 if they're uneven. Strides that last over half of `longest_stride` can be a few samples out near any hold.
 - **A joint that bends deeply twice in a stride,** as a stifle or a hock may, is found as two strides. Its mean duration is then halved. If both legs do it, the phase is of half strides, so a true 0.5 reads as 0. If only `other` does, the steadiness can fall to near 0. If the halves are too short, as they are if either is under `shortest_stride`, the leg has no strides there. That looks like a skip, or leaves no comparison at all.
-- **A short bout between rests** is judged against the walking around it. It may get no strides if it's up to 12 seconds at a very different level or swing, or up to seven strides at a very different pace. It's then left out of the pairs, durations and phase. It counts as `neither` if both legs lose it, and as one-sided time, like a skip, if only one does.
+- **A short bout between rests** is judged against the walking around it. It may get no strides if it's under five times `longest_stride` at a very different level or swing, or up to seven strides at a very different pace. It's then left out of the pairs, durations and phase. It counts as `neither` if both legs lose it, and as one-sided time, like a skip, if only one does. The longest that was lost for its level or swing was 19.8 seconds, or 7.2 with a `longest_stride` of 1.5, and a longer one can still lose a few strides.
 - **Sensors that count in opposite directions** begin one leg's strides as it bends and the other's as it straightens. The phase is then off by about half a stride, though the durations and the steadiness look right. Negate one leg's angles before you encode them.
 
 | The limit | With a lead joint | With paw strikes |
 |-|-|-|
+| A movement that comes back sooner | Removed, if `longest_stride` can be made shorter than the steps in between | Removed |
+| The edge of a hold, or a slight one | Remains, as the lead sees it | Removed |
 | A joint that bends twice | Removed, if the lead bends once | Removed |
-| A short bout | Remains, as the lead sees it | Removed |
+| A short bout | Remains, as the lead sees it. A lower `longest_stride` loses only shorter ones | Removed |
 | Opposite sensors | Removed for the other joints. The legs' leads must still count the same way | Removed |
 
 **The phase between legs that are timed in different ways includes the offset between their sources.** A paw doesn't land as its hip rises, and nor do two different joints rise together. In the example, the left leg by its paw and the right by its hip have a phase of 0.25, and not 0.5. Time both legs the same way.
@@ -241,11 +260,11 @@ The claims are in proved.stet, proved_joints.stet and proved_parts.stet, and on 
 
 ## What's only tested
 - That format/ says what FORMAT.md does. A slow reader written from FORMAT.md has to play the same samples, even from files that the encoder would never write, and works out each stride's direct size for itself.
-- Where strides are found in a lead joint, how well the template fits, and so how small a file is. An encoder that found no strides there, or never used a template, would pass every proof. Some gaits that it gets wrong are listed above. REVIEWS.md has more, such as a skip on every second or third step.
+- Where strides are found in a lead joint, how well the template fits, and so how small a file is. An encoder that found no strides there, or never used a template, would pass every proof. That includes the rule on holds, sits and wild samples. The gaits that it's known to get wrong are listed above.
 - How the samples between strikes' strides are cut into stretches, and which reason is given for a leg with several faults.
 - That the files are byte for byte those of the plain encoder in tests/plain_encoder, and that a file from the first version still plays the same.
 - How small a part is, when it keeps a template, how what's left at its edges is cut into stretches, and that a failure to save it is `:malformed`.
 - The `phase` and `steadiness` from `compare`, and a pair's `lag()` and `phase()`.
-- How much memory each call takes, and which limit a refusal names.
+- How much memory each call takes, that a long stride doesn't slow playing elsewhere, and which limit a refusal names.
 - That cutting a file short or flipping a bit spoils its checksum. A file that's been changed and given a new checksum may play other samples.
 - That ordinary spans take the quick code, and that the built package's vector instructions give the same answers, on an eight-hour session, 1,000 odd ones and 20,000 damaged files.

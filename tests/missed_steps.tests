@@ -126,14 +126,39 @@ test "a skip on every second step shows only as a long stride" {
   expect listed(timing.in_stride) == [5700, 180, 60, 60]
 }
 
-test "a skip on every third step leaves no comparison, until the longest stride is lowered" {
-  recorded = [left, held(right, 360, 240, 0)]
-  expect compared(recorded[0], recorded[1]) is none
-
+fn lowered_timing_of(reference: [i16], other: [i16]) -> Comparison {
   options = Options { rate: 100, tolerance: 50, longest_stride: 1500ms }
-  legs = strides.open(strides.encode(recorded, options)).legs
-  timing = strides.compare(legs[0], legs[1]) else panic("the legs stride together")
+  legs = strides.open(strides.encode([copy reference, copy other], options)).legs
+  strides.compare(legs[0], legs[1]) else panic("the legs stride together")
+}
+
+test "a skip on every third step leaves no comparison, until the longest stride is lowered" {
+  skips = held(right, 360, 240, each(i16(0), -2000))
+  expect compared(left, skips) is none
+  timing = lowered_timing_of(left, skips)
   expect timing.phase.is_near(0.5, 1e-9) and listed(timing.in_stride) == [1980, 3900, 60, 60]
+}
+
+test "a movement that comes back too soon misleads, until the longest stride is lowered" {
+  expect timing_of(left, held(right, 480, 360, -2000)).phase.is_near(0.383, 0.001)
+  expect compared(left, held(right, 480, 360, -2200)) is none
+  expect lowered_timing_of(left, held(right, 480, 360, -2200)).phase.is_near(0.5, 1e-9)
+
+  wild = held(left, 400, 399, -32_768)
+  expect timing_of(wild, right).reference_duration == 400.0
+  expect listed(lowered_timing_of(wild, right).in_stride) == [5820, 60, 60, 60]
+}
+
+test "a bout of 19 seconds at another level is lost, until the longest stride is lowered" {
+  var sound = left.repeat(3), lifted = right.repeat(3)
+  for edit angle in lifted[7240..9160] { angle += 3000 }
+  for rest in [6040, 9160] {
+    sound[rest..rest + 1200].fill(0)
+    lifted[rest..rest + 1200].fill(0)
+  }
+
+  expect timing_of(sound, lifted).in_stride.only_reference == 1920
+  expect lowered_timing_of(sound, lifted).in_stride.only_reference < 600
 }
 
 test "a joint that bends twice in a stride is timed in half strides, or not at all" {
