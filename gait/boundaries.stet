@@ -210,8 +210,9 @@ inline fn Survey.wild_sample(self, samples: [i16], index: Size, end: Size) -> (S
 
 inline fn extremes(samples: [i16], start: Size, end: Size) -> Extent {
   require start < end <= samples.size
+  claim result.low <= samples[end - 1] <= result.high
 
-  var low = samples[start], high = low
+  var low = samples[end - 1], high = low
   if end - start < row_size {
     for sample in samples[start..end] { (low, high) = (min(low, sample), max(high, sample)) }
     return Extent { low, high }
