@@ -74,6 +74,9 @@ simd fn find_rises(samples: [i16], limits: Limits) -> List<Size> {
   claim result.is_sorted() and every rise in result { rise <= samples.size }
 
   simd512.enable()
+
+  // No cycle could be a stride, and windows that short would be slow to measure.
+  if limits.longest < limits.shortest { return [] }
   var survey = Survey {}, meter = StepMeter(), search = Search {}, searched: Size = 0
   for start in 0..samples.size by limits.longest {
     invariant survey.is_sound()
