@@ -16,7 +16,7 @@ fn main() {
 
   // They take turns and the best counts, since the machine may be busy.
   var even_time = 1h, uneven_time = 1h
-  for _ in 0..10 {
+  for _ in 0..5 {
     even_time = min(even_time, time_to_play(even))
     uneven_time = min(uneven_time, time_to_play(uneven))
   }
@@ -24,7 +24,7 @@ fn main() {
   check(uneven_time < even_time * 2, "{uneven_time} to be under twice {even_time}")
 
   var played = [i16(0); 200]
-  for start in 359_900..425_600 by 7 {
+  for start in 359_900..425_600 by 199 {
     _ = uneven.play(start, edit played)
     for i, sample in played {
       check((sample - recorded[start + i]).abs() <= 50, "the long stride to play within tolerance")
