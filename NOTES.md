@@ -3,6 +3,7 @@
 ## Open questions
 - **Should a hold that stays within the leg's swing have a say in the recent range?** It can't be told from a pause, and a walk with pauses has to keep its strides, so it still does. That only matters if the leg pauses every few steps.
 - **Should two slow steps between skips be strides, if they last longer than `longest_stride`?** The skip has no say in the range then, but the rule on the median cycle can still drop them, as it does for any skip on every third step. I left that rule alone, since it would take a guess.
+- **May a few unusually large steps move a steady walk's strides?** Nothing tells such a step from a slight hold, so where several come close together, or one is at an end of the recording, they have no say either. In made-up walks that moved about one stride in 20,000.
 
 ## Rules that must always hold
 1. Every sample of every joint comes back within the tolerance that I asked for, however wrong my strikes or my choice of lead, so an uneven step is never smoothed into a normal one. That goes for a saved part too, and for a part of a part.
