@@ -3,8 +3,8 @@ import ../demo/treadmill { Walk, record }
 import ./helpers { cycles, open_any_size, sealed, worst_error }
 import ./plain { plain_direct_size, plain_read }
 
-// Checks the first three rules on the bytes themselves, and that the package plays what the plain
-// reader does. Returns how many strides use the template.
+// Checks NOTES.md's rules on tolerance, cover and templates on the bytes themselves, and that the
+// package plays what the plain reader does. Returns how many strides use the template.
 fn check_file(samples: [i16], options: Options) -> Int {
   bytes = strides.encode([copy samples], options)
   (plain, leg) = (plain_read(bytes)[0], strides.open(bytes).legs[0])
