@@ -120,6 +120,12 @@ test "with strikes, a skip is a long stride" {
   expect timing_of(legs, 0.5) == (39, [120.0, 5760.0 / 39.0], [5760, 240, 0, 0])
 }
 
+test "a paw sensor that bounces shortens the strides" {
+  bouncing = struck_at(right_strikes.flat_map(strike => [strike, strike + 3]), right_hip)
+  legs = reopened([struck_at(left_strikes, left_hip), bouncing])
+  expect timing_of(legs, 0.525) == (49, [120.0, 117.0], [5733, 267, 0, 0])
+}
+
 test "a lead's sensor that counts the other way still moves the phase, and a struck leg's doesn't" {
   (hock_negated, hip_negated) =
     (right_hock.map(sample => -sample), right_hip.map(sample => -sample))
@@ -201,6 +207,16 @@ test "strikes that repeat, go backward or lie outside the leg are refused" {
   expect fault_of(RecordedLeg { joints: [], timed_by: :strikes([]) }) == :no_joints
 }
 
+test "a refusal of strikes says which leg has them, and what's wrong" {
+  (strikes, words) = each(
+    ([120, 120], "leg 1 has the same strike twice"),
+    ([240, 120], "leg 1 has a strike that's earlier than the one before it"),
+  )
+
+  legs = [led_by(0, [left_hip]), struck_at(strikes, right_hip)]
+  expect strides.encode_joints(legs, options) fails refused and "{refused}" == words
+}
+
 test "there may be no legs, and they may differ in length and in their count of joints" {
   expect reopened([]).is_empty()
   legs = reopened([led_by(2, [zeros(3)].repeat(3)), led_by(0, [[]])])
@@ -214,6 +230,8 @@ test "every joint counts toward the limit on legs" {
   legs[2].joints.push(zeros(10))
   bytes = strides.encode_joints(legs, options)
   expect strides.open(bytes) fails :too_many_legs
+  expect "{strides.Damaged.too_many_legs}"
+    == "the session has more legs than max_legs allows, counting each joint as one"
   expect strides.open(bytes, max_legs: 17).legs.map(leg => leg.joint_count()) == [4, 4, 5, 4]
 }
 

@@ -185,3 +185,32 @@ test "a sensor that counts the other way moves the phase by half a stride" {
   expect min(timing.phase, 1.0 - timing.phase) < 0.01 and timing.steadiness.is_near(1.0, 1e-9)
   expect timing.other_duration == 120.0
 }
+
+// Expects 49 strides and 48 pairs, and returns the first six starts and the counts of moments.
+fn snatched_to(angle: i16) -> (List<Size>, [Int; 4]) {
+  snatched = held(right, 600, 480, angle)
+  (found, timing) = (strides_of(snatched), timing_of(left, snatched))
+  expect found.size == 49 and timing.pair_count == 48
+  (found[..6].map(stride => stride.0), listed(timing.in_stride))
+}
+
+test "a leg that's snatched up to the top of its swing, or well past it, is only less steady" {
+  angle = each(i16(4200), 4332, 9000)
+  expect snatched_to(angle) == ([30, 150, 270, 390, 480, 630], [5790, 90, 60, 60])
+  timing = timing_of(left, held(right, 600, 480, angle))
+  expect timing.phase.to_fixed(3) == "0.464" and timing.steadiness.to_fixed(3) == "0.834"
+}
+
+test "a hold that's within 1/32 of the swing past it is taken for a large step" {
+  expect snatched_to(4331) == ([31, 151, 271, 391, 480, 631], [5790, 90, 59, 61])
+}
+
+test "the pose that a sound dog keeps stopping in can make its counts lopsided" {
+  (pose, stride_counts, counts) =
+    each((30, [580, 560], [67_200, 2400, 0, 26_400]), (0, [580, 580], [68_400, 1200, 1200, 25_200]))
+
+  legs = [left, right].map(leg => List.filled_by(96_000, i => leg[min(i % 4800, 3600) + pose]))
+  expect legs.map(leg => Int(strides_of(leg).size)) == stride_counts
+  timing = timing_of(legs[0], legs[1])
+  expect timing.phase.is_near(0.5, 1e-9) and listed(timing.in_stride) == counts
+}

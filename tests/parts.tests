@@ -146,3 +146,62 @@ test "samples stay within tolerance of the recording, however often an edge cuts
     }
   }
 }
+
+fn size_and_checksum(file: [u8]) -> (Int, u32) { (file.size, file.load_le32(file.size - 4)) }
+
+test "hips with dropouts and a skip lead their hocks, in a file and its part" {
+  var left = joints_of(0), right = joints_of(1)
+  for i in 0..6000 {
+    if i % 800 == 77 { left[1][i] = -32_768 }
+    if i % 600 >= 480 { right[1][i] = -2100 }
+  }
+
+  legs = [left, right].map(joints => RecordedLeg { joints, timed_by: :lead(1) })
+  file = strides.encode_joints(legs, Options { rate: 100, tolerance: 50 })
+  session = strides.open(file)
+  expect session.legs.map(stride_count) == [49, 30]
+  expect timing_of(session, 0.5).2 == [3540, 2340, 60, 60]
+  expect size_and_checksum(file) == (4123, 1_681_637_439)
+
+  saved = strides.save_part(session, 1000, 2000)
+  expect strides.open(saved).legs.map(stride_count) == [16, 9]
+  expect timing_of(strides.open(saved), 0.5).2 == [1080, 840, 0, 80]
+  expect size_and_checksum(saved) == (2785, 3_916_624_859)
+}
+
+test "a part of legs that are timed in different ways says how each was" {
+  legs: List<RecordedLeg> = [
+    RecordedLeg { joints: joints_of(0), timed_by: :strikes(every_from(0, 120, 6000)) },
+    RecordedLeg { joints: joints_of(1), timed_by: :lead(1) },
+  ]
+
+  file = strides.save_part(session_of(legs, tolerance: 50), 1000, 2000)
+  saved = strides.open(file)
+  expect saved.legs.map(leg => leg.timed_by) == [:strikes, :lead(1)]
+  expect saved.legs.map(stride_count) == [16, 15]
+  expect timing_of(saved, 0.25).2 == [1800, 120, 0, 80]
+  expect size_and_checksum(file) == (1705, 2_987_059_050)
+}
+
+// Ten minutes of walking, and then five at a trot.
+fn walk_then_trot(quarters_behind: Int, quarters_behind_at_trot: Int) -> List<i16> {
+  List.filled_by(90_000, i => {
+    if i < 60_000 {
+      hip(i + 120 - 30 * quarters_behind)
+    } else {
+      hip(2 * i - 30 * quarters_behind_at_trot)
+    }
+  })
+}
+
+test "README.md's example of saving a part" {
+  file = strides.encode([walk_then_trot(0, 0), walk_then_trot(1, 2)], Options {
+    rate: 100,
+    tolerance: 50,
+  })
+
+  saved = strides.save_part(strides.open(file), 66_000, 12_000)
+  expect file.size == 18_649 and saved.size == 4166
+  legs = strides.open(saved).legs
+  expect (try strides.compare(legs[0], legs[1])).phase.to_fixed(2) == "0.50"
+}
