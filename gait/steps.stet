@@ -36,13 +36,20 @@ const no_blocks: Blocks = [i16.min_value(); 2 * block_count]
 // How many samples of a block are read at once.
 const piece_size = 16
 
-// A run is built up by joining each block with the one so many before it, and keeping the higher.
-// A block's nine runs are then joined in the same way, keeping the lower.
-const joins = [1, 2, 3, 1, 2, 4, 1]
-const joins_in_a_run = 3
+// To join some blocks with those so many earlier takes in that many more. So these joins, which
+// keep the higher, turn each block into the 2, then the 4 and then the 7 that end with it: a run.
+const block_joins = [1, 2, 3]
 
-// It reads two windows ahead. A window's runs need the one after it, and with another in hand the
-// processor doesn't have to wait for them.
+// These keep the lower, and take in 2, 4, 8 and then 9 runs. That's the seven that have a certain
+// block, and the one on each side of it.
+const run_joins = [1, 2, 4, 1]
+
+// Counting from the window that's measured, its runs start in the one before it, and end in the one
+// after it. One more is read, so that the processor doesn't have to wait for that next time.
+const first_window = -1
+const last_window = 2
+
+// Measures a leg's windows in order, and remembers what it has read of those that come next.
 pub type StepMeter {
   // Of the window that was last measured.
   start: Size? = none,
@@ -52,7 +59,9 @@ pub type StepMeter {
   reach: Blocks = no_blocks,
 
   // The last window that was read, before each of the joins and after them all.
-  stages: [Blocks; 8] = [no_blocks; 8],
+  before_block_joins: [Blocks; 3] = [no_blocks; 3],
+  before_run_joins: [Blocks; 4] = [no_blocks; 4],
+  after_joins: Blocks = no_blocks,
 }
 
 pub fn StepMeter.new() -> StepMeter { StepMeter {} }
@@ -68,11 +77,13 @@ pub inline fn StepMeter.measure(
 ) -> Extent? {
   require start < samples.size
 
-  new_windows = if @start is some(last) and last + longest == start { 1 } else { 4 }
+  // Measuring the window before this one read all but the last. After a rest, they're all new.
+  follows_on = @start is some(last) and last + longest == start
+  first_unread = if follows_on { last_window } else { first_window }
   var own = no_blocks, reach = no_blocks
-  for i in 3 - new_windows..3 {
+  for i in first_unread..last_window + 1 {
     (own, reach) = (@own, @reach)
-    @own = @stages[0]
+    @own = @before_block_joins[0]
     @reach = @read(blocks_at(samples, start + i * longest, longest))
   }
 
@@ -141,6 +152,8 @@ inline fn blocks_at(samples: [i16], start: Int, longest: SpanSize) -> Blocks {
 
 inline fn higher(a: i16, b: i16) -> i16 { max(a, b) }
 
+inline fn lower(a: i16, b: i16) -> i16 { min(a, b) }
+
 // Whatever is outside the recording reaches nowhere.
 fn blocks_at_an_end(samples: [i16], start: Int, longest: SpanSize) -> Blocks {
   require start <= samples.size + 2 * longest
@@ -161,18 +174,28 @@ fn blocks_at_an_end(samples: [i16], start: Int, longest: SpanSize) -> Blocks {
 // Returns what's reached in every run that has a block or is next to it, for each block of the
 // window before this one.
 inline fn StepMeter.read(edit self, blocks: Blocks) -> Blocks {
-  var joined = blocks
+  runs = joined(blocks, block_joins, edit @before_block_joins, higher)
+  reach = joined(runs, run_joins, edit @before_run_joins, lower)
+
+  // The last of a block's runs ends seven blocks after it, so one more makes a whole window.
+  delayed(replace(edit @after_joins, reach), reach, 2)
+}
+
+// A window's first blocks are joined with the last ones of the window before, which `before` has as
+// they were at each join.
+inline fn joined<n>(
+  blocks: Blocks,
+  joins: [Int; n],
+  edit before: [Blocks; n],
+  keep: fn(i16, i16) -> i16,
+) -> Blocks {
+  var so_far = blocks
   for i, count in joins {
-    earlier = delayed(replace(edit @stages[i], joined), joined, 2 * count)
-    joined = row(k => if i < joins_in_a_run {
-      max(joined[k], earlier[k])
-    } else {
-      min(joined[k], earlier[k])
-    })
+    earlier = delayed(replace(edit before[i], so_far), so_far, 2 * count)
+    so_far = row(k => keep(so_far[k], earlier[k]))
   }
 
-  // The last of a block's runs ends seven blocks after it.
-  delayed(replace(edit @stages[joins.size], joined), joined, 2)
+  so_far
 }
 
 // Whether both ends of a block have a far angle on each side, with no more than `longest` samples
