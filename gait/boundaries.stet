@@ -3,9 +3,11 @@
 
 import masks
 import cpu/simd512
-import ../codec/rows { Row, delayed, load, row, row_size }
+import ../codec/rows { delayed, load, row_size }
 import ../codec/span { Span, SpanSize, add_stretches, cover, max_duration }
-import ./steps { Extent, StepMeter }
+import ./extent { Extent, extremes }
+import ./nearby { even_reach, median, nearest, neighbors }
+import ./steps { StepMeter }
 
 // What counts as a stride. The durations are in samples.
 pub data Limits { shortest: Size, longest: SpanSize, smallest_swing: u16 }
@@ -43,7 +45,7 @@ pub simd fn find_spans(samples: [i16], limits: Limits) -> List<Span> {
 }
 
 // Some samples in which the leg moves, and the range of its angle there.
-type Window { start: Size, extent: Extent }
+type Window { start: Size, extent: extent.Extent }
 
 // What's known so far of the windows in which the leg moves.
 type Survey {
@@ -138,7 +140,7 @@ inline fn Survey.trim(edit self, is_last: Bool) {
 }
 
 // A window that goes further than the steps beside it takes the extent of the widest of those.
-inline fn Survey.trimmed_extent(self, index: Size) -> Extent {
+inline fn Survey.trimmed_extent(self, index: Size) -> extent.Extent {
   require index < @windows.size
 
   own = @windows[index].extent
@@ -183,7 +185,7 @@ inline fn Survey.voters(self, index: Size) -> [Window] {
   proved require @is_sound(), index < @trimmed.size
   claim index < result.size
 
-  reach = even_reach(@trimmed, index)
+  reach = even_reach(@trimmed, index, window_reach)
   is_needed = @are_often_trimmed(index, window_reach)
     or (reach < window_reach and @are_often_trimmed(index, reach))
   if is_needed { @trimmed } else { @windows }
@@ -211,28 +213,6 @@ inline fn Survey.wild_sample(self, samples: [i16], index: Size, end: Size) -> (S
   if 2 * jump > max(below, above) { some((at, (Int(before) + after) / 2)) } else { none }
 }
 
-inline fn extremes(samples: [i16], start: Size, end: Size) -> Extent {
-  require start < end <= samples.size
-  claim result.low <= samples[end - 1] <= result.high
-
-  var low = samples[end - 1], high = low
-  if end - start < row_size {
-    for sample in samples[start..end] { (low, high) = (min(low, sample), max(high, sample)) }
-    return Extent { low, high }
-  }
-
-  var lows: Row = load(samples, end - row_size), highs = lows
-  for at in start..end - row_size by row_size {
-    angles: Row = load(samples, at)
-    lows = row(k => min(lows[k], angles[k]))
-    highs = row(k => max(highs[k], angles[k]))
-  }
-
-  for k in 0..row_size { low = min(low, lows[k]) }
-  for k in 0..row_size { high = max(high, highs[k]) }
-  Extent { low, high }
-}
-
 // The middle third of the angle's recent range.
 type Range { bottom: i16, middle: i16, top: i16 }
 
@@ -247,7 +227,7 @@ inline fn range_at(windows: [Window], index: Size) -> Range {
   usual_swing = median(around, each => each.extent.swing())
 
   // With the full reach, steadying wouldn't move the median.
-  reach = even_reach(windows, index)
+  reach = even_reach(windows, index, window_reach)
   middle = if reach == window_reach {
     Int(usual_middle)
   } else {
@@ -397,42 +377,7 @@ inline fn Around.finds_usual(self, duration: SpanSize, count: Size) -> Bool {
   too_short.count_ones() <= count / 2 < not_too_long.count_ones()
 }
 
-fn neighbors<T>(items: [T], index: Size, reach: Size) -> [T] {
-  require index < items.size
-
-  items[max(index - reach, 0)..min(index + reach + 1, items.size)]
-}
-
-// As many as `neighbors` gives in the middle, even near an end.
-inline fn nearest(windows: [Window], index: Size, reach: Size) -> [Window] {
-  windows[..min(max(index, reach) + reach + 1, windows.size)].last_items(2 * reach + 1)
-}
-
-// How far the windows around this one can reach equally each way.
-inline fn even_reach(windows: [Window], index: Size) -> Size {
-  require index < windows.size
-
-  min(window_reach, min(index, windows.size - 1 - index))
-}
-
 // Whether more windows would leave those nearest to this one as they are.
 inline fn has_neighbors(windows: [Window], index: Size) -> Bool {
   max(index, window_reach) + window_reach < windows.size
-}
-
-// The upper median. With seven items it sorts by a network, which has no branches to guess.
-inline fn median<T, V: Plain + Ordered>(items: [T], value_of: fn(T) -> V) -> V {
-  require items.size > 0
-
-  if items.size != 7 { return items.map(value_of).sorted()[items.size / 2] }
-  var a = value_of(items[0]), b = value_of(items[1]), c = value_of(items[2]), d = value_of(items[3])
-  var e = value_of(items[4]), f = value_of(items[5]), g = value_of(items[6])
-  (a, f) = (min(a, f), max(a, f))
-  (a, d) = (min(a, d), max(a, d))
-  (b, g) = (min(b, g), max(b, g))
-  (c, e) = (min(c, e), max(c, e))
-  (d, f) = (min(d, f), max(d, f))
-  (c, g) = (min(c, g), max(c, g))
-  (b, d, e) = (max(a, b), min(max(c, d), g), min(e, f))
-  min(max(min(b, e), d), max(b, e))
 }

@@ -6,22 +6,7 @@
 
 import ../codec/rows { delayed, folded, load, row }
 import ../codec/span { SpanSize }
-
-// The lowest and highest angles of some samples.
-pub data Extent { low: i16, high: i16 } where low <= high
-
-pub inline fn Extent.middle(self) -> i16 { i16((Int(@low) + @high) / 2) }
-
-pub inline fn Extent.swing(self) -> u16 { u16(Int(@high) - @low) }
-
-// How far both ends have moved the same way.
-pub inline fn Extent.drift_to(self, other: Extent) -> Int {
-  (low, high) = (Int(other.low) - @low, Int(other.high) - @high)
-  max(0, max(min(low, high), -max(low, high)))
-}
-
-// To go this little further than a leg's steps hardly moves their middle.
-pub inline fn Extent.leeway(self) -> Int { @swing() / 32 }
+import ./extent { Extent }
 
 // A window is cut into this many blocks. A run has one fewer, so that one fits in any samples that
 // last as long as a window, wherever they start.
