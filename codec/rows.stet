@@ -7,6 +7,9 @@ import ../format/corrections { hit_places, value_at }
 // How many samples are in a row.
 pub const row_size = 32
 
+// How many samples ahead to fetch from memory, in a pass over a whole recording.
+pub const fetch_ahead = 4096
+
 pub type Row = [i16; row_size]
 
 pub inline fn row<T: Plain, n>(lane: fn(Int) -> T) -> [T; n] {

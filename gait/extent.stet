@@ -1,4 +1,4 @@
-import ../codec/rows { Row, load, row, row_size }
+import ../codec/rows { Row, fetch_ahead, load, row, row_size }
 
 // The lowest and highest angles of some samples.
 pub data Extent { low: i16, high: i16 } where low <= high
@@ -28,6 +28,7 @@ pub inline fn extremes(samples: [i16], start: Size, end: Size) -> Extent {
 
   var lows: Row = load(samples, end - row_size), highs = lows
   for at in start..end - row_size by row_size {
+    samples.prefetch(at + fetch_ahead)
     angles: Row = load(samples, at)
     lows = row(k => min(lows[k], angles[k]))
     highs = row(k => max(highs[k], angles[k]))
