@@ -5,15 +5,12 @@ import masks
 import cpu/simd512
 import ../codec/rows { delayed }
 import ../codec/span { Span, SpanSize, add_stretches, cover, max_duration }
-import ./nearby { neighbors }
+import ./nearby { cycle_reach, neighbors }
 import ./rises { find_rises }
 import ./windows { moving_windows }
 
 // What counts as a stride. The durations are in samples.
 pub data Limits { shortest: Size, longest: SpanSize, smallest_swing: u16 }
-
-// How many cycles on each side have a say in what's usual.
-const cycle_reach = 7
 
 // Divides the samples into strides, with stretches wherever there are none.
 pub simd fn find_spans(samples: [i16], limits: Limits) -> List<Span> {

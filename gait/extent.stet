@@ -13,9 +13,6 @@ pub inline fn Extent.drift_to(self, other: Extent) -> Int {
   max(0, max(min(low, high), -max(low, high)))
 }
 
-// To go this little further than a leg's steps hardly moves their middle.
-pub inline fn Extent.leeway(self) -> Int { @swing() / 32 }
-
 pub inline fn extremes(samples: [i16], start: Size, end: Size) -> Extent {
   require start < end <= samples.size
   claim result.low <= samples[end - 1] <= result.high

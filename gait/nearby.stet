@@ -1,5 +1,9 @@
 // Finds what's usual among the windows or cycles around one of them.
 
+// How many windows or cycles on each side have a say in what's usual.
+pub const window_reach = 3
+pub const cycle_reach = 7
+
 // An item, and up to `reach` on each side of it.
 pub fn neighbors<T>(items: [T], index: Size, reach: Size) -> [T] {
   require index < items.size

@@ -7,6 +7,7 @@
 import ../codec/rows { delayed, folded, load, row }
 import ../codec/span { SpanSize }
 import ./extent { Extent }
+import ./holds { least_leeway }
 
 // A window is cut into this many blocks. A run has one fewer, so that one fits in any samples that
 // last as long as a window, wherever they start.
@@ -90,7 +91,7 @@ pub inline fn StepMeter.measure(
   if Int(high) - low < smallest_swing { return none }
 
   // A run is a little shorter than the longest stride, so it may have missed part of a slow one.
-  leeway = Extent { low, high }.leeway()
+  leeway = least_leeway(Extent { low, high })
   (from, to) = (start + block * longest / block_count, start + (block + 1) * longest / block_count)
   if Int(low) - whole.low > leeway {
     halfway = i16((Int(low) + whole.low) >> 1)

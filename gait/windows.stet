@@ -2,11 +2,9 @@
 
 import ../codec/span { SpanSize }
 import ./extent { Extent, extremes }
-import ./nearby { even_reach, median, nearest, neighbors }
+import ./holds { Steps, trimmed_extent }
+import ./nearby { even_reach, median, nearest, neighbors, window_reach }
 import ./steps { StepMeter }
-
-// How many windows on each side have a say in what's usual.
-const window_reach = 3
 
 // Some samples in which the leg moves.
 pub data Window {
@@ -20,9 +18,6 @@ pub data Window {
 }
 
 pub inline fn Window.is_trimmed(self) -> Bool { @trimmed != @whole }
-
-// How far the ordinary steps reach in one of the windows. Not every window has any.
-type Steps { window: Size, extent: Extent }
 
 // Leaves out the windows in which the leg is at rest.
 pub inline fn moving_windows(
@@ -52,44 +47,9 @@ pub inline fn moving_windows(
 inline fn trim(edit windows: [Window], steps: [Steps]) {
   var next: Size = 0
   for index, edit window in windows {
-    window.trimmed = trimmed_extent(window.whole, index, steps, next)
+    window.trimmed = trimmed_extent(index, window.whole, steps, next)
     if steps.get(next)?.window == index { next += 1 }
   }
-}
-
-// A window that goes further than the steps beside it takes the extent of the widest of those.
-// `steps[next]` are its own, or else the first after it.
-inline fn trimmed_extent(own: Extent, index: Size, steps: [Steps], next: Size) -> Extent {
-  if steps.get(next)?.extent == own { return own }
-  beside = nearest(steps, next, 1)
-  var widest = (beside.first() else return own).extent, low = widest.low, high = widest.high
-  for each in beside {
-    (low, high) = (min(low, each.extent.low), max(high, each.extent.high))
-    if each.extent.swing() > widest.swing() { widest = each.extent }
-  }
-
-  // At either end of a recording, a drifting leg is beyond all of the steps beside it.
-  var drift = 0
-  for each in beside { drift = max(drift, widest.drift_to(each.extent)) }
-  excess = max(Int(low) - own.low, Int(own.high) - high) - drift
-  if excess <= widest.leeway() { return own }
-
-  // No two steps are quite alike, and a large one mustn't move the strides of a steady walk.
-  if excess <= widest.swing() / 6 and excess <= 8 * scatter(nearest(steps, next, window_reach)) {
-    return own
-  }
-
-  // Steps that are out of reach say nothing of this window.
-  if beside.any(each => (each.window - index).abs() <= window_reach) { widest } else { own }
-}
-
-// How far these extents usually are from their median, at whichever end is further.
-fn scatter(steps: [Steps]) -> Int {
-  require steps.size > 0
-
-  low = Int(median(steps, each => each.extent.low))
-  high = Int(median(steps, each => each.extent.high))
-  median(steps, each => max((each.extent.low - low).abs(), (each.extent.high - high).abs()))
 }
 
 // The middle third of the angle's recent range.
