@@ -16,13 +16,12 @@ pub inline fn find_rises(samples: [i16], windows: [Window], longest: SpanSize) -
     // There's no telling when a leg rose if it rested on the way up.
     if index > 0 and window.start - windows[index - 1].start > longest { search.was_low = false }
 
-    // The way to a wild sample or back is no rise.
     var from = window.start
     (end, range) = (min(from + longest, samples.size), recent_range(windows, index))
-    if wild_sample(samples, window, end) is some((wild, likely_angle)) {
-      search.scan(samples, from, wild, range)
-      search.pass(wild, end, u64(Int(likely_angle < range.middle)))
-      from = wild + 1
+    if find_wild_sample(samples, window, end) is some(wild) {
+      search.scan(samples, from, wild.at, range)
+      search.step_over(wild, range)
+      from = wild.at + 1
     }
 
     search.scan(samples, from, end, range)
@@ -32,18 +31,21 @@ pub inline fn find_rises(samples: [i16], windows: [Window], longest: SpanSize) -
   take search.rises
 }
 
-// If a window was trimmed for a sample that's far from those on both sides of it, returns where
-// that is, and the angle between theirs.
-inline fn wild_sample(samples: [i16], window: Window, end: Size) -> (Size, Int)? {
+// A sample that's far from those on both sides of it. The leg was likely halfway between them.
+type WildSample { at: Size, likely_angle: Int }
+
+// Looks at the furthest of a window's samples, if that's what it was trimmed for.
+inline fn find_wild_sample(samples: [i16], window: Window, end: Size) -> WildSample? {
   if not window.is_trimmed() { return none }
-  (start, own, steps) = (window.start, window.whole, window.trimmed)
-  (below, above) = (Int(steps.low) - own.low, Int(own.high) - steps.high)
-  wild = if below > above { own.low } else { own.high }
-  at = start + try samples[start..end].find(wild)
+  below = Int(window.trimmed.low) - window.whole.low
+  above = Int(window.whole.high) - window.trimmed.high
+  angle = if below > above { window.whole.low } else { window.whole.high }
+  at = window.start + try samples[window.start..end].find(angle)
   before = try (samples.get(at - 1) else samples.get(at + 1))
   after = samples.get(at + 1) else before
-  jump = min((Int(before) - wild).abs(), (Int(after) - wild).abs())
-  if 2 * jump > max(below, above) { some((at, (Int(before) + after) / 2)) } else { none }
+  jump = min((Int(before) - angle).abs(), (Int(after) - angle).abs())
+  if 2 * jump <= max(below, above) { return none }
+  WildSample { at, likely_angle: (Int(before) + after) / 2 }
 }
 
 type Search {
@@ -90,7 +92,7 @@ inline fn Search.scan(edit self, samples: [i16], start: Size, end: Size, range: 
 
     // No processor can guess whether a block has a rise, so the first is noted with no branch.
     loop {
-      @pass(at, end, below & (tops ^ (tops -% 1)))
+      @move_crossing(at, end, below & (tops ^ (tops -% 1)))
       if @count == @rises.size { @rises.grow_by(256, 0) }
       @rises[@count] = @crossing
       @count += Int(tops != 0)
@@ -98,11 +100,17 @@ inline fn Search.scan(edit self, samples: [i16], start: Size, end: Size, range: 
       if tops == 0 { break }
     }
 
-    @pass(at, end, below)
+    @move_crossing(at, end, below)
   }
 }
 
-inline fn Search.pass(edit self, at: Size, end: Size, below: u64) {
+// The way to a wild sample or back is no rise, but a real one may cross the middle just there.
+inline fn Search.step_over(edit self, wild: WildSample, range: Range) {
+  if wild.likely_angle < range.middle { @crossing = max(@crossing, wild.at + 1) }
+}
+
+// `below` has a bit set for each sample from `at` on that's below the middle.
+inline fn Search.move_crossing(edit self, at: Size, end: Size, below: u64) {
   @crossing = max(@crossing, min(at * Int(below != 0) + below.bit_width(), end))
 }
 

@@ -17,7 +17,10 @@ pub data Window {
   trimmed: Extent,
 }
 
-pub inline fn Window.is_trimmed(self) -> Bool { @trimmed != @whole }
+// This has no branch, since no processor could guess it for a dog that skips.
+pub inline fn Window.is_trimmed(self) -> Bool {
+  ((@trimmed.low ^ @whole.low) | (@trimmed.high ^ @whole.high)) != 0
+}
 
 // Leaves out the windows in which the leg is at rest.
 pub inline fn moving_windows(
