@@ -8,12 +8,11 @@ import parallel
 import system
 import ./codec/copying { are_copies, can_copy, copy_leg, is_copy }
 import ./codec/damage
-import ./codec/joint { measure_joint }
-import ./codec/leg {
-  LegEntry, is_leg, is_nth_leg, is_read_from, legs_are_the_files, legs_can_be_tested_alone,
-  read_leg, read_leg_list,
-}
-import ./codec/numbers { put_number, read_number }
+import ./codec/file_reader { has_at_most, has_contents, read_file }
+import ./codec/header { Version, signature }
+import ./codec/joint
+import ./codec/leg
+import ./codec/numbers { put_number }
 import ./codec/span { cover, max_duration, strides_follow_the_timing, strides_in }
 import ./codec/writer {
   PackedJoint, are_laid_out, has_timing, pack_joint, room_for, saving_of, stored_in,
@@ -44,15 +43,14 @@ pub type Joint = joint.Joint
 pub type Kind = span.Kind
 pub type Leg = leg.Leg
 pub type MomentCounts = moments.MomentCounts
+pub type Rate = header.Rate
 pub type RecordedLeg = recorded.RecordedLeg
 pub type Refused = recorded.Refused
+pub type Session = file_reader.Session
 pub type Source = leg.Source
 pub type Span = span.Span
 pub type StridePair = timing.StridePair
 pub type Timing = recorded.Timing
-
-// Samples in a second.
-pub type Rate = Int where 1 <= it < 1 << 32
 
 pub data Options {
   rate: Rate,
@@ -71,9 +69,6 @@ pub data Options {
   smallest_swing: u16 = 500,
 }
 
-// An opened session, whose samples are still packed.
-pub data Session { rate: Rate, tolerance: u16, legs: List<Leg> }
-
 // Each of a leg's joints counts as one.
 pub const default_max_legs: Size = 16
 
@@ -82,15 +77,6 @@ pub const default_max_samples: Size = 20_000_000
 
 // Lifts either of `open`'s limits.
 pub const no_limit: Size = system.no_limit
-
-const signature = "DOGS"
-
-// Version 1 has no list of legs, since each has just one joint. Version 3 may have exact stretches,
-// which a reader of version 2 would take for damage.
-type Version = u8 where 1 <= it <= 3
-
-// A file of fewer bytes than this is opened sooner than other cores could help.
-const worth_sharing = 1 << 16
 
 // Compresses each leg's angles. The legs start at the same moment, but needn't end together.
 pub fn encode(legs: [List<i16>], options: Options) -> List<u8> {
@@ -202,10 +188,10 @@ fn unsealed(
   put_number(edit out, rate)
   put_number(edit out, tolerance)
   put_number(edit out, packed.size)
-  spec header = out
+  spec start = out
   out.reserve_exact(room_for(packed, list.size + 4))
   for done, each in take packed {
-    invariant out == header + all_joint_bytes(stored, done)
+    invariant out == start + all_joint_bytes(stored, done)
 
     each.write(edit out)
   }
@@ -315,20 +301,7 @@ pub fn open(
   claim never panics
   claim terminates
 
-  if not bytes.starts_with(signature) { fail :not_a_session }
-  (start, end) = (signature.size + 1, bytes.size - 4)
-  if end < start { fail :bad_checksum }
-  version = Version.of(bytes[start - 1]) else fail :unknown_version(bytes[start - 1])
-  if bytes.size < worth_sharing {
-    test_checksum(bytes)
-    return read_session(bytes[start..end], version, max_legs, max_samples)
-  }
-
-  // If both fail, it's the checksum that's reported.
-  parallel.both_complete(
-    () => test_checksum(bytes),
-    () => read_session(bytes[start..end], version, max_legs, max_samples),
-  ).1
+  read_file(bytes, max_legs, max_samples)
 }
 
 // Pairs each stride of `other` with the stride of `reference` during which it starts, if there is
@@ -396,96 +369,4 @@ fn listing_of_opened(opened: Leg) -> Listing {
       :strikes => 0
     },
   }
-}
-
-fn test_checksum(bytes: [u8]) fails Damaged {
-  require bytes.size >= 4
-  claim succeeds == has_checksum(bytes)
-
-  end = bytes.size - 4
-  if bytes.load_le32(end) != crc.crc32(0, bytes[..end]) { fail :bad_checksum }
-}
-
-spec fn has_contents(session: Session, contents: [u8]) -> Bool {
-  session.rate == rate_in(contents)
-    and session.tolerance == tolerance_in(contents)
-    and session.legs.size == legs_in(contents)
-    and every n, each in session.legs { is_nth_leg(each, contents, n, session.tolerance) }
-}
-
-spec fn has_at_most(session: Session, max_legs: Int, max_samples: Int) -> Bool {
-  session.legs.size <= session.legs.sum(each => each.joint_count()) <= max_legs
-    and every each in session.legs { each.size <= max_samples }
-}
-
-// Reads what lies between the version and the checksum.
-fn read_session(contents: [u8], version: Version, max_legs: Size, max_samples: Size) -> Session
-    fails Damaged {
-  claim succeeds
-    == (is_session(contents)
-      and suits_version(contents, version)
-      and is_within(contents, max_legs, max_samples))
-  claim if succeeds { has_contents(result, contents) }
-  claim if succeeds { has_at_most(result, max_legs, max_samples) }
-
-  var at = 0
-  rate = Rate.of(read_number(contents, edit at, 1 << 32)) else fail :malformed
-  tolerance = u16(read_number(contents, edit at, 65_535))
-  count = read_number(contents, edit at, contents.size)
-  if count > max_legs { fail :too_many_legs }
-  packed = split_joints(contents, edit at, count)
-  if (version == 1) != (at == contents.size) { fail :malformed }
-  entries = read_leg_list(contents[at..], count)
-  proof legs_can_be_tested_alone(packed, entries, contents)
-  legs = read_legs(packed, entries, tolerance, contents.size)
-  proof legs_are_the_files(legs, packed, entries, contents, tolerance, max_legs, max_samples)
-  if legs.any(each => each.size > max_samples) { fail :too_many_samples }
-  Session { rate, tolerance, legs }
-}
-
-fn read_legs(packed: [[u8]], entries: [LegEntry], tolerance: u16, file_size: Size) -> List<Leg>
-    fails Damaged {
-  proved require every entry in entries {
-    entry.count >= 1
-      and entry.first + entry.count <= packed.size
-      and entry.source.number() <= entry.count
-  }
-
-  claim succeeds == every entry in entries { is_leg(packed, entry) }
-  claim if succeeds {
-    result.size == entries.size
-      and every n, each in result { is_read_from(each, packed, entries[n], tolerance) }
-  }
-
-  if file_size < worth_sharing {
-    entries.map(entry => read_leg(packed, entry, tolerance))
-  } else {
-    parallel.map(entries, entry => read_leg(packed, entry, tolerance))
-  }
-}
-
-fn split_joints(contents: [u8], edit at: Int, count: Size) -> List<[u8]> fails Damaged {
-  proved require at == joint_start(contents, 0), 0 <= at <= contents.size
-  proved require count == joint_count(contents)
-  claim if has_joints(contents) { succeeds }
-  claim if succeeds {
-    result.size == count and at == joint_start(contents, count) and 0 <= at <= contents.size
-  }
-
-  claim if succeeds {
-    every i, bytes in result { bytes == joint_bytes(contents, i) }
-  }
-
-  var packed = List<[u8]>()
-  packed.reserve_exact(count)
-  for done in 0..count {
-    invariant packed.size == done, at == joint_start(contents, done)
-    invariant every i, bytes in packed { bytes == joint_bytes(contents, i) }
-
-    size = measure_joint(contents[at..])
-    packed.push(contents[at..at + size])
-    at += size
-  }
-
-  packed
 }
