@@ -3,28 +3,25 @@
 
 pub module
 
-import crc
 import parallel
 import system
-import ./codec/copying { are_copies, can_copy, copy_leg, is_copy }
+import ./codec/copying { can_copy, copy_leg, is_copy, is_copy_of_leg }
 import ./codec/damage
 import ./codec/file_reader { has_at_most, has_contents, read_file }
-import ./codec/header { Version, signature }
+import ./codec/file_writer {
+  PackedLeg, StoredLeg, file_of_joints, file_of_legs, joints_in, stored_legs, stores_legs,
+}
+import ./codec/header
 import ./codec/joint
 import ./codec/leg
-import ./codec/numbers { put_number }
 import ./codec/span { cover, max_duration, strides_follow_the_timing, strides_in }
-import ./codec/writer {
-  PackedJoint, are_laid_out, has_timing, pack_joint, room_for, saving_of, stored_in,
-}
+import ./codec/writer { PackedJoint, are_laid_out, has_timing, pack_joint, saving_of, stored_in }
 import ./format/joints { StoredJoint }
-import ./format/legs { first_joint, has_nth_leg, is_leg_list, joints_of, leg_count, source_of }
+import ./format/legs { joints_of, source_of }
 import ./format/sessions {
-  all_code, all_joint_bytes, are_storable, contents_of, has_checksum, has_joints, is_file,
-  is_session, is_within, joint_bytes, joint_count, joint_of_leg, joint_start, keeps_time, leg_list,
-  legs_in, nth_joint, rate_in, session_bytes, session_reads_back, suits_version, tolerance_in,
+  all_code, contents_of, is_file, is_within, joint_count, joint_of_leg, leg_list, legs_in,
+  nth_joint, rate_in, tolerance_in,
 }
-import ./format/varints { number_bytes, numbers_read_back }
 import ./gait/boundaries { Limits, find_spans }
 import ./gait/learning { learn_template }
 import ./gait/moments
@@ -99,12 +96,7 @@ pub fn encode(legs: [List<i16>], options: Options) -> List<u8> {
   packed = parallel.map(legs, samples => encode_alone(samples, options))
   spec stored = stored_in(packed)
   prove every i, samples in legs { is_coded_well(stored[i], samples, options.tolerance) }
-  var out = unsealed(1, options.rate, options.tolerance, packed, [])
-  spec contents = out[5..]
-  proof session_reads_back(contents, options.rate, options.tolerance, stored, [])
-  seal(edit out)
-  prove contents_of(out) == contents
-  out
+  file_of_joints(options.rate, options.tolerance, packed)
 }
 
 // Compresses legs that each have one or more joints, all cut at the same strides.
@@ -121,89 +113,11 @@ pub fn encode_joints(legs: [RecordedLeg], options: Options) -> List<u8> fails Re
     if each.fault() is some(reason) { fail Refused { leg: n, reason } }
   }
 
-  by_leg = parallel.map(legs, each => encode_leg(each, options))
-  spec stored = by_leg.map(joints => stored_in(joints))
-  var packed = List<PackedJoint>()
-  for done, joints in take by_leg {
-    invariant are_laid_out(packed), stored_in(packed) == joints_in(stored, done)
-
-    packed.append(joints)
-  }
-
-  listed = legs.map(each => listing_of(each))
-  var out = unsealed(2, options.rate, options.tolerance, packed, leg_list_of(listed))
-  spec contents = out[5..]
-  proof recorded_legs_read_back(contents, stored, listed, legs, options)
-  seal(edit out)
-  prove contents_of(out) == contents
-  out
-}
-
-fn listing_of(recorded_leg: RecordedLeg) -> Listing {
-  proved require recorded_leg.is_valid()
-  claim result.joint_count == recorded_leg.joints.size
-  claim result.source == recorded_leg.timed_by.number()
-
-  Listing {
-    joint_count: recorded_leg.joints.size,
-    source: match recorded_leg.timed_by {
-      :lead(lead) => lead + 1
-      :strikes(_) => 0
-    },
-  }
-}
-
-// A leg's two numbers in "The legs" in FORMAT.md.
-type Listing { joint_count: Size, source: Size }
-
-fn leg_list_of(legs: [Listing]) -> List<u8> {
-  claim result == number_bytes(leg_numbers(legs, legs.size))
-
-  var list = List<u8>()
-  put_number(edit list, legs.size)
-  for done, each in legs {
-    invariant list == number_bytes(leg_numbers(legs, done))
-
-    put_number(edit list, each.joint_count)
-    put_number(edit list, each.source)
-  }
-
-  list
-}
-
-fn unsealed(
-  version: Version,
-  rate: Rate,
-  tolerance: u16,
-  take packed: List<PackedJoint>,
-  list: [u8],
-) -> List<u8> {
-  spec stored = stored_in(old packed)
-
-  proved require are_laid_out(packed)
-  claim result == signature.bytes + [version] + session_bytes(rate, tolerance, stored) + list
-
-  var out = copy signature.bytes
-  out.push(version)
-  put_number(edit out, rate)
-  put_number(edit out, tolerance)
-  put_number(edit out, packed.size)
-  spec start = out
-  out.reserve_exact(room_for(packed, list.size + 4))
-  for done, each in take packed {
-    invariant out == start + all_joint_bytes(stored, done)
-
-    each.write(edit out)
-  }
-
-  out.extend(list)
-  out
-}
-
-fn seal(edit out: List<u8>) {
-  claim has_checksum(out) and out.size == old out.size + 4 and out.starts_with(old out)
-
-  out.put_le32(crc.crc32(0, out))
+  packed = parallel.map(legs, each => encode_leg(each, options))
+  spec stored = stored_legs(packed)
+  file = file_of_legs(2, options.rate, options.tolerance, packed)
+  proof recorded_legs_read_back(contents_of(file), stored, legs, options)
+  file
 }
 
 // Whether the joint codes the samples, and has a template only if that saves more than its own
@@ -224,11 +138,17 @@ fn encode_alone(samples: [i16], options: Options) -> PackedJoint {
   encode_joint(samples, find_spans(samples, limits_of(options)), options.tolerance)
 }
 
-fn encode_leg(recorded_leg: RecordedLeg, options: Options) -> List<PackedJoint> {
+fn encode_leg(recorded_leg: RecordedLeg, options: Options) -> PackedLeg {
   proved require recorded_leg.is_valid()
-  claim are_laid_out(result) and codes_leg(stored_in(result), recorded_leg, options)
+  claim result.is_writable() and codes_leg(result.stored(), recorded_leg, options)
 
-  encode_all(recorded_leg.joints, spans_of(recorded_leg, options), options.tolerance)
+  PackedLeg {
+    joints: encode_all(recorded_leg.joints, spans_of(recorded_leg, options), options.tolerance),
+    timed_by: match recorded_leg.timed_by {
+      :lead(lead) => :lead(lead)
+      :strikes(_) => :strikes
+    },
+  }
 }
 
 // The parallel loop stands alone, which keeps its proof small.
@@ -335,38 +255,9 @@ pub fn save_part(session: Session, start: Size, length: Size) -> List<u8> fails 
     is_file(result) and result[4] == 3 and holds_part(contents_of(result), session, start, length)
   }
 
-  var packed = List<PackedJoint>()
-  spec var stored: List<List<StoredJoint>> = []
-  for done, each in session.legs {
-    invariant stored.size == done,
-      are_laid_out(packed),
-      stored_in(packed) == stored.flat_map(own => own)
-
-    // This says what `stored` is for: it keeps each leg's joints apart, where `packed` doesn't.
-    invariant every n, own in stored { are_copies(own, session.legs[n], start, length) }
-
-    joints = copy_leg(each, start, length, session.tolerance)
-    spec stored = stored + [stored_in(joints)]
-    packed.append(joints)
-  }
-
-  listed = session.legs.map(each => listing_of_opened(each))
-  proof joints_are_joined(stored, stored.size)
-  var out = unsealed(3, session.rate, session.tolerance, packed, leg_list_of(listed))
-  spec contents = out[5..]
-  proof part_reads_back(contents, stored, listed, session, start, length)
-  seal(edit out)
-  out
-}
-
-fn listing_of_opened(opened: Leg) -> Listing {
-  claim result.joint_count == opened.joint_count() and result.source == opened.timed_by.number()
-
-  Listing {
-    joint_count: opened.joint_count(),
-    source: match opened.timed_by {
-      :lead(lead) => lead + 1
-      :strikes => 0
-    },
-  }
+  packed = session.legs.map(each => copy_leg(each, start, length, session.tolerance))
+  spec stored = stored_legs(packed)
+  file = file_of_legs(3, session.rate, session.tolerance, packed)
+  proof part_reads_back(contents_of(file), stored, session, start, length)
+  file
 }

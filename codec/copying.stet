@@ -6,10 +6,11 @@ import ../format/joints { StoredJoint }
 import ./coder { Coder }
 import ./cut { Cut, cut_spans, no_stride_is_past_the_end, strides_inside }
 import ./damage { Damaged }
+import ./file_writer { PackedLeg, StoredLeg }
 import ./joint { Joint, exact_flag, exact_span_is_a_copy, is_copy_of, whole_span_is_a_copy }
 import ./leg { Leg }
 import ./span { Span, are_within, cover, max_duration, strides_in }
-import ./writer { JointWriter, PackedJoint, are_laid_out, has_timing, stored_as, stored_in }
+import ./writer { JointWriter, PackedJoint, are_laid_out, has_timing, stored_as }
 
 // How many samples are unpacked at a time, to look for damage.
 const test_size = 1 << 18
@@ -38,17 +39,17 @@ pub spec fn is_copy(stored: StoredJoint, leg: Leg, j: Int, start: Size, length: 
       == strides_inside(leg.spans, start, start + length)
 }
 
-pub spec fn are_copies(stored: [StoredJoint], leg: Leg, start: Size, length: Size) -> Bool {
-  stored.size == leg.joint_count()
-    and every j, each in stored { is_copy(each, leg, j, start, length) }
+pub spec fn is_copy_of_leg(stored: StoredLeg, leg: Leg, start: Size, length: Size) -> Bool {
+  stored.source == leg.timed_by.number()
+    and stored.joints.size == leg.joint_count()
+    and every j, each in stored.joints { is_copy(each, leg, j, start, length) }
 }
 
 // `tolerance` is that of the file that the joints are for.
-pub fn copy_leg(leg: Leg, start: Size, length: Size, tolerance: u16) -> List<PackedJoint>
-    fails Damaged {
+pub fn copy_leg(leg: Leg, start: Size, length: Size, tolerance: u16) -> PackedLeg fails Damaged {
   claim succeeds == can_copy(leg, start, length, tolerance)
   claim if succeeds {
-    are_laid_out(result) and are_copies(stored_in(result), leg, start, length)
+    result.is_writable() and is_copy_of_leg(result.stored(), leg, start, length)
   }
 
   claim never panics
@@ -78,7 +79,7 @@ pub fn copy_leg(leg: Leg, start: Size, length: Size, tolerance: u16) -> List<Pac
     packed.push(copy_joint(leg.joint(j), start, size, cut))
   }
 
-  packed
+  PackedLeg { joints: packed, timed_by: leg.timed_by }
 }
 
 // Fails as playing them would, but never holds them all.
