@@ -1,4 +1,5 @@
 import random
+import ../demo/even_dog { hip }
 import ../tests/plain_encoder/plain_steps
 
 // Measures each window that's wholly in the recording.
@@ -27,7 +28,7 @@ fn StepMeter.measured(
 // Steps from 0 to 4,200, with the leg at `angle` for `away` samples after every `bout` of them.
 fn walk(bout: Int, away: Int, angle: i16) -> List<i16> {
   List.filled_by(4000, i => {
-    if i % (bout + away) < bout { i16((i % 120 - 60).abs() * 70) } else { angle }
+    if i % (bout + away) < bout { hip(i) } else { angle }
   })
 }
 

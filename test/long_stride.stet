@@ -2,13 +2,14 @@
 // elsewhere in the leg.
 
 import strides { Leg, Options, RecordedLeg }
+import ../demo/even_dog { hip }
 
 fn check(is_true: Bool, what: Str) {
   if not is_true { panic("expected {what}") }
 }
 
 fn main() {
-  recorded = List.filled_by(2_880_000, i => i16((i % 120 - 60).abs() * 70))
+  recorded = List.filled_by(2_880_000, hip)
   strikes = List.filled_by(24_001, i => 120 * i)
   even = timed_by(recorded, strikes)
   uneven = timed_by(recorded, strikes.filter(strike => not 360_000 < strike < 425_520))

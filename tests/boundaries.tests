@@ -1,9 +1,7 @@
 import random
 import strides { Options, Span }
 import ../demo/treadmill { Walk, record }
-import ./helpers { cycles, is_covered_once, stored, worst_error }
-
-const options = Options { rate: 100, tolerance: 50 }
+import ./helpers { cycles, is_covered_once, options, stored, worst_error }
 
 fn strides_in(samples: [i16], chosen: Options = options) -> List<Span> {
   leg = stored(samples, chosen)

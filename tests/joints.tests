@@ -1,65 +1,24 @@
-import strides { Joint, Leg, Options, RecordedLeg, Refused }
-import ./helpers { cycles, is_covered_once, worst_error }
-
-// These are the options and the legs in README.md's first example.
-const options = Options { rate: 100, tolerance: 50 }
-const left_hip = List.filled_by(6000, i => i16((i % 120 - 60).abs() * 70))
-const right_hip = List.filled_by(6000, i => i16(((i + 60) % 120 - 60).abs() * 70))
-
-// A hock bends twice in each stride.
-const left_hock = List.filled_by(6000, i => hock(i))
-const right_hock = List.filled_by(6000, i => hock(i + 60))
-
-fn hock(i: Int) -> i16 {
-  i16(min(i % 60, 60 - i % 60) * if i % 120 < 60 { 140 } else { 110 })
+import strides { Leg, Options, RecordedLeg, Refused }
+import ./helpers {
+  cycles, is_covered_once, led_by, left_hip, left_hock, options, outline_of, reopened, right_hip,
+  right_hock, size_and_checksum, struck_at, timing_of, worst_error,
 }
 
 fn zeros(count: Size) -> List<i16> { List.filled(count, i16(0)) }
 
-fn led_by(lead: Int, joints: [List<i16>]) -> RecordedLeg {
-  RecordedLeg { joints: copy joints, timed_by: :lead(lead) }
-}
-
-fn struck_at(strikes: [Int], samples: [i16]) -> RecordedLeg {
-  RecordedLeg { joints: [copy samples], timed_by: :strikes(copy strikes) }
-}
-
-fn reopened(legs: [RecordedLeg], tolerance: u16 = 50) -> List<Leg> {
-  strides.open(strides.encode_joints(legs, Options { ..options, tolerance })).legs
-}
-
-// The count of strides, where the first one starts and where the last one ends.
-fn extent_of(joint: Joint) -> (Int, Int, Int) {
-  found = joint.spans.filter(span => span.is_stride())
-  (found.size, found[0].start, found[found.size - 1].end())
-}
-
-// Expects the phase, and returns the count of pairs, the mean durations and the counts of moments.
-fn timing_of(legs: [Leg], phase: F64) -> (Int, [F64; 2], [Int; 4]) {
-  timing = strides.compare(legs[0], legs[1]) else panic("the legs stride together")
-  expect timing.phase.is_near(phase, 1e-9)
-  expect strides.pair_strides(legs[0], legs[1]).size == timing.pair_count
-  counts = timing.in_stride
-  (
-    timing.pair_count,
-    [timing.reference_duration, timing.other_duration],
-    [counts.both, counts.only_reference, counts.only_other, counts.neither],
-  )
-}
-
 test "hocks alone are timed in half strides, and read as in step" {
   legs = strides.open(strides.encode([left_hock, right_hock], options)).legs
-  expect legs.map(leg => extent_of(leg.joint(0)).0) == [99, 99]
+  expect legs.map(leg => outline_of(leg.joint(0)).0) == [99, 99]
   expect (try strides.compare(legs[0], legs[1])).phase < 0.01
 }
 
 test "a hock that's led by its hip has the hip's strides" {
   (tolerance, sign) = (each(u16(0), 50, 400), each(i16(1), -1))
   right = led_by(1, [right_hock.map(sample => sign * sample), right_hip])
-  legs = reopened([led_by(1, [left_hock, left_hip]), right], tolerance)
+  legs = reopened([led_by(1, [left_hock, left_hip]), right], tolerance).legs
   for j in 0..2 {
-    expect extent_of(legs[0].joint(j)) == (49, 90, 5970)
-    expect extent_of(legs[1].joint(j)) == (49, 30, 5910)
+    expect outline_of(legs[0].joint(j)) == (49, 90, 5970)
+    expect outline_of(legs[1].joint(j)) == (49, 30, 5910)
   }
 
   expect legs.all(leg => leg.joint_count() == 2 and leg.timed_by == :lead(1))
@@ -76,9 +35,9 @@ test "a hock that's led by its hip has the hip's strides" {
 test "each joint is coded its own way, and comes back whichever one leads" {
   wild = List.filled_by(6000, i => i16(if i % 2 == 0 { -32_768 } else { 32_767 }))
   joints: List<List<i16>> = [left_hip, zeros(6000), wild]
-  legs = reopened([led_by(0, joints), led_by(1, joints)])
+  legs = reopened([led_by(0, joints), led_by(1, joints)]).legs
   for j, samples in joints {
-    expect extent_of(legs[0].joint(j)) == (49, 90, 5970)
+    expect outline_of(legs[0].joint(j)) == (49, 90, 5970)
     expect not legs[1].joint(j).spans.any(span => span.is_stride())
     for leg in legs { expect worst_error(leg.joint(j).samples(), samples) <= 50 }
   }
@@ -98,7 +57,7 @@ fn cuts_of(leg: Leg) -> List<(Int, Bool)> {
 
 test "hocks that are timed by paw strikes are half a stride apart, and take fewer bytes" {
   recorded = [struck_at(left_strikes, left_hock), struck_at(right_strikes, right_hock)]
-  legs = reopened(recorded)
+  legs = reopened(recorded).legs
   expect legs.all(leg => leg.timed_by == :strikes)
   expect cuts_of(legs[0]) == [(120, true)].repeat(50)
   expect cuts_of(legs[1]) == [(60, false)] + [(120, true)].repeat(49) + [(60, false)]
@@ -108,13 +67,13 @@ test "hocks that are timed by paw strikes are half a stride apart, and take fewe
 }
 
 test "the phase between legs that are timed in different ways includes their sources' offset" {
-  legs = reopened([struck_at(left_strikes, left_hock), led_by(1, [right_hock, right_hip])])
+  legs = reopened([struck_at(left_strikes, left_hock), led_by(1, [right_hock, right_hip])]).legs
   expect timing_of(legs, 0.25) == (49, [120.0, 120.0], [5880, 120, 0, 0])
 }
 
 test "with strikes, a skip is a long stride" {
   skipping = struck_at(right_strikes.filter(strike => strike % 600 != 540), right_hock)
-  legs = reopened([struck_at(left_strikes, left_hock), skipping])
+  legs = reopened([struck_at(left_strikes, left_hock), skipping]).legs
   expect cuts_of(legs[1]).count(cut => cut == (120, true)) == 30
   expect cuts_of(legs[1]).count(cut => cut == (240, true)) == 9
   expect timing_of(legs, 0.5) == (39, [120.0, 5760.0 / 39.0], [5760, 240, 0, 0])
@@ -122,18 +81,19 @@ test "with strikes, a skip is a long stride" {
 
 test "a paw sensor that bounces shortens the strides" {
   bouncing = struck_at(right_strikes.flat_map(strike => [strike, strike + 3]), right_hip)
-  legs = reopened([struck_at(left_strikes, left_hip), bouncing])
+  legs = reopened([struck_at(left_strikes, left_hip), bouncing]).legs
   expect timing_of(legs, 0.525) == (49, [120.0, 117.0], [5733, 267, 0, 0])
 }
 
 test "a lead's sensor that counts the other way still moves the phase, and a struck leg's doesn't" {
   (hock_negated, hip_negated) =
     (right_hock.map(sample => -sample), right_hip.map(sample => -sample))
-  led = reopened([led_by(1, [left_hock, left_hip]), led_by(1, [right_hock, hip_negated])])
+  led = reopened([led_by(1, [left_hock, left_hip]), led_by(1, [right_hock, hip_negated])]).legs
   phase = (try strides.compare(led[0], led[1])).phase
   expect min(phase, 1.0 - phase) < 0.01
 
-  struck = reopened([struck_at(left_strikes, left_hock), struck_at(right_strikes, hock_negated)])
+  struck =
+    reopened([struck_at(left_strikes, left_hock), struck_at(right_strikes, hock_negated)]).legs
   expect timing_of(struck, 0.5).0 == 49
 }
 
@@ -141,7 +101,7 @@ test "a short bout at another swing is lost by a lead, and kept by strikes" {
   (walk, rest) = (cycles([120].repeat(50)), zeros(1200))
   samples = walk + rest + cycles([120].repeat(10), 500.0) + rest + walk
   strikes = List.filled_by(11, i => 7200 + 120 * i)
-  legs = reopened([led_by(0, [samples]), struck_at(strikes, samples)])
+  legs = reopened([led_by(0, [samples]), struck_at(strikes, samples)]).legs
   expect legs.map(leg => leg.spans.count(span => span.is_stride() and 7200 <= span.start < 8400))
     == [0, 10]
 }
@@ -218,14 +178,14 @@ test "a refusal of strikes says which leg has them, and what's wrong" {
 }
 
 test "there may be no legs, and they may differ in length and in their count of joints" {
-  expect reopened([]).is_empty()
-  legs = reopened([led_by(2, [zeros(3)].repeat(3)), led_by(0, [[]])])
+  expect reopened([]).legs.is_empty()
+  legs = reopened([led_by(2, [zeros(3)].repeat(3)), led_by(0, [[]])]).legs
   expect legs.map(leg => (leg.joint_count(), leg.size)) == [(3, 3), (1, 0)]
 }
 
 test "every joint counts toward the limit on legs" {
   var legs = [led_by(0, [zeros(10)].repeat(4))].repeat(4)
-  expect reopened(legs).size == 4
+  expect reopened(legs).legs.size == 4
 
   legs[2].joints.push(zeros(10))
   bytes = strides.encode_joints(legs, options)
@@ -244,7 +204,7 @@ test "the limit on samples is for each joint" {
 
 test "one series for each leg is written as before, and opens as a joint that leads" {
   bytes = strides.encode([left_hip, right_hip], options)
-  expect bytes.size == 1500 and bytes.load_le32(1496) == 1_697_281_443
+  expect size_and_checksum(bytes) == (1500, 1_697_281_443)
   expect strides.open(bytes).legs.map(leg => (leg.joint_count(), leg.timed_by))
     == [(1, :lead(0)), (1, :lead(0))]
 }

@@ -1,14 +1,11 @@
 import strides { Leg, Options, RecordedLeg, Session, no_limit }
-import ./helpers { is_covered_once, worst_error }
-
-// These are the legs in README.md's example for several joints.
-fn hock(i: Int) -> i16 {
-  i16(min(i % 60, 60 - i % 60) * if i % 120 < 60 { 140 } else { 110 })
+import ../demo/even_dog { hip, hock }
+import ./helpers {
+  compared, is_covered_once, led_by, options, outline_of, reopened, size_and_checksum, struck_at,
+  timing_of, worst_error,
 }
 
-fn hip(i: Int) -> i16 { i16((i % 120 - 60).abs() * 70) }
-
-// The right leg is 60 samples ahead.
+// A hock and then a hip. Leg 0 is the left.
 fn joints_of(leg: Size, size: Size = 6000) -> List<List<i16>> {
   [List.filled_by(size, i => hock(i + 60 * leg)), List.filled_by(size, i => hip(i + 60 * leg))]
 }
@@ -17,13 +14,8 @@ fn every_from(first: Int, step: Int, last: Int) -> List<Int> {
   List.filled_by((last - first) / step + 1, i => first + step * i)
 }
 
-fn session_of(legs: [RecordedLeg], tolerance: u16 = 0) -> Session {
-  strides.open(strides.encode_joints(legs, Options { rate: 100, tolerance }))
-}
-
 fn by_hips(tolerance: u16 = 0) -> Session {
-  legs = [0, 1].map(leg => RecordedLeg { joints: joints_of(leg), timed_by: :lead(1) })
-  session_of(legs, tolerance)
+  reopened([0, 1].map(leg => led_by(1, joints_of(leg))), tolerance)
 }
 
 fn part_of(session: Session, start: Size, length: Size) -> Session {
@@ -32,24 +24,6 @@ fn part_of(session: Session, start: Size, length: Size) -> Session {
 
 fn stride_count(leg: Leg) -> Int { leg.spans.count(span => span.is_stride()) }
 
-// The count of strides, where the first one starts and where the last one ends.
-fn extent_of(leg: Leg) -> (Int, Int, Int) {
-  found = leg.spans.filter(span => span.is_stride())
-  (found.size, found[0].start, found[found.size - 1].end())
-}
-
-// Expects the phase, and returns the count of pairs, the mean durations and the counts of moments.
-fn timing_of(session: Session, phase: F64) -> (Int, [F64; 2], [Int; 4]) {
-  timing = strides.compare(session.legs[0], session.legs[1]) else panic("the legs stride together")
-  expect timing.phase.is_near(phase, 1e-9)
-  counts = timing.in_stride
-  (
-    timing.pair_count,
-    [timing.reference_duration, timing.other_duration],
-    [counts.both, counts.only_reference, counts.only_other, counts.neither],
-  )
-}
-
 test "a part has the session's samples, and the strides that lie wholly inside it" {
   saved = part_of(by_hips(), 1000, 2000)
   for n, leg in saved.legs {
@@ -57,8 +31,8 @@ test "a part has the session's samples, and the strides that lie wholly inside i
     for j, samples in joints_of(n) { expect leg.joint(j).samples() == samples[1000..3000] }
   }
 
-  expect saved.legs.map(extent_of) == [(16, 50, 1970), (15, 110, 1910)]
-  expect timing_of(saved, 0.5) == (15, [120.0, 120.0], [1800, 120, 0, 80])
+  expect saved.legs.map(leg => outline_of(leg.joint(0))) == [(16, 50, 1970), (15, 110, 1910)]
+  expect timing_of(saved.legs, 0.5) == (15, [120.0, 120.0], [1800, 120, 0, 80])
 }
 
 test "a part of a part is a part of the session" {
@@ -66,7 +40,7 @@ test "a part of a part is a part of the session" {
     part_of(part_of(by_hips(), 1000, 2000), 500, 1000),
     part_of(by_hips(), 1500, 1000),
   ] {
-    expect saved.legs.map(extent_of) == [(8, 30, 990), (7, 90, 930)]
+    expect saved.legs.map(leg => outline_of(leg.joint(0))) == [(8, 30, 990), (7, 90, 930)]
     for n, leg in saved.legs {
       for j, samples in joints_of(n) { expect leg.joint(j).samples() == samples[1500..2500] }
     }
@@ -74,10 +48,11 @@ test "a part of a part is a part of the session" {
 }
 
 test "a stride that begins or ends exactly at an edge is inside" {
-  session = session_of([0, 1].map(leg => {
+  recorded = [0, 1].map(leg => {
     RecordedLeg { joints: joints_of(leg), timed_by: :strikes(every_from(60 * leg, 120, 6000)) }
-  }))
+  })
 
+  session = reopened(recorded, tolerance: 0)
   legs = part_of(session, 120, 120).legs
   expect legs.map(stride_count) == [1, 0] and legs[0].spans.size == 1
   expect strides.compare(legs[0], legs[1]) is none
@@ -87,20 +62,17 @@ test "a stride that begins or ends exactly at an edge is inside" {
 
   longer = part_of(session, 120, 180)
   expect longer.legs.map(stride_count) == [1, 1]
-  expect timing_of(longer, 0.5) == (1, [120.0, 120.0], [60, 60, 60, 0])
+  expect timing_of(longer.legs, 0.5) == (1, [120.0, 120.0], [60, 60, 60, 0])
 }
 
 test "the trot can be compared apart from the walk" {
   left = every_from(0, 120, 3000) + every_from(3060, 60, 6000)
   right = every_from(30, 120, 2910) + every_from(3030, 60, 5970)
-  session = session_of([
-    RecordedLeg { joints: [joints_of(0)[1]], timed_by: :strikes(left) },
-    RecordedLeg { joints: [joints_of(1)[1]], timed_by: :strikes(right) },
-  ])
-
+  session =
+    reopened([struck_at(left, joints_of(0)[1]), struck_at(right, joints_of(1)[1])], tolerance: 0)
   (walk, trot) = (part_of(session, 0, 3000), part_of(session, 3000, 3000))
-  expect timing_of(walk, 0.25) is (24, means, _) and means == [120.0, 120.0]
-  expect timing_of(trot, 0.5) is (49, means, _) and means == [60.0, 60.0]
+  expect timing_of(walk.legs, 0.25) is (24, means, _) and means == [120.0, 120.0]
+  expect timing_of(trot.legs, 0.5) is (49, means, _) and means == [60.0, 60.0]
   expect (walk.legs + trot.legs).all(leg => leg.timed_by == :strikes)
 }
 
@@ -125,7 +97,7 @@ test "a minute of an hour is a small file, wherever its edges fall" {
     RecordedLeg { joints: joints_of(leg, 360_000), timed_by: :strikes(every_from(0, 120, 360_000)) }
   })
 
-  hour = strides.encode_joints(legs, Options { rate: 100, tolerance: 50 })
+  hour = strides.encode_joints(legs, options)
   expect hour.size == 109_065
   session = strides.open(hour)
   for start in 120_000..120_120 { expect strides.save_part(session, start, 6000).size < 4000 }
@@ -147,8 +119,6 @@ test "samples stay within tolerance of the recording, however often an edge cuts
   }
 }
 
-fn size_and_checksum(file: [u8]) -> (Int, u32) { (file.size, file.load_le32(file.size - 4)) }
-
 test "hips with dropouts and a skip lead their hocks, in a file and its part" {
   var left = joints_of(0), right = joints_of(1)
   for i in 0..6000 {
@@ -156,30 +126,30 @@ test "hips with dropouts and a skip lead their hocks, in a file and its part" {
     if i % 600 >= 480 { right[1][i] = -2100 }
   }
 
-  legs = [left, right].map(joints => RecordedLeg { joints, timed_by: :lead(1) })
-  file = strides.encode_joints(legs, Options { rate: 100, tolerance: 50 })
+  legs = [left, right].map(joints => led_by(1, joints))
+  file = strides.encode_joints(legs, options)
   session = strides.open(file)
   expect session.legs.map(stride_count) == [49, 30]
-  expect timing_of(session, 0.5).2 == [3540, 2340, 60, 60]
+  expect timing_of(session.legs, 0.5).2 == [3540, 2340, 60, 60]
   expect size_and_checksum(file) == (4123, 1_681_637_439)
 
   saved = strides.save_part(session, 1000, 2000)
   expect strides.open(saved).legs.map(stride_count) == [16, 9]
-  expect timing_of(strides.open(saved), 0.5).2 == [1080, 840, 0, 80]
+  expect timing_of(strides.open(saved).legs, 0.5).2 == [1080, 840, 0, 80]
   expect size_and_checksum(saved) == (2785, 3_916_624_859)
 }
 
 test "a part of legs that are timed in different ways says how each was" {
   legs: List<RecordedLeg> = [
     RecordedLeg { joints: joints_of(0), timed_by: :strikes(every_from(0, 120, 6000)) },
-    RecordedLeg { joints: joints_of(1), timed_by: :lead(1) },
+    led_by(1, joints_of(1)),
   ]
 
-  file = strides.save_part(session_of(legs, tolerance: 50), 1000, 2000)
+  file = strides.save_part(reopened(legs), 1000, 2000)
   saved = strides.open(file)
   expect saved.legs.map(leg => leg.timed_by) == [:strikes, :lead(1)]
   expect saved.legs.map(stride_count) == [16, 15]
-  expect timing_of(saved, 0.25).2 == [1800, 120, 0, 80]
+  expect timing_of(saved.legs, 0.25).2 == [1800, 120, 0, 80]
   expect size_and_checksum(file) == (1705, 2_987_059_050)
 }
 
@@ -203,5 +173,5 @@ test "README.md's example of saving a part" {
   saved = strides.save_part(strides.open(file), 66_000, 12_000)
   expect file.size == 18_649 and saved.size == 4166
   legs = strides.open(saved).legs
-  expect (try strides.compare(legs[0], legs[1])).phase.to_fixed(2) == "0.50"
+  expect compared(legs[0], legs[1]).phase.to_fixed(2) == "0.50"
 }

@@ -3,7 +3,7 @@ import random
 import sim
 import strides { Options }
 import ../demo/treadmill { Walk, record }
-import ./helpers { stored }
+import ./helpers { left_hip, right_hip, size_and_checksum, stored }
 import ./plain_encoder/plain_writer { plain_encode }
 
 fn check_same(samples: [i16], options: Options) {
@@ -22,9 +22,8 @@ test "files are the same as before" {
 }
 
 test "README.md's first example is the same file as before" {
-  legs = [0, 60].map(lag => List.filled_by(6000, i => i16(((i + lag) % 120 - 60).abs() * 70)))
-  bytes = strides.encode(legs, Options { rate: 100, tolerance: 50 })
-  expect (bytes.size, bytes.load_le32(bytes.size - 4)) == (1500, 1_697_281_443)
+  bytes = strides.encode([left_hip, right_hip], Options { rate: 100, tolerance: 50 })
+  expect size_and_checksum(bytes) == (1500, 1_697_281_443)
 }
 
 // Not even a change to how strides are found should change these.

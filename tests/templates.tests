@@ -1,9 +1,7 @@
 import random
 import strides { Leg, Options }
 import ../demo/treadmill { Walk, record }
-import ./helpers { cycles, is_covered_once, stored, worst_error }
-
-const options = Options { rate: 100, tolerance: 50 }
+import ./helpers { cycles, is_covered_once, options, stored, worst_error }
 
 fn template_count(leg: Leg) -> Int { leg.spans.count(span => span.kind is :template_stride) }
 

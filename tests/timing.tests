@@ -1,13 +1,7 @@
 import random
-import strides { Comparison, Leg, Options }
+import strides { Leg }
 import ../demo/treadmill { Walk, record }
-import ./helpers { cycles, sealed, stored }
-
-const options = Options { rate: 100, tolerance: 50 }
-
-fn compared(reference: Leg, other: Leg) -> Comparison {
-  strides.compare(reference, other) else panic("the legs stride together")
-}
+import ./helpers { compared, cycles, options, sealed, stored }
 
 test "a leg that's a quarter of a stride behind" {
   walk = cycles([100].repeat(12))
