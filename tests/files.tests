@@ -1,4 +1,5 @@
-import strides { Options }
+import strides { Options, Session }
+import ./handmade { handmade_file }
 import ./helpers { is_covered_once, open_any_size, sealed, stored, worst_error }
 import ./plain { plain_read }
 
@@ -6,12 +7,12 @@ const options = Options { rate: 100, tolerance: 2 }
 
 fn ramp(size: Size) -> List<i16> { List.filled_by(size, i => i16(i * i / 200)) }
 
-// A session of one leg, which has no template.
-fn file_with(leg: [u8]) -> List<u8> { sealed(concat(["DOGS", [1, 100, 2, 1, 0], leg])) }
+// Opens a file of one joint, which has no template.
+fn open_joint(joint: [u8]) -> Session { strides.open(handmade_file([[0] + joint], tolerance: 2)) }
 
 test "a file, worked by hand" {
   // One stretch of 3 samples has a body of 4 bytes, for the sample 258 and the corrections 0, 0, 1.
-  bytes = file_with([1, 24, 4, 2, 1, 0, 0b100_1_1])
+  bytes = handmade_file([[0, 1, 24, 4, 2, 1, 0, 0b100_1_1]], tolerance: 2)
   expect strides.encode([[258, 260, 262]], options) == bytes
 
   session = strides.open(bytes)
@@ -21,12 +22,11 @@ test "a file, worked by hand" {
 
 test "an exact stretch, worked by hand" {
   // This is the stretch above with the flag, so its last correction is 1 and not 5.
-  expect strides.open(file_with([1, 24, 5, 2, 1, 255, 0, 0b100_1_1])).legs[0].samples()
-    == [258, 258, 259]
-  expect strides.open(file_with([1, 24, 3, 2, 1, 255])).legs[0].samples() == [258, 258, 258]
+  expect open_joint([1, 24, 5, 2, 1, 255, 0, 0b100_1_1]).legs[0].samples() == [258, 258, 259]
+  expect open_joint([1, 24, 3, 2, 1, 255]).legs[0].samples() == [258, 258, 258]
 
   // A stride is never exact.
-  stride = strides.open(file_with([1, 25, 5, 2, 1, 255, 0, 0b100_1_1])).legs[0]
+  stride = open_joint([1, 25, 5, 2, 1, 255, 0, 0b100_1_1]).legs[0]
   expect stride.samples() fails :malformed
 }
 
@@ -77,13 +77,13 @@ test "a refusal can be shown" {
 }
 
 test "an impossible index is refused" {
-  expect strides.open(file_with([1, 8, 2, 0, 0])) succeeds
-  expect strides.open(file_with([1, 0, 2, 0, 0])) fails :malformed     // The duration is 0.
-  expect strides.open(file_with([1, 10, 2, 0, 0])) fails :malformed    // It needs a template.
-  expect strides.open(file_with([1, 11, 2, 0, 0])) fails :malformed    // The kind is 3.
-  expect strides.open(file_with([1, 8, 3, 0, 0])) fails :malformed     // The body passes the end.
-  expect strides.open(file_with([1, 8, 2, 0, 0, 0])) fails :malformed  // A byte is left over.
-  expect strides.open(file_with([1, 8, 1, 0])).legs[0].samples() fails :malformed
+  expect open_joint([1, 8, 2, 0, 0]) succeeds
+  expect open_joint([1, 0, 2, 0, 0]) fails :malformed     // The duration is 0.
+  expect open_joint([1, 10, 2, 0, 0]) fails :malformed    // It needs a template.
+  expect open_joint([1, 11, 2, 0, 0]) fails :malformed    // The kind is 3.
+  expect open_joint([1, 8, 3, 0, 0]) fails :malformed     // The body passes the end.
+  expect open_joint([1, 8, 2, 0, 0, 0]) fails :malformed  // A byte is left over.
+  expect open_joint([1, 8, 1, 0]).legs[0].samples() fails :malformed
 }
 
 test "a large file is opened and refused as a small one is" {

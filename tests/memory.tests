@@ -1,21 +1,12 @@
-import leb128
 import random
 import strides { Damaged, Options, no_limit }
 import tasks
-import ./helpers { open_any_size, sealed }
+import ./handmade { Entry, handmade_file, handmade_joint, level_joint }
+import ./helpers { open_any_size }
 
 // A sound file whose legs each have `span_count` level stretches of 65,536 samples.
 fn level_file(leg_count: Size, span_count: Size) -> List<u8> {
-  var bytes = concat(["DOGS", [1, 100, 0]]), leg: List<u8> = [0]
-  leb128.put(edit bytes, u64(leg_count))
-  leb128.put(edit leg, u64(span_count))
-  for i in 0..span_count {
-    leb128.put(edit leg, if i == 0 { 8 * 65_536 } else { 0 })
-    leg.push(2)
-  }
-
-  leg.grow_by(2 * span_count, 1)
-  sealed(bytes + leg.repeat(leg_count))
+  handmade_file([level_joint(1, [(0, 65_536)].repeat(span_count))].repeat(leg_count))
 }
 
 fn open_within(memory: Int, bytes: [u8]) -> Int {
@@ -84,23 +75,14 @@ test "a file may have 16 legs, unless that limit is given" {
   expect strides.open(bytes, max_legs: each(17, no_limit)).legs.size == 17
 }
 
-// A leg of strides that all last as long. Without bodies they can't be played, but they open, and
+// A joint of strides that all last as long. Without bodies they can't be played, but they open, and
 // nothing else fits so many in a file.
-fn striding_leg(count: Size, duration: Size, body_size: u8, has_template: Bool) -> List<u8> {
-  var bytes: List<u8> = [u8(Int(has_template))]
-  if has_template { bytes.grow_by(258, 0) }
-  leb128.put(edit bytes, u64(count))
-  for i in 0..count {
-    leb128.put(edit bytes, u64(if i == 0 { 8 * duration + 1 } else { 1 }))
-    bytes.push(body_size)
-  }
-
-  bytes.grow_by(count * body_size, 1)
-  bytes
-}
-
-fn file_of(leg: [u8], leg_count: u8) -> List<u8> {
-  sealed(concat(["DOGS", [1, 100, 0, leg_count], leg.repeat(leg_count)]))
+fn striding_joint(count: Size, duration: Size, body_size: Size, has_template: Bool) -> List<u8> {
+  handmade_joint(
+    List.filled(count, Entry { kind: 1, duration, body_size }),
+    List.filled(count * body_size, u8(1)),
+    List.filled(258 * Int(has_template), u8(0)),
+  )
 }
 
 // README.md gives each call a megabyte, and then `memory` for what it returns.
@@ -121,12 +103,12 @@ fn use_in_stated_memory(bytes: [u8]) {
 
 test "any file is read or refused for its limit, in the memory that README.md gives" (seed: u32) {
   var rng = random.new(seed)
-  leg_count = u8(1 + rng.below(1 << rng.below(6)))
+  leg_count = 1 + rng.below(1 << rng.below(6))
   count = 1 + rng.below(1 + (100_000 >> rng.below(17)) / leg_count)
-  (duration, body_size) = (1 << rng.below(17), u8(each(0, 2)))
-  bytes = file_of(striding_leg(count, duration, body_size, rng.below(2) == 0), leg_count)
+  (duration, body_size) = (1 << rng.below(17), each(0, 2))
+  joint = striding_joint(count, duration, body_size, rng.below(2) == 0)
 
-  refusal = refusal_in_stated_memory(bytes)
+  refusal = refusal_in_stated_memory(handmade_file([joint].repeat(leg_count)))
   if leg_count > 16 {
     expect refusal == :too_many_legs
   } else if count * duration > 20_000_000 {
@@ -140,7 +122,7 @@ test "any file is read or refused for its limit, in the memory that README.md gi
 
 test "the file that takes the most memory for its size takes no more than README.md gives" {
   // The list of pairs has only just doubled.
-  bytes = file_of(striding_leg((1 << 19) + 1, 1, 0, false), 1)
+  bytes = handmade_file([striding_joint((1 << 19) + 1, 1, 0, false)])
   expect refusal_in_stated_memory(bytes) == :malformed
 }
 
@@ -148,17 +130,9 @@ test "the file that takes the most memory for its size takes no more than README
 test "playing takes room only for the spans that it plays, however long the others are" (
   seed: u32,
 ) {
-  var rng = random.new(seed), bytes = concat(["DOGS", [1, 100, 0, 1, 0, 40]]), last_duration = 0
-  for _ in 0..40 {
-    duration = 1 + rng.below(1 << rng.below(17))
-    change = duration - last_duration
-    leb128.put(edit bytes, u64(4 * (2 * change.abs() - Int(change < 0)) + rng.below(2)))
-    bytes.push(2)
-    last_duration = duration
-  }
-
-  bytes.grow_by(2 * 40, 1)
-  leg = strides.open(sealed(bytes)).legs[0]
+  var rng = random.new(seed)
+  spans = List.filled_by(40, _ => (rng.below(2), 1 + rng.below(1 << rng.below(17))))
+  leg = strides.open(handmade_file([level_joint(1, spans)])).legs[0]
   first = rng.below(38)
   played = leg.spans[first..][..1 + rng.below(3)]
   start = played[0].start + rng.below(played[0].duration)
@@ -170,18 +144,10 @@ test "playing takes room only for the spans that it plays, however long the othe
   })
 }
 
-// A file in version 2, whose legs are timed by strikes and whose joints are all alike.
-fn jointed_file(joint: [u8], leg_count: Size, joints_each: Size) -> List<u8> {
-  var bytes = concat(["DOGS", [2, 100, 0]])
-  leb128.put(edit bytes, u64(leg_count * joints_each))
-  bytes.extend(joint.repeat(leg_count * joints_each))
-  leb128.put(edit bytes, u64(leg_count))
-  for _ in 0..leg_count {
-    leb128.put(edit bytes, u64(joints_each))
-    bytes.push(0)
-  }
-
-  sealed(bytes)
+// The legs are timed by strikes, and their joints are all alike.
+fn file_of_alike_joints(joint: [u8], leg_count: Size, joints_each: Size) -> List<u8> {
+  leg_list = [Int(leg_count)] + [joints_each, 0].repeat(leg_count)
+  handmade_file([copy joint].repeat(leg_count * joints_each), leg_list, version: 2)
 }
 
 test "a file of joints is read or refused in the memory that README.md gives" (seed: u32) {
@@ -189,9 +155,9 @@ test "a file of joints is read or refused in the memory that README.md gives" (s
   (leg_count, joints_each) = (1 + rng.below(5), 1 + rng.below(1 << rng.below(5)))
   count = 1 + rng.below(1 + (100_000 >> rng.below(17)) / (leg_count * joints_each))
   duration = 1 << rng.below(17)
-  joint = striding_leg(count, duration, 2, rng.below(2) == 0)
+  joint = striding_joint(count, duration, 2, rng.below(2) == 0)
 
-  refusal = refusal_in_stated_memory(jointed_file(joint, leg_count, joints_each))
+  refusal = refusal_in_stated_memory(file_of_alike_joints(joint, leg_count, joints_each))
   if leg_count * joints_each > 16 {
     expect refusal == :too_many_legs
   } else if count * duration > 20_000_000 {
@@ -203,13 +169,13 @@ test "a file of joints is read or refused in the memory that README.md gives" (s
 
 test "the joints that take the most memory for their size take no more than README.md gives" {
   (leg_count, joints_each) = each((1, 1), (1, 2), (1, 16), (4, 4))
-  joint = striding_leg((1 << 19) / (leg_count * joints_each) + 1, 1, 0, false)
-  expect refusal_in_stated_memory(jointed_file(joint, leg_count, joints_each)) == :malformed
+  joint = striding_joint((1 << 19) / (leg_count * joints_each) + 1, 1, 0, false)
+  expect refusal_in_stated_memory(file_of_alike_joints(joint, leg_count, joints_each)) == :malformed
 }
 
 test "a great many empty joints are refused, or opened in proportion to the file's size" {
   (leg_count, joints_each) = each((1, 65_538), (258, 258), (32_769, 2), (65_537, 1))
-  bytes = jointed_file([0, 0], leg_count, joints_each)
+  bytes = file_of_alike_joints([0, 0], leg_count, joints_each)
   expect refusal_in_stated_memory(bytes) == :too_many_legs
   expect open_within((1 << 20) + 200 * bytes.size, bytes) == leg_count
 }
@@ -228,7 +194,7 @@ test "a part is saved without holding its samples" {
 
 test "the most strides for a file's size are saved in the memory that README.md gives" {
   // The lists of spans have only just doubled.
-  bytes = file_of(striding_leg((1 << 18) + 2, 1, 2, false), 1)
+  bytes = handmade_file([striding_joint((1 << 18) + 2, 1, 2, false)])
   expect save_in_stated_memory(bytes, 1, no_limit) == bytes.size - 1
 }
 

@@ -4,7 +4,7 @@
 import leb128
 import random
 import strides
-import ./helpers { sealed }
+import ./handmade { Entry, handmade_file, handmade_joint }
 import ./plain { plain_read }
 
 fn field(number: Int, width: Int) -> List<Int> { List.filled_by(width, k => (number >> k) & 1) }
@@ -64,25 +64,19 @@ fn any_body(edit rng: random.Rng, kind: Int, duration: Size) -> List<u8> {
 }
 
 test "any file that follows the format is played as the plain reader plays it" (seed: u32) {
-  var rng = random.new(seed), bytes = concat(["DOGS", [1, 100]]), bodies = List<u8>()
-  leb128.put(edit bytes, u64(any_number(edit rng, 0, 65_535)))
-  bytes.extend([1, 1])
-  reach = 1 << rng.below(16)
+  var rng = random.new(seed), template = List<u8>(), entries = List<Entry>(), bodies = List<u8>()
+  (tolerance, reach) = (any_number(edit rng, 0, 65_535), 1 << rng.below(16))
   for _ in 0..129 {
-    bytes.put_le16(u16.wrap(any_number(edit rng, -reach, reach - 1)))
+    template.put_le16(u16.wrap(any_number(edit rng, -reach, reach - 1)))
   }
 
-  var last_duration = 0
-  bytes.push(20)
   for _ in 0..20 {
     (kind, duration) = (rng.below(3), 1 + rng.below(1 << rng.below(9)))
     body = any_body(edit rng, kind, duration)
-    leb128.put(edit bytes, 4 * leb128.zigzag(duration - last_duration) + u64(kind))
-    leb128.put(edit bytes, u64(body.size))
+    entries.push(Entry { kind, duration, body_size: body.size })
     bodies.extend(body)
-    last_duration = duration
   }
 
-  file = sealed(bytes + bodies)
+  file = handmade_file([handmade_joint(entries, bodies, template)], tolerance: tolerance)
   expect strides.open(file).legs[0].samples() == plain_read(file)[0].samples
 }
