@@ -1,5 +1,6 @@
 import random
 import ../demo/even_dog { hip }
+import ../tests/helpers { any_recording }
 import ../tests/plain_encoder/plain_steps
 
 // Measures each window that's wholly in the recording.
@@ -48,14 +49,8 @@ test "a leg that's still, or only goes one way, has no steps" {
 }
 
 test "the steps are those of the plain measure, whichever windows are left out" (seed: u32) {
-  var rng = random.new(seed), angle = 0, slope = 1, meter = StepMeter()
-  (reach, steps) = (1 << rng.below(17), 1 << rng.below(8))
-  samples = List.filled_by(rng.below(2000), _ => {
-    if rng.below(steps) == 0 { slope = rng.between(-reach, reach) * 4 / steps }
-    angle = (angle + slope).clamp(-reach, reach)
-    i16(angle.clamp(-32_768, 32_767))
-  })
-
+  var rng = random.new(seed), meter = StepMeter()
+  (samples, reach) = any_recording(edit rng, 2000)
   (longest, smallest) = (1 + rng.below(1 << rng.below(10)), u16(rng.below(reach)))
   for start in 0..min(samples.size, 40 * longest) by longest {
     if rng.below(4) == 0 { continue }

@@ -1,12 +1,9 @@
 // Runs the largest files that a plain `open` allows through the built package.
 
 import strides { Damaged, Options, RecordedLeg, no_limit }
+import ./common/checking { check }
 
 const options = Options { rate: 200, tolerance: 50 }
-
-fn check(is_true: Bool, what: Str) {
-  if not is_true { panic("expected {what}") }
-}
 
 fn main() {
   one_leg = strides.open(strides.encode([zeros(20_000_000)], options)).legs[0]

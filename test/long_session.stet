@@ -2,10 +2,7 @@
 
 import strides { Options }
 import ../demo/treadmill { Walk, record }
-
-fn check(is_true: Bool, what: Str) {
-  if not is_true { panic("expected {what}") }
-}
+import ./common/checking { check }
 
 fn main() {
   recorded = record(Walk { seconds: 8 * 3600, limp: 0.05 })

@@ -3,10 +3,7 @@
 
 import strides { Leg, Options, RecordedLeg }
 import ../demo/even_dog { hip }
-
-fn check(is_true: Bool, what: Str) {
-  if not is_true { panic("expected {what}") }
-}
+import ./common/checking { check }
 
 fn main() {
   recorded = List.filled_by(2_880_000, hip)

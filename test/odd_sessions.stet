@@ -5,12 +5,9 @@ import crc
 import random
 import strides { Options, no_limit }
 import ../demo/treadmill { Walk, record }
+import ./common/checking { check }
 
 const tolerances: [u16; 10] = [0, 0, 1, 12, 50, 700, 8191, 8192, 20_000, 65_535]
-
-fn check(is_true: Bool, what: Str) {
-  if not is_true { panic("expected {what}") }
-}
 
 fn main() {
   var rng = random.new(1), files: u32 = 0, outcomes: u32 = 0

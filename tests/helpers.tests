@@ -1,5 +1,6 @@
 import crc
 import math { tau }
+import random
 import strides { Comparison, Joint, Leg, Options, RecordedLeg, Session, no_limit }
 import ../demo/even_dog { hip, hock }
 
@@ -85,4 +86,18 @@ pub fn cycles(durations: [Int], reach: F64 = 2000.0) -> List<i16> {
   durations.flat_map(duration => List.filled_by(duration, i => {
     i16((reach * (tau * (F64(i) + 0.5) / F64(duration)).sin()).to_int_clamped())
   }))
+}
+
+// Fewer than `limit` samples, which change slope at random. Also returns how far from 0 they may
+// go.
+pub fn any_recording(edit rng: random.Rng, limit: Size) -> (List<i16>, Int) {
+  var angle = 0, slope = 1
+  (reach, steps) = (1 << rng.below(17), 1 << rng.below(8))
+  samples = List.filled_by(rng.below(limit), _ => {
+    if rng.below(steps) == 0 { slope = rng.between(-reach, reach) * 4 / steps }
+    angle = (angle + slope).clamp(-reach, reach)
+    i16(angle.clamp(-32_768, 32_767))
+  })
+
+  (samples, reach)
 }
