@@ -28,7 +28,7 @@ import ./tolerance { Correction, apply_corrections }
 part proofs/joint
 
 // How many samples a core is given at a time.
-const part_size = 1 << 15
+const samples_per_share = 1 << 15
 
 // Where a span and its body start. There are few enough of these to stay in the cache.
 type Mark { start: Size, offset: Size }
@@ -90,7 +90,7 @@ internal type OwnedJoint { size: Size, spans: List<Span>, coding: Coding }
 
 internal inline fn OwnedJoint.borrowed(self) -> Joint { Joint(@size, @spans, @coding) }
 
-internal fn OwnedJoint.into_parts(take self) -> (Size, List<Span>, Coding) {
+internal fn OwnedJoint.into_fields(take self) -> (Size, List<Span>, Coding) {
   (@size, take @spans, take @coding)
 }
 
@@ -277,39 +277,40 @@ pub fn Joint.play(self, start: Size, edit out: [i16]) -> Size fails Damaged {
   end = min(start + out.size, @size)
   if start >= end { return 0 }
 
-  if end - start <= part_size {
-    @play_part(start, edit out[..end - start])
+  if end - start <= samples_per_share {
+    @play_on_one_core(start, edit out[..end - start])
   } else {
-    @play_in_parts(start, edit out[..end - start])
+    @play_in_shares(start, edit out[..end - start])
   }
 
   end - start
 }
 
 // A pass notes damage and doesn't fail, since a proof can't follow a parallel pass that may.
-fn Joint.play_in_parts(self, start: Size, edit out: [i16]) fails Damaged {
+fn Joint.play_in_shares(self, start: Size, edit out: [i16]) fails Damaged {
   require out.size <= @size - start
   claim succeeds == @is_sound(start, start + out.size)
   claim if succeeds {
     every i, angle in out { angle == @angle_at(start + i) }
   }
 
-  var is_sound = List.filled(out.size.ceil_div(part_size), true)
-  parallel.each_index(is_sound.size, part => {
-    spec done = min(part * part_size, out.size)
+  var is_sound = List.filled(out.size.ceil_div(samples_per_share), true)
+  parallel.each_index(is_sound.size, share => {
+    spec done = min(share * samples_per_share, out.size)
 
-    invariant @is_sound(start, start + done) == every each in 0..part { is_sound[each] }
+    invariant @is_sound(start, start + done) == every each in 0..share { is_sound[each] }
     invariant if @is_sound(start, start + done) {
       every i in 0..done { out[i] == @angle_at(start + i) }
     }
 
-    is_sound[part] = @try_part(start, part * part_size, edit out.chunk_up_to(part, part_size))
+    is_sound[share] =
+      @try_share(start, share * samples_per_share, edit out.chunk_up_to(share, samples_per_share))
   })
 
   if is_sound.has(false) { fail :malformed }
 }
 
-fn Joint.try_part(self, start: Size, at: Size, edit out: [i16]) -> Bool {
+fn Joint.try_share(self, start: Size, at: Size, edit out: [i16]) -> Bool {
   require start + at < @size
   proved require 0 < out.size <= @size - start - at
   claim @is_sound(start, start + at + out.size) == (@is_sound(start, start + at) and result)
@@ -317,11 +318,11 @@ fn Joint.try_part(self, start: Size, at: Size, edit out: [i16]) -> Bool {
     every i, angle in out { angle == @angle_at(start + at + i) }
   }
 
-  @play_part(start + at, edit out) catch _ { return false }
+  @play_on_one_core(start + at, edit out) catch _ { return false }
   true
 }
 
-simd fn Joint.play_part(self, start: Size, edit out: [i16]) fails Damaged {
+simd fn Joint.play_on_one_core(self, start: Size, edit out: [i16]) fails Damaged {
   require start < @size
   proved require 0 < out.size <= @size - start
   claim succeeds == @is_sound(start, start + out.size)

@@ -118,7 +118,7 @@ pub fn read_leg(packed: [[u8]], entry: LegEntry, tolerance: u16) -> Leg fails Da
   claim if succeeds { is_read_from(result, packed, entry, tolerance) }
 
   own = packed[entry.first..entry.first + entry.count]
-  (size, spans, coding) = read_joint(own[0], tolerance).into_parts()
+  (size, spans, coding) = read_joint(own[0], tolerance).into_fields()
   later_joints = own[1..].map(bytes => read_joint(bytes, tolerance))
   proof every_joint_is_timed_as_stored(Joint(size, spans, coding), later_joints, own, tolerance)
   if later_joints.any(each => not keep_time(spans, each.borrowed().spans)) { fail :malformed }

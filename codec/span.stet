@@ -8,7 +8,7 @@ pub type SpanSize = Int where 1 <= it <= max_duration
 // A kind's position here is its number in a file.
 pub type Kind = stretch | direct_stride | template_stride
 
-// A part of one leg's recording. `start` and `duration` count samples.
+// A stride or a stretch of one joint's recording. `start` and `duration` count samples.
 pub data Span { start: Size, duration: SpanSize, kind: Kind }
 
 pub fn Span.end(self) -> Int { @start + @duration }

@@ -345,7 +345,7 @@ inline fn Template.narrow_shapes(self, lows: Row, odd_places: Row) -> [NarrowPoi
 inline fn NarrowFit.scaled(self, shapes: [NarrowPoint; row_size]) -> Row {
   claim every k in 0..row_size { result[k] == narrow_angle(shapes[k], @gains[k], @levels[k]) }
 
-  scaled: Row = row(k => shapes[k] + part_of(shapes[k], @gains[k]))
+  scaled: Row = row(k => shapes[k] + fraction_of(shapes[k], @gains[k]))
   row(k => scaled[k].saturating_add(@levels[k]))
 }
 
@@ -378,13 +378,13 @@ inline fn points_at(points: [NarrowPoint; 64], places: Row) -> [NarrowPoint; row
 
 // The distance is made negative, since 32,768 has no other form in 16 bits.
 inline fn between(from: NarrowPoint, to: NarrowPoint, offset: i16) -> NarrowPoint {
-  from + part_of(from - to, min(offset, 0 -% offset))
+  from + fraction_of(from - to, min(offset, 0 -% offset))
 }
 
-inline fn part_of(whole: i16, part: i16) -> i16 {
+inline fn fraction_of(whole: i16, fraction: i16) -> i16 {
   require whole > -32_768
 
-  i16((i32(whole) * i32(part) + 16_384) >> 15)
+  i16((i32(whole) * i32(fraction) + 16_384) >> 15)
 }
 
 // Predicts a stride as `predict` does, and may spoil the rest of its last row.

@@ -15,13 +15,13 @@ import ./template { Fit, Template, list_of, template_bytes }
 part proofs/writer
 
 // How many spans a core is given at a time.
-const part_size = 1024
+const spans_per_bundle = 1024
 
 // This is 0 for a joint's first span.
 type DurationBefore = Int where 0 <= it <= max_duration
 
 // Some spans' entries in the index, and their bodies.
-type Part {
+type Bundle {
   index: List<u8>,
   bodies: List<u8>,
   least_saved: Int,
@@ -31,17 +31,17 @@ type Part {
 // A joint's bytes, in pieces so that they're only copied into the file.
 pub type PackedJoint {
   header: List<u8>,
-  parts: List<Part>,
+  bundles: List<Bundle>,
   pub readonly stored: ProofOnly<StoredJoint>,
 }
 
 // Whether the pieces are the bytes of what's stored. As a claim on the type, its proof would rest
-// on `parallel`'s claims, and theirs on it, since both parts and joints are made in parallel.
+// on `parallel`'s claims, and theirs on it, since both bundles and joints are made in parallel.
 pub spec fn PackedJoint.is_laid_out(self) -> Bool {
   opaque
   @header == header_bytes(@stored.template, @stored.spans.size)
-    and @parts.flat_map(part => part.index) == index_bytes(@stored.spans, 0)
-    and @parts.flat_map(part => part.bodies) == body_bytes(@stored.spans)
+    and @bundles.flat_map(bundle => bundle.index) == index_bytes(@stored.spans, 0)
+    and @bundles.flat_map(bundle => bundle.bodies) == body_bytes(@stored.spans)
 }
 
 pub spec fn stored_in(packed: [PackedJoint]) -> [StoredJoint] { packed.map(each => each.stored) }
@@ -71,8 +71,8 @@ pub fn room_for(packed: [PackedJoint], extra: Size) -> Int {
   var room: Int = extra
   for each in packed {
     room = room.saturating_add(each.header.size)
-    for part in each.parts {
-      room = room.saturating_add(part.index.size + part.bodies.size)
+    for bundle in each.bundles {
+      room = room.saturating_add(bundle.index.size + bundle.bodies.size)
     }
   }
 
@@ -82,25 +82,25 @@ pub fn room_for(packed: [PackedJoint], extra: Size) -> Int {
 fn PackedJoint.body_bytes(self) -> i128 {
   claim if @is_laid_out() { result == body_bytes(@stored.spans).size }
 
-  proof sizes_add_up(@parts)
-  @parts.sum(part => i128(part.bodies.size))
+  proof sizes_add_up(@bundles)
+  @bundles.sum(bundle => i128(bundle.bodies.size))
 }
 
 pub fn PackedJoint.write(self, edit out: List<u8>) {
   claim if @is_laid_out() { out == old out + @stored.bytes() }
 
   out.extend(@header)
-  for done, part in @parts {
-    invariant out == old out + @header + @parts[..done].flat_map(each => each.index)
+  for done, bundle in @bundles {
+    invariant out == old out + @header + @bundles[..done].flat_map(each => each.index)
 
-    out.extend(part.index)
+    out.extend(bundle.index)
   }
 
   spec with_index = out
-  for done, part in @parts {
-    invariant out == with_index + @parts[..done].flat_map(each => each.bodies)
+  for done, bundle in @bundles {
+    invariant out == with_index + @bundles[..done].flat_map(each => each.bodies)
 
-    out.extend(part.bodies)
+    out.extend(bundle.bodies)
   }
 }
 
@@ -120,7 +120,7 @@ pub fn pack_joint(
 
   typical = template else return pack_spans(samples, spans, none, tolerance)
   fitted = pack_spans(samples, spans, Fitter(typical), tolerance)
-  if fitted.parts.sum(part => i128(part.least_saved)) > template_bytes { return fitted }
+  if fitted.bundles.sum(bundle => i128(bundle.least_saved)) > template_bytes { return fitted }
   direct = pack_spans(samples, spans, none, tolerance)
   proof saving_is_the_difference(
     fitted.stored.spans, direct.stored.spans, spans, samples, tolerance,
@@ -132,16 +132,16 @@ fn pack_spans(samples: [i16], spans: [Span], fitter: Fitter?, tolerance: u16) ->
   proved require cover(spans, samples.size)
   claim result.stored.codes(samples, tolerance) and has_timing(result.stored.spans, spans)
   claim result.is_laid_out() and result.stored.template == template_of(fitter)
-  claim result.parts.sum(part => part.least_saved)
+  claim result.bundles.sum(bundle => bundle.least_saved)
     <= saving_of(result.stored.spans, samples, tolerance)
   claim never panics
   claim terminates
 
   header = header_for(fitter?.template, spans.size)
-  parts = pack_parts(samples, spans, fitter, tolerance)
-  proof parts_join(parts, spans, samples, template_of(fitter), tolerance)
-  spec stored = StoredJoint { template: template_of(fitter), spans: joined(parts) }
-  PackedJoint { header, parts, stored: proof_only(stored) }
+  bundles = pack_bundles(samples, spans, fitter, tolerance)
+  proof bundles_join(bundles, spans, samples, template_of(fitter), tolerance)
+  spec stored = StoredJoint { template: template_of(fitter), spans: joined(bundles) }
+  PackedJoint { header, bundles, stored: proof_only(stored) }
 }
 
 fn header_for(template: Template?, span_count: Size) -> List<u8> {
@@ -155,42 +155,48 @@ fn header_for(template: Template?, span_count: Size) -> List<u8> {
 }
 
 // The parallel loop stands alone, which keeps its proof small.
-fn pack_parts(samples: [i16], spans: [Span], fitter: Fitter?, tolerance: u16) -> List<Part> {
+fn pack_bundles(samples: [i16], spans: [Span], fitter: Fitter?, tolerance: u16) -> List<Bundle> {
   proved require are_within(spans, samples.size)
-  claim result.size == spans.size.ceil_div(part_size)
-  claim every n, part in result {
-    part.is_nth(n, spans, samples, template_of(fitter), tolerance)
+  claim result.size == spans.size.ceil_div(spans_per_bundle)
+  claim every n, bundle in result {
+    bundle.is_nth(n, spans, samples, template_of(fitter), tolerance)
   }
 
   claim never panics
   claim terminates
 
   parallel.filled_by(
-    spans.size.ceil_div(part_size),
-    n => pack_nth_part(samples, spans, n, fitter, tolerance),
+    spans.size.ceil_div(spans_per_bundle),
+    n => pack_nth_bundle(samples, spans, n, fitter, tolerance),
   )
 }
 
-fn pack_nth_part(samples: [i16], spans: [Span], n: Size, fitter: Fitter?, tolerance: u16) -> Part {
-  require n < spans.size.ceil_div(part_size)
+fn pack_nth_bundle(
+  samples: [i16],
+  spans: [Span],
+  n: Size,
+  fitter: Fitter?,
+  tolerance: u16,
+) -> Bundle {
+  require n < spans.size.ceil_div(spans_per_bundle)
   proved require are_within(spans, samples.size)
   claim result.is_nth(n, spans, samples, template_of(fitter), tolerance)
 
   claim never panics
   claim terminates
 
-  duration_before = if n == 0 { 0 } else { spans[n * part_size - 1].duration }
-  pack_part(samples, spans.chunk_up_to(n, part_size), duration_before, fitter, tolerance)
+  duration_before = if n == 0 { 0 } else { spans[n * spans_per_bundle - 1].duration }
+  pack_bundle(samples, spans.chunk_up_to(n, spans_per_bundle), duration_before, fitter, tolerance)
 }
 
-simd fn pack_part(
+simd fn pack_bundle(
   samples: [i16],
   spans: [Span],
   duration_before: DurationBefore,
   fitter: Fitter?,
   tolerance: u16,
-) -> Part {
-  proved require are_within(spans, samples.size), spans.size <= part_size
+) -> Bundle {
+  proved require are_within(spans, samples.size), spans.size <= spans_per_bundle
   claim result.is_packed(duration_before, samples, tolerance)
   claim all_code(result.stored, spans, samples, template_of(fitter), tolerance)
   claim never panics
@@ -220,7 +226,7 @@ simd fn pack_part(
     last_duration = span.duration
   }
 
-  Part {
+  Bundle {
     index,
     bodies: coder.take_bodies(),
     least_saved: coder.least_saved,
@@ -234,7 +240,7 @@ inline fn put_entry(edit index: List<u8>, change: i32, kind: Kind, body_size: Si
 }
 
 inline fn sample_count(spans: [Span]) -> Size {
-  require spans.size <= part_size
+  require spans.size <= spans_per_bundle
   claim never panics
 
   spans.sum(span => Int(span.duration))
@@ -250,7 +256,7 @@ inline fn add_body(
   i: Size,
 ) -> Kind {
   proved require span.end() <= samples.size, span.duration <= coder.longest
-  proved require coder.least_saved <= part_size * max_saving, fitter is none or i < fits.size
+  proved require coder.least_saved <= spans_per_bundle * max_saving, fitter is none or i < fits.size
   claim coder.bodies().starts_with((old coder).bodies())
   claim stored_as(span, result, coder.bodies()[old coder.size..])
     .codes(samples, template_of(fitter), coder.tolerance)
@@ -315,7 +321,7 @@ pub fn JointWriter.finish(take self, template: Template?) -> PackedJoint {
 
   PackedJoint {
     header: header_for(template, @span_count),
-    parts: [Part { index: take @index, bodies: take @bodies, least_saved: 0, stored: @stored }],
+    bundles: [Bundle { index: take @index, bodies: take @bodies, least_saved: 0, stored: @stored }],
     stored: proof_only(stored),
   }
 }

@@ -43,7 +43,7 @@ pub spec fn StoredSpan.head_size(self) -> Int {
 
 pub spec fn StoredSpan.rest(self) -> [u8] { @body[min(@head_size(), @body.size)..] }
 
-// Whether it codes its part of a joint's samples, and uses the template only if that's smaller.
+// Whether it codes its own samples of a joint, and uses the template only if that's smaller.
 pub spec fn StoredSpan.codes(self, joint: [i16], template: [i16], tolerance: u16) -> Bool {
   opaque
 
@@ -53,20 +53,20 @@ pub spec fn StoredSpan.codes(self, joint: [i16], template: [i16], tolerance: u16
 
   if not 1 <= @duration <= 65_536 or not 0 <= @start <= joint.size - @duration { return false }
   if @kind != 2 {
-    return 0 <= @kind <= 1 and is_direct_body(@body, @part_of(joint), tolerance)
+    return 0 <= @kind <= 1 and is_direct_body(@body, @own_samples(joint), tolerance)
   }
 
   template.size > 0
-    and is_template_body(@body, @part_of(joint), template, tolerance)
+    and is_template_body(@body, @own_samples(joint), template, tolerance)
     and @saving(joint, tolerance) > 0
 }
 
 // How many bytes smaller it is than the direct coding.
 pub spec fn StoredSpan.saving(self, joint: [i16], tolerance: u16) -> Int {
-  direct_size_of(@part_of(joint), tolerance) - @body.size
+  direct_size_of(@own_samples(joint), tolerance) - @body.size
 }
 
-pub spec fn StoredSpan.part_of(self, joint: [i16]) -> [i16] {
+pub spec fn StoredSpan.own_samples(self, joint: [i16]) -> [i16] {
   if 0 <= @start <= @start + @duration <= joint.size {
     joint[@start..@start + @duration]
   } else {

@@ -51,9 +51,9 @@ fn check_playing(edit rng: random.Rng, leg: strides.Leg, recorded: [i16], tolera
   }
 
   start = rng.below(leg.size)
-  var part = List.filled(rng.below(700), i16(0))
-  count = leg.play(start, edit part)
-  check(part[..count] == played[start..].first_items(part.size), "the same samples from anywhere")
+  var out = List.filled(rng.below(700), i16(0))
+  count = leg.play(start, edit out)
+  check(out[..count] == played[start..].first_items(out.size), "the same samples from anywhere")
 }
 
 // This has its own random numbers, so that it can't change the checksums above.

@@ -61,8 +61,8 @@ test "any joints are written as the format says, and come back within tolerance"
       expect worst_error(plain[n].joints[j].samples, samples) <= options.tolerance
       for i, span in plain[n].joints[j].spans {
         expect Int(leg.joint(j).spans[i].kind) == span.kind and leg.spans[i].start == span.start
-        part = samples[span.start..span.start + span.duration]
-        saving = plain_direct_size(part, options.tolerance) - span.body_size
+        own = samples[span.start..span.start + span.duration]
+        saving = plain_direct_size(own, options.tolerance) - span.body_size
         if span.kind == 2 { expect saving > 0 } else { expect saving == 0 }
       }
     }

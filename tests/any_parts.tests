@@ -123,8 +123,7 @@ test "a part has a template just if one of its strides uses it" {
   expect checked_part(file, stride.start, stride.duration - 1).size < 80
 }
 
-// Plays every joint's share of a part.
-fn play_part(session: Session, start: Size, length: Size) {
+fn play_every_joint(session: Session, start: Size, length: Size) {
   var out = List.filled(length, i16(0))
   for leg in session.legs {
     for j in 0..leg.joint_count() { _ = leg.joint(j).play(start, edit out) }
@@ -145,14 +144,14 @@ test "saving a damaged session fails just if playing that part does" {
     damaged[at] ^= u8(1) << rng.below(8)
     session = strides.open(sealed(damaged)) catch _ { continue }
     (start, length) = any_part(edit rng, session.legs[0])
-    play_part(session, start, length) catch :malformed {
+    play_every_joint(session, start, length) catch :malformed {
       expect strides.save_part(session, start, length) fails :malformed
       failed += 1
       continue
     }
 
-    play_part(strides.open(strides.save_part(session, start, length)), 0, length)
-    play_part(session, 0, 1200) catch :malformed { spared += 1 }
+    play_every_joint(strides.open(strides.save_part(session, start, length)), 0, length)
+    play_every_joint(session, 0, 1200) catch :malformed { spared += 1 }
   }
 
   expect failed > 50 and spared > 50

@@ -77,7 +77,7 @@ test "a stored session and its parts keep their strides, wherever they'd be foun
   }
 }
 
-test "a leg that's long enough to be played in parts is played as the format says" {
+test "a leg that's long enough to be played on several cores is played as the format says" {
   samples = record(Walk { seconds: 700, noise: 30.0, mishaps: 0.01 })[0]
   expect check_file(samples, Options { rate: 100, tolerance: each(u16(0), 25) }) > 400
 }

@@ -69,7 +69,7 @@ proof fn every_joint_is_timed_as_stored(
 }
 
 // Whether these are a file's joints and its list of legs.
-pub spec fn are_parts_of(packed: [[u8]], entries: [LegEntry], contents: [u8]) -> Bool {
+pub spec fn are_split_from(packed: [[u8]], entries: [LegEntry], contents: [u8]) -> Bool {
   packed.size == joint_count(contents)
     and (every i, bytes in packed { bytes == joint_bytes(contents, i) })
     and are_entries(entries, leg_list(contents), packed.size)
@@ -77,7 +77,7 @@ pub spec fn are_parts_of(packed: [[u8]], entries: [LegEntry], contents: [u8]) ->
 
 // Every joint is in some leg, so to test each leg is to test the whole file.
 pub proof fn legs_can_be_tested_alone(packed: [[u8]], entries: [LegEntry], contents: [u8]) {
-  require are_parts_of(packed, entries, contents)
+  require are_split_from(packed, entries, contents)
   claim (every entry in entries { is_leg(packed, entry) })
     == ((every i in 0..packed.size { has_nth_joint(contents, i) })
       and every n in 0..entries.size { keeps_time(contents, n) })
@@ -111,7 +111,7 @@ pub proof fn legs_are_the_files(
   max_legs: Int,
   max_samples: Int,
 ) {
-  require are_parts_of(packed, entries, contents), legs.size == entries.size
+  require are_split_from(packed, entries, contents), legs.size == entries.size
   require every n, leg in legs { is_read_from(leg, packed, entries[n], tolerance) }
   claim every n, leg in legs { is_nth_leg(leg, contents, n, tolerance) }
   claim legs.size <= legs.sum(leg => leg.joint_count()) == packed.size

@@ -19,13 +19,13 @@ spec fn all_code(
   has_timing(stored, spans) and every each in stored { each.codes(samples, template, tolerance) }
 }
 
-spec fn Part.is_packed(self, duration_before: Int, samples: [i16], tolerance: u16) -> Bool {
+spec fn Bundle.is_packed(self, duration_before: Int, samples: [i16], tolerance: u16) -> Bool {
   @index == index_bytes(@stored, duration_before)
     and @bodies == body_bytes(@stored)
     and 0 <= @least_saved <= saving_of(@stored, samples, tolerance)
 }
 
-spec fn Part.is_nth(
+spec fn Bundle.is_nth(
   self,
   n: Int,
   spans: [Span],
@@ -34,39 +34,45 @@ spec fn Part.is_nth(
   tolerance: u16,
 ) -> Bool {
   opaque
-  (from, end) = (n * part_size, min((n + 1) * part_size, spans.size))
+  (from, end) = (n * spans_per_bundle, min((n + 1) * spans_per_bundle, spans.size))
   0 <= from < spans.size
     and @is_packed(if n == 0 { 0 } else { spans[from - 1].duration }, samples, tolerance)
     and all_code(@stored, spans[from..end], samples, template, tolerance)
 }
 
-spec fn joined(parts: [Part]) -> [StoredSpan] { parts.flat_map(part => part.stored) }
+spec fn joined(bundles: [Bundle]) -> [StoredSpan] { bundles.flat_map(bundle => bundle.stored) }
 
-proof fn parts_join(parts: [Part], spans: [Span], samples: [i16], template: [i16], tolerance: u16) {
-  require every n, part in parts { part.is_nth(n, spans, samples, template, tolerance) }
-  decreases parts.size
+proof fn bundles_join(
+  bundles: [Bundle],
+  spans: [Span],
+  samples: [i16],
+  template: [i16],
+  tolerance: u16,
+) {
+  require every n, bundle in bundles { bundle.is_nth(n, spans, samples, template, tolerance) }
+  decreases bundles.size
   claim all_code(
-    joined(parts),
-    spans[..min(parts.size * part_size, spans.size)],
+    joined(bundles),
+    spans[..min(bundles.size * spans_per_bundle, spans.size)],
     samples,
     template,
     tolerance,
   )
-  claim parts.flat_map(part => part.index) == index_bytes(joined(parts), 0)
-  claim parts.flat_map(part => part.bodies) == body_bytes(joined(parts))
-  claim parts.sum(part => part.least_saved) <= saving_of(joined(parts), samples, tolerance)
+  claim bundles.flat_map(bundle => bundle.index) == index_bytes(joined(bundles), 0)
+  claim bundles.flat_map(bundle => bundle.bodies) == body_bytes(joined(bundles))
+  claim bundles.sum(bundle => bundle.least_saved) <= saving_of(joined(bundles), samples, tolerance)
 
-  if parts.size == 0 { return }
-  (earlier, last) = (parts[..parts.size - 1], parts[parts.size - 1])
-  parts_join(earlier, spans, samples, template, tolerance)
+  if bundles.size == 0 { return }
+  (earlier, last) = (bundles[..bundles.size - 1], bundles[bundles.size - 1])
+  bundles_join(earlier, spans, samples, template, tolerance)
   indexes_join(joined(earlier), last.stored)
 }
 
-proof fn sizes_add_up(parts: [Part]) {
-  decreases parts.size
-  claim parts.sum(part => part.bodies.size) == parts.flat_map(part => part.bodies).size
+proof fn sizes_add_up(bundles: [Bundle]) {
+  decreases bundles.size
+  claim bundles.sum(bundle => bundle.bodies.size) == bundles.flat_map(bundle => bundle.bodies).size
 
-  if parts.size > 0 { sizes_add_up(parts[..parts.size - 1]) }
+  if bundles.size > 0 { sizes_add_up(bundles[..bundles.size - 1]) }
 }
 
 // With no template, the bodies take just what a template would have to beat.

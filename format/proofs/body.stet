@@ -18,7 +18,7 @@ pub proof fn coded_span_is_within_tolerance(
     span.saving(joint, tolerance) == 0
   }
 
-  (samples, predicted) = (span.part_of(joint), span.predicted(template))
+  (samples, predicted) = (span.own_samples(joint), span.predicted(template))
   unfold span.codes(joint, template, tolerance)
   if span.kind != 2 { direct_body_has_no_flag(span.body, samples, tolerance) }
   packing_reads_back(span.rest(), corrections_for(samples, predicted, tolerance))

@@ -96,16 +96,16 @@ fn plain_spans(
   var index = List<u8>(), bodies = List<u8>(), last_duration = 0
   put_number(edit index, spans.size)
   for span in spans {
-    part = samples[span.start..span.end()]
-    var predicted = List.filled(part.size, part[0]), kind = span.kind, body = List<u8>()
-    body.put_le16(u16.wrap(part[0]))
-    put_corrections(edit body, part, predicted, tolerance)
+    own = samples[span.start..span.end()]
+    var predicted = List.filled(own.size, own[0]), kind = span.kind, body = List<u8>()
+    body.put_le16(u16.wrap(own[0]))
+    put_corrections(edit body, own, predicted, tolerance)
     if span.is_stride() and fitter is some(known) {
-      fit = known.fit(part)
+      fit = known.fit(own)
       known.template.predict(fit, edit predicted)
       var fitted = List<u8>()
       fit.write(edit fitted)
-      put_corrections(edit fitted, part, predicted, tolerance)
+      put_corrections(edit fitted, own, predicted, tolerance)
       if fitted.size < body.size { (body, kind) = (fitted, Kind.template_stride) }
     }
 
