@@ -16,7 +16,7 @@ spec fn is_coded_well(stored: StoredJoint, samples: [i16], tolerance: u16) -> Bo
 // This is a whole leg to `encode`.
 fn pack_self_led_joint(samples: [i16], options: Options) -> PackedJoint {
   claim result.is_laid_out() and is_coded_well(result.stored, samples, options.tolerance)
-  claim has_timing(result.stored.spans, find_spans(samples, limits_of(options)))
+  claim stored_is_cut_like_spans(result.stored.spans, find_spans(samples, limits_of(options)))
 
   pack_with_own_template(samples, find_spans(samples, limits_of(options)), options.tolerance)
 }

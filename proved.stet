@@ -9,7 +9,7 @@ import ./codec/joint {
 }
 import ./codec/leg { is_nth_leg, opened_legs_show_the_limits }
 import ./codec/span {
-  Span, cover_has_every_sample, have_same_timing, strides_follow_the_timing, strides_in,
+  Span, cover_has_every_sample, spans_are_cut_alike, strides_follow_the_timing, strides_in,
 }
 import ./format/body { direct_size_of }
 import ./format/sessions {
@@ -111,7 +111,7 @@ pub fn timing_ignores_the_tolerance(
   n: Size,
 ) -> (Leg, Leg) {
   require n < legs.size
-  claim succeeds and have_same_timing(result.0.spans, result.1.spans)
+  claim succeeds and spans_are_cut_alike(result.0.spans, result.1.spans)
 
   (bytes, other_bytes) = (encode(legs, options), encode(legs, Options { ..options, tolerance }))
   (first, second) = (open_any_size(bytes).legs[n], open_any_size(other_bytes).legs[n])

@@ -102,10 +102,10 @@ pub fn a_joints_template_is_only_used_if_smaller(
 }
 
 // This one holds for a leg from any file.
-pub fn a_legs_joints_keep_time(any_leg: Leg, j: Size) -> Joint {
+pub fn a_legs_joints_are_cut_alike(any_leg: Leg, j: Size) -> Joint {
   require j < any_leg.joint_count()
   claim never panics
-  claim result.size == any_leg.size and have_same_timing(any_leg.spans, result.spans)
+  claim result.size == any_leg.size and spans_are_cut_alike(any_leg.spans, result.spans)
 
   any_leg.joint(j)
 }
@@ -119,7 +119,7 @@ pub fn a_led_leg_has_its_leads_strides(
   tolerance: u16,
 ) -> (Leg, Leg) {
   proved require are_valid(legs), n < legs.size, legs[n].timed_by == :lead(lead)
-  claim succeeds and have_same_timing(result.0.spans, result.1.spans)
+  claim succeeds and spans_are_cut_alike(result.0.spans, result.1.spans)
 
   bytes = encode_joints(legs, options)
   lone_bytes = encode([copy legs[n].joints[lead]], Options { ..options, tolerance })

@@ -15,7 +15,9 @@ import ./codec/header
 import ./codec/joint
 import ./codec/leg
 import ./codec/span { cover, max_duration, strides_follow_the_timing, strides_in }
-import ./codec/writer { PackedJoint, are_laid_out, has_timing, pack_joint, saving_of, stored_in }
+import ./codec/writer {
+  PackedJoint, are_laid_out, stored_is_cut_like_spans, pack_joint, saving_of, stored_in,
+}
 import ./format/joints { StoredJoint }
 import ./format/legs { joints_of, source_of }
 import ./format/sessions {
@@ -90,7 +92,10 @@ pub fn encode(legs: [List<i16>], options: Options) -> List<u8> {
   }
 
   claim every i, samples in legs {
-    has_timing(nth_joint(contents_of(result), i).spans, find_spans(samples, limits_of(options)))
+    stored_is_cut_like_spans(
+      nth_joint(contents_of(result), i).spans,
+      find_spans(samples, limits_of(options)),
+    )
   }
 
   packed = parallel.map(legs, samples => pack_self_led_joint(samples, options))

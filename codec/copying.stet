@@ -10,7 +10,7 @@ import ./file_writer { PackedLeg, StoredLeg }
 import ./joint { Joint, exact_flag, exact_span_is_a_copy, is_copy_of, whole_span_is_a_copy }
 import ./leg { Leg }
 import ./span { Span, are_within, cover, max_duration, strides_in }
-import ./writer { JointWriter, PackedJoint, are_laid_out, has_timing, stored_as }
+import ./writer { JointWriter, PackedJoint, are_laid_out, stored_is_cut_like_spans, stored_as }
 
 // How many samples are unpacked at a time, to look for damage.
 const test_size = 1 << 18
@@ -34,7 +34,7 @@ pub spec fn spans_of_part(leg: Leg, start: Size, length: Size) -> [Span] {
 pub spec fn is_copy(stored: StoredJoint, leg: Leg, j: Int, start: Size, length: Size) -> Bool {
   0 <= j < leg.joint_count()
     and is_copy_of(stored, leg.joint(j), start, size_of_part(leg, start, length))
-    and has_timing(stored.spans, spans_of_part(leg, start, length))
+    and stored_is_cut_like_spans(stored.spans, spans_of_part(leg, start, length))
     and strides_in(spans_of_part(leg, start, length))
       == strides_inside(leg.spans, start, start + length)
 }
@@ -73,7 +73,7 @@ pub fn copy_leg(leg: Leg, start: Size, length: Size, tolerance: u16) -> PackedLe
     invariant packed.size == j, are_laid_out(packed)
     invariant every k, each in packed {
       is_copy_of(each.stored, leg.joint(k), start, size)
-        and has_timing(each.stored.spans, cut.spans)
+        and stored_is_cut_like_spans(each.stored.spans, cut.spans)
     }
 
     packed.push(copy_joint(leg.joint(j), start, size, cut))
@@ -103,14 +103,16 @@ fn copy_joint(joint: Joint, start: Size, size: Size, cut: Cut) -> PackedJoint fa
   proved require cover(cut.spans, size),
     are_within(cut.spans, size),
     cut.is_from(joint.spans, start)
-  claim succeeds and result.is_laid_out() and has_timing(result.stored.spans, cut.spans)
+  claim succeeds
+    and result.is_laid_out()
+    and stored_is_cut_like_spans(result.stored.spans, cut.spans)
   claim succeeds and is_copy_of(result.stored, joint, start, size)
   claim never panics
   claim terminates
 
   var writer = JointWriter.new(), uses_template = false
   for i, span in cut.spans {
-    invariant has_timing(writer.stored, cut.spans[..i])
+    invariant stored_is_cut_like_spans(writer.stored, cut.spans[..i])
     invariant every each in writer.stored {
       joint.has_copy(each, start) and 0 <= each.kind <= 1 + Int(uses_template)
     }

@@ -3,12 +3,12 @@
 import crc
 import ../format/joints { StoredJoint }
 import ../format/legs {
-  are_timed_alike, first_joint, has_nth_leg, is_leg_list, joints_of, source_of,
+  stored_spans_are_cut_alike, first_joint, has_nth_leg, is_leg_list, joints_of, source_of,
 }
 import ../format/sessions {
   all_joint_bytes, are_storable, contents_of, has_checksum, is_file, is_sealed, is_session,
-  joint_count, joint_of_leg, keeps_time, leg_list, legs_in, nth_joint, rate_in, session_bytes,
-  session_reads_back, tolerance_in,
+  joint_count, joint_of_leg, joints_of_leg_are_cut_alike, leg_list, legs_in, nth_joint, rate_in,
+  session_bytes, session_reads_back, tolerance_in,
 }
 import ../format/varints { number_bytes, numbers_read_back }
 import ./header { Rate, Version, signature }
@@ -39,7 +39,9 @@ pub spec fn StoredLeg.is_storable(self) -> Bool {
   1 <= @joints.size
     and 0 <= @source <= @joints.size
     and are_storable(@joints)
-    and every j in 1..@joints.size { are_timed_alike(@joints[0].spans, @joints[j].spans) }
+    and every j in 1..@joints.size {
+      stored_spans_are_cut_alike(@joints[0].spans, @joints[j].spans)
+    }
 }
 
 // All the joints of the first `end` legs, in the order that a file has them.

@@ -2,17 +2,18 @@
 
 import ../format/joints { is_joint, joint_in, samples_in }
 import ../format/legs {
-  are_timed_alike, first_joint, has_nth_leg, is_leg_list, joints_of, leg_count, source_of,
+  stored_spans_are_cut_alike, first_joint, has_nth_leg, is_leg_list, joints_of, leg_count,
+  source_of,
 }
 import ../format/sessions {
   has_nth_joint, is_within, joint_bytes, joint_count, joint_of_leg, joints_can_be_tested_alone,
-  keeps_time, leg_list, legs_in,
+  joints_of_leg_are_cut_alike, leg_list, legs_in,
 }
 import ../format/varints { numbers_end }
 import ./damage { Damaged }
 import ./joint { Coding, Joint, OwnedJoint, is_opened_from, opened_joint_has_its_spans, read_joint }
 import ./numbers { read_number }
-import ./span { Span, keep_time, have_same_timing }
+import ./span { Span, opened_spans_are_cut_alike, spans_are_cut_alike }
 
 part proofs/leg
 
@@ -36,7 +37,7 @@ pub type Leg {
   later_joints: List<OwnedJoint>,
 }
   claim @coding.fits(@spans, @size)
-  claim every each in @later_joints { have_same_timing(@spans, each.borrowed().spans) }
+  claim every each in @later_joints { spans_are_cut_alike(@spans, each.borrowed().spans) }
   claim @timed_by.number() <= 1 + @later_joints.size
 
 pub fn Leg.joint_count(self) -> Size { 1 + @later_joints.size }
@@ -44,7 +45,7 @@ pub fn Leg.joint_count(self) -> Size { 1 + @later_joints.size }
 // The joints are in the order that they were given, from 0.
 pub inline fn Leg.joint(self, index: Size) -> Joint {
   require index < @joint_count()
-  claim result.size == @size and have_same_timing(@spans, result.spans)
+  claim result.size == @size and spans_are_cut_alike(@spans, result.spans)
   claim index > 0 or result.spans == @spans
 
   if index == 0 { Joint(@size, @spans, @coding) } else { @later_joints[index - 1].borrowed() }
@@ -121,6 +122,9 @@ pub fn read_leg(packed: [[u8]], entry: LegEntry, tolerance: u16) -> Leg fails Da
   (size, spans, coding) = read_joint(own[0], tolerance).into_fields()
   later_joints = own[1..].map(bytes => read_joint(bytes, tolerance))
   proof every_joint_is_timed_as_stored(Joint(size, spans, coding), later_joints, own, tolerance)
-  if later_joints.any(each => not keep_time(spans, each.borrowed().spans)) { fail :malformed }
+  if later_joints.any(each => not opened_spans_are_cut_alike(spans, each.borrowed().spans)) {
+    fail :malformed
+  }
+
   Leg { size, timed_by: entry.source, spans, coding: Box.of(coding), later_joints }
 }

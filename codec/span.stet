@@ -37,8 +37,8 @@ pub spec fn are_a_leg(spans: [Span]) -> Bool {
   are_in_order(spans) and cover(spans, end_of(spans)) and end_of(spans) <= Size.largest()
 }
 
-// Whether the spans differ only in how their strides are coded.
-pub spec fn have_same_timing(spans: [Span], others: [Span]) -> Bool {
+// Spans are cut alike if they're the same strides and stretches, however each stride is coded.
+pub spec fn spans_are_cut_alike(spans: [Span], others: [Span]) -> Bool {
   spans.size == others.size and every i, span in spans {
     others[i].start == span.start
       and others[i].duration == span.duration
@@ -46,8 +46,9 @@ pub spec fn have_same_timing(spans: [Span], others: [Span]) -> Bool {
   }
 }
 
-pub fn keep_time(spans: [Span], others: [Span]) -> Bool {
-  claim result == have_same_timing(spans, others)
+// Tests that at run time, for two joints of a leg that's being opened.
+pub fn opened_spans_are_cut_alike(spans: [Span], others: [Span]) -> Bool {
+  claim result == spans_are_cut_alike(spans, others)
 
   if spans.size != others.size { return false }
   for i, span in spans {
@@ -69,7 +70,7 @@ pub spec fn strides_in(spans: [Span]) -> [(Int, Int)] {
 }
 
 pub proof fn strides_follow_the_timing(spans: [Span], others: [Span]) {
-  require have_same_timing(spans, others)
+  require spans_are_cut_alike(spans, others)
   decreases spans.size
   claim strides_in(spans) == strides_in(others)
 

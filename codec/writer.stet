@@ -51,7 +51,7 @@ pub spec fn are_laid_out(packed: [PackedJoint]) -> Bool {
 }
 
 // Whether these are the same strides and stretches, however each stride is coded.
-pub spec fn has_timing(stored: [StoredSpan], spans: [Span]) -> Bool {
+pub spec fn stored_is_cut_like_spans(stored: [StoredSpan], spans: [Span]) -> Bool {
   stored.size == spans.size and every i, span in spans {
     stored[i].start == span.start
       and stored[i].duration == span.duration
@@ -112,7 +112,8 @@ pub fn pack_joint(
   tolerance: u16,
 ) -> PackedJoint {
   proved require cover(spans, samples.size)
-  claim result.stored.codes(samples, tolerance) and has_timing(result.stored.spans, spans)
+  claim result.stored.codes(samples, tolerance)
+    and stored_is_cut_like_spans(result.stored.spans, spans)
   claim result.is_laid_out()
   claim result.stored.template.size == 0 or saving_of(result.stored.spans, samples, tolerance) > 258
   claim never panics
@@ -130,7 +131,8 @@ pub fn pack_joint(
 
 fn pack_spans(samples: [i16], spans: [Span], fitter: Fitter?, tolerance: u16) -> PackedJoint {
   proved require cover(spans, samples.size)
-  claim result.stored.codes(samples, tolerance) and has_timing(result.stored.spans, spans)
+  claim result.stored.codes(samples, tolerance)
+    and stored_is_cut_like_spans(result.stored.spans, spans)
   claim result.is_laid_out() and result.stored.template == template_of(fitter)
   claim result.bundles.sum(bundle => bundle.least_saved)
     <= saving_of(result.stored.spans, samples, tolerance)

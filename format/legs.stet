@@ -45,7 +45,7 @@ pub spec fn first_joint(list: [u8], n: Int) -> Int {
 }
 
 // Whether two joints have the same strides and stretches, as those of one leg must.
-pub spec fn are_timed_alike(spans: [StoredSpan], others: [StoredSpan]) -> Bool {
+pub spec fn stored_spans_are_cut_alike(spans: [StoredSpan], others: [StoredSpan]) -> Bool {
   opaque
   spans.size == others.size and every i, span in spans {
     others[i].start == span.start

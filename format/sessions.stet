@@ -5,7 +5,7 @@ import ./joints {
   StoredJoint, has_joint, joint_ignores_what_follows, joint_in, joint_reads_back, joint_size,
   is_joint, samples_in, samples_before, span_count,
 }
-import ./legs { are_timed_alike, first_joint, is_leg_list, joints_of, leg_count }
+import ./legs { stored_spans_are_cut_alike, first_joint, is_leg_list, joints_of, leg_count }
 import ./varints {
   has_bytes, has_nth_number, nth_number, number_bytes, numbers_end, numbers_read_back,
 }
@@ -52,7 +52,7 @@ pub spec fn contents_of(bytes: [u8]) -> [u8] {
 pub spec fn is_session(contents: [u8]) -> Bool {
   has_joints(contents)
     and is_leg_list(leg_list(contents), joint_count(contents))
-    and every n in 0..legs_in(contents) { keeps_time(contents, n) }
+    and every n in 0..legs_in(contents) { joints_of_leg_are_cut_alike(contents, n) }
 }
 
 pub spec fn has_joints(contents: [u8]) -> Bool {
@@ -81,10 +81,13 @@ pub spec fn joint_of_leg(contents: [u8], n: Int, j: Int) -> StoredJoint {
 }
 
 // Whether all of a leg's joints have the strides and stretches of its first.
-pub spec fn keeps_time(contents: [u8], n: Int) -> Bool {
+pub spec fn joints_of_leg_are_cut_alike(contents: [u8], n: Int) -> Bool {
   opaque
   every j in 1..joints_of(leg_list(contents), n) {
-    are_timed_alike(joint_of_leg(contents, n, 0).spans, joint_of_leg(contents, n, j).spans)
+    stored_spans_are_cut_alike(
+      joint_of_leg(contents, n, 0).spans,
+      joint_of_leg(contents, n, j).spans,
+    )
   }
 }
 

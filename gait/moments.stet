@@ -1,6 +1,6 @@
 // Counts the moments when each of two legs is in a stride, from their spans alone.
 
-import ../codec/span { Span, are_a_leg, end_of, have_same_timing }
+import ../codec/span { Span, are_a_leg, end_of, spans_are_cut_alike }
 
 part proofs/moments
 

@@ -1,7 +1,7 @@
 // Compares two legs' stride timing. It's given only their spans, so it can't unpack a sample.
 
 import math { tau }
-import ../codec/span { Span, are_a_leg, are_in_order, end_of, have_same_timing }
+import ../codec/span { Span, are_a_leg, are_in_order, end_of, spans_are_cut_alike }
 import ./moments { MomentCounts, are_counts_of, count_moments, moments_follow_the_timing }
 
 part proofs/timing

@@ -8,7 +8,7 @@ spec fn names_the_first_fault(refused: Refused, legs: [RecordedLeg]) -> Bool {
 
 spec fn is_cut_at(stored: StoredJoint, samples: [i16], spans: [Span], tolerance: u16) -> Bool {
   opaque
-  is_coded_well(stored, samples, tolerance) and has_timing(stored.spans, spans)
+  is_coded_well(stored, samples, tolerance) and stored_is_cut_like_spans(stored.spans, spans)
 }
 
 // Whether it codes one of a leg's joints, cut where the leg's source says.
@@ -21,7 +21,7 @@ spec fn codes_joint(
   recorded_leg.is_valid()
     and 0 <= j < recorded_leg.joints.size
     and is_coded_well(stored, recorded_leg.joints[j], options.tolerance)
-    and has_timing(stored.spans, spans_of(recorded_leg, options))
+    and stored_is_cut_like_spans(stored.spans, spans_of(recorded_leg, options))
 }
 
 spec fn codes_leg(stored: StoredLeg, recorded_leg: RecordedLeg, options: Options) -> Bool {
@@ -92,10 +92,10 @@ internal proof fn a_lead_gives_the_timing(
   tolerance: u16,
 ) {
   require codes_joint(led, recorded_leg, 0, options), recorded_leg.timed_by == :lead(lead)
-  require has_timing(alone.spans, find_spans(recorded_leg.joints[lead], limits_of(Options {
-    ..options,
-    tolerance,
-  })))
+  require stored_is_cut_like_spans(
+    alone.spans,
+    find_spans(recorded_leg.joints[lead], limits_of(Options { ..options, tolerance })),
+  )
 
   claim led.spans.size == alone.spans.size and every i, each in led.spans {
     alone.spans[i].start == each.start
@@ -114,7 +114,8 @@ internal proof fn strikes_give_the_strides(
   spec shortest = options.shortest_stride.ms() * options.rate / 1000
   spec longest = options.longest_stride.ms() * options.rate / 1000
 
-  require codes_joint(stored, recorded_leg, 0, options), has_timing(stored.spans, spans)
+  require codes_joint(stored, recorded_leg, 0, options),
+    stored_is_cut_like_spans(stored.spans, spans)
   require recorded_leg.timed_by == :strikes(landings)
 
   claim strides_in(spans) == steps_in(landings, shortest, longest)

@@ -36,14 +36,14 @@ proof fn legs_read_back(contents: [u8], rate: Rate, tolerance: u16, legs: [Store
   prove every n in 0..legs.size { has_nth_leg(list, n, joints.size) }
   prove is_leg_list(list, joints.size)
   prove every n, each in legs { stores_leg(contents, n, each) }
-  prove every n, each in legs { keeps_time(contents, n) } by {
+  prove every n, each in legs { joints_of_leg_are_cut_alike(contents, n) } by {
     a_stored_leg_is_cut_alike(contents, n, each)
   }
 }
 
 proof fn a_stored_leg_is_cut_alike(contents: [u8], n: Int, stored: StoredLeg) {
   require stored.is_storable(), stores_leg(contents, n, stored)
-  claim keeps_time(contents, n)
+  claim joints_of_leg_are_cut_alike(contents, n)
 }
 
 proof fn numbers_are_small(legs: [StoredLeg], end: Int) {

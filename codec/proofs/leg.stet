@@ -24,7 +24,7 @@ pub spec fn is_leg(packed: [[u8]], entry: LegEntry) -> Bool {
   opaque
   (every j in 0..entry.count { is_joint(bytes_of(packed, entry.first + j)) })
     and every j in 1..entry.count {
-      are_timed_alike(
+      stored_spans_are_cut_alike(
         joint_in(bytes_of(packed, entry.first)).spans,
         joint_in(bytes_of(packed, entry.first + j)).spans,
       )
@@ -61,8 +61,8 @@ proof fn every_joint_is_timed_as_stored(
   }
 
   claim every j, each in later {
-    have_same_timing(first.spans, each.borrowed().spans)
-      == are_timed_alike(joint_in(own[0]).spans, joint_in(own[j + 1]).spans)
+    spans_are_cut_alike(first.spans, each.borrowed().spans)
+      == stored_spans_are_cut_alike(joint_in(own[0]).spans, joint_in(own[j + 1]).spans)
   } by {
     opened_joint_has_its_spans(each.borrowed(), joint_in(own[j + 1]), tolerance)
   }
@@ -80,7 +80,7 @@ pub proof fn legs_can_be_tested_alone(packed: [[u8]], entries: [LegEntry], conte
   require are_split_from(packed, entries, contents)
   claim (every entry in entries { is_leg(packed, entry) })
     == ((every i in 0..packed.size { has_nth_joint(contents, i) })
-      and every n in 0..entries.size { keeps_time(contents, n) })
+      and every n in 0..entries.size { joints_of_leg_are_cut_alike(contents, n) })
 
   if every entry in entries { is_leg(packed, entry) } {
     prove every i in 0..packed.size { is_joint(joint_bytes(contents, i)) } by {

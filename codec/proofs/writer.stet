@@ -16,7 +16,8 @@ spec fn all_code(
   template: [i16],
   tolerance: u16,
 ) -> Bool {
-  has_timing(stored, spans) and every each in stored { each.codes(samples, template, tolerance) }
+  stored_is_cut_like_spans(stored, spans)
+    and every each in stored { each.codes(samples, template, tolerance) }
 }
 
 spec fn Bundle.is_packed(self, duration_before: Int, samples: [i16], tolerance: u16) -> Bool {
@@ -83,7 +84,7 @@ proof fn saving_is_the_difference(
   samples: [i16],
   tolerance: u16,
 ) {
-  require has_timing(fitted, spans), all_code(direct, spans, samples, [], tolerance)
+  require stored_is_cut_like_spans(fitted, spans), all_code(direct, spans, samples, [], tolerance)
   decreases spans.size
   claim saving_of(fitted, samples, tolerance) == body_bytes(direct).size - body_bytes(fitted).size
 

@@ -60,7 +60,7 @@ pub proof fn moments_follow_the_timing(
   b_again: [Span],
   end: Int,
 ) {
-  require have_same_timing(a, a_again), have_same_timing(b, b_again)
+  require spans_are_cut_alike(a, a_again), spans_are_cut_alike(b, b_again)
   decreases end
   claim every x: Bool {
     every y: Bool {

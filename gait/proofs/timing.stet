@@ -8,7 +8,7 @@ pub proof fn counts_follow_the_timing(
   b: [Span],
   b_again: [Span],
 ) {
-  require have_same_timing(a, a_again), have_same_timing(b, b_again)
+  require spans_are_cut_alike(a, a_again), spans_are_cut_alike(b, b_again)
   require sums_up(first, a, b), sums_up(second, a_again, b_again)
   claim first?.in_stride == second?.in_stride
 
@@ -18,7 +18,7 @@ pub proof fn counts_follow_the_timing(
 }
 
 proof fn pairs_follow_the_timing(a: [Span], a_again: [Span], b: [Span], b_again: [Span]) {
-  require have_same_timing(a, a_again), have_same_timing(b, b_again)
+  require spans_are_cut_alike(a, a_again), spans_are_cut_alike(b, b_again)
   decreases b.size
   claim all_pairs(a, b).size == all_pairs(a_again, b_again).size
 
@@ -30,7 +30,7 @@ proof fn pairs_follow_the_timing(a: [Span], a_again: [Span], b: [Span], b_again:
 }
 
 proof fn a_spans_pairs_follow_the_timing(a: [Span], a_again: [Span], span: Span, again: Span) {
-  require have_same_timing(a, a_again)
+  require spans_are_cut_alike(a, a_again)
   require span.start == again.start, span.is_stride() == again.is_stride()
   decreases a.size
   claim pairs_with(a, span).size == pairs_with(a_again, again).size
