@@ -49,7 +49,6 @@ internal type Coding {
 
   // A template takes a kilobyte, and a joint that has none may take only two bytes of a file.
   template: Box<Template>?,
-  longest: SpanSize,
 
   // These are followed by padding.
   bodies: List<u8>,
@@ -66,7 +65,6 @@ internal spec fn Coding.fits(self, spans: [Span], size: Int) -> Bool {
   cover(spans, size)
     and are_in_order(spans)
     and @offsets.size == spans.size + 1
-    and (every span in spans { span.duration <= @longest })
     and (every span in spans { span.kind is not :template_stride or @template is not none })
     and @marks.size >= 2
     and @marks[0].start == 0

@@ -64,8 +64,9 @@ test "a span that's played quickly is sound, and has the same samples" (seed: u3
   var rng = random.new(seed)
   owned = any_joint(edit rng, 50)
   joint = owned.borrowed()
-  var quick = List.filled(joint.coding.longest + row_size, i16(0))
-  var codes = List.filled(joint.coding.longest + spare, u16(0))
+  room = joint.longest_span(0, joint.size)
+  var quick = List.filled(room + row_size, i16(0))
+  var codes = List.filled(room + spare, u16(0))
   for index, span in joint.spans {
     if not joint.try_span(index, edit quick, edit codes) { continue }
     var plain = List.filled(span.duration, i16(0))

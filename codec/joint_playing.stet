@@ -95,11 +95,11 @@ simd fn Joint.play_on_one_core(self, start: Size, edit out: [i16]) fails Damaged
   }
 
   end = start + out.size
-  guess = @guess_span(start)
-  room = @room_to_play(start, end, guess)
+  first = @find_span(start, @guess_span(start))
+  room = @longest_span(first, end)
   var whole = List.filled(room + row_size, i16(0))
   var codes = List.filled(room + spare, u16(0))
-  for index in @find_span(start, guess)..@spans.size {
+  for index in first..@spans.size {
     spec done = if index < @spans.size { min(@spans[index].start, end) } else { end }
 
     invariant @is_sound(start, done)
@@ -121,19 +121,15 @@ simd fn Joint.play_on_one_core(self, start: Size, edit out: [i16]) fails Damaged
   }
 }
 
-// Room for a span of this many samples is cleared sooner than the spans could be looked at.
-const little_room = 1024
-
-// How long a span there has to be room for. A long one that isn't played has no say.
-inline fn Joint.room_to_play(self, start: Size, end: Size, guess: Size) -> SpanSize {
-  require guess < @spans.size, start < @size
-  claim every span in @spans {
-    span.end() <= start or span.start >= end or span.duration <= result
+// How long a span there has to be room for, to play from span `first` up to sample `end`.
+inline fn Joint.longest_span(self, first: Size, end: Size) -> SpanSize {
+  require first < @spans.size
+  claim every index in first..@spans.size {
+    @spans[index].start >= end or @spans[index].duration <= result
   }
 
-  if @coding.longest <= little_room { return @coding.longest }
   var longest: SpanSize = 1
-  for span in @spans[@find_span(start, guess)..] {
+  for span in @spans[first..] {
     if span.start >= end { break }
     longest = max(longest, span.duration)
   }

@@ -64,7 +64,7 @@ internal fn read_joint(bytes: [u8], tolerance: u16) -> OwnedJoint fails Damaged 
   has_template = read_number(bytes, edit at, 1) == 1
   template = if has_template { some(Box.of(read_template(bytes, edit at))) } else { none }
   var spans = List<Span>(), offsets: List<Size> = [0]
-  var size: Size = 0, body_end: Size = 0, last_duration = 0, longest: SpanSize = 1
+  var size: Size = 0, body_end: Size = 0, last_duration = 0
   count = read_number(bytes, edit at, bytes.size / 2)  // Each takes two bytes or more.
   spans.reserve_exact(count)
   offsets.reserve_exact(count)
@@ -91,7 +91,6 @@ internal fn read_joint(bytes: [u8], tolerance: u16) -> OwnedJoint fails Damaged 
     offsets.push(body_end)
     size = Size.of(size + duration) else fail :malformed
     last_duration = duration
-    longest = max(longest, duration)
   }
 
   if at + body_end != bytes.size { fail :malformed }
@@ -104,7 +103,7 @@ internal fn read_joint(bytes: [u8], tolerance: u16) -> OwnedJoint fails Damaged 
     Mark { start: spans.get(index)?.start else size, offset: offsets[index] }
   })
 
-  coding = Coding { tolerance, template, longest, bodies, offsets, marks }
+  coding = Coding { tolerance, template, bodies, offsets, marks }
   joint = OwnedJoint { size, spans, coding }
   proof joint_has_what_was_stored(joint.borrowed(), bytes)
   joint
