@@ -7,9 +7,9 @@ import ./coder { Coder }
 import ./cut { Cut, cut_spans, no_stride_is_past_the_end, strides_inside }
 import ./damage { Damaged }
 import ./file_writer { PackedLeg, StoredLeg }
-import ./joint { Joint, exact_flag, exact_span_is_a_copy, is_copy_of, whole_span_is_a_copy }
+import ./joint { Joint, exact_span_is_a_copy, is_copy_of, whole_span_is_a_copy }
 import ./leg { Leg }
-import ./span { Span, are_within, cover, max_duration, strides_in }
+import ./span { Span, are_within, cover, exact_flag, max_duration, strides_in }
 import ./writer { JointWriter, PackedJoint, are_laid_out, stored_is_cut_like_spans, stored_as }
 
 // How many samples are unpacked at a time, to look for damage.

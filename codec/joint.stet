@@ -19,7 +19,9 @@ import ./narrow_unpacking { are_corrected, padding, spare, try_corrections }
 import ./numbers { from_zigzag, read_number }
 import ./packing { unpack }
 import ./rows { fill_rows, row_size }
-import ./span { Kind, Span, SpanSize, are_in_order, cover, cover_has_every_sample, max_duration }
+import ./span {
+  Kind, Span, SpanSize, are_in_order, cover, cover_has_every_sample, exact_flag, max_duration,
+}
 import ./template {
   Template, list_of, read_fit, read_short_fit, read_template, short_fit_is_the_bodys,
   template_bytes,

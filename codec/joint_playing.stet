@@ -5,9 +5,6 @@ part of joint
 // How many samples a core is given at a time.
 const samples_per_share = 1 << 15
 
-// This follows a stretch's first sample if the rest are coded without loss.
-pub const exact_flag: u8 = 255
-
 // Unpacks the whole joint.
 pub fn Joint.samples(self) -> List<i16> fails Damaged {
   claim succeeds == @is_sound(0, @size)
@@ -169,7 +166,7 @@ inline fn Joint.find_span(self, sample: Size, guess: Size) -> Size {
 }
 
 // Plays an ordinary span quickly, or returns false. It may spoil the rest of the span's last row.
-// An exact stretch isn't ordinary, since `try_corrections` refuses its flag.
+// An exact stretch isn't ordinary. Its flag goes to `try_corrections`, which claims to refuse it.
 inline fn Joint.try_span(self, index: Size, edit out: [i16], edit codes: [u16]) -> Bool {
   require index < @spans.size
   claim if result { @is_played(index, out) }

@@ -13,7 +13,7 @@ import ../format/unpacking {
 import ../format/varints { from_code }
 import ./numbers { from_zigzag }
 import ./rows { Row, add_places, delayed, fill_rows, first_lanes, load, row, row_size, store }
-import ./span { SpanSize }
+import ./span { SpanSize, exact_flag }
 import ./tolerance { corrected, step_size }
 
 part proofs/narrow_unpacking
@@ -55,6 +55,9 @@ pub inline fn try_corrections(
   require size + padding <= bytes.size, count + row_size <= out.size, count + spare <= codes.size
   proved require size > 0
   claim if result { are_corrected(out, old out, bytes[..size], tolerance, count) }
+
+  // `try_span` counts on this, or it would play an exact stretch at the session's tolerance.
+  claim if bytes[0] == exact_flag { not result }
 
   order = bytes[0] & 3
   width = Width.of((bytes[0] >> 2) & 31) else return false

@@ -8,6 +8,9 @@ pub type SpanSize = Int where 1 <= it <= max_duration
 // A kind's position here is its number in a file.
 pub type Kind = stretch | direct_stride | template_stride
 
+// This follows a stretch's first sample if the rest are coded without loss.
+pub const exact_flag: u8 = 255
+
 // A stride or a stretch of one joint's recording. `start` and `duration` count samples.
 pub data Span { start: Size, duration: SpanSize, kind: Kind }
 
