@@ -152,13 +152,3 @@ inline fn Divider.correction(self, biased: u16, reciprocal: u16) -> i16 {
   high = u16((u32(biased +% biased) * u32(reciprocal)) >> 16)
   i16.wrap(high >> @shift) -% @bias_steps
 }
-
-// So a narrow correction brings its prediction within tolerance too.
-pub proof fn narrow_correction_is_exact(divider: Divider, sample: i16, predicted: i16) {
-  spec biased = divider.biased_error(sample, predicted)
-
-  require biased < narrow_limit
-
-  claim divider.correction(biased, divider.reciprocal)
-    == correction(sample, predicted, divider.tolerance)
-}

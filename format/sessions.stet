@@ -3,7 +3,7 @@
 import crc
 import ./joints {
   StoredJoint, has_joint, joint_ignores_what_follows, joint_in, joint_reads_back, joint_size,
-  is_joint, samples_in, samples_before, span_count,
+  is_joint, samples_in,
 }
 import ./legs { stored_spans_are_cut_alike, first_joint, is_leg_list, joints_of, leg_count }
 import ./varints {

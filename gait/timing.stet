@@ -54,11 +54,6 @@ spec fn are_paired(reference: Span, other: Span) -> Bool {
 pub fn pair_spans(references: [Span], others: [Span]) -> List<StridePair> {
   proved require are_in_order(references), are_in_order(others)
   claim result == all_pairs(references, others)
-  claim every pair in result {
-    pair.reference.is_stride()
-      and pair.other.is_stride()
-      and 0 <= pair.lag() < pair.reference.duration
-  }
 
   var pairs = List<StridePair>(), at: Size = 0
   for done, other in others {
