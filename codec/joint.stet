@@ -15,10 +15,10 @@ import ../format/templates { has_fit }
 import ../format/unpacking { no_bytes_mean_no_corrections }
 import ../format/varints { short_number }
 import ./damage { Damaged }
-import ./narrow_unpacking { are_corrected, padding, spare, try_corrections }
+import ./narrow_unpacking { are_corrected, padding, try_corrections }
 import ./numbers { from_zigzag, read_number }
 import ./packing { unpack }
-import ./rows { fill_rows, row_size }
+import ./rows { fill_rows, make_room, row_size }
 import ./span {
   Kind, Span, SpanSize, are_in_order, cover, cover_has_every_sample, exact_flag, max_duration,
 }

@@ -64,9 +64,7 @@ test "a span that's played quickly is sound, and has the same samples" (seed: u3
   var rng = random.new(seed)
   owned = any_joint(edit rng, 50)
   joint = owned.borrowed()
-  room = joint.longest_span(0, joint.size)
-  var quick = List.filled(room + row_size, i16(0))
-  var codes = List.filled(room + spare, u16(0))
+  var quick = [i16(0); 1024], codes = List<u16>()
   for index, span in joint.spans {
     if not joint.try_span(index, edit quick, edit codes) { continue }
     var plain = List.filled(span.duration, i16(0))
@@ -77,7 +75,7 @@ test "a span that's played quickly is sound, and has the same samples" (seed: u3
 
 // Half of the bodies are damaged, and some of the rest are too large for 16 bits.
 test "a third of those spans are played quickly" {
-  var rng = random.new(1), quick = [i16(0); 1024], codes = [u16(0); 1024], count = 0
+  var rng = random.new(1), quick = [i16(0); 1024], codes = List<u16>(), count = 0
   for _ in 0..20 {
     owned = any_joint(edit rng, 50)
     joint = owned.borrowed()

@@ -92,11 +92,10 @@ simd fn Joint.play_on_one_core(self, start: Size, edit out: [i16]) fails Damaged
   }
 
   end = start + out.size
-  first = @find_span(start, @guess_span(start))
-  room = @longest_span(first, end)
-  var whole = List.filled(room + row_size, i16(0))
-  var codes = List.filled(room + spare, u16(0))
-  for index in first..@spans.size {
+
+  // These get room only as a span needs it, so a long one that isn't played costs nothing.
+  var whole = List<i16>(), codes = List<u16>()
+  for index in @find_span(start, @guess_span(start))..@spans.size {
     spec done = if index < @spans.size { min(@spans[index].start, end) } else { end }
 
     invariant @is_sound(start, done)
@@ -106,6 +105,7 @@ simd fn Joint.play_on_one_core(self, start: Size, edit out: [i16]) fails Damaged
     span = @spans[index]
     if span.start >= end { break }
     has_room = start <= span.start and span.end() + row_size <= end
+    if not has_room { make_room(edit whole, span.duration + row_size, 0) }
     edit place = if has_room { out[span.start - start..] } else { whole[..] }
     if not @try_span(index, edit place, edit codes) {
       @play_span(index, edit place[..span.duration])
@@ -116,22 +116,6 @@ simd fn Joint.play_on_one_core(self, start: Size, edit out: [i16]) fails Damaged
       out[from - start..to - start].copy_from(whole[from - span.start..to - span.start])
     }
   }
-}
-
-// How long a span there has to be room for, to play from span `first` up to sample `end`.
-inline fn Joint.longest_span(self, first: Size, end: Size) -> SpanSize {
-  require first < @spans.size
-  claim every index in first..@spans.size {
-    @spans[index].start >= end or @spans[index].duration <= result
-  }
-
-  var longest: SpanSize = 1
-  for span in @spans[first..] {
-    if span.start >= end { break }
-    longest = max(longest, span.duration)
-  }
-
-  longest
 }
 
 // Guesses from the marks on each side, so that a span, its offset and its body can all be fetched
@@ -167,7 +151,7 @@ inline fn Joint.find_span(self, sample: Size, guess: Size) -> Size {
 
 // Plays an ordinary span quickly, or returns false. It may spoil the rest of the span's last row.
 // An exact stretch isn't ordinary. Its flag goes to `try_corrections`, which claims to refuse it.
-inline fn Joint.try_span(self, index: Size, edit out: [i16], edit codes: [u16]) -> Bool {
+inline fn Joint.try_span(self, index: Size, edit out: [i16], edit codes: List<u16>) -> Bool {
   require index < @spans.size
   claim if result { @is_played(index, out) }
 

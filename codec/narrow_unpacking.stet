@@ -12,7 +12,9 @@ import ../format/unpacking {
 }
 import ../format/varints { from_code }
 import ./numbers { from_zigzag }
-import ./rows { Row, add_places, delayed, fill_rows, first_lanes, load, row, row_size, store }
+import ./rows {
+  Row, add_places, delayed, fill_rows, first_lanes, load, make_room, row, row_size, store,
+}
 import ./span { SpanSize, exact_flag }
 import ./tolerance { corrected, step_size }
 
@@ -22,7 +24,7 @@ part proofs/narrow_unpacking
 pub const padding = 8
 
 // How much longer than a span its scratch space has to be.
-pub const spare = 2 * row_size + 1
+const spare = 2 * row_size + 1
 
 // Four codes of this width usually fit in one read.
 const max_width = 11
@@ -43,16 +45,17 @@ pub spec fn are_corrected(
   }
 }
 
-// The corrections are the first `size` bytes. If this returns false, `out` is spoiled.
+// The corrections are the first `size` bytes. If this returns false, `out` is spoiled. `codes` is
+// scratch space, which it enlarges as it needs.
 pub inline fn try_corrections(
   bytes: [u8],
   size: Size,
   tolerance: u16,
   count: SpanSize,
   edit out: [i16],
-  edit codes: [u16],
+  edit codes: List<u16>,
 ) -> Bool {
-  require size + padding <= bytes.size, count + row_size <= out.size, count + spare <= codes.size
+  require size + padding <= bytes.size, count + row_size <= out.size
   proved require size > 0
   claim if result { are_corrected(out, old out, bytes[..size], tolerance, count) }
 
@@ -62,9 +65,15 @@ pub inline fn try_corrections(
   order = bytes[0] & 3
   width = Width.of((bytes[0] >> 2) & 31) else return false
   if order > 2 { return false }
-  if bytes[0] >= 128 {
-    // This is much the commonest kind, with a few corrections of a step or two.
-    if order == 0 and width == 0 { return add_sparse(bytes, size, tolerance, count, edit out) }
+  is_sparse_layout = bytes[0] >= 128
+
+  // This is much the commonest kind, with a few corrections of a step or two.
+  if is_sparse_layout and order == 0 and width == 0 {
+    return add_sparse(bytes, size, tolerance, count, edit out)
+  }
+
+  make_room(edit codes, count + spare, 0)
+  if is_sparse_layout {
     if not read_sparse(bytes, size, width, count, edit codes) { return false }
   } else if width == 0 and size < 8192 {
     if not read_unary(bytes, size, count, edit codes) { return false }

@@ -42,6 +42,15 @@ pub inline fn fill_rows<T: Plain>(edit items: [T], count: Size, value: T) {
   for at in 0..count by row_size { store(edit items, at, [value; row_size]) }
 }
 
+// Makes scratch space at least this large, and may lose what it held. It adds a quarter, so that
+// one stride's space usually does for the next.
+pub inline fn make_room<T: Plain>(edit scratch: List<T>, size: Size, zero: T) {
+  require size <= 1 << 32
+  claim scratch.size >= size
+
+  if scratch.size < size { scratch = List.filled(size + size / 4, zero) }
+}
+
 // The same bits, with each lane's low half before its high one.
 pub inline fn halves(words: [u32; 16]) -> Row {
   claim every k in 0..16 {
