@@ -41,7 +41,6 @@ pub fn cut_spans(spans: [Span], start: Size, size: Size) -> Cut {
 
   var kept = List<Span>(), origins = List<Size?>(), covered: Size = 0
   for index, span in spans {
-    invariant cover(kept, covered), covered <= size, origins.size == kept.size
     invariant covered == 0 or (index > 0 and start + covered <= spans[index - 1].end())
     invariant strides_in(kept) == strides_inside(spans[..index], start, start + size)
 

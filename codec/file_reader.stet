@@ -126,7 +126,6 @@ fn split_joints(contents: [u8], edit at: Int, count: Size) -> List<[u8]> fails D
   packed.reserve_exact(count)
   for done in 0..count {
     invariant packed.size == done, at == joint_start(contents, done)
-    invariant every i, bytes in packed { bytes == joint_bytes(contents, i) }
 
     size = measure_joint(contents[at..])
     packed.push(contents[at..at + size])

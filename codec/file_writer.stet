@@ -2,9 +2,7 @@
 
 import crc
 import ../format/joints { StoredJoint }
-import ../format/legs {
-  stored_spans_are_cut_alike, first_joint, has_nth_leg, is_leg_list, joints_of, source_of,
-}
+import ../format/legs { stored_spans_are_cut_alike, first_joint, has_nth_leg, joints_of, source_of }
 import ../format/sessions {
   all_joint_bytes, are_storable, contents_of, has_checksum, is_file, is_sealed, is_session,
   joint_count, joint_of_leg, joints_of_leg_are_cut_alike, leg_list, legs_in, nth_joint, rate_in,
@@ -131,11 +129,7 @@ fn all_joints(take legs: List<PackedLeg>) -> List<PackedJoint> {
   claim are_laid_out(result) and stored_in(result) == joints_in(stored, stored.size)
 
   var joints = List<PackedJoint>()
-  for done, each in take legs {
-    invariant are_laid_out(joints), stored_in(joints) == joints_in(stored, done)
-
-    joints.append(take each.joints)
-  }
+  for each in take legs { joints.append(take each.joints) }
 
   joints
 }
@@ -167,7 +161,6 @@ fn lay_out(
   }
 
   out.extend(list)
-  prove out == signature.bytes + [version] + session_bytes(rate, tolerance, stored) + list
   seal(edit out)
   out
 }

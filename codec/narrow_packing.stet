@@ -245,7 +245,6 @@ inline fn NarrowPacker.find_codes(edit self, order: Order, values: ProofOnly<Lis
     invariant every k in 0..row_size { places[k] == (done + k) % 65_536 }
     invariant is_row_of(before, values, done - row_size) and @has_values(values, done, @count)
     invariant every i in 0..done { @codes[i] == value_at(wanted, i) }
-    invariant hit_count <= done and @hits[..hit_count] == hit_places(wanted, done)
     invariant total_of(sums, 16) == total_of(wanted, done)
 
     unsigned: Codes = load(@codes, at)

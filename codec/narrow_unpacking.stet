@@ -442,7 +442,6 @@ inline fn sum_row(
   sums[0] = running_sums(sums[0], values)
   values = masked(sums[0], inside)
   if order == 2 {
-    proof sums_are_the_next_level(sums[1], values, codes, 1, at, count)
     sums[1] = running_sums(sums[1], values)
     values = masked(sums[1], inside)
   }

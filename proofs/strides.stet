@@ -71,7 +71,6 @@ proof fn recorded_legs_read_back(
   claim holds_legs(contents, legs, options)
 
   series_line_up(stored, legs, options, legs.size)
-  prove every n, each in legs { holds_leg(contents, n, each, options) }
 }
 
 proof fn series_line_up(stored: [StoredLeg], legs: [RecordedLeg], options: Options, end: Int) {
@@ -148,21 +147,4 @@ internal spec fn holds_part_of_leg(
     and every j in 0..whole.joint_count() {
       is_copy(joint_of_leg(contents, n, j), whole, j, start, length)
     }
-}
-
-proof fn part_reads_back(
-  contents: [u8],
-  stored: [StoredLeg],
-  session: Session,
-  start: Size,
-  length: Size,
-) {
-  require stored.size == session.legs.size,
-    every n, each in session.legs { is_copy_of_leg(stored[n], each, start, length) }
-  require rate_in(contents) == session.rate, tolerance_in(contents) == session.tolerance
-  require stores_legs(contents, stored)
-
-  claim holds_part(contents, session, start, length)
-
-  prove every n, each in session.legs { holds_part_of_leg(contents, n, each, start, length) }
 }

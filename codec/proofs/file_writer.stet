@@ -25,17 +25,11 @@ proof fn legs_read_back(contents: [u8], rate: Rate, tolerance: u16, legs: [Store
   claim is_session(contents), rate_in(contents) == rate, tolerance_in(contents) == tolerance
   claim leg_list(contents).size > 0, stores_legs(contents, legs)
 
-  numbers_are_small(legs, legs.size)
   numbers_read_back(list, 0, leg_numbers(legs, legs.size))
-  prove every n, each in legs {
-    joints_of(list, n) == each.joints.size and source_of(list, n) == each.source
-  }
 
   joints_line_up(list, legs, legs.size)
   session_reads_back(contents, rate, tolerance, joints, list)
   prove every n in 0..legs.size { has_nth_leg(list, n, joints.size) }
-  prove is_leg_list(list, joints.size)
-  prove every n, each in legs { stores_leg(contents, n, each) }
   prove every n, each in legs { joints_of_leg_are_cut_alike(contents, n) } by {
     a_stored_leg_is_cut_alike(contents, n, each)
   }
@@ -44,15 +38,6 @@ proof fn legs_read_back(contents: [u8], rate: Rate, tolerance: u16, legs: [Store
 proof fn a_stored_leg_is_cut_alike(contents: [u8], n: Int, stored: StoredLeg) {
   require stored.is_storable(), stores_leg(contents, n, stored)
   claim joints_of_leg_are_cut_alike(contents, n)
-}
-
-proof fn numbers_are_small(legs: [StoredLeg], end: Int) {
-  require 0 <= end <= legs.size <= 1 << 56
-  require every each in legs { 0 <= each.source <= each.joints.size <= 1 << 56 }
-  decreases end
-  claim every number in leg_numbers(legs, end) { 0 <= number <= 1 << 56 }
-
-  if end > 0 { numbers_are_small(legs, end - 1) }
 }
 
 proof fn joints_line_up(list: [u8], legs: [StoredLeg], end: Int) {

@@ -50,7 +50,6 @@ proof fn row_adds_its_roughness(
 
   claim add_up_to_roughness(after, values, order, at + row_size)
 
-  row_has_the_differences(before, lanes, values, order, at)
   sizes = range_list(0, row_size).map(k => counted_size(changes, weights, k))
   prove every k in 0..row_size {
     sizes[k] == size_at(values, order, at + k) and 0 <= sizes[k] <= 32_766

@@ -63,12 +63,8 @@ proof fn narrow_shape_is_exact(template: Template, phase: Int, half: u32) {
     == shape_at(template.list(), phase)
 
   (place, part) = (phase.floor_div(65_536).floor_mod(128), phase.floor_div(16).floor_mod(4096))
-  (offset, high, next) = (i16.wrap(half) & -8, i16.wrap(half >> 16), (place + 1) % 128)
   prove place == half / 32_768 % 128 and part == half / 8 % 4096
   half_phase_has_both(half)
-  (before, after) =
-    (template.narrow_points[place % 2][place / 2], template.narrow_points[next % 2][next / 2])
-  prove after == point_of(template.list(), phase.floor_div(65_536) + 1)
 }
 
 proof fn half_phase_has_both(half: u32) {

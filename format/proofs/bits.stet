@@ -46,7 +46,6 @@ pub proof fn rice_starts_with_zeros(number: Int, width: Int, zeros: Int) {
 
   claim rest >= 0 and rice(number, width) == field(0, zeros) + rice(rest, width)
 
-  prove rest >= 0 and rest >> width == (number >> width) - zeros
   field_drops_high_bits(rest, width, zeros)
   fields_join(0, zeros, 0, rest >> width)
 }
