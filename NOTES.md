@@ -30,7 +30,7 @@ None of these applies to paw strikes.
 ### Encoding
 - Legs start at the same moment, and may have different lengths or be empty.
 - `shortest_stride` and `longest_stride` are rounded down to whole milliseconds, and then to whole samples. If `longest_stride` comes to 0 samples, no two strikes make a stride.
-- A stretch lasts at most 512 samples, so a longer time without strides is cut into several. A strike that bounds no stride isn't kept, and doesn't cut one.
+- A stretch lasts at most 512 samples, so a longer time without strides is cut into several, as is what's left at a part's edge. A strike that bounds no stride isn't kept, and doesn't cut one.
 - If a leg has several faults, the reason is the first of: no joints, unequal lengths, and then its lead or its first bad strike. A strike that's outside the leg is reported as that, even if it also goes backward.
 
 ### Files and parts

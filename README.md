@@ -1,8 +1,18 @@
 # strides
-A Stet package that compresses a dog's leg angles from a treadmill. It finds each leg's strides, learns one typical stride, and stores every step as a duration, five timing knots, a scale, a level and corrections where the step differs. Shakes, stumbles and rests that fit badly are coded directly. A leg may have several joints, timed by one of them or by paw strikes. Every sample comes back within a tolerance that you choose, and the legs' timing can be compared without unpacking any. Part of a session can be saved as a file of its own, with no further loss.
+This Stet package compresses the leg angles that are recorded while a dog walks on a treadmill. Every sample comes back within a tolerance that you choose, so an uneven step is never smoothed into a normal one. You can play a recording from any point, and compare the legs' timing without unpacking it.
 
-## Using it
-Add this folder to your program with `stet add PATH pool/strides`.
+It cuts each leg's recording into *spans*. A span is either a *stride*, which is one whole cycle of the leg, or a *stretch*, which is time with no stride in it, such as a rest or a shake. The package learns one typical stride, the *template*. It stores each stride as that template, adjusted in timing, scale and level, with corrections wherever the two differ. Stretches, and strides that fit badly, are coded directly.
+
+## Encode, open, compare and play
+Make a program and add this package to it, with the path of this folder for `PATH`:
+
+```sh
+stet new walk tool empty
+cd walk
+stet add PATH pool/strides
+```
+
+Put this in src/main.stet:
 
 ```stet
 import pool/strides { Options }
@@ -14,43 +24,49 @@ fn main() {
 
   // 100 samples a second, each to come back within half a degree.
   bytes = strides.encode([left, right], Options { rate: 100, tolerance: 50 })
+  Console.print("24000 bytes of samples became {bytes.size}.")
 
+  // Opening and comparing unpack no samples.
   session = strides.open(bytes)
   if strides.compare(session.legs[0], session.legs[1]) is some(timing) {
     Console.print("The right leg is {timing.phase.to_fixed(2)} of a stride behind.")
   }
 
-  // Play one second, starting 30 seconds in.
+  // Play one second of the left leg, starting 30 seconds in.
   var second = [i16(0); 100]
   count = session.legs[0].play(3000, edit second)
-  Console.print("{bytes.size} bytes hold it all. Played {count} samples.")
+  Console.print("Played {count} samples. The first is {second[0]}, and was {left[3000]}.")
 }
 ```
 
+Then `stet run` prints:
+
+```text
+24000 bytes of samples became 1500.
+The right leg is 0.50 of a stride behind.
+Played 100 samples. The first is 4200, and was 4200.
+```
+
+A sample is an `i16`, and legs, joints and samples are numbered from 0.
+
 | Call | What it does |
 |-|-|
-| `encode(legs, options)` | Compresses a list of `i16` angles for each leg. A tolerance of 0 is lossless |
-| `encode_joints(legs, options)` | Does that for legs of several joints, or that are timed by paw strikes. See below |
-| `open(bytes, max_legs, max_samples)` | Tests the checksum and reads the timing. It returns the `rate`, the `tolerance` and the `legs`. Either limit may be left out |
-| `leg.spans` | Each stride and stretch, with its `start` and `duration` in samples, and its `kind` |
-| `leg.play(start, edit out)` | Fills a buffer from any point, and returns how many samples it wrote |
-| `leg.samples()` | Unpacks the whole leg |
-| `leg.joint(j)` | One of its `joint_count()` joints, from 0, with its own `spans`, `play` and `samples`. The leg's are those of its first joint |
-| `leg.timed_by` | `:lead(j)` or `:strikes`. A leg from `encode` has one joint, which leads |
-| `compare(reference, other)` | Gives two legs' mean stride durations while both are striding, how far one is behind, how steady that is, and the four counts below. It's none if there are no pairs |
-| `pair_strides(reference, other)` | Pairs each stride of `other` with the stride of `reference` during which it starts. A pair has a `lag()` and `phase()` |
-| `save_part(session, start, length)` | Returns a new file with just those samples of an opened session. See below |
+| `encode(legs, options)` | Compresses a list of angles for each leg. A tolerance of 0 is lossless. |
+| `open(bytes)` | Tests the checksum, and returns a *session* with the `rate`, the `tolerance` and the `legs`. |
+| `compare(reference, other)` | Gives two legs' mean stride durations, the `phase` by which `other` is behind, as a fraction of a stride, and its `steadiness`, which is 1 if it never varies. It's none if there are no pairs. |
+| `pair_strides(reference, other)` | Pairs each stride of `other` with the stride of `reference` during which it starts. A pair has a `lag()` and a `phase()`. |
+| `leg.play(start, edit out)` | Fills a buffer from any point, and returns how many samples it wrote. |
+| `leg.samples()` | Unpacks the whole leg. |
+| `leg.spans` | Lists each span's `kind`, and its `start` and `duration` in samples. |
 
-Legs that you compare or save together must come from one session, since their rates aren't checked.
+By default a stride lasts from 0.3 to 4 seconds, and a leg is at rest if its angle varies by less than 500 units in 4 seconds. If yours differ, or your unit isn't a hundredth of a degree, set `shortest_stride`, `longest_stride` and `smallest_swing` in the options.
 
-`open`, `play`, `samples` and `save_part` fail with `Damaged`, and after `play` fails, nothing in its buffer can be trusted.
-
-By default a stride lasts from 0.3 to 4 seconds, and a leg is at rest if its angle varies by less than 500 units in 4 seconds. If yours differ, or your unit isn't a hundredth of a degree, set `shortest_stride`, `longest_stride` and `smallest_swing` in the options. Keep `longest_stride` near the slowest real stride, since holds and wild samples that come more often than that can hide strides.
-
-`stet run demo/main.stet` finds a limp in a made-up dog, shows its counts with a skip and without, and times a hock by its hip. FORMAT.md describes the bytes, and NOTES.md what counts as a stride.
+In this folder, `stet run demo/main.stet` finds a limp in a made-up dog. FORMAT.md describes the bytes, and NOTES.md has the finer rules.
 
 ## Several joints, and paw strikes
-Give `encode_joints` each leg's joints, all of the same length, and say what times the leg. All of its joints then have the same strides and stretches, and each learns its own template.
+`encode_joints` takes legs that each have one or more joints of the same length. All of a leg's joints get the same strides and stretches, and each learns its own template. You say what times the leg:
+- **`:lead(j)`** makes joint `j` the *lead*, in whose angles the strides are found. Choose one that bends once in a stride, such as the hip. A leg from `encode` has one joint, which leads.
+- **`:strikes(samples)`** gives the samples at which the paw landed, each greater than the last, from 0 up to and including the leg's length. From one to the next is a stride just if it lasts from `shortest_stride` to `longest_stride`, both included. The angles have no say.
 
 ```stet
 import pool/strides { Options, RecordedLeg }
@@ -91,15 +107,10 @@ fn main() {
 }
 ```
 
-- **`:lead(j)`** gives the leg the strides that `encode` would find in that joint alone. Choose one that bends once in a stride, such as the hip.
-- **`:strikes(samples)`** takes the samples at which the paw landed, each greater than the last, from 0 up to and including the leg's length. From one to the next is a stride just if it lasts from `shortest_stride` to `longest_stride`, both included, and at most 65,536 samples. The angles have no say, and everything else is kept in stretches.
-
-A poor lead or wrong strikes spoil the timing and make the file larger, but every sample still comes back within tolerance. A paw sensor that bounces shortens the strides, since each one then starts at the last bounce.
-
-`encode_joints` fails with `Refused`, which has the first faulty `leg`, from 0, and a `reason`: `:no_joints`, `:unequal_lengths`, `:no_such_lead`, `:strike_repeats`, `:strike_goes_backward` or `:strike_outside_leg`. It never sorts or drops anything.
+Both ways, it finds the right leg 0.50 of a stride behind. An opened leg says what timed it in `timed_by`. It has `joint_count()` joints, and `leg.joint(j)` has its own `spans`, `play` and `samples`. The leg's are those of its first joint.
 
 ## Saving a part
-Give `save_part` an opened session, a start and a length, both in samples. Its bytes are a session like any other, with the same rate, tolerance, legs and joints, and each leg says that it was timed as before.
+`save_part` writes some of an opened session as a file of its own, called a *part*. It takes a start and a length in samples, and a length of `strides.no_limit` saves the rest.
 
 ```stet
 import pool/strides { Options }
@@ -128,18 +139,10 @@ fn main() {
 }
 ```
 
-- **Its sample 0 is the session's sample at your start,** in every leg. A leg that ends sooner gives what it has, which may be nothing, so a length of 0 or a start past the end isn't an error. Give `strides.no_limit` as the length to save the rest. Neither the start nor the length can be negative, and one that is panics in your own code.
-- **It plays exactly what the session does there,** so it's still within tolerance of the recording, however many times you save a part of a part. To play samples and `encode` them again could double the error.
-- **Its strides are the session's that lie wholly inside it,** even if they begin or end exactly at an edge. They aren't looked for again. What's left of a stride that an edge passes through is a stretch, so each edge can add up to a stride's time to a comparison's `neither` or one-sided counts.
-- **It stays compressed.** Whole strides and stretches are copied, with the template if they use it. Only what the edges cut is coded again, without loss.
-- **It fails with `:malformed`** if damage stops any of those samples from playing, in any joint.
-
-A part is in version 3 of the format, so whoever opens it needs a copy of this package that has `save_part`.
+This part takes 4,166 bytes of the session's 18,649, and has a phase of 0.50. A part's sample 0 is the session's sample at your start. A leg that ends sooner gives what it has, which may be nothing. Whole spans are copied, and only what the edges cut is coded again, without loss. So save a part rather than playing samples and encoding them again, which could double the error.
 
 ## Finding missed steps
-A very uneven step isn't a stride, so a skipping dog can have the durations, phase and steadiness of a sound one. Look at the comparison's `in_stride`. It counts the samples when `both` legs are in a stride, when `only_reference` or `only_other` is, and when `neither` is. Only moments that both legs recorded count, and a stride counts however it's coded.
-
-These are the legs above, with the left one as the reference:
+A very uneven step isn't a stride, so a skipping dog can have the durations, phase and steadiness of a sound one. Look at the comparison's `in_stride`, whose four counts say for how many samples each leg is in a stride, however that's coded. These are for the legs of the first example, with the left one as the reference:
 
 | The dog | `both` | `only_reference` | `only_other` | `neither` |
 |-|-:|-:|-:|-:|
@@ -147,47 +150,85 @@ These are the legs above, with the left one as the reference:
 | Holds up its right leg for every fifth step | 3,540 | **2,340** | 60 | 60 |
 | Stands for 12 seconds | 4,440 | 120 | 120 | **1,320** |
 
-- **A skip** on every fourth step or less often makes one side's count far larger than the other's. The larger one is the leg that kept striding. One missed step can spoil the strides on both sides of it, so this is time, and not a count of steps. A leg that's held up throughout has no strides, and so no comparison.
-- **A rest** adds to `neither`.
-- **A sound dog has a little one-sided time at each start and stop,** since one leg's strides begin and end before the other's. The pose that it keeps stopping in can put all of that on one side, so that the counts are lopsided.
-- **A leg that's snatched up to the top of its swing** still strides, so it shows only in the timing, as a lower steadiness.
+A rest adds to `neither`. A skip on every fourth step or less often gives the leg that kept striding a far larger count than the other. That's time, and not a number of steps, since one missed step can spoil the strides on both sides of it.
 
-**A more frequent skip doesn't show in the counts,** since one joint can't tell it from a slow stride, or from bending twice in a stride.
+## What's proved
+These hold for any recording and options that encoding accepts, through the real calls. Unless a rule mentions `open`'s limits, it assumes that the file is within them, or that you've lifted them.
 
-| The right leg is held up for | What you see | With a `longest_stride` of 1.5 seconds |
-|-|-|-|
-| Every second step | Nearly a sound dog's counts (5,700, 180, 60 and 60), and a mean duration of 240 against the left's 120 | It has no strides, so there's no comparison |
-| Every third step | It has no strides, so there's no comparison | A phase of 0.5, and counts of 1,980, **3,900**, 60 and 60 |
+**Encoding**
+- The file opens, with the same rate, tolerance, legs and joints, and each leg says what timed it.
+- Every sample comes back within tolerance, from `samples` or from `play` at any point.
+- A joint's spans cover each of its samples exactly once, and the tolerance never moves a stride.
+- A stride uses the template only if that takes fewer bytes than direct coding. A joint stores a template only if that saves more than its own 258 bytes.
+- A leg with a lead has the strides and stretches that `encode` gives that joint alone. A leg with strikes has exactly the strides that they give.
+- `encode_joints` refuses a leg that has one of the six faults below, and nothing else. It names the first such leg, and a fault that it has.
 
-So compare the two mean durations as well. If one is twice the other, or a leg that moves has no strides, encode again with a `longest_stride` a little over the sound leg's stride, or time the legs by paw strikes.
+**Opening and playing any file**
+- `open` accepts every file that's within its limits, has the right checksum and follows the format, apart from its packed samples, and no other. It gives the legs that the file holds, and all joints of a leg have the same strides and stretches.
+- `open`'s default limits are the ones given below.
+- `play` fails just if you ask for samples from a span that breaks the format. Otherwise it gives the angles that the format defines, wherever you start, and leaves the rest of your buffer alone.
 
-**With strikes, a skip shows as a long stride** and not in these counts, as long as it fits in `longest_stride`. If the right paw misses every fifth landing, its mean duration is 148 samples against the left's 120. A brief pause, or a landing that wasn't recorded, looks the same.
+**Comparing**
+- `pair_strides` gives every pair, and nothing else. `compare` counts those pairs, and is none only if there aren't any.
+- A leg's mean duration is the mean of its strides that overlap a stride of the other leg, whichever is the reference.
+- Every moment that both legs recorded is in exactly one of the four counts, the one that their strides say. If there's a comparison both ways, swapping the legs only swaps the one-sided counts.
 
-Swapping the legs swaps the two one-sided counts. If their strides barely overlap, though, there may be pairs in only one order, and no comparison in the other.
+**Saving a part of an opened session**
+- Saving fails just if one of the part's samples wouldn't play.
+- The part opens with any limits that its session opened with. It has the same rate, tolerance, legs and joints, and each leg says that it was timed as before.
+- It plays exactly the session's samples, so it's still within tolerance of the recording, even as a part of a part.
+- Its strides are exactly the session's that lie wholly inside it, even if they touch an edge. Each is at the same moment, with the same duration, kind and size in bytes.
 
-## What can mislead `compare`
-Unless strikes time a leg, a stride begins where its lead joint's angle rises through the middle of its recent range. A hold, a sit or a wild sample has no say in that range, however far it goes, if the leg takes ordinary steps for longer than `longest_stride` before the next one. Those steps are then found where a sound dog's are.
+**No crashes**
+- `encode`, `encode_joints`, `open`, `play`, `samples`, `pair_strides`, `compare` and `save_part` never crash or loop forever, on any samples or bytes, unless memory runs out. `stet add` still reports over 100 "unproved guards". Those checks stay in the built code, and it's proved that none fails in these calls.
 
-These limits remain, and their numbers were measured on the legs of the first example. Every sample still comes back within tolerance.
-- **A movement that comes back sooner** may be part of the stride, so it counts. A leg that's tucked up 20° past its swing for every fourth step has a phase of 0.383 for a true 0.5, and at 22° there's no comparison. Wild samples that come every 4 seconds or sooner can be taken for the strides. A leg that shakes by `smallest_swing` while it sits isn't at rest, and 12-second sits like that left 6 strides of 140. A `longest_stride` of 1.5 seconds gets round the first two, and finds over 130 of those 140.
-- **The step at the edge of a hold or a sit** may be lost or mistimed, since the way in or out can look like a rise. So can a burst of wild samples, or one that's within the leg's swing. With a sit after every eight steps, that gave a phase of 0.483 and a steadiness of 0.95.
-- **A hold that goes only a little past the swing** is taken for a large step, and counts. That's up to 1/32 of the swing if the steps are all alike, which moved the phase by 0.008, and up to 1/6 if they're uneven. Strides that last over half of `longest_stride` can be a few samples out near any hold.
-- **A joint that bends deeply twice in a stride,** as a stifle or a hock may, is found as two strides. Its mean duration is then halved. If both legs do it, the phase is of half strides, so a true 0.5 reads as 0. If only `other` does, the steadiness can fall to near 0. If the halves are too short, as they are if either is under `shortest_stride`, the leg has no strides there. That looks like a skip, or leaves no comparison at all.
-- **A short bout between rests** is judged against the walking around it. It may get no strides if it's under five times `longest_stride` at a very different level or swing, or up to seven strides at a very different pace. It's then left out of the pairs, durations and phase. It counts as `neither` if both legs lose it, and as one-sided time, like a skip, if only one does. The longest that was lost for its level or swing was 19.8 seconds, or 7.2 with a `longest_stride` of 1.5, and a longer one can still lose a few strides.
-- **Sensors that count in opposite directions** begin one leg's strides as it bends and the other's as it straightens. The phase is then off by about half a stride, though the durations and the steadiness look right. Negate one leg's angles before you encode them.
+The claims are in proved.stet, proved_joints.stet and proved_parts.stet, and on the functions themselves. To them, "the format" and the size of direct coding are what format/ says. The proofs cover the vector code too, but trust the compiler and the claims of Stet's own libraries.
 
-| The limit | With a lead joint | With paw strikes |
-|-|-|-|
-| A movement that comes back sooner | Removed, if `longest_stride` can be made shorter than the steps in between | Removed |
-| The edge of a hold, or a slight one | Remains, as the lead sees it | Removed |
-| A joint that bends twice | Removed, if the lead bends once | Removed |
-| A short bout | Remains, as the lead sees it. A lower `longest_stride` loses only shorter ones | Removed |
-| Opposite sensors | Removed for the other joints. The legs' leads must still count the same way | Removed |
+## What's only tested
+**Finding a lead's strides is only tested.** The proofs say that the strides that were found are stored, compared and saved correctly, and not that they're the dog's real steps. An encoder that found none, or never used a template, would pass them all. These are only tested too:
+- A file or a part is small, and its template fits well. A part keeps a template only if it uses it.
+- The `phase` and `steadiness` of a comparison are right, as are a pair's `lag()` and `phase()`.
+- The time between strides, and what's left at a part's edges, is cut into stretches as NOTES.md says.
+- A refusal names the right limit, or the right one of several faults, and a failure to save a part is `:malformed`.
+- Cutting a file short or flipping a bit spoils its checksum.
+- Each call keeps to the memory given below, ordinary spans take the quick code, and a long stride doesn't slow playing elsewhere.
+- format/ says what FORMAT.md does. A slow reader written from FORMAT.md has to agree on the samples and the direct sizes, even for files that the encoder would never write.
+- Files are byte for byte those of the plain encoder in tests/plain_encoder, and one from the first version still plays the same.
+- The built package's vector instructions give the same answers, on an eight-hour session, 1,000 odd ones and 20,000 damaged files.
 
-**The phase between legs that are timed in different ways includes the offset between their sources.** A paw doesn't land as its hip rises, and nor do two different joints rise together. In the example, the left leg by its paw and the right by its hip have a phase of 0.25, and not 0.5. Time both legs the same way.
+## Limits and warnings
 
-## Limits and memory
-`open` refuses a file of over **16 legs** with `:too_many_legs`, and one with over **20,000,000 samples** in a joint with `:too_many_samples`. That's over a day at 200 samples a second. Every joint counts as a leg, so four legs of four joints are at the limit. Give `max_legs` or `max_samples` to raise or lower that limit, and the other keeps its default. Encoding has no limit, so to open anything that was written, lift both:
+### Failures and misuse
+- `open`, `play`, `samples` and `save_part` fail with `Damaged`. Since `open` doesn't look at the packed samples, a file that opens may still fail to play, and then nothing in your buffer can be trusted. A file that was changed and given a new checksum may play other samples.
+- `encode_joints` fails with `Refused`, which has the `leg` and a `reason`: `:no_joints`, `:unequal_lengths`, `:no_such_lead`, `:strike_repeats`, `:strike_goes_backward` or `:strike_outside_leg`. It never sorts or drops anything.
+- `leg.joint(j)` panics if there's no such joint, so look at `joint_count()` if the file isn't yours. A negative start or length for a part panics too, in your own code.
+- Legs that you compare or save together must come from one session, since their rates aren't checked.
+- A part is in version 3 of the format, so whoever opens it needs a copy of this package that has `save_part`.
+
+### What can mislead a comparison
+A poor lead or wrong strikes spoil the timing and make the file larger, but nothing here takes a sample out of tolerance. The numbers here were measured on the legs of the examples.
+
+- **A sound dog has a little one-sided time at each start and stop.** The pose that it keeps stopping in can put all of that on one side, so that the counts are lopsided.
+- **A part's edge turns the stride that it cuts into a stretch,** so each edge can add up to a stride's time to `neither` or to a one-sided count.
+- **There may be no comparison.** A leg that's held up throughout has no strides, and legs whose strides barely overlap may have pairs in only one order. No stride lasts over 65,536 samples, whatever the options say.
+- **Legs that are timed in different ways have an offset in their phase,** since a paw doesn't land as its hip rises, and nor do two different joints rise together. The left leg by its paw and the right by its hip have a phase of 0.25 for a true 0.5, so time both the same way.
+- **With strikes, a skip shows as a long stride** and not in the counts, if it fits in `longest_stride`. Missing every fifth landing gives a mean duration of 148 against 120. A brief pause, or a landing that wasn't recorded, looks the same.
+- **A paw sensor that bounces shortens the strides,** since each then starts at the last bounce.
+
+### What can mislead the search for a lead's strides
+A stride begins where the lead's angle rises through the middle of its recent range. A *hold*, in which the leg is kept at one angle, has no say in that range, however far it goes past the *swing* of the leg's ordinary steps. Nor does a sit, or a *wild sample*, such as a sensor's dropout. That's so if the leg takes ordinary steps for longer than `longest_stride` before the next one. So keep `longest_stride` near the slowest real stride. Timing the legs by paw strikes avoids all of the following.
+
+- **A movement that comes back sooner counts as part of the stride.** A leg that's tucked up 20° past its swing for every fourth step has a phase of 0.383 for a true 0.5, and at 22° there's no comparison. Wild samples that come every 4 seconds or sooner can be taken for the strides. A leg that shakes by `smallest_swing` while it sits isn't at rest, and 12-second sits like that left 6 strides of 140. A `longest_stride` of 1.5 seconds gets round the first two, and finds over 130 of those 140.
+- **A frequent skip doesn't show in the counts.** One on every second step gives nearly a sound dog's (5,700, 180, 60 and 60), with a mean duration of 240 against 120. One on every third step leaves no strides. So if one mean is twice the other, or a leg that moves has no strides, encode again with a `longest_stride` a little over the sound leg's stride. At 1.5 seconds, a skip on every second step leaves no strides, and one on every third gives a phase of 0.5 and counts of 1,980, 3,900, 60 and 60.
+- **A leg that's snatched up to the top of its swing still strides,** so it shows only as a lower steadiness.
+- **The step at the edge of a hold or a sit may be lost or mistimed,** since the way in or out can look like a rise. So can a burst of wild samples, or one that's within the leg's swing. A sit after every eight steps gave a phase of 0.483 and a steadiness of 0.95. Strides that last over half of `longest_stride` can be a few samples out near any hold.
+- **A hold that goes only a little past the swing counts as a large step.** That's up to 1/32 of the swing if the steps are all alike, which moved the phase by 0.008, and up to 1/6 if they're uneven.
+- **A lead that bends deeply twice in a stride is found as two strides,** as a stifle or a hock may be, so its mean duration is halved. If both legs do it, a true phase of 0.5 reads as 0, and if only `other` does, the steadiness can fall to near 0. If either half is too short, as it is under `shortest_stride`, the leg has no strides there, which looks like a skip or leaves no comparison.
+- **A short bout between rests may get no strides,** since it's judged against the walking around it. That can happen if it's under five times `longest_stride` at a very different level or swing, or up to seven strides at a very different pace. It's then left out of the pairs, durations and phase, and looks like a rest if both legs lose it, or a skip if one does. The longest that was lost for its level or swing was 19.8 seconds, or 7.2 with a `longest_stride` of 1.5, and a longer one can still lose a few strides.
+- **Leads whose sensors count in opposite directions put the phase off by about half a stride,** though the durations and the steadiness look right. Negate one lead's angles before you encode them. The other joints may count either way.
+
+### Large files and memory
+`open` refuses a file of over **16 legs** with `:too_many_legs`, and one with over **20,000,000 samples** in a joint with `:too_many_samples`. That's over a day at 200 samples a second. Every joint counts as a leg, so four legs of four joints are at the limit. Give `max_legs` or `max_samples` to change either limit. Encoding has none, so to open anything that was written, lift both:
 
 ```stet fragment
 session = strides.open(bytes, max_legs: strides.no_limit, max_samples: strides.no_limit)
@@ -206,8 +247,8 @@ With the defaults, no file takes more than **100 times its size, plus 650 MB, pl
 | `samples` | What `play` does, plus 2 bytes a sample, which is up to 40 MB a joint and 640 MB for all 16 |
 | `save_part` | What `play` does, plus 50 times the file's size, plus 1 MB for each joint |
 
-## Size and speed
-These are from bench/main.stet, for four hours of four legs at 100 samples a second (11.5 MB), on a server with four cores and AVX-512. Encoding, opening a large file and playing over 32,768 samples all use several cores. Opening takes half a millisecond or less.
+### Size and speed
+These are from bench/main.stet, for four hours of four legs at 100 samples a second (11.5 MB), on a server with four cores and AVX-512. **The dog is made up, with 0.12° of sensor noise, and no real recording has been tried.**
 
 | Tolerance | Times smaller | With no template | Encode | Play it all |
 |-|-:|-:|-:|-:|
@@ -216,55 +257,4 @@ These are from bench/main.stet, for four hours of four legs at 100 samples a sec
 | 0.5° | 21.7 | 8.2 | 5 ms | 1 ms |
 | 1° | 23.4 | 9.8 | 5 ms | 1 ms |
 
-The dog is made up, with 0.12° of sensor noise, and no real recording has been tried. The template helps most when the tolerance is well above the noise.
-
-bench/archive.stet encodes, opens, compares and plays 200 such recordings of noisier dogs. It takes about 2.5 seconds there, or 4.5 without AVX-512. Comparing two legs takes half a millisecond, and playing a second from a scattered point takes half a microsecond.
-
-Most spans are worked on in 16-bit vector lanes. One with errors or a tolerance of over about 80° takes slower code, which gives the same bytes.
-
-## What's proved
-These hold for any recording and options that encoding accepts, through the real calls from encoding to playing. Unless a rule mentions `open`'s limits, it assumes that the file is within them, or that you've lifted them.
-
-**Finding a lead joint's strides is only tested.** So the rules below say that the strides that were found are stored, compared and saved correctly, and not that they're the dog's real steps.
-
-**Encoding**
-- The file opens, with the same rate, tolerance, legs and joints, and each leg says what timed it.
-- Every sample of every joint comes back within tolerance, from `samples` or from `play` at any point.
-- A joint's strides and stretches cover each of its samples exactly once.
-- A stride uses the template only if that takes fewer bytes than direct coding. A joint stores a template only if that saves more than the template's own 258 bytes.
-- With a lead, a leg has the strides and stretches that `encode` gives that joint alone. With strikes, its strides are exactly the steps from one strike to the next that are neither too short nor too long. The tolerance never moves a stride.
-- `encode_joints` refuses a leg that has one of the six faults, and nothing else. It names the first such leg, and a fault that it has.
-
-**Opening and playing any file**
-- `open` accepts every file that's within your limits, has the right checksum and follows the format, and no other. It gives the legs that the file holds. It doesn't look at the packed samples, so a file that opens may still fail to play.
-- The default limits are 16 joints in all, and 20,000,000 samples in each.
-- All joints of a leg have the same strides and stretches.
-- `play` fails if you ask for samples from a stride or stretch that breaks the format, and never otherwise. It gives the angles that the format defines, so a moment has the same angle wherever you start. If it succeeds, the rest of your buffer is untouched.
-
-**Comparing**
-- `pair_strides` gives every pair, and nothing else. `compare` counts those pairs, and is none only if there aren't any.
-- A leg's mean duration is the mean of its strides that overlap a stride of the other leg. It's the same whichever leg is the reference.
-- Every moment that both legs recorded is in exactly one of the four counts, the one that their strides say. If there's a comparison both ways, swapping the legs only swaps the one-sided counts.
-
-**Saving a part of an opened session, with any start and length**
-- Saving fails if one of the part's samples wouldn't play, and never otherwise.
-- The part opens with any limits that its session opened with. It has the same rate, tolerance, legs and joints, and each leg says that it was timed as before.
-- It plays exactly the session's samples from your start, for your length or until the leg ends. So it's still within tolerance of the recording.
-- Its strides are exactly the session's that lie wholly inside it, each with its duration, at the same moment. Each uses the template if it did before, and its samples take as many bytes.
-
-**No crashes**
-- `encode`, `encode_joints`, `open`, `play`, `samples`, `pair_strides`, `compare` and `save_part` never crash or loop forever, on any samples or bytes, unless memory runs out. `stet add` still reports over 100 "unproved guards". Those are checks that stay in the built code, and it's proved that none fails in these calls.
-- `leg.joint(j)` isn't one of them. It panics if the leg has no such joint, so look at `joint_count()` if the file isn't yours.
-
-The claims are in proved.stet, proved_joints.stet and proved_parts.stet, and on the functions themselves. To them, "the format" and the size of direct coding are what format/ says, which restates FORMAT.md and calls none of the package's code. Each folder's proofs/ has its lemmas. The proofs cover the vector code too, but trust the compiler and the claims of Stet's own libraries.
-
-## What's only tested
-- That format/ says what FORMAT.md does. A slow reader written from FORMAT.md has to play the same samples, even from files that the encoder would never write, and works out each stride's direct size for itself.
-- Where strides are found in a lead joint, how well the template fits, and so how small a file is. An encoder that found no strides there, or never used a template, would pass every proof. That includes the rule on holds, sits and wild samples. The gaits that it's known to get wrong are listed above.
-- How the samples between strikes' strides are cut into stretches, and which reason is given for a leg with several faults.
-- That the files are byte for byte those of the plain encoder in tests/plain_encoder, and that a file from the first version still plays the same.
-- How small a part is, when it keeps a template, how what's left at its edges is cut into stretches, and that a failure to save it is `:malformed`.
-- The `phase` and `steadiness` from `compare`, and a pair's `lag()` and `phase()`.
-- How much memory each call takes, that a long stride doesn't slow playing elsewhere, and which limit a refusal names.
-- That cutting a file short or flipping a bit spoils its checksum. A file that's been changed and given a new checksum may play other samples.
-- That ordinary spans take the quick code, and that the built package's vector instructions give the same answers, on an eight-hour session, 1,000 odd ones and 20,000 damaged files.
+The template helps most when the tolerance is well above the noise. Opening or comparing takes about half a millisecond, and playing a second from a scattered point takes half a microsecond. Encoding, opening a large file and playing over 32,768 samples all use several cores. A span with errors or a tolerance of over about 80° takes slower code, which gives the same bytes. bench/archive.stet goes through 200 such recordings in about 2.5 seconds, or 4.5 without AVX-512.
