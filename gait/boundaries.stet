@@ -1,5 +1,8 @@
 // Finds where a leg's strides begin. A stride begins where the angle rises through the middle of
 // its recent range. The angle changes fastest near there, so noise hardly moves that moment.
+//
+// windows.stet measures that range, with the help of steps.stet and holds.stet, and rises.stet
+// finds the rises. This file decides which of the cycles between them are strides.
 
 import masks
 import cpu/simd512

@@ -1,4 +1,5 @@
-// The plain version of gait/boundaries.stet, which explains it. The two must give the same answers.
+// The plain version of gait/boundaries.stet and the modules that it uses, which explain it. The two
+// must give the same answers.
 
 import ../../codec/span { Span, SpanSize, add_stretches }
 import ../../gait/boundaries { Limits }
